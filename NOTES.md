@@ -1,0 +1,43 @@
+# Notes
+
+## Open questions
+The brief doesn't settle these. Each says what the app does today.
+
+- **Should an event name its team?** The brief gives an event a time, a kind and a shirt, so it doesn't. Where both sides wear the same numbers, the senior's briefing has to say which side to log.
+- **Which comes first, of two events in the same second?** The one with the lower shirt number, in both lists, so the order of typing never matters. Shirts play no other part in pairing, as the brief says. So a trainee who misses the first of two close tackles can have the second counted as a wrong player.
+- **May a reference list be corrected once trainees have handed in?** Yes, since seniors slip too. Everyone is marked again, and a report says so if the list was corrected after its log came in.
+- **Is there a second attempt?** No. Whoever has handed in has seen the answers.
+
+## Rules that must always hold
+Who may do what:
+- A **trainee** sees the matches that have been opened, keeps one log of each, and hands it in. They see their own reports, advice and progress, and nobody else's.
+- A **senior** sets up any match on the desk, keeps its reference list, reads the logs that have been handed in, gives advice and invites trainees. A senior doesn't keep a log.
+- An **admin** is a senior who also gives out roles.
+- A **visitor** sees only the sign-in form. Nobody joins without an invitation, since a second account would be a way to see the answers.
+
+Marking:
+- Taken in time order, each reference event pairs with the earliest unused entry of its kind inside the tolerance.
+- Nothing is matched twice.
+- Every reference event is correct, a wrong player or missed. Every entry is correct, a wrong player or extra.
+- A trainee who logs exactly what the senior did has no mistakes, and only a log with no mistakes scores 100%.
+
+Saved data:
+- A trainee can't see the reference list, or even its length, until their own log is locked.
+- A locked log never changes, and is never unlocked or deleted.
+- Only its trainee can write or lock a log.
+- A log can be started only while its match is open.
+- Only a senior can change a match or its reference list.
+- Once a match has been opened, it's never a draft again, it isn't deleted, and its sport, its stretch of the clock and its tolerance stay as they are.
+- A change to the reference list of an opened match is always dated.
+- Advice comes from a senior, in their own name, on a locked log. Only its author can change it.
+
+## Other rules that a user would notice
+- A match covers a stretch of one clock that counts up, within 0 to 180 minutes. An event has to be inside that stretch, be of a kind that the sport has, and have a shirt from 1 to 99.
+- The tolerance is 1 to 10 seconds, and 3 unless the senior chooses otherwise. An entry that's exactly that far off still pairs.
+- The score is the correct events, out of the reference events plus the extras, rounded down. So guessing costs marks.
+- A list holds up to 1,000 events. An empty log can't be handed in, and the reference list of an opened match can't be empty.
+- Closing a match stops new logs. Those that were started can still be finished, and a closed match can be opened again.
+- A due date can't be set in the past. It doesn't stop a hand-in, which is just shown as late, by the reader's calendar.
+- Before hand-in, a senior sees how many entries a log has, but not what they are.
+- A report may suggest that a miss and an extra were the same event, logged as another kind or a little too far off. That never changes a count.
+- A trainee who is made a senior sees every reference list, and can't go on with an unfinished log. If they're made a trainee again, the app doesn't know what they saw.
