@@ -1,0 +1,15 @@
+// The first screen, which lists the practice matches.
+import ../../src/matches
+import ./layout { Shell }
+
+view HomeScreen() at "/" in Shell {
+  live listed = await Server.matches.list()
+
+  <h1>"Practice matches"</h1>
+  if @listed.is_empty() { <p class="empty">"No matches yet"</p> }
+  <ul class="list">
+    for game in @listed {
+      <li><a href="/matches/{game.id}">{game.details.title}</a></li>
+    }
+  </ul>
+}
