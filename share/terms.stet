@@ -1,4 +1,5 @@
 // What trainees are asked to log, and how closely. These can't change once a match is opened.
+import ./match_time { MatchTime }
 import ./sports { Sport }
 
 pub type Minute = Int where 0 <= it <= 180, "Enter a minute from 0 to 180."
@@ -10,3 +11,7 @@ pub data Terms { sport: Sport, from_minute: Minute, to_minute: Minute, tolerance
   where from_minute < to_minute, "The clock has to end after it starts."
 
 pub fn Terms.stretch(self) -> Text { "{@from_minute}:00 to {@to_minute}:00" }
+
+pub fn Terms.covers(self, time: MatchTime) -> Bool {
+  @from_minute * 60 <= time.seconds <= @to_minute * 60
+}
