@@ -2,7 +2,7 @@ import ../share/events { in_time_order }
 import ../share/match_time { MatchTime }
 import ../share/sports { Kind }
 
-fn event_at(seconds: Int, kind: Kind = :shot, shirt: Int = 9) -> Event {
+pub fn event_at(seconds: Int, kind: Kind = :shot, shirt: Int = 9) -> Event {
   Event { at: MatchTime { seconds }, kind, shirt }
 }
 

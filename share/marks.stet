@@ -1,0 +1,103 @@
+// What comes of lining a log up against the reference list, and how it's added up.
+import ./events { Event }
+import ./sports { Kind }
+
+pub table Outcome | label: Str {
+  correct         | "Correct"
+  wrong_player    | "Wrong player"
+  missed          | "Missed"
+  extra           | "Extra"
+}
+
+// One line of a report.
+pub type Line = paired(expected: Event, logged: Event) | missed(Event) | extra(Event)
+
+pub fn Line.outcome(self) -> Outcome {
+  match self {
+    :paired(expected, logged) => if expected.shirt == logged.shirt {
+      :correct
+    } else {
+      :wrong_player
+    }
+    :missed(_) => :missed
+    :extra(_) => :extra
+  }
+}
+
+// The reference event, which an extra doesn't have.
+pub fn Line.expected(self) -> Event? {
+  match self {
+    :paired(event, _) | :missed(event) => event
+    :extra(_) => none
+  }
+}
+
+// The trainee's entry, which a miss doesn't have.
+pub fn Line.logged(self) -> Event? {
+  match self {
+    :paired(_, event) | :extra(event) => event
+    :missed(_) => none
+  }
+}
+
+// The event that gives this line its place in the match.
+pub fn Line.event(self) -> Event {
+  match self {
+    :paired(event, _) | :missed(event) | :extra(event) => event
+  }
+}
+
+// How many seconds late a pair's entry is. It's negative if that's early.
+pub fn Line.lateness(self) -> Int? {
+  if self is :paired(expected, logged) { logged.at.seconds - expected.at.seconds } else { none }
+}
+
+pub data Tally { correct: Size = 0, wrong_player: Size = 0, missed: Size = 0, extra: Size = 0 }
+
+pub fn tally(lines: [Line]) -> Tally {
+  Tally {
+    correct: lines.count(line => line.outcome() is :correct),
+    wrong_player: lines.count(line => line.outcome() is :wrong_player),
+    missed: lines.count(line => line.outcome() is :missed),
+    extra: lines.count(line => line.outcome() is :extra),
+  }
+}
+
+pub fn Tally.count(self, outcome: Outcome) -> Size {
+  match outcome {
+    :correct => @correct
+    :wrong_player => @wrong_player
+    :missed => @missed
+    :extra => @extra
+  }
+}
+
+pub fn Tally.total(self) -> Int { Int(@correct) + @wrong_player + @missed + @extra }
+
+// A percentage. Extras count against it, or a trainee could do well by logging everything.
+pub fn Tally.score(self) -> Int {
+  claim 0 <= result <= 100
+  claim (result == 100) == (@wrong_player == 0 and @missed == 0 and @extra == 0)
+
+  if @total() == 0 { 100 } else { Int(@correct) * 100 / @total() }
+}
+
+pub data KindTally { key kind: Kind, tally: Tally }
+
+// Leaves out the kinds that have no lines.
+pub fn tally_by_kind(lines: [Line]) -> List<KindTally> {
+  Kind.all
+    .map(kind => KindTally { kind, tally: tally(lines.filter(line => line.event().kind == kind)) })
+    .filter(it => it.tally.total() > 0)
+}
+
+// In seconds, over the pairs. It's none if there aren't any.
+pub fn average_lateness(lines: [Line]) -> F64? {
+  gaps = lines.filter_map(line => line.lateness())
+  if gaps.is_empty() { none } else { F64(gaps.sum()) / F64(gaps.size) }
+}
+
+test "the score is rounded down, so that one slip in a thousand still shows" {
+  expect Tally { correct: 999, extra: 1 }.score() == 99
+  expect Tally { correct: 4, wrong_player: 1, missed: 2, extra: 2 }.score() == 44
+}
