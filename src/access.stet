@@ -1,10 +1,15 @@
 // Who may see and do what. Queries and mutations get their rows from these functions, and don't
 // test the user themselves.
+import calls
 import server/backend { User }
 import ./roles { Role }
 import ./state { Match, State }
 
 pub fn is_senior(user: User) -> Bool { user.role >= Role.senior.rank() }
+
+pub fn check_senior(user: User) {
+  if not is_senior(user) { fail calls.forbidden("That's only for senior loggers.") }
+}
 
 // ## Matches
 
@@ -13,4 +18,15 @@ fn may_see(user: User, game: Match) -> Bool { is_senior(user) or game.stage != :
 // The matches that the user may see, with their ids, newest first.
 pub fn matches(db: State, user: User) -> List<(Text, Match)> {
   db.matches.all().reversed().to_list().filter(((_, game)) => may_see(user, game))
+}
+
+pub fn visible_match(db: State, user: User, id: Str) -> Match {
+  if db.matches.get(id) is some(game) and may_see(user, game) { return game }
+  fail calls.not_found("That match isn't here. It may have been deleted.")
+}
+
+// The desk is shared, so any senior may manage any match.
+pub fn match_to_manage(db: State, user: User, id: Str) -> Match {
+  check_senior(user)
+  visible_match(db, user, id)
 }

@@ -1,5 +1,7 @@
 // Practice matches, which seniors set up, open and close.
-import server/backend { User }
+import calls { Edit, Seen }
+import time
+import server/backend { Tx, User }
 import ./access
 import ./state { Match, State }
 
@@ -14,4 +16,52 @@ pub fn shown(id: Str, game: Match) -> ShownMatch {
 
 export query list(user: User, db: State) -> List<ShownMatch> {
   access.matches(db, user).map(((id, game)) => shown(id, game))
+}
+
+export query one(user: User, db: State, id: Text) -> ShownMatch {
+  shown(id, access.match_to_manage(db, user, id))
+}
+
+export mutation create(user: User, edit db: State, edit tx: Tx, details: Details) -> Text {
+  access.check_senior(user)
+  check_due(details.due, tx.now)
+  id = tx.new_id()
+  db.matches.insert(id, Match { details })
+  id
+}
+
+export mutation update(
+  user: User,
+  edit db: State,
+  edit tx: Tx,
+  id: Text,
+  change: Edit<Details>,
+) -> Details {
+  game = access.match_to_manage(db, user, id)
+  details = change.over(game.details)
+  if details.due != game.details.due { check_due(details.due, tx.now) }
+  if details.terms != game.details.terms and game.stage != :draft {
+    fail calls.invalid("This match has been opened, so its sport, clock and tolerance are fixed.")
+  }
+
+  db.matches.put(id, Match { ..game, details })
+  details
+}
+
+// The server doesn't know the senior's time zone, so a date has passed once it has everywhere.
+fn check_due(due: time.Date?, now: Moment) {
+  if due is some(day) and day < time.date(now - 12h) {
+    fail calls.invalid("That date has already passed.", field: "due")
+  }
+}
+
+export mutation delete(user: User, edit db: State, seen: Seen<ShownMatch>) {
+  id = seen.value.id
+  game = access.match_to_manage(db, user, id)
+  if game.stage != :draft {
+    fail calls.invalid("This match has been opened, so it can be closed but not deleted.")
+  }
+
+  seen.check_unchanged(shown(id, game))
+  db.matches.remove(id)
 }

@@ -1,11 +1,91 @@
-import test_tabs
-import server/scenarios { anonymous }
+import test_tabs { css }
+import server/scenarios { TestClient, anonymous }
+import ../share/terms { Terms }
 import ./account { joined }
 import ./main { play }
+import ./people { invited }
 
-test "a new desk has no matches, and a visitor is asked to sign in" with scenarios, test_tabs {
+with scenarios
+
+pub fn senior(name: Str) -> TestClient { invited(name, :senior).0 }
+
+pub fn derby() -> Details {
+  terms = Terms { sport: :football, from_minute: 0, to_minute: 10, tolerance: 3 }
+  Details { title: "Derby", terms }
+}
+
+pub fn seen_match(sam: TestClient, id: Str) -> Seen<ShownMatch> {
+  Seen.of(sam.send(Server.matches.one(id)))
+}
+
+test "a new desk has no matches, and a visitor is asked to sign in" with test_tabs {
   play(() => {
     expect joined("ann").open_tab("/").is_visible("No matches yet")
     expect anonymous().send(Server.matches.list()) fails e and e.kind is :signed_out
+  })
+}
+
+test "a senior sets up a match, edits it and deletes it" with test_tabs {
+  play(() => {
+    tab = senior("sam").open_tab("/")
+    tab.click("New match")
+    tab.type("Title", "Cup final")
+    tab.type("Sport", "rugby")
+    tab.type("From minute", "40")
+    tab.type("To minute", "55")
+    tab.type("Due date, if any", "2027-03-05")
+    tab.click("Create match")
+    expect tab.texts(css(".facts > span")) == ["Rugby", "40:00 to 55:00", "Within 3 s", "Due Mar 5"]
+
+    tab.click("Edit details")
+    tab.type("Tolerance in seconds", "5")
+    tab.type("Briefing", "Log the home side.")
+    tab.click("Save")
+    expect tab.is_visible("Within 5 s") and tab.is_visible("Log the home side.")
+
+    tab.click("Delete draft")
+    tab.click("Delete it")
+    expect tab.address() == "/" and tab.is_visible("No matches yet")
+  })
+}
+
+test "each mistake in a new match is explained" with test_tabs {
+  play(() => {
+    tab = senior("sam").open_tab("/matches/new")
+    (field, typed, reason) = each(
+      ("From minute", "15", "The clock has to end after it starts."),
+      ("Tolerance in seconds", "11", "Choose from 1 to 10 seconds."),
+      ("Due date, if any", "2027-02-27", "That date has already passed."),
+    )
+
+    tab.type("Title", "Cup final")
+    tab.type(field, typed)
+    tab.click("Create match")
+    expect tab.is_visible(reason) and tab.value("Title") == "Cup final"
+  })
+}
+
+test "a trainee can't see a draft, or make, change or delete a match" {
+  play(() => {
+    (sam, ann) = (senior("sam"), joined("ann"))
+    id = sam.send(Server.matches.create(derby()))
+    expect ann.send(Server.matches.list()).is_empty()
+    expect ann.send(Server.matches.one(id)) fails e and e.kind is :forbidden
+    expect ann.send(Server.matches.create(derby())) fails e and e.kind is :forbidden
+    expect ann.send(Server.matches.update(id, Edit.of(derby(), derby()))) fails e
+      and e.kind is :forbidden
+    expect ann.send(Server.matches.delete(seen_match(sam, id))) fails e and e.kind is :forbidden
+  })
+}
+
+test "a senior whose screen is behind can't undo another's edit" {
+  play(() => {
+    (sam, sue) = (senior("sam"), senior("sue"))
+    id = sam.send(Server.matches.create(derby()))
+    (seen, renaming) =
+      (seen_match(sam, id), Edit.of(derby(), Details { ..derby(), title: "Replay" }))
+    _ = sue.send(Server.matches.update(id, renaming))
+    expect sam.send(Server.matches.update(id, renaming)) fails e and e.code == "changed_elsewhere"
+    expect sam.send(Server.matches.delete(seen)) fails e and e.code == "changed_elsewhere"
   })
 }

@@ -3,6 +3,8 @@ import calls { CallError }
 import ./layout { Layout }
 import ./account_screen
 import ./home_screen
+import ./match_form
+import ./match_screen
 import ./people_screen
 import ./reset_screens
 import ./sign_in { SignInForm }
