@@ -7,6 +7,9 @@ pub type Shirt = Int where 1 <= it <= 99, "Enter a shirt number from 1 to 99."
 
 pub data Event { at: MatchTime, kind: Kind, shirt: Shirt }
 
+// An event in somebody's list. The page picks its id, so that sending it again can't add it twice.
+pub data Entry { key id: Int, event: Event }
+
 pub fn Event.describe(self) -> Text { "{@kind.label} by {@shirt} at {@at}" }
 
 // Events in the same second go by their shirts, so the order of typing never changes a mark.

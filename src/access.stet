@@ -2,7 +2,9 @@
 // test the user themselves.
 import calls
 import server/backend { User }
+import server/private_rows
 import ./roles { Role }
+import ./sheets { Sheet }
 import ./state { Match, State }
 
 pub fn is_senior(user: User) -> Bool { user.role >= Role.senior.rank() }
@@ -29,4 +31,18 @@ pub fn visible_match(db: State, user: User, id: Str) -> Match {
 pub fn match_to_manage(db: State, user: User, id: Str) -> Match {
   check_senior(user)
   visible_match(db, user, id)
+}
+
+// ## Reference lists
+
+// This is the only way to a reference list. It returns none if the user may not see it.
+pub fn reference(db: State, user: User, match_id: Str) -> Sheet? {
+  if not is_senior(user) { return none }
+  saved = try db.references.get(match_id)
+  saved.sheet.read(private_rows.read_as(match_id))
+}
+
+pub fn reference_to_manage(db: State, user: User, match_id: Str) -> (Match, Sheet) {
+  game = match_to_manage(db, user, match_id)
+  (game, reference(db, user, match_id) else panic("every match has a reference list"))
 }

@@ -3,8 +3,8 @@ import server/scenarios { anonymous }
 import server/two_worlds
 import ./account { joined, signed_in }
 import ./main { play }
-import ./matches { derby }
 import ./people { invited }
+import ./references { drafted, opened }
 
 // This fails if a user can see or change what's another's, or use what's only for staff. It finds
 // each export by itself. Whatever the app is meant to share is listed here.
@@ -45,11 +45,15 @@ fn set_up_users(name: Str) -> Customer {
   expect signed_out.post("/_calls/sign_out", "").status() == 204
   ((clerk, _), (leaver, leaver_id)) =
     (invited("clerk-{name}", :senior), invited("left-{name}", :senior))
-  _ = admin.send(Server.matches.create(derby()))
+  _ = (drafted(admin), opened(admin))
   Customer {
     people: [user],
     staff: [copy admin, copy clerk],  // They may see every user's data.
-    staff_only: ["/_calls/people/*", "/_calls/matches/* except /_calls/matches/list"],
+    staff_only: [
+      "/_calls/people/*",
+      "/_calls/references/*",
+      "/_calls/matches/* except /_calls/matches/list",
+    ],
     refused: [(signed_out, "/_calls/account/me"), (clerk, only_for_admins)],
     leavers: [(leaver, admin.new_call(Server.people.set_disabled(leaver_id, true)))],
   }

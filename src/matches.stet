@@ -2,8 +2,10 @@
 import calls { Edit, Seen }
 import time
 import server/backend { Tx, User }
+import server/private_rows { Private }
 import ./access
-import ./state { Match, State }
+import ./sheets { Sheet }
+import ./state { Match, Reference, State }
 
 pub type Details = state.Details
 pub type Stage = state.Stage
@@ -27,6 +29,7 @@ export mutation create(user: User, edit db: State, edit tx: Tx, details: Details
   check_due(details.due, tx.now)
   id = tx.new_id()
   db.matches.insert(id, Match { details })
+  db.references.insert(id, Reference { sheet: Private(id, Sheet {}) })
   id
 }
 
@@ -37,11 +40,15 @@ export mutation update(
   id: Text,
   change: Edit<Details>,
 ) -> Details {
-  game = access.match_to_manage(db, user, id)
+  (game, reference) = access.reference_to_manage(db, user, id)
   details = change.over(game.details)
   if details.due != game.details.due { check_due(details.due, tx.now) }
   if details.terms != game.details.terms and game.stage != :draft {
     fail calls.invalid("This match has been opened, so its sport, clock and tolerance are fixed.")
+  }
+
+  if reference.first_misfit(details.terms) is some(reason) {
+    fail calls.invalid("The reference list wouldn't fit any more. {reason}")
   }
 
   db.matches.put(id, Match { ..game, details })
@@ -55,6 +62,26 @@ fn check_due(due: time.Date?, now: Moment) {
   }
 }
 
+// Lets trainees start their logs. A closed match can be opened again.
+export mutation open(user: User, edit db: State, seen: Seen<ShownMatch>) {
+  id = seen.value.id
+  (game, reference) = access.reference_to_manage(db, user, id)
+  seen.check_unchanged(shown(id, game))
+  if reference.entries.is_empty() {
+    fail calls.invalid("Enter the reference list before you open the match.")
+  }
+
+  db.matches.put(id, Match { ..game, stage: :open })
+}
+
+export mutation close(user: User, edit db: State, seen: Seen<ShownMatch>) {
+  id = seen.value.id
+  game = access.match_to_manage(db, user, id)
+  seen.check_unchanged(shown(id, game))
+  if game.stage is :draft { fail calls.invalid("This match hasn't been opened yet.") }
+  db.matches.put(id, Match { ..game, stage: :closed })
+}
+
 export mutation delete(user: User, edit db: State, seen: Seen<ShownMatch>) {
   id = seen.value.id
   game = access.match_to_manage(db, user, id)
@@ -64,4 +91,5 @@ export mutation delete(user: User, edit db: State, seen: Seen<ShownMatch>) {
 
   seen.check_unchanged(shown(id, game))
   db.matches.remove(id)
+  db.references.remove(id)
 }

@@ -2,10 +2,12 @@
 // synced to a log on disk before the reply is sent.
 import time
 import server/members
+import server/private_rows { Private }
 import server/saved_state
 import server/store
 import ../share/terms { Terms }
 import ./roles { Role }
+import ./sheets { Sheet }
 
 // A form shows the message that follows each `where`.
 pub type UserName = Text
@@ -24,10 +26,14 @@ pub type Stage = draft | open | closed
 
 pub data Match { details: Details, stage: Stage = :draft }
 
+// The sheet's owner is the match's id. `corrected_at` is its last change since the match opened.
+pub data Reference { sheet: Private<Sheet>, corrected_at: Moment? = none }
+
 pub type State {
   // By user id. Show these to others, and not email addresses.
   pub names: store.Table<Text, UserName> = store.Table(),
-  pub matches: store.Table<Text, Match> = store.Table(),  // by id
+  pub matches: store.Table<Text, Match> = store.Table(),         // by id
+  pub references: store.Table<Text, Reference> = store.Table(),  // by match id
 }
 
 pub State is store.Tables
@@ -53,7 +59,7 @@ pub State is saved_state.Stored {
   // This runs after every change, whichever mutation made it. If a rule is broken, nothing is
   // saved.
   fn rules(before: State, after: State, edit tx: saved_state.Tx) {
-    State { names, matches } = after
+    State { names, matches, references } = after
     is_senior = tx.role >= Role.senior.rank()
 
     only_own_name = names.all_changes(before.names, (member_id, _, _) => member_id == tx.user_id)
@@ -64,6 +70,18 @@ pub State is saved_state.Stored {
 
     opened_matches_last = matches.all_changes(before.matches, (_, was, now) => is_lasting(was, now))
     tx.guard_rule("an opened match stays, and so do its terms", opened_matches_last)
+
+    references_are_untouched = references.all_changes(before.references, (_, _, _) => false)
+    tx.guard_rule(
+      "only a senior can change a reference list",
+      is_senior or references_are_untouched,
+    )
+
+    corrections_are_dated = references.all_changes(before.references, (id, _, reference) => {
+      not before.has_opened(id) or reference?.corrected_at == tx.now
+    })
+
+    tx.guard_rule("a change to an opened match's reference list is dated", corrections_are_dated)
   }
 }
 
@@ -71,4 +89,8 @@ fn is_lasting(was: Match?, now: Match?) -> Bool {
   previous = was else return true
   if previous.stage is :draft { return true }
   now is some(next) and next.stage != :draft and next.details.terms == previous.details.terms
+}
+
+fn State.has_opened(self, match_id: Str) -> Bool {
+  @matches.get(match_id) is some(game) and game.stage != :draft
 }

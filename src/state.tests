@@ -1,5 +1,11 @@
 // These tests break each rule in `State.rules` on purpose. The mutations never do, so nothing else
 // would notice if a rule were weakened or removed.
+import ../share/events { Entry }
+import ./pairing { event_at }
+
+fn one_shot(owner: Str) -> Private<Sheet> {
+  Private(owner, Sheet { entries: [Entry { id: 1, event: event_at(30) }] })
+}
 
 fn match_at(stage: Stage) -> Match {
   terms = Terms { sport: :football, from_minute: 0, to_minute: 15, tolerance: 3 }
@@ -9,7 +15,11 @@ fn match_at(stage: Stage) -> Match {
 // There's a match at each stage, whose id is that stage's name.
 fn sample_state() -> State {
   var sample = State {}
-  for stage in Stage.all { sample.matches.insert(stage.name, match_at(stage)) }
+  for stage in Stage.all {
+    sample.matches.insert(stage.name, match_at(stage))
+    sample.references.insert(stage.name, Reference { sheet: Private(stage.name, Sheet {}) })
+  }
+
   sample
 }
 
@@ -44,4 +54,19 @@ test "an opened match stays, and so do its terms" {
   expect not is_allowed("sam", db => db.matches.put(id, looser))
   expect not is_allowed("sam", db => db.matches.put(id, match_at(:draft)))
   expect not is_allowed("sam", db => db.matches.remove(id))
+}
+
+test "only a senior can change a reference list" {
+  longer = Reference { sheet: one_shot("draft") }
+  expect is_allowed("sam", db => db.references.put("draft", longer))
+  expect not is_allowed("ann", db => db.references.put("draft", longer))
+  expect not is_allowed("ann", db => db.references.remove("draft"))
+}
+
+test "a change to an opened match's reference list is dated" {
+  id = each("open", "closed")
+  dated = Reference { sheet: one_shot(id), corrected_at: Moment.epoch() }
+  expect is_allowed("sam", db => db.references.put(id, dated))
+  expect not is_allowed("sam", db => db.references.put(id, Reference { sheet: one_shot(id) }))
+  expect not is_allowed("sam", db => db.references.remove(id))
 }

@@ -1,0 +1,142 @@
+import tasks
+import server/scenarios { TestClient }
+import ./account { joined }
+import ./main { play }
+import ./matches { Details, derby, seen_match, senior }
+import ./pairing { event_at }
+
+with scenarios
+
+pub fn numbered(events: [Event], from: Int = 1) -> List<Entry> {
+  List.filled_by(events.size, i => Entry { id: from + i, event: events[i] })
+}
+
+pub fn derby_events() -> List<Event> {
+  [
+    event_at(30, :shot, 9),
+    event_at(75, :corner, 7),
+    event_at(150, :foul, 4),
+    event_at(299, :shot, 10),
+    event_at(420, :goal, 9),
+    event_at(500, :tackle, 5),
+  ]
+}
+
+// Sets up the derby with its reference list, and returns its id.
+pub fn drafted(sam: TestClient, details: Details = derby()) -> Text {
+  id = sam.send(Server.matches.create(details))
+  sam.send(Server.references.add(id, numbered(derby_events())))
+  id
+}
+
+pub fn opened(sam: TestClient, details: Details = derby()) -> Text {
+  id = drafted(sam, details)
+  sam.send(Server.matches.open(seen_match(sam, id)))
+  id
+}
+
+test "a match needs a reference list to open, and keeps one" {
+  play(() => {
+    (sam, ann, entries) = (senior("sam"), joined("ann"), numbered([event_at(30)]))
+    id = sam.send(Server.matches.create(derby()))
+    expect sam.send(Server.matches.open(seen_match(sam, id))) fails e
+      and e.message.contains("Enter the reference list")
+    expect sam.send(Server.matches.close(seen_match(sam, id))) fails e
+      and e.message.contains("hasn't been opened")
+    sam.send(Server.references.add(id, entries))
+    sam.send(Server.matches.open(seen_match(sam, id)))
+    expect ann.send(Server.matches.list()).size == 1
+    expect sam.send(Server.references.remove(id, Seen.of(entries[0]))) fails e
+      and e.message.contains("can't be empty")
+  })
+}
+
+test "an opened match can be renamed, but not deleted or given another tolerance" {
+  play(() => {
+    sam = senior("sam")
+    id = opened(sam)
+    var changed = derby()
+    changed.terms.tolerance = 9
+    expect sam.send(Server.matches.update(id, Edit.of(derby(), changed))) fails e
+      and e.message.contains("are fixed")
+    expect sam.send(Server.matches.delete(seen_match(sam, id))) fails e
+      and e.message.contains("not deleted")
+    _ = sam.send(Server.matches.update(id, Edit.of(derby(), Details {
+      ..derby(),
+      title: "Replay",
+    })))
+  })
+}
+
+test "events have to fit their match, whichever of the two changes" {
+  play(() => {
+    sam = senior("sam")
+    id = drafted(sam)
+    stray = each(event_at(601), event_at(60, :lineout))
+    expect sam.send(Server.references.add(id, numbered([event_at(1), stray], from: 50))) fails e
+      and e.kind is :invalid
+    expect sam.send(Server.references.change(id, 1, Edit.of(event_at(30), stray))) fails e
+      and e.kind is :invalid
+    expect sam.send(Server.references.list(id)) == numbered(derby_events())
+
+    var shorter = derby()
+    shorter.terms.to_minute = 8
+    expect sam.send(Server.matches.update(id, Edit.of(derby(), shorter))) fails e
+      and e.message.contains("8:20 is outside")
+  })
+}
+
+test "a list holds 1,000 events, and no more" {
+  play(() => {
+    sam = senior("sam")
+    id = sam.send(Server.matches.create(derby()))
+    sam.send(Server.references.add(id, numbered(List.filled(1_000, event_at(1)))))
+    expect sam.send(Server.references.add(id, numbered([event_at(2)], from: 1_001))) fails e
+      and e.message == "A list can hold up to 1,000 events."
+  })
+}
+
+test "seniors who add at once lose nothing, and an entry that's sent again is kept once" {
+  play(() => {
+    seniors = ["sam", "sue", "sid"].map(name => senior(name))
+    id = drafted(seniors[0])
+    simulate(only: [], () => {
+      _ = tasks.map_index(6, i => {
+        seniors[i % 3].post_call(
+          Server.references.add(id, numbered([event_at(9)], from: 50 + i / 2))
+        )
+      })
+    })
+
+    expect seniors[0].send(Server.references.list(id)).size == 6 + 3
+  })
+}
+
+test "an event that someone else has changed isn't overwritten or removed unseen" {
+  play(() => {
+    (sam, sue) = (senior("sam"), senior("sue"))
+    (id, first) = (drafted(sam), Entry { id: 1, event: event_at(30) })
+    retiming = Server.references.change(id, 1, Edit.of(first.event, event_at(31)))
+    _ = sue.send(retiming)
+    expect sam.send(retiming) fails e and e.code == "changed_elsewhere"
+    expect sam.send(Server.references.remove(id, Seen.of(first))) fails e
+      and e.code == "changed_elsewhere"
+  })
+}
+
+test "a trainee can't read or change a reference list, or close its match" {
+  play(() => {
+    (sam, ann, first) = (senior("sam"), joined("ann"), Entry { id: 1, event: event_at(30) })
+    id = opened(sam)
+    replies = [
+      ann.post_call(Server.references.list(id)),
+      ann.post_call(Server.references.add(id, [first])),
+      ann.post_call(Server.references.change(id, 1, Edit.of(first.event, first.event))),
+      ann.post_call(Server.references.remove(id, Seen.of(first))),
+      ann.post_call(Server.matches.close(seen_match(sam, id))),
+      ann.post_call(Server.matches.open(seen_match(sam, id))),
+    ]
+
+    expect replies.all(reply => reply.contains("That's only for senior loggers."))
+  })
+}

@@ -1,0 +1,48 @@
+// A sheet is one person's list of events: either a reference list or a trainee's log.
+import calls { Edit, Seen }
+import ../share/events { Entry, Event, misfit }
+import ../share/terms { Terms }
+
+const max_entries = 1_000
+
+// The entries are in the order that they were added.
+pub data Sheet { entries: List<Entry> = [] }
+
+pub fn Sheet.events(self) -> List<Event> { @entries.map(entry => entry.event) }
+
+pub fn Sheet.first_misfit(self, terms: Terms) -> Text? {
+  @entries.filter_map(entry => misfit(entry.event, terms)).first()
+}
+
+// Skips any entry that's already there, since the page may be sending it again.
+pub fn Sheet.add(edit self, entries: [Entry], terms: Terms) {
+  for entry in entries {
+    if @position_of(entry.id) is not none { continue }
+    check_fits(entry.event, terms)
+    if @entries.size >= max_entries {
+      fail calls.invalid("A list can hold up to {max_entries.with_commas()} events.")
+    }
+
+    @entries.push(entry)
+  }
+}
+
+pub fn Sheet.change(edit self, id: Int, change: Edit<Event>, terms: Terms) -> Event {
+  position = @position_of(id) else fail calls.not_found("That event has been removed.")
+  event = change.over(@entries[position].event)
+  check_fits(event, terms)
+  @entries[position].event = event
+  event
+}
+
+pub fn Sheet.remove(edit self, seen: Seen<Entry>) {
+  position = @position_of(seen.value.id) else return
+  seen.check_unchanged(@entries[position])
+  _ = @entries.remove(position)
+}
+
+fn Sheet.position_of(self, id: Int) -> Size? { @entries.find_where(entry => entry.id == id) }
+
+fn check_fits(event: Event, terms: Terms) {
+  if misfit(event, terms) is some(reason) { fail calls.invalid(reason) }
+}
