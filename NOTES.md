@@ -38,6 +38,6 @@ Saved data:
 - A list holds up to 1,000 events. An empty log can't be handed in, and the reference list of an opened match can't be empty.
 - Closing a match stops new logs. Those that were started can still be finished, and a closed match can be opened again.
 - A due date can't be set in the past. It doesn't stop a hand-in, which is just shown as late, by the reader's calendar.
-- Before hand-in, a senior sees how many entries a log has, but not what they are.
+- Before hand-in, a senior sees that a log has been started, but not what's in it.
 - A report may suggest that a miss and an extra were the same event, logged as another kind or a little too far off. That never changes a count.
 - A trainee who is made a senior sees every reference list, and can't go on with an unfinished log. If they're made a trainee again, the app doesn't know what they saw.

@@ -5,7 +5,7 @@ import server/backend { User }
 import server/private_rows
 import ./roles { Role }
 import ./sheets { Sheet }
-import ./state { Match, State }
+import ./state { Log, Match, State }
 
 pub fn is_senior(user: User) -> Bool { user.role >= Role.senior.rank() }
 
@@ -37,7 +37,12 @@ pub fn match_to_manage(db: State, user: User, id: Str) -> Match {
 
 // This is the only way to a reference list. It returns none if the user may not see it.
 pub fn reference(db: State, user: User, match_id: Str) -> Sheet? {
-  if not is_senior(user) { return none }
+  // A trainee can't see the reference list until their own log is locked.
+  claim if result is not none and user.role < Role.senior.rank() {
+    db.logs.row((match_id, user.id))?.handed_in_at is not none
+  }
+
+  if not is_senior(user) and own_log(db, user, match_id)?.is_locked() != true { return none }
   saved = try db.references.get(match_id)
   saved.sheet.read(private_rows.read_as(match_id))
 }
@@ -45,4 +50,37 @@ pub fn reference(db: State, user: User, match_id: Str) -> Sheet? {
 pub fn reference_to_manage(db: State, user: User, match_id: Str) -> (Match, Sheet) {
   game = match_to_manage(db, user, match_id)
   (game, reference(db, user, match_id) else panic("every match has a reference list"))
+}
+
+// ## Logs
+
+pub fn own_log(db: State, user: User, match_id: Str) -> Log? { db.logs.get((match_id, user.id)) }
+
+// This is the only way to a log's entries. It returns none if the user may not see them.
+pub fn log_sheet(user: User, log: Log) -> Sheet? {
+  // Besides its trainee, only seniors can read a log, and only once it's been handed in.
+  claim (result is not none)
+    == (log.sheet.owner == user.id
+      or (user.role >= Role.senior.rank() and log.handed_in_at is not none))
+
+  may_read = log.sheet.owner == user.id or (is_senior(user) and log.is_locked())
+  if may_read { log.sheet.read(private_rows.read_as(log.sheet.owner)) } else { none }
+}
+
+pub fn match_to_log(db: State, user: User, id: Str) -> Match {
+  if is_senior(user) {
+    fail calls.forbidden("Seniors can see the answers, so only trainees keep logs.")
+  }
+
+  visible_match(db, user, id)
+}
+
+pub fn log_to_write(db: State, user: User, match_id: Str) -> (Match, Log, Sheet) {
+  game = match_to_log(db, user, match_id)
+  log = own_log(db, user, match_id) else fail calls.invalid("You haven't started this log yet.")
+  if log.is_locked() {
+    fail calls.forbidden("You've handed this log in, so it's locked.")
+  }
+
+  (game, log, log_sheet(user, log) else panic("a log is saved under its owner's id"))
 }

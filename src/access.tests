@@ -2,7 +2,9 @@ import server/access_test { Customer }
 import server/scenarios { anonymous }
 import server/two_worlds
 import ./account { joined, signed_in }
+import ./logs { started }
 import ./main { play }
+import ./pairing { event_at }
 import ./people { invited }
 import ./references { drafted, opened }
 
@@ -14,6 +16,7 @@ test "each route keeps users apart" with scenarios {
     :shared("/_calls/account/join"),
     :shared("/_calls/reset/*"),
     :shared("/_calls/matches/list"),
+    :shared_input("/_calls/logs/*", "match_id"),  // Every trainee logs the same matches.
   ])
 }
 
@@ -45,7 +48,8 @@ fn set_up_users(name: Str) -> Customer {
   expect signed_out.post("/_calls/sign_out", "").status() == 204
   ((clerk, _), (leaver, leaver_id)) =
     (invited("clerk-{name}", :senior), invited("left-{name}", :senior))
-  _ = (drafted(admin), opened(admin))
+  (_, begun) = (drafted(admin), opened(admin))
+  started(user, begun, [event_at(31)])
   Customer {
     people: [user],
     staff: [copy admin, copy clerk],  // They may see every user's data.

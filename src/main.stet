@@ -18,7 +18,7 @@ import ./routes
 import ./state { database }
 
 // No other code can look inside a saved list. This doesn't cover a copy that it's been given.
-claim never uses private_rows.read_as except [access.reference]
+claim never uses private_rows.read_as except [access.reference, access.log_sheet]
 
 fn main() {
   system.private_file_modes()  // so that this machine's other users can't read what it saves

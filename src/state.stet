@@ -29,11 +29,17 @@ pub data Match { details: Details, stage: Stage = :draft }
 // The sheet's owner is the match's id. `corrected_at` is its last change since the match opened.
 pub data Reference { sheet: Private<Sheet>, corrected_at: Moment? = none }
 
+// The sheet's owner is the trainee. Handing a log in locks it.
+pub data Log { sheet: Private<Sheet>, started_at: Moment, handed_in_at: Moment? = none }
+
+pub fn Log.is_locked(self) -> Bool { @handed_in_at is not none }
+
 pub type State {
   // By user id. Show these to others, and not email addresses.
   pub names: store.Table<Text, UserName> = store.Table(),
   pub matches: store.Table<Text, Match> = store.Table(),         // by id
   pub references: store.Table<Text, Reference> = store.Table(),  // by match id
+  pub logs: store.Table<(Text, Text), Log> = store.Table(),      // by match id and trainee id
 }
 
 pub State is store.Tables
@@ -59,7 +65,7 @@ pub State is saved_state.Stored {
   // This runs after every change, whichever mutation made it. If a rule is broken, nothing is
   // saved.
   fn rules(before: State, after: State, edit tx: saved_state.Tx) {
-    State { names, matches, references } = after
+    State { names, matches, references, logs } = after
     is_senior = tx.role >= Role.senior.rank()
 
     only_own_name = names.all_changes(before.names, (member_id, _, _) => member_id == tx.user_id)
@@ -82,6 +88,19 @@ pub State is saved_state.Stored {
     })
 
     tx.guard_rule("a change to an opened match's reference list is dated", corrections_are_dated)
+
+    only_own_logs =
+      logs.all_changes(before.logs, (key, _, _) => key.1 == tx.user_id and not is_senior)
+    tx.guard_rule("only its trainee can write or lock a log", only_own_logs)
+
+    locked_logs_last = logs.all_old_rows(before.logs, log => log.handed_in_at is none)
+    tx.guard_rule("a locked log never changes", locked_logs_last)
+
+    started_while_open = logs.all_changes(before.logs, (key, was, _) => {
+      was is not none or matches.get(key.0)?.stage == :open
+    })
+
+    tx.guard_rule("a log can be started only while its match is open", started_while_open)
   }
 }
 

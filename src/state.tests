@@ -12,7 +12,12 @@ fn match_at(stage: Stage) -> Match {
   Match { details: Details { title: "Derby", terms }, stage }
 }
 
-// There's a match at each stage, whose id is that stage's name.
+fn log_of(owner: Str, handed_in_at: Moment? = none) -> Log {
+  Log { sheet: one_shot(owner), started_at: Moment.epoch(), handed_in_at }
+}
+
+// There's a match at each stage, whose id is that stage's name. On the closed one, Ann has an
+// unfinished log and Bo has a locked one.
 fn sample_state() -> State {
   var sample = State {}
   for stage in Stage.all {
@@ -20,6 +25,8 @@ fn sample_state() -> State {
     sample.references.insert(stage.name, Reference { sheet: Private(stage.name, Sheet {}) })
   }
 
+  sample.logs.insert(("closed", "ann"), log_of("ann"))
+  sample.logs.insert(("closed", "bo"), log_of("bo", Moment.epoch()))
   sample
 }
 
@@ -69,4 +76,26 @@ test "a change to an opened match's reference list is dated" {
   expect is_allowed("sam", db => db.references.put(id, dated))
   expect not is_allowed("sam", db => db.references.put(id, Reference { sheet: one_shot(id) }))
   expect not is_allowed("sam", db => db.references.remove(id))
+}
+
+test "only its trainee can write or lock a log" {
+  locked = log_of("ann", Moment.epoch())
+  expect is_allowed("ann", db => db.logs.put(("closed", "ann"), locked))
+  expect not is_allowed(each("bo", "sam"), db => db.logs.put(("closed", "ann"), locked))
+  expect not is_allowed("sam", db => db.logs.put(("open", "sam"), log_of("sam")))
+}
+
+test "a locked log never changes" {
+  emptied = Log { ..log_of("bo", Moment.epoch()), sheet: Private("bo", Sheet {}) }
+  expect not is_allowed("bo", db => db.logs.put(("closed", "bo"), emptied))
+  expect not is_allowed("bo", db => db.logs.put(("closed", "bo"), log_of("bo")))
+  expect not is_allowed("bo", db => db.logs.remove(("closed", "bo")))
+}
+
+test "a log can be started only while its match is open" {
+  expect is_allowed("cy", db => db.logs.put(("open", "cy"), log_of("cy")))
+  expect not is_allowed(
+    "cy",
+    db => db.logs.put((each("draft", "closed", "gone"), "cy"), log_of("cy")),
+  )
 }

@@ -1,0 +1,102 @@
+import tasks
+import server/scenarios { TestClient, kill }
+import ./account { joined }
+import ./main { play }
+import ./matches { seen_match, senior }
+import ./pairing { event_at }
+import ./references { drafted, numbered, opened }
+
+with scenarios
+
+pub fn started(trainee: TestClient, match_id: Str, events: [Event]) {
+  trainee.send(Server.logs.start(match_id))
+  trainee.send(Server.logs.add(match_id, numbered(events)))
+}
+
+pub fn handed_in(trainee: TestClient, match_id: Str, events: [Event]) {
+  started(trainee, match_id, events)
+  trainee.send(Server.logs.hand_in(match_id, Seen.of(numbered(events))))
+}
+
+test "a locked log refuses every change, even after a restart" {
+  play(() => {
+    (id, ann, entries) = (opened(senior("sam")), joined("ann"), numbered([event_at(30)]))
+    handed_in(ann, id, [event_at(30)])
+    kill()
+    scenarios.start([])
+    ann.send(Server.logs.start(id))
+    replies = [
+      ann.post_call(Server.logs.add(id, numbered([event_at(40)], from: 2))),
+      ann.post_call(Server.logs.change(id, 1, Edit.of(event_at(30), event_at(31)))),
+      ann.post_call(Server.logs.remove(id, Seen.of(entries[0]))),
+      ann.post_call(Server.logs.hand_in(id, Seen.of(entries))),
+    ]
+
+    expect replies.all(reply => reply.contains("You've handed this log in, so it's locked."))
+    log = ann.send(Server.logs.mine(id))
+    expect log.entries == entries and log.status is :handed_in(_)
+  })
+}
+
+test "an empty log, or one that has changed on another device, isn't handed in" {
+  play(() => {
+    (id, ann) = (opened(senior("sam")), joined("ann"))
+    started(ann, id, [])
+    expect ann.send(Server.logs.hand_in(id, Seen.of(numbered([])))) fails e
+      and e.message.contains("at least one event")
+    ann.send(Server.logs.add(id, numbered([event_at(30), event_at(40)])))
+    expect ann.send(Server.logs.hand_in(id, Seen.of(numbered([event_at(30)])))) fails e
+      and e.message.contains("has changed since")
+  })
+}
+
+test "of an entry and a hand-in that race, exactly one is saved" {
+  play(() => {
+    (id, ann) = (opened(senior("sam")), joined("ann"))
+    started(ann, id, [event_at(30)])
+    racing = [
+      Server.logs.add(id, numbered([event_at(40)], from: 2)),
+      Server.logs.hand_in(id, Seen.of(numbered([event_at(30)]))),
+    ]
+
+    replies = simulate(only: [], () => tasks.map_index(2, i => ann.post_call(racing[i])))
+    expect replies.count(reply => reply.status() == 200) == 1
+    log = ann.send(Server.logs.mine(id))
+    expect log.entries.size == if log.status is :handed_in(_) { 1 } else { 2 }
+  })
+}
+
+test "an entry is saved once, even if the server crashes or its disk fails" {
+  play(() => {
+    (id, ann, entries) = (opened(senior("sam")), joined("ann"), numbered([event_at(30)]))
+    started(ann, id, [])
+    _ = simulate(() => ann.post_call(Server.logs.add(id, entries)))
+    ann.send(Server.logs.add(id, entries))
+    expect ann.send(Server.logs.mine(id)).entries == entries
+  })
+}
+
+test "closing a match stops new logs, and lets those that were started finish" {
+  play(() => {
+    (sam, ann, bo) = (senior("sam"), joined("ann"), joined("bo"))
+    id = opened(sam)
+    started(ann, id, [])
+    sam.send(Server.matches.close(seen_match(sam, id)))
+    handed_in(ann, id, [event_at(30)])
+    expect bo.send(Server.logs.start(id)) fails e and e.message.contains("too late to start")
+    expect bo.send(Server.logs.add(id, [])) fails e and e.message.contains("haven't started")
+
+    sam.send(Server.matches.open(seen_match(sam, id)))
+    started(bo, id, [])
+    expect bo.send(Server.logs.mine(id)).entries.is_empty()
+  })
+}
+
+test "nobody logs a draft, and a senior logs nothing" {
+  play(() => {
+    (sam, ann) = (senior("sam"), joined("ann"))
+    expect ann.send(Server.logs.start(drafted(sam))) fails e and e.kind is :not_found
+    expect ann.send(Server.logs.mine(drafted(sam))) fails e and e.kind is :not_found
+    expect sam.send(Server.logs.start(opened(sam))) fails e and e.kind is :forbidden
+  })
+}
