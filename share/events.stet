@@ -5,6 +5,8 @@ import ./terms { Terms }
 
 pub type Shirt = Int where 1 <= it <= 99, "Enter a shirt number from 1 to 99."
 
+pub fn parse_shirt(text: Str) -> Shirt? { Shirt.of(try text.trim().parse_digits(10)) }
+
 pub data Event { at: MatchTime, kind: Kind, shirt: Shirt }
 
 // An event in somebody's list. The page picks its id, so that sending it again can't add it twice.

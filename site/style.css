@@ -24,3 +24,21 @@ h1, h2, h3 { overflow-wrap: anywhere }
 .briefing { max-width: 48rem; padding-inline-start: .9rem; border-inline-start: 3px solid var(--border); white-space: pre-line; overflow-wrap: anywhere }
 .match-form { max-width: 48rem }
 .field-grid { display: grid; grid-template-columns: repeat(auto-fill, minmax(9.5rem, 1fr)); gap: 1rem; margin: 0; padding: 0; border: 0 }
+
+/* Events */
+.clock { font-variant-numeric: tabular-nums; font-weight: 600 }
+.shirt { display: inline-grid; place-items: center; min-width: 1.75rem; height: 1.5rem; border-radius: .35rem .35rem .6rem .6rem; background: var(--secondary); font-size: .85em; font-weight: 700; font-variant-numeric: tabular-nums }
+
+/* Logging */
+.workbench { display: grid; gap: 2rem; align-items: start; grid-template-columns: minmax(0, 1fr) }
+@media (min-width: 56rem) { .workbench { grid-template-columns: minmax(0, 1fr) minmax(0, 1fr) } }
+.workbench h2 { font-size: 1.1rem }
+.entries { max-height: 32rem }
+.kinds { display: grid; grid-template-columns: repeat(auto-fill, minmax(7.5rem, 1fr)); gap: .5rem }
+.kinds button { justify-content: space-between; min-height: 2.75rem; padding-inline: .6rem }
+.kinds button[aria-pressed=true] { background: var(--primary); border-color: var(--primary); color: var(--primary-foreground) }
+.pad-fields { display: grid; grid-template-columns: 3fr 2fr auto; gap: .75rem; align-items: start }
+.pad-fields input { width: 100%; height: 3rem; font-size: 1.35rem; font-weight: 600; font-variant-numeric: tabular-nums }
+.pad-fields button { height: 3rem; margin-top: 1.65rem; padding-inline: 1.25rem }
+.kinds button[aria-pressed=true] kbd { color: inherit }
+.pad-fields input::placeholder { font-weight: 400 }

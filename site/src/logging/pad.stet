@@ -1,0 +1,79 @@
+// The pad on which events are logged. It's made for the keyboard: 1205, S, 9 and Enter log a shot
+// by number 9 at 12:05.
+import calls
+import ../../../share/events { Event, misfit, parse_shirt }
+import ../../../share/match_time
+import ../../../share/sports { Kind }
+import ../../../share/terms { Terms }
+import ../layout { Field }
+
+pub view Pad(terms: Terms, on.log: Event) {
+  // These hold text, so that a typing slip stays there to be mended.
+  var time = ""
+  var shirt = ""
+  var kind: Kind? = none
+
+  fn pick(picked: Kind) {
+    @kind = picked
+    Window.focus(if @time.is_blank() { "pad-time" } else { "pad-shirt" })
+  }
+
+  // Neither field takes letters, so those are free to pick a kind while someone is typing.
+  fn press(key: KeyEvent) {
+    if key.ctrl or key.alt or key.meta { return }
+    picked = terms.sport.kinds().first_where(it => it.hotkey == key.key.lower_ascii()) else return
+    key.prevent_default()
+    pick(picked)
+  }
+
+  fn log() {
+    event = Event {
+      at: match_time.parse(@time) else fail calls.invalid("Enter a clock time, such as 12:05."),
+      kind: @kind else fail calls.invalid("Choose what happened."),
+      shirt: parse_shirt(@shirt) else fail calls.invalid("Enter a shirt number from 1 to 99."),
+    }
+
+    if misfit(event, terms) is some(reason) { fail calls.invalid(reason) }
+    on.log(event)
+    (@time, @kind, @shirt) = ("", none, "")
+    Window.focus("pad-time")
+  }
+
+  <form class="card pad" aria-label="Log an event" on.keydown={press(event)} on.submit={log()}>
+    <div class="kinds" role="group" aria-label="What happened">
+      for choice in terms.sport.kinds() {
+        <button
+          type="button"
+          aria-label={choice.label}
+          aria-pressed={@kind == choice}
+          on.click={pick(choice)}
+        >
+          {choice.label}
+          <kbd class="wide-only">{choice.hotkey.upper_ascii()}</kbd>
+        </button>
+      }
+    </div>
+    <div class="pad-fields">
+      <Field
+        label="Clock"
+        id="pad-time"
+        inputmode="numeric"
+        autocomplete="off"
+        placeholder="mm:ss"
+        value={edit @time}
+      />
+      <Field
+        label="Shirt"
+        id="pad-shirt"
+        inputmode="numeric"
+        autocomplete="off"
+        placeholder="No."
+        value={edit @shirt}
+      />
+      <button class="primary">"Log it"</button>
+    </div>
+    <small class="muted wide-only">
+      "Type the time, the event's letter and the shirt, then press Enter. 1205 will do for 12:05."
+    </small>
+  </form>
+}

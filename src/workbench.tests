@@ -1,0 +1,110 @@
+// Scenes for the pad and the list of events, which seniors and trainees share.
+import test_tabs { BrowserTab, css }
+import server/scenarios { becomes_true, wait }
+import ./main { play }
+import ./matches { derby, senior }
+import ./references { drafted }
+
+with scenarios
+
+pub fn log_by_pad(tab: BrowserTab, time: Str, kind: Str, shirt: Str) {
+  tab.type("Clock", time)
+  tab.click(kind)
+  tab.type("Shirt", shirt)
+  tab.click("Log it")
+}
+
+// Each row of the list of events, as in "0:30 Shot 9".
+pub fn listed_events(tab: BrowserTab) -> List<Text> {
+  tab.texts(css(".entries :is(.clock, .kind-name, .shirt)")).chunks(3).map(parts => parts.join(" "))
+}
+
+fn open_empty_match() -> BrowserTab {
+  sam = senior("sam")
+  sam.open_tab("/matches/{sam.send(Server.matches.create(derby()))}")
+}
+
+test "a senior logs by mouse and by keyboard, and opens the match" with test_tabs {
+  play(() => {
+    tab = open_empty_match()
+    log_by_pad(tab, "2:05", "Corner", "7")
+    expect tab.is_focused("Clock") and tab.value("Clock") == "" and tab.value("Shirt") == ""
+    for key in ["0", "3", "0", "s", "1", "0", "enter"] { tab.press(key) }
+    expect listed_events(tab) == ["2:05 Corner 7", "0:30 Shot 10"] and tab.is_visible("2 events")
+
+    tab.click("Open to trainees")
+    tab.click("Open it")
+    expect tab.texts(css("h1 .badge")) == ["Open"]
+    tab.click("Close match")
+    expect tab.texts(css("h1 .badge")) == ["Closed"]
+  })
+}
+
+test "each mistake on the pad is explained, and nothing is logged" with test_tabs {
+  play(() => {
+    tab = open_empty_match()
+    (time, shirt, reason) = each(
+      ("", "9", "Enter a clock time, such as 12:05."),
+      ("2:75", "9", "Enter a clock time, such as 12:05."),
+      ("10:01", "9", "10:01 is outside this match's clock, which runs from 0:00 to 10:00."),
+      ("2:05", "", "Enter a shirt number from 1 to 99."),
+      ("2:05", "100", "Enter a shirt number from 1 to 99."),
+    )
+
+    log_by_pad(tab, time, "Shot", shirt)
+    expect tab.has_text(css(".pad"), reason) and tab.is_visible("0 events")
+    expect tab.value("Clock") == time
+  })
+}
+
+test "an event is edited, removed and brought back" with test_tabs {
+  play(() => {
+    tab = open_empty_match()
+    log_by_pad(tab, "2:05", "Corner", "7")
+    tab.click("Edit Corner by 7 at 2:05")
+    tab.type("Time on the clock", "2:15")
+    tab.type("Kind of event", "cross")
+    tab.click("Save")
+    expect listed_events(tab) == ["2:15 Cross 7"]
+    tab.click("Remove Cross by 7 at 2:15")
+    expect listed_events(tab).is_empty()
+    tab.click("Undo")
+    expect listed_events(tab) == ["2:15 Cross 7"] and tab.is_visible("1 event")
+  })
+}
+
+test "logging goes on through a bad network, and each event is saved once" with test_tabs {
+  play(() => {
+    tab = open_empty_match()
+    tab.set_network(each(:lost_request(1), :lost_reply(1), :late_request(5s), :repeat(5s)))
+    log_by_pad(tab, "1:00", "Shot", "9")
+    log_by_pad(tab, "1:01", "Save", "1")
+    expect listed_events(tab) == ["1:01 Save 1", "1:00 Shot 9"]
+    wait(45s)
+    expect listed_events(tab) == ["1:01 Save 1", "1:00 Shot 9"] and tab.is_visible("2 events")
+  })
+}
+
+test "what's logged in a long outage is kept, to be sent again" with test_tabs {
+  play(() => {
+    tab = open_empty_match()
+    tab.set_network(:offline)
+    log_by_pad(tab, "1:00", "Shot", "9")
+    wait(2m)
+    tab.set_network(:ok)
+    expect becomes_true(1m, () => tab.is_visible("1 event couldn't be saved"))
+    expect tab.is_visible("Not saved yet") and tab.is_visible("0 events")
+    tab.click("Try again")
+    expect becomes_true(1m, () => tab.is_visible("1 event")) and not tab.is_visible("Try again")
+  })
+}
+
+test "one senior sees another's events arrive" with test_tabs {
+  play(() => {
+    (sam, sue) = (senior("sam"), senior("sue"))
+    address = "/matches/{drafted(sam)}"
+    (first, second) = (sam.open_tab(address), sue.open_tab(address))
+    log_by_pad(first, "9:59", "Card", "3")
+    expect becomes_true(5s, () => listed_events(second).first() == "9:59 Card 3")
+  })
+}
