@@ -3,6 +3,8 @@
 /* The build works out the page's colors from this one. `stet doc PAGE-PARTS.look` has the other settings, and the classes. */
 @palette { color: #2447c9 }
 
+:root { --gallery: light-dark(#111b3d, #1b2650) }
+
 .sign-in { width: 100%; max-width: 24rem; margin-inline: auto }
 .signed-out { visibility: hidden }
 .sign-in-again { width: 26rem; border: 0; background: none; box-shadow: none }
@@ -42,3 +44,12 @@ h1, h2, h3 { overflow-wrap: anywhere }
 .pad-fields button { height: 3rem; margin-top: 1.65rem; padding-inline: 1.25rem }
 .kinds button[aria-pressed=true] kbd { color: inherit }
 .pad-fields input::placeholder { font-weight: 400 }
+
+/* The stopwatch looks like a broadcast's clock, in light and dark alike. */
+.stopwatch { display: flex; align-items: center; gap: .25rem; padding: .6rem .9rem; border-radius: calc(var(--radius) * 1.5); background: var(--gallery); color: white }
+.stopwatch input { width: 6.5ch; height: auto; padding: 0 .3rem; border-color: transparent; background: none; box-shadow: none; color: inherit; font-size: 2.1rem; font-weight: 700; font-variant-numeric: tabular-nums }
+.stopwatch input:hover:not([readonly]) { border-color: #ffffff55 }
+.stopwatch.running input { color: #8ff0b4 }
+.stopwatch button { background: #ffffff1f; color: inherit }
+.stopwatch button.ghost { background: none }
+.stopwatch button:hover { background: #ffffff38 }

@@ -108,3 +108,32 @@ test "one senior sees another's events arrive" with test_tabs {
     expect becomes_true(5s, () => listed_events(second).first() == "9:59 Card 3")
   })
 }
+
+test "the stopwatch stamps an event when its kind is picked, and not when it's sent"
+    with test_tabs {
+  play(() => {
+    tab = open_empty_match()
+    tab.type("Stopwatch", "2:00")
+    tab.click("Start")
+    wait(12_500ms)
+    tab.press("f")
+    wait(4s)
+    for key in ["4", "enter", "space"] { tab.press(key) }
+    wait(30s)
+    tab.click("Back a second")
+    expect tab.value("Stopwatch") == "2:15"
+
+    log_by_pad(tab, "1:00", "Shot", "9")
+    expect listed_events(tab) == ["2:12 Foul 4", "1:00 Shot 9"]
+  })
+}
+
+test "the stopwatch stops where the match's clock does" with test_tabs {
+  play(() => {
+    tab = open_empty_match()
+    tab.type("Stopwatch", "9:55")
+    tab.click("Start")
+    wait(20s)
+    expect tab.value("Stopwatch") == "10:00" and tab.is_enabled("Start")
+  })
+}

@@ -1,11 +1,12 @@
 // The pad on which events are logged. It's made for the keyboard: 1205, S, 9 and Enter log a shot
-// by number 9 at 12:05.
+// by number 9 at 12:05. With the stopwatch running, S, 9 and Enter are enough.
 import calls
 import ../../../share/events { Event, misfit, parse_shirt }
 import ../../../share/match_time
 import ../../../share/sports { Kind }
 import ../../../share/terms { Terms }
 import ../layout { Field }
+import ./stopwatch { Stopwatch, stopwatch }
 
 pub view Pad(terms: Terms, on.log: Event) {
   // These hold text, so that a typing slip stays there to be mended.
@@ -13,14 +14,33 @@ pub view Pad(terms: Terms, on.log: Event) {
   var shirt = ""
   var kind: Kind? = none
 
+  // The last time that came from the stopwatch. One that was typed by hand is never replaced.
+  var stamp = ""
+  live watch = stopwatch(terms)
+
+  fn toggle_watch() {
+    @watch.toggle()
+    Window.focus("pad-time")
+  }
+
   fn pick(picked: Kind) {
     @kind = picked
+    if @watch.is_in_use and (@time.is_blank() or @time == @stamp) {
+      @stamp = "{@watch.reading()}"
+      @time = @stamp
+    }
+
     Window.focus(if @time.is_blank() { "pad-time" } else { "pad-shirt" })
   }
 
-  // Neither field takes letters, so those are free to pick a kind while someone is typing.
+  // Neither field takes letters or spaces, so those work as shortcuts while someone is typing.
   fn press(key: KeyEvent) {
     if key.ctrl or key.alt or key.meta { return }
+    if key.key == " " and key.in_text_field {
+      key.prevent_default()
+      return @watch.toggle()
+    }
+
     picked = terms.sport.kinds().first_where(it => it.hotkey == key.key.lower_ascii()) else return
     key.prevent_default()
     pick(picked)
@@ -39,6 +59,7 @@ pub view Pad(terms: Terms, on.log: Event) {
     Window.focus("pad-time")
   }
 
+  <Stopwatch watch={@watch} on.toggle={toggle_watch()}/>
   <form class="card pad" aria-label="Log an event" on.keydown={press(event)} on.submit={log()}>
     <div class="kinds" role="group" aria-label="What happened">
       for choice in terms.sport.kinds() {
@@ -73,7 +94,11 @@ pub view Pad(terms: Terms, on.log: Event) {
       <button class="primary">"Log it"</button>
     </div>
     <small class="muted wide-only">
-      "Type the time, the event's letter and the shirt, then press Enter. 1205 will do for 12:05."
+      if @watch.is_in_use {
+        "Press the event's letter as it happens, then type the shirt and press Enter. Space starts and pauses the stopwatch."
+      } else {
+        "Type the time (1205 will do for 12:05), the event's letter and the shirt, then press Enter. Or start the stopwatch with the recording, and it fills in the time."
+      }
     </small>
   </form>
 }

@@ -1,0 +1,79 @@
+// A stopwatch to run alongside the recording, so that the pad can fill in each event's time.
+import icons { Icon }
+import ../../../share/match_time { MatchTime }
+import ../../../share/terms { Terms }
+
+pub helper stopwatch(terms: Terms) {
+  // It read `set_to` at the moment `running_since`, which is none while it's paused.
+  var set_to = Duration.from_ms(terms.from_minute * 60_000)
+  var running_since: Moment? = none
+
+  pub var shown = MatchTime { seconds: terms.from_minute * 60 }
+  pub var is_in_use = false
+  pub live is_running = @running_since is not none
+
+  fn elapsed() -> Duration {
+    if @running_since is some(since) { @set_to + (Clock.now() - since) } else { @set_to }
+  }
+
+  // This asks the device's clock, since a browser slows the ticks while the recording has the
+  // screen.
+  pub fn reading() -> MatchTime {
+    MatchTime {
+      seconds: (elapsed().ms() / 1_000).clamp(terms.from_minute * 60, terms.to_minute * 60),
+    }
+  }
+
+  fn restart_from(time: Duration, is_to_run: Bool) {
+    @set_to =
+      Duration.from_ms(time.ms().clamp(terms.from_minute * 60_000, terms.to_minute * 60_000))
+    @running_since = if is_to_run { Clock.now() } else { none }
+    @shown = reading()
+  }
+
+  pub fn toggle() {
+    @is_in_use = true
+    restart_from(elapsed(), not @is_running)
+  }
+
+  pub fn set(time: MatchTime) {
+    restart_from(Duration.from_ms(time.seconds * 1_000), @is_running)
+  }
+
+  pub fn nudge(by: Duration) { restart_from(elapsed() + by, @is_running) }
+
+  task tick {
+    run while @is_running
+
+    while @shown.seconds < terms.to_minute * 60 {
+      await sleep(200ms)
+      @shown = reading()
+    }
+
+    restart_from(elapsed(), false)
+  }
+}
+
+pub view Stopwatch(watch: stopwatch, on.toggle) {
+  <div class="stopwatch" class.running={watch.is_running}>
+    <input
+      aria-label="Stopwatch"
+      inputmode="numeric"
+      data-never-store=""
+      readonly={watch.is_running}
+      value={watch.shown}
+      on.change={watch.set(value)}
+    />
+    <button class="ghost small" aria-label="Back a second" on.click={watch.nudge(-1s)}>
+      "−1 s"
+    </button>
+    <button class="ghost small" aria-label="On a second" on.click={watch.nudge(1s)}>"+1 s"</button>
+    <button class="end" on.click={on.toggle()}>
+      if watch.is_running {
+        <Icon name={icons.pause}/> "Pause"
+      } else {
+        <Icon name={icons.play}/> "Start"
+      }
+    </button>
+  </div>
+}
