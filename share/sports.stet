@@ -21,6 +21,10 @@ pub table Kind | label: Str     | code: Str | hotkey: Str {
   block        | "Block"        | "BL"      | "b"
 }
 
+pub fn Kind.is_called(self, word: Str) -> Bool {
+  [@label, @code, @hotkey].any(name => name.equals_no_case_ascii(word))
+}
+
 pub table Sport | label: Str {
   football      | "Football"
   rugby         | "Rugby"

@@ -35,7 +35,6 @@ h1, h2, h3 { overflow-wrap: anywhere }
 .workbench { display: grid; gap: 2rem; align-items: start; grid-template-columns: minmax(0, 1fr) }
 @media (min-width: 56rem) { .workbench { grid-template-columns: minmax(0, 1fr) minmax(0, 1fr) } }
 .workbench h2 { font-size: 1.1rem }
-.entries { max-height: 32rem }
 .kinds { display: grid; grid-template-columns: repeat(auto-fill, minmax(7.5rem, 1fr)); gap: .5rem }
 .kinds button { justify-content: space-between; min-height: 2.75rem; padding-inline: .6rem }
 .kinds button[aria-pressed=true] { background: var(--primary); border-color: var(--primary); color: var(--primary-foreground) }
@@ -53,3 +52,11 @@ h1, h2, h3 { overflow-wrap: anywhere }
 .stopwatch button { background: #ffffff1f; color: inherit }
 .stopwatch button.ghost { background: none }
 .stopwatch button:hover { background: #ffffff38 }
+
+.pasted { min-height: 10rem; max-height: 40dvh; font-family: var(--font-mono, monospace) }
+.problems { margin: 0; padding: 0; list-style: none; overflow-wrap: anywhere }
+
+.steps { display: grid; grid-template-columns: repeat(auto-fit, minmax(14rem, 1fr)); gap: 1rem; padding: 0; list-style: none }
+.steps li { display: grid; gap: .35rem; align-content: start; margin: 0; padding: 1.25rem; border-radius: calc(var(--radius) * 1.5); background: var(--muted); color: var(--muted-foreground) }
+.steps svg { width: 1.6rem; height: 1.6rem; color: var(--primary-text) }
+.steps strong { color: var(--foreground); font-size: 1.05rem }

@@ -1,10 +1,12 @@
 import tasks
-import server/scenarios { TestClient, kill }
+import test_tabs { css }
+import server/scenarios { TestClient, becomes_true, kill, wait }
 import ./account { joined }
 import ./main { play }
 import ./matches { seen_match, senior }
 import ./pairing { event_at }
 import ./references { drafted, numbered, opened }
+import ./workbench { listed_events, log_by_pad }
 
 with scenarios
 
@@ -98,5 +100,60 @@ test "nobody logs a draft, and a senior logs nothing" {
     expect ann.send(Server.logs.start(drafted(sam))) fails e and e.kind is :not_found
     expect ann.send(Server.logs.mine(drafted(sam))) fails e and e.kind is :not_found
     expect sam.send(Server.logs.start(opened(sam))) fails e and e.kind is :forbidden
+  })
+}
+
+// ## Through the page
+
+test "a trainee starts a log, comes back to it, and hands it in" with test_tabs {
+  play(() => {
+    (id, ann) = (opened(senior("sam")), joined("ann"))
+    tab = ann.open_tab("/log/{id}")
+    tab.click("Start my log")
+    expect tab.is_disabled("Hand in")
+    log_by_pad(tab, "0:31", "Shot", "9")
+    tab.reload()
+    log_by_pad(tab, "1:15", "Corner", "7")
+    expect listed_events(tab) == ["1:15 Corner 7", "0:31 Shot 9"]
+
+    tab.click("Hand in")
+    expect tab.is_visible("Hand in 2 events?")
+    tab.click("Keep logging")
+    expect ann.send(Server.logs.mine(id)).status is :started(_)
+    tab.click("Hand in")
+    tab.click("Lock and hand in")
+    expect ann.send(Server.logs.mine(id)).status is :handed_in(_)
+  })
+}
+
+test "a log can't be handed in while an entry is on its way" with test_tabs {
+  play(() => {
+    (id, ann) = (opened(senior("sam")), joined("ann"))
+    started(ann, id, [event_at(30)])
+    tab = ann.open_tab("/log/{id}")
+    tab.set_network(:late_request(1s))
+    log_by_pad(tab, "1:15", "Corner", "7")
+    expect tab.is_disabled("Hand in")
+    wait(5s)
+    tab.set_network(:ok)
+    tab.click("Hand in")
+    tab.click("Lock and hand in")
+    expect becomes_true(5s, () => ann.send(Server.logs.mine(id)).status is :handed_in(_))
+    expect ann.send(Server.logs.mine(id)).entries.size == 2
+  })
+}
+
+test "an entry that arrives after a hand-in elsewhere is refused, with the reason" with test_tabs {
+  play(() => {
+    (id, ann) = (opened(senior("sam")), joined("ann"))
+    started(ann, id, [event_at(30)])
+    tab = ann.open_tab("/log/{id}")
+    tab.set_network(:late_request(5s))
+    log_by_pad(tab, "1:15", "Corner", "7")
+    ann.send(Server.logs.hand_in(id, Seen.of(numbered([event_at(30)]))))
+    wait(30s)
+    expect tab.is_visible("1 event couldn't be saved")
+      and ann.send(Server.logs.mine(id)).entries.size == 1
+    expect tab.has_text(css(".alert"), "You've handed this log in, so it's locked.")
   })
 }

@@ -137,3 +137,18 @@ test "the stopwatch stops where the match's clock does" with test_tabs {
     expect tab.value("Stopwatch") == "10:00" and tab.is_enabled("Start")
   })
 }
+
+test "a pasted list is added once all of its lines can be read" with test_tabs {
+  play(() => {
+    tab = open_empty_match()
+    tab.click("Paste a list")
+    tab.type("Events, one to a line", "1:00 shot 9\n2:00 header 4")
+    expect tab.is_visible("Line 2: Football has no “header” to log.")
+      and tab.is_disabled("Add 1 event")
+    tab.type("Events, one to a line", "1:00 shot 9\n2:00 foul 4")
+    tab.click("Add 2 events")
+    expect listed_events(tab) == ["2:00 Foul 4", "1:00 Shot 9"]
+    tab.click("Paste a list")
+    expect tab.value("Events, one to a line") == ""
+  })
+}

@@ -3,6 +3,7 @@ import calls { CallError }
 import ./layout { Layout }
 import ./account_screen
 import ./home_screen
+import ./log_screen
 import ./match_form
 import ./match_screen
 import ./people_screen

@@ -33,7 +33,7 @@ pub view EntryTable(sheet: SheetId, terms: Terms, entries: List<Entry>) {
     data_table.column("shirt", "Shirt", width: 70, has_data: false),
     data_table.actions_column("Change", width: 104),
   ]
-  live table = data_table.table(@rows, row => "{row.entry.id}", @columns, is_paged: false)
+  live table = data_table.table(@rows, row => "{row.entry.id}", @columns)
   var editing_id: Int? = none
 
   // This is here and not in the row, since Undo has to outlast that.
@@ -76,6 +76,7 @@ pub view EntryTable(sheet: SheetId, terms: Terms, entries: List<Entry>) {
       }
     }
   </data_table.Table>
+  if @table.page_count > 1 { <data_table.Footer table={@table}/> }
   if entries.first_where(it => @editing_id == it.id) is some(entry) {
     <EntryEditor
       key={entry.id}

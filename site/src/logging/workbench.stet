@@ -1,11 +1,18 @@
 // Where a list of events is typed in. Seniors and trainees use the same one.
+import icons { Icon }
 import ../../../share/events { Entry }
 import ../../../share/terms { Terms }
 import ./entry_table { EntryTable }
 import ./outbox { SheetId }
 import ./pad { Pad }
+import ./paste_dialog { PasteDialog }
 
 pub view Workbench(sheet: SheetId, terms: Terms, entries: List<Entry>) {
+  var is_pasting = false
+
+  if @is_pasting {
+    <PasteDialog sheet={sheet} terms={terms} on.close={@is_pasting = false}/>
+  }
   <div class="workbench">
     <div class="stack">
       <Pad terms={terms} on.log={outbox.send(sheet, outbox.new_entry(value))}/>
@@ -15,6 +22,9 @@ pub view Workbench(sheet: SheetId, terms: Terms, entries: List<Entry>) {
       <div class="row">
         <h2>{entries.size.with_noun("event", "events")}</h2>
         <span class="muted">"Latest first"</span>
+        <button class="ghost small end" on.click={@is_pasting = true}>
+          <Icon name={icons.clipboard_paste}/>"Paste a list"
+        </button>
       </div>
       <EntryTable sheet={sheet} terms={terms} entries={entries}/>
     </div>

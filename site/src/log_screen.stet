@@ -1,0 +1,86 @@
+// A trainee's screen for one match: its briefing, then their log, until they hand it in.
+import calls
+import icons { Icon }
+import widgets/dialog
+import ../../share/events { Entry }
+import ../../src/logs
+import ../../src/matches { ShownMatch }
+import ./layout { Shell }
+import ./logging/outbox
+import ./logging/workbench { UnsavedAlert, Workbench }
+import ./match_parts { BackLink, Briefing, MatchFacts }
+
+view LogScreen(id: Text) at "/log/{id}" in Shell {
+  live log = await Server.logs.mine(id)
+  live details = @log.game.details
+
+  <title>{@details.title}</title>
+  <BackLink to="/" label="All matches"/>
+  <header>
+    <hgroup><h1>{@details.title}</h1><MatchFacts details={@details}/></hgroup>
+    if @log.status is :started(_) { <HandInButton match_id={id} entries={@log.entries}/> }
+  </header>
+  <Briefing details={@details}/>
+  match @log.status {
+    :not_started => <Invitation game={@log.game}/>
+    :started(_) => <Workbench sheet={:log(id)} terms={@details.terms} entries={@log.entries}/>
+    :handed_in(_) => <Locked match_id={id}/>
+  }
+}
+
+view Invitation(game: ShownMatch) {
+  live tolerance = game.details.terms.tolerance.with_noun("second", "seconds")
+
+  if game.stage is :open {
+    <ol class="steps">
+      <li>
+        <Icon name={icons.tv}/>
+        <strong>"Watch and log"</strong>
+        "Play the match elsewhere, and log each event's time, kind and shirt. You can stop and come back."
+      </li>
+      <li>
+        <Icon name={icons.lock}/>
+        <strong>"Hand in"</strong>
+        "That locks your log for good. Until then, the senior's list stays hidden."
+      </li>
+      <li>
+        <Icon name={icons.git_compare_arrows}/>
+        <strong>"Compare"</strong>
+        "An entry pairs with an event of the same kind within {@tolerance}. You'll see your misses, extras and wrong players."
+      </li>
+    </ol>
+    <div>
+      <button class="primary" on.click={await Server.logs.start(game.id)}>"Start my log"</button>
+    </div>
+  } else {
+    <p class="empty">"This match has been closed, so it's too late to start a log."</p>
+  }
+}
+
+view HandInButton(match_id: Text, entries: List<Entry>) {
+  live decision = calls.deciding_on(entries)
+  live is_all_saved = outbox.waiting(:log(match_id)).is_empty()
+
+  action hand_in() {
+    skip if running
+
+    question = "Hand in {entries.size.with_noun("event", "events")}?"
+    detail = "Your log will be locked for good, and you'll see how it compares with the senior's."
+    if await dialog.confirm(question, detail, accept: "Lock and hand in", decline: "Keep logging") {
+      await Server.logs.hand_in(match_id, @decision.seen)
+    }
+  }
+
+  <button class="primary" disabled={entries.is_empty() or not @is_all_saved} on.click={hand_in()}>
+    <Icon name={icons.lock}/>
+    "Hand in"
+  </button>
+}
+
+// The log may have been locked from another device while this one still had entries to send.
+view Locked(match_id: Text) {
+  <UnsavedAlert sheet={:log(match_id)}/>
+  <div class="empty">
+    <p>"You've handed this log in, so it's locked."</p>
+  </div>
+}

@@ -1,0 +1,54 @@
+// Adds a list that was typed somewhere else. It takes all of the lines or none.
+import widgets/dialog
+import ../../../share/events { Entry }
+import ../../../share/terms { Terms }
+import ./outbox { SheetId }
+import ./pasted_lines { read_events }
+
+const problems_shown = 4
+
+pub view PasteDialog(sheet: SheetId, terms: Terms, on.close) {
+  var text = ""
+  live reading = read_events(@text, terms)
+  live count = @reading.events.size
+
+  // The ids last as long as the dialog, so that pressing again after a failure adds nothing twice.
+  var first_id = Random.below(1 << 50)
+  live entries = List.filled_by(@count, i => Entry { id: @first_id + i, event: @reading.events[i] })
+
+  <dialog.Dialog aria-label="Paste a list" on.close={on.close()}>
+    <h2>"Paste a list"</h2>
+    <form
+      on.submit={
+        await outbox.save(sheet, @entries)
+        @text = ""
+        on.close()
+      }
+    >
+      <label>
+        "Events, one to a line"
+        <textarea
+          class="pasted"
+          placeholder="12:05 {terms.sport.kinds()[0].label} 9"
+          value={edit @text}
+          autofocus
+        ></textarea>
+      </label>
+      <small class="muted">
+        "Give the time, the kind and the shirt. Three columns from a spreadsheet will do."
+      </small>
+      <ul class="problems danger" role="status">
+        for i, problem in @reading.problems if i < problems_shown key i { <li>{problem}</li> }
+        if @reading.problems.size > problems_shown {
+          <li>"And {@reading.problems.size - problems_shown} more."</li>
+        }
+      </ul>
+      <footer>
+        <button class="primary" disabled={@count == 0 or not @reading.problems.is_empty()}>
+          "Add {@count.with_noun("event", "events")}"
+        </button>
+        <button type="button" on.click={on.close()}>"Cancel"</button>
+      </footer>
+    </form>
+  </dialog.Dialog>
+}
