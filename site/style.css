@@ -60,3 +60,32 @@ h1, h2, h3 { overflow-wrap: anywhere }
 .steps li { display: grid; gap: .35rem; align-content: start; margin: 0; padding: 1.25rem; border-radius: calc(var(--radius) * 1.5); background: var(--muted); color: var(--muted-foreground) }
 .steps svg { width: 1.6rem; height: 1.6rem; color: var(--primary-text) }
 .steps strong { color: var(--foreground); font-size: 1.05rem }
+
+/* Marks. Each outcome sets the colors for whatever is drawn inside it. */
+.correct { --mark: light-dark(#16945a, #45cf8c); --ink: var(--success); --tint: var(--success-soft) }
+.wrong_player { --mark: light-dark(#e09400, #f5b63d); --ink: var(--warning); --tint: var(--warning-soft) }
+.missed { --mark: light-dark(#e0393e, #ff7a7e); --ink: var(--destructive); --tint: var(--destructive-soft) }
+.extra { --mark: light-dark(#8b55e6, #b794ff); --ink: light-dark(#6a33c4, #c9b0ff); --tint: light-dark(#f2ebff, #2e2147) }
+.outcome, .wrong_player > .shirt { background: var(--tint); color: var(--ink) }
+.time-and-shirt { display: inline-flex; align-items: center; gap: .4rem }
+.time-and-shirt .clock { min-width: 5ch }
+.tally-bar { display: flex; gap: 2px; height: .5rem; min-width: 5rem; overflow: hidden; border-radius: .25rem }
+.tally-bar > span { flex-basis: 0; min-width: 2px; background: var(--mark) }
+.byline { display: grid; gap: .15rem }
+@media (min-width: 56rem) { .byline { text-align: end } }
+
+.scoreboard { display: grid; grid-template-columns: auto 1fr; gap: 1rem 3rem; align-items: center; padding: 1.25rem 1.5rem; border-radius: calc(var(--radius) * 1.5); background: var(--gallery); color: white; color-scheme: dark; print-color-adjust: exact }
+.scoreboard .tally-bar { grid-column: 1 / -1 }
+.score { display: grid; margin: 0 }
+.score strong { font-size: 3rem; line-height: 1.05; letter-spacing: -.02em }
+.score span, .scoreboard dt { color: #c3cbe8; font-weight: 400 }
+.scoreboard dl { display: grid; grid-template-columns: repeat(auto-fit, minmax(7rem, 1fr)); gap: .75rem 1rem; margin: 0 }
+.scoreboard dl > div { display: block; padding-inline-start: .75rem; border-inline-start: 3px solid var(--mark, #ffffff40) }
+.scoreboard dd { margin: 0; color: inherit; font-size: 1.6rem; font-weight: 700; line-height: 1.25; white-space: nowrap }
+@media (max-width: 40rem) { .scoreboard { grid-template-columns: 1fr } }
+
+.main-and-side { display: grid; gap: 2.5rem; align-items: start; grid-template-columns: minmax(0, 1fr) }
+@media (min-width: 64rem) { .main-and-side { grid-template-columns: minmax(0, 1fr) 19rem } }
+.kind-bars { display: grid; gap: .7rem; padding: 0; list-style: none }
+.kind-bars li { display: grid; grid-template-columns: 5.5rem 1fr 2.6rem; gap: .5rem; align-items: center; margin: 0 }
+.kind-bars li > :last-child { text-align: end; font-variant-numeric: tabular-nums }

@@ -84,3 +84,14 @@ pub fn log_to_write(db: State, user: User, match_id: Str) -> (Match, Log, Sheet)
 
   (game, log, log_sheet(user, log) else panic("a log is saved under its owner's id"))
 }
+
+// A log that has been handed in, for its trainee or a senior.
+pub fn locked_log(db: State, user: User, match_id: Str, trainee_id: Str) -> Log {
+  // This comes first, so that a trainee can't learn who else has handed in.
+  if trainee_id != user.id and not is_senior(user) {
+    fail calls.forbidden("That report is someone else's.")
+  }
+
+  if db.logs.get((match_id, trainee_id)) is some(log) and log.is_locked() { return log }
+  fail calls.not_found("There's no report until the log has been handed in.")
+}

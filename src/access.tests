@@ -1,12 +1,13 @@
 import server/access_test { Customer }
 import server/scenarios { anonymous }
 import server/two_worlds
-import ./account { joined, signed_in }
-import ./logs { started }
+import ./account { id_of, joined, signed_in }
+import ./logs { handed_in, started }
 import ./main { play }
 import ./pairing { event_at }
 import ./people { invited }
 import ./references { drafted, opened }
+import ./reports
 
 // This fails if a user can see or change what's another's, or use what's only for staff. It finds
 // each export by itself. Whatever the app is meant to share is listed here.
@@ -16,7 +17,8 @@ test "each route keeps users apart" with scenarios {
     :shared("/_calls/account/join"),
     :shared("/_calls/reset/*"),
     :shared("/_calls/matches/list"),
-    :shared_input("/_calls/logs/*", "match_id"),  // Every trainee logs the same matches.
+    // Every trainee logs the same matches.
+    :shared_input("/_calls/logs/* /_calls/reports/one", "match_id"),
   ])
 }
 
@@ -50,6 +52,9 @@ fn set_up_users(name: Str) -> Customer {
     (invited("clerk-{name}", :senior), invited("left-{name}", :senior))
   (_, begun) = (drafted(admin), opened(admin))
   started(user, begun, [event_at(31)])
+  finished = opened(admin)
+  handed_in(user, finished, [event_at(32)])
+  _ = user.send(Server.reports.one(finished, id_of(user)))
   Customer {
     people: [user],
     staff: [copy admin, copy clerk],  // They may see every user's data.

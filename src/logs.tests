@@ -122,7 +122,8 @@ test "a trainee starts a log, comes back to it, and hands it in" with test_tabs 
     expect ann.send(Server.logs.mine(id)).status is :started(_)
     tab.click("Hand in")
     tab.click("Lock and hand in")
-    expect ann.send(Server.logs.mine(id)).status is :handed_in(_)
+    expect tab.address().starts_with("/reports/{id}/")
+      and tab.texts(css(".score strong")) == ["33%"]
   })
 }
 

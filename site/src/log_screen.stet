@@ -1,8 +1,10 @@
 // A trainee's screen for one match: its briefing, then their log, until they hand it in.
 import calls
 import icons { Icon }
+import router
 import widgets/dialog
 import ../../share/events { Entry }
+import ../../src/account
 import ../../src/logs
 import ../../src/matches { ShownMatch }
 import ./layout { Shell }
@@ -12,19 +14,22 @@ import ./match_parts { BackLink, Briefing, MatchFacts }
 
 view LogScreen(id: Text) at "/log/{id}" in Shell {
   live log = await Server.logs.mine(id)
+  live me = await Server.account.me()
   live details = @log.game.details
 
   <title>{@details.title}</title>
   <BackLink to="/" label="All matches"/>
   <header>
     <hgroup><h1>{@details.title}</h1><MatchFacts details={@details}/></hgroup>
-    if @log.status is :started(_) { <HandInButton match_id={id} entries={@log.entries}/> }
+    if @log.status is :started(_) {
+      <HandInButton match_id={id} trainee_id={@me.id} entries={@log.entries}/>
+    }
   </header>
   <Briefing details={@details}/>
   match @log.status {
     :not_started => <Invitation game={@log.game}/>
     :started(_) => <Workbench sheet={:log(id)} terms={@details.terms} entries={@log.entries}/>
-    :handed_in(_) => <Locked match_id={id}/>
+    :handed_in(_) => <Locked match_id={id} trainee_id={@me.id}/>
   }
 }
 
@@ -57,7 +62,7 @@ view Invitation(game: ShownMatch) {
   }
 }
 
-view HandInButton(match_id: Text, entries: List<Entry>) {
+view HandInButton(match_id: Text, trainee_id: Text, entries: List<Entry>) {
   live decision = calls.deciding_on(entries)
   live is_all_saved = outbox.waiting(:log(match_id)).is_empty()
 
@@ -68,6 +73,7 @@ view HandInButton(match_id: Text, entries: List<Entry>) {
     detail = "Your log will be locked for good, and you'll see how it compares with the senior's."
     if await dialog.confirm(question, detail, accept: "Lock and hand in", decline: "Keep logging") {
       await Server.logs.hand_in(match_id, @decision.seen)
+      router.replace("/reports/{match_id}/{trainee_id}")
     }
   }
 
@@ -78,9 +84,10 @@ view HandInButton(match_id: Text, entries: List<Entry>) {
 }
 
 // The log may have been locked from another device while this one still had entries to send.
-view Locked(match_id: Text) {
+view Locked(match_id: Text, trainee_id: Text) {
   <UnsavedAlert sheet={:log(match_id)}/>
   <div class="empty">
     <p>"You've handed this log in, so it's locked."</p>
+    <a class="button primary" href="/reports/{match_id}/{trainee_id}">"See your report"</a>
   </div>
 }

@@ -1,0 +1,59 @@
+// How marks are shown, in a report and in the lists that lead to one.
+import locale
+import ../../share/marks { KindTally, Outcome, Tally }
+import ../../src/matches { Details }
+
+pub view OutcomeBadge(outcome: Outcome) {
+  <span class="badge outcome {outcome.name}">{outcome.label}</span>
+}
+
+// A bar that's shared out among the four outcomes.
+pub view TallyBar(tally: Tally) {
+  live present = Outcome.all.filter(outcome => tally.count(outcome) > 0)
+  live words = @present.map(it => "{tally.count(it)} {it.label.lower_ascii()}").join(", ")
+
+  <span class="tally-bar" role="img" aria-label={@words} data-tip={@words}>
+    for outcome in @present {
+      <span class={outcome.name} style.flex-grow="{tally.count(outcome)}"></span>
+    }
+  </span>
+}
+
+pub view Scoreboard(tally: Tally, lateness: F64?) {
+  <div class="scoreboard">
+    <p class="score" data-tip="Correct events, out of the reference events plus the extras">
+      <span>"Score"</span>
+      <strong>"{tally.score()}%"</strong>
+    </p>
+    <dl>
+      for outcome in Outcome.all {
+        <div class={outcome.name}><dt>{outcome.label}</dt><dd>"{tally.count(outcome)}"</dd></div>
+      }
+      <div class="timing"><dt>"Average timing"</dt><dd>{average_timing(lateness)}</dd></div>
+    </dl>
+    <TallyBar tally={tally}/>
+  </div>
+}
+
+fn average_timing(lateness: F64?) -> Text {
+  seconds = lateness else return "—"
+  if seconds.abs() < 0.05 { return "On time" }
+  "{seconds.abs().to_fixed(1)} s {if seconds > 0.0 { "late" } else { "early" }}"
+}
+
+pub view KindBars(kinds: List<KindTally>) {
+  <ul class="kind-bars">
+    for row in kinds {
+      <li>
+        <span>{row.kind.label}</span>
+        <TallyBar tally={row.tally}/>
+        <span>"{row.tally.score()}%"</span>
+      </li>
+    }
+  </ul>
+}
+
+// This goes by the reader's calendar.
+pub fn is_past_due(details: Details, at: Moment) -> Bool {
+  details.due is some(due) and locale.local_date(at) is some(day) and day > due
+}

@@ -1,0 +1,63 @@
+// Every line of a report, with what the senior and the trainee each logged.
+import fields
+import extra/data_table
+import ../../../share/events { Event }
+import ../../../share/marks { Line }
+import ../event_parts { ShirtNumber }
+import ../mark_parts { OutcomeBadge }
+import ./remarks { remark }
+
+pub data Row { position: Size, result: Text, kind: Text }
+
+pub Row is fields.Fields
+
+pub view LineTable(lines: List<Line>, tolerance: Int) {
+  live rows = List.filled_by(lines.size, position => Row {
+    position,
+    result: lines[position].outcome().label,
+    kind: lines[position].event().kind.label,
+  })
+
+  live columns = [
+    data_table.column("kind", "Event", sortable: false, filter: true),
+    data_table.column("result", "Result", sortable: false, filter: true, cell_class: "card-top"),
+    data_table.column("reference", "Reference", has_data: false),
+    data_table.column("logged", "Logged", has_data: false),
+    data_table.column("remark", "Remark", cell_class: "wrap", has_data: false),
+  ]
+  live table = data_table.table(@rows, row => "{row.position}", @columns)
+
+  <header>
+    <h2>"Line by line"</h2>
+    <data_table.Filter table={@table} field="result"/>
+    <data_table.Filter table={@table} field="kind"/>
+  </header>
+  <data_table.Table table={@table} label="Line by line" class="lines">
+    view cell(row, field) {
+      line = lines.get(row.position) else return
+      match field {
+        "kind" => "{row.kind}"
+        "result" => <OutcomeBadge outcome={line.outcome()}/>
+        "reference" => <TimeAndShirt logged={line.expected()} is_wrong={false}/>
+        "logged" => <TimeAndShirt
+          logged={line.logged()}
+          is_wrong={line.outcome() is :wrong_player}
+        />
+        else => <span class="muted">{remark(line, lines, tolerance)}</span>
+      }
+    }
+  </data_table.Table>
+  if @table.page_count > 1 { <data_table.Footer table={@table}/> }
+}
+
+view TimeAndShirt(logged: Event?, is_wrong: Bool) {
+  if logged is some(event) {
+    <span class="time-and-shirt" class.wrong_player={is_wrong}>
+      <span class="clock">"{event.at}"</span>
+      " "
+      <ShirtNumber shirt={event.shirt}/>
+    </span>
+  } else {
+    <span class="muted">"—"</span>
+  }
+}

@@ -1,0 +1,46 @@
+// One log against the reference list, as its trainee and the seniors see it.
+import locale
+import ../../../share/marks
+import ../../../src/account
+import ../../../src/reports
+import ../layout { Shell }
+import ../mark_parts { KindBars, Scoreboard, is_past_due }
+import ../match_parts { BackLink, MatchFacts }
+import ./line_table { LineTable }
+
+view ReportScreen(match_id: Text, trainee_id: Text) at "/reports/{match_id}/{trainee_id}" in Shell {
+  live report = await Server.reports.one(match_id, trainee_id)
+  live me = await Server.account.me()
+  live details = @report.game.details
+
+  <title>"{@report.trainee}: {@details.title}"</title>
+  if @me.is_senior {
+    <BackLink to="/matches/{match_id}" label="All logs of this match"/>
+  } else {
+    <BackLink to="/" label="All matches"/>
+  }
+  <header>
+    <hgroup><h1>{@details.title}</h1><MatchFacts details={@details}/></hgroup>
+    <p class="byline">
+      <strong>{@report.trainee}</strong>
+      <span class="muted">
+        "Handed in {locale.date_time(@report.handed_in_at)}"
+        if is_past_due(@details, @report.handed_in_at) {
+          " " <span class="badge warning">"Late"</span>
+        }
+      </span>
+    </p>
+  </header>
+  if @report.corrected_at is some(at) {
+    <p class="alert">
+      "The reference list was corrected on {locale.date_time(at)}, after this log was handed in. These marks use the corrected list."
+    </p>
+  }
+  <Scoreboard tally={marks.tally(@report.lines)} lateness={marks.average_lateness(@report.lines)}/>
+  <div class="main-and-side">
+    <section><LineTable lines={@report.lines} tolerance={@details.terms.tolerance}/></section>
+    <section>
+      <h2>"By kind of event"</h2><KindBars kinds={marks.tally_by_kind(@report.lines)}/>
+    </section>
+  </div>
+}

@@ -1,0 +1,119 @@
+import test_tabs { BrowserTab, css }
+import time
+import server/scenarios { TestClient, becomes_true, wait }
+import ../share/events { Event }
+import ./account { id_of, joined }
+import ./logs { handed_in, started }
+import ./main { play }
+import ./matches { Details, derby, senior }
+import ./pairing { event_at }
+import ./references { numbered, opened }
+
+with scenarios
+
+// Against the derby's six events, this has 3 correct, 1 wrong player, 2 missed and 4 extra.
+pub fn shaky_log() -> List<Event> {
+  [
+    event_at(32, :shot, 9),
+    event_at(74, :corner, 17),
+    event_at(151, :tackle, 4),
+    event_at(302, :shot, 10),
+    event_at(360, :cross, 2),
+    event_at(421, :goal, 9),
+    event_at(504, :tackle, 5),
+    event_at(600, :foul, 3),
+  ]
+}
+
+pub fn open_report(reader: TestClient, match_id: Str, trainee: TestClient) -> BrowserTab {
+  reader.open_tab("/reports/{match_id}/{id_of(trainee)}")
+}
+
+pub fn scoreboard(tab: BrowserTab) -> List<Text> { tab.texts(css(".score strong, .scoreboard dd")) }
+
+// Each row of a table, with " | " between its cells.
+pub fn table_rows(tab: BrowserTab, table: Str) -> List<Text> {
+  width = tab.count(css("{table} thead th"))
+  tab.texts(css("{table} tbody :is(th, td)")).chunks(width).map(cells => cells.join(" | "))
+}
+
+test "the trainee and a senior are shown the marks that were worked out by hand" with test_tabs {
+  play(() => {
+    (sam, ann) = (senior("sam"), joined("ann"))
+    id = opened(sam)
+    handed_in(ann, id, shaky_log())
+    tab = open_report(if each(true, false) { ann } else { sam }, id, ann)
+    expect scoreboard(tab) == ["30%", "3", "1", "2", "4", "1.3 s late"]
+    expect table_rows(tab, ".lines") == [
+      "Shot | Correct | 0:30 9 | 0:32 9 | 2 s late",
+      "Corner | Wrong player | 1:15 7 | 1:14 17 | 1 s early",
+      "Foul | Missed | 2:30 4 | — | Perhaps logged as Tackle",
+      "Tackle | Extra | — | 2:31 4 | Perhaps the Foul at 2:30",
+      "Shot | Correct | 4:59 10 | 5:02 10 | 3 s late",
+      "Cross | Extra | — | 6:00 2 | ",
+      "Goal | Correct | 7:00 9 | 7:01 9 | 1 s late",
+      "Tackle | Missed | 8:20 5 | — | Perhaps logged 4 s late",
+      "Tackle | Extra | — | 8:24 5 | Perhaps the Tackle at 8:20",
+      "Foul | Extra | — | 10:00 3 | ",
+    ]
+
+    expect tab.texts(css(".kind-bars li > :not(.tally-bar)")).join(" ")
+      == "Goal 100% Shot 100% Cross 0% Corner 0% Tackle 0% Foul 0%"
+    expect tab.attribute(css(".scoreboard .tally-bar"), "aria-label")
+      == "3 correct, 1 wrong player, 2 missed, 4 extra"
+  })
+}
+
+test "a log is marked by its own match's tolerance" with test_tabs {
+  play(() => {
+    var lenient = derby()
+    lenient.terms.tolerance = 4
+    (id, ann) = (opened(senior("sam"), lenient), joined("ann"))
+    handed_in(ann, id, shaky_log())
+    expect scoreboard(open_report(ann, id, ann)) == ["44%", "4", "1", "1", "3", "1.8 s late"]
+  })
+}
+
+test "there's no report before the hand-in, and never one for another trainee" {
+  play(() => {
+    (sam, ann, bo) = (senior("sam"), joined("ann"), joined("bo"))
+    id = opened(sam)
+    started(ann, id, shaky_log())
+    handed_in(bo, id, shaky_log())
+    for reader in [copy ann, sam] {
+      expect reader.send(Server.reports.one(id, id_of(ann))) fails e
+        and e.message.contains("until the log has been handed in")
+    }
+
+    expect ann.send(Server.reports.one(id, id_of(bo))) fails e and e.kind is :forbidden
+    handed_in(ann, id, shaky_log())
+    expect ann.send(Server.reports.one(id, id_of(bo))) fails e and e.kind is :forbidden
+  })
+}
+
+test "a correction marks a log again, and is mentioned only if it came later" with test_tabs {
+  play(() => {
+    (sam, ann) = (senior("sam"), joined("ann"))
+    id = opened(sam)
+    sam.send(Server.references.add(id, numbered([event_at(360, :cross, 2)], from: 50)))
+    wait(1m)
+    handed_in(ann, id, shaky_log())
+    tab = open_report(ann, id, ann)
+    expect scoreboard(tab)[0] == "40%" and tab.count(css(".alert")) == 0
+
+    sam.send(Server.references.add(id, numbered([event_at(600, :foul, 3)], from: 51)))
+    expect becomes_true(5s, () => scoreboard(tab)[0] == "50%")
+    expect tab.has_text(css(".alert"), "after this log was handed in")
+  })
+}
+
+test "a log is late only once its due date is over" with test_tabs {
+  play(() => {
+    id = opened(senior("sam"), Details { ..derby(), due: time.Date.parse("2027-03-01") })
+    (delay, is_late) = each((14h, false), (16h, true))
+    wait(delay)
+    ann = joined("ann")
+    handed_in(ann, id, shaky_log())
+    expect open_report(ann, id, ann).is_visible("Late") == is_late
+  })
+}
