@@ -117,3 +117,33 @@ test "a log is late only once its due date is over" with test_tabs {
     expect open_report(ann, id, ann).is_visible("Late") == is_late
   })
 }
+
+// Where an attribute puts an element across its stave, in seconds from the stave's start. A stave
+// of five minutes has room for three seconds more at each end.
+fn seconds_across(tab: BrowserTab, selector: Str, attribute: Str) -> Int? {
+  percent = try (try tab.attribute(css(selector), attribute)).replace("%", "").to_float()
+  (percent * 306.0 / 100.0 - 3.0).round().to_int()
+}
+
+test "both timelines show each event at its time, with the pairs joined" with test_tabs {
+  play(() => {
+    (id, ann) = (opened(senior("sam")), joined("ann"))
+    handed_in(ann, id, shaky_log())
+    tab = open_report(ann, id, ann)
+    expect tab.texts(css(".reference-lane text")).join(" ") == "SH 9 CO 7 FL 4 SH 10 GL 9 TK 5"
+    expect tab.texts(css(".logged-lane text")).join(" ")
+      == "SH 9 CO 17 TK 4 SH 10 CR 2 GL 9 TK 5 FL 3"
+    expect tab.texts(css(".reference-lane .missed .code")) == ["FL", "TK"]
+    expect tab.texts(css(".logged-lane .extra .code")) == ["TK", "CR", "TK", "FL"]
+    expect tab.count(css(".pair.correct")) == 3
+
+    expect seconds_across(tab, ".pair.wrong_player", "x1") == 75
+    expect seconds_across(tab, ".pair.wrong_player", "x2") == 74
+    expect seconds_across(tab, ".logged-lane .marker.wrong_player", "x") == 74
+    expect seconds_across(tab, ".stave:last-child .marker.missed", "x") == 500 - 300
+
+    expect tab.count(css(".stave")) == 2
+    tab.click("2 min")
+    expect tab.count(css(".stave")) == 5 and tab.count(css(".marker")) == 6 + 8
+  })
+}

@@ -7,6 +7,7 @@ import ../layout { Shell }
 import ../mark_parts { KindBars, Scoreboard, is_past_due }
 import ../match_parts { BackLink, MatchFacts }
 import ./line_table { LineTable }
+import ./timeline { Timelines }
 
 view ReportScreen(match_id: Text, trainee_id: Text) at "/reports/{match_id}/{trainee_id}" in Shell {
   live report = await Server.reports.one(match_id, trainee_id)
@@ -37,6 +38,13 @@ view ReportScreen(match_id: Text, trainee_id: Text) at "/reports/{match_id}/{tra
     </p>
   }
   <Scoreboard tally={marks.tally(@report.lines)} lateness={marks.average_lateness(@report.lines)}/>
+  <section>
+    <Timelines
+      lines={@report.lines}
+      terms={@details.terms}
+      log_name={if @me.id == trainee_id { "You" } else { @report.trainee }}
+    />
+  </section>
   <div class="main-and-side">
     <section><LineTable lines={@report.lines} tolerance={@details.terms.tolerance}/></section>
     <section>
