@@ -89,3 +89,10 @@ h1, h2, h3 { overflow-wrap: anywhere }
 .kind-bars { display: grid; gap: .7rem; padding: 0; list-style: none }
 .kind-bars li { display: grid; grid-template-columns: 5.5rem 1fr 2.6rem; gap: .5rem; align-items: center; margin: 0 }
 .kind-bars li > :last-child { text-align: end; font-variant-numeric: tabular-nums }
+.main-and-side { margin-top: 2rem }
+main section > header { min-height: 2.25rem }
+
+/* Advice */
+.advice { display: grid; gap: .75rem; padding: 0; list-style: none }
+.advice > li { display: grid; gap: .4rem; margin: 0; padding: .8rem 1rem; border-radius: calc(var(--radius) * 1.5); background: var(--muted) }
+.advice-text { white-space: pre-line; overflow-wrap: anywhere }

@@ -5,7 +5,7 @@ import server/backend { User }
 import server/private_rows
 import ./roles { Role }
 import ./sheets { Sheet }
-import ./state { Log, Match, State }
+import ./state { Advice, Log, Match, State }
 
 pub fn is_senior(user: User) -> Bool { user.role >= Role.senior.rank() }
 
@@ -94,4 +94,28 @@ pub fn locked_log(db: State, user: User, match_id: Str, trainee_id: Str) -> Log 
 
   if db.logs.get((match_id, trainee_id)) is some(log) and log.is_locked() { return log }
   fail calls.not_found("There's no report until the log has been handed in.")
+}
+
+// ## Advice
+
+// Whoever may read a report may read its advice. This gives each piece with its id, oldest first.
+pub fn advice_on(db: State, user: User, match_id: Str, trainee_id: Str) -> List<(Text, Advice)> {
+  _ = locked_log(db, user, match_id, trainee_id)
+  db.advice.all().under((match_id, trainee_id)).map(row => (row.key().2, row.value()))
+}
+
+pub fn may_change_advice(user: User, given: Advice) -> Bool {
+  is_senior(user) and given.author_id == user.id
+}
+
+pub fn advice_to_change(db: State, user: User, match_id: Str, trainee_id: Str, id: Str) -> Advice {
+  check_senior(user)
+  _ = locked_log(db, user, match_id, trainee_id)
+  given = db.advice.get((match_id, trainee_id, id))
+    else fail calls.not_found("That advice has been removed.")
+  if not may_change_advice(user, given) {
+    fail calls.forbidden("Only its author can change that advice.")
+  }
+
+  given
 }

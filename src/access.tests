@@ -2,6 +2,7 @@ import server/access_test { Customer }
 import server/scenarios { anonymous }
 import server/two_worlds
 import ./account { id_of, joined, signed_in }
+import ./advice { Note }
 import ./logs { handed_in, started }
 import ./main { play }
 import ./pairing { event_at }
@@ -18,7 +19,7 @@ test "each route keeps users apart" with scenarios {
     :shared("/_calls/reset/*"),
     :shared("/_calls/matches/list"),
     // Every trainee logs the same matches.
-    :shared_input("/_calls/logs/* /_calls/reports/one", "match_id"),
+    :shared_input("/_calls/logs/* /_calls/reports/one /_calls/advice/list", "match_id"),
   ])
 }
 
@@ -55,12 +56,14 @@ fn set_up_users(name: Str) -> Customer {
   finished = opened(admin)
   handed_in(user, finished, [event_at(32)])
   _ = user.send(Server.reports.one(finished, id_of(user)))
+  admin.send(Server.advice.give(finished, id_of(user), Note { text: "Well done, {name}." }))
   Customer {
     people: [user],
     staff: [copy admin, copy clerk],  // They may see every user's data.
     staff_only: [
       "/_calls/people/*",
       "/_calls/references/*",
+      "/_calls/advice/* except /_calls/advice/list",
       "/_calls/matches/* except /_calls/matches/list",
     ],
     refused: [(signed_out, "/_calls/account/me"), (clerk, only_for_admins)],

@@ -31,10 +31,11 @@ pub fn open_report(reader: TestClient, match_id: Str, trainee: TestClient) -> Br
 
 pub fn scoreboard(tab: BrowserTab) -> List<Text> { tab.texts(css(".score strong, .scoreboard dd")) }
 
-// Each row of a table, with " | " between its cells.
+// Each row of a table, with " | " between the cells that have any text.
 pub fn table_rows(tab: BrowserTab, table: Str) -> List<Text> {
   width = tab.count(css("{table} thead th"))
-  tab.texts(css("{table} tbody :is(th, td)")).chunks(width).map(cells => cells.join(" | "))
+  cells = tab.texts(css("{table} tbody :is(th, td)"))
+  cells.chunks(width).map(row => row.filter(cell => not cell.is_empty()).join(" | "))
 }
 
 test "the trainee and a senior are shown the marks that were worked out by hand" with test_tabs {
@@ -50,11 +51,11 @@ test "the trainee and a senior are shown the marks that were worked out by hand"
       "Foul | Missed | 2:30 4 | — | Perhaps logged as Tackle",
       "Tackle | Extra | — | 2:31 4 | Perhaps the Foul at 2:30",
       "Shot | Correct | 4:59 10 | 5:02 10 | 3 s late",
-      "Cross | Extra | — | 6:00 2 | ",
+      "Cross | Extra | — | 6:00 2",
       "Goal | Correct | 7:00 9 | 7:01 9 | 1 s late",
       "Tackle | Missed | 8:20 5 | — | Perhaps logged 4 s late",
       "Tackle | Extra | — | 8:24 5 | Perhaps the Tackle at 8:20",
-      "Foul | Extra | — | 10:00 3 | ",
+      "Foul | Extra | — | 10:00 3",
     ]
 
     expect tab.texts(css(".kind-bars li > :not(.tally-bar)")).join(" ")

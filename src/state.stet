@@ -5,6 +5,7 @@ import server/members
 import server/private_rows { Private }
 import server/saved_state
 import server/store
+import ../share/match_time { MatchTime }
 import ../share/terms { Terms }
 import ./roles { Role }
 import ./sheets { Sheet }
@@ -34,12 +35,23 @@ pub data Log { sheet: Private<Sheet>, started_at: Moment, handed_in_at: Moment? 
 
 pub fn Log.is_locked(self) -> Bool { @handed_in_at is not none }
 
+pub type AdviceText = Text
+  where not it.is_blank() and it.char_count() <= 2_000,
+    "Write your advice, in up to 2,000 characters."
+
+// `at` is the moment of the match that it's about, if it's about one.
+pub data Note { text: AdviceText, at: MatchTime? = none }
+
+pub data Advice { note: Note, author_id: Text, given_at: Moment }
+
 pub type State {
   // By user id. Show these to others, and not email addresses.
   pub names: store.Table<Text, UserName> = store.Table(),
   pub matches: store.Table<Text, Match> = store.Table(),         // by id
   pub references: store.Table<Text, Reference> = store.Table(),  // by match id
   pub logs: store.Table<(Text, Text), Log> = store.Table(),      // by match id and trainee id
+  // by its log's key and an id
+  pub advice: store.Table<(Text, Text, Text), Advice> = store.Table(),
 }
 
 pub State is store.Tables
@@ -65,7 +77,7 @@ pub State is saved_state.Stored {
   // This runs after every change, whichever mutation made it. If a rule is broken, nothing is
   // saved.
   fn rules(before: State, after: State, edit tx: saved_state.Tx) {
-    State { names, matches, references, logs } = after
+    State { names, matches, references, logs, advice } = after
     is_senior = tx.role >= Role.senior.rank()
 
     only_own_name = names.all_changes(before.names, (member_id, _, _) => member_id == tx.user_id)
@@ -101,6 +113,15 @@ pub State is saved_state.Stored {
     })
 
     tx.guard_rule("a log can be started only while its match is open", started_while_open)
+
+    advice_is_signed = advice.all_changes(before.advice, (key, was, now) => {
+      is_senior
+        and logs.get((key.0, key.1))?.handed_in_at is not none
+        and (was is none or was?.author_id == tx.user_id)
+        and (now is none or now?.author_id == tx.user_id)
+    })
+
+    tx.guard_rule("advice is a senior's own, and is on a locked log", advice_is_signed)
   }
 }
 

@@ -16,8 +16,12 @@ fn log_of(owner: Str, handed_in_at: Moment? = none) -> Log {
   Log { sheet: one_shot(owner), started_at: Moment.epoch(), handed_in_at }
 }
 
+fn advice_by(author_id: Str) -> Advice {
+  Advice { note: Note { text: "Look up." }, author_id, given_at: Moment.epoch() }
+}
+
 // There's a match at each stage, whose id is that stage's name. On the closed one, Ann has an
-// unfinished log and Bo has a locked one.
+// unfinished log and Bo has a locked one, on which Sue has given advice.
 fn sample_state() -> State {
   var sample = State {}
   for stage in Stage.all {
@@ -27,6 +31,7 @@ fn sample_state() -> State {
 
   sample.logs.insert(("closed", "ann"), log_of("ann"))
   sample.logs.insert(("closed", "bo"), log_of("bo", Moment.epoch()))
+  sample.advice.insert(("closed", "bo", "sue's"), advice_by("sue"))
   sample
 }
 
@@ -98,4 +103,18 @@ test "a log can be started only while its match is open" {
     "cy",
     db => db.logs.put((each("draft", "closed", "gone"), "cy"), log_of("cy")),
   )
+}
+
+test "advice is a senior's own, and is on a locked log" {
+  fresh: (Text, Text, Text) = ("closed", "bo", "new")
+  sues: (Text, Text, Text) = ("closed", "bo", "sue's")
+  expect is_allowed("sam", db => db.advice.put(fresh, advice_by("sam")))
+  expect not is_allowed("bo", db => db.advice.put(fresh, advice_by("bo")))
+  expect not is_allowed("sam", db => db.advice.put(fresh, advice_by("sue")))
+  expect not is_allowed(
+    "sam",
+    db => db.advice.put(("closed", each("ann", "cy"), "new"), advice_by("sam")),
+  )
+  expect not is_allowed("sam", db => db.advice.put(sues, advice_by("sam")))
+  expect not is_allowed("sam", db => db.advice.remove(sues))
 }

@@ -29,7 +29,7 @@ pub view Doorway(children: view()) in Layout { <main class="flow narrow">childre
 // Goes around the screens that need an account.
 pub view Shell(children: view()) in Layout {
   live me = await Server.account.me()
-  live section = Text(router.segments().first() else "matches")
+  live section = Text(router.segments().first() else "")
 
   task live { await Server.follow_changes() }
 
@@ -37,7 +37,7 @@ pub view Shell(children: view()) in Layout {
     <header>
       <a class="brand" href="/"><Icon name={icons.timer}/>"Log the Match Again"</a>
       <nav>
-        <a href="/" aria-current={if @section == "matches" { "page" }}>
+        <a href="/" aria-current={if @section is "" | "matches" | "log" | "reports" { "page" }}>
           <Icon name={icons.clipboard_list}/>
           "Matches"
         </a>

@@ -1,5 +1,6 @@
 // Every line of a report, with what the senior and the trainee each logged.
 import fields
+import icons { Icon }
 import extra/data_table
 import ../../../share/events { Event }
 import ../../../share/marks { Line }
@@ -11,20 +12,20 @@ pub data Row { position: Size, result: Text, kind: Text }
 
 pub Row is fields.Fields
 
-pub view LineTable(lines: List<Line>, tolerance: Int) {
+pub view LineTable(lines: List<Line>, tolerance: Int, may_advise: Bool, on.advise: Line) {
   live rows = List.filled_by(lines.size, position => Row {
     position,
     result: lines[position].outcome().label,
     kind: lines[position].event().kind.label,
   })
 
-  live columns = [
+  live columns: List<data_table.Column> = [
     data_table.column("kind", "Event", sortable: false, filter: true),
     data_table.column("result", "Result", sortable: false, filter: true, cell_class: "card-top"),
     data_table.column("reference", "Reference", has_data: false),
     data_table.column("logged", "Logged", has_data: false),
     data_table.column("remark", "Remark", cell_class: "wrap", has_data: false),
-  ]
+  ] + if may_advise { [data_table.actions_column("Advise")] } else { [] }
   live table = data_table.table(@rows, row => "{row.position}", @columns)
 
   <header>
@@ -43,6 +44,14 @@ pub view LineTable(lines: List<Line>, tolerance: Int) {
           logged={line.logged()}
           is_wrong={line.outcome() is :wrong_player}
         />
+        "actions" => <button
+          class="ghost icon small"
+          aria-label="Advise on {line.event().describe()}"
+          data-tip="Advise on this"
+          on.click={on.advise(line)}
+        >
+          <Icon name={icons.message_square_plus}/>
+        </button>
         else => <span class="muted">{remark(line, lines, tolerance)}</span>
       }
     }

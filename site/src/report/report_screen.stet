@@ -2,17 +2,21 @@
 import locale
 import ../../../share/marks
 import ../../../src/account
+import ../../../src/advice
 import ../../../src/reports
 import ../layout { Shell }
 import ../mark_parts { KindBars, Scoreboard, is_past_due }
 import ../match_parts { BackLink, MatchFacts }
+import ./advice_panel { AdviceDialog, AdvicePanel, Topic }
 import ./line_table { LineTable }
 import ./timeline { Timelines }
 
 view ReportScreen(match_id: Text, trainee_id: Text) at "/reports/{match_id}/{trainee_id}" in Shell {
   live report = await Server.reports.one(match_id, trainee_id)
+  live notes = await Server.advice.list(match_id, trainee_id)
   live me = await Server.account.me()
   live details = @report.game.details
+  var topic: Topic? = none
 
   <title>"{@report.trainee}: {@details.title}"</title>
   if @me.is_senior {
@@ -38,17 +42,43 @@ view ReportScreen(match_id: Text, trainee_id: Text) at "/reports/{match_id}/{tra
     </p>
   }
   <Scoreboard tally={marks.tally(@report.lines)} lateness={marks.average_lateness(@report.lines)}/>
+  <div class="main-and-side">
+    <section>
+      <AdvicePanel
+        match_id={match_id}
+        trainee_id={trainee_id}
+        notes={@notes}
+        may_advise={@me.is_senior}
+        on.advise={@topic = :whole_log}
+      />
+    </section>
+    <section>
+      <header><h2>"By kind of event"</h2></header>
+      <KindBars kinds={marks.tally_by_kind(@report.lines)}/>
+    </section>
+  </div>
   <section>
     <Timelines
       lines={@report.lines}
       terms={@details.terms}
+      notes={@notes.map(it => it.note)}
       log_name={if @me.id == trainee_id { "You" } else { @report.trainee }}
     />
   </section>
-  <div class="main-and-side">
-    <section><LineTable lines={@report.lines} tolerance={@details.terms.tolerance}/></section>
-    <section>
-      <h2>"By kind of event"</h2><KindBars kinds={marks.tally_by_kind(@report.lines)}/>
-    </section>
-  </div>
+  <section>
+    <LineTable
+      lines={@report.lines}
+      tolerance={@details.terms.tolerance}
+      may_advise={@me.is_senior}
+      on.advise={@topic = :line(value)}
+    />
+  </section>
+  if @topic is some(topic) {
+    <AdviceDialog
+      match_id={match_id}
+      trainee_id={trainee_id}
+      topic={topic}
+      on.close={@topic = none}
+    />
+  }
 }

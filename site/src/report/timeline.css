@@ -27,3 +27,6 @@
 .marker text { fill: var(--ink); text-anchor: middle }
 .code { font-size: 9px; font-weight: 600; letter-spacing: .04em }
 .number { font-size: 13px; font-weight: 700 }
+.flag { overflow: visible; fill: var(--primary); cursor: default }
+.flag .band { opacity: .1 }
+.flag text { fill: var(--primary-foreground); font-size: 10px; font-weight: 600; text-anchor: middle }

@@ -2,6 +2,7 @@
 import ../../../share/marks { Line, Outcome }
 import ../../../share/match_time { MatchTime }
 import ../../../share/terms { Terms }
+import ../../../src/advice { Note }
 import ./timeline_layout { Chip, Stave, level_count, staves }
 
 // In pixels.
@@ -9,7 +10,7 @@ const level_height = 36
 const rail_gap = 30
 const ruler_height = 18
 
-pub view Timelines(lines: List<Line>, terms: Terms, log_name: Text) {
+pub view Timelines(lines: List<Line>, terms: Terms, notes: List<Note>, log_name: Text) {
   var minutes_each = if terms.to_minute - terms.from_minute > 30 { 15 } else { 5 }
   live drawn = staves(lines, terms, @minutes_each)
 
@@ -27,11 +28,17 @@ pub view Timelines(lines: List<Line>, terms: Terms, log_name: Text) {
     </div>
   </header>
   <div class="timelines" tabindex="0" role="group" aria-label="Both timelines">
-    for stave in @drawn key stave.scale.from { <StaveRow stave={stave} log_name={log_name}/> }
+    for stave in @drawn key stave.scale.from {
+      <StaveRow
+        stave={stave}
+        notes={notes.filter(note => note.at is some(at) and stave.scale.holds(at.seconds, terms))}
+        log_name={log_name}
+      />
+    }
   </div>
 }
 
-view StaveRow(stave: Stave, log_name: Text) {
+view StaveRow(stave: Stave, notes: List<Note>, log_name: Text) {
   live scale = stave.scale
   live top_rail = ruler_height + level_count(stave.reference) * level_height + 8
   live bottom_rail = @top_rail + rail_gap
@@ -51,6 +58,14 @@ view StaveRow(stave: Stave, log_name: Text) {
         x = @scale.x(seconds)
         <line class="tick" x1="{x}%" x2="{x}%" y1={ruler_height} y2={@height}/>
         <text class="tick-label" x="{x}%" y="11">"{MatchTime { seconds }}"</text>
+      }
+      for i, note in notes key i {
+        at = note.at else continue
+        <svg class="flag" x="{@scale.x(at.seconds)}%" data-tip={note.text}>
+          <rect class="band" x="-22" y="-2" width="44" height={@height + 2} rx="6"/>
+          <rect x="-22" y="-2" width="44" height="17" rx="6"/>
+          <text y="10">"Advice"</text>
+        </svg>
       }
       for y in [@top_rail, @bottom_rail] {
         <line class="rail" x1="{@scale.x(@scale.from)}%" x2="{@scale.x(@scale.to)}%" y1={y} y2={y}/>

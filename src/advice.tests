@@ -1,0 +1,85 @@
+import test_tabs { css }
+import server/scenarios { becomes_true, wait }
+import ./account { id_of, joined }
+import ./logs { handed_in, started }
+import ./main { play }
+import ./matches { senior }
+import ./references { opened }
+import ./reports { open_report, shaky_log }
+
+with scenarios
+
+test "a senior gives, edits and removes advice, and the trainee sees it arrive" with test_tabs {
+  play(() => {
+    (sam, ann) = (senior("sam"), joined("ann"))
+    id = opened(sam)
+    handed_in(ann, id, shaky_log())
+    (desk, trainee) = (open_report(sam, id, ann), open_report(ann, id, ann))
+    desk.click("Advise on Foul by 4 at 2:30")
+    desk.type("Your advice", "Wait for the whistle.")
+    desk.click("Save advice")
+    desk.click("Add advice")
+    desk.type("Your advice", "A good start.")
+    desk.click("Save advice")
+    expect becomes_true(
+      5s,
+      () => trainee.texts(css(".advice-text")) == ["A good start.", "2:30 Wait for the whistle."],
+    )
+    expect trainee.attribute(css(".stave:first-child .flag"), "x") == "50%"
+      and trainee.count(css(".flag")) == 1
+    expect not trainee.is_visible("Add advice") and trainee.count(css(".advice button")) == 0
+
+    desk.click(css(".advice li:last-child button", text: "Remove"))
+    desk.click("Remove it")
+    wait(1s)
+    desk.click("Edit")
+    desk.type("Your advice", "A very good start.")
+    desk.click("Save advice")
+    expect becomes_true(5s, () => trainee.texts(css(".advice-text")) == ["A very good start."])
+  })
+}
+
+test "advice about a time outside the match is refused, and a lost reply doesn't repeat it"
+    with test_tabs {
+  play(() => {
+    (sam, ann) = (senior("sam"), joined("ann"))
+    id = opened(sam)
+    handed_in(ann, id, shaky_log())
+    desk = open_report(sam, id, ann)
+    desk.click("Add advice")
+    desk.type("Your advice", "Look up.")
+    desk.type("Clock time, if it's about one moment", "11:00")
+    desk.click("Save advice")
+    expect desk.is_visible("This match's clock runs from 0:00 to 10:00.")
+
+    desk.type("Clock time, if it's about one moment", "1:00")
+    desk.set_network(:lost_reply(1))
+    desk.click("Save advice")
+    wait(45s)
+    expect desk.texts(css(".advice-text")) == ["1:00 Look up."]
+  })
+}
+
+test "advice needs a senior and a locked log, and only its author can change it" {
+  play(() => {
+    (sam, sue, ann, bo) = (senior("sam"), senior("sue"), joined("ann"), joined("bo"))
+    (id, note) = (opened(sam), Note { text: "Look up." })
+    (giving, listing) =
+      (Server.advice.give(id, id_of(ann), note), Server.advice.list(id, id_of(ann)))
+    started(ann, id, shaky_log())
+    expect sam.send(giving) fails e and e.message.contains("until the log has been handed in")
+    handed_in(ann, id, shaky_log())
+    expect ann.send(giving) fails e and e.kind is :forbidden
+    sam.send(giving)
+    expect bo.send(listing) fails e and e.kind is :forbidden
+
+    for other in [copy ann, sue] {
+      [given] = other.send(listing) else never
+      expect given.author == "sam" and not given.may_change
+      expect other.send(Server.advice.change(id, id_of(ann), given.id, Edit.of(note, note))) fails e
+        and e.kind is :forbidden
+      expect other.send(Server.advice.remove(id, id_of(ann), given.id, Seen.of(note))) fails e
+        and e.kind is :forbidden
+    }
+  })
+}
