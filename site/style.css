@@ -96,3 +96,7 @@ main section > header { min-height: 2.25rem }
 .advice { display: grid; gap: .75rem; padding: 0; list-style: none }
 .advice > li { display: grid; gap: .4rem; margin: 0; padding: .8rem 1rem; border-radius: calc(var(--radius) * 1.5); background: var(--muted) }
 .advice-text { white-space: pre-line; overflow-wrap: anywhere }
+
+.score-bar { display: inline-flex; align-items: center; gap: .6rem; font-variant-numeric: tabular-nums }
+.score-bar strong { min-width: 2.4rem; text-align: end }
+.score-bar .tally-bar { width: 9rem }

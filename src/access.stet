@@ -56,6 +56,12 @@ pub fn reference_to_manage(db: State, user: User, match_id: Str) -> (Match, Shee
 
 pub fn own_log(db: State, user: User, match_id: Str) -> Log? { db.logs.get((match_id, user.id)) }
 
+// Every log of a match, with its trainee's id.
+pub fn logs_of(db: State, user: User, match_id: Str) -> List<(Text, Log)> {
+  check_senior(user)
+  db.logs.all().under(match_id).map(row => (row.key().1, row.value()))
+}
+
 // This is the only way to a log's entries. It returns none if the user may not see them.
 pub fn log_sheet(user: User, log: Log) -> Sheet? {
   // Besides its trainee, only seniors can read a log, and only once it's been handed in.

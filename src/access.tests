@@ -41,7 +41,7 @@ test "only seniors can tell what a trainee's email address is" with scenarios {
 // List what a lower role may use after `except`, so that a route that's added later is refused too.
 const only_for_admins = """
   /_calls/people/* except /_calls/people/list /_calls/people/invite /_calls/people/withdraw
-  /_calls/people/set_disabled
+  /_calls/people/set_disabled /_calls/people/trainees
   """
 
 // This is called for each of two users, on one server. If the test can't make an export work, it
@@ -63,6 +63,7 @@ fn set_up_users(name: Str) -> Customer {
     staff_only: [
       "/_calls/people/*",
       "/_calls/references/*",
+      "/_calls/standings/*",
       "/_calls/advice/* except /_calls/advice/list",
       "/_calls/matches/* except /_calls/matches/list",
     ],

@@ -49,6 +49,16 @@ export query list(staff: Staff) -> List<Person> {
   })
 }
 
+pub data Trainee { key id: Text, name: Text }
+
+// Those who are expected to log matches, which leaves out anyone who has been disabled.
+export query trainees(_: Staff) -> List<Trainee> {
+  database.members()
+    .list().items
+    .filter(member => roles.with_rank(member.role) is :trainee and not member.disabled)
+    .map(member => Trainee { id: member.id, name: account.name_of(database.state(), member.id) })
+}
+
 // Adds a member, and mails them a link. Until they've used it, inviting them again sends a new one.
 // Checking the mail settings needs a port, which a transaction can't use. So this returns `After`,
 // and Invitation's `save` is the transaction.

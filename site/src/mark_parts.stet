@@ -19,6 +19,10 @@ pub view TallyBar(tally: Tally) {
   </span>
 }
 
+pub view ScoreBar(tally: Tally) {
+  <span class="score-bar"><strong>"{tally.score()}%"</strong><TallyBar tally={tally}/></span>
+}
+
 pub view Scoreboard(tally: Tally, lateness: F64?) {
   <div class="scoreboard">
     <p class="score" data-tip="Correct events, out of the reference events plus the extras">

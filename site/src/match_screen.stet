@@ -2,15 +2,27 @@
 import calls
 import router
 import widgets/dialog
+import widgets/tabs
 import ../../src/matches { ShownMatch }
+import ../../src/people
 import ../../src/references
+import ../../src/standings
 import ./layout { Shell }
 import ./logging/workbench { Workbench }
 import ./match_parts { BackLink, Briefing, MatchFacts, StageBadge }
+import ./standings_tables { EventTable, LogTable }
 
-view MatchScreen(id: Text) at "/matches/{id}" in Shell {
+table Tab   | label: Str {
+  logs      | "Trainees' logs"
+  events    | "Hardest events"
+  reference | "Reference list"
+}
+
+view MatchScreen(id: Text, edit tab: Tab = :logs) at "/matches/{id}" in Shell {
   live game = await Server.matches.one(id)
   live reference = await Server.references.list(id)
+  live results = await Server.standings.of_match(id)
+  live trainees = await Server.people.trainees()
 
   <title>{@game.details.title}</title>
   <BackLink to="/" label="All matches"/>
@@ -22,7 +34,31 @@ view MatchScreen(id: Text) at "/matches/{id}" in Shell {
     <MatchButtons game={@game}/>
   </header>
   <Briefing details={@game.details}/>
-  <Workbench sheet={:reference(id)} terms={@game.details.terms} entries={@reference}/>
+  if @game.stage is :draft {
+    <Workbench sheet={:reference(id)} terms={@game.details.terms} entries={@reference}/>
+  } else {
+    <tabs.Tabs
+      id="match"
+      aria-label="This match"
+      items={Tab.all}
+      selected={@tab}
+      on.select={@tab = value}
+    >
+      view label(choice) { "{choice.label}" }
+    </tabs.Tabs>
+    <tabs.Panel id="match" class="stack">
+      match @tab {
+        :logs => <LogTable game={@game} started={@results.logs} trainees={@trainees}/>
+        :events => <EventTable events={@results.events}/>
+        :reference => {
+          <p class="alert">
+            "If you correct this list, every log that's been handed in is marked again, and its report says so."
+          </p>
+          <Workbench sheet={:reference(id)} terms={@game.details.terms} entries={@reference}/>
+        }
+      }
+    </tabs.Panel>
+  }
 }
 
 view MatchButtons(game: ShownMatch) {

@@ -1,0 +1,56 @@
+// How the trainees have done on one match, for seniors.
+import server/backend { User }
+import ../share/events { Event }
+import ../share/marks { Line, Tally, tally }
+import ./access
+import ./account
+import ./logs { Status, status_of }
+import ./reports
+import ./state { State }
+
+// `tally` is none until the log has been handed in.
+pub data Standing {
+  trainee_id: Text,
+  name: Text,
+  status: Status,
+  tally: Tally? = none,
+  advice_count: Int = 0,
+}
+
+// What became of one reference event, over all the locked logs.
+pub data EventResult { event: Event, tally: Tally }
+
+pub data Standings { logs: List<Standing>, events: List<EventResult> }
+
+export query of_match(user: User, db: State, match_id: Text) -> Standings {
+  game = access.match_to_manage(db, user, match_id)
+  var standings = List<Standing>(), all_lines = List<Line>()
+  for (trainee_id, log) in access.logs_of(db, user, match_id) {
+    var standing = Standing {
+      trainee_id,
+      name: account.name_of(db, trainee_id),
+      status: status_of(log),
+    }
+
+    if reports.marked(db, user, match_id, game, log) is some(lines) {
+      standing.tally = tally(lines)
+      standing.advice_count = access.advice_on(db, user, match_id, trainee_id).size
+      all_lines.extend(lines)
+    }
+
+    standings.push(standing)
+  }
+
+  Standings { logs: standings, events: hardest_first(all_lines) }
+}
+
+fn hardest_first(lines: [Line]) -> List<EventResult> {
+  var by_event = Map<Event, List<Line>>()
+  for line in lines {
+    if line.expected() is some(event) { by_event.get_or_insert(event, []).push(line) }
+  }
+
+  by_event
+    .map((event, its_lines) => EventResult { event, tally: tally(its_lines) })
+    .sorted_by(it => (it.tally.correct, it.event.at.seconds))
+}

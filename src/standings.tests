@@ -1,0 +1,66 @@
+import test_tabs
+import server/scenarios { TestClient }
+import ./account { id_of, joined }
+import ./advice { Note }
+import ./logs { handed_in, started }
+import ./main { play }
+import ./matches { senior }
+import ./references { derby_events, opened }
+import ./reports { scoreboard, shaky_log, table_rows }
+
+with scenarios
+
+// Ann hands in a shaky log and gets advice, Bo misses only the last event, Cy has started and Di
+// hasn't. Returns the match's id and Ann.
+pub fn busy_match(sam: TestClient) -> (Text, TestClient) {
+  (id, ann, _) = (opened(sam), joined("ann"), joined("di"))
+  handed_in(ann, id, shaky_log())
+  handed_in(joined("bo"), id, derby_events()[..5])
+  started(joined("cy"), id, shaky_log())
+  sam.send(Server.advice.give(id, id_of(ann), Note { text: "Look up." }))
+  (id, ann)
+}
+
+test "a senior sees where each trainee stands, and opens a report" with test_tabs {
+  play(() => {
+    sam = senior("sam")
+    tab = sam.open_tab("/matches/{busy_match(sam).0}")
+    expect table_rows(tab, ".standings") == [
+      "bo | Handed in Mar 1 | 83% | 0 | 1 | 0 | Waiting",
+      "ann | Handed in Mar 1 | 30% | 1 | 2 | 4 | 1 note",
+      "cy | Started Mar 1",
+      "di | Not started",
+    ]
+
+    tab.click("bo")
+    expect scoreboard(tab) == ["83%", "5", "0", "1", "0", "On time"]
+  })
+}
+
+test "the hardest events come first, and only locked logs count" with test_tabs {
+  play(() => {
+    sam = senior("sam")
+    tab = sam.open_tab("/matches/{busy_match(sam).0}")
+    tab.click("Hardest events")
+    expect table_rows(tab, ".hardest") == [
+      "5 Tackle | 8:20 | 0% | 0 | 2",
+      "7 Corner | 1:15 | 50% | 1 | 0",
+      "4 Foul | 2:30 | 50% | 0 | 1",
+      "9 Shot | 0:30 | 100% | 0 | 0",
+      "10 Shot | 4:59 | 100% | 0 | 0",
+      "9 Goal | 7:00 | 100% | 0 | 0",
+    ]
+  })
+}
+
+test "a match that nobody has logged says so, and trainees can't see standings" with test_tabs {
+  play(() => {
+    sam = senior("sam")
+    id = opened(sam)
+    expect sam.open_tab("/matches/{id}?tab=events").is_visible("Nobody has handed in yet.")
+    ann = joined("ann")
+    handed_in(ann, id, shaky_log())
+    expect ann.open_tab("/matches/{id}").is_visible("That's only for senior loggers.")
+    expect ann.send(Server.standings.of_match(id)) fails e and e.kind is :forbidden
+  })
+}
