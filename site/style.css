@@ -100,3 +100,20 @@ main section > header { min-height: 2.25rem }
 .score-bar { display: inline-flex; align-items: center; gap: .6rem; font-variant-numeric: tabular-nums }
 .score-bar strong { min-width: 2.4rem; text-align: end }
 .score-bar .tally-bar { width: 9rem }
+
+/* Lists of matches. A link with the class `cover` makes its whole row clickable. */
+.match-cards { display: grid; gap: .75rem; padding: 0; list-style: none }
+.match-card { position: relative; display: flex; flex-wrap: wrap; align-items: center; gap: .75rem 1.5rem; margin: 0; padding: 1rem 1.25rem }
+.match-card:hover { border-color: var(--ring) }
+.match-card > :first-child { display: grid; flex: 1 1 18rem; gap: .3rem; min-width: 0 }
+.match-card h3 { display: flex; flex-wrap: wrap; align-items: center; gap: .25rem .6rem; font-size: 1.05rem }
+.match-card .button { pointer-events: none }
+.match-card .tally-bar { position: relative }
+.cover { color: inherit; font-weight: 600; text-decoration: none }
+.cover::after { content: ""; position: absolute; inset: 0 }
+.waiting > li { position: relative; flex-wrap: nowrap }
+.waiting > li:hover .cover { text-decoration: underline }
+.counts { display: flex; gap: 1.25rem; margin: 0 }
+.counts > div { display: flex; flex-direction: column-reverse; align-items: center; gap: 0 }
+.counts dt { color: var(--muted-foreground); font-size: .8rem; font-weight: 400 }
+.counts dd { margin: 0; font-size: 1.2rem; font-weight: 700 }

@@ -17,7 +17,7 @@ test "each route keeps users apart" with scenarios {
   access_test.run(play, set_up_users, [
     :shared("/_calls/account/join"),
     :shared("/_calls/reset/*"),
-    :shared("/_calls/matches/list"),
+    :shared_reply("/_calls/overview/home"),  // It lists every opened match.
     // Every trainee logs the same matches.
     :shared_input("/_calls/logs/* /_calls/reports/one /_calls/advice/list", "match_id"),
   ])
@@ -65,7 +65,7 @@ fn set_up_users(name: Str) -> Customer {
       "/_calls/references/*",
       "/_calls/standings/*",
       "/_calls/advice/* except /_calls/advice/list",
-      "/_calls/matches/* except /_calls/matches/list",
+      "/_calls/matches/*",
     ],
     refused: [(signed_out, "/_calls/account/me"), (clerk, only_for_admins)],
     leavers: [(leaver, admin.new_call(Server.people.set_disabled(leaver_id, true)))],

@@ -16,10 +16,6 @@ pub fn shown(id: Str, game: Match) -> ShownMatch {
   ShownMatch { id, details: game.details, stage: game.stage }
 }
 
-export query list(user: User, db: State) -> List<ShownMatch> {
-  access.matches(db, user).map(((id, game)) => shown(id, game))
-}
-
 export query one(user: User, db: State, id: Text) -> ShownMatch {
   shown(id, access.match_to_manage(db, user, id))
 }

@@ -4,6 +4,7 @@ import ../share/terms { Terms }
 import ./account { joined }
 import ./main { play }
 import ./people { invited }
+import ./overview
 
 with scenarios
 
@@ -21,7 +22,7 @@ pub fn seen_match(sam: TestClient, id: Str) -> Seen<ShownMatch> {
 test "a new desk has no matches, and a visitor is asked to sign in" with test_tabs {
   play(() => {
     expect joined("ann").open_tab("/").is_visible("No matches yet")
-    expect anonymous().send(Server.matches.list()) fails e and e.kind is :signed_out
+    expect anonymous().send(Server.overview.home()) fails e and e.kind is :signed_out
   })
 }
 
@@ -69,7 +70,7 @@ test "a trainee can't see a draft, or make, change or delete a match" {
   play(() => {
     (sam, ann) = (senior("sam"), joined("ann"))
     id = sam.send(Server.matches.create(derby()))
-    expect ann.send(Server.matches.list()).is_empty()
+    expect ann.send(Server.overview.home()) == :trainee([])
     expect ann.send(Server.matches.one(id)) fails e and e.kind is :forbidden
     expect ann.send(Server.matches.create(derby())) fails e and e.kind is :forbidden
     expect ann.send(Server.matches.update(id, Edit.of(derby(), derby()))) fails e

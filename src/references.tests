@@ -4,6 +4,7 @@ import ./account { joined }
 import ./main { play }
 import ./matches { Details, derby, seen_match, senior }
 import ./pairing { event_at }
+import ./overview
 
 with scenarios
 
@@ -45,7 +46,7 @@ test "a match needs a reference list to open, and keeps one" {
       and e.message.contains("hasn't been opened")
     sam.send(Server.references.add(id, entries))
     sam.send(Server.matches.open(seen_match(sam, id)))
-    expect ann.send(Server.matches.list()).size == 1
+    expect ann.send(Server.overview.home()) is :trainee([_])
     expect sam.send(Server.references.remove(id, Seen.of(entries[0]))) fails e
       and e.message.contains("can't be empty")
   })

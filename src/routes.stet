@@ -6,6 +6,7 @@ import ./account_mail
 import ./advice
 import ./logs
 import ./matches
+import ./overview
 import ./people
 import ./references
 import ./reports
@@ -26,6 +27,7 @@ pub fn add(edit router: backend.Router) {
   advice.add_routes(edit router)
   logs.add_routes(edit router)
   matches.add_routes(edit router)
+  overview.add_routes(edit router)
   people.add_routes(edit router)
   references.add_routes(edit router)
   reports.add_routes(edit router)

@@ -1,22 +1,16 @@
-// The first screen, which lists the practice matches.
+// The first screen: the desk for a senior, and the matches to log for a trainee.
 import ../../src/account
-import ../../src/matches
+import ../../src/overview
 import ./layout { Shell }
+import ./senior_home { SeniorHome }
+import ./trainee_home { TraineeHome }
 
 view HomeScreen() at "/" in Shell {
-  live listed = await Server.matches.list()
+  live home = await Server.overview.home()
   live me = await Server.account.me()
 
-  <header>
-    <h1>"Practice matches"</h1>
-    if @me.is_senior {
-      <a class="button primary" href="/matches/new">"New match"</a>
-    }
-  </header>
-  if @listed.is_empty() { <p class="empty">"No matches yet"</p> }
-  <ul class="list">
-    for game in @listed {
-      <li><a href="/matches/{game.id}">{game.details.title}</a></li>
-    }
-  </ul>
+  match @home {
+    :senior(desk) => <SeniorHome desk={desk}/>
+    :trainee(assignments) => <TraineeHome trainee_id={@me.id} assignments={assignments}/>
+  }
 }

@@ -1,0 +1,64 @@
+// The desk: every match, and the logs that are waiting for advice.
+import avatar { Avatar }
+import icons { Icon }
+import widgets/relative_time { RelativeTime }
+import ../../src/overview { Desk, DeskMatch, Waiting }
+import ./match_parts { MatchFacts, StageBadge }
+
+pub view SeniorHome(desk: Desk) {
+  <header>
+    <hgroup>
+      <h1>"The desk"</h1>
+      <p>"Set up a match, enter its reference list, and open it to the trainees."</p>
+    </hgroup>
+    <a class="button primary" href="/matches/new"><Icon name={icons.plus}/>"New match"</a>
+  </header>
+  <div class="main-and-side">
+    <section>
+      <h2>"Practice matches"</h2>
+      if desk.matches.is_empty() { <p class="empty">"No matches yet"</p> }
+      <ul class="match-cards">
+        for listed in desk.matches key listed.game.id { <MatchCard listed={listed}/> }
+      </ul>
+    </section>
+    <section>
+      <h2>"Waiting for advice"</h2>
+      if desk.waiting.is_empty() { <p class="empty">"No log is waiting."</p> }
+      <ul class="list waiting">
+        for log in desk.waiting key (log.match_id, log.trainee_id) { <WaitingRow log={log}/> }
+      </ul>
+    </section>
+  </div>
+}
+
+view MatchCard(listed: DeskMatch) {
+  live game = listed.game
+
+  <li class="card match-card">
+    <div>
+      <h3>
+        <a class="cover" href="/matches/{@game.id}">{@game.details.title}</a> <StageBadge
+          stage={@game.stage}
+        />
+      </h3>
+      <MatchFacts details={@game.details}/>
+    </div>
+    <dl class="counts">
+      <div><dt>"Events"</dt><dd>"{listed.event_count}"</dd></div>
+      if @game.stage != :draft {
+        <div><dt>"Logging"</dt><dd>"{listed.logging}"</dd></div>
+        <div><dt>"Handed in"</dt><dd>"{listed.handed_in}"</dd></div>
+      }
+    </dl>
+  </li>
+}
+
+view WaitingRow(log: Waiting) {
+  <li>
+    <Avatar name={log.trainee}/>
+    <div>
+      <a class="cover" href="/reports/{log.match_id}/{log.trainee_id}">{log.trainee}</a>
+      <small>"{log.title} · " <RelativeTime at={log.since} is_past={true}/></small>
+    </div>
+  </li>
+}

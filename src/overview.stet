@@ -1,0 +1,72 @@
+// What each kind of person sees first.
+import server/backend { User }
+import ../share/marks { Tally, tally }
+import ./access
+import ./account
+import ./logs { Status, status_of }
+import ./matches { ShownMatch }
+import ./reports
+import ./state { Match, State }
+
+pub type Home = trainee(List<Assignment>) | senior(Desk)
+
+export query home(user: User, db: State) -> Home {
+  if access.is_senior(user) { return :senior(desk(db, user)) }
+  :trainee(access.matches(db, user).map(((id, game)) => assignment(db, user, id, game)))
+}
+
+// A match as it stands for one trainee. `tally` is none until they've handed in.
+pub data Assignment {
+  game: ShownMatch,
+  status: Status,
+  tally: Tally? = none,
+  advice_count: Int = 0,
+}
+
+fn assignment(db: State, user: User, id: Str, game: Match) -> Assignment {
+  own_log = access.own_log(db, user, id)
+  var result = Assignment { game: matches.shown(id, game), status: status_of(own_log) }
+  if own_log is some(log) and reports.marked(db, user, id, game, log) is some(lines) {
+    result.tally = tally(lines)
+    result.advice_count = access.advice_on(db, user, id, user.id).size
+  }
+
+  result
+}
+
+pub data DeskMatch { game: ShownMatch, event_count: Int, logging: Int, handed_in: Int }
+
+// A locked log that has no advice yet.
+pub data Waiting { match_id: Text, title: Text, trainee_id: Text, trainee: Text, since: Moment }
+
+// The newest match comes first, and so does the log that has waited longest.
+pub data Desk { matches: List<DeskMatch> = [], waiting: List<Waiting> = [] }
+
+fn desk(db: State, user: User) -> Desk {
+  var result = Desk {}
+  for (id, game) in access.matches(db, user) {
+    its_logs = access.logs_of(db, user, id)
+    result.matches.push(DeskMatch {
+      game: matches.shown(id, game),
+      event_count: access.reference_to_manage(db, user, id).1.entries.size,
+      logging: its_logs.count(((_, log)) => not log.is_locked()),
+      handed_in: its_logs.count(((_, log)) => log.is_locked()),
+    })
+
+    for (trainee_id, log) in its_logs {
+      since = log.handed_in_at else continue
+      if not access.advice_on(db, user, id, trainee_id).is_empty() { continue }
+      trainee = account.name_of(db, trainee_id)
+      result.waiting.push(Waiting {
+        match_id: id,
+        title: game.details.title,
+        trainee_id,
+        trainee,
+        since,
+      })
+    }
+  }
+
+  result.waiting.sort_by(it => it.since)
+  result
+}

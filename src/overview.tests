@@ -1,0 +1,54 @@
+import test_tabs { css }
+import time
+import server/scenarios { wait }
+import ./logs { handed_in, started }
+import ./main { play }
+import ./matches { Details, derby, seen_match, senior }
+import ./references { drafted, opened }
+import ./reports { scoreboard, shaky_log }
+import ./standings { busy_match }
+
+with scenarios
+
+pub fn titled(title: Str, due: Str = "") -> Details {
+  Details { ..derby(), title, due: time.Date.parse(due) }
+}
+
+test "the desk counts each match's logs, and lists those that wait for advice" with test_tabs {
+  play(() => {
+    sam = senior("sam")
+    (_, ann) = busy_match(sam)
+    wait(1h)
+    handed_in(ann, opened(sam, titled("Replay")), shaky_log())
+    _ = drafted(sam, titled("Final"))
+    tab = sam.open_tab("/")
+    expect tab.texts(css(".match-card :is(a, .badge, dd)")).join(" ")
+      == "Final Draft 6 Replay Open 6 0 1 Derby Open 6 1 2"
+    expect tab.texts(css(".waiting :is(a, small)"))
+      == ["bo", "Derby · 1 hour ago", "ann", "Replay · now"]
+    tab.click("bo")
+    expect scoreboard(tab)[0] == "83%"
+  })
+}
+
+test "a trainee sees what's left to log, most urgent first, and how they did" with test_tabs {
+  play(() => {
+    sam = senior("sam")
+    (_, ann) = busy_match(sam)
+    _ = (opened(sam, titled("Soon", "2027-03-01")), opened(sam, titled("Later", "2027-03-09")))
+    (begun, missed) = (opened(sam, titled("Begun")), opened(sam, titled("Missed")))
+    started(ann, begun, [])
+    for id in [begun, missed] { sam.send(Server.matches.close(seen_match(sam, id))) }
+    _ = drafted(sam, titled("Draft"))
+    wait(24h)
+
+    tab = ann.open_tab("/")
+    expect tab.texts(css(".to-log :is(a, .badge, .button)"))
+      == ["Soon", "Overdue", "Begin", "Later", "Begin", "Begun", "Carry on"]
+    expect tab.texts(css(".finished :is(a, .badge, strong)"))
+      == ["Derby", "1 note of advice", "30%"]
+    expect not tab.is_visible("New match") and not tab.is_visible("People")
+    tab.click("Derby")
+    expect scoreboard(tab)[0] == "30%"
+  })
+}
