@@ -91,6 +91,11 @@ pub fn tally_by_kind(lines: [Line]) -> List<KindTally> {
     .filter(it => it.tally.total() > 0)
 }
 
+// The kind with the most mistakes, or none if there are no mistakes.
+pub fn weakest_kind(kinds: [KindTally]) -> Kind? {
+  kinds.filter(it => it.tally.score() < 100).max_by(it => it.tally.total() - it.tally.correct)?.kind
+}
+
 // In seconds, over the pairs. It's none if there aren't any.
 pub fn average_lateness(lines: [Line]) -> F64? {
   gaps = lines.filter_map(line => line.lateness())

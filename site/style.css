@@ -117,3 +117,11 @@ main section > header { min-height: 2.25rem }
 .counts > div { display: flex; flex-direction: column-reverse; align-items: center; gap: 0 }
 .counts dt { color: var(--muted-foreground); font-size: .8rem; font-weight: 400 }
 .counts dd { margin: 0; font-size: 1.2rem; font-weight: 700 }
+
+/* A trainee's scores, as a column for each match */
+.trend { display: flex; gap: .5rem; padding: 0 0 .5rem; overflow-x: auto; list-style: none }
+.trend li { position: relative; display: grid; flex: 0 0 7.5rem; gap: .35rem; justify-items: center; align-content: start; margin: 0; padding: .5rem; border-radius: var(--radius); text-align: center }
+.trend li:hover { background: var(--muted) }
+.trend strong { font-size: 1.15rem }
+.trend .tally-bar { flex-direction: column-reverse; width: 3.25rem; min-width: 0; height: 12rem; border-radius: .4rem }
+.trend a { font-size: .85rem; font-weight: 500; line-height: 1.3; overflow-wrap: anywhere }

@@ -56,6 +56,12 @@ pub fn reference_to_manage(db: State, user: User, match_id: Str) -> (Match, Shee
 
 pub fn own_log(db: State, user: User, match_id: Str) -> Log? { db.logs.get((match_id, user.id)) }
 
+// Every log of a trainee's, with its match and that match's id.
+pub fn logs_by(db: State, user: User, trainee_id: Str) -> List<(Text, Match, Log)> {
+  check_may_follow(user, trainee_id)
+  matches(db, user).filter_map(((id, game)) => some((id, game, try db.logs.get((id, trainee_id)))))
+}
+
 // Every log of a match, with its trainee's id.
 pub fn logs_of(db: State, user: User, match_id: Str) -> List<(Text, Log)> {
   check_senior(user)
@@ -91,13 +97,16 @@ pub fn log_to_write(db: State, user: User, match_id: Str) -> (Match, Log, Sheet)
   (game, log, log_sheet(user, log) else panic("a log is saved under its owner's id"))
 }
 
+pub fn check_may_follow(user: User, trainee_id: Str) {
+  if trainee_id != user.id and not is_senior(user) {
+    fail calls.forbidden("Those results are someone else's.")
+  }
+}
+
 // A log that has been handed in, for its trainee or a senior.
 pub fn locked_log(db: State, user: User, match_id: Str, trainee_id: Str) -> Log {
   // This comes first, so that a trainee can't learn who else has handed in.
-  if trainee_id != user.id and not is_senior(user) {
-    fail calls.forbidden("That report is someone else's.")
-  }
-
+  check_may_follow(user, trainee_id)
   if db.logs.get((match_id, trainee_id)) is some(log) and log.is_locked() { return log }
   fail calls.not_found("There's no report until the log has been handed in.")
 }

@@ -63,6 +63,7 @@ fn set_up_users(name: Str) -> Customer {
     staff_only: [
       "/_calls/people/*",
       "/_calls/references/*",
+      "/_calls/progress/of_everyone",
       "/_calls/standings/*",
       "/_calls/advice/* except /_calls/advice/list",
       "/_calls/matches/*",

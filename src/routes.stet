@@ -8,6 +8,7 @@ import ./logs
 import ./matches
 import ./overview
 import ./people
+import ./progress
 import ./references
 import ./reports
 import ./reset
@@ -29,6 +30,7 @@ pub fn add(edit router: backend.Router) {
   matches.add_routes(edit router)
   overview.add_routes(edit router)
   people.add_routes(edit router)
+  progress.add_routes(edit router)
   references.add_routes(edit router)
   reports.add_routes(edit router)
   reset.add_routes(edit router)

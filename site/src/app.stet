@@ -7,6 +7,7 @@ import ./log_screen
 import ./match_form
 import ./match_screen
 import ./people_screen
+import ./progress_screens
 import ./report/report_screen
 import ./reset_screens
 import ./sign_in { SignInForm }

@@ -41,6 +41,13 @@ pub view Shell(children: view()) in Layout {
           <Icon name={icons.clipboard_list}/>
           "Matches"
         </a>
+        <a
+          href={if @me.is_senior { "/progress" } else { "/progress/{@me.id}" }}
+          aria-current={if @section == "progress" { "page" }}
+        >
+          <Icon name={icons.trending_up}/>
+          "Progress"
+        </a>
         if @me.is_senior {
           <a href="/people" aria-current={if @section == "people" { "page" }}>
             <Icon name={icons.users}/>

@@ -1,0 +1,57 @@
+import test_tabs { css }
+import server/scenarios { TestClient, wait }
+import ./account { id_of, joined }
+import ./logs { handed_in, started }
+import ./main { play }
+import ./matches { senior }
+import ./overview { titled }
+import ./references { derby_events, opened }
+import ./reports { scoreboard, shaky_log, table_rows }
+import ./standings { busy_match }
+
+with scenarios
+
+// Ann does the derby, and then an older match in which she misses only the tackle. She leaves a
+// third unfinished.
+fn season(sam: TestClient) -> TestClient {
+  older = opened(sam, titled("Opener"))
+  (_, ann) = busy_match(sam)
+  wait(1h)
+  handed_in(ann, older, derby_events()[..5])
+  started(ann, opened(sam), shaky_log())
+  ann
+}
+
+test "a trainee's progress adds up their locked logs, in the order of handing in" with test_tabs {
+  play(() => {
+    tab = season(senior("sam")).open_tab("/")
+    tab.click("Progress")
+    expect scoreboard(tab) == ["50%", "8", "1", "3", "4", "0.6 s late"]
+    expect tab.texts(css(".trend :is(strong, a)")) == ["30%", "Derby", "83%", "Opener"]
+    expect tab.is_visible("2 logs handed in. The kind with the most mistakes is Tackle.")
+    expect tab.texts(css(".kind-bars li > :not(.tally-bar)")).join(" ")
+      == "Goal 100% Shot 100% Cross 0% Corner 50% Tackle 0% Foul 33%"
+  })
+}
+
+test "a senior compares the trainees, and opens one's progress" with test_tabs {
+  play(() => {
+    sam = senior("sam")
+    _ = season(sam)
+    tab = sam.open_tab("/progress")
+    expect table_rows(tab, ".everyone")
+      == ["ann | Tackle | 2 | 83% | 50%", "bo | Tackle | 1 | 83% | 83%"]
+    tab.click("bo")
+    expect scoreboard(tab)[0] == "83%"
+  })
+}
+
+test "a newcomer has no score yet, and can't see anyone else's" with test_tabs {
+  play(() => {
+    (ann, ed) = (season(senior("sam")), joined("ed"))
+    tab = ed.open_tab("/progress/{id_of(ed)}")
+    expect tab.is_visible("0 logs handed in.") and scoreboard(tab).is_empty()
+    expect ed.send(Server.progress.of_trainee(id_of(ann))) fails e and e.kind is :forbidden
+    expect ed.send(Server.progress.of_everyone()) fails e and e.kind is :forbidden
+  })
+}
