@@ -75,44 +75,59 @@ pub State is saved_state.Stored {
   staff_role = Role.senior.rank()  // The lowest rank for an export that takes `Staff`.
 
   // This runs after every change, whichever mutation made it. If a rule is broken, nothing is
-  // saved.
+  // saved. Each is also proved, for every mutation.
   fn rules(before: State, after: State, edit tx: saved_state.Tx) {
     State { names, matches, references, logs, advice } = after
     is_senior = tx.role >= Role.senior.rank()
 
     only_own_name = names.all_changes(before.names, (member_id, _, _) => member_id == tx.user_id)
-    tx.guard_rule("only a senior can set someone else's name", only_own_name or is_senior)
+    kept_names =
+      tx.keeps_rule("only a senior can set someone else's name", only_own_name or is_senior)
+    proved require kept_names
 
     matches_are_untouched = matches.all_changes(before.matches, (_, _, _) => false)
-    tx.guard_rule("only a senior can change a match", is_senior or matches_are_untouched)
+    kept_match_editors =
+      tx.keeps_rule("only a senior can change a match", is_senior or matches_are_untouched)
+    proved require kept_match_editors
 
     opened_matches_last = matches.all_changes(before.matches, (_, was, now) => is_lasting(was, now))
-    tx.guard_rule("an opened match stays, and so do its terms", opened_matches_last)
+    kept_opened_matches_last =
+      tx.keeps_rule("an opened match stays, and so do its terms", opened_matches_last)
+    proved require kept_opened_matches_last
 
     references_are_untouched = references.all_changes(before.references, (_, _, _) => false)
-    tx.guard_rule(
+    kept_reference_editors = tx.keeps_rule(
       "only a senior can change a reference list",
       is_senior or references_are_untouched,
     )
+    proved require kept_reference_editors
 
     corrections_are_dated = references.all_changes(before.references, (id, _, reference) => {
       not before.has_opened(id) or reference?.corrected_at == tx.now
     })
 
-    tx.guard_rule("a change to an opened match's reference list is dated", corrections_are_dated)
+    kept_corrections_are_dated =
+      tx.keeps_rule("a change to an opened match's reference list is dated", corrections_are_dated)
+    proved require kept_corrections_are_dated
 
-    only_own_logs =
-      logs.all_changes(before.logs, (key, _, _) => key.1 == tx.user_id and not is_senior)
-    tx.guard_rule("only its trainee can write or lock a log", only_own_logs)
+    only_own_logs = logs.all_changes(before.logs, (key, _, log) => {
+      not is_senior and key.1 == tx.user_id and (log is none or log?.sheet.owner == tx.user_id)
+    })
+
+    kept_only_own_logs = tx.keeps_rule("only its trainee can write or lock a log", only_own_logs)
+    proved require kept_only_own_logs
 
     locked_logs_last = logs.all_old_rows(before.logs, log => log.handed_in_at is none)
-    tx.guard_rule("a locked log never changes", locked_logs_last)
+    kept_locked_logs_last = tx.keeps_rule("a locked log never changes", locked_logs_last)
+    proved require kept_locked_logs_last
 
     started_while_open = logs.all_changes(before.logs, (key, was, _) => {
       was is not none or matches.get(key.0)?.stage == :open
     })
 
-    tx.guard_rule("a log can be started only while its match is open", started_while_open)
+    kept_started_while_open =
+      tx.keeps_rule("a log can be started only while its match is open", started_while_open)
+    proved require kept_started_while_open
 
     advice_is_signed = advice.all_changes(before.advice, (key, was, now) => {
       is_senior
@@ -121,7 +136,9 @@ pub State is saved_state.Stored {
         and (now is none or now?.author_id == tx.user_id)
     })
 
-    tx.guard_rule("advice is a senior's own, and is on a locked log", advice_is_signed)
+    kept_advice_is_signed =
+      tx.keeps_rule("advice is a senior's own, and is on a locked log", advice_is_signed)
+    proved require kept_advice_is_signed
   }
 }
 

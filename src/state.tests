@@ -88,6 +88,7 @@ test "only its trainee can write or lock a log" {
   expect is_allowed("ann", db => db.logs.put(("closed", "ann"), locked))
   expect not is_allowed(each("bo", "sam"), db => db.logs.put(("closed", "ann"), locked))
   expect not is_allowed("sam", db => db.logs.put(("open", "sam"), log_of("sam")))
+  expect not is_allowed("ann", db => db.logs.put(("closed", "ann"), log_of("bo")))
 }
 
 test "a locked log never changes" {
