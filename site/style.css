@@ -15,6 +15,9 @@ fieldset[name=code] { display: contents }
 
 .account-link { display: flex; align-items: center; gap: .5rem; color: inherit; text-decoration: none }
 .short-form { max-width: 30rem }
+main.flow > section { margin-top: 2rem; padding-top: 0; border-top: 0 }
+main section > :is(header, h2) { min-height: 2.25rem; align-content: center }
+a.row-link { color: var(--primary-text); font-weight: 600 }
 
 /* A match's heading and form */
 h1 .badge { margin-inline-start: .75rem; vertical-align: middle; letter-spacing: 0 }
@@ -32,10 +35,11 @@ h1, h2, h3 { overflow-wrap: anywhere }
 .shirt { display: inline-grid; place-items: center; min-width: 1.75rem; height: 1.5rem; border-radius: .35rem .35rem .6rem .6rem; background: var(--secondary); font-size: .85em; font-weight: 700; font-variant-numeric: tabular-nums }
 
 /* Logging */
-.workbench { display: grid; gap: 2rem; align-items: start; grid-template-columns: minmax(0, 1fr) }
+.workbench { display: grid; gap: 2rem; margin-top: 1.25rem; align-items: start; grid-template-columns: minmax(0, 1fr) }
 @media (min-width: 56rem) { .workbench { grid-template-columns: minmax(0, 1fr) minmax(0, 1fr) } }
 .workbench h2 { font-size: 1.1rem }
 .kinds { display: grid; grid-template-columns: repeat(auto-fill, minmax(7.5rem, 1fr)); gap: .5rem }
+@media (max-width: 40rem) { .kinds { grid-template-columns: repeat(3, 1fr) } }
 .kinds button { justify-content: space-between; min-height: 2.75rem; padding-inline: .6rem }
 .kinds button[aria-pressed=true] { background: var(--primary); border-color: var(--primary); color: var(--primary-foreground) }
 .pad-fields { display: grid; grid-template-columns: 3fr 2fr auto; gap: .75rem; align-items: start }
@@ -84,18 +88,16 @@ h1, h2, h3 { overflow-wrap: anywhere }
 .scoreboard dd { margin: 0; color: inherit; font-size: 1.6rem; font-weight: 700; line-height: 1.25; white-space: nowrap }
 @media (max-width: 40rem) { .scoreboard { grid-template-columns: 1fr } }
 
-.main-and-side { display: grid; gap: 2.5rem; align-items: start; grid-template-columns: minmax(0, 1fr) }
+.main-and-side { display: grid; gap: 2.5rem; margin-top: 2rem; align-items: start; grid-template-columns: minmax(0, 1fr) }
 @media (min-width: 64rem) { .main-and-side { grid-template-columns: minmax(0, 1fr) 19rem } }
 .kind-bars { display: grid; gap: .7rem; padding: 0; list-style: none }
 .kind-bars li { display: grid; grid-template-columns: 5.5rem 1fr 2.6rem; gap: .5rem; align-items: center; margin: 0 }
 .kind-bars li > :last-child { text-align: end; font-variant-numeric: tabular-nums }
-.main-and-side { margin-top: 2rem }
-main section > header { min-height: 2.25rem }
 
 /* Advice */
 .advice { display: grid; gap: .75rem; padding: 0; list-style: none }
 .advice > li { display: grid; gap: .4rem; margin: 0; padding: .8rem 1rem; border-radius: calc(var(--radius) * 1.5); background: var(--muted) }
-.advice-text { white-space: pre-line; overflow-wrap: anywhere }
+.advice-text { max-width: none; white-space: pre-line; overflow-wrap: anywhere }
 
 .score-bar { display: inline-flex; align-items: center; gap: .6rem; font-variant-numeric: tabular-nums }
 .score-bar strong { min-width: 2.4rem; text-align: end }
@@ -112,6 +114,8 @@ main section > header { min-height: 2.25rem }
 .cover { color: inherit; font-weight: 600; text-decoration: none }
 .cover::after { content: ""; position: absolute; inset: 0 }
 .waiting > li { position: relative; flex-wrap: nowrap }
+.waiting small { white-space: normal }
+.waiting time { white-space: nowrap }
 .waiting > li:hover .cover { text-decoration: underline }
 .counts { display: flex; gap: 1.25rem; margin: 0 }
 .counts > div { display: flex; flex-direction: column-reverse; align-items: center; gap: 0 }
@@ -120,7 +124,7 @@ main section > header { min-height: 2.25rem }
 
 /* A trainee's scores, as a column for each match */
 .trend { display: flex; gap: .5rem; padding: 0 0 .5rem; overflow-x: auto; list-style: none }
-.trend li { position: relative; display: grid; flex: 0 0 7.5rem; gap: .35rem; justify-items: center; align-content: start; margin: 0; padding: .5rem; border-radius: var(--radius); text-align: center }
+.trend li { position: relative; display: grid; flex: 1 0 7rem; max-width: 14rem; gap: .35rem; justify-items: center; align-content: start; margin: 0; padding: .5rem; border-radius: var(--radius); text-align: center }
 .trend li:hover { background: var(--muted) }
 .trend strong { font-size: 1.15rem }
 .trend .tally-bar { flex-direction: column-reverse; width: 3.25rem; min-width: 0; height: 12rem; border-radius: .4rem }

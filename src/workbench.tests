@@ -123,8 +123,10 @@ test "the stopwatch stamps an event when its kind is picked, and not when it's s
     tab.click("Back a second")
     expect tab.value("Stopwatch") == "2:15"
 
+    // The keys still work after a press on the stopwatch, and a typed time isn't replaced.
+    for key in ["c", "7", "enter"] { tab.press(key) }
     log_by_pad(tab, "1:00", "Shot", "9")
-    expect listed_events(tab) == ["2:12 Foul 4", "1:00 Shot 9"]
+    expect listed_events(tab) == ["2:15 Corner 7", "2:12 Foul 4", "1:00 Shot 9"]
   })
 }
 

@@ -35,6 +35,9 @@ view MatchScreen(id: Text, edit tab: Tab = :logs) at "/matches/{id}" in Shell {
   </header>
   <Briefing details={@game.details}/>
   if @game.stage is :draft {
+    <p class="alert">
+      "Enter the reference list here. A trainee sees it only once their own log is locked."
+    </p>
     <Workbench sheet={:reference(id)} terms={@game.details.terms} entries={@reference}/>
   } else {
     <tabs.Tabs

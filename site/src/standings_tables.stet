@@ -39,8 +39,8 @@ pub view LogTable(game: ShownMatch, started: List<Standing>, trainees: List<Trai
     data_table.column("extra", "Extra"),
     data_table.column("advice", "Advice", has_data: false),
   ]
-  live rows = @logs.map(standing => LogRow(standing))
-  live table = data_table.table(@rows, row => row.id, @columns, default_sort: "-score,name")
+  live rows = @logs.map(standing => LogRow(standing)).sorted_by(row => row.name[..])
+  live table = data_table.table(@rows, row => row.id, @columns, default_sort: "-score")
 
   <data_table.Table
     table={@table}

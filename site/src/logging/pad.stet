@@ -33,14 +33,9 @@ pub view Pad(terms: Terms, on.log: Event) {
     Window.focus(if @time.is_blank() { "pad-time" } else { "pad-shirt" })
   }
 
-  // Neither field takes letters or spaces, so those work as shortcuts while someone is typing.
+  // Neither field takes letters, so those work as shortcuts while someone is typing.
   fn press(key: KeyEvent) {
     if key.ctrl or key.alt or key.meta { return }
-    if key.key == " " and key.in_text_field {
-      key.prevent_default()
-      return @watch.toggle()
-    }
-
     picked = terms.sport.kinds().first_where(it => it.hotkey == key.key.lower_ascii()) else return
     key.prevent_default()
     pick(picked)
@@ -59,46 +54,58 @@ pub view Pad(terms: Terms, on.log: Event) {
     Window.focus("pad-time")
   }
 
-  <Stopwatch watch={@watch} on.toggle={toggle_watch()}/>
-  <form class="card pad" aria-label="Log an event" on.keydown={press(event)} on.submit={log()}>
-    <div class="kinds" role="group" aria-label="What happened">
-      for choice in terms.sport.kinds() {
-        <button
-          type="button"
-          aria-label={choice.label}
-          aria-pressed={@kind == choice}
-          on.click={pick(choice)}
-        >
-          {choice.label}
-          <kbd class="wide-only">{choice.hotkey.upper_ascii()}</kbd>
-        </button>
+  <div class="stack" on.keydown={press(event)}>
+    <Stopwatch watch={@watch} on.toggle={toggle_watch()}/>
+    <form
+      class="card pad"
+      aria-label="Log an event"
+      on.keydown={
+        if event.key == " " and event.in_text_field {
+          event.prevent_default()
+          @watch.toggle()
+        }
       }
-    </div>
-    <div class="pad-fields">
-      <Field
-        label="Clock"
-        id="pad-time"
-        inputmode="numeric"
-        autocomplete="off"
-        placeholder="mm:ss"
-        value={edit @time}
-      />
-      <Field
-        label="Shirt"
-        id="pad-shirt"
-        inputmode="numeric"
-        autocomplete="off"
-        placeholder="No."
-        value={edit @shirt}
-      />
-      <button class="primary">"Log it"</button>
-    </div>
-    <small class="muted wide-only">
-      if @watch.is_in_use {
-        "Press the event's letter as it happens, then type the shirt and press Enter. Space starts and pauses the stopwatch."
-      } else {
-        "Type the time (1205 will do for 12:05), the event's letter and the shirt, then press Enter. Or start the stopwatch with the recording, and it fills in the time."
-      }
-    </small>
-  </form>
+      on.submit={log()}
+    >
+      <div class="kinds" role="group" aria-label="What happened">
+        for choice in terms.sport.kinds() {
+          <button
+            type="button"
+            aria-label={choice.label}
+            aria-pressed={@kind == choice}
+            on.click={pick(choice)}
+          >
+            {choice.label}
+            <kbd class="wide-only">{choice.hotkey.upper_ascii()}</kbd>
+          </button>
+        }
+      </div>
+      <div class="pad-fields">
+        <Field
+          label="Clock"
+          id="pad-time"
+          inputmode="numeric"
+          autocomplete="off"
+          placeholder="mm:ss"
+          value={edit @time}
+        />
+        <Field
+          label="Shirt"
+          id="pad-shirt"
+          inputmode="numeric"
+          autocomplete="off"
+          placeholder="No."
+          value={edit @shirt}
+        />
+        <button class="primary">"Log it"</button>
+      </div>
+      <small class="muted wide-only">
+        if @watch.is_in_use {
+          "Press the event's letter as it happens, then type the shirt and press Enter. Space starts and pauses the stopwatch."
+        } else {
+          "Type the time (1205 will do for 12:05), the event's letter and the shirt, then press Enter. Or start the stopwatch with the recording, and it fills in the time."
+        }
+      </small>
+    </form>
+  </div>
 }

@@ -60,6 +60,7 @@ pub view Stopwatch(watch: stopwatch, on.toggle) {
       aria-label="Stopwatch"
       inputmode="numeric"
       data-never-store=""
+      data-tip={if not watch.is_running { "Type a time here to set the stopwatch" }}
       readonly={watch.is_running}
       value={watch.shown}
       on.change={watch.set(value)}

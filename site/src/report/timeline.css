@@ -30,3 +30,4 @@
 .flag { overflow: visible; fill: var(--primary); cursor: default }
 .flag .band { opacity: .1 }
 .flag text { fill: var(--primary-foreground); font-size: 10px; font-weight: 600; text-anchor: middle }
+.codes { display: flex; flex-wrap: wrap; gap: .15rem 1rem; max-width: none; color: var(--muted-foreground); font-size: .85em }

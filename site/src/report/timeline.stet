@@ -36,6 +36,9 @@ pub view Timelines(lines: List<Line>, terms: Terms, notes: List<Note>, log_name:
       />
     }
   </div>
+  <p class="codes">
+    for kind in terms.sport.kinds() { <span><b>{kind.code}</b> " {kind.label}"</span> }
+  </p>
 }
 
 view StaveRow(stave: Stave, notes: List<Note>, log_name: Text) {
