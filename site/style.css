@@ -17,6 +17,7 @@ fieldset[name=code] { display: contents }
 .short-form { max-width: 30rem }
 main.flow > section { margin-top: 2rem; padding-top: 0; border-top: 0 }
 main section > :is(header, h2) { min-height: 2.25rem; align-content: center }
+p.alert { max-width: none }
 a.row-link { color: var(--primary-text); font-weight: 600 }
 
 /* A match's heading and form */
@@ -37,6 +38,7 @@ h1, h2, h3 { overflow-wrap: anywhere }
 /* Logging */
 .workbench { display: grid; gap: 2rem; margin-top: 1.25rem; align-items: start; grid-template-columns: minmax(0, 1fr) }
 @media (min-width: 56rem) { .workbench { grid-template-columns: minmax(0, 1fr) minmax(0, 1fr) } }
+.stack > .workbench { margin-top: 0 }
 .workbench h2 { font-size: 1.1rem }
 .kinds { display: grid; grid-template-columns: repeat(auto-fill, minmax(7.5rem, 1fr)); gap: .5rem }
 @media (max-width: 40rem) { .kinds { grid-template-columns: repeat(3, 1fr) } }
@@ -60,7 +62,7 @@ h1, h2, h3 { overflow-wrap: anywhere }
 .pasted { min-height: 10rem; max-height: 40dvh; font-family: var(--font-mono, monospace) }
 .problems { margin: 0; padding: 0; list-style: none; overflow-wrap: anywhere }
 
-.steps { display: grid; grid-template-columns: repeat(auto-fit, minmax(14rem, 1fr)); gap: 1rem; padding: 0; list-style: none }
+.steps { display: grid; grid-template-columns: repeat(auto-fit, minmax(14rem, 1fr)); gap: 1rem; margin-block: 1.5rem; padding: 0; list-style: none }
 .steps li { display: grid; gap: .35rem; align-content: start; margin: 0; padding: 1.25rem; border-radius: calc(var(--radius) * 1.5); background: var(--muted); color: var(--muted-foreground) }
 .steps svg { width: 1.6rem; height: 1.6rem; color: var(--primary-text) }
 .steps strong { color: var(--foreground); font-size: 1.05rem }
@@ -129,3 +131,6 @@ h1, h2, h3 { overflow-wrap: anywhere }
 .trend strong { font-size: 1.15rem }
 .trend .tally-bar { flex-direction: column-reverse; width: 3.25rem; min-width: 0; height: 12rem; border-radius: .4rem }
 .trend a { font-size: .85rem; font-weight: 500; line-height: 1.3; overflow-wrap: anywhere }
+
+.people > li { align-items: center; column-gap: .75rem }
+.people .badge { margin-inline-start: .5rem }

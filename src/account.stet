@@ -1,5 +1,5 @@
 // Joining, signing in, and a user's own account.
-import calls
+import calls { Edit }
 import server/backend { Password, Session, User }
 import ../share/joining { anyone_may_join }
 import ./access
@@ -11,15 +11,22 @@ pub type UserName = state.UserName
 
 pub fn name_of(db: State, user_id: Str) -> Text { db.names.get(user_id) else "" }
 
-pub data Me { id: Text, name: Text, is_senior: Bool, is_admin: Bool }
+pub data Me { id: Text, name: UserName, is_senior: Bool, is_admin: Bool }
 
 export query me(user: User, db: State) -> Me {
   Me {
     id: user.id,
-    name: name_of(db, user.id),
+    name: db.names.get(user.id) else panic("every account has a name"),
     is_senior: access.is_senior(user),
     is_admin: user.role >= Role.admin.rank(),
   }
+}
+
+// The first admin starts out as "Admin", which is no name to sign advice with.
+export mutation rename(user: User, edit db: State, change: Edit<UserName>) -> UserName {
+  name = change.over(db.names.get(user.id) else panic("every account has a name"))
+  db.names.put(user.id, name)
+  name
 }
 
 // The page calls this twice: the first call mails a code, and the second brings it. Without that, a

@@ -27,6 +27,7 @@ pub view Timelines(lines: List<Line>, terms: Terms, notes: List<Note>, log_name:
       }
     </div>
   </header>
+  <small class="muted narrow-only">"Swipe sideways to see the rest of each row."</small>
   <div class="timelines" tabindex="0" role="group" aria-label="Both timelines">
     for stave in @drawn key stave.scale.from {
       <StaveRow
