@@ -13,6 +13,8 @@ pub table Outcome | label: Str {
 pub type Line = paired(expected: Event, logged: Event) | missed(Event) | extra(Event)
 
 pub fn Line.outcome(self) -> Outcome {
+  claim (result is :correct) == (self is :paired(event, entry) and event.shirt == entry.shirt)
+
   match self {
     :paired(expected, logged) => if expected.shirt == logged.shirt {
       :correct

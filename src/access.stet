@@ -42,6 +42,12 @@ pub fn reference(db: State, user: User, match_id: Str) -> Sheet? {
     db.logs.row((match_id, user.id))?.handed_in_at is not none
   }
 
+  // Once it is, they can.
+  claim if db.logs.row((match_id, user.id))?.handed_in_at is not none
+      and db.references.row(match_id)?.sheet.owner == match_id {
+    result is not none
+  }
+
   if not is_senior(user) and own_log(db, user, match_id)?.is_locked() != true { return none }
   saved = try db.references.get(match_id)
   saved.sheet.read(private_rows.read_as(match_id))

@@ -1,10 +1,11 @@
 import tasks
 import test_tabs { css }
 import server/scenarios { TestClient, becomes_true, kill, wait }
-import ./account { joined }
+import ./account { joined, signed_in }
 import ./main { play }
 import ./matches { seen_match, senior }
 import ./pairing { event_at }
+import ./people { invited }
 import ./references { drafted, numbered, opened }
 import ./workbench { listed_events, log_by_pad }
 
@@ -156,5 +157,19 @@ test "an entry that arrives after a hand-in elsewhere is refused, with the reaso
     expect tab.is_visible("1 event couldn't be saved")
       and ann.send(Server.logs.mine(id)).entries.size == 1
     expect tab.has_text(css(".alert"), "You've handed this log in, so it's locked.")
+  })
+}
+
+test "what someone may do changes with their role, even in a session that's open" {
+  play(() => {
+    (admin, (ann, anns_id), (sam, sams_id)) =
+      (signed_in("admin"), invited("ann"), invited("sam", :senior))
+    id = opened(sam)
+    started(ann, id, [])
+    admin.send(Server.people.set_role(anns_id, :senior))
+    admin.send(Server.people.set_role(sams_id, :trainee))
+    expect ann.send(Server.references.list(id)).size == 6
+    expect ann.send(Server.logs.add(id, numbered([event_at(30)]))) fails e and e.kind is :forbidden
+    expect sam.send(Server.references.list(id)) fails e and e.kind is :forbidden
   })
 }

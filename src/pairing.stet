@@ -60,7 +60,7 @@ fn earliest_unused(event: Event, entries: [Event], is_used: [Bool], tolerance: I
 
 // ## The brief's rule, for the proof
 
-spec fn are_alike(event: Event, entry: Event, tolerance: Int) -> Bool {
+pub spec fn are_alike(event: Event, entry: Event, tolerance: Int) -> Bool {
   entry.kind == event.kind and (entry.at.seconds - event.at.seconds).abs() <= tolerance
 }
 
