@@ -173,3 +173,17 @@ test "what someone may do changes with their role, even in a session that's open
     expect sam.send(Server.references.list(id)) fails e and e.kind is :forbidden
   })
 }
+
+test "a trainee whose match is closed as they press Start is told so" with test_tabs {
+  play(() => {
+    (sam, ann) = (senior("sam"), joined("ann"))
+    id = opened(sam)
+    tab = ann.open_tab("/log/{id}")
+    tab.set_network(:late_request(1s))
+    tab.click("Start my log")
+    sam.send(Server.matches.close(seen_match(sam, id)))
+    wait(30s)
+    expect tab.is_visible("This match has been closed, so it's too late to start a log.")
+    expect ann.send(Server.logs.mine(id)).status is :not_started
+  })
+}

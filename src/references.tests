@@ -1,5 +1,6 @@
 import tasks
-import server/scenarios { TestClient }
+import test_tabs
+import server/scenarios { TestClient, becomes_true, wait }
 import ./account { joined }
 import ./main { play }
 import ./matches { Details, derby, seen_match, senior }
@@ -139,5 +140,24 @@ test "a trainee can't read or change a reference list, or close its match" {
     ]
 
     expect replies.all(reply => reply.contains("That's only for senior loggers."))
+  })
+}
+
+test "an edit that's under way when the match is opened keeps its title, but not its terms"
+    with test_tabs {
+  play(() => {
+    (sam, sue) = (senior("sam"), senior("sue"))
+    id = drafted(sam)
+    tab = sam.open_tab("/matches/{id}/edit")
+    tab.type("Title", "Replay")
+    tab.type("Tolerance in seconds", "9")
+    sue.send(Server.matches.open(seen_match(sue, id)))
+    expect becomes_true(
+      5s,
+      () => tab.is_visible("These are fixed, because the match has been opened."),
+    )
+    wait(1s)
+    tab.click("Save")
+    expect sam.send(Server.matches.one(id)).details == Details { ..derby(), title: "Replay" }
   })
 }

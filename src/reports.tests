@@ -148,3 +148,17 @@ test "both timelines show each event at its time, with the pairs joined" with te
     expect tab.count(css(".stave")) == 5 and tab.count(css(".marker")) == 6 + 8
   })
 }
+
+test "the lines can be narrowed to the misses, which keep their remarks" with test_tabs {
+  play(() => {
+    (id, ann) = (opened(senior("sam")), joined("ann"))
+    handed_in(ann, id, shaky_log())
+    tab = open_report(ann, id, ann)
+    tab.click(css("section > header button", text: "Result"))
+    tab.click(css("label", showing: "Missed"))
+    expect table_rows(tab, ".lines") == [
+      "Foul | Missed | 2:30 4 | — | Perhaps logged as Tackle",
+      "Tackle | Missed | 8:20 5 | — | Perhaps logged 4 s late",
+    ]
+  })
+}
