@@ -62,6 +62,8 @@ test "the trainee and a senior are shown the marks that were worked out by hand"
       == "Goal 100% Shot 100% Cross 0% Corner 0% Tackle 0% Foul 0%"
     expect tab.attribute(css(".scoreboard .tally-bar"), "aria-label")
       == "3 correct, 1 wrong player, 2 missed, 4 extra"
+    expect tab.attribute(css(".scoreboard .tally-bar .missed"), "style") is some(style)
+      and style.contains("flex-grow: 2")
   })
 }
 
@@ -110,12 +112,14 @@ test "a correction marks a log again, and is mentioned only if it came later" wi
 
 test "a log is late only once its due date is over" with test_tabs {
   play(() => {
-    id = opened(senior("sam"), Details { ..derby(), due: time.Date.parse("2027-03-01") })
+    sam = senior("sam")
+    id = opened(sam, Details { ..derby(), due: time.Date.parse("2027-03-01") })
     (delay, is_late) = each((14h, false), (16h, true))
     wait(delay)
     ann = joined("ann")
     handed_in(ann, id, shaky_log())
     expect open_report(ann, id, ann).is_visible("Late") == is_late
+    expect sam.open_tab("/matches/{id}").has_text(css(".standings"), ", late") == is_late
   })
 }
 
@@ -142,6 +146,15 @@ test "both timelines show each event at its time, with the pairs joined" with te
     expect seconds_across(tab, ".pair.wrong_player", "x2") == 74
     expect seconds_across(tab, ".logged-lane .marker.wrong_player", "x") == 74
     expect seconds_across(tab, ".stave:last-child .marker.missed", "x") == 500 - 300
+
+    // From the top: the reference event, the two ends of the pair's line, and the entry.
+    heights = [
+      (".reference-lane .marker.wrong_player", "y"),
+      (".pair.wrong_player", "y1"),
+      (".pair.wrong_player", "y2"),
+      (".logged-lane .marker.wrong_player", "y"),
+    ].filter_map(((selector, name)) => tab.attribute(css(selector), name)?.to_int())
+    expect heights == [36, 62, 92, 118]
 
     expect tab.count(css(".stave")) == 2
     tab.click("2 min")

@@ -5,6 +5,7 @@ import ./advice { Note }
 import ./logs { handed_in, started }
 import ./main { play }
 import ./matches { senior }
+import ./people { invited }
 import ./references { derby_events, opened }
 import ./reports { scoreboard, shaky_log, table_rows }
 
@@ -62,5 +63,16 @@ test "a match that nobody has logged says so, and trainees can't see standings" 
     handed_in(ann, id, shaky_log())
     expect ann.open_tab("/matches/{id}").is_visible("That's only for senior loggers.")
     expect ann.send(Server.standings.of_match(id)) fails e and e.kind is :forbidden
+  })
+}
+
+test "a trainee who has left isn't waited for, but a log of theirs stays" with test_tabs {
+  play(() => {
+    (sam, (ann, anns_id), (_, bos_id)) = (senior("sam"), invited("ann"), invited("bo"))
+    id = opened(sam)
+    handed_in(ann, id, shaky_log())
+    for leaver in [anns_id, bos_id] { sam.send(Server.people.set_disabled(leaver, true)) }
+    expect table_rows(sam.open_tab("/matches/{id}"), ".standings")
+      == ["ann | Handed in Mar 1 | 30% | 1 | 2 | 4 | Waiting"]
   })
 }
