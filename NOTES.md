@@ -41,3 +41,5 @@ Saved data:
 - Before hand-in, a senior sees that a log has been started, but not what's in it.
 - A report may suggest that a miss and an extra were the same event, logged as another kind or a little too far off. That never changes a count.
 - A trainee who is made a senior sees every reference list, and can't go on with an unfinished log. If they're made a trainee again, the app doesn't know what they saw.
+- A trainee's overall score adds up the counts of all their locked logs, so a long match weighs more than a short one.
+- An event that can't be saved is kept on the page, to send again or discard, until the page is reloaded. A log can't be handed in while it has one. A reload also resets the stopwatch.
