@@ -18,8 +18,18 @@ pub fn Event.describe(self) -> Text { "{@kind.label} by {@shirt} at {@at}" }
 pub fn in_time_order(events: [Event]) -> List<Event> {
   claim is_permutation(result, events)
   claim is_in_time_order(result)
+  claim every i in 1..result.size {
+    if result[i - 1].at == result[i].at { result[i - 1].shirt <= result[i].shirt }
+  }
 
   events.sorted_by(event => (event.at.seconds, event.shirt, Int(event.kind)))
+}
+
+pub proof fn typing_order_is_ignored(typed: [Event], retyped: [Event]) {
+  require is_permutation(typed, retyped)
+  claim in_time_order(typed) == in_time_order(retyped)
+
+  permutation_sorted(in_time_order(typed), in_time_order(retyped), (a, b) => (a.at.seconds, a.shirt, Int(a.kind)) < (b.at.seconds, b.shirt, Int(b.kind)))
 }
 
 pub spec fn is_in_time_order(events: [Event]) -> Bool {

@@ -6,7 +6,29 @@ import ./pairing
 
 // Returns the lines in time order.
 pub fn mark(reference: [Event], log: [Event], tolerance: Tolerance) -> List<Line> {
-  // No event and no entry is lost, and none is counted twice.
+  spec sorted_reference = in_time_order(reference)
+  spec sorted_log = in_time_order(log)
+  spec pairs = pairing.pair(sorted_reference, sorted_log, tolerance)
+
+  // The pairs and the misses are just those of the brief's rule, which `pairing.pair` claims.
+  claim is_permutation(
+    result.filter(line => line is not :extra(_)),
+    pairs_and_misses(pairs, sorted_reference, sorted_log, reference.size),
+  )
+
+  claim every i in 1..result.size {
+    result[i - 1].event().at.seconds <= result[i].event().at.seconds
+  }
+
+  // No event and no entry is lost, altered, made up or counted twice.
+  claim every event: Event {
+    result.count(line => line.expected() == event) == reference.count_of(event)
+  }
+
+  claim every entry: Event {
+    result.count(line => line.logged() == entry) == log.count_of(entry)
+  }
+
   claim result.count(line => line is not :extra(_)) == reference.size
   claim result.count(line => line is not :missed(_)) == log.size
 
@@ -25,28 +47,59 @@ pub fn mark(reference: [Event], log: [Event], tolerance: Tolerance) -> List<Line
 
   (events, entries) = (in_time_order(reference), in_time_order(log))
   partners = pairing.pair(events, entries, tolerance)
-  var lines = List<Line>(), is_used = List.filled(entries.size, false)
+  var lines = List<Line>(), unused = entries.map(entry => some(entry))
   for i, partner in partners {
-    invariant is_used.size == entries.size
-    invariant every j in 0..entries.size { is_used[j] == partners[..i].has(some(j)) }
+    invariant unused.size == entries.size
+    invariant every j in 0..entries.size {
+      unused[j] == if partners[..i].has(some(j)) { none } else { some(entries[j]) }
+    }
+
     invariant lines.count(line => line is not :extra(_)) == i
-    invariant lines.count(line => line is not :missed(_)) == is_used.count(it => it)
+    invariant lines.count(line => line is not :missed(_)) + unused.count(it => it is not none)
+      == entries.size
     invariant every line in lines { line is not :extra(_) }
-    invariant misses_had_no_choice(lines, entries, is_used, tolerance)
+    invariant misses_had_no_choice(lines, unused, tolerance)
+    invariant if log == reference {
+      every line in lines { line.outcome() is :correct }
+    }
+
+    invariant lines == pairs_and_misses(partners, events, entries, i)
+    invariant every event: Event {
+      lines.count(line => line.expected() == event) == events[..i].count_of(event)
+    }
+
+    invariant every entry: Event {
+      lines.count(line => line.logged() == entry) + unused.count(it => it == entry)
+        == entries.count_of(entry)
+    }
 
     if partner is some(j) {
       lines.push(:paired(events[i], entries[j]))
-      is_used[j] = true
+      unused[j] = none
     } else {
       lines.push(:missed(events[i]))
     }
   }
 
-  for j, entry in entries {
-    invariant misses_had_no_choice(lines, entries, is_used, tolerance)
+  for j, left in unused {
+    invariant misses_had_no_choice(lines, unused, tolerance)
     invariant leaves_no_pair(lines, tolerance)
+    invariant if log == reference {
+      every line in lines { line.outcome() is :correct }
+    }
 
-    if not is_used[j] { lines.push(:extra(entry)) }
+    invariant lines.filter(line => line is not :extra(_))
+      == pairs_and_misses(partners, events, entries, events.size)
+    invariant every event: Event {
+      lines.count(line => line.expected() == event) == events.count_of(event)
+    }
+
+    invariant every entry: Event {
+      lines.count(line => line.logged() == entry) + unused[j..].count(it => it == entry)
+        == entries.count_of(entry)
+    }
+
+    if left is some(entry) { lines.push(:extra(entry)) }
   }
 
   lines.sort_by(line => line.event().at.seconds)
@@ -54,6 +107,27 @@ pub fn mark(reference: [Event], log: [Event], tolerance: Tolerance) -> List<Line
 }
 
 // ## For the proof
+
+// A line for each of the first `count` events: with its partner, or else as a miss.
+spec fn pairs_and_misses(
+  partners: [Size?],
+  events: [Event],
+  entries: [Event],
+  count: Int,
+) -> List<Line> {
+  require 0 <= count <= partners.size and partners.size == events.size
+  require every partner in partners {
+    if partner is some(j) { j < entries.size }
+  }
+
+  claim result.size == count
+
+  range_list(0, count).map(i => if partners[i] is some(j) {
+    Line.paired(events[i], entries[j])
+  } else {
+    Line.missed(events[i])
+  })
+}
 
 spec fn leaves_no_pair(lines: [Line], tolerance: Int) -> Bool {
   every first in lines {
@@ -66,15 +140,12 @@ spec fn leaves_no_pair(lines: [Line], tolerance: Int) -> Bool {
 }
 
 // Every entry that suits a missed event has been used.
-spec fn misses_had_no_choice(
-  lines: [Line],
-  entries: [Event],
-  is_used: [Bool],
-  tolerance: Int,
-) -> Bool {
-  is_used.size == entries.size and every line in lines {
-    every j in 0..entries.size {
-      if line is :missed(event) and pairing.are_alike(event, entries[j], tolerance) { is_used[j] }
+spec fn misses_had_no_choice(lines: [Line], unused: [Event?], tolerance: Int) -> Bool {
+  every line in lines {
+    every left in unused {
+      if line is :missed(event) and left is some(entry) {
+        not pairing.are_alike(event, entry, tolerance)
+      }
     }
   }
 }

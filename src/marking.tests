@@ -42,3 +42,9 @@ test "the lines hold both lists, whatever their order" (
   expect in_time_order(lines.filter_map(line => line.logged())) == in_time_order(log)
   expect lines == mark(reference.reversed(), log.reversed(), 2)
 }
+
+test "within a second, the lower shirt is taken first in both lists" {
+  (four, nine) = (event_at(60, shirt: 4), event_at(60, shirt: 9))
+  expect mark([nine, four], [nine], 3) == [:paired(four, nine), :missed(nine)]
+  expect mark([nine], [nine, four], 3) == [:paired(nine, four), :extra(nine)]
+}
