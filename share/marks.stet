@@ -14,6 +14,9 @@ pub type Line = paired(expected: Event, logged: Event) | missed(Event) | extra(E
 
 pub fn Line.outcome(self) -> Outcome {
   claim (result is :correct) == (self is :paired(event, entry) and event.shirt == entry.shirt)
+  claim (result is :wrong_player) == (self is :paired(event, entry) and event.shirt != entry.shirt)
+  claim (result is :missed) == (self is :missed(_))
+  claim (result is :extra) == (self is :extra(_))
 
   match self {
     :paired(expected, logged) => if expected.shirt == logged.shirt {
@@ -57,6 +60,15 @@ pub fn Line.lateness(self) -> Int? {
 pub data Tally { correct: Size = 0, wrong_player: Size = 0, missed: Size = 0, extra: Size = 0 }
 
 pub fn tally(lines: [Line]) -> Tally {
+  claim result.correct == lines.count(it => it is :paired(event, entry) and event.shirt == entry.shirt)
+  claim result.wrong_player == lines.count(it => it is :paired(event, entry) and event.shirt != entry.shirt)
+  claim result.missed == lines.count(it => it is :missed(_))
+  claim result.extra == lines.count(it => it is :extra(_))
+
+  // Every reference event is counted once, and so is every entry.
+  claim result.correct + result.wrong_player + result.missed == lines.count(it => it is not :extra(_))
+  claim result.correct + result.wrong_player + result.extra == lines.count(it => it is not :missed(_))
+
   Tally {
     correct: lines.count(line => line.outcome() is :correct),
     wrong_player: lines.count(line => line.outcome() is :wrong_player),
@@ -78,6 +90,8 @@ pub fn Tally.total(self) -> Int { Int(@correct) + @wrong_player + @missed + @ext
 
 // A percentage. Extras count against it, or a trainee could do well by logging everything.
 pub fn Tally.score(self) -> Int {
+  spec out_of = @correct + @wrong_player + @missed + @extra
+  claim if out_of > 0 { result * out_of <= 100 * @correct < (result + 1) * out_of }
   claim 0 <= result <= 100
   claim (result == 100) == (@wrong_player == 0 and @missed == 0 and @extra == 0)
 

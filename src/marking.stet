@@ -1,6 +1,6 @@
 // Lines a log up against the reference list. Either may be in any order.
 import ../share/events { Event, in_time_order }
-import ../share/marks { Line }
+import ../share/marks { Line, tally }
 import ../share/terms { Tolerance }
 import ./pairing
 
@@ -104,6 +104,17 @@ pub fn mark(reference: [Event], log: [Event], tolerance: Tolerance) -> List<Line
 
   lines.sort_by(line => line.event().at.seconds)
   lines
+}
+
+// The counts that a trainee is shown add up to the lengths of the two lists.
+pub proof fn counts_add_up(reference: [Event], log: [Event], tolerance: Tolerance) {
+  spec counts = tally(mark(reference, log, tolerance))
+  claim counts.correct + counts.wrong_player + counts.missed == reference.size
+  claim counts.correct + counts.wrong_player + counts.extra == log.size
+
+  // An exact copy gets full marks, and a log that's longer or shorter than the list never does.
+  claim if log == reference { counts.score() == 100 }
+  claim if log.size != reference.size { counts.score() < 100 }
 }
 
 // ## For the proof

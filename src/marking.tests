@@ -1,4 +1,4 @@
-import ../share/marks { Tally, average_lateness, tally, tally_by_kind }
+import ../share/marks { Outcome, Tally, average_lateness, tally_by_kind }
 import ./pairing { Crowded, crowded, event_at }
 
 test "a log in any order is sorted into correct, wrong player, missed and extra" {
@@ -47,4 +47,15 @@ test "within a second, the lower shirt is taken first in both lists" {
   (four, nine) = (event_at(60, shirt: 4), event_at(60, shirt: 9))
   expect mark([nine, four], [nine], 3) == [:paired(four, nine), :missed(nine)]
   expect mark([nine], [nine, four], 3) == [:paired(nine, four), :extra(nine)]
+}
+
+test "the counts of each kind add up to the whole log's" (
+  wanted: List<Crowded>,
+  typed: List<Crowded>,
+) {
+  lines = mark(crowded(wanted), crowded(typed), 2)
+  for outcome in Outcome.all {
+    expect tally_by_kind(lines).sum(it => it.tally.count(outcome))
+      == lines.count(line => line.outcome() == outcome)
+  }
 }
