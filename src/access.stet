@@ -2,7 +2,7 @@
 // test the user themselves.
 import calls
 import server/backend { User }
-import server/private_rows
+import server/private_rows { Private }
 import ./roles { Role }
 import ./sheets { Sheet }
 import ./state { Advice, Log, Match, State }
@@ -10,6 +10,8 @@ import ./state { Advice, Log, Match, State }
 pub fn is_senior(user: User) -> Bool { user.role >= Role.senior.rank() }
 
 pub fn check_senior(user: User) {
+  claim succeeds == (user.role >= Role.senior.rank())
+
   if not is_senior(user) { fail calls.forbidden("That's only for senior loggers.") }
 }
 
@@ -19,10 +21,15 @@ fn may_see(user: User, game: Match) -> Bool { is_senior(user) or game.stage != :
 
 // The matches that the user may see, with their ids, newest first.
 pub fn matches(db: State, user: User) -> List<(Text, Match)> {
+  claim every (_, game) in result { user.role >= Role.senior.rank() or game.stage != :draft }
+
   db.matches.all().reversed().to_list().filter(((_, game)) => may_see(user, game))
 }
 
 pub fn visible_match(db: State, user: User, id: Str) -> Match {
+  claim succeeds == (db.matches.row(id) is some(game) and (user.role >= Role.senior.rank() or game.stage != :draft))
+  claim if succeeds { db.matches.row(id) == result }
+
   if db.matches.get(id) is some(game) and may_see(user, game) { return game }
   fail calls.not_found("That match isn't here. It may have been deleted.")
 }
@@ -42,8 +49,11 @@ pub fn reference(db: State, user: User, match_id: Str) -> Sheet? {
     db.logs.row((match_id, user.id))?.handed_in_at is not none
   }
 
-  // Once it is, they can.
-  claim if db.logs.row((match_id, user.id))?.handed_in_at is not none
+  // It's that match's list, and no other.
+  claim if result is some(sheet) { db.references.row(match_id)?.sheet == Private(match_id, sheet) }
+
+  // A senior gets it, and so does a trainee once their log is locked.
+  claim if (user.role >= Role.senior.rank() or db.logs.row((match_id, user.id))?.handed_in_at is not none)
       and db.references.row(match_id)?.sheet.owner == match_id {
     result is not none
   }
@@ -80,6 +90,7 @@ pub fn log_sheet(user: User, log: Log) -> Sheet? {
   claim (result is not none)
     == (log.sheet.owner == user.id
       or (user.role >= Role.senior.rank() and log.handed_in_at is not none))
+  claim if result is some(sheet) { log.sheet == Private(log.sheet.owner, sheet) }
 
   may_read = log.sheet.owner == user.id or (is_senior(user) and log.is_locked())
   if may_read { log.sheet.read(private_rows.read_as(log.sheet.owner)) } else { none }
@@ -111,6 +122,9 @@ pub fn check_may_follow(user: User, trainee_id: Str) {
 
 // A log that has been handed in, for its trainee or a senior.
 pub fn locked_log(db: State, user: User, match_id: Str, trainee_id: Str) -> Log {
+  claim succeeds == ((trainee_id == user.id or user.role >= Role.senior.rank()) and db.logs.row((match_id, trainee_id))?.handed_in_at is not none)
+  claim if succeeds { db.logs.row((match_id, trainee_id)) == result }
+
   // This comes first, so that a trainee can't learn who else has handed in.
   check_may_follow(user, trainee_id)
   if db.logs.get((match_id, trainee_id)) is some(log) and log.is_locked() { return log }
@@ -121,6 +135,9 @@ pub fn locked_log(db: State, user: User, match_id: Str, trainee_id: Str) -> Log 
 
 // Whoever may read a report may read its advice. This gives each piece with its id, oldest first.
 pub fn advice_on(db: State, user: User, match_id: Str, trainee_id: Str) -> List<(Text, Advice)> {
+  claim if succeeds { trainee_id == user.id or user.role >= Role.senior.rank() }
+  claim if succeeds { every (id, given) in result { db.advice.row((match_id, trainee_id, id)) == given } }
+
   _ = locked_log(db, user, match_id, trainee_id)
   db.advice.all().under((match_id, trainee_id)).map(row => (row.key().2, row.value()))
 }
