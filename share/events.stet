@@ -29,7 +29,11 @@ pub proof fn typing_order_is_ignored(typed: [Event], retyped: [Event]) {
   require is_permutation(typed, retyped)
   claim in_time_order(typed) == in_time_order(retyped)
 
-  permutation_sorted(in_time_order(typed), in_time_order(retyped), (a, b) => (a.at.seconds, a.shirt, Int(a.kind)) < (b.at.seconds, b.shirt, Int(b.kind)))
+  permutation_sorted(
+    in_time_order(typed),
+    in_time_order(retyped),
+    (a, b) => (a.at.seconds, a.shirt, Int(a.kind)) < (b.at.seconds, b.shirt, Int(b.kind)),
+  )
 }
 
 pub spec fn is_in_time_order(events: [Event]) -> Bool {

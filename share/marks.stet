@@ -60,14 +60,18 @@ pub fn Line.lateness(self) -> Int? {
 pub data Tally { correct: Size = 0, wrong_player: Size = 0, missed: Size = 0, extra: Size = 0 }
 
 pub fn tally(lines: [Line]) -> Tally {
-  claim result.correct == lines.count(it => it is :paired(event, entry) and event.shirt == entry.shirt)
-  claim result.wrong_player == lines.count(it => it is :paired(event, entry) and event.shirt != entry.shirt)
+  claim result.correct
+    == lines.count(it => it is :paired(event, entry) and event.shirt == entry.shirt)
+  claim result.wrong_player
+    == lines.count(it => it is :paired(event, entry) and event.shirt != entry.shirt)
   claim result.missed == lines.count(it => it is :missed(_))
   claim result.extra == lines.count(it => it is :extra(_))
 
   // Every reference event is counted once, and so is every entry.
-  claim result.correct + result.wrong_player + result.missed == lines.count(it => it is not :extra(_))
-  claim result.correct + result.wrong_player + result.extra == lines.count(it => it is not :missed(_))
+  claim result.correct + result.wrong_player + result.missed
+    == lines.count(it => it is not :extra(_))
+  claim result.correct + result.wrong_player + result.extra
+    == lines.count(it => it is not :missed(_))
 
   Tally {
     correct: lines.count(line => line.outcome() is :correct),

@@ -27,7 +27,9 @@ pub fn matches(db: State, user: User) -> List<(Text, Match)> {
 }
 
 pub fn visible_match(db: State, user: User, id: Str) -> Match {
-  claim succeeds == (db.matches.row(id) is some(game) and (user.role >= Role.senior.rank() or game.stage != :draft))
+  claim succeeds
+    == (db.matches.row(id) is some(game)
+      and (user.role >= Role.senior.rank() or game.stage != :draft))
   claim if succeeds { db.matches.row(id) == result }
 
   if db.matches.get(id) is some(game) and may_see(user, game) { return game }
@@ -50,10 +52,13 @@ pub fn reference(db: State, user: User, match_id: Str) -> Sheet? {
   }
 
   // It's that match's list, and no other.
-  claim if result is some(sheet) { db.references.row(match_id)?.sheet == Private(match_id, sheet) }
+  claim if result is some(sheet) {
+    db.references.row(match_id)?.sheet == Private(match_id, sheet)
+  }
 
   // A senior gets it, and so does a trainee once their log is locked.
-  claim if (user.role >= Role.senior.rank() or db.logs.row((match_id, user.id))?.handed_in_at is not none)
+  claim if (user.role >= Role.senior.rank()
+        or db.logs.row((match_id, user.id))?.handed_in_at is not none)
       and db.references.row(match_id)?.sheet.owner == match_id {
     result is not none
   }
@@ -80,8 +85,12 @@ pub fn logs_by(db: State, user: User, trainee_id: Str) -> List<(Text, Match, Log
 
 // Every log of a match, with its trainee's id.
 pub fn logs_of(db: State, user: User, match_id: Str) -> List<(Text, Log)> {
+  claim succeeds == (user.role >= Role.senior.rank())
+  claim if succeeds { every (id, log) in result { db.logs.row((match_id, id)) == log } }
+  claim if succeeds { every id: Text { if db.logs.row((match_id, id)) is not none { result.any(it => it.0 == id) } } }
+
   check_senior(user)
-  db.logs.all().under(match_id).map(row => (row.key().1, row.value()))
+  db.logs.all().under(match_id).to_list().map(((key, log)) => (key.1, log))
 }
 
 // This is the only way to a log's entries. It returns none if the user may not see them.
@@ -122,7 +131,9 @@ pub fn check_may_follow(user: User, trainee_id: Str) {
 
 // A log that has been handed in, for its trainee or a senior.
 pub fn locked_log(db: State, user: User, match_id: Str, trainee_id: Str) -> Log {
-  claim succeeds == ((trainee_id == user.id or user.role >= Role.senior.rank()) and db.logs.row((match_id, trainee_id))?.handed_in_at is not none)
+  claim succeeds
+    == ((trainee_id == user.id or user.role >= Role.senior.rank())
+      and db.logs.row((match_id, trainee_id))?.handed_in_at is not none)
   claim if succeeds { db.logs.row((match_id, trainee_id)) == result }
 
   // This comes first, so that a trainee can't learn who else has handed in.
@@ -136,7 +147,9 @@ pub fn locked_log(db: State, user: User, match_id: Str, trainee_id: Str) -> Log 
 // Whoever may read a report may read its advice. This gives each piece with its id, oldest first.
 pub fn advice_on(db: State, user: User, match_id: Str, trainee_id: Str) -> List<(Text, Advice)> {
   claim if succeeds { trainee_id == user.id or user.role >= Role.senior.rank() }
-  claim if succeeds { every (id, given) in result { db.advice.row((match_id, trainee_id, id)) == given } }
+  claim if succeeds {
+    every (id, given) in result { db.advice.row((match_id, trainee_id, id)) == given }
+  }
 
   _ = locked_log(db, user, match_id, trainee_id)
   db.advice.all().under((match_id, trainee_id)).map(row => (row.key().2, row.value()))

@@ -11,6 +11,12 @@ import ./state { Match, State }
 pub type Home = trainee(List<Assignment>) | senior(Desk)
 
 export query home(user: User, db: State) -> Home {
+  claim if succeeds and result is :trainee(assignments) {
+    every it in assignments {
+      reports.are_counts_of(it.tally, db, user, it.game.id, user.id)
+    }
+  }
+
   if access.is_senior(user) { return :senior(desk(db, user)) }
   :trainee(access.matches(db, user).map(((id, game)) => assignment(db, user, id, game)))
 }
@@ -26,7 +32,7 @@ pub data Assignment {
 fn assignment(db: State, user: User, id: Str, game: Match) -> Assignment {
   own_log = access.own_log(db, user, id)
   var result = Assignment { game: matches.shown(id, game), status: status_of(own_log) }
-  if own_log is some(log) and reports.marked(db, user, id, game, log) is some(lines) {
+  if reports.marked(db, user, id, user.id) is some(lines) {
     result.tally = tally(lines)
     result.advice_count = access.advice_on(db, user, id, user.id).size
   }

@@ -4,6 +4,7 @@ import server/backend { User }
 import ../share/marks { KindTally, Line, Tally }
 import ./access
 import ./reports
+import ./roles { Role }
 import ./state { State }
 
 pub data MatchResult { key match_id: Text, title: Text, handed_in_at: Moment, tally: Tally }
@@ -28,11 +29,25 @@ export query of_everyone(user: User, db: State) -> List<Progress> {
 }
 
 fn progress_of(db: State, user: User, trainee_id: Str) -> Progress {
+  claim if succeeds { trainee_id == user.id or user.role >= Role.senior.rank() }
+  claim if succeeds {
+    every it in result.results {
+      reports.are_counts_of(it.tally, db, user, it.match_id, trainee_id)
+    }
+  }
+
+  claim if succeeds {
+    result.overall.correct == result.results.sum(it => it.tally.correct)
+      and result.overall.wrong_player == result.results.sum(it => it.tally.wrong_player)
+      and result.overall.missed == result.results.sum(it => it.tally.missed)
+      and result.overall.extra == result.results.sum(it => it.tally.extra)
+  }
+
   var results = List<MatchResult>(), all_lines = List<Line>()
   for (match_id, game, log) in access.logs_by(db, user, trainee_id) {
     handed_in_at = log.handed_in_at else continue
     lines =
-      reports.marked(db, user, match_id, game, log) else panic("its reader may see both lists")
+      reports.marked(db, user, match_id, trainee_id) else panic("its reader may see both lists")
     results.push(MatchResult {
       match_id,
       title: game.details.title,

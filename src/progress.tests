@@ -3,9 +3,10 @@ import server/scenarios { TestClient, wait }
 import ./account { id_of, joined }
 import ./logs { handed_in, started }
 import ./main { play }
-import ./matches { senior }
+import ./matches { derby, senior }
 import ./overview { titled }
-import ./references { derby_events, opened }
+import ./pairing { event_at }
+import ./references { derby_events, numbered, opened }
 import ./reports { scoreboard, shaky_log, table_rows }
 import ./standings { busy_match }
 
@@ -53,5 +54,36 @@ test "a newcomer has no score yet, and can't see anyone else's" with test_tabs {
     expect tab.is_visible("0 logs handed in.") and scoreboard(tab).is_empty()
     expect ed.send(Server.progress.of_trainee(id_of(ann))) fails e and e.kind is :forbidden
     expect ed.send(Server.progress.of_everyone()) fails e and e.kind is :forbidden
+  })
+}
+
+test "each match is marked against its own list, by its own tolerance, on every screen" {
+  play(() => {
+    (sam, ann, bo) = (senior("sam"), joined("ann"), joined("bo"))
+    var lenient = derby()
+    lenient.terms.tolerance = 4
+    (first, second) = (opened(sam), opened(sam, lenient))
+    sam.send(Server.references.add(second, numbered([event_at(360, :cross, 2)], from: 50)))
+    handed_in(bo, second, derby_events())
+    for id in [first, second] {
+      handed_in(ann, id, shaky_log())
+      wait(1m)
+    }
+
+    expected = [
+      Tally { correct: 3, wrong_player: 1, missed: 2, extra: 4 },
+      Tally { correct: 5, wrong_player: 1, missed: 1, extra: 2 },
+    ]
+
+    progress = ann.send(Server.progress.of_trainee(id_of(ann)))
+    expect progress.results.map(it => it.tally) == expected
+    expect progress.overall == Tally { correct: 8, wrong_player: 2, missed: 3, extra: 6 }
+    :trainee(assignments) = ann.send(Server.overview.home()) else never
+    expect assignments.reversed().filter_map(it => it.tally) == expected
+    for i, id in [first, second] {
+      expect marks.tally(sam.send(Server.reports.one(id, id_of(ann))).lines) == expected[i]
+      standings = sam.send(Server.standings.of_match(id))
+      expect standings.logs.first_where(it => it.name == "ann")?.tally == expected[i]
+    }
   })
 }

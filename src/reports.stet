@@ -1,19 +1,57 @@
 // A locked log, lined up against the reference list. Marks are never saved, so a correction to the
 // list reaches every report at once.
 import server/backend { User }
-import ../share/marks { Line }
+import server/private_rows { Private }
+import ../share/marks { Line, Tally, tally }
 import ./access
 import ./account
 import ./marking
 import ./matches { ShownMatch }
-import ./state { Log, Match, State }
+import ./sheets { Sheet }
+import ./state { State }
 
 // Returns none until the log is locked, and for a user who may not see both lists.
-pub fn marked(db: State, user: User, match_id: Str, game: Match, log: Log) -> List<Line>? {
+pub fn marked(db: State, user: User, match_id: Str, trainee_id: Str) -> List<Line>? {
+  claim if result is some(lines) { are_marks_of(lines, db, match_id, trainee_id) }
+  claim (result is not none)
+    == (db.matches.row(match_id) is not none
+      and access.reference(db, user, match_id) is not none
+      and db.logs.row((match_id, trainee_id)) is some(log)
+      and log.handed_in_at is not none
+      and access.log_sheet(user, log) is not none)
+
+  log = try db.logs.get((match_id, trainee_id))
   if not log.is_locked() { return none }
+  game = try db.matches.get(match_id)
   reference = try access.reference(db, user, match_id)
   sheet = try access.log_sheet(user, log)
   marking.mark(reference.events(), sheet.events(), game.details.terms.tolerance)
+}
+
+// The lines come of marking this trainee's locked log of this match, against this match's reference
+// list, with this match's tolerance.
+pub spec fn are_marks_of(lines: [Line], db: State, match_id: Str, trainee_id: Str) -> Bool {
+  game = db.matches.row(match_id) else return false
+  log = db.logs.row((match_id, trainee_id)) else return false
+  log.handed_in_at is not none and any reference: Sheet {
+    any logged: Sheet {
+      db.references.row(match_id)?.sheet == Private(match_id, reference)
+        and log.sheet == Private(log.sheet.owner, logged)
+        and lines == marking.mark(reference.events(), logged.events(), game.details.terms.tolerance)
+    }
+  }
+}
+
+// The counts are those of that report, and are none just when the user can't have it.
+pub spec fn are_counts_of(
+  counts: Tally?,
+  db: State,
+  user: User,
+  match_id: Str,
+  trainee_id: Str,
+) -> Bool {
+  counts
+    == if marked(db, user, match_id, trainee_id) is some(lines) { some(tally(lines)) } else { none }
 }
 
 pub data Report {
@@ -25,6 +63,8 @@ pub data Report {
 }
 
 export query one(user: User, db: State, match_id: Text, trainee_id: Text) -> Report {
+  claim if succeeds { are_marks_of(result.lines, db, match_id, trainee_id) }
+
   game = access.visible_match(db, user, match_id)
   log = access.locked_log(db, user, match_id, trainee_id)
   handed_in_at = log.handed_in_at else panic("the log is locked")
@@ -34,6 +74,6 @@ export query one(user: User, db: State, match_id: Text, trainee_id: Text) -> Rep
     trainee: account.name_of(db, trainee_id),
     handed_in_at,
     corrected_at: if last_change is some(at) and at >= handed_in_at { at } else { none },
-    lines: marked(db, user, match_id, game, log) else panic("its reader may see both lists"),
+    lines: marked(db, user, match_id, trainee_id) else panic("its reader may see both lists"),
   }
 }

@@ -8,7 +8,11 @@ const max_entries = 1_000
 // The entries are in the order that they were added.
 pub data Sheet { entries: List<Entry> = [] }
 
-pub fn Sheet.events(self) -> List<Event> { @entries.map(entry => entry.event) }
+pub fn Sheet.events(self) -> List<Event> {
+  claim result.size == @entries.size and every i, entry in @entries { result[i] == entry.event }
+
+  @entries.map(entry => entry.event)
+}
 
 pub fn Sheet.first_misfit(self, terms: Terms) -> Text? {
   @entries.filter_map(entry => misfit(entry.event, terms)).first()

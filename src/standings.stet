@@ -23,7 +23,17 @@ pub data EventResult { event: Event, tally: Tally }
 pub data Standings { logs: List<Standing>, events: List<EventResult> }
 
 export query of_match(user: User, db: State, match_id: Text) -> Standings {
-  game = access.match_to_manage(db, user, match_id)
+  claim if succeeds {
+    every it in result.logs {
+      reports.are_counts_of(it.tally, db, user, match_id, it.trainee_id)
+    }
+  }
+
+  claim if succeeds {
+    result.logs.map(it => it.trainee_id) == access.logs_of(db, user, match_id).map(it => it.0)
+  }
+
+  _ = access.match_to_manage(db, user, match_id)
   var standings = List<Standing>(), all_lines = List<Line>()
   for (trainee_id, log) in access.logs_of(db, user, match_id) {
     var standing = Standing {
@@ -32,7 +42,7 @@ export query of_match(user: User, db: State, match_id: Text) -> Standings {
       status: status_of(log),
     }
 
-    if reports.marked(db, user, match_id, game, log) is some(lines) {
+    if reports.marked(db, user, match_id, trainee_id) is some(lines) {
       standing.tally = tally(lines)
       standing.advice_count = access.advice_on(db, user, match_id, trainee_id).size
       all_lines.extend(lines)
