@@ -86,8 +86,15 @@ pub fn logs_by(db: State, user: User, trainee_id: Str) -> List<(Text, Match, Log
 // Every log of a match, with its trainee's id.
 pub fn logs_of(db: State, user: User, match_id: Str) -> List<(Text, Log)> {
   claim succeeds == (user.role >= Role.senior.rank())
-  claim if succeeds { every (id, log) in result { db.logs.row((match_id, id)) == log } }
-  claim if succeeds { every id: Text { if db.logs.row((match_id, id)) is not none { result.any(it => it.0 == id) } } }
+  claim if succeeds {
+    every (id, log) in result { db.logs.row((match_id, id)) == log }
+  }
+
+  claim if succeeds {
+    every id: Text {
+      if db.logs.row((match_id, id)) is not none { result.any(it => it.0 == id) }
+    }
+  }
 
   check_senior(user)
   db.logs.all().under(match_id).to_list().map(((key, log)) => (key.1, log))

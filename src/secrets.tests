@@ -1,15 +1,17 @@
 // Each test here plays a scene twice, changing only a secret. The outsiders then try every query
 // and mutation, including any that's added later, and the test fails if a reply differs.
 import calls { Edit, Seen }
-import server/scenarios { TestClient, anonymous }
+import server/scenarios { Reply, TestClient, anonymous }
 import server/two_worlds
 import ./account { id_of, joined }
 import ./advice { Note }
 import ./logs { handed_in, started }
 import ./main { play }
-import ./matches { senior }
+import ./matches { seen_match, senior }
 import ./pairing { event_at }
-import ./references { numbered, opened }
+import ./references { derby_events, numbered, opened }
+import ./people
+import ./reports
 
 with scenarios
 
@@ -30,30 +32,69 @@ fn probe(outsider: TestClient, match_id: Str, about_id: Str) {
     ),
     outsider.post_call(Server.advice.give(match_id, about_id, note)),
     outsider.post_call(Server.advice.change(match_id, about_id, "guess", Edit.of(note, note))),
+    outsider.post_call(Server.people.withdraw(about_id)),
   ]
 }
 
+// Adds two events to the derby's list, changes one and removes one, so that its length changes too.
+fn correct_the_list(sam: TestClient, id: Str) -> Reply {
+  sam.send(Server.references.add(id, numbered([event_at(200), event_at(360, :cross, 2)], from: 50)))
+  _ = sam.send(Server.references.change(id, 1, Edit.of(event_at(30), event_at(40, :save, 1))))
+  sam.post_call(Server.references.remove(id, Seen.of(numbered(derby_events())[1])))
+}
+
+// Tries the events that are in only one world's list, and hands in lists that aren't their log.
+fn probe_the_list(outsider: TestClient, id: Str) {
+  guesses = numbered(derby_events()[..2] + [event_at(40, :save, 1)], from: 70)
+  for seen in [numbered([]), numbered(derby_events()), copy guesses] {
+    expect outsider.send(Server.logs.hand_in(id, Seen.of(seen))) fails _
+  }
+
+  _ = outsider.post_call(Server.logs.add(id, guesses))
+  for guess in guesses {
+    _ = outsider.post_call(Server.logs.remove(id, Seen.of(guess)))
+  }
+
+  expect outsider.send(Server.reports.one(id, id_of(outsider))) fails _
+  expect outsider.send(Server.advice.list(id, id_of(outsider))) fails _
+}
+
+// Ann has begun her log, and Bo hasn't.
+fn check_the_list_is_secret(is_closed: Bool) {
+  two_worlds.run(play, worlds => {
+    (sam, ann, bo) = (senior("sam"), joined("ann"), joined("bo"))
+    (id, other_id) = (opened(sam), opened(sam))
+
+    // Neither a locked log of another match nor someone else's of this one is enough.
+    handed_in(ann, other_id, [event_at(30)])
+    handed_in(joined("cy"), id, [event_at(30)])
+    started(ann, id, [])
+    if is_closed { sam.send(Server.matches.close(seen_match(sam, id))) }
+    _ = worlds.secretly(
+      owner: sam,
+      outsiders: [ann, bo, anonymous()],
+      () => correct_the_list(sam, id),
+    )
+
+    // Her hand-in is refused first because her log is empty, and then because it isn't what she
+    // saw.
+    probe_the_list(ann, id)
+    ann.send(Server.logs.add(id, numbered([event_at(200)])))
+    for outsider in [copy ann, bo] {
+      probe(outsider, id, id_of(ann))
+      probe_the_list(outsider, id)
+    }
+  })
+}
+
 test "until their own log is locked, nothing tells a trainee what's in the reference list" {
-  set_time_limit(5m)
-  two_worlds.run(
-    play,
-    worlds => {
-      (sam, ann, bo) = (senior("sam"), joined("ann"), joined("bo"))
-      (id, other_id) = (opened(sam), opened(sam))
+  set_time_limit(20m)
+  check_the_list_is_secret(is_closed: false)
+}
 
-      // Neither a locked log of another match nor someone else's of this one is enough.
-      handed_in(ann, other_id, [event_at(30)])
-      handed_in(joined("cy"), id, [event_at(30)])
-      started(ann, id, [event_at(200)])
-      _ = worlds.secretly(owner: sam, outsiders: [ann, bo, anonymous()], () => {
-        sam.post_call(Server.references.add(id, numbered([event_at(200)], from: 50)))
-      })
-
-      probe(ann, id, id_of(ann))
-      probe(bo, id, id_of(ann))
-    },
-    except: ["POST /_calls/logs/hand_in"],
-  )
+test "closing a match tells a trainee nothing of its reference list" {
+  set_time_limit(20m)
+  check_the_list_is_secret(is_closed: true)
 }
 
 test "nothing tells a trainee about another's log or advice" {
