@@ -162,6 +162,10 @@ pub fn advice_on(db: State, user: User, match_id: Str, trainee_id: Str) -> List<
   db.advice.all().under((match_id, trainee_id)).map(row => (row.key().2, row.value()))
 }
 
+pub fn own_advice_count(db: State, user: User, match_id: Str) -> Int {
+  db.advice.count_under((match_id, user.id))
+}
+
 pub fn may_change_advice(user: User, given: Advice) -> Bool {
   is_senior(user) and given.author_id == user.id
 }

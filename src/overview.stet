@@ -34,7 +34,7 @@ fn assignment(db: State, user: User, id: Str, game: Match) -> Assignment {
   var result = Assignment { game: matches.shown(id, game), status: status_of(own_log) }
   if reports.marked(db, user, id, user.id) is some(lines) {
     result.tally = tally(lines)
-    result.advice_count = access.advice_on(db, user, id, user.id).size
+    result.advice_count = access.own_advice_count(db, user, id)
   }
 
   result

@@ -36,21 +36,38 @@ fn progress_of(db: State, user: User, trainee_id: Str) -> Progress {
     }
   }
 
-  claim if succeeds {
-    result.overall.correct == result.results.sum(it => it.tally.correct)
-      and result.overall.wrong_player == result.results.sum(it => it.tally.wrong_player)
-      and result.overall.missed == result.results.sum(it => it.tally.missed)
-      and result.overall.extra == result.results.sum(it => it.tally.extra)
+  claim if succeeds { adds_up(result) }
+
+  logs = access.logs_by(db, user, trainee_id).map(((match_id, game, log)) => MarkedLog {
+    match_id,
+    title: game.details.title,
+    handed_in_at: log.handed_in_at,
+    lines: reports.marked(db, user, match_id, trainee_id),
+  })
+
+  name = db.names.get(trainee_id) else fail calls.not_found("There's no such trainee.")
+  summed_up(trainee_id, name, logs)
+}
+
+// An unfinished log has no date and no lines.
+data MarkedLog { match_id: Text, title: Text, handed_in_at: Moment?, lines: List<Line>? }
+
+// This isn't given the State, so that privacy.stet's proof needn't follow its loop.
+fn summed_up(trainee_id: Str, name: Str, logs: [MarkedLog]) -> Progress {
+  claim adds_up(result)
+  claim every it in result.results {
+    any log in logs {
+      log.match_id == it.match_id and log.lines is some(lines) and it.tally == marks.tally(lines)
+    }
   }
 
   var results = List<MatchResult>(), all_lines = List<Line>()
-  for (match_id, game, log) in access.logs_by(db, user, trainee_id) {
+  for log in logs {
     handed_in_at = log.handed_in_at else continue
-    lines =
-      reports.marked(db, user, match_id, trainee_id) else panic("its reader may see both lists")
+    lines = log.lines else panic("its reader may see both lists")
     results.push(MatchResult {
-      match_id,
-      title: game.details.title,
+      match_id: log.match_id,
+      title: log.title,
       handed_in_at,
       tally: marks.tally(lines),
     })
@@ -60,10 +77,19 @@ fn progress_of(db: State, user: User, trainee_id: Str) -> Progress {
 
   Progress {
     trainee_id,
-    name: db.names.get(trainee_id) else fail calls.not_found("There's no such trainee."),
+    name,
     results: results.sorted_by(result => result.handed_in_at),
     overall: marks.tally(all_lines),
     kinds: marks.tally_by_kind(all_lines),
     lateness: marks.average_lateness(all_lines),
   }
+}
+
+// The overall counts are the sums of each match's.
+spec fn adds_up(progress: Progress) -> Bool {
+  Progress { results, overall, .. } = progress
+  overall.correct == results.sum(it => it.tally.correct)
+    and overall.wrong_player == results.sum(it => it.tally.wrong_player)
+    and overall.missed == results.sum(it => it.tally.missed)
+    and overall.extra == results.sum(it => it.tally.extra)
 }
