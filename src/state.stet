@@ -140,6 +140,40 @@ pub State is saved_state.Stored {
       tx.keeps_rule("advice is a senior's own, and is on a locked log", advice_is_signed)
     proved require kept_advice_is_signed
   }
+
+  // What the screens take for granted about the rows. This runs after every change too, and on all
+  // of the rows when a new release starts.
+  fn invariants(before: State, after: State, edit checks: saved_state.Checks) {
+    kept_lists = checks.keeps_rule(
+      "each match has a reference list of its own",
+      have_their_lists(before, after),
+    )
+    proved require kept_lists
+
+    // This isn't proved, since it rests on the accounts: only someone who never signed in can be
+    // withdrawn.
+    checks.guard_rule("whoever has a log has a name", loggers_have_names(before, after))
+  }
+}
+
+fn have_their_lists(before: State, after: State) -> Bool {
+  come_and_go_together = after.matches.all_changes(before.matches, (id, was, now) => {
+    is_edit = was is not none and now is not none
+    is_edit or after.references.has(id) == (now is not none)
+  })
+
+  come_and_go_together and after.references.all_changes(before.references, (id, _, reference) => {
+    if after.matches.has(id) { reference?.sheet.owner == id } else { reference is none }
+  })
+}
+
+// The progress screens find trainees by their names, so one who had none would vanish from them.
+fn loggers_have_names(before: State, after: State) -> Bool {
+  after.logs.all_changes(before.logs, (key, _, log) => log is none or after.names.has(key.1))
+    and after.names.all_changes(before.names, (id, _, name) => {
+      name is not none
+        or not after.matches.all().keys().any(match_id => after.logs.has((match_id, id)))
+    })
 }
 
 fn is_lasting(was: Match?, now: Match?) -> Bool {

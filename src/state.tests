@@ -1,5 +1,5 @@
-// These tests break each rule in `State.rules` on purpose. The mutations never do, so nothing else
-// would notice if a rule were weakened or removed.
+// These tests break each of State's rules and invariants on purpose. The mutations never do, so
+// nothing else would notice if one were weakened or removed.
 import ../share/events { Entry }
 import ./pairing { event_at }
 
@@ -21,7 +21,7 @@ fn advice_by(author_id: Str) -> Advice {
 }
 
 // There's a match at each stage, whose id is that stage's name. On the closed one, Ann has an
-// unfinished log and Bo has a locked one, on which Sue has given advice.
+// unfinished log and Bo has a locked one, on which Sue has given advice. Cy has no log.
 fn sample_state() -> State {
   var sample = State {}
   for stage in Stage.all {
@@ -29,6 +29,7 @@ fn sample_state() -> State {
     sample.references.insert(stage.name, Reference { sheet: Private(stage.name, Sheet {}) })
   }
 
+  for name in ["ann", "bo", "cy"] { sample.names.insert(name, name) }
   sample.logs.insert(("closed", "ann"), log_of("ann"))
   sample.logs.insert(("closed", "bo"), log_of("bo", Moment.epoch()))
   sample.advice.insert(("closed", "bo", "sue's"), advice_by("sue"))
@@ -36,86 +37,125 @@ fn sample_state() -> State {
 }
 
 // Sam is a senior, and anyone else is a trainee.
-fn is_allowed(user_id: Str, make_edit: fn(edit State)) -> Bool {
+fn first_broken_rule(user_id: Str, make_edit: fn(edit State)) -> Text? {
   role = if user_id == "sam" { Role.senior } else { Role.trainee }
   before = sample_state()
   var after = copy before, tx = saved_state.fake_tx(user_id, Moment.epoch(), role.rank())
   make_edit(edit after)
   saved_state.run_rules(before, after, edit tx)
-  tx.broken_rule is none
+  tx.broken_rule.map(it => Text(it.text()))
+}
+
+fn is_allowed(user_id: Str, make_edit: fn(edit State)) -> Bool {
+  first_broken_rule(user_id, make_edit) is none
+}
+
+// This names the rule, so that another one's refusal can't hide that it has been weakened.
+fn breaks(rule: Str, user_id: Str, make_edit: fn(edit State)) -> Bool {
+  first_broken_rule(user_id, make_edit) == rule
 }
 
 test "only a senior can set someone else's name" {
+  rule = "only a senior can set someone else's name"
   expect is_allowed(each("ann", "sam"), db => db.names.put("ann", "Ann"))
-  expect not is_allowed("bo", db => db.names.put("ann", "Ann"))
+  expect breaks(rule, "bo", db => db.names.put("ann", "Ann"))
 }
 
 test "only a senior can change a match" {
+  rule = "only a senior can change a match"
   expect is_allowed("sam", db => db.matches.put("open", match_at(:closed)))
-  expect not is_allowed("ann", db => db.matches.put(each("open", "new"), match_at(:closed)))
-  expect not is_allowed("ann", db => db.matches.remove("draft"))
+  expect breaks(rule, "ann", db => db.matches.put(each("open", "new"), match_at(:closed)))
+  expect breaks(rule, "ann", db => db.matches.remove("draft"))
 }
 
 test "an opened match stays, and so do its terms" {
+  rule = "an opened match stays, and so do its terms"
   var looser = match_at(:open)
   looser.details.terms.tolerance = 4
   expect is_allowed("sam", db => db.matches.put("draft", looser))
-  expect is_allowed("sam", db => db.matches.remove("draft"))
+  expect is_allowed("sam", db => {
+    db.matches.remove("draft")
+    db.references.remove("draft")
+  })
 
   id = each("open", "closed")
-  expect not is_allowed("sam", db => db.matches.put(id, looser))
-  expect not is_allowed("sam", db => db.matches.put(id, match_at(:draft)))
-  expect not is_allowed("sam", db => db.matches.remove(id))
+  expect breaks(rule, "sam", db => db.matches.put(id, looser))
+  expect breaks(rule, "sam", db => db.matches.put(id, match_at(:draft)))
+  expect breaks(rule, "sam", db => db.matches.remove(id))
 }
 
 test "only a senior can change a reference list" {
+  rule = "only a senior can change a reference list"
   longer = Reference { sheet: one_shot("draft") }
   expect is_allowed("sam", db => db.references.put("draft", longer))
-  expect not is_allowed("ann", db => db.references.put("draft", longer))
-  expect not is_allowed("ann", db => db.references.remove("draft"))
+  expect breaks(rule, "ann", db => db.references.put("draft", longer))
+  expect breaks(rule, "ann", db => db.references.remove("draft"))
 }
 
 test "a change to an opened match's reference list is dated" {
+  rule = "a change to an opened match's reference list is dated"
   id = each("open", "closed")
   dated = Reference { sheet: one_shot(id), corrected_at: Moment.epoch() }
   expect is_allowed("sam", db => db.references.put(id, dated))
-  expect not is_allowed("sam", db => db.references.put(id, Reference { sheet: one_shot(id) }))
-  expect not is_allowed("sam", db => db.references.remove(id))
+  expect breaks(rule, "sam", db => db.references.put(id, Reference { sheet: one_shot(id) }))
+  expect breaks(rule, "sam", db => db.references.remove(id))
 }
 
 test "only its trainee can write or lock a log" {
+  rule = "only its trainee can write or lock a log"
   locked = log_of("ann", Moment.epoch())
   expect is_allowed("ann", db => db.logs.put(("closed", "ann"), locked))
-  expect not is_allowed(each("bo", "sam"), db => db.logs.put(("closed", "ann"), locked))
-  expect not is_allowed("sam", db => db.logs.put(("open", "sam"), log_of("sam")))
-  expect not is_allowed("ann", db => db.logs.put(("closed", "ann"), log_of("bo")))
+  expect breaks(rule, each("bo", "sam"), db => db.logs.put(("closed", "ann"), locked))
+  expect breaks(rule, "sam", db => db.logs.put(("open", "sam"), log_of("sam")))
+  expect breaks(rule, "ann", db => db.logs.put(("closed", "ann"), log_of("bo")))
 }
 
 test "a locked log never changes" {
+  rule = "a locked log never changes"
   emptied = Log { ..log_of("bo", Moment.epoch()), sheet: Private("bo", Sheet {}) }
-  expect not is_allowed("bo", db => db.logs.put(("closed", "bo"), emptied))
-  expect not is_allowed("bo", db => db.logs.put(("closed", "bo"), log_of("bo")))
-  expect not is_allowed("bo", db => db.logs.remove(("closed", "bo")))
+  expect breaks(rule, "bo", db => db.logs.put(("closed", "bo"), emptied))
+  expect breaks(rule, "bo", db => db.logs.put(("closed", "bo"), log_of("bo")))
+  expect breaks(rule, "bo", db => db.logs.remove(("closed", "bo")))
 }
 
 test "a log can be started only while its match is open" {
+  rule = "a log can be started only while its match is open"
   expect is_allowed("cy", db => db.logs.put(("open", "cy"), log_of("cy")))
-  expect not is_allowed(
+  expect breaks(
+    rule,
     "cy",
     db => db.logs.put((each("draft", "closed", "gone"), "cy"), log_of("cy")),
   )
 }
 
 test "advice is a senior's own, and is on a locked log" {
+  rule = "advice is a senior's own, and is on a locked log"
   fresh: (Text, Text, Text) = ("closed", "bo", "new")
   sues: (Text, Text, Text) = ("closed", "bo", "sue's")
   expect is_allowed("sam", db => db.advice.put(fresh, advice_by("sam")))
-  expect not is_allowed("bo", db => db.advice.put(fresh, advice_by("bo")))
-  expect not is_allowed("sam", db => db.advice.put(fresh, advice_by("sue")))
-  expect not is_allowed(
+  expect breaks(rule, "bo", db => db.advice.put(fresh, advice_by("bo")))
+  expect breaks(rule, "sam", db => db.advice.put(fresh, advice_by("sue")))
+  expect breaks(
+    rule,
     "sam",
     db => db.advice.put(("closed", each("ann", "cy"), "new"), advice_by("sam")),
   )
-  expect not is_allowed("sam", db => db.advice.put(sues, advice_by("sam")))
-  expect not is_allowed("sam", db => db.advice.remove(sues))
+  expect breaks(rule, "sam", db => db.advice.put(sues, advice_by("sam")))
+  expect breaks(rule, "sam", db => db.advice.remove(sues))
+}
+
+test "each match has a reference list of its own" {
+  rule = "each match has a reference list of its own"
+  expect breaks(rule, "sam", db => db.matches.remove("draft"))
+  expect breaks(rule, "sam", db => db.references.remove("draft"))
+  expect breaks(rule, "sam", db => db.matches.put("new", match_at(:draft)))
+  stray = Reference { sheet: one_shot("new") }
+  expect breaks(rule, "sam", db => db.references.put(each("draft", "new"), stray))
+}
+
+test "whoever has a log has a name" {
+  rule = "whoever has a log has a name"
+  expect is_allowed("sam", db => db.names.remove("cy"))
+  expect breaks(rule, "sam", db => db.names.remove(each("ann", "bo")))
+  expect breaks(rule, "di", db => db.logs.put(("open", "di"), log_of("di")))
 }
