@@ -1,8 +1,12 @@
-import test_tabs { open_tab }
+import tasks
+import test_tabs { css, open_tab }
 import server/scenarios { TestClient, anonymous, checkpoint }
 import ./account { mailed_code, signed_in }
+import ./logs { handed_in }
 import ./main { play }
 import ./people
+import ./progress
+import ./references { derby_events, opened }
 import ./reset
 import ./roles { Role }
 
@@ -56,5 +60,94 @@ test "an admin can disable another, even the first, but not themselves" with sce
     ann.send(Server.people.set_disabled(id_of(ann, "admin"), true))
     expect first.send(Server.people.list()) fails e and e.kind is :signed_out
     expect ann.send(Server.people.set_disabled(ann_id, true)) fails e and e.kind is :forbidden
+  })
+}
+
+// This doesn't read `anyone_may_join`, so it fails if that's turned on.
+test "nobody joins without an invitation" with scenarios {
+  play(() => {
+    joining =
+      Server.account.join("Eve", "eve@example.com", "a-password", each(none, some("123456")))
+    expect anonymous().send(joining) fails e and e.message == "You need an invitation to join."
+    expect signed_in("admin").send(Server.people.list()).map(it => it.name) == ["Admin"]
+  })
+}
+
+// ## Withdrawing an invitation
+
+// Returns their account's id, and the code in the link that they were mailed.
+fn awaited(staff: TestClient, name: Str, role: Role = :trainee) -> (Text, Text) {
+  since = checkpoint()
+  staff.send(Server.people.invite(name, "{name}@example.com", role))
+  (id_of(staff, name), mailed_code(name, since))
+}
+
+fn names_in_progress(staff: TestClient) -> List<Text> {
+  staff.send(Server.progress.of_everyone()).map(it => it.name)
+}
+
+test "a withdrawn invitation loses its link and its name, and frees its address"
+    with scenarios, test_tabs {
+  play(() => {
+    ((sam, _), (ann, _)) = (invited("sam", :senior), invited("ann"))
+    handed_in(ann, opened(sam), derby_events())
+    (bos_id, code) = awaited(sam, "bo")
+    tab = sam.open_tab("/people")
+    expect not tab.is_visible("Delete ann@example.com")
+    tab.click("Delete bo@example.com")
+    expect tab.texts(css(".people strong")) == ["Admin", "sam", "ann"]
+    expect anonymous().send(Server.reset.set_password(code, "a-password")) fails _
+    expect sam.send(Server.progress.of_trainee(bos_id)) fails e and e.kind is :not_found
+    expect sam.send(Server.people.trainees()).map(it => it.name) == ["ann"]
+    expect names_in_progress(sam) == ["ann"]
+
+    (bo, new_id) = invited("bo")
+    expect new_id != bos_id and bo.send(Server.account.me()).name == "bo"
+  })
+}
+
+test "someone who has accepted can't be withdrawn, and keeps their name and progress"
+    with scenarios {
+  play(() => {
+    (admin, (ann, anns_id)) = (signed_in("admin"), invited("ann"))
+    (has_log, is_disabled) = (each(false, true), each(false, true))
+    if has_log { handed_in(ann, opened(admin), derby_events()) }
+    if is_disabled { admin.send(Server.people.set_disabled(anns_id, true)) }
+    expect admin.send(Server.people.withdraw(anns_id)) fails e and e.code == "in_use"
+    expect admin.send(Server.progress.of_trainee(anns_id)).name == "ann"
+    expect names_in_progress(admin).has("ann") == has_log
+  })
+}
+
+test "an invitation can be withdrawn only by a senior who outranks it" with scenarios {
+  play(() => {
+    (admin, (sam, _), (ann, _)) = (signed_in("admin"), invited("sam", :senior), invited("ann"))
+    ((bos_id, _), (sues_id, _)) = (awaited(admin, "bo"), awaited(admin, "sue", :senior))
+    expect ann.send(Server.people.withdraw(bos_id)) fails e and e.kind is :forbidden
+    expect sam.send(Server.people.withdraw(sues_id)) fails e and e.kind is :forbidden
+    expect admin.send(Server.people.list()).map(it => it.name)
+      == ["Admin", "sam", "ann", "bo", "sue"]
+    admin.send(Server.people.withdraw(sues_id))
+    expect admin.send(Server.people.list()).map(it => it.name) == ["Admin", "sam", "ann", "bo"]
+  })
+}
+
+test "of an acceptance and a withdrawal that race, exactly one is saved" with scenarios {
+  play(() => {
+    admin = signed_in("admin")
+    (id, code) = awaited(admin, "bo")
+    replies = simulate(only: [], () => tasks.map_index(2, i => if i == 0 {
+      anonymous().post_call(Server.reset.set_password(code, "a-password"))
+    } else {
+      admin.post_call(Server.people.withdraw(id))
+    }))
+
+    expect replies.count(reply => reply.status() == 200) == 1
+    if replies[0].status() == 200 {
+      expect signed_in("bo").send(Server.account.me()).name == "bo"
+    } else {
+      expect admin.send(Server.people.list()).size == 1
+      expect admin.send(Server.progress.of_trainee(id)) fails e and e.kind is :not_found
+    }
   })
 }
