@@ -44,6 +44,8 @@ pub spec fn is_in_time_order(events: [Event]) -> Bool {
 
 // Returns why this event can't be logged under these terms, or none if it can.
 pub fn misfit(event: Event, terms: Terms) -> Text? {
+  claim (result is none) == fits(event, terms)
+
   if not terms.covers(event.at) {
     return "{event.at} is outside this match's clock, which runs from {terms.stretch()}."
   }
@@ -53,6 +55,11 @@ pub fn misfit(event: Event, terms: Terms) -> Text? {
   }
 
   none
+}
+
+pub spec fn fits(event: Event, terms: Terms) -> Bool {
+  terms.from_minute * 60 <= event.at.seconds <= terms.to_minute * 60
+    and terms.sport.kinds().has(event.kind)
 }
 
 test "an event has to be on the match's clock, ends included, and part of its sport" {

@@ -74,6 +74,13 @@ export mutation hand_in(
   match_id: Text,
   seen: Seen<List<Entry>>,
 ) {
+  claim if succeeds {
+    not seen.value.is_empty()
+      and db.logs.row((match_id, user.id)) is some(locked)
+      and locked.handed_in_at == tx.now
+      and locked.sheet == Private(user.id, Sheet { entries: seen.value })
+  }
+
   (_, log, sheet) = access.log_to_write(db, user, match_id)
   seen.check_unchanged(
     sheet.entries,

@@ -60,6 +60,10 @@ fn check_due(due: time.Date?, now: Moment) {
 
 // Lets trainees start their logs. A closed match can be opened again.
 export mutation open(user: User, edit db: State, seen: Seen<ShownMatch>) {
+  claim if succeeds {
+    db.references.row(seen.value.id)?.sheet != Private(seen.value.id, Sheet {})
+  }
+
   id = seen.value.id
   (game, reference) = access.reference_to_manage(db, user, id)
   seen.check_unchanged(shown(id, game))

@@ -34,6 +34,11 @@ export mutation change(
 }
 
 export mutation remove(user: User, edit db: State, edit tx: Tx, match_id: Text, seen: Seen<Entry>) {
+  spec emptied = Private(match_id, Sheet {})
+  claim if db.matches.row(match_id)?.stage != :draft and succeeds {
+    db.references.row(match_id)?.sheet != emptied
+  }
+
   (game, saved) = access.reference_to_manage(db, user, match_id)
   var sheet = copy saved
   sheet.remove(seen)

@@ -1,6 +1,6 @@
 // A sheet is one person's list of events: either a reference list or a trainee's log.
 import calls { Edit, Seen }
-import ../share/events { Entry, Event, misfit }
+import ../share/events { Entry, Event, fits, misfit }
 import ../share/terms { Terms }
 
 const max_entries = 1_000
@@ -20,6 +20,18 @@ pub fn Sheet.first_misfit(self, terms: Terms) -> Text? {
 
 // Skips any entry that's already there, since the page may be sending it again.
 pub fn Sheet.add(edit self, entries: [Entry], terms: Terms) {
+  // What was there stays, and only what was sent is added.
+  claim @entries.size >= old @entries.size and @entries[..old @entries.size] == old @entries
+  claim every i in old @entries.size..@entries.size {
+    entries.has(@entries[i]) and fits(@entries[i].event, terms)
+  }
+
+  claim if succeeds {
+    every sent in entries { @entries.any(it => it.id == sent.id) }
+  }
+
+  claim @entries.size <= max(old @entries.size, 1_000)
+
   for entry in entries {
     if @position_of(entry.id) is not none { continue }
     check_fits(entry.event, terms)
@@ -32,6 +44,15 @@ pub fn Sheet.add(edit self, entries: [Entry], terms: Terms) {
 }
 
 pub fn Sheet.change(edit self, id: Int, change: Edit<Event>, terms: Terms) -> Event {
+  claim @entries.size == old @entries.size
+  claim every i, entry in old @entries {
+    @entries[i] == entry or (entry.id == id and @entries[i].id == id)
+  }
+
+  claim if succeeds {
+    @entries.has(Entry { id, event: result }) and fits(result, terms)
+  }
+
   position = @position_of(id) else fail calls.not_found("That event has been removed.")
   event = change.over(@entries[position].event)
   check_fits(event, terms)
@@ -40,6 +61,9 @@ pub fn Sheet.change(edit self, id: Int, change: Edit<Event>, terms: Terms) -> Ev
 }
 
 pub fn Sheet.remove(edit self, seen: Seen<Entry>) {
+  claim @entries.filter(it => it.id != seen.value.id)
+    == (old @entries).filter(it => it.id != seen.value.id)
+
   position = @position_of(seen.value.id) else return
   seen.check_unchanged(@entries[position])
   _ = @entries.remove(position)
