@@ -145,6 +145,25 @@ test "a log can't be handed in while an entry is on its way" with test_tabs {
   })
 }
 
+test "a log can't be handed in while an entry is unsaved, until that's discarded" with test_tabs {
+  play(() => {
+    (id, ann) = (opened(senior("sam")), joined("ann"))
+    started(ann, id, [event_at(30)])
+    tab = ann.open_tab("/log/{id}")
+    tab.set_network(:offline)
+    log_by_pad(tab, "1:15", "Corner", "7")
+    wait(2m)
+    tab.set_network(:ok)
+    expect becomes_true(1m, () => tab.is_visible("1 event couldn't be saved"))
+    expect tab.is_disabled("Hand in")
+    tab.click("Discard")
+    tab.click("Hand in")
+    tab.click("Lock and hand in")
+    expect becomes_true(5s, () => ann.send(Server.logs.mine(id)).status is :handed_in(_))
+    expect ann.send(Server.logs.mine(id)).entries == numbered([event_at(30)])
+  })
+}
+
 test "an entry that arrives after a hand-in elsewhere is refused, with the reason" with test_tabs {
   play(() => {
     (id, ann) = (opened(senior("sam")), joined("ann"))

@@ -1,0 +1,247 @@
+// Plays generated steps on the server and on a plain model that was written from NOTES.md. Each
+// step has to be accepted just when the model allows it, and everyone then has to see what it
+// holds.
+import calls { Edit, Seen }
+import server/scenarios { TestClient, kill, start }
+import ../share/events { Entry, Event }
+import ../share/marks { Tally }
+import ./account { id_of, joined }
+import ./logs { started }
+import ./main { play }
+import ./matches { derby, seen_match, senior }
+import ./pairing { event_at }
+import ./references { numbered }
+import ./reports
+
+type Trainee = ann | bo
+
+// The events are close enough to compete for entries, and the last two don't fit the match.
+table Sample    | second: Int | is_lineout: Bool | shirt: Int {
+  early         | 30          | false            | 9
+  other_player  | 30          | false            | 4
+  late          | 33          | false            | 9
+  later         | 36          | false            | 9
+  after_the_end | 601         | false            | 9
+  other_sport   | 30          | true             | 9
+}
+
+fn Sample.event(self) -> Event {
+  event_at(@second, if @is_lineout { :lineout } else { :shot }, @shirt)
+}
+
+fn Sample.fits(self) -> Bool { @second <= 600 and not @is_lineout }
+
+type Change = add(Sample) | change_last(Sample) | remove_first
+
+type Step =
+  | correct(Change)
+  | begin(Trainee)
+  | write(Trainee, Change)
+  | hand_in(Trainee)
+  | close
+  | reopen
+  | crash
+
+type Steps = List<Step> where it.size <= 12
+
+data ModelLog { entries: List<Entry> = [], is_started: Bool = false, is_locked: Bool = false }
+data Model { reference: List<Entry>, logs: List<ModelLog>, is_open: Bool = true }
+
+// The list after the change, or none if its event doesn't fit.
+fn changed(entries: [Entry], change: Change, new_id: Int) -> List<Entry>? {
+  var list = List<Entry>()
+  list.extend(entries)
+  match change {
+    :add(sample) | :change_last(sample) if not sample.fits() => return none
+    :add(sample) => list.push(Entry { id: new_id, event: sample.event() })
+    :change_last(_) if list.is_empty() => return none
+    :change_last(sample) => list[list.size - 1].event = sample.event()
+    :remove_first => if not list.is_empty() { _ = list.remove(0) }
+  }
+
+  list
+}
+
+// Returns whether the step is allowed.
+fn Model.follow(edit self, step: Step, new_id: Int) -> Bool {
+  match step {
+    :correct(change) => {
+      list = changed(@reference, change, new_id) else return false
+      if list.is_empty() { return false }
+      @reference = list
+    }
+    :begin(who) => {
+      if not @is_open and not @logs[Int(who)].is_started { return false }
+      @logs[Int(who)].is_started = true
+    }
+    :write(who, change) => {
+      edit log = @logs[Int(who)]
+      if not log.is_started or log.is_locked { return false }
+      log.entries = changed(log.entries, change, new_id) else return false
+    }
+    :hand_in(who) => {
+      edit log = @logs[Int(who)]
+      if log.entries.is_empty() or log.is_locked { return false }
+      log.is_locked = true
+    }
+    :close => @is_open = false
+    :reopen => @is_open = true
+    :crash => {}
+  }
+
+  true
+}
+
+// Crosses the entries off one at a time, as the brief says.
+fn counted_by_hand(reference: [Entry], log: [Entry]) -> Tally {
+  var counts = Tally {}, unused = log.map(it => it.event).sorted_by(it => (it.at.seconds, it.shirt))
+  for event in reference.map(it => it.event).sorted_by(it => (it.at.seconds, it.shirt)) {
+    found = unused.find_where(
+      it => it.kind == event.kind and (it.at.seconds - event.at.seconds).abs() <= 3
+    )
+    match found {
+      none => counts.missed += 1
+      some(j) => if unused.remove(j).shirt == event.shirt {
+        counts.correct += 1
+      } else {
+        counts.wrong_player += 1
+      }
+    }
+  }
+
+  Tally { ..counts, extra: unused.size }
+}
+
+// ## The server's side
+
+data Desk { match_id: Text, sam: TestClient, trainees: List<TestClient> }
+
+// Returns whether the step was accepted. `seen` is the model from before the step.
+fn Desk.send(self, step: Step, seen: Model, new_id: Int) -> Bool {
+  id = @match_id
+  reply = match step {
+    :correct(change) => @send_change(@sam, is_reference: true, seen.reference, change, new_id)
+    :begin(who) => @trainees[Int(who)].post_call(Server.logs.start(id))
+    :write(who, change) => @send_change(
+      @trainees[Int(who)],
+      is_reference: false,
+      seen.logs[Int(who)].entries,
+      change,
+      new_id,
+    )
+    :hand_in(who) =>
+      @trainees[Int(who)].post_call(Server.logs.hand_in(id, Seen.of(seen.logs[Int(who)].entries)))
+    :close => @sam.post_call(Server.matches.close(seen_match(@sam, id)))
+    :reopen => @sam.post_call(Server.matches.open(seen_match(@sam, id)))
+    :crash => {
+      kill()
+      start([])
+      return true
+    }
+  }
+
+  expect reply.status() < 500
+  reply.status() == 200
+}
+
+fn Desk.send_change(
+  self,
+  client: TestClient,
+  is_reference: Bool,
+  seen: [Entry],
+  change: Change,
+  new_id: Int,
+) -> scenarios.Reply {
+  (id, absent) = (@match_id, Entry { id: 0, event: event_at(1) })
+  match change {
+    :add(sample) => {
+      entries = numbered([sample.event()], from: new_id)
+      client.post_call(
+        if is_reference { Server.references.add(id, entries) } else { Server.logs.add(id, entries) }
+      )
+    }
+    :change_last(sample) => {
+      last = seen.last() else absent
+      typed = Edit.of(last.event, sample.event())
+      client.post_call(
+        if is_reference {
+          Server.references.change(id, last.id, typed)
+        } else {
+          Server.logs.change(id, last.id, typed)
+        }
+      )
+    }
+    :remove_first => {
+      first = Seen.of(seen.first() else absent)
+      client.post_call(
+        if is_reference {
+          Server.references.remove(id, first)
+        } else {
+          Server.logs.remove(id, first)
+        }
+      )
+    }
+  }
+}
+
+fn Desk.check_shows(self, model: Model) {
+  expect @sam.send(Server.references.list(@match_id)) == model.reference
+  for i, trainee in @trainees {
+    log = model.logs[i]
+    expect trainee.send(Server.logs.mine(@match_id)).entries == log.entries
+    report = Server.reports.one(@match_id, id_of(trainee))
+    if log.is_locked {
+      expect marks.tally(trainee.send(report).lines)
+        == counted_by_hand(model.reference, log.entries)
+    } else {
+      expect trainee.send(report) fails e and e.kind is :not_found
+    }
+  }
+}
+
+// The list starts with two events and Ann's log with one, so that few steps reach a report.
+fn check_agrees(steps: [Step]) {
+  play(() => {
+    (sam, events) = (senior("sam"), [event_at(30), event_at(34)])
+    desk = Desk {
+      match_id: sam.send(Server.matches.create(derby())),
+      sam,
+      trainees: [joined("ann"), joined("bo")],
+    }
+
+    sam.send(Server.references.add(desk.match_id, numbered(events)))
+    sam.send(Server.matches.open(seen_match(sam, desk.match_id)))
+    started(desk.trainees[0], desk.match_id, [event_at(33)])
+    var model = Model {
+      reference: numbered(events),
+      logs: [ModelLog { entries: numbered([event_at(33)]), is_started: true }, ModelLog {}],
+    }
+
+    for i, step in steps {
+      is_accepted = desk.send(step, model, 10 + i)
+      expect is_accepted == model.follow(step, 10 + i)
+      desk.check_shows(model)
+    }
+  })
+}
+
+test "the server agrees with a plain model" (steps: Steps) with scenarios {
+  set_time_limit(5m)
+  check_agrees(steps)
+}
+
+test "a trainee's own edits are checked and saved, and then marked again at each correction"
+    with scenarios {
+  check_agrees([
+    :write(:ann, :add(:after_the_end)),
+    :write(:ann, :change_last(:other_sport)),
+    :write(:ann, :add(:late)),
+    :write(:ann, :change_last(:other_player)),
+    :write(:ann, :add(:later)),
+    :write(:ann, :remove_first),
+    :hand_in(:ann),
+    :correct(:change_last(:early)),
+    :correct(:remove_first),
+    :correct(:remove_first),
+  ])
+}
