@@ -74,6 +74,7 @@ export mutation hand_in(
   match_id: Text,
   seen: Seen<List<Entry>>,
 ) {
+  // What's locked is what they saw, which isn't empty, and it's dated now.
   claim if succeeds {
     not seen.value.is_empty()
       and db.logs.row((match_id, user.id)) is some(locked)

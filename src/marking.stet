@@ -16,6 +16,7 @@ pub fn mark(reference: [Event], log: [Event], tolerance: Tolerance) -> List<Line
     pairs_and_misses(pairs, sorted_reference, sorted_log, reference.size),
   )
 
+  // The lines follow the clock.
   claim every i in 1..result.size {
     result[i - 1].event().at.seconds <= result[i].event().at.seconds
   }
@@ -48,6 +49,8 @@ pub fn mark(reference: [Event], log: [Event], tolerance: Tolerance) -> List<Line
   (events, entries) = (in_time_order(reference), in_time_order(log))
   partners = pairing.pair(events, entries, tolerance)
   var lines = List<Line>(), unused = entries.map(entry => some(entry))
+
+  // An entry is either in a line or still unused, so none is lost or counted twice.
   for i, partner in partners {
     invariant unused.size == entries.size
     invariant every j in 0..entries.size {

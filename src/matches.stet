@@ -60,6 +60,7 @@ fn check_due(due: time.Date?, now: Moment) {
 
 // Lets trainees start their logs. A closed match can be opened again.
 export mutation open(user: User, edit db: State, seen: Seen<ShownMatch>) {
+  // A match isn't opened with an empty list.
   claim if succeeds {
     db.references.row(seen.value.id)?.sheet != Private(seen.value.id, Sheet {})
   }

@@ -19,16 +19,11 @@ pub fn pair(reference: [Event], entries: [Event], tolerance: Int) -> List<Size?>
   for done, event in reference {
     invariant partners.size == done and is_used.size == entries.size
     invariant every j in 0..entries.size { is_used[j] == partners.has(some(j)) }
-    invariant are_all_alike(partners, reference, entries, tolerance)
-    invariant are_all_different(partners)
-    invariant are_all_earliest(partners, reference, entries, tolerance)
-    invariant if entries == reference {
-      every i in 0..done { partners[i] == some(i) }
-    }
 
-    invariant if entries == reference {
-      every j in 0..entries.size { is_used[j] == (j < done) }
-    }
+    // The rule holds of the events so far, since a later event never takes an entry back.
+    invariant are_all_alike(partners, reference, entries, tolerance)
+      and are_all_different(partners)
+      and are_all_earliest(partners, reference, entries, tolerance)
 
     partner = earliest_unused(event, entries, is_used, tolerance)
     if partner is some(j) { is_used[j] = true }

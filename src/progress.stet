@@ -29,6 +29,7 @@ export query of_everyone(user: User, db: State) -> List<Progress> {
 }
 
 fn progress_of(db: State, user: User, trainee_id: Str) -> Progress {
+  // Only the trainee or a senior gets this, and each match's counts are those of its report.
   claim if succeeds { trainee_id == user.id or user.role >= Role.senior.rank() }
   claim if succeeds {
     every it in result.results {

@@ -34,6 +34,7 @@ export mutation change(
 }
 
 export mutation remove(user: User, edit db: State, edit tx: Tx, match_id: Text, seen: Seen<Entry>) {
+  // An opened match's list isn't left empty.
   spec emptied = Private(match_id, Sheet {})
   claim if db.matches.row(match_id)?.stage != :draft and succeeds {
     db.references.row(match_id)?.sheet != emptied

@@ -44,6 +44,7 @@ pub fn Sheet.add(edit self, entries: [Entry], terms: Terms) {
 }
 
 pub fn Sheet.change(edit self, id: Int, change: Edit<Event>, terms: Terms) -> Event {
+  // No other entry changes.
   claim @entries.size == old @entries.size
   claim every i, entry in old @entries {
     @entries[i] == entry or (entry.id == id and @entries[i].id == id)
@@ -61,6 +62,7 @@ pub fn Sheet.change(edit self, id: Int, change: Edit<Event>, terms: Terms) -> Ev
 }
 
 pub fn Sheet.remove(edit self, seen: Seen<Entry>) {
+  // Every other entry stays.
   claim @entries.filter(it => it.id != seen.value.id)
     == (old @entries).filter(it => it.id != seen.value.id)
 

@@ -23,6 +23,7 @@ pub data EventResult { event: Event, tally: Tally }
 pub data Standings { logs: List<Standing>, events: List<EventResult> }
 
 export query of_match(user: User, db: State, match_id: Text) -> Standings {
+  // Each log of the match is listed, with the counts of its report.
   claim if succeeds {
     every it in result.logs {
       reports.are_counts_of(it.tally, db, user, match_id, it.trainee_id)
