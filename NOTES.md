@@ -27,6 +27,7 @@ Saved data:
 - Only its trainee can write or lock a log.
 - A log can be started only while its match is open.
 - Only a senior can change a match or its reference list.
+- Each match has a reference list of its own, and whoever has a log has a name.
 - Once a match has been opened, it's never a draft again, it isn't deleted, and its sport, its stretch of the clock and its tolerance stay as they are.
 - A change to the reference list of an opened match is always dated.
 - Advice comes from a senior, in their own name, on a locked log. Only its author can change it.
@@ -41,5 +42,6 @@ Saved data:
 - Before hand-in, a senior sees that a log has been started, but not what's in it.
 - A report may suggest that a miss and an extra were the same event, logged as another kind or a little too far off. That never changes a count.
 - A trainee who is made a senior sees every reference list, and can't go on with an unfinished log. If they're made a trainee again, the app doesn't know what they saw.
+- An invitation can be withdrawn until it's accepted. That ends its link and frees its address. After that, the person can only be disabled, and their logs stay.
 - A trainee's overall score adds up the counts of all their locked logs, so a long match weighs more than a short one.
 - An event that can't be saved is kept on the page, to send again or discard, until the page is reloaded. A log can't be handed in while it has one. A reload also resets the stopwatch.
