@@ -19,25 +19,27 @@ pub data Progress {
 }
 
 export query of_trainee(user: User, db: State, trainee_id: Text) -> Progress {
+  claim if succeeds {
+    result.trainee_id == trainee_id and is_rightly_shown(result, db, user)
+  }
+
   progress_of(db, user, trainee_id)
 }
 
 // This leaves out those who have handed nothing in.
 export query of_everyone(user: User, db: State) -> List<Progress> {
+  claim if succeeds {
+    every it in result { is_rightly_shown(it, db, user) }
+  }
+
   access.check_senior(user)
   db.names.all().keys().map(id => progress_of(db, user, id)).filter(it => not it.results.is_empty())
 }
 
 fn progress_of(db: State, user: User, trainee_id: Str) -> Progress {
-  // Only the trainee or a senior gets this, and each match's counts are those of its report.
-  claim if succeeds { trainee_id == user.id or user.role >= Role.senior.rank() }
   claim if succeeds {
-    every it in result.results {
-      reports.are_counts_of(it.tally, db, user, it.match_id, trainee_id)
-    }
+    result.trainee_id == trainee_id and is_rightly_shown(result, db, user)
   }
-
-  claim if succeeds { adds_up(result) }
 
   logs = access.logs_by(db, user, trainee_id).map(((match_id, game, log)) => MarkedLog {
     match_id,
@@ -55,7 +57,7 @@ data MarkedLog { match_id: Text, title: Text, handed_in_at: Moment?, lines: List
 
 // This isn't given the State, so that privacy.stet's proof needn't follow its loop.
 fn summed_up(trainee_id: Str, name: Str, logs: [MarkedLog]) -> Progress {
-  claim adds_up(result)
+  claim result.trainee_id == trainee_id and adds_up(result)
   claim every it in result.results {
     any log in logs {
       log.match_id == it.match_id and log.lines is some(lines) and it.tally == marks.tally(lines)
@@ -84,6 +86,15 @@ fn summed_up(trainee_id: Str, name: Str, logs: [MarkedLog]) -> Progress {
     kinds: marks.tally_by_kind(all_lines),
     lateness: marks.average_lateness(all_lines),
   }
+}
+
+// It's for the trainee or a senior, and each match's counts are those of its report.
+spec fn is_rightly_shown(progress: Progress, db: State, user: User) -> Bool {
+  (progress.trainee_id == user.id or user.role >= Role.senior.rank())
+    and adds_up(progress)
+    and every it in progress.results {
+      reports.are_counts_of(it.tally, db, user, it.match_id, progress.trainee_id)
+    }
 }
 
 // The overall counts are the sums of each match's.
