@@ -1,4 +1,5 @@
 // Scenes for the pad and the list of events, which seniors and trainees share.
+import test_server
 import test_tabs { BrowserTab, css }
 import server/scenarios { becomes_true, wait }
 import ./main { play }
@@ -152,5 +153,29 @@ test "a pasted list is added once all of its lines can be read" with test_tabs {
     expect listed_events(tab) == ["2:00 Foul 4", "1:00 Shot 9"]
     tab.click("Paste a list")
     expect tab.value("Events, one to a line") == ""
+  })
+}
+
+test "a pasted list that's changed after an uncertain save is refused, and not half added"
+    with test_tabs {
+  play(() => {
+    tab = open_empty_match()
+    tab.click("Paste a list")
+    tab.type("Events, one to a line", "1:00 shot 9\n2:00 foul 4")
+    tab.set_network(:lost_reply(test_server.every_time))
+    tab.click("Add 2 events")
+    wait(2m)
+    tab.set_network(:ok)
+    wait(1m)
+
+    // The first press only finds out that the earlier try was saved.
+    tab.type("Events, one to a line", "0:30 goal 7\n1:00 shot 9\n2:00 foul 4")
+    for _ in 0..2 {
+      tab.click("Add 3 events")
+      wait(5s)
+    }
+
+    expect listed_events(tab) == ["2:00 Foul 4", "1:00 Shot 9"]
+    expect tab.has_text(css("dialog"), "An earlier try saved “Shot by 9 at 1:00”")
   })
 }
