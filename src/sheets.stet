@@ -26,8 +26,9 @@ pub fn Sheet.add(edit self, entries: [Entry], terms: Terms) {
     entries.has(@entries[i]) and fits(@entries[i].event, terms)
   }
 
+  // Nothing that was sent is dropped without a word.
   claim if succeeds {
-    every sent in entries { @entries.any(it => it.id == sent.id) }
+    every sent in entries { @entries.has(sent) }
   }
 
   claim @entries.size <= max(old @entries.size, 1_000)
