@@ -34,7 +34,11 @@ pub fn Sheet.add(edit self, entries: [Entry], terms: Terms) {
   claim @entries.size <= max(old @entries.size, 1_000)
 
   for entry in entries {
-    if @position_of(entry.id) is not none { continue }
+    if @position_of(entry.id) is some(position) {
+      check_same(@entries[position], entry)
+      continue
+    }
+
     check_fits(entry.event, terms)
     if @entries.size >= max_entries {
       fail calls.invalid("A list can hold up to {max_entries.with_commas()} events.")
@@ -73,6 +77,14 @@ pub fn Sheet.remove(edit self, seen: Seen<Entry>) {
 }
 
 fn Sheet.position_of(self, id: Int) -> Size? { @entries.find_where(entry => entry.id == id) }
+
+fn check_same(saved: Entry, resent: Entry) {
+  if saved != resent {
+    fail calls.invalid(
+      "An earlier try saved “{saved.event.describe()}”, which isn't what was sent this time. Check the list, and add what it lacks afresh."
+    )
+  }
+}
 
 fn check_fits(event: Event, terms: Terms) {
   if misfit(event, terms) is some(reason) { fail calls.invalid(reason) }
