@@ -161,3 +161,22 @@ test "an edit that's under way when the match is opened keeps its title, but not
     expect sam.send(Server.matches.one(id)).details == Details { ..derby(), title: "Replay" }
   })
 }
+
+test "a draft isn't deleted with events that another senior has only just entered" with test_tabs {
+  play(() => {
+    (sam, sue) = (senior("sam"), senior("sue"))
+    id = sam.send(Server.matches.create(derby()))
+    tab = sam.open_tab("/matches/{id}")
+    tab.click("Delete draft")
+    sue.send(Server.references.add(id, numbered(derby_events())))
+    wait(3s)
+    tab.click("Delete it")
+    expect tab.address() == "/matches/{id}"
+    expect sue.send(Server.references.list(id)) == numbered(derby_events())
+
+    // Now that he has been told, he may.
+    tab.click("Delete draft")
+    tab.click("Delete it")
+    expect tab.address() == "/" and tab.is_visible("No matches yet")
+  })
+}
