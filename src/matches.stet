@@ -3,6 +3,7 @@ import calls { Edit, Seen }
 import time
 import server/backend { Tx, User }
 import server/private_rows { Private }
+import ../share/events { Entry }
 import ./access
 import ./sheets { Sheet }
 import ./state { Match, Reference, State }
@@ -83,7 +84,19 @@ export mutation close(user: User, edit db: State, seen: Seen<ShownMatch>) {
   db.matches.put(id, Match { ..game, stage: :closed })
 }
 
-export mutation delete(user: User, edit db: State, seen: Seen<ShownMatch>) {
+export mutation delete(
+  user: User,
+  edit db: State,
+  seen: Seen<ShownMatch>,
+  seen_list: Seen<List<Entry>>,
+) {
+  // This can't be undone, so it deletes only the very details and events that the senior saw.
+  claim if succeeds {
+    (old db).matches.row(seen.value.id)?.details == seen.value.details
+      and (old db).references.row(seen.value.id)?.sheet
+        == Private(seen.value.id, Sheet { entries: seen_list.value })
+  }
+
   id = seen.value.id
   game = access.match_to_manage(db, user, id)
   if game.stage != :draft {

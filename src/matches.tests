@@ -75,7 +75,8 @@ test "a trainee can't see a draft, or make, change or delete a match" {
     expect ann.send(Server.matches.create(derby())) fails e and e.kind is :forbidden
     expect ann.send(Server.matches.update(id, Edit.of(derby(), derby()))) fails e
       and e.kind is :forbidden
-    expect ann.send(Server.matches.delete(seen_match(sam, id))) fails e and e.kind is :forbidden
+    expect ann.send(Server.matches.delete(seen_match(sam, id), Seen.of([]))) fails e
+      and e.kind is :forbidden
   })
 }
 
@@ -87,6 +88,7 @@ test "a senior whose screen is behind can't undo another's edit" {
       (seen_match(sam, id), Edit.of(derby(), Details { ..derby(), title: "Replay" }))
     _ = sue.send(Server.matches.update(id, renaming))
     expect sam.send(Server.matches.update(id, renaming)) fails e and e.code == "changed_elsewhere"
-    expect sam.send(Server.matches.delete(seen)) fails e and e.code == "changed_elsewhere"
+    expect sam.send(Server.matches.delete(seen, Seen.of([]))) fails e
+      and e.code == "changed_elsewhere"
   })
 }

@@ -61,8 +61,9 @@ test "an opened match can be renamed, but not deleted or given another tolerance
     changed.terms.tolerance = 9
     expect sam.send(Server.matches.update(id, Edit.of(derby(), changed))) fails e
       and e.message.contains("are fixed")
-    expect sam.send(Server.matches.delete(seen_match(sam, id))) fails e
-      and e.message.contains("not deleted")
+    expect sam.send(
+      Server.matches.delete(seen_match(sam, id), Seen.of(numbered(derby_events())))
+    ) fails e and e.message.contains("not deleted")
     _ = sam.send(Server.matches.update(id, Edit.of(derby(), Details {
       ..derby(),
       title: "Replay",

@@ -3,6 +3,7 @@ import calls
 import router
 import widgets/dialog
 import widgets/tabs
+import ../../share/events { Entry }
 import ../../src/matches { ShownMatch }
 import ../../src/people
 import ../../src/references
@@ -31,7 +32,7 @@ view MatchScreen(id: Text, edit tab: Tab = :logs) at "/matches/{id}" in Shell {
       <h1>{@game.details.title} <StageBadge stage={@game.stage}/></h1>
       <MatchFacts details={@game.details}/>
     </hgroup>
-    <MatchButtons game={@game}/>
+    <MatchButtons game={@game} reference={@reference}/>
   </header>
   <Briefing details={@game.details}/>
   if @game.stage is :draft {
@@ -64,8 +65,9 @@ view MatchScreen(id: Text, edit tab: Tab = :logs) at "/matches/{id}" in Shell {
   }
 }
 
-view MatchButtons(game: ShownMatch) {
+view MatchButtons(game: ShownMatch, reference: List<Entry>) {
   live decision = calls.deciding_on(game)
+  live list_decision = calls.deciding_on(reference)
 
   action open() {
     skip if running
@@ -82,7 +84,7 @@ view MatchButtons(game: ShownMatch) {
 
     question = "Delete this draft, and its reference list?"
     if await dialog.confirm(question, accept: "Delete it", is_destructive: true) {
-      await Server.matches.delete(@decision.seen)
+      await Server.matches.delete(@decision.seen, @list_decision.seen)
       router.replace("/")
     }
   }
