@@ -98,12 +98,16 @@ export mutation delete(
   }
 
   id = seen.value.id
-  game = access.match_to_manage(db, user, id)
+  (game, reference) = access.reference_to_manage(db, user, id)
   if game.stage != :draft {
     fail calls.invalid("This match has been opened, so it can be closed but not deleted.")
   }
 
   seen.check_unchanged(shown(id, game))
+  seen_list.check_unchanged(
+    reference.entries,
+    message: "The reference list has changed since you saw it. Check it before you delete it.",
+  )
   db.matches.remove(id)
   db.references.remove(id)
 }

@@ -4,6 +4,7 @@ import ../share/terms { Terms }
 import ./account { joined }
 import ./main { play }
 import ./people { invited }
+import ./references { derby_events, numbered }
 import ./overview
 
 with scenarios
@@ -89,6 +90,16 @@ test "a senior whose screen is behind can't undo another's edit" {
     _ = sue.send(Server.matches.update(id, renaming))
     expect sam.send(Server.matches.update(id, renaming)) fails e and e.code == "changed_elsewhere"
     expect sam.send(Server.matches.delete(seen, Seen.of([]))) fails e
+      and e.code == "changed_elsewhere"
+  })
+}
+
+test "a senior whose screen is behind can't delete another's events" {
+  play(() => {
+    (sam, sue) = (senior("sam"), senior("sue"))
+    id = sam.send(Server.matches.create(derby()))
+    sue.send(Server.references.add(id, numbered(derby_events())))
+    expect sam.send(Server.matches.delete(seen_match(sam, id), Seen.of([]))) fails e
       and e.code == "changed_elsewhere"
   })
 }
