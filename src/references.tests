@@ -6,6 +6,7 @@ import ./main { play }
 import ./matches { Details, derby, seen_match, senior }
 import ./pairing { event_at }
 import ./overview
+import ./workbench { log_in_outage }
 
 with scenarios
 
@@ -179,5 +180,24 @@ test "a draft isn't deleted with events that another senior has only just entere
     tab.click("Delete draft")
     tab.click("Delete it")
     expect tab.address() == "/" and tab.is_visible("No matches yet")
+  })
+}
+
+test "a match isn't opened while an event of its list is unsaved" with test_tabs {
+  play(() => {
+    sam = senior("sam")
+    id = drafted(sam)
+    tab = sam.open_tab("/matches/{id}")
+    log_in_outage(tab)
+    tab.click("Open to trainees")
+    tab.click("Open it")
+    expect sam.send(Server.matches.one(id)).stage is :draft
+    expect tab.screen().contains("Some of this list's events haven't been saved.")
+
+    tab.click("Try again")
+    expect becomes_true(1m, () => tab.is_visible("7 events"))
+    tab.click("Open to trainees")
+    tab.click("Open it")
+    expect sam.send(Server.matches.one(id)).stage is :open
   })
 }

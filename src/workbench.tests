@@ -20,6 +20,15 @@ pub fn listed_events(tab: BrowserTab) -> List<Text> {
   tab.texts(css(".entries :is(.clock, .kind-name, .shirt)")).chunks(3).map(parts => parts.join(" "))
 }
 
+// Logs a shot by 9 at 1:00 in an outage that lasts until the page has given up.
+pub fn log_in_outage(tab: BrowserTab) {
+  tab.set_network(:offline)
+  log_by_pad(tab, "1:00", "Shot", "9")
+  wait(2m)
+  tab.set_network(:ok)
+  expect becomes_true(1m, () => tab.is_visible("1 event couldn't be saved"))
+}
+
 fn open_empty_match() -> BrowserTab {
   sam = senior("sam")
   sam.open_tab("/matches/{sam.send(Server.matches.create(derby()))}")
@@ -89,11 +98,7 @@ test "logging goes on through a bad network, and each event is saved once" with 
 test "what's logged in a long outage is kept, to be sent again" with test_tabs {
   play(() => {
     tab = open_empty_match()
-    tab.set_network(:offline)
-    log_by_pad(tab, "1:00", "Shot", "9")
-    wait(2m)
-    tab.set_network(:ok)
-    expect becomes_true(1m, () => tab.is_visible("1 event couldn't be saved"))
+    log_in_outage(tab)
     expect tab.is_visible("Not saved yet") and tab.is_visible("0 events")
     tab.click("Try again")
     expect becomes_true(1m, () => tab.is_visible("1 event")) and not tab.is_visible("Try again")
