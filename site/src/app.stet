@@ -4,6 +4,7 @@ import ./layout { Layout }
 import ./account_screen
 import ./home_screen
 import ./log_screen
+import ./logging/outbox
 import ./match_form
 import ./match_screen
 import ./people_screen
@@ -11,6 +12,15 @@ import ./progress_screens
 import ./report/report_screen
 import ./reset_screens
 import ./welcome { Welcome }
+import ../../src/logs
+import ../../src/matches
+
+// A list is handed in, or opened to trainees, only if this page has none of it left to save.
+claim before Server.logs.hand_in(id, _) { outbox.is_all_saved(:log(id)) returned true }
+
+claim before Server.matches.open(seen) {
+  outbox.is_all_saved(:reference(seen.value.id)) returned true
+}
 
 // This takes a screen's place if there's no such address, or if a query that the screen awaits is
 // refused.

@@ -64,7 +64,7 @@ view Invitation(game: ShownMatch) {
 
 view HandInButton(match_id: Text, trainee_id: Text, entries: List<Entry>) {
   live decision = calls.deciding_on(entries)
-  live is_all_saved = outbox.waiting(:log(match_id)).is_empty()
+  live is_all_saved = outbox.is_all_saved(:log(match_id))
 
   action hand_in() {
     skip if running

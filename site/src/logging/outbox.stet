@@ -18,6 +18,8 @@ pub fn waiting(sheet: SheetId) -> List<Entry> {
   @unsaved.filter(it => it.sheet == sheet).map(it => it.entry)
 }
 
+pub fn is_all_saved(sheet: SheetId) -> Bool { waiting(sheet).is_empty() }
+
 pub fn problems(sheet: SheetId) -> List<Text> {
   @unsaved.filter(it => it.sheet == sheet).filter_map(it => it.problem)
 }
