@@ -1,5 +1,5 @@
 // A senior's screen for one match.
-import calls
+import calls { Seen }
 import router
 import widgets/dialog
 import widgets/tabs
@@ -9,6 +9,7 @@ import ../../src/people
 import ../../src/references
 import ../../src/standings
 import ./layout { Shell }
+import ./logging/outbox
 import ./logging/workbench { Workbench }
 import ./match_parts { BackLink, Briefing, MatchFacts, StageBadge }
 import ./standings_tables { EventTable, LogTable }
@@ -69,13 +70,18 @@ view MatchButtons(game: ShownMatch, reference: List<Entry>) {
   live decision = calls.deciding_on(game)
   live list_decision = calls.deciding_on(reference)
 
+  fn open_now(seen: Seen<ShownMatch>) {
+    outbox.check_all_saved(:reference(seen.value.id))
+    await Server.matches.open(seen)
+  }
+
   action open() {
     skip if running
 
     detail =
       "Its sport, clock and tolerance will be fixed. You can still correct the reference list."
     if await dialog.confirm("Open this match to trainees?", detail, accept: "Open it") {
-      await Server.matches.open(@decision.seen)
+      await open_now(@decision.seen)
     }
   }
 
@@ -97,7 +103,7 @@ view MatchButtons(game: ShownMatch, reference: List<Entry>) {
     match game.stage {
       :draft => <button class="primary" on.click={open()}>"Open to trainees"</button>
       :open => <button on.click={await Server.matches.close(@decision.seen)}>"Close match"</button>
-      :closed => <button on.click={await Server.matches.open(@decision.seen)}>"Open again"</button>
+      :closed => <button on.click={await open_now(@decision.seen)}>"Open again"</button>
     }
   </div>
 }

@@ -1,5 +1,6 @@
 // New entries are saved in the background, so that a logger never has to wait between events. One
 // that can't be saved stays here until it's sent again or discarded, even on another screen.
+import calls
 import ../../../share/events { Entry, Event }
 import ../../../src/logs
 import ../../../src/references
@@ -19,6 +20,12 @@ pub fn waiting(sheet: SheetId) -> List<Entry> {
 }
 
 pub fn is_all_saved(sheet: SheetId) -> Bool { waiting(sheet).is_empty() }
+
+pub fn check_all_saved(sheet: SheetId) {
+  if not is_all_saved(sheet) {
+    fail calls.invalid("Some of this list's events haven't been saved. Save or discard them first.")
+  }
+}
 
 pub fn problems(sheet: SheetId) -> List<Text> {
   @unsaved.filter(it => it.sheet == sheet).filter_map(it => it.problem)
