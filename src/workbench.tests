@@ -184,3 +184,12 @@ test "a pasted list that's changed after an uncertain save is refused, and not h
     expect tab.has_text(css("dialog"), "An earlier try saved “Shot by 9 at 1:00”")
   })
 }
+
+test "the browser asks before a reload loses an unsaved event" with test_tabs {
+  play(() => {
+    tab = open_empty_match()
+    log_in_outage(tab)
+    tab.reload()
+    expect tab.browser_messages() == ["Leave site?"]
+  })
+}
