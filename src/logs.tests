@@ -7,7 +7,7 @@ import ./matches { seen_match, senior }
 import ./pairing { event_at }
 import ./people { invited }
 import ./references { drafted, numbered, opened }
-import ./workbench { listed_events, log_by_pad }
+import ./workbench { listed_events, log_by_pad, log_in_outage }
 
 with scenarios
 
@@ -204,5 +204,34 @@ test "a trainee whose match is closed as they press Start is told so" with test_
     wait(30s)
     expect tab.is_visible("This match has been closed, so it's too late to start a log.")
     expect ann.send(Server.logs.mine(id)).status is :not_started
+  })
+}
+
+test "every way out asks first, just when it would leave an unsaved event behind" with test_tabs {
+  play(() => {
+    (sam, ann) = (senior("sam"), joined("ann"))
+    id = opened(sam)
+    started(ann, id, [])
+    tab = if each(true, false) {
+      ann.open_tab("/log/{id}")
+    } else {
+      sam.open_tab("/matches/{id}?tab=reference")
+    }
+
+    tab.set_allowed(:dialogs, true)
+    log_in_outage(tab)
+    answer = each("All matches", "Try again", "Discard")
+    tab.click(answer)
+    wait(5s)
+    is_unsaved = answer == "All matches"
+    expect tab.browser_messages().size == if is_unsaved { 1 } else { 0 }
+
+    match each("reload", "close", "sign out") {
+      "reload" => tab.reload()
+      "close" => tab.close()
+      else => tab.click("Sign out")
+    }
+
+    expect tab.browser_messages().size == if is_unsaved { 2 } else { 0 }
   })
 }
