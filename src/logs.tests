@@ -212,12 +212,13 @@ test "every way out asks first, just when it would leave an unsaved event behind
     (sam, ann) = (senior("sam"), joined("ann"))
     id = opened(sam)
     started(ann, id, [])
-    tab = if each(true, false) {
-      ann.open_tab("/log/{id}")
+    (logger, address) = if each(true, false) {
+      (ann, "/log/{id}")
     } else {
-      sam.open_tab("/matches/{id}?tab=reference")
+      (sam, "/matches/{id}?tab=reference")
     }
 
+    tab = logger.open_tab(address)
     tab.set_allowed(:dialogs, true)
     log_in_outage(tab)
     answer = each("All matches", "Try again", "Discard")
@@ -232,6 +233,7 @@ test "every way out asks first, just when it would leave an unsaved event behind
       else => tab.click("Sign out")
     }
 
-    expect tab.browser_messages().size == if is_unsaved { 2 } else { 0 }
+    // A closed tab can't be asked what its browser showed.
+    expect logger.open_tab("/").browser_messages().size == if is_unsaved { 2 } else { 0 }
   })
 }

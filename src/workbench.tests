@@ -193,3 +193,29 @@ test "the browser asks before a reload loses an unsaved event" with test_tabs {
     expect tab.browser_messages() == ["Leave site?"]
   })
 }
+
+test "a sign-out asks about an event that's still being sent" with test_tabs {
+  play(() => {
+    tab = open_empty_match()
+    tab.set_network(:offline)
+    log_by_pad(tab, "1:00", "Shot", "9")
+    tab.click("Sign out")
+    expect tab.browser_messages()
+      == ["Some events that you logged haven't been saved. Leave anyway?"]
+    tab.set_network(:ok)
+    expect becomes_true(1m, () => tab.is_visible("1 event"))
+  })
+}
+
+test "a deleted draft takes its unsaved events with it" with test_tabs {
+  play(() => {
+    tab = open_empty_match()
+    log_by_pad(tab, "0:30", "Goal", "7")
+    log_in_outage(tab)
+    tab.click("Delete draft")
+    tab.click("Delete it")
+    expect tab.is_visible("No matches yet")
+    tab.reload()
+    expect tab.browser_messages().is_empty()
+  })
+}

@@ -91,6 +91,7 @@ view MatchButtons(game: ShownMatch, reference: List<Entry>) {
     question = "Delete this draft, and its reference list?"
     if await dialog.confirm(question, accept: "Delete it", is_destructive: true) {
       await Server.matches.delete(@decision.seen, @list_decision.seen)
+      outbox.discard_failed(:reference(game.id))
       router.replace("/")
     }
   }

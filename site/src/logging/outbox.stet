@@ -1,6 +1,7 @@
 // New entries are saved in the background, so that a logger never has to wait between events. One
 // that can't be saved stays here until it's sent again or discarded, even on another screen.
 import calls
+import router
 import ../../../share/events { Entry, Event }
 import ../../../src/logs
 import ../../../src/references
@@ -12,6 +13,13 @@ pub type SheetId = reference(match_id: Text) | log(match_id: Text)
 data Unsaved { sheet: SheetId, entry: Entry, problem: Text? = none }
 
 var unsaved: List<Unsaved> = []
+
+// A link asks too, since other screens don't show these, and after a deploy it reloads the page.
+task ask_before_losing {
+  run while not @unsaved.is_empty()
+
+  await router.ask_before_leaving("Some events that you logged haven't been saved. Leave anyway?")
+}
 
 pub fn new_entry(event: Event) -> Entry { Entry { id: Random.below(1 << 50), event } }
 
