@@ -136,6 +136,18 @@ test "the stopwatch stamps an event when its kind is picked, and not when it's s
   })
 }
 
+test "a typed time stays, even if the stopwatch gave it to the last event" with test_tabs {
+  play(() => {
+    tab = open_empty_match()
+    tab.click("Start")
+    wait(12_500ms)
+    for key in ["f", "4", "enter"] { tab.press(key) }
+    wait(20s)
+    log_by_pad(tab, "0:12", "Card", "4")
+    expect listed_events(tab) == ["0:12 Foul 4", "0:12 Card 4"]
+  })
+}
+
 test "the stopwatch stops where the match's clock does" with test_tabs {
   play(() => {
     tab = open_empty_match()
