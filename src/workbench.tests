@@ -29,7 +29,7 @@ pub fn log_in_outage(tab: BrowserTab) {
   expect becomes_true(1m, () => tab.is_visible("1 event couldn't be saved"))
 }
 
-fn open_empty_match() -> BrowserTab {
+pub fn open_empty_match() -> BrowserTab {
   sam = senior("sam")
   sam.open_tab("/matches/{sam.send(Server.matches.create(derby()))}")
 }

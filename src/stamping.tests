@@ -1,0 +1,67 @@
+// Which time the pad logs, when the stopwatch is running and times can be typed as well.
+import test_tabs { BrowserTab }
+import server/scenarios { wait }
+import ../share/match_time { MatchTime }
+import ./main { play }
+import ./workbench { listed_events, open_empty_match }
+
+with scenarios, test_tabs
+
+type Step = pick_kind | type_last_stamp | type_other_time | clear_time | log
+
+// What the logger means the Clock field to hold.
+type Meant = nothing | typed(MatchTime) | stamped(MatchTime)
+
+// Takes the steps two seconds apart, with the stopwatch started at `from`.
+fn check_times(tab: BrowserTab, from: MatchTime, steps: [Step]) {
+  tab.type("Stopwatch", "{from}")
+  tab.click("Start")
+  wait(500ms)
+  var meant = Meant.nothing, last_stamp = from, has_kind = false, expected = List<Text>()
+  for i, step in steps {
+    now = MatchTime { seconds: from.seconds + 2 * i }
+    match step {
+      :pick_kind => {
+        tab.press_in("Clock", "s")
+        has_kind = true
+        if meant is not :typed(_) {
+          meant = :stamped(now)
+          last_stamp = now
+        }
+      }
+      :type_last_stamp | :type_other_time => {
+        time = if step is :type_last_stamp { last_stamp } else { MatchTime { seconds: 7 } }
+        tab.type("Clock", "{time}")
+        meant = :typed(time)
+      }
+      :clear_time => {
+        tab.type("Clock", "")
+        meant = :nothing
+      }
+      :log => {
+        tab.type("Shirt", "9")
+        tab.press("enter")
+        if has_kind and meant is :typed(time) | :stamped(time) {
+          expected.push("{time} Shot 9")
+          (meant, has_kind) = (:nothing, false)
+        }
+      }
+    }
+
+    wait(2s)
+    expect listed_events(tab).sorted() == expected.sorted()
+  }
+}
+
+// After an event that was stamped, this tries every three steps, and then logs one more.
+test "an event gets the time that was typed, or else the time when its kind was last picked" {
+  set_time_limit(5m)
+  play(() => {
+    tried = List.filled_by(3, _ => Step.all[each(0..Step.all.size)])
+    check_times(
+      open_empty_match(),
+      MatchTime { seconds: 120 },
+      [Step.pick_kind, :log] + tried + [Step.pick_kind, :log],
+    )
+  })
+}
