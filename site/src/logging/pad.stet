@@ -14,8 +14,8 @@ pub view Pad(terms: Terms, on.log: Event) {
   var shirt = ""
   var kind: Kind? = none
 
-  // The last time that came from the stopwatch. One that was typed by hand is never replaced.
-  var stamp = ""
+  // Whether the time came from the stopwatch. One that was typed by hand is never replaced.
+  var is_stamped = false
   live watch = stopwatch(terms)
 
   fn toggle_watch() {
@@ -25,9 +25,9 @@ pub view Pad(terms: Terms, on.log: Event) {
 
   fn pick(picked: Kind) {
     @kind = picked
-    if @watch.is_in_use and (@time.is_blank() or @time == @stamp) {
-      @stamp = "{@watch.reading()}"
-      @time = @stamp
+    if @watch.is_in_use and (@time.is_blank() or @is_stamped) {
+      @time = "{@watch.reading()}"
+      @is_stamped = true
     }
 
     Window.focus(if @time.is_blank() { "pad-time" } else { "pad-shirt" })
@@ -88,6 +88,7 @@ pub view Pad(terms: Terms, on.log: Event) {
           autocomplete="off"
           placeholder="mm:ss"
           value={edit @time}
+          on.input={@is_stamped = false}
         />
         <Field
           label="Shirt"
