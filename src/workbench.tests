@@ -158,6 +158,22 @@ test "the stopwatch stops where the match's clock does" with test_tabs {
   })
 }
 
+test "what happens after the stopwatch has run out isn't logged at its last second" with test_tabs {
+  play(() => {
+    tab = open_empty_match()
+    tab.type("Stopwatch", "9:55")
+    tab.click("Start")
+    wait(45s)
+    for key in ["f", "4", "enter"] { tab.press(key) }
+    expect listed_events(tab).is_empty()
+    expect tab.has_text(css(".pad"), "The stopwatch has reached the end of this match's clock")
+
+    // An event that really was in the last second can be typed.
+    log_by_pad(tab, "10:00", "Foul", "4")
+    expect listed_events(tab) == ["10:00 Foul 4"]
+  })
+}
+
 test "a pasted list is added once all of its lines can be read" with test_tabs {
   play(() => {
     tab = open_empty_match()
