@@ -25,8 +25,9 @@ fn check_times(tab: BrowserTab, from: MatchTime, steps: [Step]) {
         tab.press_in("Clock", "s")
         has_kind = true
         if meant is not :typed(_) {
-          meant = :stamped(now)
-          last_stamp = now
+          // The match's clock ends at 10:00, and so does the stopwatch.
+          meant = if now.seconds < 600 { :stamped(now) } else { :nothing }
+          if meant is :stamped(_) { last_stamp = now }
         }
       }
       :type_last_stamp | :type_other_time => {
@@ -53,15 +54,20 @@ fn check_times(tab: BrowserTab, from: MatchTime, steps: [Step]) {
   }
 }
 
-// After an event that was stamped, this tries every three steps, and then logs one more.
+// Logs a stamped event, tries every run of `count` steps, and then logs one more.
+fn check_every_run(from: MatchTime, count: Int) {
+  play(() => {
+    tried = List.filled_by(count, _ => Step.all[each(0..Step.all.size)])
+    check_times(open_empty_match(), from, [Step.pick_kind, :log] + tried + [Step.pick_kind, :log])
+  })
+}
+
 test "an event gets the time that was typed, or else the time when its kind was last picked" {
   set_time_limit(5m)
-  play(() => {
-    tried = List.filled_by(3, _ => Step.all[each(0..Step.all.size)])
-    check_times(
-      open_empty_match(),
-      MatchTime { seconds: 120 },
-      [Step.pick_kind, :log] + tried + [Step.pick_kind, :log],
-    )
-  })
+  check_every_run(MatchTime { seconds: 120 }, count: 3)
+}
+
+test "no event gets a time from a stopwatch that has run out" {
+  set_time_limit(5m)
+  check_every_run(MatchTime { seconds: 595 }, count: 2)
 }
