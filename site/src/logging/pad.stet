@@ -26,7 +26,7 @@ pub view Pad(terms: Terms, on.log: Event) {
   fn pick(picked: Kind) {
     @kind = picked
     if @watch.is_in_use and (@time.is_blank() or @is_stamped) {
-      @time = "{@watch.reading()}"
+      @time = if @watch.stamp() is some(now) { "{now}" } else { "" }
       @is_stamped = true
     }
 
@@ -100,8 +100,10 @@ pub view Pad(terms: Terms, on.log: Event) {
         />
         <button class="primary">"Log it"</button>
       </div>
-      <small class="muted wide-only">
-        if @watch.is_in_use {
+      <small class="muted" class.wide-only={not @watch.has_run_out}>
+        if @watch.has_run_out {
+          "The stopwatch has reached the end of this match's clock, so it no longer fills in the time."
+        } else if @watch.is_in_use {
           "Press the event's letter as it happens, then type the shirt and press Enter. Space starts and pauses the stopwatch."
         } else {
           "Type the time (1205 will do for 12:05), the event's letter and the shirt, then press Enter. Or start the stopwatch with the recording, and it fills in the time."

@@ -11,6 +11,7 @@ pub helper stopwatch(terms: Terms) {
   pub var shown = MatchTime { seconds: terms.from_minute * 60 }
   pub var is_in_use = false
   pub live is_running = @running_since is not none
+  pub live has_run_out = @shown.seconds >= terms.to_minute * 60
 
   fn elapsed() -> Duration {
     if @running_since is some(since) { @set_to + (Clock.now() - since) } else { @set_to }
@@ -18,10 +19,17 @@ pub helper stopwatch(terms: Terms) {
 
   // This asks the device's clock, since a browser slows the ticks while the recording has the
   // screen.
-  pub fn reading() -> MatchTime {
+  fn reading() -> MatchTime {
     MatchTime {
       seconds: (elapsed().ms() / 1_000).clamp(terms.from_minute * 60, terms.to_minute * 60),
     }
+  }
+
+  // The time for an event that's happening now. There's none at the end of the match's clock, where
+  // the stopwatch stops though the recording may go on.
+  pub fn stamp() -> MatchTime? {
+    now = reading()
+    if now.seconds < terms.to_minute * 60 { now } else { none }
   }
 
   fn restart_from(time: Duration, is_to_run: Bool) {
@@ -45,7 +53,7 @@ pub helper stopwatch(terms: Terms) {
   task tick {
     run while @is_running
 
-    while @shown.seconds < terms.to_minute * 60 {
+    while not @has_run_out {
       await sleep(200ms)
       @shown = reading()
     }
