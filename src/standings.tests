@@ -5,8 +5,9 @@ import ./advice { Note }
 import ./logs { handed_in, started }
 import ./main { play }
 import ./matches { senior }
+import ./pairing { event_at }
 import ./people { invited }
-import ./references { derby_events, opened }
+import ./references { derby_events, numbered, opened }
 import ./reports { scoreboard, shaky_log, table_rows }
 
 with scenarios
@@ -48,6 +49,25 @@ test "the hardest events come first, and only locked logs count" with test_tabs 
       "7 Corner | 1:15 | 50% | 1 | 0",
       "4 Foul | 2:30 | 50% | 0 | 1",
       "9 Shot | 0:30 | 100% | 0 | 0",
+      "10 Shot | 4:59 | 100% | 0 | 0",
+      "9 Goal | 7:00 | 100% | 0 | 0",
+    ]
+  })
+}
+
+test "an event that the senior entered twice shows up as one that nobody got" with test_tabs {
+  play(() => {
+    sam = senior("sam")
+    id = opened(sam)
+    sam.send(Server.references.add(id, numbered([event_at(420, :goal, 9)], from: 50)))
+    handed_in(joined("ann"), id, derby_events())
+    handed_in(joined("bo"), id, derby_events()[..5])
+    expect table_rows(sam.open_tab("/matches/{id}?tab=events"), ".hardest") == [
+      "9 Goal | 7:00 | 0% | 0 | 2",
+      "5 Tackle | 8:20 | 50% | 0 | 1",
+      "9 Shot | 0:30 | 100% | 0 | 0",
+      "7 Corner | 1:15 | 100% | 0 | 0",
+      "4 Foul | 2:30 | 100% | 0 | 0",
       "10 Shot | 4:59 | 100% | 0 | 0",
       "9 Goal | 7:00 | 100% | 0 | 0",
     ]
