@@ -4,7 +4,7 @@
 import calls { Edit, Seen }
 import server/scenarios { TestClient, kill, start }
 import ../share/events { Entry, Event }
-import ../share/marks { Tally }
+import ../share/marks { Outcome, Tally }
 import ./account { id_of, joined }
 import ./logs { started }
 import ./main { play }
@@ -12,6 +12,7 @@ import ./matches { derby, seen_match, senior }
 import ./pairing { event_at }
 import ./references { numbered }
 import ./reports
+import ./standings { EventResult }
 
 type Trainee = ann | bo
 
@@ -92,24 +93,48 @@ fn Model.follow(edit self, step: Step, new_id: Int) -> Bool {
   true
 }
 
-// Crosses the entries off one at a time, as the brief says.
-fn counted_by_hand(reference: [Entry], log: [Entry]) -> Tally {
-  var counts = Tally {}, unused = log.map(it => it.event).sorted_by(it => (it.at.seconds, it.shirt))
-  for event in reference.map(it => it.event).sorted_by(it => (it.at.seconds, it.shirt)) {
+fn in_order(entries: [Entry]) -> List<Event> {
+  entries.map(it => it.event).sorted_by(it => (it.at.seconds, it.shirt))
+}
+
+// Crosses the entries off one at a time, as the brief says. Gives what became of each reference
+// event, in order, and then an extra for each entry that's left.
+fn outcomes_by_hand(reference: [Entry], log: [Entry]) -> List<Outcome> {
+  var outcomes = List<Outcome>(), unused = in_order(log)
+  for event in in_order(reference) {
     found = unused.find_where(
       it => it.kind == event.kind and (it.at.seconds - event.at.seconds).abs() <= 3
     )
-    match found {
-      none => counts.missed += 1
-      some(j) => if unused.remove(j).shirt == event.shirt {
-        counts.correct += 1
-      } else {
-        counts.wrong_player += 1
-      }
-    }
+    outcomes.push(match found {
+      none => :missed
+      some(j) => if unused.remove(j).shirt == event.shirt { :correct } else { :wrong_player }
+    })
   }
 
-  Tally { ..counts, extra: unused.size }
+  outcomes + List.filled(unused.size, Outcome.extra)
+}
+
+fn counted(outcomes: [Outcome]) -> Tally {
+  Tally {
+    correct: outcomes.count(it => it is :correct),
+    wrong_player: outcomes.count(it => it is :wrong_player),
+    missed: outcomes.count(it => it is :missed),
+    extra: outcomes.count(it => it is :extra),
+  }
+}
+
+// Each event of the list has a row, with one outcome from each locked log. The lowest score is
+// first.
+fn Model.hardest_events(self) -> List<EventResult> {
+  marked = @logs.filter(it => it.is_locked).map(it => outcomes_by_hand(@reference, it.entries))
+  if marked.is_empty() { return [] }
+  events = in_order(@reference)
+  List
+    .filled_by(events.size, i => EventResult {
+      event: events[i],
+      tally: counted(marked.map(it => it[i])),
+    })
+    .sorted_by(it => it.tally.score())
 }
 
 // ## The server's side
@@ -186,13 +211,14 @@ fn Desk.send_change(
 
 fn Desk.check_shows(self, model: Model) {
   expect @sam.send(Server.references.list(@match_id)) == model.reference
+  expect @sam.send(Server.standings.of_match(@match_id)).events == model.hardest_events()
   for i, trainee in @trainees {
     log = model.logs[i]
     expect trainee.send(Server.logs.mine(@match_id)).entries == log.entries
     report = Server.reports.one(@match_id, id_of(trainee))
     if log.is_locked {
       expect marks.tally(trainee.send(report).lines)
-        == counted_by_hand(model.reference, log.entries)
+        == counted(outcomes_by_hand(model.reference, log.entries))
     } else {
       expect trainee.send(report) fails e and e.kind is :not_found
     }
