@@ -35,7 +35,7 @@ export query of_match(user: User, db: State, match_id: Text) -> Standings {
   }
 
   _ = access.match_to_manage(db, user, match_id)
-  var standings = List<Standing>(), all_lines = List<Line>()
+  var standings = List<Standing>(), marked_logs = List<List<Line>>()
   for (trainee_id, log) in access.logs_of(db, user, match_id) {
     var standing = Standing {
       trainee_id,
@@ -46,22 +46,29 @@ export query of_match(user: User, db: State, match_id: Text) -> Standings {
     if reports.marked(db, user, match_id, trainee_id) is some(lines) {
       standing.tally = tally(lines)
       standing.advice_count = access.advice_on(db, user, match_id, trainee_id).size
-      all_lines.extend(lines)
+      marked_logs.push(lines)
     }
 
     standings.push(standing)
   }
 
-  Standings { logs: standings, events: hardest_first(all_lines) }
+  Standings { logs: standings, events: hardest_first(marked_logs) }
 }
 
-fn hardest_first(lines: [Line]) -> List<EventResult> {
-  var by_event = Map<Event, List<Line>>()
-  for line in lines {
-    if line.expected() is some(event) { by_event.get_or_insert(event, []).push(line) }
+// The list may have the same event twice, as after a slip, and then each copy has its own result.
+fn hardest_first(marked_logs: [List<Line>]) -> List<EventResult> {
+  var by_copy = Map<(Event, Int), List<Line>>()
+  for lines in marked_logs {
+    var copies = Map<Event, Int>()
+    for line in lines {
+      event = line.expected() else continue
+      edit copy_number = copies.get_or_insert(event, 0)
+      copy_number += 1
+      by_copy.get_or_insert((event, copy_number), []).push(line)
+    }
   }
 
-  by_event
-    .map((event, its_lines) => EventResult { event, tally: tally(its_lines) })
+  by_copy
+    .map((key, its_lines) => EventResult { event: key.0, tally: tally(its_lines) })
     .sorted_by(it => (it.tally.correct, it.event.at.seconds))
 }
