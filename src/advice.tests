@@ -6,6 +6,7 @@ import ./main { play }
 import ./matches { senior }
 import ./references { opened }
 import ./reports { open_report, shaky_log }
+import ./workbench { click_beside_dialog }
 
 with scenarios
 
@@ -81,5 +82,19 @@ test "advice needs a senior and a locked log, and only its author can change it"
       expect other.send(Server.advice.remove(id, id_of(ann), given.id, Seen.of(note))) fails e
         and e.kind is :forbidden
     }
+  })
+}
+
+test "a stray click beside the dialog doesn't throw away advice that's being written"
+    with test_tabs {
+  play(() => {
+    (sam, ann) = (senior("sam"), joined("ann"))
+    id = opened(sam)
+    handed_in(ann, id, shaky_log())
+    desk = open_report(sam, id, ann)
+    desk.click("Add advice")
+    desk.type("Your advice", "Look up.")
+    click_beside_dialog(desk)
+    expect desk.is_visible("Save advice") and desk.value("Your advice") == "Look up."
   })
 }

@@ -247,3 +247,28 @@ test "a deleted draft takes its unsaved events with it" with test_tabs {
     expect tab.browser_messages().is_empty()
   })
 }
+
+pub fn click_beside_dialog(tab: BrowserTab) {
+  tab.point_at(css("dialog"), -50.0, -50.0)
+  tab.pointer_down()
+  tab.pointer_up()
+  wait(1s)
+}
+
+test "a stray click beside a dialog keeps what was typed, and Escape cancels it" with test_tabs {
+  play(() => {
+    tab = open_empty_match()
+    log_by_pad(tab, "2:05", "Corner", "7")
+    (button, field, typed) = each(
+      ("Paste a list", "Events, one to a line", "1:00 shot 9"),
+      ("Edit Corner by 7 at 2:05", "Time on the clock", "2:15"),
+    )
+
+    tab.click(button)
+    tab.type(field, typed)
+    click_beside_dialog(tab)
+    expect tab.is_visible(css("dialog")) and tab.value(field) == typed
+    tab.press("escape")
+    expect not tab.is_visible(css("dialog")) and listed_events(tab) == ["2:05 Corner 7"]
+  })
+}
