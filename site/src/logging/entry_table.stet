@@ -103,7 +103,7 @@ view EntryButtons(entry: Entry, on.edit, on.remove: Seen<Entry>) {
 view EntryEditor(sheet: SheetId, terms: Terms, entry: Entry, on.close) {
   var draft = Draft.of(entry.event)
 
-  <dialog.Dialog aria-label="Edit an event" on.close={on.close()}>
+  <dialog.AlertDialog aria-label="Edit an event" on.close={on.close()}>
     <h2>"Edit an event"</h2>
     <form
       edits={edit @draft}
@@ -135,5 +135,5 @@ view EntryEditor(sheet: SheetId, terms: Terms, entry: Entry, on.close) {
         <button type="button" on.click={on.close()}>"Cancel"</button>
       </footer>
     </form>
-  </dialog.Dialog>
+  </dialog.AlertDialog>
 }

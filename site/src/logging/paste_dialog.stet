@@ -16,7 +16,7 @@ pub view PasteDialog(sheet: SheetId, terms: Terms, on.close) {
   var first_id = Random.below(1 << 50)
   live entries = List.filled_by(@count, i => Entry { id: @first_id + i, event: @reading.events[i] })
 
-  <dialog.Dialog aria-label="Paste a list" on.close={on.close()}>
+  <dialog.AlertDialog aria-label="Paste a list" on.close={on.close()}>
     <h2>"Paste a list"</h2>
     <form
       on.submit={
@@ -50,5 +50,5 @@ pub view PasteDialog(sheet: SheetId, terms: Terms, on.close) {
         <button type="button" on.click={on.close()}>"Cancel"</button>
       </footer>
     </form>
-  </dialog.Dialog>
+  </dialog.AlertDialog>
 }

@@ -98,7 +98,7 @@ pub view AdviceDialog(match_id: Text, trainee_id: Text, topic: Topic, on.close) 
     if topic is :line(line) { new.at.set(line.event().at) }
   })
 
-  <dialog.Dialog aria-label="New advice" on.close={on.close()}>
+  <dialog.AlertDialog aria-label="New advice" on.close={on.close()}>
     <h2>"New advice"</h2>
     if topic is :line(line) {
       <p><OutcomeBadge outcome={line.outcome()}/> " {line.event().describe()}"</p>
@@ -113,7 +113,7 @@ pub view AdviceDialog(match_id: Text, trainee_id: Text, topic: Topic, on.close) 
     >
       <NoteFields note={edit @draft} on.cancel={on.close()}/>
     </form>
-  </dialog.Dialog>
+  </dialog.AlertDialog>
 }
 
 view NoteFields(edit note: Draft<Note>, on.cancel) {
