@@ -87,3 +87,20 @@ test "each match is marked against its own list, by its own tolerance, on every 
     }
   })
 }
+
+test "the keyboard can find out how the score is worked out, and each kind's counts"
+    with test_tabs {
+  play(() => {
+    ann = season(senior("sam"))
+    tab = ann.open_tab("/progress/{id_of(ann)}")
+    var tips = List<Text>()
+    for _ in 0..20 {
+      tab.press("tab")
+      wait(1s)
+      tips.extend(tab.texts(css("[role=tooltip]")))
+    }
+
+    expect tips.has("Correct events, out of the reference events plus the extras")
+    expect tips.has("2 missed, 2 extra")
+  })
+}
