@@ -104,3 +104,28 @@ test "the keyboard can find out how the score is worked out, and each kind's cou
     expect tips.has("2 missed, 2 extra")
   })
 }
+
+// Each of these repeats what's written beside it, in a table, or on the screen that it links to.
+const told_elsewhere = ".scoreboard > .tally-bar, .score-bar *, .trend *, .marker, .flag"
+
+test "no screen of marks has a tooltip that only a mouse can bring up" with test_tabs {
+  play(() => {
+    sam = senior("sam")
+    (id, ann) = busy_match(sam)
+    anns_id = id_of(ann)
+    tabs = [
+      ann.open_tab("/"),
+      ann.open_tab("/progress/{anns_id}"),
+      sam.open_tab("/progress"),
+      sam.open_tab("/reports/{id}/{anns_id}"),
+      sam.open_tab("/matches/{id}"),
+      sam.open_tab("/matches/{id}?tab=events"),
+    ]
+
+    for tab in tabs {
+      expect tab.count(css("main [data-tip]")) > 0
+      expect tab.count(css("[data-tip]:not(a, button, input, [tabindex='0'], {told_elsewhere})"))
+        == 0
+    }
+  })
+}
