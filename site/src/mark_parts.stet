@@ -8,11 +8,11 @@ pub view OutcomeBadge(outcome: Outcome) {
 }
 
 // A bar that's shared out among the four outcomes.
-pub view TallyBar(tally: Tally) {
+pub view TallyBar(tally: Tally, ...span) {
   live present = Outcome.all.filter(outcome => tally.count(outcome) > 0)
   live words = @present.map(it => "{tally.count(it)} {it.label.lower_ascii()}").join(", ")
 
-  <span class="tally-bar" role="img" aria-label={@words} data-tip={@words}>
+  <span class="tally-bar" role="img" aria-label={@words} data-tip={@words} ...>
     for outcome in @present {
       <span class={outcome.name} style.flex-grow="{tally.count(outcome)}"></span>
     }
@@ -25,7 +25,7 @@ pub view ScoreBar(tally: Tally) {
 
 pub view Scoreboard(tally: Tally, lateness: F64?) {
   <div class="scoreboard">
-    <p class="score" data-tip="Correct events, out of the reference events plus the extras">
+    <p class="score" tabindex="0" data-tip="Correct events, out of the reference events plus the extras">
       <span>"Score"</span>
       <strong>"{tally.score()}%"</strong>
     </p>
@@ -50,7 +50,7 @@ pub view KindBars(kinds: List<KindTally>) {
     for row in kinds {
       <li>
         <span>{row.kind.label}</span>
-        <TallyBar tally={row.tally}/>
+        <TallyBar tally={row.tally} tabindex="0"/>
         <span>"{row.tally.score()}%"</span>
       </li>
     }
