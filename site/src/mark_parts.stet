@@ -25,7 +25,11 @@ pub view ScoreBar(tally: Tally) {
 
 pub view Scoreboard(tally: Tally, lateness: F64?) {
   <div class="scoreboard">
-    <p class="score" tabindex="0" data-tip="Correct events, out of the reference events plus the extras">
+    <p
+      class="score"
+      tabindex="0"
+      data-tip="Correct events, out of the reference events plus the extras"
+    >
       <span>"Score"</span>
       <strong>"{tally.score()}%"</strong>
     </p>
