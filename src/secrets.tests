@@ -7,9 +7,9 @@ import ./account { id_of, joined }
 import ./advice { Note }
 import ./logs { handed_in, started }
 import ./main { play }
-import ./matches { seen_match, senior }
+import ./matches { ShownMatch, derby, seen_match, senior }
 import ./pairing { event_at }
-import ./references { derby_events, numbered, opened }
+import ./references { derby_events, drafted, numbered, opened }
 import ./people
 import ./reports
 
@@ -19,6 +19,7 @@ with scenarios
 fn probe(outsider: TestClient, match_id: Str, about_id: Str) {
   note = Note { text: "Look down." }
   guess = numbered([event_at(200)], from: 50)
+  game = ShownMatch { id: match_id, details: derby(), stage: :open }
   retiming = Edit.of(event_at(200), event_at(201))
   _ = [
     outsider.post_call(Server.references.add(match_id, guess)),
@@ -33,6 +34,7 @@ fn probe(outsider: TestClient, match_id: Str, about_id: Str) {
     outsider.post_call(Server.advice.give(match_id, about_id, note)),
     outsider.post_call(Server.advice.change(match_id, about_id, "guess", Edit.of(note, note))),
     outsider.post_call(Server.people.withdraw(about_id)),
+    outsider.post_call(Server.matches.delete(Seen.of(game), Seen.of(numbered(derby_events())))),
   ]
 }
 
@@ -123,5 +125,7 @@ test "nothing tells a senior what's in a log before it's handed in" {
     })
 
     probe(sam, id, id_of(ann))
+    draft = seen_match(sam, drafted(sam))
+    sam.send(Server.matches.delete(draft, Seen.of(numbered(derby_events()))))
   })
 }
