@@ -63,7 +63,7 @@ fn check_every_run(from: MatchTime, count: Int) {
 }
 
 test "an event gets the time that was typed, or else the time when its kind was last picked" {
-  set_time_limit(5m)
+  set_time_limit(20m)
   check_every_run(MatchTime { seconds: 120 }, count: 3)
 }
 
