@@ -1,17 +1,7 @@
 # Notes
 
 ## Open questions
-The brief doesn't settle these. Each says what the app does today.
-
-- **Should an event name its team?** The brief gives an event a time, a kind and a shirt, so it doesn't. Where both sides wear the same numbers, the senior's briefing has to say which side to log.
-- **Which comes first, of two events in the same second?** The one with the lower shirt number, in both lists, so the order of typing never matters. Shirts play no other part in pairing, as the brief says. So a trainee who misses the first of two close tackles can have the second counted as a wrong player, and one who logs both with the right shirts, but in the other order, gets two wrong players.
-- **May a reference list be corrected once trainees have handed in?** Yes, since seniors slip too. Everyone is marked again, and a report says so if the list was corrected after its log came in.
-- **Is there a second attempt?** No. Whoever has handed in has seen the answers.
-- **May someone who has been a senior log a match whose list they could read?** Yes. A trainee who is made a senior sees every reference list, and can't go on with an unfinished log. Made a trainee again, they can hand in a copy and score 100%, and the app doesn't know what they saw. It could instead bar them from the matches that existed then.
-- **Whose calendar does a due date follow?** The desk has no time zone. So a date is refused as past only once it's over everywhere, and yesterday's is accepted until 12:00 UTC. A hand-in is late by the reader's calendar, so two readers can disagree. One zone for the desk would settle both.
-- **Does a second letter on the pad correct the kind, or begin a new event?** It begins a new one, and takes a new time from the stopwatch. So someone who corrects Shot to Cross five seconds later logs it five seconds late. Keeping the first time would instead give a false start's time to the next event.
-- **Must names be unique?** No. Anyone can take any name, even a senior's, and only the People screen shows addresses.
-- **May an admin remove someone else's advice?** No. So advice stays for good once its author has left.
+There are none.
 
 ## Rules that must always hold
 Who may do what:
@@ -35,21 +25,28 @@ Saved data:
 - Each match has a reference list of its own, and whoever has a log has a name.
 - Once a match has been opened, it's never a draft again, it isn't deleted, and its sport, its stretch of the clock and its tolerance stay as they are.
 - A change to the reference list of an opened match is always dated.
-- Advice comes from a senior, in their own name, on a locked log. Only its author can change it.
+- Advice comes from a senior, in their own name, on a locked log. Only its author can change or remove it, even once they've left.
 
 ## Other rules that a user would notice
 - A match covers a stretch of one clock that counts up, within 0 to 180 minutes. An event has to be inside that stretch, be of a kind that the sport has, and have a shirt from 1 to 99.
+- An event has no team. Where both sides wear the same numbers, the senior's briefing has to say which side to log.
 - The tolerance is 1 to 10 seconds, and 3 unless the senior chooses otherwise. An entry that's exactly that far off still pairs.
+- Within a second the lower shirt comes first, in both lists, so the order of typing never matters. Shirts play no other part in pairing. So two close tackles that are logged with the right shirts, but in the other order, are two wrong players.
 - The score is the correct events, out of the reference events plus the extras, rounded down. So guessing costs marks.
 - A list holds up to 1,000 events. An empty log can't be handed in, and the reference list of an opened match can't be empty.
+- A reference list can be corrected after hand-ins. Everyone is marked again, and a report says so if the list was corrected after its log came in.
+- There's no second attempt at a match, since whoever has handed in has seen the answers.
 - Closing a match stops new logs. Those that were started can still be finished, and a closed match can be opened again.
 - A due date doesn't stop a hand-in, which is just shown as late.
+- The desk has no time zone. A due date is refused as past only once it's over everywhere, so yesterday's is accepted until 12:00 UTC. A hand-in is late by the reader's calendar.
 - A draft isn't deleted if its details or its reference list have changed since the senior saw them.
 - Before hand-in, a senior sees that a log has been started, but not what's in it.
 - A report may suggest that a miss and an extra were the same event, logged as another kind or a little too far off. That never changes a count.
 - An event that's in the reference list twice counts twice, and has two rows in Hardest events.
 - An invitation can be withdrawn until it's accepted. That ends its link and frees its address. After that, the person can only be disabled, and their logs stay.
+- Names needn't be unique, and only the People screen shows addresses.
 - A trainee's overall score adds up the counts of all their locked logs, so a long match weighs more than a short one.
 - The stopwatch fills in an event's time when its kind is picked, and never replaces a time that was typed. It stops at the end of the match's clock, and then fills in nothing. A reload resets it.
+- A second letter on the pad begins a new event, and takes a new time from the stopwatch.
 - An event that can't be saved is kept on the page, to send again or discard. Reloading, closing the page or signing out loses it, so the page asks first. While a list has one, that page won't hand the log in or open the match.
 - Sending an event again never adds it twice. If it was saved the first time and has been changed since, as in a pasted list that was edited after a lost reply, the second try is refused.
