@@ -1,0 +1,139 @@
+// Scenes for those who are made trainees after a spell as a senior. Sam is the first admin.
+import calls { Edit, Seen }
+import test_tabs { css }
+import server/scenarios { TestClient, kill, start }
+import ../share/events { Event }
+import ./account { id_of, joined, signed_in }
+import ./advice { Note }
+import ./logs { handed_in, started }
+import ./main { play }
+import ./matches { seen_match, senior }
+import ./overview { titled }
+import ./pairing { event_at }
+import ./people
+import ./references { numbered }
+import ./reports { open_report, scoreboard, table_rows }
+import ./roles { Role }
+
+with scenarios
+
+pub const barred_reason =
+  "You were a senior and could see this match's reference list, so you can't log it."
+
+pub fn shot_and_foul() -> List<Event> { [event_at(30, :shot, 9), event_at(90, :foul, 4)] }
+
+pub fn short_draft(author: TestClient, title: Str) -> Text {
+  id = author.send(Server.matches.create(titled(title)))
+  author.send(Server.references.add(id, numbered(shot_and_foul())))
+  id
+}
+
+pub fn short_match(author: TestClient, title: Str) -> Text {
+  id = short_draft(author, title)
+  author.send(Server.matches.open(seen_match(author, id)))
+  id
+}
+
+// Gives them the role, and then makes them a trainee again.
+pub fn spell_as(role: Role, person: TestClient) {
+  sam = signed_in("admin")
+  for given in [role, :trainee] { sam.send(Server.people.set_role(id_of(person), given)) }
+}
+
+fn to_log(trainee: TestClient) -> List<Text> { trainee.open_tab("/").texts(css(".to-log a")) }
+
+fn standings(sam: TestClient, match_id: Str) -> List<Text> {
+  table_rows(sam.open_tab("/matches/{match_id}"), ".standings")
+}
+
+test "a former senior can't log a match, even after a restart, and others still can"
+    with test_tabs {
+  play(() => {
+    (sam, ann, bo) = (signed_in("admin"), joined("ann"), joined("bo"))
+    derby = short_match(sam, "Derby")
+    spell_as(:senior, ann)
+    if each(false, true) {
+      kill()
+      start([])
+    }
+
+    expect ann.send(Server.logs.start(derby)) fails e and e.message == barred_reason
+    expect ann.send(Server.references.list(derby)) fails e and e.kind is :forbidden
+    expect to_log(ann).is_empty() and to_log(bo) == ["Derby"]
+    tab = ann.open_tab("/log/{derby}")
+    expect tab.is_visible(barred_reason) and not tab.is_visible("Start my log")
+
+    handed_in(bo, derby, shot_and_foul())
+    expect standings(sam, derby)
+      == ["bo | Handed in Mar 1 | 100% | 0 | 0 | 0 | Waiting", "ann | Was a senior"]
+  })
+}
+
+test "a former admin can't go on with a log, and it's neither counted nor read" with test_tabs {
+  play(() => {
+    (sam, ann, entries) = (signed_in("admin"), joined("ann"), numbered(shot_and_foul()))
+    derby = short_match(sam, "Derby")
+    started(ann, derby, [entries[0].event])
+    spell_as(:admin, ann)
+    replies = [
+      ann.post_call(Server.logs.start(derby)),
+      ann.post_call(Server.logs.add(derby, [entries[1]])),
+      ann.post_call(Server.logs.change(derby, 1, Edit.of(entries[0].event, event_at(31)))),
+      ann.post_call(Server.logs.remove(derby, Seen.of(entries[0]))),
+      ann.post_call(Server.logs.hand_in(derby, Seen.of([entries[0]]))),
+    ]
+
+    expect replies.all(reply => reply.status() == 403 and reply.contains(barred_reason))
+    tab = ann.open_tab("/log/{derby}")
+    expect tab.is_visible(barred_reason) and to_log(ann).is_empty()
+    expect not tab.is_visible("Log it") and not tab.is_visible("Hand in")
+
+    expect sam.open_tab("/").texts(css(".counts :is(dt, dd)")).join(" ")
+      == "Events 2 Logging 0 Handed in 0"
+    expect standings(sam, derby) == ["ann | Was a senior"]
+    for reader in [sam, copy ann] {
+      expect reader.send(Server.reports.one(derby, id_of(ann))) fails e and e.kind is :not_found
+    }
+  })
+}
+
+test "a log that was handed in keeps its report, advice and progress" with test_tabs {
+  play(() => {
+    (sam, ann) = (signed_in("admin"), joined("ann"))
+    derby = short_match(sam, "Derby")
+    handed_in(ann, derby, shot_and_foul()[..1])
+    sam.send(Server.advice.give(derby, id_of(ann), Note { text: "Look up." }))
+    spell_as(:senior, ann)
+
+    report = open_report(ann, derby, ann)
+    expect scoreboard(report) == ["50%", "1", "0", "1", "0", "On time"]
+    expect report.texts(css(".advice-text")) == ["Look up."]
+    expect scoreboard(ann.open_tab("/progress/{id_of(ann)}"))[0] == "50%"
+    expect ann.open_tab("/").texts(css(".finished :is(a, strong)")) == ["Derby", "50%"]
+    expect ann.open_tab("/log/{derby}").is_visible("See your report")
+    expect standings(sam, derby) == ["ann | Handed in Mar 1 | 50% | 0 | 1 | 0 | 1 note"]
+  })
+}
+
+test "each spell as a senior bars the matches that exist by its end, including drafts"
+    with test_tabs {
+  play(() => {
+    (sam, sue) = (signed_in("admin"), senior("sue"))
+    (derby, cup) = (short_match(sam, "Derby"), short_draft(sue, "Cup"))
+    sam.send(Server.people.set_role(id_of(sue), :trainee))
+    expect sue.send(Server.logs.mine(cup)) fails e and e.kind is :not_found
+    expect sue.send(Server.logs.start(cup)) fails e and e.kind is :not_found
+
+    sam.send(Server.matches.open(seen_match(sam, cup)))
+    final = short_match(sam, "Final")
+    for id in [derby, cup] {
+      expect sue.send(Server.logs.start(id)) fails e and e.message == barred_reason
+    }
+
+    sue.send(Server.logs.start(final))
+    expect to_log(sue) == ["Final"]
+    spell_as(:senior, sue)
+    expect sue.send(Server.logs.add(final, numbered(shot_and_foul()))) fails e
+      and e.message == barred_reason
+  })
+}
