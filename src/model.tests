@@ -5,13 +5,15 @@ import calls { Edit, Seen }
 import server/scenarios { TestClient, kill, start }
 import ../share/events { Entry, Event }
 import ../share/marks { Outcome, Tally }
-import ./account { id_of, joined }
+import ./account { id_of, joined, signed_in }
 import ./logs { started }
 import ./main { play }
-import ./matches { derby, seen_match, senior }
+import ./matches { derby, seen_match }
 import ./pairing { event_at }
+import ./people
 import ./references { numbered }
 import ./reports
+import ./roles { Role }
 import ./standings { EventResult }
 
 type Trainee = ann | bo
@@ -39,13 +41,21 @@ type Step =
   | begin(Trainee)
   | write(Trainee, Change)
   | hand_in(Trainee)
+  | give_role(Trainee, Role)
   | close
   | reopen
   | crash
 
 type Steps = List<Step> where it.size <= 12
 
-data ModelLog { entries: List<Entry> = [], is_started: Bool = false, is_locked: Bool = false }
+data ModelLog {
+  entries: List<Entry> = [],
+  is_started: Bool = false,
+  is_locked: Bool = false,
+  role: Role = :trainee,
+  was_senior: Bool = false,  // now or earlier
+}
+
 data Model { reference: List<Entry>, logs: List<ModelLog>, is_open: Bool = true }
 
 // The list after the change, or none if its event doesn't fit.
@@ -72,18 +82,25 @@ fn Model.follow(edit self, step: Step, new_id: Int) -> Bool {
       @reference = list
     }
     :begin(who) => {
-      if not @is_open and not @logs[Int(who)].is_started { return false }
-      @logs[Int(who)].is_started = true
+      edit log = @logs[Int(who)]
+      if log.role != :trainee or (log.was_senior and not log.is_locked) { return false }
+      if not @is_open and not log.is_started { return false }
+      log.is_started = true
     }
     :write(who, change) => {
       edit log = @logs[Int(who)]
-      if not log.is_started or log.is_locked { return false }
+      if not log.is_started or log.is_locked or log.was_senior { return false }
       log.entries = changed(log.entries, change, new_id) else return false
     }
     :hand_in(who) => {
       edit log = @logs[Int(who)]
-      if log.entries.is_empty() or log.is_locked { return false }
+      if log.entries.is_empty() or log.is_locked or log.was_senior { return false }
       log.is_locked = true
+    }
+    :give_role(who, role) => {
+      edit log = @logs[Int(who)]
+      log.role = role
+      if role != :trainee { log.was_senior = true }
     }
     :close => @is_open = false
     :reopen => @is_open = true
@@ -156,6 +173,8 @@ fn Desk.send(self, step: Step, seen: Model, new_id: Int) -> Bool {
     )
     :hand_in(who) =>
       @trainees[Int(who)].post_call(Server.logs.hand_in(id, Seen.of(seen.logs[Int(who)].entries)))
+    :give_role(who, role) =>
+      @sam.post_call(Server.people.set_role(id_of(@trainees[Int(who)]), role))
     :close => @sam.post_call(Server.matches.close(seen_match(@sam, id)))
     :reopen => @sam.post_call(Server.matches.open(seen_match(@sam, id)))
     :crash => {
@@ -214,7 +233,12 @@ fn Desk.check_shows(self, model: Model) {
   expect @sam.send(Server.standings.of_match(@match_id)).events == model.hardest_events()
   for i, trainee in @trainees {
     log = model.logs[i]
-    expect trainee.send(Server.logs.mine(@match_id)).entries == log.entries
+    if log.role is :trainee {
+      expect trainee.send(Server.logs.mine(@match_id)).entries == log.entries
+    } else {
+      expect trainee.send(Server.logs.mine(@match_id)) fails e and e.kind is :forbidden
+    }
+
     report = Server.reports.one(@match_id, id_of(trainee))
     if log.is_locked {
       expect marks.tally(trainee.send(report).lines)
@@ -228,7 +252,7 @@ fn Desk.check_shows(self, model: Model) {
 // The list starts with two events and Ann's log with one, so that few steps reach a report.
 fn check_agrees(steps: [Step]) {
   play(() => {
-    (sam, events) = (senior("sam"), [event_at(30), event_at(34)])
+    (sam, events) = (signed_in("admin"), [event_at(30), event_at(34)])
     desk = Desk {
       match_id: sam.send(Server.matches.create(derby())),
       sam,
@@ -269,5 +293,23 @@ test "a trainee's own edits are checked and saved, and then marked again at each
     :correct(:change_last(:early)),
     :correct(:remove_first),
     :correct(:remove_first),
+  ])
+}
+
+test "a spell as a senior ends an unfinished log, and leaves a locked one and its marks"
+    with scenarios {
+  check_agrees([
+    :hand_in(:ann),
+    :begin(:bo),
+    :give_role(:bo, :trainee),
+    :write(:bo, :add(:early)),
+    :give_role(:ann, :admin),
+    :give_role(:bo, :senior),
+    :give_role(:ann, :trainee),
+    :give_role(:bo, :trainee),
+    :begin(:ann),
+    :write(:bo, :add(:late)),
+    :hand_in(:bo),
+    :correct(:change_last(:other_player)),
   ])
 }

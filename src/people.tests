@@ -76,7 +76,7 @@ test "nobody joins without an invitation" with scenarios {
 // ## Withdrawing an invitation
 
 // Returns their account's id, and the code in the link that they were mailed.
-fn awaited(staff: TestClient, name: Str, role: Role = :trainee) -> (Text, Text) {
+pub fn awaited(staff: TestClient, name: Str, role: Role = :trainee) -> (Text, Text) {
   since = checkpoint()
   staff.send(Server.people.invite(name, "{name}@example.com", role))
   (id_of(staff, name), mailed_code(name, since))
