@@ -10,6 +10,7 @@ import server/compression
 import server/config
 import server/earlier_pages
 import server/http
+import server/members
 import server/private_rows
 import server/saved_state
 import ./access
@@ -21,6 +22,10 @@ import ./state { database }
 // No other code can look inside a saved list. This doesn't cover a copy that it's been given.
 claim never uses private_rows.read_as except [access.reference, access.log_sheet]
 claim never uses private_rows.Private.read_for_index
+
+// No other code can make a senior a trainee, and so skip the bars. An invitation only gives a role
+// to someone who hasn't accepted.
+claim never uses members.set_role except [people.set_role, people.Invitation.save]
 
 fn main() {
   system.private_file_modes()  // so that this machine's other users can't read what it saves

@@ -84,7 +84,23 @@ export mutation withdraw(staff: Staff, edit db: State, edit tx: Tx, id: Text) {
   db.names.remove(id)
 }
 
-export mutation set_role(staff: Staff, edit _db: State, edit tx: Tx, id: Text, role: Role) {
+export mutation set_role(staff: Staff, edit db: State, edit tx: Tx, id: Text, role: Role) {
+  // A senior who has accepted and is made a trainee is barred from every match. Nobody else is.
+  spec ends_a_spell = role == :trainee
+    and (old tx).members.get(id) is some(member)
+    and member.role >= Role.senior.rank()
+    and not member.invited
+  claim if succeeds {
+    every key: (Text, Text) {
+      (db.bars.row(key) is not none)
+        == ((old db).bars.row(key) is not none
+          or (ends_a_spell and key.1 == id and db.matches.row(key.0) is not none))
+    }
+  }
+
+  // Nothing else changes, so logs keep their marks and their advice.
+  claim identical(db, State { ..old db, bars: db.bars })
+
   roles.check_at_least(staff.role, :admin)
   members.set_role(edit tx, id, role.rank(), members.as_staff(staff), database)
 }

@@ -52,6 +52,8 @@ pub type State {
   pub logs: store.Table<(Text, Text), Log> = store.Table(),      // by match id and trainee id
   // by its log's key and an id
   pub advice: store.Table<(Text, Text, Text), Advice> = store.Table(),
+  // Who may not log a match, because they could read its list as a senior. It has a log's key.
+  pub bars: store.Table<(Text, Text), ()> = store.Table(),
 }
 
 pub State is store.Tables
@@ -77,7 +79,7 @@ pub State is saved_state.Stored {
   // This runs after every change, whichever mutation made it. If a rule is broken, nothing is
   // saved. Each is also proved, for every mutation.
   fn rules(before: State, after: State, edit tx: saved_state.Tx) {
-    State { names, matches, references, logs, advice } = after
+    State { names, matches, references, logs, advice, bars } = after
     is_senior = tx.role >= Role.senior.rank()
 
     only_own_name = names.all_changes(before.names, (member_id, _, _) => member_id == tx.user_id)
@@ -128,6 +130,17 @@ pub State is saved_state.Stored {
     kept_started_while_open =
       tx.keeps_rule("a log can be started only while its match is open", started_while_open)
     proved require kept_started_while_open
+
+    none_are_barred = logs.all_changes(before.logs, (key, _, _) => not bars.has(key))
+    kept_none_are_barred =
+      tx.keeps_rule("nobody writes a log of a match that they're barred from", none_are_barred)
+    proved require kept_none_are_barred
+
+    bars_last =
+      bars.all_changes(before.bars, (key, _, bar) => { bar is not none or not matches.has(key.0) })
+
+    kept_bars_last = tx.keeps_rule("a bar lasts as long as its match", bars_last)
+    proved require kept_bars_last
 
     advice_is_signed = advice.all_changes(before.advice, (key, was, now) => {
       is_senior

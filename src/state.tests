@@ -21,7 +21,8 @@ fn advice_by(author_id: Str) -> Advice {
 }
 
 // There's a match at each stage, whose id is that stage's name. On the closed one, Ann has an
-// unfinished log and Bo has a locked one, on which Sue has given advice. Cy has no log.
+// unfinished log and Bo has a locked one, on which Sue has given advice. Cy has no log. Ed
+// has an unfinished one too, and is barred from that match and from the draft.
 fn sample_state() -> State {
   var sample = State {}
   for stage in Stage.all {
@@ -29,10 +30,12 @@ fn sample_state() -> State {
     sample.references.insert(stage.name, Reference { sheet: Private(stage.name, Sheet {}) })
   }
 
-  for name in ["ann", "bo", "cy"] { sample.names.insert(name, name) }
+  for name in ["ann", "bo", "cy", "ed"] { sample.names.insert(name, name) }
   sample.logs.insert(("closed", "ann"), log_of("ann"))
   sample.logs.insert(("closed", "bo"), log_of("bo", Moment.epoch()))
   sample.advice.insert(("closed", "bo", "sue's"), advice_by("sue"))
+  for id in ["closed", "draft"] { sample.bars.insert((id, "ed"), ()) }
+  sample.logs.insert(("closed", "ed"), log_of("ed"))
   sample
 }
 
@@ -126,6 +129,26 @@ test "a log can be started only while its match is open" {
     "cy",
     db => db.logs.put((each("draft", "closed", "gone"), "cy"), log_of("cy")),
   )
+}
+
+test "nobody writes a log of a match that they're barred from" {
+  rule = "nobody writes a log of a match that they're barred from"
+  emptied = Log { ..log_of("ed"), sheet: Private("ed", Sheet {}) }
+  expect is_allowed("ed", db => db.logs.put(("open", "ed"), log_of("ed")))
+  expect breaks(rule, "ed", db => db.logs.put(("closed", "ed"), emptied))
+  expect breaks(rule, "ed", db => db.logs.put(("closed", "ed"), log_of("ed", Moment.epoch())))
+  expect breaks(rule, "ed", db => db.logs.remove(("closed", "ed")))
+}
+
+test "a bar lasts as long as its match" {
+  rule = "a bar lasts as long as its match"
+  expect is_allowed("sam", db => {
+    db.matches.remove("draft")
+    db.references.remove("draft")
+    db.bars.remove(("draft", "ed"))
+  })
+
+  expect breaks(rule, each("ed", "sam"), db => db.bars.remove((each("closed", "draft"), "ed")))
 }
 
 test "advice is a senior's own, and is on a locked log" {
