@@ -21,6 +21,8 @@ Saved data:
 - A locked log never changes, and is never unlocked or deleted.
 - Only its trainee can write or lock a log.
 - A log can be started only while its match is open.
+- Nobody writes or hands in a log of a match whose reference list they could read as a senior. README.md has the one exception, for changes of role from before there were bars.
+- A change of role never changes a locked log or its marks.
 - Only a senior can change a match or its reference list.
 - Each match has a reference list of its own, and whoever has a log has a name.
 - Once a match has been opened, it's never a draft again, it isn't deleted, and its sport, its stretch of the clock and its tolerance stay as they are.
@@ -37,6 +39,8 @@ Saved data:
 - A reference list can be corrected after hand-ins. Everyone is marked again, and a report says so if the list was corrected after its log came in.
 - There's no second attempt at a match, since whoever has handed in has seen the answers.
 - Closing a match stops new logs. Those that were started can still be finished, and a closed match can be opened again.
+- A senior or an admin who is made a trainee is barred for good from every match that exists at that moment, including drafts and closed matches. They can log later ones, until another spell as a senior bars those too. A change before they accept their invitation bars nothing.
+- A barred trainee can't start, change or hand in a log of that match, and is told why. It isn't under their "To log". Unless they had handed in, its table shows them as "Was a senior", and the desk doesn't count them as logging. A log that they had handed in keeps its report, advice and progress.
 - A due date doesn't stop a hand-in, which is just shown as late.
 - The desk has no time zone. A due date is refused as past only once it's over everywhere, so yesterday's is accepted until 12:00 UTC. A hand-in is late by the reader's calendar.
 - A draft isn't deleted if its details or its reference list have changed since the senior saw them.

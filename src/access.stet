@@ -112,6 +112,23 @@ pub fn log_sheet(user: User, log: Log) -> Sheet? {
   if may_read { log.sheet.read(private_rows.read_as(log.sheet.owner)) } else { none }
 }
 
+pub fn is_barred(db: State, user: User, match_id: Str) -> Bool { db.bars.has((match_id, user.id)) }
+
+// The ids of those who are barred from a match, whether or not they have a log of it.
+pub fn barred_from(db: State, user: User, match_id: Str) -> List<Text> {
+  check_senior(user)
+  db.bars.all().under(match_id).keys().map(key => key.1)
+}
+
+// A bar makes no difference to someone who had already handed in.
+pub fn check_not_barred(db: State, user: User, match_id: Str) {
+  if is_barred(db, user, match_id) and own_log(db, user, match_id)?.is_locked() != true {
+    fail calls.forbidden(
+      "You were a senior and could see this match's reference list, so you can't log it."
+    )
+  }
+}
+
 pub fn match_to_log(db: State, user: User, id: Str) -> Match {
   if is_senior(user) {
     fail calls.forbidden("Seniors can see the answers, so only trainees keep logs.")
@@ -122,6 +139,7 @@ pub fn match_to_log(db: State, user: User, id: Str) -> Match {
 
 pub fn log_to_write(db: State, user: User, match_id: Str) -> (Match, Log, Sheet) {
   game = match_to_log(db, user, match_id)
+  check_not_barred(db, user, match_id)
   log = own_log(db, user, match_id) else fail calls.invalid("You haven't started this log yet.")
   if log.is_locked() {
     fail calls.forbidden("You've handed this log in, so it's locked.")

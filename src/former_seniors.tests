@@ -1,7 +1,8 @@
 // Scenes for those who are made trainees after a spell as a senior. Sam is the first admin.
 import calls { Edit, Seen }
+import tasks
 import test_tabs { css }
-import server/scenarios { TestClient, kill, start }
+import server/scenarios { TestClient, anonymous, kill, start }
 import ../share/events { Event }
 import ./account { id_of, joined, signed_in }
 import ./advice { Note }
@@ -10,10 +11,12 @@ import ./main { play }
 import ./matches { seen_match, senior }
 import ./overview { titled }
 import ./pairing { event_at }
-import ./people
+import ./people { awaited, invited }
 import ./references { numbered }
 import ./reports { open_report, scoreboard, table_rows }
+import ./reset
 import ./roles { Role }
+import ./standings
 
 with scenarios
 
@@ -135,5 +138,57 @@ test "each spell as a senior bars the matches that exist by its end, including d
     spell_as(:senior, sue)
     expect sue.send(Server.logs.add(final, numbered(shot_and_foul()))) fails e
       and e.message == barred_reason
+  })
+}
+
+test "a role that's put right before the invitation is accepted bars nothing" with test_tabs {
+  play(() => {
+    sam = signed_in("admin")
+    (derby, (cys_id, code)) = (short_match(sam, "Derby"), awaited(sam, "cy", :senior))
+    sam.send(Server.people.set_role(cys_id, :trainee))
+    anonymous().send(Server.reset.set_password(code, "a-password"))
+    cy = signed_in("cy")
+    expect to_log(cy) == ["Derby"]
+    handed_in(cy, derby, shot_and_foul())
+  })
+}
+
+test "a senior who is made a trainee while disabled is barred too, and listed once they're back"
+    with test_tabs {
+  play(() => {
+    (sam, (_, sues_id)) = (signed_in("admin"), invited("sue", :senior))
+    derby = short_match(sam, "Derby")
+    sam.send(Server.people.set_disabled(sues_id, true))
+    sam.send(Server.people.set_role(sues_id, :trainee))
+    expect sam.open_tab("/matches/{derby}")
+      .is_visible("There are no trainees yet. Invite some from People.")
+    sam.send(Server.people.set_disabled(sues_id, false))
+    expect signed_in("sue").send(Server.logs.start(derby)) fails e and e.message == barred_reason
+    expect standings(sam, derby) == ["sue | Was a senior"]
+  })
+}
+
+test "a senior who drafts a match just as they're made a trainee is refused or barred" {
+  play(() => {
+    (sam, (sue, sues_id)) = (signed_in("admin"), invited("sue", :senior))
+    replies = simulate(only: [], () => tasks.map_index(2, i => if i == 0 {
+      sam.post_call(Server.people.set_role(sues_id, :trainee))
+    } else {
+      sue.post_call(Server.matches.create(titled("Cup")))
+    }))
+
+    :senior(desk) = sam.send(Server.overview.home()) else panic("Sam is a senior")
+    barred = desk.matches.map(it => sam.send(Server.standings.of_match(it.game.id)).barred)
+    expect replies[0].status() == 200
+    expect barred == if replies[1].status() == 200 { [[sues_id]] } else { [] }
+  })
+}
+
+test "a new role and its bars are saved together, even if the server crashes or its disk fails" {
+  play(() => {
+    (sam, (sue, sues_id)) = (signed_in("admin"), invited("sue", :senior))
+    derby = short_match(sam, "Derby")
+    _ = simulate(() => sam.post_call(Server.people.set_role(sues_id, :trainee)))
+    expect sue.send(Server.logs.start(derby)) fails e and e.kind is :forbidden
   })
 }

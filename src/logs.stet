@@ -8,11 +8,12 @@ import ./matches { ShownMatch }
 import ./sheets { Sheet }
 import ./state { Log, State }
 
-pub type Status = not_started | started(at: Moment) | handed_in(at: Moment)
+pub type Status = not_started | started(at: Moment) | handed_in(at: Moment) | barred
 
-pub fn status_of(log: Log?) -> Status {
-  saved = log else return :not_started
-  if saved.handed_in_at is some(at) { :handed_in(at) } else { :started(saved.started_at) }
+pub fn status_of(log: Log?, is_barred: Bool) -> Status {
+  if log?.handed_in_at is some(at) { return :handed_in(at) }
+  if is_barred { return :barred }
+  if log is some(saved) { :started(saved.started_at) } else { :not_started }
 }
 
 pub data OwnLog { game: ShownMatch, status: Status, entries: List<Entry> }
@@ -23,13 +24,14 @@ export query mine(user: User, db: State, match_id: Text) -> OwnLog {
   sheet = if log is some(saved) { access.log_sheet(user, saved) } else { none }
   OwnLog {
     game: matches.shown(match_id, game),
-    status: status_of(log),
+    status: status_of(log, access.is_barred(db, user, match_id)),
     entries: sheet?.entries else [],
   }
 }
 
 export mutation start(user: User, edit db: State, edit tx: Tx, match_id: Text) {
   game = access.match_to_log(db, user, match_id)
+  access.check_not_barred(db, user, match_id)
   if access.own_log(db, user, match_id) is not none { return }
   if game.stage != :open {
     fail calls.invalid("This match has been closed, so it's too late to start.")

@@ -110,4 +110,5 @@ export mutation delete(
   )
   db.matches.remove(id)
   db.references.remove(id)
+  for key in db.bars.all().under(id).keys() { db.bars.remove(key) }
 }

@@ -30,8 +30,8 @@ pub data Assignment {
 }
 
 fn assignment(db: State, user: User, id: Str, game: Match) -> Assignment {
-  own_log = access.own_log(db, user, id)
-  var result = Assignment { game: matches.shown(id, game), status: status_of(own_log) }
+  status = status_of(access.own_log(db, user, id), access.is_barred(db, user, id))
+  var result = Assignment { game: matches.shown(id, game), status }
   if reports.marked(db, user, id, user.id) is some(lines) {
     result.tally = tally(lines)
     result.advice_count = access.own_advice_count(db, user, id)
@@ -51,11 +51,11 @@ pub data Desk { matches: List<DeskMatch> = [], waiting: List<Waiting> = [] }
 fn desk(db: State, user: User) -> Desk {
   var result = Desk {}
   for (id, game) in access.matches(db, user) {
-    its_logs = access.logs_of(db, user, id)
+    (its_logs, barred) = (access.logs_of(db, user, id), access.barred_from(db, user, id))
     result.matches.push(DeskMatch {
       game: matches.shown(id, game),
       event_count: access.reference_to_manage(db, user, id).1.entries.size,
-      logging: its_logs.count(((_, log)) => not log.is_locked()),
+      logging: its_logs.count(((who, log)) => status_of(log, barred.has(who)) is :started(_)),
       handed_in: its_logs.count(((_, log)) => log.is_locked()),
     })
 

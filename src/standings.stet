@@ -20,7 +20,8 @@ pub data Standing {
 // What became of one reference event, over all the locked logs.
 pub data EventResult { event: Event, tally: Tally }
 
-pub data Standings { logs: List<Standing>, events: List<EventResult> }
+// `barred` has the ids of those who may not log the match, including any who never started.
+pub data Standings { logs: List<Standing>, barred: List<Text>, events: List<EventResult> }
 
 export query of_match(user: User, db: State, match_id: Text) -> Standings {
   // Each log of the match is listed, with the counts of its report.
@@ -35,12 +36,13 @@ export query of_match(user: User, db: State, match_id: Text) -> Standings {
   }
 
   _ = access.match_to_manage(db, user, match_id)
+  barred = access.barred_from(db, user, match_id)
   var standings = List<Standing>(), marked_logs = List<List<Line>>()
   for (trainee_id, log) in access.logs_of(db, user, match_id) {
     var standing = Standing {
       trainee_id,
       name: account.name_of(db, trainee_id),
-      status: status_of(log),
+      status: status_of(log, barred.has(trainee_id)),
     }
 
     if reports.marked(db, user, match_id, trainee_id) is some(lines) {
@@ -52,7 +54,7 @@ export query of_match(user: User, db: State, match_id: Text) -> Standings {
     standings.push(standing)
   }
 
-  Standings { logs: standings, events: hardest_first(marked_logs) }
+  Standings { logs: standings, barred, events: hardest_first(marked_logs) }
 }
 
 // The list may have the same event twice, as after a slip, and then each copy has its own result.

@@ -30,6 +30,9 @@ view LogScreen(id: Text) at "/log/{id}" in Shell {
     :not_started => <Invitation game={@log.game}/>
     :started(_) => <Workbench sheet={:log(id)} terms={@details.terms} entries={@log.entries}/>
     :handed_in(_) => <Locked match_id={id} trainee_id={@me.id}/>
+    :barred => <p class="empty">
+      "You were a senior and could see this match's reference list, so you can't log it."
+    </p>
   }
 }
 

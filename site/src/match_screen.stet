@@ -53,7 +53,7 @@ view MatchScreen(id: Text, edit tab: Tab = :logs) at "/matches/{id}" in Shell {
     </tabs.Tabs>
     <tabs.Panel id="match" class="stack">
       match @tab {
-        :logs => <LogTable game={@game} started={@results.logs} trainees={@trainees}/>
+        :logs => <LogTable game={@game} results={@results} trainees={@trainees}/>
         :events => <EventTable events={@results.events}/>
         :reference => {
           <p class="alert">

@@ -6,7 +6,7 @@ import ../../share/marks { Tally }
 import ../../src/logs { Status }
 import ../../src/matches { Details, ShownMatch }
 import ../../src/people { Trainee }
-import ../../src/standings { EventResult, Standing }
+import ../../src/standings { EventResult, Standing, Standings }
 import ./event_parts { ShirtNumber }
 import ./mark_parts { ScoreBar, is_past_due }
 
@@ -25,11 +25,11 @@ fn LogRow.new(standing: Standing) -> LogRow {
   }
 }
 
-pub view LogTable(game: ShownMatch, started: List<Standing>, trainees: List<Trainee>) {
-  live logs = started
+pub view LogTable(game: ShownMatch, results: Standings, trainees: List<Trainee>) {
+  live logs = results.logs
     + trainees
-      .filter(trainee => not started.any(it => it.trainee_id == trainee.id))
-      .map(trainee => Standing { trainee_id: trainee.id, name: trainee.name, status: :not_started })
+      .filter(trainee => not results.logs.any(it => it.trainee_id == trainee.id))
+      .map(trainee => Standing { trainee_id: trainee.id, name: trainee.name, status: if results.barred.has(trainee.id) { :barred } else { :not_started } })
   live columns = [
     data_table.column("name", "Trainee"),
     data_table.column("status", "Log", has_data: false),
@@ -70,6 +70,7 @@ pub view LogTable(game: ShownMatch, started: List<Standing>, trainees: List<Trai
 view LogStatus(status: Status, details: Details) {
   match status {
     :not_started => <span class="status muted">"Not started"</span>
+    :barred => <span class="status muted">"Was a senior"</span>
     :started(at) => <span class="status warning">
       "Started {locale.moment_date(at, :month_and_day)}"
     </span>

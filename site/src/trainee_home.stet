@@ -38,7 +38,7 @@ fn is_to_log(assignment: Assignment) -> Bool {
   match assignment.status {
     :not_started => assignment.game.stage is :open
     :started(_) => true
-    :handed_in(_) => false
+    :handed_in(_) | :barred => false
   }
 }
 
