@@ -41,6 +41,7 @@ Saved data:
 - Closing a match stops new logs. Those that were started can still be finished, and a closed match can be opened again.
 - A senior or an admin who is made a trainee is barred for good from every match that exists at that moment, including drafts and closed matches. They can log later ones, until another spell as a senior bars those too. A change before they accept their invitation bars nothing.
 - A barred trainee can't start, change or hand in a log of that match, and is told why. It isn't under their "To log". Unless they had handed in, its table shows them as "Was a senior", and the desk doesn't count them as logging. A log that they had handed in keeps its report, advice and progress.
+- Before a trainee who has accepted is made a senior or an admin, the People screen asks, and says what undoing it would cost.
 - A due date doesn't stop a hand-in, which is just shown as late.
 - The desk has no time zone. A due date is refused as past only once it's over everywhere, so yesterday's is accepted until 12:00 UTC. A hand-in is late by the reader's calendar.
 - A draft isn't deleted if its details or its reference list have changed since the senior saw them.

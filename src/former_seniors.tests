@@ -192,3 +192,42 @@ test "a new role and its bars are saved together, even if the server crashes or 
     expect sue.send(Server.logs.start(derby)) fails e and e.kind is :forbidden
   })
 }
+
+// ## Asking first
+
+fn role_of(sam: TestClient, name: Str) -> Role? {
+  sam.send(Server.people.list()).first_where(it => it.name == name)?.role
+}
+
+test "an admin is told what promoting a trainee could cost, and may decline" with test_tabs {
+  play(() => {
+    (sam, ann) = (signed_in("admin"), joined("ann"))
+    (derby, tab) = (short_match(sam, "Derby"), sam.open_tab("/people"))
+    (role, question) = each((Role.senior, "Make ann a senior?"), (Role.admin, "Make ann an admin?"))
+    tab.click("Make ann@example.com {role.name}")
+    expect tab.is_visible(question)
+    expect tab.has_text(
+      css("dialog"),
+      "If you undo this, they'll be barred for good from every match",
+    )
+    tab.click("Cancel")
+    expect role_of(sam, "ann") == :trainee and to_log(ann) == ["Derby"]
+    started(ann, derby, shot_and_foul())
+
+    tab.click("Make ann@example.com {role.name}")
+    tab.click("Make {role.name}")
+    expect role_of(sam, "ann") == role
+  })
+}
+
+test "nothing is asked about someone who hasn't accepted, or who is a senior already"
+    with test_tabs {
+  play(() => {
+    sam = signed_in("admin")
+    _ = (awaited(sam, "cy"), senior("sue"))
+    tab = sam.open_tab("/people")
+    tab.click("Make cy@example.com senior")
+    tab.click("Make sue@example.com admin")
+    expect role_of(sam, "cy") == :senior and role_of(sam, "sue") == :admin
+  })
+}

@@ -102,7 +102,8 @@ export mutation set_role(staff: Staff, edit db: State, edit tx: Tx, id: Text, ro
   claim identical(db, State { ..old db, bars: db.bars })
 
   roles.check_at_least(staff.role, :admin)
-  could_read_lists = tx.members.get(id) is some(it) and it.role >= Role.senior.rank() and not it.invited
+  could_read_lists =
+    tx.members.get(id) is some(it) and it.role >= Role.senior.rank() and not it.invited
   members.set_role(edit tx, id, role.rank(), members.as_staff(staff), database)
   if could_read_lists and role is :trainee {
     for match_id in db.matches.all().keys() { db.bars.put((match_id, id), ()) }

@@ -1,5 +1,6 @@
 // The seniors' list of accounts. For anyone else the query is refused, and they get the error page.
 import avatar { Avatar }
+import widgets/dialog
 import widgets/toasts
 import ../../src/account
 import ../../src/people { Person }
@@ -52,6 +53,16 @@ view InviteForm(is_admin: Bool) {
 }
 
 view PersonRow(person: Person, is_admin: Bool) {
+  fn give(role: Role) {
+    if person.role is :trainee and not person.is_invited {
+      question = "Make {person.name} {if role is :admin { "an admin" } else { "a senior" }}?"
+      detail = "They'll be able to see every reference list. If you undo this, they'll be barred for good from every match that exists by then, even one that they're part way through. Logs that they've handed in will stay."
+      if not await dialog.confirm(question, detail, accept: "Make {role.name}") { return }
+    }
+
+    await Server.people.set_role(person.id, role)
+  }
+
   <li tabindex="-1">
     <Avatar name={person.name}/>
     <div>
@@ -66,7 +77,7 @@ view PersonRow(person: Person, is_admin: Bool) {
         <button
           class="ghost small"
           aria-label="Make {person.email} {role.name}"
-          on.click={await Server.people.set_role(person.id, role)}
+          on.click={await give(role)}
         >
           "Make {role.name}"
         </button>
