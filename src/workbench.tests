@@ -26,7 +26,7 @@ pub fn log_in_outage(tab: BrowserTab) {
   log_by_pad(tab, "1:00", "Shot", "9")
   wait(2m)
   tab.set_network(:ok)
-  expect becomes_true(1m, () => tab.is_visible("1 event couldn't be saved"))
+  expect becomes_true(1m, () => tab.has_text(css(".alert.danger"), "couldn't be saved"))
 }
 
 pub fn open_empty_match() -> BrowserTab {
@@ -99,6 +99,7 @@ test "what's logged in a long outage is kept, to be sent again" with test_tabs {
   play(() => {
     tab = open_empty_match()
     log_in_outage(tab)
+    expect tab.is_visible("1 event of Derby couldn't be saved")
     expect tab.is_visible("Not saved yet") and tab.is_visible("0 events")
     tab.click("Try again")
     expect becomes_true(1m, () => tab.is_visible("1 event")) and not tab.is_visible("Try again")
