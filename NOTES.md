@@ -1,7 +1,7 @@
 # Notes
 
 ## Open questions
-There are none.
+- **Should the warning about unsaved events name its match once the session has ended?** Today it gives only the count there, beside the sign-in form, since a visitor may not see a match and a draft's title is private. The title is back once they've signed in.
 
 ## Rules that must always hold
 Who may do what:
@@ -29,6 +29,9 @@ Saved data:
 - A change to the reference list of an opened match is always dated.
 - Advice comes from a senior, in their own name, on a locked log. Only its author can change or remove it, even once they've left.
 
+The page:
+- If the page asks about events that couldn't be saved, the logger can see that warning and discard them.
+
 ## Other rules that a user would notice
 - A match covers a stretch of one clock that counts up, within 0 to 180 minutes. An event has to be inside that stretch, be of a kind that the sport has, and have a shirt from 1 to 99.
 - An event has no team. Where both sides wear the same numbers, the senior's briefing has to say which side to log.
@@ -53,5 +56,7 @@ Saved data:
 - A trainee's overall score adds up the counts of all their locked logs, so a long match weighs more than a short one.
 - The stopwatch fills in an event's time when its kind is picked, and never replaces a time that was typed. It stops at the end of the match's clock, and then fills in nothing. A reload resets it.
 - A second letter on the pad begins a new event, and takes a new time from the stopwatch.
-- An event that can't be saved is kept on the page, to send again or discard. Reloading, closing the page or signing out loses it, so the page asks first. While a list has one, that page won't hand the log in or open the match.
+- An event that can't be saved is kept on the page. Every screen and tab then has one warning for each such list, with the count and the match's title as that page last showed it, and offers to try again or discard. If the list can no longer be written, trying again says why.
+- The warning stays while another try is on its way. Discarding doesn't call that try back, so it may still be saved.
+- Reloading, closing the page or signing out loses an unsaved event, so the page asks first, at links too, until none is left. That includes one that's still on its first try, which is only marked in its list. While a list has one, that page won't hand the log in or open the match.
 - Sending an event again never adds it twice. If it was saved the first time and has been changed since, as in a pasted list that was edited after a lost reply, the second try is refused.

@@ -50,6 +50,13 @@ h1, h2, h3 { overflow-wrap: anywhere }
 .kinds button[aria-pressed=true] kbd { color: inherit }
 .pad-fields input::placeholder { font-weight: 400 }
 
+/* The warning about unsaved events stays in view. It's at the top, since an outage's notice covers the bottom. */
+.unsaved { position: sticky; top: 0; z-index: 30; display: grid; max-height: 40dvh; overflow-y: auto }
+.unsaved .alert { display: flex; flex-wrap: wrap; align-items: center; justify-content: center; gap: .5rem 1.5rem; border-bottom: 1px solid var(--destructive); border-radius: 0; overflow-wrap: anywhere }
+.unsaved .alert > :first-child { flex: 1 1 18rem; max-width: 58rem }
+.unsaved p { max-width: none; margin: 0 }
+dialog .unsaved { position: static; max-height: none }
+
 /* The stopwatch looks like a broadcast's clock, in light and dark alike. */
 .stopwatch { display: flex; align-items: center; gap: .25rem; padding: .6rem .9rem; border-radius: calc(var(--radius) * 1.5); background: var(--gallery); color: white }
 .stopwatch input { width: 6.5ch; height: auto; padding: 0 .3rem; border-color: transparent; background: none; box-shadow: none; color: inherit; font-size: 2.1rem; font-weight: 700; font-variant-numeric: tabular-nums }

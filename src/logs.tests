@@ -154,7 +154,7 @@ test "a log can't be handed in while an entry is unsaved, until that's discarded
     log_by_pad(tab, "1:15", "Corner", "7")
     wait(2m)
     tab.set_network(:ok)
-    expect becomes_true(1m, () => tab.is_visible("1 event couldn't be saved"))
+    expect becomes_true(1m, () => tab.is_visible("1 event of Derby couldn't be saved"))
     expect tab.is_disabled("Hand in")
     tab.click("Discard")
     tab.click("Hand in")
@@ -173,7 +173,7 @@ test "an entry that arrives after a hand-in elsewhere is refused, with the reaso
     log_by_pad(tab, "1:15", "Corner", "7")
     ann.send(Server.logs.hand_in(id, Seen.of(numbered([event_at(30)]))))
     wait(30s)
-    expect tab.is_visible("1 event couldn't be saved")
+    expect tab.is_visible("1 event of Derby couldn't be saved")
       and ann.send(Server.logs.mine(id)).entries.size == 1
     expect tab.has_text(css(".alert"), "You've handed this log in, so it's locked.")
   })

@@ -6,12 +6,13 @@ import widgets/dialog
 import widgets/toasts
 import widgets/tooltips
 import ../../src/account
+import ./logging/unsaved_alerts { UnsavedAlerts }
 import ./sign_in { SignInAgain }
 
 // Goes around every screen.
 pub view Layout(children: view()) {
   <title>"Log the Match Again"</title>
-  if Server.session_ended { <SignInAgain/> }
+  if Server.session_ended { <SignInAgain/> } else { <UnsavedAlerts/> }
 
   // An invisible screen keeps its typing and its scroll position.
   <div class.signed-out={Server.session_ended}>children()</div>

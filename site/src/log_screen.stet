@@ -9,13 +9,19 @@ import ../../src/logs
 import ../../src/matches { ShownMatch }
 import ./layout { Shell }
 import ./logging/outbox
-import ./logging/workbench { UnsavedAlert, Workbench }
+import ./logging/workbench { Workbench }
 import ./match_parts { BackLink, Briefing, MatchFacts }
 
 view LogScreen(id: Text) at "/log/{id}" in Shell {
   live log = await Server.logs.mine(id)
   live me = await Server.account.me()
   live details = @log.game.details
+
+  task name_the_log {
+    restart on @details.title
+
+    outbox.remember_title(:log(id), @details.title)
+  }
 
   <title>{@details.title}</title>
   <BackLink to="/" label="All matches"/>
@@ -87,9 +93,7 @@ view HandInButton(match_id: Text, trainee_id: Text, entries: List<Entry>) {
   </button>
 }
 
-// The log may have been locked from another device while this one still had entries to send.
 view Locked(match_id: Text, trainee_id: Text) {
-  <UnsavedAlert sheet={:log(match_id)}/>
   <div class="empty">
     <p>"You've handed this log in, so it's locked."</p>
     <a class="button primary" href="/reports/{match_id}/{trainee_id}">"See your report"</a>

@@ -26,6 +26,12 @@ view MatchScreen(id: Text, edit tab: Tab = :logs) at "/matches/{id}" in Shell {
   live results = await Server.standings.of_match(id)
   live trainees = await Server.people.trainees()
 
+  task name_the_list {
+    restart on @game.details.title
+
+    outbox.remember_title(:reference(id), @game.details.title)
+  }
+
   <title>{@game.details.title}</title>
   <BackLink to="/" label="All matches"/>
   <header>

@@ -3,6 +3,7 @@ import calls
 import ../../share/joining { anyone_may_join }
 import ../../src/account
 import ./layout { Field }
+import ./logging/unsaved_alerts { UnsavedAlerts }
 
 pub view SignInForm() {
   var is_joining = false
@@ -87,5 +88,8 @@ pub view SignInAgain() {
       <p>"Your session has ended."</p>
       <button class="end" on.click={Nav.reload()}>"Continue as a visitor"</button>
     </div>
+
+    // Nothing behind this dialog can be seen or pressed.
+    <UnsavedAlerts/>
   </dialog>
 }

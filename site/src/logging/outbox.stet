@@ -9,12 +9,15 @@ import ../../../src/references
 // Whose list of which match.
 pub type SheetId = reference(match_id: Text) | log(match_id: Text)
 
-// `problem` is none while it's on its way.
-data Unsaved { sheet: SheetId, entry: Entry, problem: Text? = none }
+// `problem` is none until a try has failed, and then stays while the next is on its way.
+data Unsaved { sheet: SheetId, entry: Entry, is_sending: Bool = true, problem: Text? = none }
 
 var unsaved: List<Unsaved> = []
 
-// A link asks too, since other screens don't show these, and after a deploy it reloads the page.
+// Each list's match, as its screen last showed it. The server may no longer be able to say.
+var titles = Map<SheetId, Text>()
+
+// A link asks too, since after a deploy it reloads the page.
 task ask_before_losing {
   run while not @unsaved.is_empty()
 
@@ -35,18 +38,43 @@ pub fn check_all_saved(sheet: SheetId) {
   }
 }
 
-pub fn problems(sheet: SheetId) -> List<Text> {
-  @unsaved.filter(it => it.sheet == sheet).filter_map(it => it.problem)
+pub fn remember_title(sheet: SheetId, title: Str) { @titles[sheet] = title }
+
+// The events of one list that couldn't be saved. `problem` is the latest one's.
+pub data Failure { key sheet: SheetId, title: Text?, count: Int, problem: Text, is_retrying: Bool }
+
+pub fn failures() -> List<Failure> {
+  var by_sheet = Map<SheetId, Failure>()
+  for it in @unsaved {
+    problem = it.problem else continue
+    earlier = by_sheet.get(it.sheet)
+    by_sheet[it.sheet] = Failure {
+      sheet: it.sheet,
+      title: @titles.get(it.sheet),
+      count: (earlier?.count else 0) + 1,
+      problem,
+      is_retrying: it.is_sending or earlier?.is_retrying == true,
+    }
+  }
+
+  by_sheet.values()
 }
 
 pub action send(sheet: SheetId, entry: Entry) {
   overlap if running
 
-  forget(entry.id)
-  @unsaved.push(Unsaved { sheet, entry })
+  if @unsaved.find_where(it => it.entry.id == entry.id) is some(position) {
+    @unsaved[position].is_sending = true
+  } else {
+    @unsaved.push(Unsaved { sheet, entry })
+  }
+
   await save(sheet, [entry]) catch error {
     for edit it in @unsaved {
-      if it.entry.id == entry.id { it.problem = error.message }
+      if it.entry.id == entry.id {
+        it.is_sending = false
+        it.problem = error.message
+      }
     }
 
     return
@@ -56,7 +84,7 @@ pub action send(sheet: SheetId, entry: Entry) {
 }
 
 pub fn send_again(sheet: SheetId) {
-  for failed in @unsaved.filter(it => it.sheet == sheet and it.problem is not none) {
+  for failed in @unsaved.filter(it => it.sheet == sheet and not it.is_sending) {
     send(sheet, failed.entry)
   }
 }

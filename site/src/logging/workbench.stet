@@ -14,10 +14,7 @@ pub view Workbench(sheet: SheetId, terms: Terms, entries: List<Entry>) {
     <PasteDialog sheet={sheet} terms={terms} on.close={@is_pasting = false}/>
   }
   <div class="workbench">
-    <div class="stack">
-      <Pad terms={terms} on.log={outbox.send(sheet, outbox.new_entry(value))}/>
-      <UnsavedAlert sheet={sheet}/>
-    </div>
+    <Pad terms={terms} on.log={outbox.send(sheet, outbox.new_entry(value))}/>
     <div class="stack">
       <div class="row">
         <h2>{entries.size.with_noun("event", "events")}</h2>
@@ -29,21 +26,4 @@ pub view Workbench(sheet: SheetId, terms: Terms, entries: List<Entry>) {
       <EntryTable sheet={sheet} terms={terms} entries={entries}/>
     </div>
   </div>
-}
-
-pub view UnsavedAlert(sheet: SheetId) {
-  live problems = outbox.problems(sheet)
-
-  if @problems.last() is some(problem) {
-    <div class="alert danger" role="alert">
-      <div class="stack">
-        <strong>"{@problems.size.with_noun("event", "events")} couldn't be saved"</strong>
-        <p>"{problem} Reloading or closing this page would lose what isn't saved."</p>
-        <div class="row">
-          <button on.click={outbox.send_again(sheet)}>"Try again"</button>
-          <button class="ghost" on.click={outbox.discard_failed(sheet)}>"Discard"</button>
-        </div>
-      </div>
-    </div>
-  }
 }

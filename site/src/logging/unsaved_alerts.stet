@@ -1,0 +1,34 @@
+// The warning about events that couldn't be saved. The layout draws it, so no screen has to.
+import ./outbox { Failure }
+
+// A title is left out once the session has ended, since it may be private.
+pub view UnsavedAlerts() {
+  live failures = outbox.failures()
+
+  if not @failures.is_empty() {
+    <div class="unsaved">
+      for failure in @failures { <UnsavedAlert failure={failure}/> }
+    </div>
+  }
+}
+
+view UnsavedAlert(failure: Failure) {
+  live whose = if failure.title is some(title) and not Server.session_ended { " of {title}" } else { "" }
+
+  <div class="alert danger" role="alert">
+    <div>
+      <strong>"{failure.count.with_noun("event", "events")}{@whose} couldn't be saved"</strong>
+      <p>
+        if failure.is_retrying {
+          "Trying again… That try may still be saved, even if you discard."
+        } else {
+          "{failure.problem} Reloading or closing this page would lose what isn't saved."
+        }
+      </p>
+    </div>
+    <div class="row">
+      <button disabled={failure.is_retrying} on.click={outbox.send_again(failure.sheet)}>"Try again"</button>
+      <button class="ghost" on.click={outbox.discard_failed(failure.sheet)}>"Discard"</button>
+    </div>
+  </div>
+}
