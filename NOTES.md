@@ -59,4 +59,5 @@ The page:
 - An event that can't be saved is kept on the page. Every screen and tab then has one warning for each such list, with the count and the match's title as that page last showed it, and offers to try again or discard. If the list can no longer be written, trying again says why.
 - The warning stays while another try is on its way. Discarding doesn't call that try back, so it may still be saved.
 - Reloading, closing the page or signing out loses an unsaved event, so the page asks first, at links too, until none is left. That includes one that's still on its first try, which is only marked in its list. While a list has one, that page won't hand the log in or open the match.
+- Signing out in another tab of the same browser loses this tab's unsaved events, and nothing asks first.
 - Sending an event again never adds it twice. If it was saved the first time and has been changed since, as in a pasted list that was edited after a lost reply, the second try is refused.
