@@ -29,7 +29,12 @@ pub view LogTable(game: ShownMatch, results: Standings, trainees: List<Trainee>)
   live logs = results.logs
     + trainees
       .filter(trainee => not results.logs.any(it => it.trainee_id == trainee.id))
-      .map(trainee => Standing { trainee_id: trainee.id, name: trainee.name, status: if results.barred.has(trainee.id) { :barred } else { :not_started } })
+      .map(trainee => Standing {
+        trainee_id: trainee.id,
+        name: trainee.name,
+        status: if results.barred.has(trainee.id) { :barred } else { :not_started },
+      })
+
   live columns = [
     data_table.column("name", "Trainee"),
     data_table.column("status", "Log", has_data: false),

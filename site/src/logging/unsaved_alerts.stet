@@ -1,7 +1,6 @@
 // The warning about events that couldn't be saved. The layout draws it, so no screen has to.
 import ./outbox { Failure }
 
-// A title is left out once the session has ended, since it may be private.
 pub view UnsavedAlerts() {
   live failures = outbox.failures()
 
@@ -13,7 +12,12 @@ pub view UnsavedAlerts() {
 }
 
 view UnsavedAlert(failure: Failure) {
-  live whose = if failure.title is some(title) and not Server.session_ended { " of {title}" } else { "" }
+  // The title is left out once the session has ended, since it may be private.
+  live whose = if failure.title is some(title) and not Server.session_ended {
+    " of {title}"
+  } else {
+    ""
+  }
 
   <div class="alert danger" role="alert">
     <div>
@@ -27,7 +31,9 @@ view UnsavedAlert(failure: Failure) {
       </p>
     </div>
     <div class="row">
-      <button disabled={failure.is_retrying} on.click={outbox.send_again(failure.sheet)}>"Try again"</button>
+      <button disabled={failure.is_retrying} on.click={outbox.send_again(failure.sheet)}>
+        "Try again"
+      </button>
       <button class="ghost" on.click={outbox.discard_failed(failure.sheet)}>"Discard"</button>
     </div>
   </div>
