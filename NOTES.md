@@ -1,20 +1,24 @@
 # Notes
 
 ## Open questions
-- **Should the warning about unsaved events name its match once the session has ended?** Today it gives only the count there, beside the sign-in form, since a visitor may not see a match and a draft's title is private. The title is back once they've signed in.
+None.
 
 ## Rules that must always hold
 Who may do what:
 - A **trainee** sees the matches that have been opened, keeps one log of each, and hands it in. They see their own reports, advice and progress, and nobody else's.
 - A **senior** sets up any match on the desk, keeps its reference list, reads the logs that have been handed in, gives advice and invites trainees. A senior doesn't keep a log.
+- Only a log's **owner** appeals its lines or withdraws an appeal, whatever their role is now, even if the match is closed or they're barred. Any senior but the owner rules on an appeal. Only the owner and seniors see it.
 - An **admin** is a senior who also gives out roles.
 - A **visitor** sees only the sign-in form. Nobody joins without an invitation, since a second account would be a way to see the answers.
 
 Marking:
 - Taken in time order, each reference event pairs with the earliest unused entry of its kind inside the tolerance.
 - Nothing is matched twice.
-- Every reference event is correct, a wrong player or missed. Every entry is correct, a wrong player or extra.
-- A trainee who logs exactly what the senior did has no mistakes, and only a log with no mistakes scores 100%.
+- Every reference event is correct, a wrong player, missed or excused. Every entry is correct, a wrong player, extra or excused.
+- A trainee who logs exactly what the senior did has no mistakes, and a log scores 100% only if no mistake stands.
+- Each excused line has an upheld appeal of its own, on that very line, ruled by a senior other than the log's owner.
+- Appeals and rulings never change a log, a reference list, the pairing or another trainee's marks.
+- A log's counts are the same on every screen, and count each line once.
 
 Saved data:
 - A trainee can't see the reference list, or even its length, until their own log is locked.
@@ -37,7 +41,7 @@ The page:
 - An event has no team. Where both sides wear the same numbers, the senior's briefing has to say which side to log.
 - The tolerance is 1 to 10 seconds, and 3 unless the senior chooses otherwise. An entry that's exactly that far off still pairs.
 - Within a second the lower shirt comes first, in both lists, so the order of typing never matters. Shirts play no other part in pairing. So two close tackles that are logged with the right shirts, but in the other order, are two wrong players.
-- The score is the correct events, out of the reference events plus the extras, rounded down. So guessing costs marks.
+- The score is the correct events, out of the lines that aren't excused, rounded down. Extras are lines too, so guessing costs marks. Where every line is excused, as for one kind, there's a dash and no score.
 - A list holds up to 1,000 events. An empty log can't be handed in, and the reference list of an opened match can't be empty.
 - A reference list can be corrected after hand-ins. Everyone is marked again, and a report says so if the list was corrected after its log came in.
 - There's no second attempt at a match, since whoever has handed in has seen the answers.
@@ -50,6 +54,10 @@ The page:
 - A draft isn't deleted if its details or its reference list have changed since the senior saw them.
 - Before hand-in, a senior sees that a log has been started, but not what's in it.
 - A report may suggest that a miss and an extra were the same event, logged as another kind or a little too far off. That never changes a count.
+- If a wrong player's entry has the kind and shirt of a missed or wrong-player reference event inside the tolerance, its remark suggests that event. It takes the one that's nearest to the entry, and then the earlier.
+- The timelines' "Mistakes only" switch is off at first, and hides correct and excused lines.
+- An Advice panel with no advice takes one line.
+- Hardest events ranks by the mistakes that stand, and then by time.
 - An event that's in the reference list twice counts twice, and has two rows in Hardest events.
 - An invitation can be withdrawn until it's accepted. That ends its link and frees its address. After that, the person can only be disabled, and their logs stay.
 - Names needn't be unique, and only the People screen shows addresses.
@@ -57,7 +65,19 @@ The page:
 - The stopwatch fills in an event's time when its kind is picked, and never replaces a time that was typed. It stops at the end of the match's clock, and then fills in nothing. A reload resets it.
 - A second letter on the pad begins a new event, and takes a new time from the stopwatch.
 - An event that can't be saved is kept on the page. Every screen and tab then has one warning for each such list, with the count and the match's title as that page last showed it, and offers to try again or discard. If the list can no longer be written, trying again says why.
+- Once a session has ended, the warning gives the count and doesn't name the match.
 - The warning stays while another try is on its way. Discarding doesn't call that try back, so it may still be saved.
 - Reloading, closing the page or signing out loses an unsaved event, so the page asks first, at links too, until none is left. That includes one that's still on its first try, which is only marked in its list. While a list has one, that page won't hand the log in or open the match.
 - Signing out in another tab of the same browser loses this tab's unsaved events, and nothing asks first.
 - Sending an event again never adds it twice. If it was saved the first time and has been changed since, as in a pasted list that was edited after a lost reply, the second try is refused.
+
+Appeals:
+- The owner picks one or more wrong-player, missed or extra lines of their report, and gives one reason. Each line becomes a waiting appeal. If any is refused, none is made.
+- A line has one appeal at most. Only a waiting appeal can be withdrawn, which frees its line.
+- A senior upholds or rejects one or more of a log's appeals at once, all or none. A rejection needs a reply. A reason or a reply isn't blank, and has up to 2,000 characters.
+- A ruling can be changed, and the new one replaces it, reply and all. It's refused if the appeal has changed since that senior saw it, even if it was changed back.
+- An upheld appeal makes its line "Excused", which is neither correct nor a mistake. An excused pair still counts in the average timing.
+- The report shows each appeal with its line, reason and state, and the latest ruling's reply, senior and date.
+- The desk lists the logs with waiting appeals, with how many, longest wait first. A trainee's card for the match counts those waiting, upheld and rejected.
+- An appeal belongs to its line's exact contents: the time, kind and shirt on each side. While the report has no such line, it "No longer applies". It then changes no count, isn't waiting, and can't be ruled on or withdrawn. If the line comes back, it applies again as it stood.
+- Identical lines each need their own appeal. If fewer such lines are left than appeals, the oldest appeals apply. So withdrawing one of those hands its line to the next oldest.
