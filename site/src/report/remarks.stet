@@ -10,10 +10,16 @@ pub fn timing(lateness: Int) -> Text {
   "{lateness.abs()} s {if lateness > 0 { "late" } else { "early" }}"
 }
 
-// A miss beside an extra for the same player is often one slip, so its remark says so.
+// A miss beside an extra for the same player is often one slip, so its remark says so. And a wrong
+// player is often the right one for an event close by.
 pub fn remark(line: Line, lines: [Line], tolerance: Int) -> Text {
   match line {
-    :paired(_, _) => timing(line.lateness() else 0)
+    :paired(expected, entry) => {
+      how_late = timing(line.lateness() else 0)
+      if entry.shirt == expected.shirt { return how_late }
+      event = event_meant_by(entry, lines, tolerance) else return how_late
+      "{how_late}. Perhaps the {event.describe()}"
+    }
     :missed(event) => {
       entry = lookalike(event, lines.filter(it => it is :extra(_)), tolerance) else return ""
       if entry.kind != event.kind { return "Perhaps logged as {entry.kind.label}" }
@@ -24,6 +30,14 @@ pub fn remark(line: Line, lines: [Line], tolerance: Int) -> Text {
       "Perhaps the {event.kind.label} at {event.at}"
     }
   }
+}
+
+fn event_meant_by(entry: Event, lines: [Line], tolerance: Int) -> Event? {
+  lines
+    .filter(line => line.outcome() is :missed | :wrong_player)
+    .map(line => line.event())
+    .filter(it => it.kind == entry.kind and it.shirt == entry.shirt and gap(entry, it) <= tolerance)
+    .min_by(it => (gap(entry, it), it.at.seconds))
 }
 
 fn lookalike(event: Event, others: [Line], tolerance: Int) -> Event? {
