@@ -5,7 +5,7 @@ import server/backend { User }
 import server/private_rows { Private }
 import ./roles { Role }
 import ./sheets { Sheet }
-import ./state { Advice, Log, Match, State }
+import ./state { Advice, Appeal, Log, Match, State }
 
 pub fn is_senior(user: User) -> Bool { user.role >= Role.senior.rank() }
 
@@ -198,4 +198,22 @@ pub fn advice_to_change(db: State, user: User, match_id: Str, trainee_id: Str, i
   }
 
   given
+}
+
+// ## Appeals
+
+// An appeal quotes a line of its report, so it's only for the log's owner and seniors. This gives
+// each with its id, oldest first, or none if the user may not see them.
+pub fn appeals_on(db: State, user: User, match_id: Str, trainee_id: Str) -> List<(Text, Appeal)>? {
+  if trainee_id != user.id and not is_senior(user) { return none }
+  db.appeals.all().under((match_id, trainee_id)).map(row => (row.key().2, row.value()))
+}
+
+// Their role, a bar and the match's stage make no difference.
+pub fn may_appeal(user: User, trainee_id: Str) -> Bool { trainee_id == user.id }
+
+pub fn check_may_appeal(user: User, trainee_id: Str) {
+  if not may_appeal(user, trainee_id) {
+    fail calls.forbidden("Only a log's owner can appeal its lines, or withdraw an appeal.")
+  }
 }

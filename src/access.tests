@@ -3,6 +3,7 @@ import server/scenarios { anonymous }
 import server/two_worlds
 import ./account { id_of, joined, signed_in }
 import ./advice { Note }
+import ./appeals
 import ./logs { handed_in, started }
 import ./main { play }
 import ./pairing { event_at }
@@ -19,7 +20,10 @@ test "each route keeps users apart" with scenarios {
     :shared("/_calls/reset/*"),
     :shared_reply("/_calls/overview/home"),  // It lists every opened match.
     // Every trainee logs the same matches.
-    :shared_input("/_calls/logs/* /_calls/reports/one /_calls/advice/list", "match_id"),
+    :shared_input(
+      "/_calls/logs/* /_calls/reports/one /_calls/advice/list /_calls/appeals/*",
+      "match_id",
+    ),
   ])
 }
 
@@ -57,6 +61,8 @@ fn set_up_users(name: Str) -> Customer {
   handed_in(user, finished, [event_at(32)])
   _ = user.send(Server.reports.one(finished, id_of(user)))
   admin.send(Server.advice.give(finished, id_of(user), Note { text: "Well done, {name}." }))
+  corner = event_at(75, :corner, 7)
+  user.send(Server.appeals.make(finished, id_of(user), [:missed(corner)], "Hidden from {name}."))
   Customer {
     people: [user],
     staff: [copy admin, copy clerk],  // They may see every user's data.

@@ -7,8 +7,9 @@ import ./access
 import ./account
 import ./marking
 import ./matches { ShownMatch }
+import ./placing
 import ./sheets { Sheet }
-import ./state { State }
+import ./state { Appeal, State }
 
 // Returns none until the log is locked, and for a user who may not see both lists.
 pub fn marked(db: State, user: User, match_id: Str, trainee_id: Str) -> List<Line>? {
@@ -54,12 +55,31 @@ pub spec fn are_counts_of(
     == if marked(db, user, match_id, trainee_id) is some(lines) { some(tally(lines)) } else { none }
 }
 
+// `applies` is false while the report has no line for it.
+pub data ShownAppeal { key id: Text, line: Line, reason: Text, made_at: Moment, applies: Bool }
+
+fn shown_appeals(appeals: [(Text, Appeal)], lines: [Line]) -> List<ShownAppeal> {
+  places = placing.place(appeals.map(it => it.1.line), lines)
+  List.filled_by(appeals.size, i => {
+    (id, appeal) = appeals[i]
+    ShownAppeal {
+      id,
+      line: appeal.line,
+      reason: appeal.reason,
+      made_at: appeal.made_at,
+      applies: places[i] is not none,
+    }
+  })
+}
+
 pub data Report {
   game: ShownMatch,
   trainee: Text,
   handed_in_at: Moment,
   corrected_at: Moment?,  // if the reference list has changed since the hand-in
   lines: List<Line>,
+  appeals: List<ShownAppeal>,  // oldest first
+  may_appeal: Bool,
 }
 
 export query one(user: User, db: State, match_id: Text, trainee_id: Text) -> Report {
@@ -69,11 +89,15 @@ export query one(user: User, db: State, match_id: Text, trainee_id: Text) -> Rep
   log = access.locked_log(db, user, match_id, trainee_id)
   handed_in_at = log.handed_in_at else panic("the log is locked")
   last_change = db.references.get(match_id)?.corrected_at
+  lines = marked(db, user, match_id, trainee_id) else panic("its reader may see both lists")
+  appeals = access.appeals_on(db, user, match_id, trainee_id) else panic("and its appeals")
   Report {
     game: matches.shown(match_id, game),
     trainee: account.name_of(db, trainee_id),
     handed_in_at,
     corrected_at: if last_change is some(at) and at >= handed_in_at { at } else { none },
-    lines: marked(db, user, match_id, trainee_id) else panic("its reader may see both lists"),
+    appeals: shown_appeals(appeals, lines),
+    lines,
+    may_appeal: access.may_appeal(user, trainee_id),
   }
 }

@@ -4,6 +4,7 @@ import server/http
 import ./account
 import ./account_mail
 import ./advice
+import ./appeals
 import ./logs
 import ./matches
 import ./overview
@@ -26,6 +27,7 @@ pub fn config() -> http.Config {
 pub fn add(edit router: backend.Router) {
   account.add_routes(edit router)
   advice.add_routes(edit router)
+  appeals.add_routes(edit router)
   logs.add_routes(edit router)
   matches.add_routes(edit router)
   overview.add_routes(edit router)

@@ -5,6 +5,7 @@ import server/scenarios { Reply, TestClient, anonymous }
 import server/two_worlds
 import ./account { id_of, joined }
 import ./advice { Note }
+import ./appeals
 import ./logs { handed_in, started }
 import ./main { play }
 import ./matches { ShownMatch, derby, seen_match, senior }
@@ -33,6 +34,8 @@ fn probe(outsider: TestClient, match_id: Str, about_id: Str) {
     ),
     outsider.post_call(Server.advice.give(match_id, about_id, note)),
     outsider.post_call(Server.advice.change(match_id, about_id, "guess", Edit.of(note, note))),
+    outsider.post_call(Server.appeals.make(match_id, about_id, [:extra(event_at(200))], "Why?")),
+    outsider.post_call(Server.appeals.withdraw(match_id, about_id, "guess")),
     outsider.post_call(Server.people.withdraw(about_id)),
     outsider.post_call(Server.matches.delete(Seen.of(game), Seen.of(numbered(derby_events())))),
   ]
@@ -55,6 +58,9 @@ fn probe_the_list(outsider: TestClient, id: Str) {
   _ = outsider.post_call(Server.logs.add(id, guesses))
   for guess in guesses {
     _ = outsider.post_call(Server.logs.remove(id, Seen.of(guess)))
+    expect outsider.send(
+      Server.appeals.make(id, id_of(outsider), [:missed(guess.event)], "Why?")
+    ) fails _
   }
 
   expect outsider.send(Server.reports.one(id, id_of(outsider))) fails _
@@ -111,6 +117,20 @@ test "nothing tells a trainee about another's log or advice" {
     })
 
     probe(bo, id, anns_id)
+  })
+}
+
+test "nothing tells a trainee about another's appeals" {
+  set_time_limit(5m)
+  two_worlds.run(play, worlds => {
+    (sam, ann, bo) = (senior("sam"), joined("ann"), joined("bo"))
+    (id, anns_id) = (opened(sam), id_of(ann))
+    for trainee in [copy ann, copy bo] { handed_in(trainee, id, [event_at(200)]) }
+    _ = worlds.secretly(owner: ann, outsiders: [bo], () => {
+      ann.post_call(Server.appeals.make(id, anns_id, [:extra(event_at(200))], "I saw it."))
+    })
+
+    for about_id in [copy anns_id, id_of(bo)] { probe(bo, id, about_id) }
   })
 }
 

@@ -5,6 +5,7 @@ import server/members
 import server/private_rows { Private }
 import server/saved_state
 import server/store
+import ../share/marks { Line }
 import ../share/match_time { MatchTime }
 import ../share/terms { Terms }
 import ./roles { Role }
@@ -44,6 +45,13 @@ pub data Note { text: AdviceText, at: MatchTime? = none }
 
 pub data Advice { note: Note, author_id: Text, given_at: Moment }
 
+pub type Reason = Text
+  where not it.is_blank() and it.char_count() <= 2_000,
+    "Give your reason, in up to 2,000 characters."
+
+// `line` is as the report had it then. placing.stet works out whether the appeal still applies.
+pub data Appeal { line: Line, reason: Reason, made_at: Moment }
+
 pub type State {
   // By user id. Show these to others, and not email addresses.
   pub names: store.Table<Text, UserName> = store.Table(),
@@ -54,6 +62,8 @@ pub type State {
   pub advice: store.Table<(Text, Text, Text), Advice> = store.Table(),
   // Who may not log a match, because they could read its list as a senior. It has a log's key.
   pub bars: store.Table<(Text, Text), ()> = store.Table(),
+  // By its log's key and an id. A later appeal has a higher id.
+  pub appeals: store.Table<(Text, Text, Text), Appeal> = store.Table(),
 }
 
 pub State is store.Tables
@@ -79,7 +89,7 @@ pub State is saved_state.Stored {
   // This runs after every change, whichever mutation made it. If a rule is broken, nothing is
   // saved. Each is also proved, for every mutation.
   fn rules(before: State, after: State, edit tx: saved_state.Tx) {
-    State { names, matches, references, logs, advice, bars } = after
+    State { names, matches, references, logs, advice, bars, appeals } = after
     is_senior = tx.role >= Role.senior.rank()
 
     only_own_name = names.all_changes(before.names, (member_id, _, _) => member_id == tx.user_id)
@@ -152,6 +162,23 @@ pub State is saved_state.Stored {
     kept_advice_is_signed =
       tx.keeps_rule("advice is a senior's own, and is on a locked log", advice_is_signed)
     proved require kept_advice_is_signed
+
+    only_owners_appeal = appeals.all_changes(before.appeals, (key, _, _) => {
+      key.1 == tx.user_id and logs.get((key.0, key.1))?.handed_in_at is not none
+    })
+
+    kept_only_owners_appeal =
+      tx.keeps_rule("only a locked log's owner appeals or withdraws", only_owners_appeal)
+    proved require kept_only_owners_appeal
+
+    appeals_are_untouched = appeals.all_changes(before.appeals, (_, _, _) => false)
+    logs_are_untouched = logs.all_changes(before.logs, (_, _, _) => false)
+    kept_pairing = tx.keeps_rule(
+      "a change to an appeal changes no log, reference list or match",
+      appeals_are_untouched
+        or (logs_are_untouched and references_are_untouched and matches_are_untouched),
+    )
+    proved require kept_pairing
   }
 
   // What the screens take for granted about the rows. This runs after every change too, and on all

@@ -20,9 +20,14 @@ fn advice_by(author_id: Str) -> Advice {
   Advice { note: Note { text: "Look up." }, author_id, given_at: Moment.epoch() }
 }
 
+fn waiting_appeal() -> Appeal {
+  Appeal { line: :extra(event_at(30)), reason: "I saw it.", made_at: Moment.epoch() }
+}
+
 // There's a match at each stage, whose id is that stage's name. On the closed one, Ann has an
 // unfinished log and Bo has a locked one, on which Sue has given advice. Cy has no log. Ed
-// has an unfinished one too, and is barred from that match and from the draft.
+// has an unfinished one too, and is barred from that match and from the draft. Bo has an
+// appeal waiting.
 fn sample_state() -> State {
   var sample = State {}
   for stage in Stage.all {
@@ -36,6 +41,7 @@ fn sample_state() -> State {
   sample.advice.insert(("closed", "bo", "sue's"), advice_by("sue"))
   for id in ["closed", "draft"] { sample.bars.insert((id, "ed"), ()) }
   sample.logs.insert(("closed", "ed"), log_of("ed"))
+  sample.appeals.insert(("closed", "bo", "waiting"), waiting_appeal())
   sample
 }
 
@@ -165,6 +171,24 @@ test "advice is a senior's own, and is on a locked log" {
   )
   expect breaks(rule, "sam", db => db.advice.put(sues, advice_by("sam")))
   expect breaks(rule, "sam", db => db.advice.remove(sues))
+}
+
+test "only a locked log's owner appeals or withdraws" {
+  rule = "only a locked log's owner appeals or withdraws"
+  expect is_allowed("bo", db => db.appeals.put(("closed", "bo", "new"), waiting_appeal()))
+  expect is_allowed("bo", db => db.appeals.remove(("closed", "bo", "waiting")))
+  other = each("ann", "sam")
+  expect breaks(rule, other, db => db.appeals.put(("closed", "bo", "new"), waiting_appeal()))
+  expect breaks(rule, other, db => db.appeals.remove(("closed", "bo", "waiting")))
+  expect breaks(rule, other, db => db.appeals.put(("closed", other, "new"), waiting_appeal()))
+}
+
+test "a change to an appeal changes no log, reference list or match" {
+  rule = "a change to an appeal changes no log, reference list or match"
+  expect breaks(rule, "bo", db => {
+    db.appeals.put(("closed", "bo", "new"), waiting_appeal())
+    db.logs.put(("open", "bo"), log_of("bo"))
+  })
 }
 
 test "each match has a reference list of its own" {

@@ -1,0 +1,159 @@
+import tasks
+import server/scenarios { TestClient }
+import ../share/events { Event }
+import ../share/terms { Terms }
+import ./account { id_of, joined, signed_in }
+import ./logs { handed_in, started }
+import ./main { play }
+import ./matches { Details, seen_match }
+import ./pairing { event_at }
+import ./references { numbered }
+import ./reports { Report }
+
+with scenarios
+
+// ## Lions, the match that all the scenes about appeals use
+
+pub const carry = event_at(30, :carry, 8)
+pub const kick = event_at(120, :kick, 10)
+pub const lineout = event_at(180, :lineout, 2)
+pub const turnover = event_at(240, :turnover, 5)
+pub const card = event_at(300, :card, 3)
+
+pub const lions_events: List<Event> = [
+  carry,
+  event_at(60, :tackle, 6),
+  event_at(61, :tackle, 7),
+  kick,
+  lineout,
+]
+
+// Someone's locked log of Lions. Sam is the admin.
+pub data LionsLog { match_id: Text, owner_id: Text, owner: TestClient, sam: TestClient }
+
+// Opens Lions. Ann swaps the tacklers, misses the kick and adds a turnover, which scores 33%.
+pub fn anns_log() -> LionsLog {
+  sam = signed_in("admin")
+  terms = Terms { sport: :rugby, from_minute: 0, to_minute: 10, tolerance: 3 }
+  id = sam.send(Server.matches.create(Details { title: "Lions", terms }))
+  sam.send(Server.references.add(id, numbered(lions_events)))
+  sam.send(Server.matches.open(seen_match(sam, id)))
+  log_by("ann", id, [carry, event_at(60, :tackle, 7), event_at(61, :tackle, 6), lineout, turnover])
+}
+
+pub fn log_by(name: Str, match_id: Str, events: [Event]) -> LionsLog {
+  owner = joined(name)
+  handed_in(owner, match_id, events)
+  LionsLog { match_id, owner_id: id_of(owner), owner, sam: signed_in("admin") }
+}
+
+pub fn LionsLog.report(self) -> Report { @owner.send(Server.reports.one(@match_id, @owner_id)) }
+
+pub fn LionsLog.appeal(self, lines: [Line]) {
+  @owner.send(Server.appeals.make(@match_id, @owner_id, lines, "I couldn't see."))
+}
+
+pub fn LionsLog.withdraw(self, appeal: ShownAppeal) {
+  @owner.send(Server.appeals.withdraw(@match_id, @owner_id, appeal.id))
+}
+
+// Each event is added under an id that comes from its time.
+pub fn LionsLog.add_to_list(self, event: Event) {
+  @sam.send(Server.references.add(@match_id, numbered([event], from: event.at.seconds)))
+}
+
+pub fn LionsLog.take_back_from_list(self, event: Event) {
+  added = numbered([event], from: event.at.seconds)[0]
+  @sam.send(Server.references.remove(@match_id, calls.Seen.of(added)))
+}
+
+// ## Appealing
+
+test "only a free mistake can be appealed, all or none, and withdrawing frees it" {
+  play(() => {
+    log = anns_log()
+    log.appeal([:extra(turnover)])
+    before = log.report()
+    refusals: List<(List<Line>, Text)> = [
+      ([], "Pick at least one"),
+      ([:paired(carry, carry)], "is correct"),
+      ([:missed(kick), :extra(turnover)], "already been appealed"),
+      ([:missed(kick), :missed(kick)], "already been appealed"),
+      ([:missed(kick), :missed(carry)], "has changed"),
+    ]
+
+    for (lines, why) in refusals { expect log.appeal(lines) fails e and e.message.contains(why) }
+    expect log.report() == before
+
+    log.withdraw(before.appeals[0])
+    expect log.withdraw(before.appeals[0]) fails e and e.kind is :not_found
+    log.appeal([:missed(kick), :extra(turnover)])
+    expect log.report().appeals.map(it => it.line) == [:missed(kick), :extra(turnover)]
+    expect log.report().appeals.all(it => it.applies and it.reason == "I couldn't see.")
+  })
+}
+
+test "a reason isn't blank, and has up to 2,000 characters" {
+  play(() => {
+    log = anns_log()
+    line = `{"missed": {"at": "2:00", "kind": "kick", "shirt": 10}}`
+    for reason in ["", " ", "é".repeat(2_001), "é".repeat(2_000)] {
+      body = "\{\"match_id\": \"{log.match_id}\", \"trainee_id\": \"{log.owner_id}\", \"lines\": [{line}], \"reason\": \"{reason}\"}"
+      status = log.owner.post("/_calls/appeals/make", body).status()
+      expect (status, log.report().appeals.size)
+        == if reason.char_count() == 2_000 { (200, 1) } else { (400, 0) }
+    }
+  })
+}
+
+test "only a log's owner appeals or withdraws, and no other trainee sees an appeal" {
+  play(() => {
+    log = anns_log()
+    (id, anns_id, bo) = (log.match_id, log.owner_id, log_by("bo", log.match_id, [carry]))
+    log.appeal([:extra(turnover)])
+    before = log.report()
+    for other in [bo.owner, log.sam] {
+      expect other.send(Server.appeals.make(id, anns_id, [:missed(kick)], "Hers.")) fails e
+        and e.kind is :forbidden
+      expect other.send(Server.appeals.withdraw(id, anns_id, before.appeals[0].id)) fails e
+        and e.kind is :forbidden
+    }
+
+    expect bo.withdraw(before.appeals[0]) fails e and e.kind is :not_found
+    expect bo.owner.send(Server.reports.one(id, anns_id)) fails e and e.kind is :forbidden
+    expect bo.report().appeals.is_empty()
+    expect log.sam.send(Server.reports.one(id, anns_id)) == Report { ..before, may_appeal: false }
+  })
+}
+
+test "there's nothing to appeal before the hand-in" {
+  play(() => {
+    (id, bo) = (anns_log().match_id, joined("bo"))
+    started(bo, id, [carry])
+    expect bo.send(Server.appeals.make(id, id_of(bo), [:missed(kick)], "A guess.")) fails e
+      and e.message.contains("until the log has been handed in")
+  })
+}
+
+test "an appeal can't be withdrawn while its line is gone, and is back when that is" {
+  play(() => {
+    log = anns_log()
+    log.appeal([:extra(turnover)])
+    [appeal] = log.report().appeals else never
+    log.add_to_list(turnover)
+    expect log.report().appeals == [ShownAppeal { ..appeal, applies: false }]
+    expect log.withdraw(appeal) fails e and e.message.contains("no longer applies")
+    log.take_back_from_list(turnover)
+    expect log.report().appeals == [appeal]
+  })
+}
+
+test "of three appeals that race for two identical lines, two are made" {
+  play(() => {
+    log = log_by("bo", anns_log().match_id, [card, card])
+    appealing = Server.appeals.make(log.match_id, log.owner_id, [:extra(card)], "It was shown.")
+    replies = simulate(only: [], () => tasks.map_index(3, _ => log.owner.post_call(appealing)))
+    expect replies.map(it => it.status()).sorted() == [200, 200, 400]
+    expect log.report().appeals.size == 2
+  })
+}

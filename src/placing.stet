@@ -1,0 +1,16 @@
+// The rule that says which line of a report each appeal applies to. An appeal is saved with just
+// its line's contents, since a correction to the reference list may move that line or take it away.
+import ../share/marks { Line }
+
+// `appealed` has each appeal's line, oldest first. For each, this returns the position of the line
+// that it applies to, if any.
+pub fn place(appealed: [Line], lines: [Line]) -> List<Size?> {
+  var places = List<Size?>(), free = lines.map(line => some(line))
+  for wanted in appealed {
+    found = free.find(some(wanted))
+    if found is some(i) { free[i] = none }
+    places.push(found)
+  }
+
+  places
+}
