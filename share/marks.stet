@@ -57,6 +57,12 @@ pub fn Line.lateness(self) -> Int? {
   if self is :paired(expected, logged) { logged.at.seconds - expected.at.seconds } else { none }
 }
 
+pub table AppealState | label: Str {
+  waiting | "Waiting"
+  upheld | "Upheld"
+  rejected | "Rejected"
+}
+
 pub data Tally { correct: Size = 0, wrong_player: Size = 0, missed: Size = 0, extra: Size = 0 }
 
 pub fn tally(lines: [Line]) -> Tally {

@@ -217,3 +217,12 @@ pub fn check_may_appeal(user: User, trainee_id: Str) {
     fail calls.forbidden("Only a log's owner can appeal its lines, or withdraw an appeal.")
   }
 }
+
+pub fn may_rule(user: User, trainee_id: Str) -> Bool { is_senior(user) and trainee_id != user.id }
+
+pub fn check_may_rule(user: User, trainee_id: Str) {
+  check_senior(user)
+  if not may_rule(user, trainee_id) {
+    fail calls.forbidden("This log is your own, so another senior has to rule on its appeals.")
+  }
+}

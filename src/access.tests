@@ -1,14 +1,16 @@
+import calls { Edit, Seen }
 import server/access_test { Customer }
 import server/scenarios { anonymous }
 import server/two_worlds
 import ./account { id_of, joined, signed_in }
 import ./advice { Note }
-import ./appeals
+import ./appeals { as_seen }
 import ./logs { handed_in, started }
 import ./main { play }
+import ./matches { seen_match }
 import ./pairing { event_at }
 import ./people { invited }
-import ./references { drafted, opened }
+import ./references { derby_events, drafted, numbered, opened }
 import ./reports
 
 // This fails if a user can see or change what's another's, or use what's only for staff. It finds
@@ -21,7 +23,7 @@ test "each route keeps users apart" with scenarios {
     :shared_reply("/_calls/overview/home"),  // It lists every opened match.
     // Every trainee logs the same matches.
     :shared_input(
-      "/_calls/logs/* /_calls/reports/one /_calls/advice/list /_calls/appeals/*",
+      "/_calls/logs/* /_calls/reports/one /_calls/advice/list /_calls/appeals/make /_calls/appeals/withdraw",
       "match_id",
     ),
   ])
@@ -56,13 +58,25 @@ fn set_up_users(name: Str) -> Customer {
   ((clerk, _), (leaver, leaver_id)) =
     (invited("clerk-{name}", :senior), invited("left-{name}", :senior))
   (_, begun) = (drafted(admin), opened(admin))
+  _ = admin.send(Server.references.change(begun, 1, Edit.of(event_at(30), event_at(29))))
   started(user, begun, [event_at(31)])
   finished = opened(admin)
   handed_in(user, finished, [event_at(32)])
   _ = user.send(Server.reports.one(finished, id_of(user)))
   admin.send(Server.advice.give(finished, id_of(user), Note { text: "Well done, {name}." }))
-  corner = event_at(75, :corner, 7)
-  user.send(Server.appeals.make(finished, id_of(user), [:missed(corner)], "Hidden from {name}."))
+  (corner, foul) = (event_at(75, :corner, 7), event_at(150, :foul, 4))
+  user.send(
+    Server.appeals.make(
+      finished,
+      id_of(user),
+      [:missed(corner), :missed(foul)],
+      "Hidden from {name}.",
+    )
+  )
+  first_appeal = as_seen(admin.send(Server.reports.one(finished, id_of(user))).appeals[..1])
+  admin.send(Server.appeals.rule(finished, id_of(user), first_appeal, :reject, "No, {name}."))
+  spare = seen_match(admin, drafted(admin))
+  admin.send(Server.matches.delete(spare, Seen.of(numbered(derby_events()))))
   Customer {
     people: [user],
     staff: [copy admin, copy clerk],  // They may see every user's data.
@@ -72,6 +86,7 @@ fn set_up_users(name: Str) -> Customer {
       "/_calls/progress/of_everyone",
       "/_calls/standings/*",
       "/_calls/advice/* except /_calls/advice/list",
+      "/_calls/appeals/* except /_calls/appeals/make /_calls/appeals/withdraw",
       "/_calls/matches/*",
     ],
     refused: [(signed_out, "/_calls/account/me"), (clerk, only_for_admins)],

@@ -2,7 +2,7 @@
 // list reaches every report at once.
 import server/backend { User }
 import server/private_rows { Private }
-import ../share/marks { Line, Tally, tally }
+import ../share/marks { AppealState, Line, Tally, tally }
 import ./access
 import ./account
 import ./marking
@@ -55,10 +55,12 @@ pub spec fn are_counts_of(
     == if marked(db, user, match_id, trainee_id) is some(lines) { some(tally(lines)) } else { none }
 }
 
-// `applies` is false while the report has no line for it.
-pub data ShownAppeal { key id: Text, line: Line, reason: Text, made_at: Moment, applies: Bool }
+pub data ShownRuling { reply: Text?, senior: Text, ruled_at: Moment }
 
-fn shown_appeals(appeals: [(Text, Appeal)], lines: [Line]) -> List<ShownAppeal> {
+// `state` is none while the appeal doesn't apply, because the report has no line for it.
+pub data ShownAppeal { key id: Text, line: Line, reason: Text, made_at: Moment, state: AppealState?, ruling_count: Int, ruling: ShownRuling? }
+
+fn shown_appeals(db: State, appeals: [(Text, Appeal)], lines: [Line]) -> List<ShownAppeal> {
   places = placing.place(appeals.map(it => it.1.line), lines)
   List.filled_by(appeals.size, i => {
     (id, appeal) = appeals[i]
@@ -67,7 +69,13 @@ fn shown_appeals(appeals: [(Text, Appeal)], lines: [Line]) -> List<ShownAppeal> 
       line: appeal.line,
       reason: appeal.reason,
       made_at: appeal.made_at,
-      applies: places[i] is not none,
+      state: places[i].map(_ => appeal.state()),
+      ruling_count: appeal.ruling?.number else 0,
+      ruling: appeal.ruling.map(it => ShownRuling {
+        reply: it.reply,
+        senior: account.name_of(db, it.senior_id),
+        ruled_at: it.ruled_at,
+      }),
     }
   })
 }
@@ -80,6 +88,7 @@ pub data Report {
   lines: List<Line>,
   appeals: List<ShownAppeal>,  // oldest first
   may_appeal: Bool,
+  may_rule: Bool,
 }
 
 export query one(user: User, db: State, match_id: Text, trainee_id: Text) -> Report {
@@ -96,8 +105,9 @@ export query one(user: User, db: State, match_id: Text, trainee_id: Text) -> Rep
     trainee: account.name_of(db, trainee_id),
     handed_in_at,
     corrected_at: if last_change is some(at) and at >= handed_in_at { at } else { none },
-    appeals: shown_appeals(appeals, lines),
+    appeals: shown_appeals(db, appeals, lines),
     lines,
     may_appeal: access.may_appeal(user, trainee_id),
+    may_rule: access.may_rule(user, trainee_id),
   }
 }

@@ -5,7 +5,7 @@ import server/scenarios { Reply, TestClient, anonymous }
 import server/two_worlds
 import ./account { id_of, joined }
 import ./advice { Note }
-import ./appeals
+import ./appeals { Version }
 import ./logs { handed_in, started }
 import ./main { play }
 import ./matches { ShownMatch, derby, seen_match, senior }
@@ -22,6 +22,7 @@ fn probe(outsider: TestClient, match_id: Str, about_id: Str) {
   guess = numbered([event_at(200)], from: 50)
   game = ShownMatch { id: match_id, details: derby(), stage: :open }
   retiming = Edit.of(event_at(200), event_at(201))
+  unruled = Seen<List<Version>>.of([Version { id: "guess", ruling_count: 0 }])
   _ = [
     outsider.post_call(Server.references.add(match_id, guess)),
     outsider.post_call(Server.references.change(match_id, 50, retiming)),
@@ -36,6 +37,7 @@ fn probe(outsider: TestClient, match_id: Str, about_id: Str) {
     outsider.post_call(Server.advice.change(match_id, about_id, "guess", Edit.of(note, note))),
     outsider.post_call(Server.appeals.make(match_id, about_id, [:extra(event_at(200))], "Why?")),
     outsider.post_call(Server.appeals.withdraw(match_id, about_id, "guess")),
+    outsider.post_call(Server.appeals.rule(match_id, about_id, unruled, :uphold, none)),
     outsider.post_call(Server.people.withdraw(about_id)),
     outsider.post_call(Server.matches.delete(Seen.of(game), Seen.of(numbered(derby_events())))),
   ]

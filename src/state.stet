@@ -5,7 +5,7 @@ import server/members
 import server/private_rows { Private }
 import server/saved_state
 import server/store
-import ../share/marks { Line }
+import ../share/marks { AppealState, Line }
 import ../share/match_time { MatchTime }
 import ../share/terms { Terms }
 import ./roles { Role }
@@ -49,8 +49,31 @@ pub type Reason = Text
   where not it.is_blank() and it.char_count() <= 2_000,
     "Give your reason, in up to 2,000 characters."
 
+pub type ReplyText = Text
+  where not it.is_blank() and it.char_count() <= 2_000,
+    "Write your reply, in up to 2,000 characters."
+
+pub type Verdict = uphold | reject
+
+// `number` counts the appeal's rulings, so that one which was changed back is still seen as new.
+pub data Ruling {
+  verdict: Verdict,
+  reply: ReplyText?,
+  senior_id: Text,
+  ruled_at: Moment,
+  number: Int,
+}
+
 // `line` is as the report had it then. placing.stet works out whether the appeal still applies.
-pub data Appeal { line: Line, reason: Reason, made_at: Moment }
+pub data Appeal { line: Line, reason: Reason, made_at: Moment, ruling: Ruling? = none }
+
+pub fn Appeal.state(self) -> AppealState {
+  match @ruling?.verdict {
+    none => :waiting
+    some(:uphold) => :upheld
+    some(:reject) => :rejected
+  }
+}
 
 pub type State {
   // By user id. Show these to others, and not email addresses.
@@ -163,13 +186,34 @@ pub State is saved_state.Stored {
       tx.keeps_rule("advice is a senior's own, and is on a locked log", advice_is_signed)
     proved require kept_advice_is_signed
 
-    only_owners_appeal = appeals.all_changes(before.appeals, (key, _, _) => {
-      key.1 == tx.user_id and logs.get((key.0, key.1))?.handed_in_at is not none
+    only_owners_appeal = appeals.all_changes(before.appeals, (key, was, now) => {
+      is_ruling = was is not none and now is not none
+      is_ruling or (key.1 == tx.user_id and logs.get((key.0, key.1))?.handed_in_at is not none)
     })
 
     kept_only_owners_appeal =
       tx.keeps_rule("only a locked log's owner appeals or withdraws", only_owners_appeal)
     proved require kept_only_owners_appeal
+
+    come_and_go_waiting = appeals.all_changes(before.appeals, (_, was, now) => {
+      is_ruling = was is not none and now is not none
+      is_ruling or (was?.ruling is none and now?.ruling is none)
+    })
+
+    kept_come_and_go_waiting =
+      tx.keeps_rule("an appeal is waiting when it's made or withdrawn", come_and_go_waiting)
+    proved require kept_come_and_go_waiting
+
+    rulings_are_fair = appeals.all_changes(before.appeals, (key, was, now) => {
+      (some(previous), some(next)) = (was, now) else return true
+      is_senior and key.1 != tx.user_id and is_ruled_by(tx.user_id, previous, next)
+    })
+
+    kept_rulings_are_fair = tx.keeps_rule(
+      "an appeal changes only by the ruling of a senior who isn't its owner",
+      rulings_are_fair,
+    )
+    proved require kept_rulings_are_fair
 
     appeals_are_untouched = appeals.all_changes(before.appeals, (_, _, _) => false)
     logs_are_untouched = logs.all_changes(before.logs, (_, _, _) => false)
@@ -220,6 +264,13 @@ fn is_lasting(was: Match?, now: Match?) -> Bool {
   previous = was else return true
   if previous.stage is :draft { return true }
   now is some(next) and next.stage != :draft and next.details.terms == previous.details.terms
+}
+
+fn is_ruled_by(senior_id: Str, was: Appeal, now: Appeal) -> Bool {
+  ruling = now.ruling else return false
+  now == Appeal { ..was, ruling }
+    and ruling.senior_id == senior_id
+    and (ruling.verdict is :uphold or ruling.reply is not none)
 }
 
 fn State.has_opened(self, match_id: Str) -> Bool {

@@ -24,10 +24,15 @@ fn waiting_appeal() -> Appeal {
   Appeal { line: :extra(event_at(30)), reason: "I saw it.", made_at: Moment.epoch() }
 }
 
+fn ruled_by(senior_id: Str, verdict: Verdict = :uphold, reply: ReplyText? = none) -> Appeal {
+  ruling = Ruling { verdict, reply, senior_id, ruled_at: Moment.epoch(), number: 1 }
+  Appeal { ..waiting_appeal(), ruling }
+}
+
 // There's a match at each stage, whose id is that stage's name. On the closed one, Ann has an
 // unfinished log and Bo has a locked one, on which Sue has given advice. Cy has no log. Ed
 // has an unfinished one too, and is barred from that match and from the draft. Bo has an
-// appeal waiting.
+// appeal waiting, and one that Sue has upheld. Sam has one waiting from his days as a trainee.
 fn sample_state() -> State {
   var sample = State {}
   for stage in Stage.all {
@@ -42,6 +47,10 @@ fn sample_state() -> State {
   for id in ["closed", "draft"] { sample.bars.insert((id, "ed"), ()) }
   sample.logs.insert(("closed", "ed"), log_of("ed"))
   sample.appeals.insert(("closed", "bo", "waiting"), waiting_appeal())
+  sample.appeals.insert(("closed", "bo", "upheld"), ruled_by("sue"))
+  sample.names.insert("sam", "sam")
+  sample.logs.insert(("closed", "sam"), log_of("sam", Moment.epoch()))
+  sample.appeals.insert(("closed", "sam", "waiting"), waiting_appeal())
   sample
 }
 
@@ -180,7 +189,35 @@ test "only a locked log's owner appeals or withdraws" {
   other = each("ann", "sam")
   expect breaks(rule, other, db => db.appeals.put(("closed", "bo", "new"), waiting_appeal()))
   expect breaks(rule, other, db => db.appeals.remove(("closed", "bo", "waiting")))
-  expect breaks(rule, other, db => db.appeals.put(("closed", other, "new"), waiting_appeal()))
+  unlocked = each("ann", "cy")
+  expect breaks(rule, unlocked, db => db.appeals.put(("closed", unlocked, "new"), waiting_appeal()))
+}
+
+test "an appeal is waiting when it's made or withdrawn" {
+  rule = "an appeal is waiting when it's made or withdrawn"
+  expect breaks(rule, "bo", db => db.appeals.put(("closed", "bo", "new"), ruled_by("sue")))
+  expect breaks(rule, "bo", db => db.appeals.remove(("closed", "bo", "upheld")))
+}
+
+test "an appeal changes only by the ruling of a senior who isn't its owner" {
+  rule = "an appeal changes only by the ruling of a senior who isn't its owner"
+  bos: (Text, Text, Text) = ("closed", "bo", each("waiting", "upheld"))
+  expect is_allowed("sam", db => db.appeals.put(bos, ruled_by("sam")))
+  expect is_allowed("sam", db => db.appeals.put(bos, ruled_by("sam", :reject, "No.")))
+  for trainee in ["ann", "bo"] {
+    expect breaks(rule, trainee, db => db.appeals.put(bos, ruled_by(trainee)))
+  }
+
+  expect breaks(rule, "sam", db => db.appeals.put(("closed", "sam", "waiting"), ruled_by("sam")))
+  expect breaks(rule, "sam", db => db.appeals.put(("closed", "bo", "upheld"), waiting_appeal()))
+  for unfair in [
+    ruled_by("sid"),
+    ruled_by("sam", :reject),
+    Appeal { ..ruled_by("sam"), line: :missed(event_at(30)) },
+    Appeal { ..ruled_by("sam"), reason: "Another." },
+  ] {
+    expect breaks(rule, "sam", db => db.appeals.put(bos, unfair))
+  }
 }
 
 test "a change to an appeal changes no log, reference list or match" {
