@@ -76,7 +76,7 @@ Appeals:
 - A line has one appeal at most. Only a waiting appeal can be withdrawn, which frees its line.
 - A senior upholds or rejects one or more of a log's appeals at once, all or none. A rejection needs a reply. A reason or a reply isn't blank, and has up to 2,000 characters.
 - A ruling can be changed, and the new one replaces it, reply and all. It's refused if the appeal has changed since that senior saw it, even if it was changed back.
-- An upheld appeal makes its line "Excused", which is neither correct nor a mistake. An excused pair still counts in the average timing.
+- An upheld appeal makes its line "Excused", which is neither correct nor a mistake. An excused pair still counts in the average timing, and no remark changes.
 - The report shows each appeal with its line, reason and state, and the latest ruling's reply, senior and date.
 - The desk lists the logs with waiting appeals, with how many, longest wait first. A trainee's card for the match counts those waiting, upheld and rejected.
 - An appeal belongs to its line's exact contents: the time, kind and shirt on each side. While the report has no such line, it "No longer applies". It then changes no count, isn't waiting, and can't be ruled on or withdrawn. If the line comes back, it applies again as it stood.

@@ -79,6 +79,7 @@ dialog .unsaved { position: static; max-height: none }
 .wrong_player { --mark: light-dark(#e09400, #f5b63d); --ink: var(--warning); --tint: var(--warning-soft) }
 .missed { --mark: light-dark(#e0393e, #ff7a7e); --ink: var(--destructive); --tint: var(--destructive-soft) }
 .extra { --mark: light-dark(#8b55e6, #b794ff); --ink: light-dark(#6a33c4, #c9b0ff); --tint: light-dark(#f2ebff, #2e2147) }
+.excused { --mark: light-dark(#7c8aa5, #9aa8c4); --ink: light-dark(#4a5872, #c3cbe0); --tint: light-dark(#eef1f6, #272e3f) }
 .outcome, .wrong_player > .shirt { background: var(--tint); color: var(--ink) }
 .time-and-shirt { display: inline-flex; align-items: center; gap: .4rem }
 .time-and-shirt .clock { min-width: 5ch }

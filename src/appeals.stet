@@ -1,7 +1,7 @@
 // Appeals against the mistakes in a report, and seniors' rulings on them.
 import calls { Seen }
 import server/backend { Tx, User }
-import ../share/marks { Line }
+import ../share/marks { Line, MarkedLine }
 import ./access
 import ./reports { ShownAppeal }
 import ./state { Appeal, Ruling, State }
@@ -32,8 +32,8 @@ export mutation make(
   }
 }
 
-fn check_is_free(line: Line, lines: [Line], appealed: [Line]) {
-  copies = lines.count(it => it == line)
+fn check_is_free(line: Line, lines: [MarkedLine], appealed: [Line]) {
+  copies = lines.count(it => it.line == line)
   if copies == 0 {
     fail calls.invalid("Your report has changed since you picked these lines. Pick them again.")
   }

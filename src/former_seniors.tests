@@ -68,7 +68,7 @@ test "a former senior can't log a match, even after a restart, and others still 
 
     handed_in(bo, derby, shot_and_foul())
     expect standings(sam, derby)
-      == ["bo | Handed in Mar 1 | 100% | 0 | 0 | 0 | Waiting", "ann | Was a senior"]
+      == ["bo | Handed in Mar 1 | 100% | 0 | 0 | 0 | 0 | Waiting", "ann | Was a senior"]
   })
 }
 
@@ -109,12 +109,12 @@ test "a log that was handed in keeps its report, advice and progress" with test_
     spell_as(:senior, ann)
 
     report = open_report(ann, derby, ann)
-    expect scoreboard(report) == ["50%", "1", "0", "1", "0", "On time"]
+    expect scoreboard(report) == ["50%", "1", "0", "1", "0", "0", "On time"]
     expect report.texts(css(".advice-text")) == ["Look up."]
     expect scoreboard(ann.open_tab("/progress/{id_of(ann)}"))[0] == "50%"
     expect ann.open_tab("/").texts(css(".finished :is(a, strong)")) == ["Derby", "50%"]
     expect ann.open_tab("/log/{derby}").is_visible("See your report")
-    expect standings(sam, derby) == ["ann | Handed in Mar 1 | 50% | 0 | 1 | 0 | 1 note"]
+    expect standings(sam, derby) == ["ann | Handed in Mar 1 | 50% | 0 | 1 | 0 | 0 | 1 note"]
   })
 }
 

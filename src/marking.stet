@@ -1,6 +1,6 @@
 // Lines a log up against the reference list. Either may be in any order.
 import ../share/events { Event, in_time_order }
-import ../share/marks { Line, tally }
+import ../share/marks { Line, MarkedLine, tally }
 import ../share/terms { Tolerance }
 import ./pairing
 
@@ -109,15 +109,18 @@ pub fn mark(reference: [Event], log: [Event], tolerance: Tolerance) -> List<Line
   lines
 }
 
-// The counts that a trainee is shown add up to the lengths of the two lists.
+// Before any appeal, the counts that a trainee is shown add up to the lengths of the two lists.
 pub proof fn counts_add_up(reference: [Event], log: [Event], tolerance: Tolerance) {
-  spec counts = tally(mark(reference, log, tolerance))
+  spec counts = tally(mark(reference, log, tolerance).map(line => MarkedLine { line }))
   claim counts.correct + counts.wrong_player + counts.missed == reference.size
   claim counts.correct + counts.wrong_player + counts.extra == log.size
 
   // An exact copy gets full marks, and a log that's longer or shorter than the list never does.
-  claim if log == reference { counts.score() == 100 }
-  claim if log.size != reference.size { counts.score() < 100 }
+  claim if log == reference {
+    counts.score() == if log.is_empty() { none } else { some(100) }
+  }
+
+  claim if log.size != reference.size { counts.score() is some(percent) and percent < 100 }
 }
 
 // ## For the proof

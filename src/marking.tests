@@ -1,6 +1,8 @@
 import ../share/marks { Outcome, Tally, average_lateness, tally_by_kind }
 import ./pairing { Crowded, crowded, event_at }
 
+fn unappealed(lines: [Line]) -> List<MarkedLine> { lines.map(line => MarkedLine { line }) }
+
 test "a log in any order is sorted into correct, wrong player, missed and extra" {
   reference = [event_at(90, :foul), event_at(30), event_at(60, :corner, 7), event_at(120)]
   log = [event_at(119), event_at(45, :cross), event_at(33), event_at(61, :corner, 17)]
@@ -13,19 +15,20 @@ test "a log in any order is sorted into correct, wrong player, missed and extra"
     :paired(event_at(120), event_at(119)),
   ]
 
-  expect tally(lines) == Tally { correct: 2, wrong_player: 1, missed: 1, extra: 1 }
+  expect tally(unappealed(lines)) == Tally { correct: 2, wrong_player: 1, missed: 1, extra: 1 }
   expect average_lateness(lines) == 1.0
-  expect tally_by_kind(lines).map(it => (it.kind.name, it.tally.score()))
+  expect tally_by_kind(unappealed(lines)).map(it => (it.kind.name, it.tally.score()))
     == [("shot", 100), ("cross", 0), ("corner", 0), ("foul", 0)]
 }
 
 test "a double substitution is correct whichever player is typed first" {
   (seven, nine) = (event_at(3_600, :substitution, 7), event_at(3_600, :substitution, 9))
-  expect tally(mark([seven, nine], [nine, seven], 3)) == Tally { correct: 2 }
+  expect tally(unappealed(mark([seven, nine], [nine, seven], 3))) == Tally { correct: 2 }
 }
 
 test "an entry that's typed twice is correct once and extra once" {
-  expect tally(mark([event_at(5)], [event_at(5), event_at(5)], 3)) == Tally { correct: 1, extra: 1 }
+  expect tally(unappealed(mark([event_at(5)], [event_at(5), event_at(5)], 3)))
+    == Tally { correct: 1, extra: 1 }
 }
 
 test "with no pairs there's no average lateness" {
@@ -55,7 +58,7 @@ test "the counts of each kind add up to the whole log's" (
 ) {
   lines = mark(crowded(wanted), crowded(typed), 2)
   for outcome in Outcome.all {
-    expect tally_by_kind(lines).sum(it => it.tally.count(outcome))
+    expect tally_by_kind(unappealed(lines)).sum(it => it.tally.count(outcome))
       == lines.count(line => line.outcome() == outcome)
   }
 }

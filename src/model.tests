@@ -140,7 +140,7 @@ fn counted(outcomes: [Outcome]) -> Tally {
   }
 }
 
-// Each event of the list has a row, with one outcome from each locked log. The lowest score is
+// Each event of the list has a row, with one outcome from each locked log. The most mistakes come
 // first.
 fn Model.hardest_events(self) -> List<EventResult> {
   marked = @logs.filter(it => it.is_locked).map(it => outcomes_by_hand(@reference, it.entries))
@@ -151,7 +151,7 @@ fn Model.hardest_events(self) -> List<EventResult> {
       event: events[i],
       tally: counted(marked.map(it => it[i])),
     })
-    .sorted_by(it => it.tally.score())
+    .sorted_by(it => -(it.tally.wrong_player + it.tally.missed))
 }
 
 // ## The server's side

@@ -1,7 +1,7 @@
 // How a trainee is getting on, over all the logs that they've handed in.
 import calls
 import server/backend { User }
-import ../share/marks { KindTally, Line, Tally }
+import ../share/marks { KindTally, MarkedLine, Tally }
 import ./access
 import ./reports
 import ./roles { Role }
@@ -53,7 +53,7 @@ fn progress_of(db: State, user: User, trainee_id: Str) -> Progress {
 }
 
 // An unfinished log has no date and no lines.
-data MarkedLog { match_id: Text, title: Text, handed_in_at: Moment?, lines: List<Line>? }
+data MarkedLog { match_id: Text, title: Text, handed_in_at: Moment?, lines: List<MarkedLine>? }
 
 // This isn't given the State, so that privacy.stet's proof needn't follow its loop.
 fn summed_up(trainee_id: Str, name: Str, logs: [MarkedLog]) -> Progress {
@@ -64,7 +64,7 @@ fn summed_up(trainee_id: Str, name: Str, logs: [MarkedLog]) -> Progress {
     }
   }
 
-  var results = List<MatchResult>(), all_lines = List<Line>()
+  var results = List<MatchResult>(), all_lines = List<MarkedLine>()
   for log in logs {
     handed_in_at = log.handed_in_at else continue
     lines = log.lines else panic("its reader may see both lists")
@@ -84,7 +84,7 @@ fn summed_up(trainee_id: Str, name: Str, logs: [MarkedLog]) -> Progress {
     results: results.sorted_by(result => result.handed_in_at),
     overall: marks.tally(all_lines),
     kinds: marks.tally_by_kind(all_lines),
-    lateness: marks.average_lateness(all_lines),
+    lateness: marks.average_lateness(all_lines.map(it => it.line)),
   }
 }
 
@@ -104,4 +104,5 @@ spec fn adds_up(progress: Progress) -> Bool {
     and overall.wrong_player == results.sum(it => it.tally.wrong_player)
     and overall.missed == results.sum(it => it.tally.missed)
     and overall.extra == results.sum(it => it.tally.extra)
+    and overall.excused == results.sum(it => it.tally.excused)
 }

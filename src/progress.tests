@@ -27,7 +27,7 @@ test "a trainee's progress adds up their locked logs, in the order of handing in
   play(() => {
     tab = season(senior("sam")).open_tab("/")
     tab.click("Progress")
-    expect scoreboard(tab) == ["50%", "8", "1", "3", "4", "0.6 s late"]
+    expect scoreboard(tab) == ["50%", "8", "1", "3", "4", "0", "0.6 s late"]
     expect tab.texts(css(".trend :is(strong, a)")) == ["30%", "Derby", "83%", "Opener"]
     expect tab.is_visible("2 logs handed in. The kind with the most mistakes is Tackle.")
     expect tab.texts(css(".kind-bars li > :not(.tally-bar)")).join(" ")
@@ -100,7 +100,7 @@ test "the keyboard can find out how the score is worked out, and each kind's cou
       tips.extend(tab.texts(css("[role=tooltip]")))
     }
 
-    expect tips.has("Correct events, out of the reference events plus the extras")
+    expect tips.has("Correct events, out of the lines that aren't excused")
     expect tips.has("2 missed, 2 extra")
   })
 }

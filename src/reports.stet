@@ -2,7 +2,7 @@
 // list reaches every report at once.
 import server/backend { User }
 import server/private_rows { Private }
-import ../share/marks { AppealState, Line, Tally, tally }
+import ../share/marks { AppealState, Line, MarkedLine, Tally, tally }
 import ./access
 import ./account
 import ./marking
@@ -12,7 +12,7 @@ import ./sheets { Sheet }
 import ./state { Appeal, State }
 
 // Returns none until the log is locked, and for a user who may not see both lists.
-pub fn marked(db: State, user: User, match_id: Str, trainee_id: Str) -> List<Line>? {
+fn lined_up(db: State, user: User, match_id: Str, trainee_id: Str) -> List<Line>? {
   claim if result is some(lines) { are_marks_of(lines, db, match_id, trainee_id) }
   claim (result is not none)
     == (db.matches.row(match_id) is not none
@@ -27,6 +27,13 @@ pub fn marked(db: State, user: User, match_id: Str, trainee_id: Str) -> List<Lin
   reference = try access.reference(db, user, match_id)
   sheet = try access.log_sheet(user, log)
   marking.mark(reference.events(), sheet.events(), game.details.terms.tolerance)
+}
+
+// Those lines with their appeals. Every screen's counts come from here.
+pub fn marked(db: State, user: User, match_id: Str, trainee_id: Str) -> List<MarkedLine>? {
+  lines = try lined_up(db, user, match_id, trainee_id)
+  appeals = try access.appeals_on(db, user, match_id, trainee_id)
+  placing.with_appeals(lines, appeals.map(((_, appeal)) => (appeal.line, appeal.state())))
 }
 
 // The lines come of marking this trainee's locked log of this match, against this match's reference
@@ -58,7 +65,15 @@ pub spec fn are_counts_of(
 pub data ShownRuling { reply: Text?, senior: Text, ruled_at: Moment }
 
 // `state` is none while the appeal doesn't apply, because the report has no line for it.
-pub data ShownAppeal { key id: Text, line: Line, reason: Text, made_at: Moment, state: AppealState?, ruling_count: Int, ruling: ShownRuling? }
+pub data ShownAppeal {
+  key id: Text,
+  line: Line,
+  reason: Text,
+  made_at: Moment,
+  state: AppealState?,
+  ruling_count: Int,
+  ruling: ShownRuling?,
+}
 
 fn shown_appeals(db: State, appeals: [(Text, Appeal)], lines: [Line]) -> List<ShownAppeal> {
   places = placing.place(appeals.map(it => it.1.line), lines)
@@ -85,14 +100,16 @@ pub data Report {
   trainee: Text,
   handed_in_at: Moment,
   corrected_at: Moment?,  // if the reference list has changed since the hand-in
-  lines: List<Line>,
+  lines: List<MarkedLine>,
   appeals: List<ShownAppeal>,  // oldest first
   may_appeal: Bool,
   may_rule: Bool,
 }
 
 export query one(user: User, db: State, match_id: Text, trainee_id: Text) -> Report {
-  claim if succeeds { are_marks_of(result.lines, db, match_id, trainee_id) }
+  claim if succeeds {
+    are_marks_of(result.lines.map(it => it.line), db, match_id, trainee_id)
+  }
 
   game = access.visible_match(db, user, match_id)
   log = access.locked_log(db, user, match_id, trainee_id)
@@ -105,7 +122,7 @@ export query one(user: User, db: State, match_id: Text, trainee_id: Text) -> Rep
     trainee: account.name_of(db, trainee_id),
     handed_in_at,
     corrected_at: if last_change is some(at) and at >= handed_in_at { at } else { none },
-    appeals: shown_appeals(db, appeals, lines),
+    appeals: shown_appeals(db, appeals, lines.map(it => it.line)),
     lines,
     may_appeal: access.may_appeal(user, trainee_id),
     may_rule: access.may_rule(user, trainee_id),

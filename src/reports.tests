@@ -44,7 +44,7 @@ test "the trainee and a senior are shown the marks that were worked out by hand"
     id = opened(sam)
     handed_in(ann, id, shaky_log())
     tab = open_report(if each(true, false) { ann } else { sam }, id, ann)
-    expect scoreboard(tab) == ["30%", "3", "1", "2", "4", "1.3 s late"]
+    expect scoreboard(tab) == ["30%", "3", "1", "2", "4", "0", "1.3 s late"]
     expect table_rows(tab, ".lines") == [
       "Shot | Correct | 0:30 9 | 0:32 9 | 2 s late",
       "Corner | Wrong player | 1:15 7 | 1:14 17 | 1 s early",
@@ -73,7 +73,7 @@ test "a log is marked by its own match's tolerance" with test_tabs {
     lenient.terms.tolerance = 4
     (id, ann) = (opened(senior("sam"), lenient), joined("ann"))
     handed_in(ann, id, shaky_log())
-    expect scoreboard(open_report(ann, id, ann)) == ["44%", "4", "1", "1", "3", "1.8 s late"]
+    expect scoreboard(open_report(ann, id, ann)) == ["44%", "4", "1", "1", "3", "0", "1.8 s late"]
   })
 }
 

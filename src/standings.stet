@@ -1,7 +1,7 @@
 // How the trainees have done on one match, for seniors.
 import server/backend { User }
 import ../share/events { Event }
-import ../share/marks { Line, Tally, tally }
+import ../share/marks { MarkedLine, Tally, tally }
 import ./access
 import ./account
 import ./logs { Status, status_of }
@@ -37,7 +37,7 @@ export query of_match(user: User, db: State, match_id: Text) -> Standings {
 
   _ = access.match_to_manage(db, user, match_id)
   barred = access.barred_from(db, user, match_id)
-  var standings = List<Standing>(), marked_logs = List<List<Line>>()
+  var standings = List<Standing>(), marked_logs = List<List<MarkedLine>>()
   for (trainee_id, log) in access.logs_of(db, user, match_id) {
     var standing = Standing {
       trainee_id,
@@ -58,19 +58,19 @@ export query of_match(user: User, db: State, match_id: Text) -> Standings {
 }
 
 // The list may have the same event twice, as after a slip, and then each copy has its own result.
-fn hardest_first(marked_logs: [List<Line>]) -> List<EventResult> {
-  var by_copy = Map<(Event, Int), List<Line>>()
+fn hardest_first(marked_logs: [List<MarkedLine>]) -> List<EventResult> {
+  var by_copy = Map<(Event, Int), List<MarkedLine>>()
   for lines in marked_logs {
     var copies = Map<Event, Int>()
-    for line in lines {
-      event = line.expected() else continue
+    for marked in lines {
+      event = marked.line.expected() else continue
       edit copy_number = copies.get_or_insert(event, 0)
       copy_number += 1
-      by_copy.get_or_insert((event, copy_number), []).push(line)
+      by_copy.get_or_insert((event, copy_number), []).push(marked)
     }
   }
 
   by_copy
     .map((key, its_lines) => EventResult { event: key.0, tally: tally(its_lines) })
-    .sorted_by(it => (it.tally.correct, it.event.at.seconds))
+    .sorted_by(it => (-it.tally.mistakes(), it.event.at.seconds))
 }

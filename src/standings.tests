@@ -28,14 +28,14 @@ test "a senior sees where each trainee stands, and opens a report" with test_tab
     sam = senior("sam")
     tab = sam.open_tab("/matches/{busy_match(sam).0}")
     expect table_rows(tab, ".standings") == [
-      "bo | Handed in Mar 1 | 83% | 0 | 1 | 0 | Waiting",
-      "ann | Handed in Mar 1 | 30% | 1 | 2 | 4 | 1 note",
+      "bo | Handed in Mar 1 | 83% | 0 | 1 | 0 | 0 | Waiting",
+      "ann | Handed in Mar 1 | 30% | 1 | 2 | 4 | 0 | 1 note",
       "cy | Started Mar 1",
       "di | Not started",
     ]
 
     tab.click("bo")
-    expect scoreboard(tab) == ["83%", "5", "0", "1", "0", "On time"]
+    expect scoreboard(tab) == ["83%", "5", "0", "1", "0", "0", "On time"]
   })
 }
 
@@ -45,12 +45,12 @@ test "the hardest events come first, and only locked logs count" with test_tabs 
     tab = sam.open_tab("/matches/{busy_match(sam).0}")
     tab.click("Hardest events")
     expect table_rows(tab, ".hardest") == [
-      "5 Tackle | 8:20 | 0% | 0 | 2",
-      "7 Corner | 1:15 | 50% | 1 | 0",
-      "4 Foul | 2:30 | 50% | 0 | 1",
-      "9 Shot | 0:30 | 100% | 0 | 0",
-      "10 Shot | 4:59 | 100% | 0 | 0",
-      "9 Goal | 7:00 | 100% | 0 | 0",
+      "5 Tackle | 8:20 | 0% | 0 | 2 | 0",
+      "7 Corner | 1:15 | 50% | 1 | 0 | 0",
+      "4 Foul | 2:30 | 50% | 0 | 1 | 0",
+      "9 Shot | 0:30 | 100% | 0 | 0 | 0",
+      "10 Shot | 4:59 | 100% | 0 | 0 | 0",
+      "9 Goal | 7:00 | 100% | 0 | 0 | 0",
     ]
   })
 }
@@ -63,13 +63,13 @@ test "an event that the senior entered twice shows up as one that nobody got" wi
     handed_in(joined("ann"), id, derby_events())
     handed_in(joined("bo"), id, derby_events()[..5])
     expect table_rows(sam.open_tab("/matches/{id}?tab=events"), ".hardest") == [
-      "9 Goal | 7:00 | 0% | 0 | 2",
-      "5 Tackle | 8:20 | 50% | 0 | 1",
-      "9 Shot | 0:30 | 100% | 0 | 0",
-      "7 Corner | 1:15 | 100% | 0 | 0",
-      "4 Foul | 2:30 | 100% | 0 | 0",
-      "10 Shot | 4:59 | 100% | 0 | 0",
-      "9 Goal | 7:00 | 100% | 0 | 0",
+      "9 Goal | 7:00 | 0% | 0 | 2 | 0",
+      "5 Tackle | 8:20 | 50% | 0 | 1 | 0",
+      "9 Shot | 0:30 | 100% | 0 | 0 | 0",
+      "7 Corner | 1:15 | 100% | 0 | 0 | 0",
+      "4 Foul | 2:30 | 100% | 0 | 0 | 0",
+      "10 Shot | 4:59 | 100% | 0 | 0 | 0",
+      "9 Goal | 7:00 | 100% | 0 | 0 | 0",
     ]
   })
 }
@@ -93,6 +93,6 @@ test "a trainee who has left isn't waited for, but a log of theirs stays" with t
     handed_in(ann, id, shaky_log())
     for leaver in [anns_id, bos_id] { sam.send(Server.people.set_disabled(leaver, true)) }
     expect table_rows(sam.open_tab("/matches/{id}"), ".standings")
-      == ["ann | Handed in Mar 1 | 30% | 1 | 2 | 4 | Waiting"]
+      == ["ann | Handed in Mar 1 | 30% | 1 | 2 | 4 | 0 | Waiting"]
   })
 }

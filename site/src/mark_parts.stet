@@ -7,7 +7,7 @@ pub view OutcomeBadge(outcome: Outcome) {
   <span class="badge outcome {outcome.name}">{outcome.label}</span>
 }
 
-// A bar that's shared out among the four outcomes.
+// A bar that's shared out among the five outcomes.
 pub view TallyBar(tally: Tally, ...span) {
   live present = Outcome.all.filter(outcome => tally.count(outcome) > 0)
   live words = @present.map(it => "{tally.count(it)} {it.label.lower_ascii()}").join(", ")
@@ -19,8 +19,11 @@ pub view TallyBar(tally: Tally, ...span) {
   </span>
 }
 
+// There's no score where every line is excused.
+pub fn percent_or_dash(score: Int?) -> Text { if score is some(percent) { "{percent}%" } else { "—" } }
+
 pub view ScoreBar(tally: Tally) {
-  <span class="score-bar"><strong>"{tally.score()}%"</strong><TallyBar tally={tally}/></span>
+  <span class="score-bar"><strong>{percent_or_dash(tally.score())}</strong><TallyBar tally={tally}/></span>
 }
 
 pub view Scoreboard(tally: Tally, lateness: F64?) {
@@ -28,10 +31,10 @@ pub view Scoreboard(tally: Tally, lateness: F64?) {
     <p
       class="score"
       tabindex="0"
-      data-tip="Correct events, out of the reference events plus the extras"
+      data-tip="Correct events, out of the lines that aren't excused"
     >
       <span>"Score"</span>
-      <strong>"{tally.score()}%"</strong>
+      <strong>{percent_or_dash(tally.score())}</strong>
     </p>
     <dl>
       for outcome in Outcome.all {
@@ -55,7 +58,7 @@ pub view KindBars(kinds: List<KindTally>) {
       <li>
         <span>{row.kind.label}</span>
         <TallyBar tally={row.tally} tabindex="0"/>
-        <span>"{row.tally.score()}%"</span>
+        <span>{percent_or_dash(row.tally.score())}</span>
       </li>
     }
   </ul>

@@ -5,13 +5,13 @@ import extra/data_table
 import ../../share/marks { Tally, weakest_kind }
 import ../../src/progress { MatchResult, Progress }
 import ./layout { Shell }
-import ./mark_parts { KindBars, ScoreBar, Scoreboard, TallyBar }
+import ./mark_parts { KindBars, ScoreBar, Scoreboard, TallyBar, percent_or_dash }
 
 pub data Row {
   id: Text,
   name: Text,
   logs: Int,
-  score: Int,
+  score: Int?,
   latest: Int?,
   weakest: Text,
   overall: Tally,
@@ -56,7 +56,7 @@ view EveryonesProgress() at "/progress" in Shell {
     view cell(row, field) {
       match field {
         "name" => <a class="row-link" href="/progress/{row.id}">{row.name}</a>
-        "latest" => if row.latest is some(score) { "{score}%" }
+        "latest" => "{percent_or_dash(row.latest)}"
         "score" => <ScoreBar tally={row.overall}/>
         else => "{@table.cell_text(row, field)}"
       }
@@ -94,10 +94,10 @@ view TraineesProgress(trainee_id: Text) at "/progress/{trainee_id}" in Shell {
   }
 }
 
-// The green at the foot of a column is as tall as the score.
+// The green at the foot of a column is as tall as the score, if nothing is excused.
 view ResultColumn(trainee_id: Text, result: MatchResult) {
   <li>
-    <strong>"{result.tally.score()}%"</strong>
+    <strong>{percent_or_dash(result.tally.score())}</strong>
     <TallyBar tally={result.tally}/>
     <a class="cover" href="/reports/{result.match_id}/{trainee_id}">{result.title}</a>
     <small class="muted">{locale.moment_date(result.handed_in_at, :month_and_day)}</small>

@@ -10,7 +10,7 @@ import ../../src/standings { EventResult, Standing, Standings }
 import ./event_parts { ShirtNumber }
 import ./mark_parts { ScoreBar, is_past_due }
 
-pub data LogRow { id: Text, name: Text, score: Int?, wrong_player: Int?, missed: Int?, extra: Int? }
+pub data LogRow { id: Text, name: Text, score: Int?, wrong_player: Int?, missed: Int?, extra: Int?, excused: Int? }
 
 pub LogRow is fields.Fields
 
@@ -22,6 +22,7 @@ fn LogRow.new(standing: Standing) -> LogRow {
     wrong_player: standing.tally?.wrong_player,
     missed: standing.tally?.missed,
     extra: standing.tally?.extra,
+    excused: standing.tally?.excused,
   }
 }
 
@@ -42,6 +43,7 @@ pub view LogTable(game: ShownMatch, results: Standings, trainees: List<Trainee>)
     data_table.column("wrong_player", "Wrong player"),
     data_table.column("missed", "Missed"),
     data_table.column("extra", "Extra"),
+    data_table.column("excused", "Excused"),
     data_table.column("advice", "Advice", has_data: false),
   ]
   live rows = @logs.map(standing => LogRow(standing)).sorted_by(row => row.name[..])
@@ -86,7 +88,7 @@ view LogStatus(status: Status, details: Details) {
   }
 }
 
-pub data EventRow { position: Size, kind: Text, seconds: Int, score: Int, tally: Tally }
+pub data EventRow { position: Size, kind: Text, seconds: Int, score: Int?, tally: Tally }
 
 pub EventRow is fields.Fields
 
@@ -97,6 +99,7 @@ pub view EventTable(events: List<EventResult>) {
     data_table.column("score", "Logged correctly"),
     data_table.column("tally.wrong_player", "Wrong player"),
     data_table.column("tally.missed", "Missed"),
+    data_table.column("tally.excused", "Excused"),
   ]
   live rows = List.filled_by(events.size, position => {
     EventResult { event, tally } = events[position]

@@ -3,7 +3,7 @@ import calls
 import editing { Draft }
 import widgets/dialog
 import widgets/relative_time { RelativeTime }
-import ../../../share/marks { Line }
+import ../../../share/marks { MarkedLine }
 import ../../../src/advice { Note, ShownAdvice }
 import ../layout { Field }
 import ../mark_parts { OutcomeBadge }
@@ -91,17 +91,17 @@ view AdviceEditor(match_id: Text, trainee_id: Text, given: ShownAdvice, on.close
 }
 
 // What a new piece of advice is about.
-pub type Topic = whole_log | line(Line)
+pub type Topic = whole_log | line(MarkedLine)
 
 pub view AdviceDialog(match_id: Text, trainee_id: Text, topic: Topic, on.close) {
   var draft = Draft<Note>.blank().preset((edit new) => {
-    if topic is :line(line) { new.at.set(line.event().at) }
+    if topic is :line(marked) { new.at.set(marked.line.event().at) }
   })
 
   <dialog.AlertDialog aria-label="New advice" on.close={on.close()}>
     <h2>"New advice"</h2>
-    if topic is :line(line) {
-      <p><OutcomeBadge outcome={line.outcome()}/> " {line.event().describe()}"</p>
+    if topic is :line(marked) {
+      <p><OutcomeBadge outcome={marked.outcome()}/> " {marked.line.event().describe()}"</p>
     }
     <form
       edits={edit @draft}

@@ -3,7 +3,7 @@ import fields
 import icons { Icon }
 import extra/data_table
 import ../../../share/events { Event }
-import ../../../share/marks { Line }
+import ../../../share/marks { MarkedLine }
 import ../event_parts { ShirtNumber }
 import ../mark_parts { OutcomeBadge }
 import ./remarks { remark }
@@ -12,11 +12,13 @@ pub data Row { position: Size, result: Text, kind: Text }
 
 pub Row is fields.Fields
 
-pub view LineTable(lines: List<Line>, tolerance: Int, may_advise: Bool, on.advise: Line) {
+pub view LineTable(lines: List<MarkedLine>, tolerance: Int, may_advise: Bool, on.advise: MarkedLine) {
+  // Remarks go by the pairing, so an appeal changes none.
+  live pairing = lines.map(it => it.line)
   live rows = List.filled_by(lines.size, position => Row {
     position,
     result: lines[position].outcome().label,
-    kind: lines[position].event().kind.label,
+    kind: lines[position].line.event().kind.label,
   })
 
   live columns: List<data_table.Column> = [
@@ -35,24 +37,25 @@ pub view LineTable(lines: List<Line>, tolerance: Int, may_advise: Bool, on.advis
   </header>
   <data_table.Table table={@table} label="Line by line" class="lines">
     view cell(row, field) {
-      line = lines.get(row.position) else return
+      marked = lines.get(row.position) else return
+      line = marked.line
       match field {
         "kind" => "{row.kind}"
-        "result" => <OutcomeBadge outcome={line.outcome()}/>
+        "result" => <OutcomeBadge outcome={marked.outcome()}/>
         "reference" => <TimeAndShirt logged={line.expected()} is_wrong={false}/>
         "logged" => <TimeAndShirt
           logged={line.logged()}
-          is_wrong={line.outcome() is :wrong_player}
+          is_wrong={marked.outcome() is :wrong_player}
         />
         "actions" => <button
           class="ghost icon small"
           aria-label="Advise on {line.event().describe()}"
           data-tip="Advise on this"
-          on.click={on.advise(line)}
+          on.click={on.advise(marked)}
         >
           <Icon name={icons.message_square_plus}/>
         </button>
-        else => <span class="muted">{remark(line, lines, tolerance)}</span>
+        else => <span class="muted">{remark(line, @pairing, tolerance)}</span>
       }
     }
   </data_table.Table>

@@ -2,9 +2,11 @@
 .legend li { display: flex; align-items: center; gap: .35rem; margin: 0 }
 .legend li::before { content: ""; width: .8rem; height: .8rem; border: 1.5px solid var(--mark); border-radius: .25rem; background: var(--tint) }
 
-/* The outcomes differ in more than color: a miss is dashed, and an extra is solid. */
+/* The outcomes differ in more than color: a miss is dashed, an extra is solid, and an excused line is dotted. */
 .legend .missed::before { border-style: dashed }
 .legend .extra::before { background: var(--ink) }
+.legend .excused::before { border-style: dotted }
+.marker.excused rect, .pair.excused { stroke-dasharray: 1.5 2 }
 .marker.missed rect { stroke-dasharray: 4 2.5 }
 .marker.extra rect { fill: var(--ink) }
 .marker.extra text { fill: var(--background) }

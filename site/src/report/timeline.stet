@@ -1,5 +1,5 @@
 // Draws the reference list above the trainee's log, with a line between each pair.
-import ../../../share/marks { Line, Outcome }
+import ../../../share/marks { MarkedLine, Outcome }
 import ../../../share/match_time { MatchTime }
 import ../../../share/terms { Terms }
 import ../../../src/advice { Note }
@@ -10,7 +10,7 @@ const level_height = 36
 const rail_gap = 30
 const ruler_height = 18
 
-pub view Timelines(lines: List<Line>, terms: Terms, notes: List<Note>, log_name: Text) {
+pub view Timelines(lines: List<MarkedLine>, terms: Terms, notes: List<Note>, log_name: Text) {
   var minutes_each = if terms.to_minute - terms.from_minute > 30 { 15 } else { 5 }
   live drawn = staves(lines, terms, @minutes_each)
 

@@ -1,7 +1,7 @@
 // Where everything goes on the two timelines. They wrap, as a musical score does, into staves of a
 // few minutes each. Positions across a stave are percentages of its width.
 import ../../../share/events { Event }
-import ../../../share/marks { Line, Outcome }
+import ../../../share/marks { MarkedLine, Outcome }
 import ../../../share/terms { Terms }
 
 // How much of the narrowest stave one chip covers.
@@ -29,13 +29,13 @@ pub fn Scale.ticks(self) -> List<Int> {
 
 pub data Stave { scale: Scale, reference: List<Chip>, logged: List<Chip>, links: List<Link> }
 
-pub fn staves(lines: [Line], terms: Terms, minutes_each: Int) -> List<Stave> {
+pub fn staves(lines: [MarkedLine], terms: Terms, minutes_each: Int) -> List<Stave> {
   (start, end) = (terms.from_minute * 60, terms.to_minute * 60)
   span = min(minutes_each * 60, end - start)
   List.filled_by((end - start).ceil_div(span), i => {
     from = start + i * span
     scale = Scale { from, to: min(from + span, end), span, margin: terms.tolerance }
-    stave(scale, lines.filter(line => scale.holds(line.event().at.seconds, terms)))
+    stave(scale, lines.filter(it => scale.holds(it.line.event().at.seconds, terms)))
   })
 }
 
@@ -44,25 +44,25 @@ pub fn Scale.holds(self, seconds: Int, terms: Terms) -> Bool {
   @from <= seconds < @to or seconds == @to == terms.to_minute * 60
 }
 
-fn stave(scale: Scale, lines: [Line]) -> Stave {
+fn stave(scale: Scale, lines: [MarkedLine]) -> Stave {
   Stave {
     scale,
-    reference: stacked(lines.filter_map(line => chip(scale, try line.expected(), line))),
-    logged: stacked(lines.filter_map(line => chip(scale, try line.logged(), line))),
+    reference: stacked(lines.filter_map(it => chip(scale, try it.line.expected(), it))),
+    logged: stacked(lines.filter_map(it => chip(scale, try it.line.logged(), it))),
     links: lines.filter_map(line => link(scale, line)),
   }
 }
 
-fn chip(scale: Scale, event: Event, line: Line) -> Chip? {
+fn chip(scale: Scale, event: Event, line: MarkedLine) -> Chip? {
   Chip { event, outcome: line.outcome(), x: scale.x(event.at.seconds), level: 0 }
 }
 
-fn link(scale: Scale, line: Line) -> Link? {
-  :paired(expected, logged) = line else return none
+fn link(scale: Scale, marked: MarkedLine) -> Link? {
+  :paired(expected, logged) = marked.line else return none
   Link {
     reference_x: scale.x(expected.at.seconds),
     logged_x: scale.x(logged.at.seconds),
-    outcome: line.outcome(),
+    outcome: marked.outcome(),
   }
 }
 
