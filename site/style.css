@@ -109,6 +109,12 @@ dialog .unsaved { position: static; max-height: none }
 .advice > li { display: grid; gap: .4rem; margin: 0; padding: .8rem 1rem; border-radius: calc(var(--radius) * 1.5); background: var(--muted) }
 .advice-text { max-width: none; white-space: pre-line; overflow-wrap: anywhere }
 
+/* Appeals */
+.picked-lines { display: grid; gap: .35rem; max-height: 30dvh; overflow-y: auto; padding: 0; list-style: none }
+.picked-lines li { margin: 0 }
+.appeals small { display: block; font-weight: 400 }
+.appeal-text { min-width: 9rem; margin: 0; white-space: pre-line; overflow-wrap: anywhere }
+
 .score-bar { display: inline-flex; align-items: center; gap: .6rem; font-variant-numeric: tabular-nums }
 .score-bar strong { min-width: 2.4rem; text-align: end }
 .score-bar .tally-bar { width: 9rem }

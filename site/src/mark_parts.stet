@@ -1,10 +1,24 @@
 // How marks are shown, in a report and in the lists that lead to one.
 import locale
-import ../../share/marks { KindTally, Outcome, Tally }
+import ../../share/marks { AppealState, KindTally, Outcome, Tally }
 import ../../src/matches { Details }
 
 pub view OutcomeBadge(outcome: Outcome) {
   <span class="badge outcome {outcome.name}">{outcome.label}</span>
+}
+
+// An appeal has no state while its line is gone.
+pub fn appeal_label(state: AppealState?) -> Text { state?.label else "No longer applies" }
+
+pub view AppealBadge(state: AppealState?) {
+  <span
+    class="badge"
+    class.primary={state == :waiting}
+    class.success={state == :upheld}
+    class.danger={state == :rejected}
+  >
+    {appeal_label(state)}
+  </span>
 }
 
 // A bar that's shared out among the five outcomes.
@@ -20,19 +34,19 @@ pub view TallyBar(tally: Tally, ...span) {
 }
 
 // There's no score where every line is excused.
-pub fn percent_or_dash(score: Int?) -> Text { if score is some(percent) { "{percent}%" } else { "—" } }
+pub fn percent_or_dash(score: Int?) -> Text {
+  if score is some(percent) { "{percent}%" } else { "—" }
+}
 
 pub view ScoreBar(tally: Tally) {
-  <span class="score-bar"><strong>{percent_or_dash(tally.score())}</strong><TallyBar tally={tally}/></span>
+  <span class="score-bar">
+    <strong>{percent_or_dash(tally.score())}</strong><TallyBar tally={tally}/>
+  </span>
 }
 
 pub view Scoreboard(tally: Tally, lateness: F64?) {
   <div class="scoreboard">
-    <p
-      class="score"
-      tabindex="0"
-      data-tip="Correct events, out of the lines that aren't excused"
-    >
+    <p class="score" tabindex="0" data-tip="Correct events, out of the lines that aren't excused">
       <span>"Score"</span>
       <strong>{percent_or_dash(tally.score())}</strong>
     </p>

@@ -10,7 +10,15 @@ import ../../src/standings { EventResult, Standing, Standings }
 import ./event_parts { ShirtNumber }
 import ./mark_parts { ScoreBar, is_past_due }
 
-pub data LogRow { id: Text, name: Text, score: Int?, wrong_player: Int?, missed: Int?, extra: Int?, excused: Int? }
+pub data LogRow {
+  id: Text,
+  name: Text,
+  score: Int?,
+  wrong_player: Int?,
+  missed: Int?,
+  extra: Int?,
+  excused: Int?,
+}
 
 pub LogRow is fields.Fields
 

@@ -2,38 +2,86 @@
 import fields
 import icons { Icon }
 import extra/data_table
-import ../../../share/events { Event }
-import ../../../share/marks { MarkedLine }
-import ../event_parts { ShirtNumber }
-import ../mark_parts { OutcomeBadge }
+import ../../../share/marks { Line, MarkedLine }
+import ../event_parts { TimeAndShirt }
+import ../mark_parts { AppealBadge, OutcomeBadge }
+import ./appeal_dialog { AppealDialog }
 import ./remarks { remark }
+import ./tick { Tick }
 
-pub data Row { position: Size, result: Text, kind: Text }
+// `id` comes from the line's contents, so that a correction can't move a tick to another line.
+pub data Row { position: Size, id: Text, result: Text, kind: Text }
 
 pub Row is fields.Fields
 
-pub view LineTable(lines: List<MarkedLine>, tolerance: Int, may_advise: Bool, on.advise: MarkedLine) {
+fn rows_of(lines: [MarkedLine]) -> List<Row> {
+  var rows = List<Row>(), copies = Map<Line, Int>()
+  for position, marked in lines {
+    edit copy_number = copies.get_or_insert(marked.line, 0)
+    copy_number += 1
+    rows.push(Row {
+      position,
+      id: "{marked.line} {copy_number}",
+      result: marked.outcome().label,
+      kind: marked.line.event().kind.label,
+    })
+  }
+
+  rows
+}
+
+fn can_be_appealed(marked: MarkedLine) -> Bool {
+  marked.outcome() != :correct and marked.appeal is none
+}
+
+pub view LineTable(
+  match_id: Text,
+  trainee_id: Text,
+  lines: List<MarkedLine>,
+  tolerance: Int,
+  may_appeal: Bool,
+  may_advise: Bool,
+  on.advise: MarkedLine,
+) {
   // Remarks go by the pairing, so an appeal changes none.
   live pairing = lines.map(it => it.line)
-  live rows = List.filled_by(lines.size, position => Row {
-    position,
-    result: lines[position].outcome().label,
-    kind: lines[position].line.event().kind.label,
-  })
-
+  live rows = rows_of(lines)
+  live may_pick = may_appeal and lines.any(can_be_appealed)
+  live has_appeals = lines.any(it => it.appeal is not none)
   live columns: List<data_table.Column> = [
     data_table.column("kind", "Event", sortable: false, filter: true),
     data_table.column("result", "Result", sortable: false, filter: true, cell_class: "card-top"),
     data_table.column("reference", "Reference", has_data: false),
     data_table.column("logged", "Logged", has_data: false),
     data_table.column("remark", "Remark", cell_class: "wrap", has_data: false),
-  ] + if may_advise { [data_table.actions_column("Advise")] } else { [] }
-  live table = data_table.table(@rows, row => "{row.position}", @columns)
+  ]
+    + (if @may_pick or @has_appeals {
+      [data_table.column("appeal", "Appeal", has_data: false)]
+    } else {
+      []
+    })
+    + (if may_advise { [data_table.actions_column("Advise")] } else { [] })
+  live table = data_table.table(@rows, row => row.id, @columns)
+  var ticked = Set<Text>()
+  live picked = @rows
+    .filter(row => @ticked.has(row.id))
+    .filter_map(row => lines.get(row.position))
+    .filter(can_be_appealed)
+  var appealing: List<Line>? = none
 
   <header>
     <h2>"Line by line"</h2>
     <data_table.Filter table={@table} field="result"/>
     <data_table.Filter table={@table} field="kind"/>
+    if @may_pick {
+      <button disabled={@picked.is_empty()} on.click={@appealing = @picked.map(it => it.line)}>
+        if @picked.is_empty() {
+          "Tick lines to appeal"
+        } else {
+          "Appeal {@picked.size.with_noun("line", "lines")}"
+        }
+      </button>
+    }
   </header>
   <data_table.Table table={@table} label="Line by line" class="lines">
     view cell(row, field) {
@@ -47,6 +95,11 @@ pub view LineTable(lines: List<MarkedLine>, tolerance: Int, may_advise: Bool, on
           logged={line.logged()}
           is_wrong={marked.outcome() is :wrong_player}
         />
+        "appeal" => if marked.appeal is some(state) {
+          <AppealBadge state={state}/>
+        } else if may_appeal and can_be_appealed(marked) {
+          <Tick ticked={edit @ticked} id={row.id} label="Pick {line.event().describe()}"/>
+        }
         "actions" => <button
           class="ghost icon small"
           aria-label="Advise on {line.event().describe()}"
@@ -60,16 +113,16 @@ pub view LineTable(lines: List<MarkedLine>, tolerance: Int, may_advise: Bool, on
     }
   </data_table.Table>
   if @table.page_count > 1 { <data_table.Footer table={@table}/> }
-}
-
-view TimeAndShirt(logged: Event?, is_wrong: Bool) {
-  if logged is some(event) {
-    <span class="time-and-shirt" class.wrong_player={is_wrong}>
-      <span class="clock">"{event.at}"</span>
-      " "
-      <ShirtNumber shirt={event.shirt}/>
-    </span>
-  } else {
-    <span class="muted">"—"</span>
+  if @appealing is some(appealing) {
+    <AppealDialog
+      match_id={match_id}
+      trainee_id={trainee_id}
+      lines={appealing}
+      on.sent={
+        @appealing = none
+        @ticked = Set()
+      }
+      on.cancel={@appealing = none}
+    />
   }
 }

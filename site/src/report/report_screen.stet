@@ -8,6 +8,7 @@ import ../layout { Shell }
 import ../mark_parts { KindBars, Scoreboard, is_past_due }
 import ../match_parts { BackLink, MatchFacts }
 import ./advice_panel { AdviceDialog, AdvicePanel, Topic }
+import ./appeal_table { AppealTable }
 import ./line_table { LineTable }
 import ./timeline { Timelines }
 
@@ -41,7 +42,10 @@ view ReportScreen(match_id: Text, trainee_id: Text) at "/reports/{match_id}/{tra
       "The reference list was corrected on {locale.date_time(at)}, after this log was handed in. These marks use the corrected list."
     </p>
   }
-  <Scoreboard tally={marks.tally(@report.lines)} lateness={marks.average_lateness(@report.lines.map(it => it.line))}/>
+  <Scoreboard
+    tally={marks.tally(@report.lines)}
+    lateness={marks.average_lateness(@report.lines.map(it => it.line))}
+  />
   <div class="main-and-side">
     <section>
       <AdvicePanel
@@ -57,6 +61,16 @@ view ReportScreen(match_id: Text, trainee_id: Text) at "/reports/{match_id}/{tra
       <KindBars kinds={marks.tally_by_kind(@report.lines)}/>
     </section>
   </div>
+  if not @report.appeals.is_empty() {
+    <section>
+      <AppealTable
+        match_id={match_id}
+        trainee_id={trainee_id}
+        listed={@report.appeals}
+        may_appeal={@report.may_appeal}
+      />
+    </section>
+  }
   <section>
     <Timelines
       lines={@report.lines}
@@ -67,8 +81,11 @@ view ReportScreen(match_id: Text, trainee_id: Text) at "/reports/{match_id}/{tra
   </section>
   <section>
     <LineTable
+      match_id={match_id}
+      trainee_id={trainee_id}
       lines={@report.lines}
       tolerance={@details.terms.tolerance}
+      may_appeal={@report.may_appeal}
       may_advise={@me.is_senior}
       on.advise={@topic = :line(value)}
     />

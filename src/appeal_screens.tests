@@ -1,0 +1,106 @@
+// Appealing and ruling, as people do them on the page.
+import test_tabs { BrowserTab, css }
+import server/scenarios { TestClient, becomes_true, wait }
+import ./appeals { LionsLog, anns_log, card, kick, lions_events, log_by, turnover }
+import ./main { play }
+import ./pairing { event_at }
+import ./reports { open_report, scoreboard, table_rows }
+
+with scenarios, test_tabs
+
+fn opened_by(reader: TestClient, log: LionsLog) -> BrowserTab {
+  open_report(reader, log.match_id, log.owner)
+}
+
+fn appeal_rows(tab: BrowserTab) -> List<Text> {
+  wait(2s)
+  table_rows(tab, ".appeals")
+}
+
+test "a trainee appeals two lines with one reason, and withdraws one" {
+  play(() => {
+    log = anns_log()
+    tab = opened_by(log.owner, log)
+    expect tab.count(css(".lines input")) == 4 and tab.is_disabled("Tick lines to appeal")
+    expect not tab.is_visible("Appeals")
+    tab.click("Pick Tackle by 6 at 1:00")
+    tab.click("Pick Tackle by 7 at 1:01")
+    tab.click("Appeal 2 lines")
+    tab.type("Your reason", " ")
+    tab.click("Send appeal")
+    expect tab.is_visible("Give your reason, in up to 2,000 characters.")
+    tab.type("Your reason", "They hit together.")
+    tab.click("Send appeal")
+    expect appeal_rows(tab) == [
+      "Tackle Wrong player | 1:00 6 | 1:00 7 | They hit together. | Waiting | Withdraw",
+      "Tackle Wrong player | 1:01 7 | 1:01 6 | They hit together. | Waiting | Withdraw",
+    ]
+
+    expect table_rows(tab, ".lines")[1..3] == [
+      "Tackle | Wrong player | 1:00 6 | 1:00 7 | On time. Perhaps the Tackle by 7 at 1:01 | Waiting",
+      "Tackle | Wrong player | 1:01 7 | 1:01 6 | On time. Perhaps the Tackle by 6 at 1:00 | Waiting",
+    ]
+
+    expect scoreboard(tab)[0] == "33%" and tab.count(css(".lines input")) == 2
+    tab.click("Withdraw the appeal of Tackle by 6 at 1:00")
+    expect appeal_rows(tab)
+      == ["Tackle Wrong player | 1:01 7 | 1:01 6 | They hit together. | Waiting | Withdraw"]
+    expect not tab.is_checked("Pick Tackle by 6 at 1:00")
+
+    desk = opened_by(log.sam, log)
+    expect appeal_rows(desk)
+      == ["Tackle Wrong player | 1:01 7 | 1:01 6 | They hit together. | Waiting"]
+    expect desk.count(css(".lines input")) == 0
+  })
+}
+
+test "a tick stays with its line when the list is corrected, and a line that has gone is refused" {
+  play(() => {
+    log = anns_log()
+    tab = opened_by(log.owner, log)
+    tab.click("Pick Kick by 10 at 2:00")
+    tab.click("Pick Turnover by 5 at 4:00")
+    log.add_to_list(event_at(10, :penalty, 1))
+    expect becomes_true(5s, () => scoreboard(tab)[0] == "28%")
+    tab.click("Appeal 2 lines")
+    expect tab.texts(css(".picked-lines li"))
+      == ["Missed Kick by 10 at 2:00", "Extra Turnover by 5 at 4:00"]
+
+    tab.type("Your reason", "A close call.")
+    log.add_to_list(turnover)
+    wait(2s)
+    tab.click("Send appeal")
+    expect tab.screen().contains("Your report has changed") and log.states().is_empty()
+    tab.click("Cancel")
+    expect tab.is_visible("Appeal 1 line")
+  })
+}
+
+test "a lost reply doesn't appeal a second, identical line" {
+  play(() => {
+    log = log_by("bo", anns_log().match_id, lions_events + [card, card])
+    tab = opened_by(log.owner, log)
+    tab.click(css(".lines tr:last-child input"))
+    tab.click("Appeal 1 line")
+    tab.type("Your reason", "It was shown.")
+    tab.set_network(:lost_reply(1))
+    tab.click("Send appeal")
+    wait(45s)
+    expect appeal_rows(tab) == ["Card Extra | — | 5:00 3 | It was shown. | Waiting | Withdraw"]
+    expect tab.is_disabled("Tick lines to appeal")
+  })
+}
+
+test "an appeal whose line has gone says so, and offers nothing" {
+  play(() => {
+    log = anns_log()
+    log.appeal([:extra(turnover)])
+    log.add_to_list(turnover)
+    for reader in [log.owner, log.sam] {
+      tab = opened_by(reader, log)
+      expect appeal_rows(tab)
+        == ["Turnover Extra | — | 4:00 5 | I couldn't see. | No longer applies"]
+      expect tab.count(css(".appeals :is(button, input)")) == 0
+    }
+  })
+}
