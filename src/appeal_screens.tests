@@ -2,8 +2,11 @@
 import test_tabs { BrowserTab, css }
 import server/scenarios { TestClient, becomes_true, wait }
 import ./appeals { LionsLog, anns_log, card, kick, lions_events, log_by, turnover }
+import ./excused { swapped_tackles }
 import ./main { play }
+import ./matches { senior }
 import ./pairing { event_at }
+import ./people
 import ./reports { open_report, scoreboard, table_rows }
 
 with scenarios, test_tabs
@@ -102,5 +105,80 @@ test "an appeal whose line has gone says so, and offers nothing" {
         == ["Turnover Extra | — | 4:00 5 | I couldn't see. | No longer applies"]
       expect tab.count(css(".appeals :is(button, input)")) == 0
     }
+  })
+}
+
+// ## Ruling
+
+const reply_field = "Your reply, which a rejection needs"
+
+test "a senior upholds all that's waiting at once, and the trainee sees the marks change" {
+  play(() => {
+    log = anns_log()
+    log.appeal(swapped_tackles)
+    wait(24h)
+    (desk, tab) = (opened_by(log.sam, log), opened_by(log.owner, log))
+    desk.click("Tick the 2 waiting")
+    desk.click("Uphold 2 appeals")
+    expect appeal_rows(tab) == [
+      "Tackle Wrong player | 1:00 6 | 1:00 7 | I couldn't see. | Upheld | Admin · Mar 2, 2027, 9:00 AM",
+      "Tackle Wrong player | 1:01 7 | 1:01 6 | I couldn't see. | Upheld | Admin · Mar 2, 2027, 9:00 AM",
+    ]
+
+    expect scoreboard(tab)[0] == "50%" and tab.count(css(".appeals :is(button, input)")) == 0
+    expect not desk.is_visible(reply_field)
+  })
+}
+
+test "a rejection needs a reply, and another senior's ruling stops the next press" {
+  play(() => {
+    (log, sue) = (anns_log(), senior("sue"))
+    log.appeal([:missed(kick), :extra(turnover)])
+    desk = opened_by(log.sam, log)
+    desk.click("Rule on Kick by 10 at 2:00")
+    desk.click("Rule on Turnover by 5 at 4:00")
+    desk.click("Reject 2 appeals")
+    expect desk.is_visible("A rejection needs a reply.")
+    desk.type(reply_field, "It's in plain view.")
+    desk.click("Reject 2 appeals")
+    expect appeal_rows(desk)[0]
+      .ends_with("| Rejected | It's in plain view. Admin · Mar 1, 2027, 9:00 AM")
+
+    desk.click("Rule on Kick by 10 at 2:00")
+    expect desk.value(reply_field) == ""
+    desk.type(reply_field, "Still no.")
+    log.rule(sue, log.report().appeals[..1], :uphold)
+    expect appeal_rows(desk)[0].ends_with("| Upheld | sue · Mar 1, 2027, 9:00 AM")
+    desk.click("Reject 1 appeal")
+    wait(2s)
+    expect log.states() == [some(:upheld), some(:rejected)]
+    desk.click("Reject 1 appeal")
+    expect appeal_rows(desk)[0].contains("| Rejected | Still no. Admin")
+  })
+}
+
+test "if one of the ticked appeals is withdrawn, the next press rules on none of them" {
+  play(() => {
+    log = anns_log()
+    log.appeal(swapped_tackles)
+    desk = opened_by(log.sam, log)
+    desk.click("Tick the 2 waiting")
+    log.withdraw(log.report().appeals[0])
+    wait(2s)
+    desk.click("Uphold 1 appeal")
+    wait(2s)
+    expect log.states() == [some(:waiting)]
+  })
+}
+
+test "a senior's own report lets them appeal and withdraw, but not rule" {
+  play(() => {
+    log = anns_log()
+    log.appeal([:missed(kick)])
+    log.sam.send(Server.people.set_role(log.owner_id, :senior))
+    tab = opened_by(log.owner, log)
+    expect tab.is_visible("Withdraw the appeal of Kick by 10 at 2:00")
+    expect tab.is_visible("Pick Turnover by 5 at 4:00")
+    expect tab.count(css(".appeals input")) == 0 and not tab.is_visible("Tick the 1 waiting")
   })
 }

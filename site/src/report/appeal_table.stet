@@ -6,6 +6,8 @@ import ../../../src/appeals
 import ../../../src/reports { ShownAppeal }
 import ../event_parts { TimeAndShirt }
 import ../mark_parts { AppealBadge }
+import ./ruling_form { RulingForm }
+import ./tick { Tick }
 
 pub data AppealRow { position: Size, id: Text, kind: Text }
 
@@ -16,6 +18,7 @@ pub view AppealTable(
   trainee_id: Text,
   listed: List<ShownAppeal>,
   may_appeal: Bool,
+  may_rule: Bool,
 ) {
   live rows = List.filled_by(listed.size, position => AppealRow {
     position,
@@ -23,17 +26,25 @@ pub view AppealTable(
     kind: listed[position].line.event().kind.label,
   })
 
-  live columns = [
+  live columns: List<data_table.Column> = [
     data_table.column("kind", "Event", sortable: false),
     data_table.column("reference", "Reference", has_data: false),
     data_table.column("logged", "Logged", has_data: false),
     data_table.column("reason", "Reason", cell_class: "wrap", has_data: false),
     data_table.column("state", "State", cell_class: "card-top", has_data: false),
     data_table.column("ruling", "Ruling", cell_class: "wrap", has_data: false),
-  ]
+  ] + if may_rule { [data_table.actions_column("Rule on")] } else { [] }
   live table = data_table.table(@rows, row => row.id, @columns)
+  live waiting = listed.filter(it => it.state == :waiting).map(it => it.id)
+  var ticked = Set<Text>()
+  live picked = listed.filter(it => @ticked.has(it.id) and it.state is not none)
 
-  <header><h2>"Appeals"</h2></header>
+  <header>
+    <h2>"Appeals"</h2>
+    if may_rule and not @waiting.is_empty() {
+      <button on.click={@ticked = Set.of(@waiting)}>"Tick the {@waiting.size} waiting"</button>
+    }
+  </header>
   <data_table.Table table={@table} label="Appeals" class="appeals">
     view cell(row, field) {
       appeal = listed.get(row.position) else return
@@ -47,6 +58,9 @@ pub view AppealTable(
         />
         "reason" => <p class="appeal-text">{appeal.reason}</p>
         "state" => <AppealBadge state={appeal.state}/>
+        "actions" => if appeal.state is not none {
+          <Tick ticked={edit @ticked} id={appeal.id} label="Rule on {line.event().describe()}"/>
+        }
         else => if appeal.ruling is some(ruling) {
           <p class="appeal-text">
             if ruling.reply is some(reply) { "{reply} " }
@@ -66,5 +80,13 @@ pub view AppealTable(
   </data_table.Table>
   if @table.page_count > 1 {
     <data_table.Footer table={@table} label="Pages of appeals"/>
+  }
+  if may_rule and not @picked.is_empty() {
+    <RulingForm
+      match_id={match_id}
+      trainee_id={trainee_id}
+      picked={@picked}
+      on.ruled={@ticked = Set()}
+    />
   }
 }

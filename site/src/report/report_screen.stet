@@ -67,6 +67,7 @@ view ReportScreen(match_id: Text, trainee_id: Text) at "/reports/{match_id}/{tra
         match_id={match_id}
         trainee_id={trainee_id}
         listed={@report.appeals}
+        may_rule={@report.may_rule}
         may_appeal={@report.may_appeal}
       />
     </section>
