@@ -78,6 +78,6 @@ Appeals:
 - A ruling can be changed, and the new one replaces it, reply and all. It's refused if the appeal has changed since that senior saw it, even if it was changed back.
 - An upheld appeal makes its line "Excused", which is neither correct nor a mistake. An excused pair still counts in the average timing, and no remark changes.
 - The report shows each appeal with its line, reason and state, and the latest ruling's reply, senior and date.
-- The desk lists the logs with waiting appeals, with how many, longest wait first. A trainee's card for the match counts those waiting, upheld and rejected.
+- The desk lists the logs with waiting appeals, with how many, longest wait first. That goes by when the oldest one that's waiting was made. A senior's own log is listed too. A trainee's card for the match counts those waiting, upheld and rejected.
 - An appeal belongs to its line's exact contents: the time, kind and shirt on each side. While the report has no such line, it "No longer applies". It then changes no count, isn't waiting, and can't be ruled on or withdrawn. If the line comes back, it applies again as it stood.
 - Identical lines each need their own appeal. If fewer such lines are left than appeals, the oldest appeals apply. So withdrawing one of those hands its line to the next oldest.

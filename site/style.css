@@ -129,6 +129,7 @@ dialog .unsaved { position: static; max-height: none }
 .match-card .tally-bar { position: relative }
 .cover { color: inherit; font-weight: 600; text-decoration: none }
 .cover::after { content: ""; position: absolute; inset: 0 }
+.queues { display: grid; gap: 2rem; grid-template-columns: minmax(0, 1fr) }
 .waiting > li { position: relative; flex-wrap: nowrap }
 .waiting small { white-space: normal }
 .waiting time { white-space: nowrap }

@@ -2,7 +2,7 @@
 import test_tabs { BrowserTab, css }
 import server/scenarios { TestClient, becomes_true, wait }
 import ./appeals { LionsLog, anns_log, card, kick, lions_events, log_by, turnover }
-import ./excused { swapped_tackles }
+import ./excused { excuse, swapped_tackles }
 import ./main { play }
 import ./matches { senior }
 import ./pairing { event_at }
@@ -180,5 +180,54 @@ test "a senior's own report lets them appeal and withdraw, but not rule" {
     expect tab.is_visible("Withdraw the appeal of Kick by 10 at 2:00")
     expect tab.is_visible("Pick Turnover by 5 at 4:00")
     expect tab.count(css(".appeals input")) == 0 and not tab.is_visible("Tick the 1 waiting")
+  })
+}
+
+// ## The home screens
+
+fn appealed_logs(desk: BrowserTab) -> Text {
+  wait(2s)
+  desk.texts(css(".appealed :is(a, small, .badge)")).join(", ")
+}
+
+test "the desk lists the logs whose appeals are waiting, by the oldest that still is" {
+  play(() => {
+    ann = anns_log()
+    bo = log_by("bo", ann.match_id, [card])
+    bo.appeal([:extra(card)])
+    wait(1h)
+    ann.appeal(swapped_tackles)
+    wait(1h)
+    bo.appeal([:missed(kick)])
+    wait(61m)
+    desk = ann.sam.open_tab("/")
+    expect appealed_logs(desk)
+      == "bo, Lions · 3 hours ago, 2 appeals, ann, Lions · 2 hours ago, 2 appeals"
+    bo.add_to_list(card)
+    expect appealed_logs(desk)
+      == "ann, Lions · 2 hours ago, 2 appeals, bo, Lions · 1 hour ago, 1 appeal"
+    bo.rule(bo.sam, bo.report().appeals[1..], :reject, "No.")
+    ann.rule(ann.sam, ann.report().appeals, :uphold)
+    expect appealed_logs(desk) == "" and not desk.is_visible("Waiting for a ruling")
+
+    bo.take_back_from_list(card)
+    expect appealed_logs(desk) == "bo, Lions · 3 hours ago, 1 appeal"
+    desk.click(css(".appealed a"))
+    expect desk.is_visible("Tick the 1 waiting")
+  })
+}
+
+test "a trainee's card counts their appeals, apart from those that no longer apply" {
+  play(() => {
+    log = anns_log()
+    excuse(log, swapped_tackles)
+    log.appeal([:missed(kick), :extra(turnover)])
+    log.rule(log.sam, log.report().appeals[3..], :reject, "No.")
+    tab = log.owner.open_tab("/")
+    expect tab.texts(css(".finished .badge"))
+      == ["1 appeal waiting", "2 appeals upheld", "1 appeal rejected"]
+    log.add_to_list(turnover)
+    wait(2s)
+    expect tab.texts(css(".finished .badge")) == ["1 appeal waiting", "2 appeals upheld"]
   })
 }

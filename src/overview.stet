@@ -1,6 +1,6 @@
 // What each kind of person sees first.
 import server/backend { User }
-import ../share/marks { Tally, tally }
+import ../share/marks { AppealState, Tally, tally }
 import ./access
 import ./account
 import ./logs { Status, status_of }
@@ -27,6 +27,7 @@ pub data Assignment {
   status: Status,
   tally: Tally? = none,
   advice_count: Int = 0,
+  appeal_counts: List<(AppealState, Int)> = [],
 }
 
 fn assignment(db: State, user: User, id: Str, game: Match) -> Assignment {
@@ -35,6 +36,8 @@ fn assignment(db: State, user: User, id: Str, game: Match) -> Assignment {
   if reports.marked(db, user, id, user.id) is some(lines) {
     result.tally = tally(lines)
     result.advice_count = access.own_advice_count(db, user, id)
+    result.appeal_counts =
+      AppealState.all.map(its_state => (its_state, lines.count(it => it.appeal == its_state)))
   }
 
   result
@@ -42,11 +45,19 @@ fn assignment(db: State, user: User, id: Str, game: Match) -> Assignment {
 
 pub data DeskMatch { game: ShownMatch, event_count: Int, logging: Int, handed_in: Int }
 
-// A locked log that has no advice yet.
+// A locked log that's waiting for a senior.
 pub data Waiting { match_id: Text, title: Text, trainee_id: Text, trainee: Text, since: Moment }
 
-// The newest match comes first, and so does the log that has waited longest.
-pub data Desk { matches: List<DeskMatch> = [], waiting: List<Waiting> = [] }
+// `log.since` is when the oldest of its waiting appeals was made.
+pub data Appealed { log: Waiting, count: Int }
+
+// `waiting` has the logs with no advice yet. The newest match comes first, and so does the log that
+// has waited longest.
+pub data Desk {
+  matches: List<DeskMatch> = [],
+  waiting: List<Waiting> = [],
+  appealed: List<Appealed> = [],
+}
 
 fn desk(db: State, user: User) -> Desk {
   var result = Desk {}
@@ -61,18 +72,20 @@ fn desk(db: State, user: User) -> Desk {
 
     for (trainee_id, log) in its_logs {
       since = log.handed_in_at else continue
-      if not access.advice_on(db, user, id, trainee_id).is_empty() { continue }
       trainee = account.name_of(db, trainee_id)
-      result.waiting.push(Waiting {
-        match_id: id,
-        title: game.details.title,
-        trainee_id,
-        trainee,
-        since,
-      })
+      listed = Waiting { match_id: id, title: game.details.title, trainee_id, trainee, since }
+      if access.advice_on(db, user, id, trainee_id).is_empty() { result.waiting.push(listed) }
+      appeal_times = reports.waiting_since(db, user, id, trainee_id)
+      if appeal_times.min() is some(oldest) {
+        result.appealed.push(Appealed {
+          log: Waiting { ..listed, since: oldest },
+          count: appeal_times.size,
+        })
+      }
     }
   }
 
   result.waiting.sort_by(it => it.since)
+  result.appealed.sort_by(it => it.log.since)
   result
 }

@@ -95,6 +95,17 @@ fn shown_appeals(db: State, appeals: [(Text, Appeal)], lines: [Line]) -> List<Sh
   })
 }
 
+// When each of a locked log's waiting appeals was made.
+pub fn waiting_since(db: State, user: User, match_id: Str, trainee_id: Str) -> List<Moment> {
+  appeals =
+    access.appeals_on(db, user, match_id, trainee_id) else panic("its reader may see its appeals")
+
+  // The desk asks about every log, so this marks only those that it has to.
+  if appeals.all(it => it.1.ruling is not none) { return [] }
+  lines = lined_up(db, user, match_id, trainee_id) else panic("its reader may see both lists")
+  shown_appeals(db, appeals, lines).filter(it => it.state == :waiting).map(it => it.made_at)
+}
+
 pub data Report {
   game: ShownMatch,
   trainee: Text,

@@ -1,4 +1,4 @@
-// The desk: every match, and the logs that are waiting for advice.
+// The desk: every match, and the logs that are waiting for a ruling or for advice.
 import avatar { Avatar }
 import icons { Icon }
 import widgets/relative_time { RelativeTime }
@@ -21,13 +21,27 @@ pub view SeniorHome(desk: Desk) {
         for listed in desk.matches key listed.game.id { <MatchCard listed={listed}/> }
       </ul>
     </section>
-    <section>
-      <h2>"Waiting for advice"</h2>
-      if desk.waiting.is_empty() { <p class="empty">"No log is waiting."</p> }
-      <ul class="list waiting">
-        for log in desk.waiting key (log.match_id, log.trainee_id) { <WaitingRow log={log}/> }
-      </ul>
-    </section>
+    <div class="queues">
+      if not desk.appealed.is_empty() {
+        <section>
+          <h2>"Waiting for a ruling"</h2>
+          <ul class="list waiting appealed">
+            for it in desk.appealed key (it.log.match_id, it.log.trainee_id) {
+              <WaitingRow log={it.log}>
+                <span class="badge primary">{it.count.with_noun("appeal", "appeals")}</span>
+              </WaitingRow>
+            }
+          </ul>
+        </section>
+      }
+      <section>
+        <h2>"Waiting for advice"</h2>
+        if desk.waiting.is_empty() { <p class="empty">"No log is waiting."</p> }
+        <ul class="list waiting">
+          for log in desk.waiting key (log.match_id, log.trainee_id) { <WaitingRow log={log}/> }
+        </ul>
+      </section>
+    </div>
   </div>
 }
 
@@ -53,12 +67,13 @@ view MatchCard(listed: DeskMatch) {
   </li>
 }
 
-view WaitingRow(log: Waiting) {
+view WaitingRow(log: Waiting, children: view()) {
   <li>
     <Avatar name={log.trainee}/>
     <div>
       <a class="cover" href="/reports/{log.match_id}/{log.trainee_id}">{log.trainee}</a>
       <small>"{log.title} · " <RelativeTime at={log.since} is_past={true}/></small>
     </div>
+    children()
   </li>
 }

@@ -79,6 +79,9 @@ view FinishedCard(trainee_id: Text, assignment: Assignment) {
             "{assignment.advice_count.with_noun("note", "notes")} of advice"
           </span>
         }
+        for (state, count) in assignment.appeal_counts if count > 0 key state {
+          <span class="badge">"{count.with_noun("appeal", "appeals")} {state.name}"</span>
+        }
       </h3>
       <MatchFacts details={@game.details}/>
     </div>
