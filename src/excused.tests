@@ -1,7 +1,7 @@
 // What appeals do to the marks, on every screen that shows them.
 import calls { Edit }
 import test_tabs { css }
-import server/scenarios { kill, start }
+import server/scenarios { becomes_true, kill, start }
 import ../share/marks { Line, Tally }
 import ./appeals { LionsLog, anns_log, card, kick, lions_events, log_by, turnover }
 import ./former_seniors { spell_as }
@@ -68,8 +68,8 @@ test "excused lines show in the counts, the bars, the timelines and the filter" 
     tab.click(css("section > header button", text: "Result"))
     tab.click(css("label", showing: "Excused"))
     expect table_rows(tab, ".lines") == [
-      "Tackle | Excused | 1:00 6 | 1:00 7 | On time. Perhaps the Tackle by 7 at 1:01",
-      "Tackle | Excused | 1:01 7 | 1:01 6 | On time. Perhaps the Tackle by 6 at 1:00",
+      "Tackle | Excused | 1:00 6 | 1:00 7 | On time. Perhaps the Tackle by 7 at 1:01 | Upheld",
+      "Tackle | Excused | 1:01 7 | 1:01 6 | On time. Perhaps the Tackle by 6 at 1:00 | Upheld",
     ]
 
     tab.visit("/")
@@ -78,6 +78,22 @@ test "excused lines show in the counts, the bars, the timelines and the filter" 
     expect scoreboard(tab) == ["50%", "2", "0", "1", "1", "2", "On time"]
     expect table_rows(log.sam.open_tab("/matches/{log.match_id}"), ".standings")
       == ["ann | Handed in Mar 1 | 50% | 0 | 1 | 1 | 2 | Waiting"]
+  })
+}
+
+test "“Mistakes only” hides the correct and excused lines, on the timelines alone" with test_tabs {
+  play(() => {
+    log = anns_log()
+    log.appeal(swapped_tackles)
+    tab = open_report(log.owner, log.match_id, log.owner)
+    expect not tab.is_checked("Mistakes only") and tab.count(css(".marker")) == 10
+    tab.click("Mistakes only")
+    expect tab.texts(css(".marker text")).join(" ") == "TK 6 TK 7 KI 10 TK 7 TK 6 TO 5"
+    log.rule(log.sam, log.report().appeals, :uphold)
+    expect becomes_true(5s, () => tab.texts(css(".marker text")).join(" ") == "KI 10 TO 5")
+    expect tab.count(css(".pair")) == 0 and table_rows(tab, ".lines").size == 6
+    tab.click("Mistakes only")
+    expect tab.count(css(".marker")) == 10
   })
 }
 

@@ -12,13 +12,18 @@ const ruler_height = 18
 
 pub view Timelines(lines: List<MarkedLine>, terms: Terms, notes: List<Note>, log_name: Text) {
   var minutes_each = if terms.to_minute - terms.from_minute > 30 { 15 } else { 5 }
-  live drawn = staves(lines, terms, @minutes_each)
+  var is_mistakes_only = false
+  live shown = lines.filter(it => not (@is_mistakes_only and it.outcome() is :correct | :excused))
+  live drawn = staves(@shown, terms, @minutes_each)
 
   <header>
     <h2>"Both timelines"</h2>
     <ul class="legend">
       for outcome in Outcome.all { <li class={outcome.name}>{outcome.label}</li> }
     </ul>
+    <label>
+      <input type="checkbox" role="switch" checked={edit @is_mistakes_only}/>"Mistakes only"
+    </label>
     <div class="segmented" role="group" aria-label="Minutes to a row">
       for minutes in [2, 5, 15] {
         <button aria-pressed={minutes == @minutes_each} on.click={@minutes_each = minutes}>
