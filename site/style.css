@@ -108,6 +108,13 @@ dialog .unsaved { position: static; max-height: none }
 .advice { display: grid; gap: .75rem; padding: 0; list-style: none }
 .advice > li { display: grid; gap: .4rem; margin: 0; padding: .8rem 1rem; border-radius: calc(var(--radius) * 1.5); background: var(--muted) }
 .advice-text { max-width: none; white-space: pre-line; overflow-wrap: anywhere }
+.advice:not(:has(li)) { margin: 0 }
+
+/* With no advice, its panel is one line, and the bars by kind spread out under it. */
+.no-advice { flex: 1; max-width: none; margin: 0 }
+header:has(> .no-advice) > h2 { flex: none }
+.main-and-side:has(.no-advice) { grid-template-columns: minmax(0, 1fr); gap: 1rem }
+.main-and-side:has(.no-advice) .kind-bars { grid-template-columns: repeat(auto-fill, minmax(17rem, 1fr)); column-gap: 2.5rem }
 
 /* Appeals */
 .picked-lines { display: grid; gap: .35rem; max-height: 30dvh; overflow-y: auto; padding: 0; list-style: none }

@@ -16,6 +16,8 @@ test "a senior gives, edits and removes advice, and the trainee sees it arrive" 
     id = opened(sam)
     handed_in(ann, id, shaky_log())
     (desk, trainee) = (open_report(sam, id, ann), open_report(ann, id, ann))
+    expect trainee.texts(css("header > .no-advice")) == ["None yet"]
+      and trainee.count(css(".empty")) == 0
     desk.click("Advise on Foul by 4 at 2:30")
     desk.type("Your advice", "Wait for the whistle.")
     desk.click("Save advice")
@@ -28,6 +30,7 @@ test "a senior gives, edits and removes advice, and the trainee sees it arrive" 
     )
     expect trainee.attribute(css(".stave:first-child .flag"), "x") == "50%"
       and trainee.count(css(".flag")) == 1
+    expect not trainee.is_visible("None yet")
     expect not trainee.is_visible("Add advice") and trainee.count(css(".advice button")) == 0
 
     desk.click(css(".advice li:last-child button", text: "Remove"))

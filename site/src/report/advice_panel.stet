@@ -17,19 +17,11 @@ pub view AdvicePanel(
 ) {
   <header>
     <h2>"Advice"</h2>
+    if notes.is_empty() { <p class="no-advice muted">"None yet"</p> }
     if may_advise {
       <button class="primary" on.click={on.advise()}>"Add advice"</button>
     }
   </header>
-  if notes.is_empty() {
-    <p class="empty">
-      if may_advise {
-        "Nobody has given advice on this log yet."
-      } else {
-        "When a senior adds advice, it will appear here."
-      }
-    </p>
-  }
   <ul class="advice" tabindex="-1">
     for given in notes {
       <AdviceItem match_id={match_id} trainee_id={trainee_id} given={given}/>
