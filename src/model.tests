@@ -4,11 +4,13 @@
 import calls { Edit, Seen }
 import server/scenarios { TestClient, kill, start }
 import ../share/events { Entry, Event }
-import ../share/marks { Outcome, Tally }
+import ../share/marks { AppealState, Line, Outcome, Tally }
 import ./account { id_of, joined, signed_in }
+import ./appeals { Verdict, as_seen }
 import ./logs { started }
 import ./main { play }
 import ./matches { derby, seen_match }
+import ./overview
 import ./pairing { event_at }
 import ./people
 import ./references { numbered }
@@ -36,17 +38,31 @@ fn Sample.fits(self) -> Bool { @second <= 600 and not @is_lineout }
 
 type Change = add(Sample) | change_last(Sample) | remove_first
 
+type Pick = Int where 0 <= it < 6
+
+// One or two of the items, counting round from the first.
+fn picked<T: Copy + Owned>(items: [T], pick: Pick, also: Pick?) -> List<T> {
+  if items.is_empty() { return [] }
+  [some(pick), also].filter_map(it => some(items[try it % items.size]))
+}
+
+// The owner appeals and withdraws. A ruling is by Ann or Bo, whatever their role, or else by Sam.
+type Move = appeal(Pick, Pick?) | withdraw(Pick) | rule(Trainee?, Verdict, Pick, Pick?)
+
 type Step =
   | correct(Change)
   | begin(Trainee)
   | write(Trainee, Change)
   | hand_in(Trainee)
   | give_role(Trainee, Role)
+  | on_report(Trainee, Move)
   | close
   | reopen
   | crash
 
 type Steps = List<Step> where it.size <= 12
+
+data ModelAppeal { line: Line, state: AppealState = :waiting }
 
 data ModelLog {
   entries: List<Entry> = [],
@@ -54,6 +70,7 @@ data ModelLog {
   is_locked: Bool = false,
   role: Role = :trainee,
   was_senior: Bool = false,  // now or earlier
+  appeals: List<ModelAppeal> = [],
 }
 
 data Model { reference: List<Entry>, logs: List<ModelLog>, is_open: Bool = true }
@@ -102,6 +119,15 @@ fn Model.follow(edit self, step: Step, new_id: Int) -> Bool {
       log.role = role
       if role != :trainee { log.was_senior = true }
     }
+    :on_report(who, move) => {
+      if move is :rule(some(judge), _, _, _)
+          and (judge == who or @logs[Int(judge)].role is :trainee) {
+        return false
+      }
+
+      lines = lines_by_hand(@reference, @logs[Int(who)].entries)
+      return @logs[Int(who)].follow(move, lines)
+    }
     :close => @is_open = false
     :reopen => @is_open = true
     :crash => {}
@@ -114,21 +140,74 @@ fn in_order(entries: [Entry]) -> List<Event> {
   entries.map(it => it.event).sorted_by(it => (it.at.seconds, it.shirt))
 }
 
-// Crosses the entries off one at a time, as the brief says. Gives what became of each reference
-// event, in order, and then an extra for each entry that's left.
-fn outcomes_by_hand(reference: [Entry], log: [Entry]) -> List<Outcome> {
-  var outcomes = List<Outcome>(), unused = in_order(log)
+// Crosses the entries off one at a time, as the brief says. Gives a line for each reference event,
+// in order, and then an extra for each entry that's left.
+fn lines_by_hand(reference: [Entry], log: [Entry]) -> List<Line> {
+  var lines = List<Line>(), unused = in_order(log)
   for event in in_order(reference) {
     found = unused.find_where(
       it => it.kind == event.kind and (it.at.seconds - event.at.seconds).abs() <= 3
     )
-    outcomes.push(match found {
-      none => :missed
-      some(j) => if unused.remove(j).shirt == event.shirt { :correct } else { :wrong_player }
-    })
+    lines.push(if found is some(j) { :paired(event, unused.remove(j)) } else { :missed(event) })
   }
 
-  outcomes + List.filled(unused.size, Outcome.extra)
+  lines + unused.map(entry => Line.extra(entry))
+}
+
+fn copies(line: Line, lines: [Line]) -> Int { lines.count(it => it == line) }
+
+// The first of several identical lines has the oldest of their appeals, and so on.
+fn outcomes_by_hand(reference: [Entry], log: ModelLog) -> List<Outcome> {
+  lines = lines_by_hand(reference, log.entries)
+  List.filled_by(lines.size, i => {
+    its_appeals = log.appeals.filter(it => it.line == lines[i])
+    if its_appeals.get(copies(lines[i], lines[..i]))?.state == :upheld { return :excused }
+    match lines[i] {
+      :paired(event, entry) => if event.shirt == entry.shirt { :correct } else { :wrong_player }
+      :missed(_) => :missed
+      :extra(_) => :extra
+    }
+  })
+}
+
+// Each appeal's state, or none if it no longer applies.
+fn ModelLog.states(self, lines: [Line]) -> List<AppealState?> {
+  appealed = @appeals.map(it => it.line)
+  List.filled_by(appealed.size, i => {
+    older = copies(appealed[i], appealed[..i])
+    if older < copies(appealed[i], lines) { some(@appeals[i].state) } else { none }
+  })
+}
+
+// Returns whether the move is allowed, for someone who may make such moves.
+fn ModelLog.follow(edit self, move: Move, lines: [Line]) -> Bool {
+  if not @is_locked { return false }
+  states = @states(lines)
+  match move {
+    :appeal(pick, also) => {
+      wanted = picked(lines, pick, also)
+      appealed = @appeals.map(it => it.line) + wanted
+      for line in wanted {
+        if line is :paired(event, entry) and event.shirt == entry.shirt { return false }
+        if copies(line, appealed) > copies(line, lines) { return false }
+      }
+
+      @appeals.extend(wanted.map(line => ModelAppeal { line }))
+    }
+    :withdraw(pick) => {
+      if picked(states, pick, none) != [some(:waiting)] { return false }
+      _ = @appeals.remove(pick % states.size)
+    }
+    :rule(_, verdict, pick, also) => {
+      positions = picked(List.filled_by(states.size, i => i), pick, also)
+      if positions.is_empty() or positions.any(i => states[i] is none) { return false }
+      for i in positions {
+        @appeals[i].state = if verdict is :uphold { :upheld } else { :rejected }
+      }
+    }
+  }
+
+  true
 }
 
 fn counted(outcomes: [Outcome]) -> Tally {
@@ -137,13 +216,14 @@ fn counted(outcomes: [Outcome]) -> Tally {
     wrong_player: outcomes.count(it => it is :wrong_player),
     missed: outcomes.count(it => it is :missed),
     extra: outcomes.count(it => it is :extra),
+    excused: outcomes.count(it => it is :excused),
   }
 }
 
 // Each event of the list has a row, with one outcome from each locked log. The most mistakes come
 // first.
 fn Model.hardest_events(self) -> List<EventResult> {
-  marked = @logs.filter(it => it.is_locked).map(it => outcomes_by_hand(@reference, it.entries))
+  marked = @logs.filter(it => it.is_locked).map(it => outcomes_by_hand(@reference, it))
   if marked.is_empty() { return [] }
   events = in_order(@reference)
   List
@@ -175,6 +255,8 @@ fn Desk.send(self, step: Step, seen: Model, new_id: Int) -> Bool {
       @trainees[Int(who)].post_call(Server.logs.hand_in(id, Seen.of(seen.logs[Int(who)].entries)))
     :give_role(who, role) =>
       @sam.post_call(Server.people.set_role(id_of(@trainees[Int(who)]), role))
+    :on_report(who, move) =>
+      @send_move(@trainees[Int(who)], move, seen.reference, seen.logs[Int(who)])
     :close => @sam.post_call(Server.matches.close(seen_match(@sam, id)))
     :reopen => @sam.post_call(Server.matches.open(seen_match(@sam, id)))
     :crash => {
@@ -228,9 +310,36 @@ fn Desk.send_change(
   }
 }
 
+fn Desk.send_move(
+  self,
+  owner: TestClient,
+  move: Move,
+  reference: [Entry],
+  log: ModelLog,
+) -> scenarios.Reply {
+  (id, owner_id) = (@match_id, id_of(owner))
+  shown = if log.is_locked { owner.send(Server.reports.one(id, owner_id)).appeals } else { [] }
+  match move {
+    :appeal(pick, also) => {
+      lines = picked(lines_by_hand(reference, log.entries), pick, also)
+      owner.post_call(Server.appeals.make(id, owner_id, lines, "A close call."))
+    }
+    :withdraw(pick) => {
+      appeal_id = picked(shown, pick, none).first()?.id else "absent"
+      owner.post_call(Server.appeals.withdraw(id, owner_id, appeal_id))
+    }
+    :rule(judge, verdict, pick, also) => {
+      client = if judge is some(who) { @trainees[Int(who)] } else { @sam }
+      seen = as_seen(picked(shown, pick, also))
+      client.post_call(Server.appeals.rule(id, owner_id, seen, verdict, "I've looked."))
+    }
+  }
+}
+
 fn Desk.check_shows(self, model: Model) {
   expect @sam.send(Server.references.list(@match_id)) == model.reference
   expect @sam.send(Server.standings.of_match(@match_id)).events == model.hardest_events()
+  :senior(home) = @sam.send(Server.overview.home()) else never
   for i, trainee in @trainees {
     log = model.logs[i]
     if log.role is :trainee {
@@ -241,8 +350,12 @@ fn Desk.check_shows(self, model: Model) {
 
     report = Server.reports.one(@match_id, id_of(trainee))
     if log.is_locked {
-      expect marks.tally(trainee.send(report).lines)
-        == counted(outcomes_by_hand(model.reference, log.entries))
+      shown = trainee.send(report)
+      expect marks.tally(shown.lines) == counted(outcomes_by_hand(model.reference, log))
+      states = log.states(lines_by_hand(model.reference, log.entries))
+      expect shown.appeals.map(it => it.state) == states
+      expect home.appealed.filter(it => it.log.trainee == shown.trainee).map(it => it.count)
+        == [states.count(it => it == :waiting)].filter(count => count > 0)
     } else {
       expect trainee.send(report) fails e and e.kind is :not_found
     }
@@ -312,4 +425,52 @@ test "a spell as a senior ends an unfinished log, and leaves a locked one and it
     :hand_in(:bo),
     :correct(:change_last(:other_player)),
   ])
+}
+
+// ## Appeals
+
+// Both hand in. Ann has a wrong player, a correct event and two identical extras, and Bo a miss.
+fn both_hand_in() -> List<Step> {
+  [
+    :write(:ann, :add(:other_player)),
+    :write(:ann, :add(:later)),
+    :write(:ann, :add(:later)),
+    :hand_in(:ann),
+    :begin(:bo),
+    :write(:bo, :add(:later)),
+    :hand_in(:bo),
+  ]
+}
+
+// Most of these are about Ann's report, so that they build on each other.
+type LaterStep = by_ann(Move) | by_sam(Verdict, Pick) | correct(Change) | other(Step)
+type LaterSteps = List<LaterStep> where it.size <= 12
+
+test "appeals and rulings agree with the plain model, as the list is corrected" (steps: LaterSteps)
+    with scenarios {
+  set_time_limit(5m)
+  check_agrees(
+    both_hand_in() + [Step.on_report(:ann, :appeal(0, 2))] + steps.map(step => match step {
+      :by_ann(move) => Step.on_report(:ann, move)
+      :by_sam(verdict, pick) => Step.on_report(:ann, :rule(none, verdict, pick, none))
+      :correct(change) => Step.correct(change)
+      :other(any_step) => any_step
+    })
+  )
+}
+
+test "withdrawing the older of two appeals hands the one line that's left to the newer"
+    with scenarios {
+  check_agrees(
+    both_hand_in() + [
+      Step.on_report(:ann, :appeal(2, 3)),
+      :give_role(:bo, :senior),
+      :on_report(:ann, :rule(:bo, :uphold, 1, none)),
+      :correct(:add(:later)),
+      :on_report(:ann, :rule(:bo, :reject, 0, 1)),
+      :on_report(:ann, :withdraw(0)),
+      :on_report(:ann, :appeal(3, none)),
+      :crash,
+    ]
+  )
 }
