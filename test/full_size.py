@@ -1,5 +1,5 @@
 #!/usr/bin/env python3
-"""Runs the longest lists that are allowed through the built server, and restarts it."""
+"""Runs the longest lists and the most appeals through the built server, and restarts it."""
 import contextlib
 import json
 import os
@@ -12,6 +12,7 @@ import urllib.request
 
 PASSWORD = "a-password"
 EVENT_COUNT = 1000
+LONGEST_TEXT = "\N{RUGBY FOOTBALL}" * 2000
 
 
 def wait_for(find):
@@ -83,15 +84,27 @@ def opened(senior):
     return match_id
 
 
-def hand_in(trainee, match_id):
+def shaky_log():
     """Of every ten entries, one is too late and another has the wrong shirt."""
-    entries = [
+    return [
         entry(n, delay=5 if n % 10 == 0 else 3, shirt=4 if n % 10 == 1 else 9)
         for n in range(EVENT_COUNT)
     ]
+
+
+def hand_in(trainee, match_id, entries):
     trainee.call("logs/start", match_id=match_id)
     trainee.call("logs/add", match_id=match_id, entries=entries)
     trainee.call("logs/hand_in", match_id=match_id, seen=entries)
+
+
+def excuse_everything(trainee, senior, **log):
+    """Appeals every line at once, and upholds them all at once."""
+    lines = [marked["line"] for marked in trainee.call("reports/one", **log)["lines"]]
+    trainee.call("appeals/make", **log, lines=lines, reason=LONGEST_TEXT)
+    appeals = senior.call("reports/one", **log)["appeals"]
+    seen = [{"id": appeal["id"], "ruling_count": 0} for appeal in appeals]
+    senior.call("appeals/rule", **log, seen=seen, verdict="uphold", reply=LONGEST_TEXT)
 
 
 def main():
@@ -100,14 +113,26 @@ def main():
             sam = signed_in("sam@example.com")
             ann = invited(sam, log)
             match_id = opened(sam)
-            hand_in(ann, match_id)
+            hand_in(ann, match_id, shaky_log())
 
         with server(folder):
             [standing] = sam.call("standings/of_match", match_id=match_id)["logs"]
-            expected = {"correct": 800, "wrong_player": 100, "missed": 100, "extra": 100}
+            expected = {"correct": 800, "wrong_player": 100, "missed": 100, "extra": 100, "excused": 0}
             assert standing["tally"] == expected, standing
             report = ann.call("reports/one", match_id=match_id, trainee_id=standing["trainee_id"])
             assert len(report["lines"]) == 1100
+
+            # Every entry is too late, which gives the most lines that a report can have.
+            worst = {"match_id": opened(sam), "trainee_id": standing["trainee_id"]}
+            hand_in(ann, worst["match_id"], [entry(n, delay=5) for n in range(EVENT_COUNT)])
+            excuse_everything(ann, sam, **worst)
+
+        with server(folder):
+            [standing] = sam.call("standings/of_match", match_id=worst["match_id"])["logs"]
+            assert standing["tally"] == dict.fromkeys(expected, 0) | {"excused": 2000}, standing
+            appeals = ann.call("reports/one", **worst)["appeals"]
+            words = [(appeal["reason"], appeal["ruling"]["reply"]) for appeal in appeals]
+            assert words == [(LONGEST_TEXT, LONGEST_TEXT)] * 2000
 
 
 if __name__ == "__main__":
