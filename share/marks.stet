@@ -152,9 +152,9 @@ pub fn weakest_kind(kinds: [KindTally]) -> Kind? {
   kinds.filter(it => it.tally.mistakes() > 0).max_by(it => it.tally.mistakes())?.kind
 }
 
-// In seconds, over the pairs. It's none if there aren't any.
-pub fn average_lateness(lines: [Line]) -> F64? {
-  gaps = lines.filter_map(line => line.lateness())
+// In seconds, over the pairs, excused or not. It's none if there aren't any.
+pub fn average_lateness(lines: [MarkedLine]) -> F64? {
+  gaps = lines.filter_map(it => it.line.lateness())
   if gaps.is_empty() { none } else { F64(gaps.sum()) / F64(gaps.size) }
 }
 

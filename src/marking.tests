@@ -16,7 +16,7 @@ test "a log in any order is sorted into correct, wrong player, missed and extra"
   ]
 
   expect tally(unappealed(lines)) == Tally { correct: 2, wrong_player: 1, missed: 1, extra: 1 }
-  expect average_lateness(lines) == 1.0
+  expect average_lateness(unappealed(lines)) == 1.0
   expect tally_by_kind(unappealed(lines)).map(it => (it.kind.name, it.tally.score()))
     == [("shot", 100), ("cross", 0), ("corner", 0), ("foul", 0)]
 }
@@ -32,7 +32,7 @@ test "an entry that's typed twice is correct once and extra once" {
 }
 
 test "with no pairs there's no average lateness" {
-  expect average_lateness(mark([event_at(5)], [], 3)) is none
+  expect average_lateness(unappealed(mark([event_at(5)], [], 3))) is none
 }
 
 test "the lines hold both lists, whatever their order" (

@@ -5,6 +5,7 @@ import ../share/marks { AppealState, Line, MarkedLine }
 // `appealed` has each appeal's line, oldest first. For each, this returns the position of the line
 // that it applies to, if any.
 pub fn place(appealed: [Line], lines: [Line]) -> List<Size?> {
+  if appealed.is_empty() { return [] }  // Most logs have none, and some screens mark every log.
   var places = List<Size?>(), free = lines.map(line => some(line))
   for wanted in appealed {
     found = free.find(some(wanted))

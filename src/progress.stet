@@ -84,7 +84,7 @@ fn summed_up(trainee_id: Str, name: Str, logs: [MarkedLog]) -> Progress {
     results: results.sorted_by(result => result.handed_in_at),
     overall: marks.tally(all_lines),
     kinds: marks.tally_by_kind(all_lines),
-    lateness: marks.average_lateness(all_lines.map(it => it.line)),
+    lateness: marks.average_lateness(all_lines),
   }
 }
 

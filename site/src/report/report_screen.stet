@@ -42,10 +42,7 @@ view ReportScreen(match_id: Text, trainee_id: Text) at "/reports/{match_id}/{tra
       "The reference list was corrected on {locale.date_time(at)}, after this log was handed in. These marks use the corrected list."
     </p>
   }
-  <Scoreboard
-    tally={marks.tally(@report.lines)}
-    lateness={marks.average_lateness(@report.lines.map(it => it.line))}
-  />
+  <Scoreboard tally={marks.tally(@report.lines)} lateness={marks.average_lateness(@report.lines)}/>
   <div class="main-and-side">
     <section>
       <AdvicePanel
