@@ -205,8 +205,23 @@ pub fn advice_to_change(db: State, user: User, match_id: Str, trainee_id: Str, i
 // An appeal quotes a line of its report, so it's only for the log's owner and seniors. This gives
 // each with its id, oldest first, or none if the user may not see them.
 pub fn appeals_on(db: State, user: User, match_id: Str, trainee_id: Str) -> List<(Text, Appeal)>? {
+  claim (result is not none) == (trainee_id == user.id or user.role >= Role.senior.rank())
+  claim if result is some(found) {
+    every (id, appeal) in found { db.appeals.row((match_id, trainee_id, id)) == appeal }
+  }
+
+  claim if result is some(found) {
+    every id: Text {
+      if db.appeals.row((match_id, trainee_id, id)) is not none { found.any(it => it.0 == id) }
+    }
+  }
+
+  claim if result is some(found) {
+    every i in 1..found.size { found[i - 1].0 < found[i].0 }
+  }
+
   if trainee_id != user.id and not is_senior(user) { return none }
-  db.appeals.all().under((match_id, trainee_id)).map(row => (row.key().2, row.value()))
+  db.appeals.all().under((match_id, trainee_id)).to_list().map(((key, appeal)) => (key.2, appeal))
 }
 
 // Their role, a bar and the match's stage make no difference.

@@ -1,9 +1,10 @@
 // Appeals against the mistakes in a report, and seniors' rulings on them.
 import calls { Seen }
 import server/backend { Tx, User }
+import server/store
 import ../share/marks { Line, MarkedLine }
 import ./access
-import ./reports { ShownAppeal }
+import ./reports { Report, ShownAppeal }
 import ./state { Appeal, Ruling, State }
 
 pub type Reason = state.Reason
@@ -20,34 +21,50 @@ export mutation make(
   lines: List<Line>,
   reason: Reason,
 ) {
+  claim changes_only_appeals_of(match_id, trainee_id, old db, db)
+
   access.check_may_appeal(user, trainee_id)
   report = reports.one(user, db, match_id, trainee_id)
-  if lines.is_empty() { fail calls.invalid("Pick at least one line to appeal.") }
-
-  var appealed = report.appeals.map(it => it.line)
-  for line in lines {
-    check_is_free(line, report.lines, appealed)
-    appealed.push(line)
-    db.appeals.insert((match_id, trainee_id, tx.new_id()), Appeal { line, reason, made_at: tx.now })
-  }
+  check_are_free(lines, report)
+  made = lines.map(line => Appeal { line, reason, made_at: tx.now })
+  add_all(edit db.appeals, edit tx, match_id, trainee_id, made)
 }
 
-fn check_is_free(line: Line, lines: [MarkedLine], appealed: [Line]) {
-  copies = lines.count(it => it.line == line)
-  if copies == 0 {
-    fail calls.invalid("Your report has changed since you picked these lines. Pick them again.")
-  }
+// This isn't given the State, so that privacy.stet's proof needn't follow its loop.
+fn add_all(
+  edit saved: store.Table<(Text, Text, Text), Appeal>,
+  edit tx: Tx,
+  match_id: Str,
+  trainee_id: Str,
+  made: [Appeal],
+) {
+  for appeal in made { saved.insert((match_id, trainee_id, tx.new_id()), appeal) }
+}
 
-  if line.outcome() is :correct {
-    fail calls.invalid("The {line.event().describe()} is correct, so there's nothing to appeal.")
-  }
+fn check_are_free(picked: [Line], report: Report) {
+  if picked.is_empty() { fail calls.invalid("Pick at least one line to appeal.") }
+  var appealed = report.appeals.map(it => it.line)
+  for line in picked {
+    copies = report.lines.count(it => it.line == line)
+    if copies == 0 {
+      fail calls.invalid("Your report has changed since you picked these lines. Pick them again.")
+    }
 
-  if appealed.count(it => it == line) >= copies {
-    fail calls.invalid("The {line.event().describe()} has already been appealed.")
+    if line.outcome() is :correct {
+      fail calls.invalid("The {line.event().describe()} is correct, so there's nothing to appeal.")
+    }
+
+    if appealed.count(it => it == line) >= copies {
+      fail calls.invalid("The {line.event().describe()} has already been appealed.")
+    }
+
+    appealed.push(line)
   }
 }
 
 export mutation withdraw(user: User, edit db: State, match_id: Text, trainee_id: Text, id: Text) {
+  claim changes_only_appeals_of(match_id, trainee_id, old db, db)
+
   access.check_may_appeal(user, trainee_id)
   if applying(reports.one(user, db, match_id, trainee_id).appeals, id).state != :waiting {
     fail calls.invalid("That appeal has been ruled on, so it can't be withdrawn.")
@@ -70,6 +87,8 @@ export mutation rule(
   verdict: Verdict,
   reply: ReplyText?,
 ) {
+  claim changes_only_appeals_of(match_id, trainee_id, old db, db)
+
   access.check_may_rule(user, trainee_id)
   report = reports.one(user, db, match_id, trainee_id)
   if seen.value.is_empty() { fail calls.invalid("Pick at least one appeal to rule on.") }
@@ -101,4 +120,16 @@ fn applying(appeals: [ShownAppeal], id: Str) -> ShownAppeal {
   }
 
   appeal
+}
+
+// A log's marks come from no other log's appeals, so this leaves everyone else's as they were.
+spec fn changes_only_appeals_of(
+  match_id: Str,
+  trainee_id: Str,
+  before: State,
+  after: State,
+) -> Bool {
+  identical(after, State { ..before, appeals: after.appeals }) and every key: (Text, Text, Text) {
+    (key.0 == match_id and key.1 == trainee_id) or after.appeals.row(key) == before.appeals.row(key)
+  }
 }

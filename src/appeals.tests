@@ -10,7 +10,6 @@ import ./matches { Details, seen_match, senior }
 import ./pairing { event_at }
 import ./people
 import ./references { numbered }
-import ./reports { Report }
 
 with scenarios
 

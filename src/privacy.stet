@@ -5,8 +5,10 @@
 import calls { Edit, Seen }
 import server/backend { Tx, User }
 import ../share/events { Entry, Event }
+import ../share/marks { Line }
 import ./account
 import ./advice
+import ./appeals { Reason, ReplyText, Verdict, Version }
 import ./logs
 import ./matches
 import ./overview
@@ -148,4 +150,64 @@ pub fn writing_hides(
   claim result
 
   hides(secret, user, db, it => written(user, it, tx, match_id, write))
+}
+
+// An appeal names a line, so a refusal could tell a right guess at the list from a wrong one.
+pub fn appealing_hides(
+  secret: Secret,
+  user: User,
+  db: State,
+  tx: Tx,
+  match_id: Text,
+  trainee_id: Text,
+  lines: List<Line>,
+  reason: Reason,
+) -> ProofOnly<Bool> fails nothing {
+  claim result
+
+  hides(secret, user, db, it => {
+    var draft = copy it, its_tx = copy tx
+
+    // allow(lost-edit): this is a dry run.
+    appeals.make(user, edit draft, edit its_tx, match_id, trainee_id, lines, reason)
+  })
+}
+
+pub fn withdrawing_hides(
+  secret: Secret,
+  user: User,
+  db: State,
+  match_id: Text,
+  trainee_id: Text,
+  id: Text,
+) -> ProofOnly<Bool> fails nothing {
+  claim result
+
+  hides(secret, user, db, it => {
+    var draft = copy it
+
+    // allow(lost-edit): this is a dry run.
+    appeals.withdraw(user, edit draft, match_id, trainee_id, id)
+  })
+}
+
+pub fn ruling_hides(
+  secret: Secret,
+  user: User,
+  db: State,
+  tx: Tx,
+  match_id: Text,
+  trainee_id: Text,
+  seen: Seen<List<Version>>,
+  verdict: Verdict,
+  reply: ReplyText?,
+) -> ProofOnly<Bool> fails nothing {
+  claim result
+
+  hides(secret, user, db, it => {
+    var draft = copy it, its_tx = copy tx
+
+    // allow(lost-edit): this is a dry run.
+    appeals.rule(user, edit draft, edit its_tx, match_id, trainee_id, seen, verdict, reply)
+  })
 }

@@ -8,6 +8,7 @@ import ./account
 import ./marking
 import ./matches { ShownMatch }
 import ./placing
+import ./roles { Role }
 import ./sheets { Sheet }
 import ./state { Appeal, State }
 
@@ -31,9 +32,31 @@ fn lined_up(db: State, user: User, match_id: Str, trainee_id: Str) -> List<Line>
 
 // Those lines with their appeals. Every screen's counts come from here.
 pub fn marked(db: State, user: User, match_id: Str, trainee_id: Str) -> List<MarkedLine>? {
+  claim (result is not none)
+    == (lined_up(db, user, match_id, trainee_id) is not none
+      and (trainee_id == user.id or user.role >= Role.senior.rank()))
+
+  // Appeals never change the pairing, and only this log's count.
+  claim if result is some(found) {
+    are_marks_of(found.map(it => it.line), db, match_id, trainee_id)
+  }
+
+  claim if result is some(found) {
+    lined_up(db, user, match_id, trainee_id) is some(paired)
+      and access.appeals_on(db, user, match_id, trainee_id) is some(its_own)
+      and found == placing.with_appeals(paired, lines_and_states(its_own))
+  }
+
   lines = try lined_up(db, user, match_id, trainee_id)
   appeals = try access.appeals_on(db, user, match_id, trainee_id)
-  placing.with_appeals(lines, appeals.map(((_, appeal)) => (appeal.line, appeal.state())))
+  placing.with_appeals(lines, lines_and_states(appeals))
+}
+
+fn lines_and_states(appeals: [(Text, Appeal)]) -> List<(Line, AppealState)> {
+  claim result.size == appeals.size
+  claim every i in 0..result.size { result[i] == (appeals[i].1.line, appeals[i].1.state()) }
+
+  appeals.map(((_, appeal)) => (appeal.line, appeal.state()))
 }
 
 // The lines come of marking this trainee's locked log of this match, against this match's reference
@@ -121,6 +144,8 @@ export query one(user: User, db: State, match_id: Text, trainee_id: Text) -> Rep
   claim if succeeds {
     are_marks_of(result.lines.map(it => it.line), db, match_id, trainee_id)
   }
+
+  claim if succeeds { marked(db, user, match_id, trainee_id) == result.lines }
 
   game = access.visible_match(db, user, match_id)
   log = access.locked_log(db, user, match_id, trainee_id)

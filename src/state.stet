@@ -68,6 +68,9 @@ pub data Ruling {
 pub data Appeal { line: Line, reason: Reason, made_at: Moment, ruling: Ruling? = none }
 
 pub fn Appeal.state(self) -> AppealState {
+  claim (result is :waiting) == (@ruling is none)
+  claim (result is :upheld) == (@ruling?.verdict == :uphold)
+
   match @ruling?.verdict {
     none => :waiting
     some(:uphold) => :upheld
