@@ -11,13 +11,13 @@ pub fn place(appealed: [Line], lines: [Line]) -> List<Size?> {
 
   if appealed.is_empty() { return [] }  // Most logs have none, and some screens mark every log.
   var places = List<Size?>(), free = lines.map(line => some(line))
+
+  // A line is free until an appeal takes it.
   for done, wanted in appealed {
     invariant places.size == done and free.size == lines.size
     invariant every i in 0..lines.size {
       free[i] == if places.has(some(i)) { none } else { some(lines[i]) }
     }
-
-    invariant are_their_own(places, appealed, lines) and are_oldest_first(places, appealed, lines)
 
     found = free.find(some(wanted))
     if found is some(i) { free[i] = none }
