@@ -1,7 +1,7 @@
 # Notes
 
 ## Open questions
-None.
+- Should "Uphold all" take in a senior's own appeal, from when they were a trainee? The ticket says that it upholds all of a row's appeals, but nobody rules on their own log, so that rule was kept. The row counts their appeal and the dialog lists it, marked as theirs. Confirming upholds the others, and leaves theirs for another senior.
 
 ## Rules that must always hold
 Who may do what:
@@ -19,6 +19,8 @@ Marking:
 - Each excused line has an upheld appeal of its own, on that very line, ruled by a senior other than the log's owner.
 - Appeals and rulings never change a log, a reference list, the pairing or another trainee's marks.
 - A log's counts are the same on every screen, and count each line once.
+- "Uphold all" gives the same marks as upholding those appeals one report at a time.
+- "Uphold all" never changes an appeal that the senior wasn't shown, or one that already has a ruling.
 
 Saved data:
 - A trainee can't see the reference list, or even its length, until their own log is locked.
@@ -42,6 +44,7 @@ The page:
 - The tolerance is 1 to 10 seconds, and 3 unless the senior chooses otherwise. An entry that's exactly that far off still pairs.
 - Within a second the lower shirt comes first, in both lists, so the order of typing never matters. Shirts play no other part in pairing. So two close tackles that are logged with the right shirts, but in the other order, are two wrong players.
 - The score is the correct events, out of the lines that aren't excused, rounded down. Extras are lines too, so guessing costs marks. Where every line is excused, as for one kind, there's a dash and no score.
+- A bar leaves out excused lines, so its green matches the score. One with only excused lines is grey. Its tooltip and the counts include them.
 - A list holds up to 1,000 events. An empty log can't be handed in, and the reference list of an opened match can't be empty.
 - A reference list can be corrected after hand-ins. Everyone is marked again, and a report says so if the list was corrected after its log came in.
 - There's no second attempt at a match, since whoever has handed in has seen the answers.
@@ -81,3 +84,10 @@ Appeals:
 - The desk lists the logs with waiting appeals, with how many, longest wait first. That goes by when the oldest one that's waiting was made. A senior's own log is listed too. A trainee's card for the match counts those waiting, upheld and rejected.
 - An appeal belongs to its line's exact contents: the time, kind and shirt on each side. While the report has no such line, it "No longer applies". It then changes no count, isn't waiting, and can't be ruled on or withdrawn. If the line comes back, it applies again as it stood.
 - Identical lines each need their own appeal. If fewer such lines are left than appeals, the oldest appeals apply. So withdrawing one of those hands its line to the next oldest.
+
+"Uphold all":
+- Each row of Hardest events counts the appeals that are waiting on that event's missed and wrong-player lines, over all the match's logs. Extras belong to no row. If an event is in the list twice, each appeal counts in one of its rows, and a log's older appeal of identical lines in the first copy's.
+- A row with appeals waiting has an "Uphold all" button, even in a closed match. Its dialog lists them, oldest first, each with its trainee, what they logged and their reason. Only seniors can read that list.
+- Confirming upholds the listed appeals in that senior's name, with one optional reply, and says how many. These are ordinary rulings. A trainee who didn't appeal keeps the mistake.
+- The list stays as it was when the dialog opened, so an appeal that's made meanwhile stays waiting, and refuses nothing.
+- If a listed appeal has been ruled on, has been withdrawn or no longer applies, none is upheld. The dialog says why, keeps the reply, and lists what's waiting now. One whose line went and came back, or that has moved to the event's other row, is still upheld.
