@@ -1,6 +1,6 @@
 // What appeals do to the marks, on every screen that shows them.
 import calls { Edit }
-import test_tabs { css }
+import test_tabs { BrowserTab, css }
 import server/scenarios { becomes_true, kill, start }
 import ../share/marks { Line, Tally }
 import ./appeals { LionsLog, anns_log, card, kick, lions_events, log_by, turnover }
@@ -78,6 +78,49 @@ test "excused lines show in the counts, the bars, the timelines and the filter" 
     expect scoreboard(tab) == ["50%", "2", "0", "1", "1", "2", "On time"]
     expect table_rows(log.sam.open_tab("/matches/{log.match_id}"), ".standings")
       == ["ann | Handed in Mar 1 | 50% | 0 | 1 | 1 | 2 | Waiting"]
+  })
+}
+
+// Each part of a bar, as its outcome and its share.
+fn parts_of(tab: BrowserTab, bar: Str) -> Text {
+  List
+    .filled_by(tab.count(css("{bar} > *")), i => {
+      part = css("{bar} > :nth-child({i + 1})")
+      style = tab.attribute(part, "style") else ""
+      "{tab.attribute(part, "class") else ""} {style.replace("flex-grow: ", "").replace(";", "")}"
+    })
+    .join(", ")
+}
+
+test "every bar leaves out excused lines unless it has no others, and its tooltip keeps them"
+    with test_tabs {
+  play(() => {
+    log = anns_log()
+    excuse(log, swapped_tackles)
+    (report, progress_path) = ("/reports/{log.match_id}/{log.owner_id}", "/progress/{log.owner_id}")
+    for (reader, path, place) in [
+      (log.owner, copy report, ".scoreboard"),
+      (log.owner, "/", ".finished"),
+      (log.owner, copy progress_path, ".scoreboard"),
+      (log.owner, copy progress_path, ".trend"),
+      (log.sam, "/matches/{log.match_id}", ".standings"),
+      (log.sam, "/progress", ".everyone"),
+    ] {
+      (tab, bar) = (reader.open_tab(path), "{place} .tally-bar")
+      expect parts_of(tab, bar) == "correct 2, missed 1, extra 1"
+      expect tab.attribute(css(bar), "data-tip") == "2 correct, 1 missed, 1 extra, 2 excused"
+    }
+
+    for path in [report, progress_path] {
+      tab = log.owner.open_tab(path)
+      expect tab.texts(css(".kind-bars li:first-child > :not(.tally-bar)")) == ["Tackle", "—"]
+      expect parts_of(tab, ".kind-bars li:first-child .tally-bar") == "excused 2"
+    }
+
+    _ = log_by("bo", log.match_id, lions_events)
+    events = log.sam.open_tab("/matches/{log.match_id}?tab=events")
+    expect table_rows(events, ".hardest")[2] == "6 Tackle | 1:00 | 100% | 0 | 0 | 1"
+    expect parts_of(events, ".hardest tr:nth-child(3) .tally-bar") == "correct 1"
   })
 }
 

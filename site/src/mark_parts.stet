@@ -21,13 +21,13 @@ pub view AppealBadge(state: AppealState?) {
   </span>
 }
 
-// A bar that's shared out among the five outcomes.
+// A bar whose green matches the score. So it leaves out excused lines, unless there are no others.
 pub view TallyBar(tally: Tally, ...span) {
   live present = Outcome.all.filter(outcome => tally.count(outcome) > 0)
   live words = @present.map(it => "{tally.count(it)} {it.label.lower_ascii()}").join(", ")
 
   <span class="tally-bar" role="img" aria-label={@words} data-tip={@words} ...>
-    for outcome in @present {
+    for outcome in @present if outcome != :excused or tally.score() is none {
       <span class={outcome.name} style.flex-grow="{tally.count(outcome)}"></span>
     }
   </span>

@@ -94,7 +94,7 @@ view TraineesProgress(trainee_id: Text) at "/progress/{trainee_id}" in Shell {
   }
 }
 
-// The green at the foot of a column is as tall as the score, if nothing is excused.
+// The green at the foot of a column is as tall as the score.
 view ResultColumn(trainee_id: Text, result: MatchResult) {
   <li>
     <strong>{percent_or_dash(result.tally.score())}</strong>
