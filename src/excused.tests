@@ -119,7 +119,7 @@ test "every bar leaves out excused lines unless it has no others, and its toolti
 
     _ = log_by("bo", log.match_id, lions_events)
     events = log.sam.open_tab("/matches/{log.match_id}?tab=events")
-    expect table_rows(events, ".hardest")[2] == "6 Tackle | 1:00 | 100% | 0 | 0 | 1"
+    expect table_rows(events, ".hardest")[2] == "6 Tackle | 1:00 | 100% | 0 | 0 | 1 | 0"
     expect parts_of(events, ".hardest tr:nth-child(3) .tally-bar") == "correct 1"
   })
 }
@@ -209,11 +209,11 @@ test "the hardest events go by the mistakes that stand, and then by time" with t
       == lions_events
     excuse(log, swapped_tackles)
     expect table_rows(log.sam.open_tab("/matches/{log.match_id}?tab=events"), ".hardest") == [
-      "8 Carry | 0:30 | 50% | 0 | 1 | 0",
-      "10 Kick | 2:00 | 50% | 0 | 1 | 0",
-      "6 Tackle | 1:00 | 100% | 0 | 0 | 1",
-      "7 Tackle | 1:01 | 100% | 0 | 0 | 1",
-      "2 Lineout | 3:00 | 100% | 0 | 0 | 0",
+      "8 Carry | 0:30 | 50% | 0 | 1 | 0 | 0",
+      "10 Kick | 2:00 | 50% | 0 | 1 | 0 | 0",
+      "6 Tackle | 1:00 | 100% | 0 | 0 | 1 | 0",
+      "7 Tackle | 1:01 | 100% | 0 | 0 | 1 | 0",
+      "2 Lineout | 3:00 | 100% | 0 | 0 | 0 | 0",
     ]
 
     check_marks(bo, Tally { correct: 4, missed: 1 }, 80)

@@ -156,12 +156,19 @@ fn lines_by_hand(reference: [Entry], log: [Entry]) -> List<Line> {
 
 fn copies(line: Line, lines: [Line]) -> Int { lines.count(it => it == line) }
 
-// The first of several identical lines has the oldest of their appeals, and so on.
+// The first of several identical lines has the oldest of their appeals, and so on. This gives the
+// position of the appeal that line i has.
+fn ModelLog.appeal_on(self, lines: [Line], i: Int) -> Int? {
+  List
+    .filled_by(@appeals.size, j => Int(j))
+    .filter(j => @appeals[j].line == lines[i])
+    .get(copies(lines[i], lines[..i]))
+}
+
 fn outcomes_by_hand(reference: [Entry], log: ModelLog) -> List<Outcome> {
   lines = lines_by_hand(reference, log.entries)
   List.filled_by(lines.size, i => {
-    its_appeals = log.appeals.filter(it => it.line == lines[i])
-    if its_appeals.get(copies(lines[i], lines[..i]))?.state == :upheld { return :excused }
+    if log.appeal_on(lines, i) is some(j) and log.appeals[j].state is :upheld { return :excused }
     match lines[i] {
       :paired(event, entry) => if event.shirt == entry.shirt { :correct } else { :wrong_player }
       :missed(_) => :missed
@@ -220,6 +227,15 @@ fn counted(outcomes: [Outcome]) -> Tally {
   }
 }
 
+// The appeals that are waiting on the list's event i, each as its owner and its position.
+fn Model.waiting_on(self, i: Int) -> List<(Trainee, Int)> {
+  Trainee.all.filter_map(who => {
+    log = @logs[Int(who)]
+    j = try log.appeal_on(lines_by_hand(@reference, log.entries), i)
+    if log.appeals[j].state is :waiting { some((who, j)) } else { none }
+  })
+}
+
 // Each event of the list has a row, with one outcome from each locked log. The most mistakes come
 // first.
 fn Model.hardest_events(self) -> List<EventResult> {
@@ -230,6 +246,7 @@ fn Model.hardest_events(self) -> List<EventResult> {
     .filled_by(events.size, i => EventResult {
       event: events[i],
       tally: counted(marked.map(it => it[i])),
+      waiting: @waiting_on(i).size,
     })
     .sorted_by(it => -(it.tally.wrong_player + it.tally.missed))
 }

@@ -17,8 +17,8 @@ pub data Standing {
   advice_count: Int = 0,
 }
 
-// What became of one reference event, over all the locked logs.
-pub data EventResult { event: Event, tally: Tally }
+// What became of one reference event, over all the locked logs. `waiting` is a count of appeals.
+pub data EventResult { event: Event, tally: Tally, waiting: Size }
 
 // `barred` has the ids of those who may not log the match, including any who never started.
 pub data Standings { logs: List<Standing>, barred: List<Text>, events: List<EventResult> }
@@ -71,6 +71,10 @@ fn hardest_first(marked_logs: [List<MarkedLine>]) -> List<EventResult> {
   }
 
   by_copy
-    .map((key, its_lines) => EventResult { event: key.0, tally: tally(its_lines) })
+    .map((key, its_lines) => EventResult {
+      event: key.0,
+      tally: tally(its_lines),
+      waiting: its_lines.count(it => it.appeal == :waiting),
+    })
     .sorted_by(it => (-it.tally.mistakes(), it.event.at.seconds))
 }

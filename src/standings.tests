@@ -45,12 +45,12 @@ test "the hardest events come first, and only locked logs count" with test_tabs 
     tab = sam.open_tab("/matches/{busy_match(sam).0}")
     tab.click("Hardest events")
     expect table_rows(tab, ".hardest") == [
-      "5 Tackle | 8:20 | 0% | 0 | 2 | 0",
-      "7 Corner | 1:15 | 50% | 1 | 0 | 0",
-      "4 Foul | 2:30 | 50% | 0 | 1 | 0",
-      "9 Shot | 0:30 | 100% | 0 | 0 | 0",
-      "10 Shot | 4:59 | 100% | 0 | 0 | 0",
-      "9 Goal | 7:00 | 100% | 0 | 0 | 0",
+      "5 Tackle | 8:20 | 0% | 0 | 2 | 0 | 0",
+      "7 Corner | 1:15 | 50% | 1 | 0 | 0 | 0",
+      "4 Foul | 2:30 | 50% | 0 | 1 | 0 | 0",
+      "9 Shot | 0:30 | 100% | 0 | 0 | 0 | 0",
+      "10 Shot | 4:59 | 100% | 0 | 0 | 0 | 0",
+      "9 Goal | 7:00 | 100% | 0 | 0 | 0 | 0",
     ]
   })
 }
@@ -63,13 +63,13 @@ test "an event that the senior entered twice shows up as one that nobody got" wi
     handed_in(joined("ann"), id, derby_events())
     handed_in(joined("bo"), id, derby_events()[..5])
     expect table_rows(sam.open_tab("/matches/{id}?tab=events"), ".hardest") == [
-      "9 Goal | 7:00 | 0% | 0 | 2 | 0",
-      "5 Tackle | 8:20 | 50% | 0 | 1 | 0",
-      "9 Shot | 0:30 | 100% | 0 | 0 | 0",
-      "7 Corner | 1:15 | 100% | 0 | 0 | 0",
-      "4 Foul | 2:30 | 100% | 0 | 0 | 0",
-      "10 Shot | 4:59 | 100% | 0 | 0 | 0",
-      "9 Goal | 7:00 | 100% | 0 | 0 | 0",
+      "9 Goal | 7:00 | 0% | 0 | 2 | 0 | 0",
+      "5 Tackle | 8:20 | 50% | 0 | 1 | 0 | 0",
+      "9 Shot | 0:30 | 100% | 0 | 0 | 0 | 0",
+      "7 Corner | 1:15 | 100% | 0 | 0 | 0 | 0",
+      "4 Foul | 2:30 | 100% | 0 | 0 | 0 | 0",
+      "10 Shot | 4:59 | 100% | 0 | 0 | 0 | 0",
+      "9 Goal | 7:00 | 100% | 0 | 0 | 0 | 0",
     ]
   })
 }

@@ -96,7 +96,7 @@ view LogStatus(status: Status, details: Details) {
   }
 }
 
-pub data EventRow { position: Size, kind: Text, seconds: Int, score: Int?, tally: Tally }
+pub data EventRow { position: Size, kind: Text, seconds: Int, score: Int?, tally: Tally, waiting: Size }
 
 pub EventRow is fields.Fields
 
@@ -108,15 +108,17 @@ pub view EventTable(events: List<EventResult>) {
     data_table.column("tally.wrong_player", "Wrong player"),
     data_table.column("tally.missed", "Missed"),
     data_table.column("tally.excused", "Excused"),
+    data_table.column("waiting", "Appeals waiting"),
   ]
   live rows = List.filled_by(events.size, position => {
-    EventResult { event, tally } = events[position]
+    EventResult { event, tally, waiting } = events[position]
     EventRow {
       position,
       kind: event.kind.label,
       seconds: event.at.seconds,
       score: tally.score(),
       tally,
+      waiting,
     }
   })
 
