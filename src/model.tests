@@ -16,7 +16,7 @@ import ./people
 import ./references { numbered }
 import ./reports
 import ./roles { Role }
-import ./standings { EventResult }
+import ./standings { EventResult, WaitingAppeal }
 
 type Trainee = ann | bo
 
@@ -62,7 +62,8 @@ type Step =
 
 type Steps = List<Step> where it.size <= 12
 
-data ModelAppeal { line: Line, state: AppealState = :waiting }
+// `made_at` is the number of the step that made it.
+data ModelAppeal { line: Line, made_at: Int, state: AppealState = :waiting }
 
 data ModelLog {
   entries: List<Entry> = [],
@@ -126,7 +127,7 @@ fn Model.follow(edit self, step: Step, new_id: Int) -> Bool {
       }
 
       lines = lines_by_hand(@reference, @logs[Int(who)].entries)
-      return @logs[Int(who)].follow(move, lines)
+      return @logs[Int(who)].follow(move, lines, new_id)
     }
     :close => @is_open = false
     :reopen => @is_open = true
@@ -187,7 +188,7 @@ fn ModelLog.states(self, lines: [Line]) -> List<AppealState?> {
 }
 
 // Returns whether the move is allowed, for someone who may make such moves.
-fn ModelLog.follow(edit self, move: Move, lines: [Line]) -> Bool {
+fn ModelLog.follow(edit self, move: Move, lines: [Line], made_at: Int) -> Bool {
   if not @is_locked { return false }
   states = @states(lines)
   match move {
@@ -199,7 +200,7 @@ fn ModelLog.follow(edit self, move: Move, lines: [Line]) -> Bool {
         if copies(line, appealed) > copies(line, lines) { return false }
       }
 
-      @appeals.extend(wanted.map(line => ModelAppeal { line }))
+      @appeals.extend(wanted.map(line => ModelAppeal { line, made_at }))
     }
     :withdraw(pick) => {
       if picked(states, pick, none) != [some(:waiting)] { return false }
@@ -227,13 +228,16 @@ fn counted(outcomes: [Outcome]) -> Tally {
   }
 }
 
-// The appeals that are waiting on the list's event i, each as its owner and its position.
+// The appeals that are waiting on the list's event i, oldest first. Each is given as its owner and
+// its position.
 fn Model.waiting_on(self, i: Int) -> List<(Trainee, Int)> {
-  Trainee.all.filter_map(who => {
-    log = @logs[Int(who)]
-    j = try log.appeal_on(lines_by_hand(@reference, log.entries), i)
-    if log.appeals[j].state is :waiting { some((who, j)) } else { none }
-  })
+  Trainee.all
+    .filter_map(who => {
+      log = @logs[Int(who)]
+      j = try log.appeal_on(lines_by_hand(@reference, log.entries), i)
+      if log.appeals[j].state is :waiting { some((who, j)) } else { none }
+    })
+    .sorted_by(((who, j)) => @logs[Int(who)].appeals[j].made_at)
 }
 
 // Each event of the list has a row, with one outcome from each locked log. The most mistakes come
@@ -245,6 +249,7 @@ fn Model.hardest_events(self) -> List<EventResult> {
   List
     .filled_by(events.size, i => EventResult {
       event: events[i],
+      copy_number: events[..=i].count(it => it == events[i]),
       tally: counted(marked.map(it => it[i])),
       waiting: @waiting_on(i).size,
     })
@@ -353,9 +358,22 @@ fn Desk.send_move(
   }
 }
 
+// What the dialog lists for the list's event i.
+fn Desk.listed(self, reference: [Entry], i: Int) -> List<WaitingAppeal> {
+  events = in_order(reference)
+  copy_number = events[..=i].count(it => it == events[i])
+  @sam.send(Server.standings.waiting_on(@match_id, events[i], copy_number))
+}
+
 fn Desk.check_shows(self, model: Model) {
   expect @sam.send(Server.references.list(@match_id)) == model.reference
   expect @sam.send(Server.standings.of_match(@match_id)).events == model.hardest_events()
+  for i in 0..model.reference.size {
+    expect @listed(model.reference, i).map(it => (it.trainee, it.logged))
+      == model.waiting_on(i)
+        .map(((who, j)) => (Text(who.name), model.logs[Int(who)].appeals[j].line.logged()))
+  }
+
   :senior(home) = @sam.send(Server.overview.home()) else never
   for i, trainee in @trainees {
     log = model.logs[i]

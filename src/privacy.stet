@@ -101,6 +101,8 @@ pub fn seniors_queries_hide(
   user: User,
   db: State,
   match_id: Text,
+  event: Event,
+  copy_number: Int,
 ) -> ProofOnly<Bool> fails nothing {
   claim result
 
@@ -113,6 +115,7 @@ pub fn seniors_queries_hide(
       outcome(() => progress.of_everyone(user, it)),
       outcome(() => references.list(user, it, match_id)),
       outcome(() => standings.of_match(user, it, match_id)),
+      outcome(() => standings.waiting_on(user, it, match_id, event, copy_number)),
     ),
   )
 }

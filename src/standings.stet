@@ -5,6 +5,7 @@ import ../share/marks { MarkedLine, Tally, tally }
 import ./access
 import ./account
 import ./logs { Status, status_of }
+import ./placing
 import ./reports
 import ./state { State }
 
@@ -17,8 +18,9 @@ pub data Standing {
   advice_count: Int = 0,
 }
 
-// What became of one reference event, over all the locked logs. `waiting` is a count of appeals.
-pub data EventResult { event: Event, tally: Tally, waiting: Size }
+// What became of one reference event, over all the locked logs. `copy_number` is 1, unless the
+// list has that event more than once. `waiting` is a count of appeals.
+pub data EventResult { event: Event, copy_number: Int, tally: Tally, waiting: Size }
 
 // `barred` has the ids of those who may not log the match, including any who never started.
 pub data Standings { logs: List<Standing>, barred: List<Text>, events: List<EventResult> }
@@ -73,8 +75,66 @@ fn hardest_first(marked_logs: [List<MarkedLine>]) -> List<EventResult> {
   by_copy
     .map((key, its_lines) => EventResult {
       event: key.0,
+      copy_number: key.1,
       tally: tally(its_lines),
       waiting: its_lines.count(it => it.appeal == :waiting),
     })
     .sorted_by(it => (-it.tally.mistakes(), it.event.at.seconds))
+}
+
+// `logged` is none for a miss. `may_rule` is false for the reader's own appeal.
+pub data WaitingAppeal {
+  key id: Text,
+  trainee_id: Text,
+  trainee: Text,
+  logged: Event?,
+  reason: Text,
+  may_rule: Bool,
+}
+
+// The appeals that one row of Hardest events counts as waiting, oldest first. A log has one at
+// most.
+export query waiting_on(
+  user: User,
+  db: State,
+  match_id: Text,
+  event: Event,
+  copy_number: Int,
+) -> List<WaitingAppeal> {
+  _ = access.match_to_manage(db, user, match_id)
+  access.logs_of(db, user, match_id)
+    .filter_map(
+      ((trainee_id, _)) => waiting_in_log(db, user, match_id, trainee_id, event, copy_number)
+    )
+    .sorted_by(it => it.id[..])
+}
+
+fn waiting_in_log(
+  db: State,
+  user: User,
+  match_id: Str,
+  trainee_id: Str,
+  event: Event,
+  copy_number: Int,
+) -> WaitingAppeal? {
+  appeals = (try access.appeals_on(db, user, match_id, trainee_id)).filter(
+    it => it.1.line.expected() == event
+  )
+  if appeals.all(it => it.1.ruling is not none) { return none }  // That saves marking the log.
+
+  // There's a line for each copy of the event, in order.
+  lines = (try reports.marked(db, user, match_id, trainee_id))
+    .map(it => it.line)
+    .filter(line => line.expected() == event)
+  places = placing.place(appeals.map(it => it.1.line), lines)
+  (id, appeal) = appeals[try places.find_where(it => it is some(i) and i + 1 == copy_number)]
+  if appeal.ruling is not none { return none }
+  WaitingAppeal {
+    id,
+    trainee_id,
+    trainee: account.name_of(db, trainee_id),
+    logged: appeal.line.logged(),
+    reason: appeal.reason,
+    may_rule: access.may_rule(user, trainee_id),
+  }
 }

@@ -9,7 +9,7 @@ import ./main { play }
 import ./pairing { event_at }
 import ./references
 import ./reports { table_rows }
-import ./standings
+import ./standings { WaitingAppeal }
 
 with scenarios
 
@@ -45,6 +45,10 @@ pub fn Class.waiting(self) -> List<(Event, Int)> {
   rows.filter(it => it.waiting > 0).map(it => (it.event, Int(it.waiting)))
 }
 
+fn Class.listed(self, event: Event, copy_number: Int = 1) -> List<WaitingAppeal> {
+  @ann.sam.send(Server.standings.waiting_on(@ann.match_id, event, copy_number))
+}
+
 // ## The rows
 
 test "a row counts the appeals of its misses and wrong players, and an extra's is in no row"
@@ -68,10 +72,11 @@ test "a row doesn't count an appeal that has a ruling, or that no longer applies
     (class, later_kick) = (two_appeals(), event_at(121, :kick, 10))
     class.move_kick(kick, later_kick)
     expect class.waiting().is_empty()
+    expect class.listed(kick).is_empty() and class.listed(later_kick).is_empty()
     class.move_kick(later_kick, kick)
     expect class.waiting() == [(kick, 2)]
     class.bo.rule(class.bo.sam, class.bo.report().appeals, :reject, "No.")
-    expect class.waiting() == [(kick, 1)]
+    expect class.waiting() == [(kick, 1)] and class.listed(kick).map(it => it.trainee) == ["ann"]
   })
 }
 
@@ -83,5 +88,28 @@ test "if an event is in the list twice, each appeal counts in one of its rows" {
     class.bo.appeal([:missed(kick)])
     class.cy.appeal([:missed(kick)])
     expect class.waiting() == [(kick, 2), (kick, 2)]
+    expect class.listed(kick, copy_number: 1).map(it => it.trainee) == ["ann", "bo"]
+    expect class.listed(kick, copy_number: 2).map(it => it.trainee) == ["bo", "cy"]
+    expect class.listed(kick, copy_number: 2)[0].id == class.bo.report().appeals[1].id
+    for absent in [Int.min_value(), 0, 3] {
+      expect class.listed(kick, copy_number: absent).is_empty()
+    }
+  })
+}
+
+test "a row's list is oldest first, has no extras, and is only for seniors" {
+  play(() => {
+    class = lions_class()
+    Class { ann, bo, cy, di } = class
+    cy.appeal([cys_kick])
+    ann.appeal([:extra(turnover), :missed(kick)])
+    bo.appeal([:missed(kick)])
+    expect class.listed(kick).map(it => (it.trainee, it.logged))
+      == [("cy", some(event_at(121, :kick, 9))), ("ann", none), ("bo", none)]
+    expect class.listed(turnover).is_empty()
+    for trainee in [di.owner, ann.owner] {
+      expect trainee.send(Server.standings.waiting_on(ann.match_id, kick, 1)) fails e
+        and e.kind is :forbidden
+    }
   })
 }

@@ -96,7 +96,14 @@ view LogStatus(status: Status, details: Details) {
   }
 }
 
-pub data EventRow { position: Size, kind: Text, seconds: Int, score: Int?, tally: Tally, waiting: Size }
+pub data EventRow {
+  position: Size,
+  kind: Text,
+  seconds: Int,
+  score: Int?,
+  tally: Tally,
+  waiting: Size,
+}
 
 pub EventRow is fields.Fields
 
@@ -111,7 +118,7 @@ pub view EventTable(events: List<EventResult>) {
     data_table.column("waiting", "Appeals waiting"),
   ]
   live rows = List.filled_by(events.size, position => {
-    EventResult { event, tally, waiting } = events[position]
+    EventResult { event, copy_number: _, tally, waiting } = events[position]
     EventRow {
       position,
       kind: event.kind.label,
