@@ -2,8 +2,9 @@
 import calls { Seen }
 import server/backend { Tx, User }
 import server/store
-import ../share/marks { Line, MarkedLine }
+import ../share/marks { Line, MarkedLine, no_longer_waiting }
 import ./access
+import ./account
 import ./reports { Report, ShownAppeal }
 import ./state { Appeal, Ruling, State }
 
@@ -110,6 +111,41 @@ export mutation rule(
     appeal = db.appeals.get((match_id, trainee_id, version.id)) else panic("it's on the report")
     db.appeals.put((match_id, trainee_id, version.id), Appeal { ..appeal, ruling })
   }
+}
+
+// Gives each of these appeals an ordinary ruling, or else is refused and saves none. Returns how
+// many. `shown` has their ids by trainee, since a log has one line in a row of Hardest events. An id
+// says all that the senior saw, because nothing but a ruling changes a waiting appeal.
+export mutation uphold_all(
+  user: User,
+  edit db: State,
+  edit tx: Tx,
+  match_id: Text,
+  shown: Map<Text, Text>,
+  reply: ReplyText?,
+) -> Int {
+  _ = access.match_to_manage(db, user, match_id)
+  if shown.is_empty() { fail calls.invalid("There are no appeals to uphold.") }
+  for trainee_id, id in shown {
+    check_still_waiting(db, user, match_id, trainee_id, id)
+    unruled = Seen<List<Version>>.of([Version { id, ruling_count: 0 }])
+    rule(user, edit db, edit tx, match_id, trainee_id, unruled, :uphold, reply)
+  }
+
+  shown.size
+}
+
+fn check_still_waiting(db: State, user: User, match_id: Str, trainee_id: Str, id: Str) {
+  found = reports.one(user, db, match_id, trainee_id).appeals.first_where(it => it.id == id)
+  why = match found {
+    none => "has been withdrawn"
+    some(appeal) if appeal.state is none => "no longer applies, since the reference list was corrected"
+    some(appeal) if appeal.ruling is not none => "has been ruled on"
+    else => return
+  }
+
+  name = account.name_of(db, trainee_id)
+  fail calls.invalid("None was upheld, because {name}'s appeal {why}.").with_code(no_longer_waiting)
 }
 
 fn applying(appeals: [ShownAppeal], id: Str) -> ShownAppeal {

@@ -214,3 +214,22 @@ pub fn ruling_hides(
     appeals.rule(user, edit draft, edit its_tx, match_id, trainee_id, seen, verdict, reply)
   })
 }
+
+pub fn upholding_all_hides(
+  secret: Secret,
+  user: User,
+  db: State,
+  tx: Tx,
+  match_id: Text,
+  shown: Map<Text, Text>,
+  reply: ReplyText?,
+) -> ProofOnly<Bool> fails nothing {
+  claim result
+
+  hides(secret, user, db, it => {
+    var draft = copy it, its_tx = copy tx
+
+    // allow(lost-edit): this is a dry run.
+    appeals.uphold_all(user, edit draft, edit its_tx, match_id, shown, reply)
+  })
+}

@@ -1,14 +1,17 @@
 // The appeals that are waiting on a row of Hardest events, and upholding them all at once.
 import calls { Edit }
+import tasks
 import test_tabs
-import server/scenarios
+import server/scenarios { TestClient }
 import ../share/events { Event }
-import ../share/marks { Line }
-import ./appeals { LionsLog, anns_log, kick, lions_events, log_by, turnover }
+import ../share/marks { Line, tally }
+import ./appeals { LionsLog, ReplyText, as_seen, anns_log, kick, lions_events, log_by, turnover }
 import ./main { play }
+import ./matches { senior }
+import ./people
 import ./pairing { event_at }
 import ./references
-import ./reports { table_rows }
+import ./reports { Report, table_rows }
 import ./standings { WaitingAppeal }
 
 with scenarios
@@ -47,6 +50,18 @@ pub fn Class.waiting(self) -> List<(Event, Int)> {
 
 fn Class.listed(self, event: Event, copy_number: Int = 1) -> List<WaitingAppeal> {
   @ann.sam.send(Server.standings.waiting_on(@ann.match_id, event, copy_number))
+}
+
+pub fn Class.reports(self) -> List<Report> { [@ann, @bo, @cy, @di].map(log => log.report()) }
+
+pub fn Class.scores(self) -> List<Int> { @reports().filter_map(it => tally(it.lines).score()) }
+
+pub fn as_shown(listed: [WaitingAppeal]) -> Map<Text, Text> {
+  Map.of(listed, it => (it.trainee_id, it.id))
+}
+
+fn Class.uphold(self, judge: TestClient, listed: [WaitingAppeal], reply: ReplyText? = none) -> Int {
+  judge.send(Server.appeals.uphold_all(@ann.match_id, as_shown(listed), reply))
 }
 
 // ## The rows
@@ -110,6 +125,102 @@ test "a row's list is oldest first, has no extras, and is only for seniors" {
     for trainee in [di.owner, ann.owner] {
       expect trainee.send(Server.standings.waiting_on(ann.match_id, kick, 1)) fails e
         and e.kind is :forbidden
+    }
+  })
+}
+
+// ## Upholding
+
+test "if a listed appeal isn't waiting any more, none is upheld, and the refusal says why" {
+  play(() => {
+    class = two_appeals()
+    Class { ann, cy, .. } = class
+    cy.appeal([cys_kick])
+    (listed, cys) = (class.listed(kick), cy.report().appeals)
+    why = each("has been withdrawn", "has been ruled on", "no longer applies")
+    match why {
+      "has been withdrawn" => {
+        cy.withdraw(cys[0])
+        cy.appeal([cys_kick])  // The senior wasn't shown this one.
+      }
+      "has been ruled on" => cy.rule(senior("sue"), cys, each(:uphold, :reject), "I've looked.")
+
+      // This takes Cy's entry, and leaves the others' misses as they were.
+      else => cy.add_to_list(event_at(119, :kick, 9))
+    }
+
+    before = class.reports()
+    expect class.uphold(ann.sam, listed) fails e
+      and e.message.starts_with("None was upheld, because cy's appeal {why}")
+    expect class.reports() == before
+  })
+}
+
+test "an appeal is still upheld if its line went and came back, or it moved to the other row" {
+  play(() => {
+    (class, later_kick) = (two_appeals(), event_at(121, :kick, 10))
+    class.ann.add_to_list(kick)
+    class.bo.appeal([:missed(kick)])
+    listed = class.listed(kick, copy_number: 2)
+    class.move_kick(kick, later_kick)
+    class.move_kick(later_kick, kick)
+    class.bo.withdraw(class.bo.report().appeals[0])
+    expect class.uphold(class.ann.sam, listed) == 1
+    expect class.bo.states() == [some(:upheld)] and class.ann.states() == [some(:waiting)]
+  })
+}
+
+test "no trainee upholds all, and no senior with their own appeal among them" {
+  play(() => {
+    class = two_appeals()
+    Class { ann, bo, di, .. } = class
+    listed = class.listed(kick)
+    for trainee in [di.owner, ann.owner] {
+      expect class.uphold(trainee, listed) fails e and e.kind is :forbidden
+    }
+
+    bo.sam.send(Server.people.set_role(bo.owner_id, :senior))
+    expect class.uphold(bo.owner, listed) fails e and e.message.contains("your own")
+    expect class.uphold(bo.sam, []) fails e and e.kind is :invalid
+    expect class.waiting() == [(kick, 2)]
+  })
+}
+
+test "a reply to them all isn't blank, and has up to 2,000 characters" {
+  play(() => {
+    class = two_appeals()
+    shown = class.listed(kick).map(it => "\"{it.trainee_id}\": \"{it.id}\"").join(", ")
+    for reply in [" ", "é".repeat(2_001), "é".repeat(2_000)] {
+      body =
+        "\{\"match_id\": \"{class.ann.match_id}\", \"shown\": \{{shown}}, \"reply\": \"{reply}\"}"
+      status = class.ann.sam.post("/_calls/appeals/uphold_all", body).status()
+      expect (status, class.listed(kick).size)
+        == if reply.char_count() == 2_000 { (200, 0) } else { (400, 2) }
+    }
+  })
+}
+
+test "of two seniors who uphold all, a rejection and a withdrawal that race, exactly one is saved" {
+  play(() => {
+    (class, sue) = (two_appeals(), senior("sue"))
+    Class { ann, bo, .. } = class
+    (id, bos) = (ann.match_id, bo.report().appeals)
+    upholding = Server.appeals.uphold_all(id, as_shown(class.listed(kick)), none)
+    replies = simulate(only: [], () => tasks.map_index(4, i => match i {
+      0 => ann.sam.post_call(upholding)
+      1 => sue.post_call(upholding)
+      2 => sue.post_call(Server.appeals.rule(id, bo.owner_id, as_seen(bos), :reject, "No."))
+      else => bo.owner.post_call(Server.appeals.withdraw(id, bo.owner_id, bos[0].id))
+    }))
+
+    expect replies.count(it => it.status() == 200) == 1 and replies.all(it => it.status() < 500)
+    left = ann.report().appeals + bo.report().appeals
+    rulers = left.map(it => it.ruling?.senior else "nobody")
+    expect rulers.join(" ") == match replies.find_where(it => it.status() == 200) {
+      some(0) => "Admin Admin"
+      some(1) => "sue sue"
+      some(2) => "nobody sue"
+      else => "nobody"
     }
   })
 }
