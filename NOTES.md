@@ -1,7 +1,7 @@
 # Notes
 
 ## Open questions
-- Should "Uphold all" take in a senior's own appeal, from when they were a trainee? The ticket says that it upholds all of a row's appeals, but nobody rules on their own log, so that rule was kept. The row counts their appeal and the dialog lists it, marked as theirs. Confirming upholds the others, and leaves theirs for another senior.
+- Should "Uphold all" take in a senior's own appeal, from when they were a trainee? The ticket says that it upholds all of a row's appeals, but nobody rules on their own log, so that rule was kept. The row counts their appeal and the dialog lists it, marked as theirs. Confirming upholds the others, whatever has become of theirs, which is left for another senior.
 
 ## Rules that must always hold
 Who may do what:

@@ -121,10 +121,20 @@ header:has(> .no-advice) > h2 { flex: none }
 .picked-lines li { margin: 0 }
 .appeals small { display: block; font-weight: 400 }
 .appeal-text { min-width: 9rem; margin: 0; white-space: pre-line; overflow-wrap: anywhere }
+.listed-appeals { display: grid; gap: .5rem; max-height: 45dvh; overflow-y: auto; padding: 0; list-style: none }
+.listed-appeals li { display: grid; gap: .25rem; margin: 0; padding: .6rem .8rem; border-radius: var(--radius); background: var(--muted); overflow-wrap: anywhere }
 
 .score-bar { display: inline-flex; align-items: center; gap: .6rem; font-variant-numeric: tabular-nums }
 .score-bar strong { min-width: 2.4rem; text-align: end }
 .score-bar .tally-bar { width: 9rem }
+
+/* Hardest events is tighter on a tablet, so that "Uphold all" stays in view. */
+@media (48rem < width < 64rem) {
+  .hardest :is(th, td) { padding-inline: .3rem }
+  .hardest thead th, .hardest thead th * { white-space: normal }
+  .hardest thead button { text-align: end }
+  .hardest .score-bar .tally-bar { width: 5rem }
+}
 
 /* Lists of matches. A link with the class `cover` makes its whole row clickable. */
 .match-cards { display: grid; gap: .75rem; padding: 0; list-style: none }

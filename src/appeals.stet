@@ -114,8 +114,8 @@ export mutation rule(
 }
 
 // Gives each of these appeals an ordinary ruling, or else is refused and saves none. Returns how
-// many. `shown` has their ids by trainee, since a log has one line in a row of Hardest events. An id
-// says all that the senior saw, because nothing but a ruling changes a waiting appeal.
+// many. `shown` has their ids by trainee, since a log has one line in a row of Hardest events. An
+// id says all that the senior saw, because nothing but a ruling changes a waiting appeal.
 export mutation uphold_all(
   user: User,
   edit db: State,
@@ -139,7 +139,8 @@ fn check_still_waiting(db: State, user: User, match_id: Str, trainee_id: Str, id
   found = reports.one(user, db, match_id, trainee_id).appeals.first_where(it => it.id == id)
   why = match found {
     none => "has been withdrawn"
-    some(appeal) if appeal.state is none => "no longer applies, since the reference list was corrected"
+    some(appeal) if appeal.state is none =>
+      "no longer applies, since the reference list was corrected"
     some(appeal) if appeal.ruling is not none => "has been ruled on"
     else => return
   }

@@ -39,7 +39,9 @@ fn probe(outsider: TestClient, match_id: Str, about_id: Str) {
     outsider.post_call(Server.appeals.make(match_id, about_id, [:extra(event_at(200))], "Why?")),
     outsider.post_call(Server.appeals.withdraw(match_id, about_id, "guess")),
     outsider.post_call(Server.appeals.rule(match_id, about_id, unruled, :uphold, none)),
-    outsider.post_call(Server.appeals.uphold_all(match_id, Map.of([about_id], it => (Text(it), "guess")), none)),
+    outsider.post_call(
+      Server.appeals.uphold_all(match_id, Map.of([about_id], it => (Text(it), "guess")), none)
+    ),
     outsider.post_call(Server.standings.waiting_on(match_id, event_at(200), 1)),
     outsider.post_call(Server.people.withdraw(about_id)),
     outsider.post_call(Server.matches.delete(Seen.of(game), Seen.of(numbered(derby_events())))),

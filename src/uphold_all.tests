@@ -73,7 +73,7 @@ test "a row counts the appeals of its misses and wrong players, and an extra's i
     cy.appeal([cys_kick])
     ann.appeal([:extra(turnover)])
     expect table_rows(ann.sam.open_tab("/matches/{ann.match_id}?tab=events"), ".hardest") == [
-      "10 Kick | 2:00 | 0% | 1 | 3 | 0 | 3",
+      "10 Kick | 2:00 | 0% | 1 | 3 | 0 | 3 | Uphold all",
       "6 Tackle | 1:00 | 75% | 1 | 0 | 0 | 0",
       "7 Tackle | 1:01 | 75% | 1 | 0 | 0 | 0",
       "8 Carry | 0:30 | 100% | 0 | 0 | 0 | 0",

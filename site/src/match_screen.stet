@@ -60,7 +60,7 @@ view MatchScreen(id: Text, edit tab: Tab = :logs) at "/matches/{id}" in Shell {
     <tabs.Panel id="match" class="stack">
       match @tab {
         :logs => <LogTable game={@game} results={@results} trainees={@trainees}/>
-        :events => <EventTable events={@results.events}/>
+        :events => <EventTable match_id={id} events={@results.events}/>
         :reference => {
           <p class="alert">
             "If you correct this list, every log that's been handed in is marked again, and its report says so."

@@ -2,6 +2,7 @@
 import fields
 import locale
 import extra/data_table
+import ../../share/events { Event }
 import ../../share/marks { Tally }
 import ../../src/logs { Status }
 import ../../src/matches { Details, ShownMatch }
@@ -9,6 +10,7 @@ import ../../src/people { Trainee }
 import ../../src/standings { EventResult, Standing, Standings }
 import ./event_parts { ShirtNumber }
 import ./mark_parts { ScoreBar, is_past_due }
+import ./uphold_dialog { PickedRow, UpholdDialog }
 
 pub data LogRow {
   id: Text,
@@ -107,7 +109,7 @@ pub data EventRow {
 
 pub EventRow is fields.Fields
 
-pub view EventTable(events: List<EventResult>) {
+pub view EventTable(match_id: Text, events: List<EventResult>) {
   live columns = [
     data_table.column("kind", "Event"),
     data_table.column("seconds", "Clock"),
@@ -116,6 +118,7 @@ pub view EventTable(events: List<EventResult>) {
     data_table.column("tally.missed", "Missed"),
     data_table.column("tally.excused", "Excused"),
     data_table.column("waiting", "Appeals waiting"),
+    data_table.actions_column("Uphold", width: 112),
   ]
   live rows = List.filled_by(events.size, position => {
     EventResult { event, copy_number: _, tally, waiting } = events[position]
@@ -130,6 +133,14 @@ pub view EventTable(events: List<EventResult>) {
   })
 
   live table = data_table.table(@rows, row => "{row.position}", @columns)
+  var picked: PickedRow? = none
+
+  fn pick(event: Event, copy_number: Int) {
+    waiting = await Server.standings.waiting_on(match_id, event, copy_number)
+
+    // A slow answer for another row mustn't replace the dialog that's being read.
+    if @picked is none { @picked = PickedRow { event, copy_number, waiting } }
+  }
 
   <p class="muted">
     "If nobody got an event right, check it against the recording. The slip may be in the reference list."
@@ -141,14 +152,26 @@ pub view EventTable(events: List<EventResult>) {
     class="hardest"
   >
     view cell(row, field) {
-      logged = events.get(row.position)?.event else return
+      EventResult { event: logged, copy_number, .. } = events.get(row.position) else return
       match field {
         "kind" => <span><ShirtNumber shirt={logged.shirt}/> " {row.kind}"</span>
         "seconds" => <span class="clock">"{logged.at}"</span>
         "score" => <ScoreBar tally={row.tally}/>
+        "actions" => if row.waiting > 0 {
+          <button
+            class="small"
+            aria-label="Uphold all appeals of the {logged.describe()}"
+            on.click={await pick(logged, copy_number)}
+          >
+            "Uphold all"
+          </button>
+        }
         else => "{@table.cell_text(row, field)}"
       }
     }
   </data_table.Table>
   if @table.page_count > 1 { <data_table.Footer table={@table}/> }
+  if @picked is some(picked) {
+    <UpholdDialog match_id={match_id} row={picked} on.close={@picked = none}/>
+  }
 }
