@@ -17,6 +17,7 @@ import ./references { numbered }
 import ./reports
 import ./roles { Role }
 import ./standings { EventResult, WaitingAppeal }
+import ./uphold_all { as_shown }
 
 type Trainee = ann | bo
 
@@ -56,14 +57,16 @@ type Step =
   | hand_in(Trainee)
   | give_role(Trainee, Role)
   | on_report(Trainee, Move)
+  | open_dialog(Pick)
+  | uphold_all(Trainee?)
   | close
   | reopen
   | crash
 
 type Steps = List<Step> where it.size <= 12
 
-// `made_at` is the number of the step that made it.
-data ModelAppeal { line: Line, made_at: Int, state: AppealState = :waiting }
+// A later appeal has a higher number.
+data ModelAppeal { line: Line, number: Int, state: AppealState = :waiting }
 
 data ModelLog {
   entries: List<Entry> = [],
@@ -74,7 +77,13 @@ data ModelLog {
   appeals: List<ModelAppeal> = [],
 }
 
-data Model { reference: List<Entry>, logs: List<ModelLog>, is_open: Bool = true }
+// `dialog` has the owner and the number of each appeal that "Uphold all" last listed.
+data Model {
+  reference: List<Entry>,
+  logs: List<ModelLog>,
+  is_open: Bool = true,
+  dialog: List<(Trainee, Int)> = [],
+}
 
 // The list after the change, or none if its event doesn't fit.
 fn changed(entries: [Entry], change: Change, new_id: Int) -> List<Entry>? {
@@ -128,6 +137,25 @@ fn Model.follow(edit self, step: Step, new_id: Int) -> Bool {
 
       lines = lines_by_hand(@reference, @logs[Int(who)].entries)
       return @logs[Int(who)].follow(move, lines, new_id)
+    }
+    :open_dialog(pick) => @dialog = @waiting_on(pick % @reference.size)
+      .map(((who, j)) => (who, @logs[Int(who)].appeals[j].number))
+
+    :uphold_all(judge) => {
+      listed = @dialog.filter(it => it.0 != judge)
+      if listed.is_empty() or (judge is some(who) and @logs[Int(who)].role is :trainee) {
+        return false
+      }
+
+      var upheld = copy @logs
+      for (who, number) in listed {
+        log = @logs[Int(who)]
+        j = log.appeals.find_where(it => it.number == number) else return false
+        if log.states(lines_by_hand(@reference, log.entries))[j] != :waiting { return false }
+        upheld[Int(who)].appeals[j].state = :upheld
+      }
+
+      @logs = upheld
     }
     :close => @is_open = false
     :reopen => @is_open = true
@@ -188,7 +216,7 @@ fn ModelLog.states(self, lines: [Line]) -> List<AppealState?> {
 }
 
 // Returns whether the move is allowed, for someone who may make such moves.
-fn ModelLog.follow(edit self, move: Move, lines: [Line], made_at: Int) -> Bool {
+fn ModelLog.follow(edit self, move: Move, lines: [Line], new_id: Int) -> Bool {
   if not @is_locked { return false }
   states = @states(lines)
   match move {
@@ -200,7 +228,7 @@ fn ModelLog.follow(edit self, move: Move, lines: [Line], made_at: Int) -> Bool {
         if copies(line, appealed) > copies(line, lines) { return false }
       }
 
-      @appeals.extend(wanted.map(line => ModelAppeal { line, made_at }))
+      for i, line in wanted { @appeals.push(ModelAppeal { line, number: 2 * new_id + i }) }
     }
     :withdraw(pick) => {
       if picked(states, pick, none) != [some(:waiting)] { return false }
@@ -237,7 +265,7 @@ fn Model.waiting_on(self, i: Int) -> List<(Trainee, Int)> {
       j = try log.appeal_on(lines_by_hand(@reference, log.entries), i)
       if log.appeals[j].state is :waiting { some((who, j)) } else { none }
     })
-    .sorted_by(((who, j)) => @logs[Int(who)].appeals[j].made_at)
+    .sorted_by(((who, j)) => @logs[Int(who)].appeals[j].number)
 }
 
 // Each event of the list has a row, with one outcome from each locked log. The most mistakes come
@@ -258,10 +286,15 @@ fn Model.hardest_events(self) -> List<EventResult> {
 
 // ## The server's side
 
-data Desk { match_id: Text, sam: TestClient, trainees: List<TestClient> }
+data Desk {
+  match_id: Text,
+  sam: TestClient,
+  trainees: List<TestClient>,
+  dialog: List<WaitingAppeal> = [],
+}
 
 // Returns whether the step was accepted. `seen` is the model from before the step.
-fn Desk.send(self, step: Step, seen: Model, new_id: Int) -> Bool {
+fn Desk.send(edit self, step: Step, seen: Model, new_id: Int) -> Bool {
   id = @match_id
   reply = match step {
     :correct(change) => @send_change(@sam, is_reference: true, seen.reference, change, new_id)
@@ -279,6 +312,15 @@ fn Desk.send(self, step: Step, seen: Model, new_id: Int) -> Bool {
       @sam.post_call(Server.people.set_role(id_of(@trainees[Int(who)]), role))
     :on_report(who, move) =>
       @send_move(@trainees[Int(who)], move, seen.reference, seen.logs[Int(who)])
+    :open_dialog(pick) => {
+      @dialog = @listed(seen.reference, pick % seen.reference.size)
+      return true
+    }
+    :uphold_all(judge) => {
+      client = if judge is some(who) { @trainees[Int(who)] } else { @sam }
+      shown = as_shown(@dialog.filter(it => it.trainee != judge?.name))
+      client.post_call(Server.appeals.uphold_all(id, shown, none))
+    }
     :close => @sam.post_call(Server.matches.close(seen_match(@sam, id)))
     :reopen => @sam.post_call(Server.matches.open(seen_match(@sam, id)))
     :crash => {
@@ -401,7 +443,7 @@ fn Desk.check_shows(self, model: Model) {
 fn check_agrees(steps: [Step]) {
   play(() => {
     (sam, events) = (signed_in("admin"), [event_at(30), event_at(34)])
-    desk = Desk {
+    var desk = Desk {
       match_id: sam.send(Server.matches.create(derby())),
       sam,
       trainees: [joined("ann"), joined("bo")],
@@ -506,6 +548,54 @@ test "withdrawing the older of two appeals hands the one line that's left to the
       :on_report(:ann, :withdraw(0)),
       :on_report(:ann, :appeal(3, none)),
       :crash,
+    ]
+  )
+}
+
+// ## "Uphold all"
+
+// Ann and Bo have both appealed the first event, and its dialog is open.
+fn both_appeal() -> List<Step> {
+  both_hand_in()
+    + [Step.on_report(:bo, :appeal(0, none)), :on_report(:ann, :appeal(0, 2)), :open_dialog(0)]
+}
+
+type DialogStep =
+  | on_report(Trainee, Move)
+  | correct(Change)
+  | open_dialog(Pick)
+  | confirm
+  | other(Step)
+
+type DialogSteps = List<DialogStep> where it.size <= 8
+
+test "“Uphold all” agrees with the plain model, whatever happens while its dialog is open" (
+  steps: DialogSteps,
+) with scenarios {
+  set_time_limit(5m)
+  meanwhile = steps.map(step => match step {
+    :on_report(who, move) => Step.on_report(who, move)
+    :correct(change) => Step.correct(change)
+    :open_dialog(pick) => Step.open_dialog(pick)
+    :confirm => Step.uphold_all(none)
+    :other(any_step) => any_step
+  })
+
+  check_agrees(both_appeal() + meanwhile + [Step.uphold_all(none)])
+}
+
+test "a list that's out of date upholds nothing, and a senior's own appeal waits" with scenarios {
+  check_agrees(
+    both_appeal() + [
+      Step.correct(:add(:early)),
+      :on_report(:bo, :appeal(1, none)),
+      :uphold_all(:ann),
+      :give_role(:ann, :senior),
+      :uphold_all(:ann),
+      :uphold_all(none),
+      :open_dialog(1),
+      :crash,
+      :uphold_all(none),
     ]
   )
 }
