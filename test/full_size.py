@@ -98,12 +98,24 @@ def hand_in(trainee, match_id, entries):
     trainee.call("logs/hand_in", match_id=match_id, seen=entries)
 
 
+def uphold_last_row(senior, match_id):
+    """Upholds the one appeal of the last of the hardest events."""
+    row = senior.call("standings/of_match", match_id=match_id)["events"][-1]
+    which = {"event": row["event"], "copy_number": row["copy_number"]}
+    [listed] = senior.call("standings/waiting_on", match_id=match_id, **which)
+    assert (row["waiting"], listed["reason"]) == (1, LONGEST_TEXT)
+    shown = {listed["trainee_id"]: listed["id"]}
+    assert senior.call("appeals/uphold_all", match_id=match_id, shown=shown, reply=LONGEST_TEXT) == 1
+
+
 def excuse_everything(trainee, senior, **log):
-    """Appeals every line at once, and upholds them all at once."""
+    """Appeals every line at once. One is upheld from its row, and then the rest all at once."""
     lines = [marked["line"] for marked in trainee.call("reports/one", **log)["lines"]]
     trainee.call("appeals/make", **log, lines=lines, reason=LONGEST_TEXT)
+    uphold_last_row(senior, log["match_id"])
     appeals = senior.call("reports/one", **log)["appeals"]
-    seen = [{"id": appeal["id"], "ruling_count": 0} for appeal in appeals]
+    seen = [{"id": it["id"], "ruling_count": 0} for it in appeals if it["state"] == "waiting"]
+    assert len(seen) == len(lines) - 1
     senior.call("appeals/rule", **log, seen=seen, verdict="uphold", reply=LONGEST_TEXT)
 
 
