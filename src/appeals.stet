@@ -89,6 +89,17 @@ export mutation rule(
   reply: ReplyText?,
 ) {
   claim changes_only_appeals_of(match_id, trainee_id, old db, db)
+  claim every id: Text {
+    seen.value.any(it => it.id == id)
+      or db.appeals.row((match_id, trainee_id, id))
+        == (old db).appeals.row((match_id, trainee_id, id))
+  }
+
+  claim if succeeds {
+    every it in seen.value {
+      has_ruling((match_id, trainee_id, it.id), verdict, reply, user.id, old db, db)
+    }
+  }
 
   access.check_may_rule(user, trainee_id)
   report = reports.one(user, db, match_id, trainee_id)
@@ -124,9 +135,35 @@ export mutation uphold_all(
   shown: Map<Text, Text>,
   reply: ReplyText?,
 ) -> Int {
+  claim identical(db, State { ..old db, appeals: db.appeals })
+
+  // It never changes an appeal that wasn't shown, or one that already has a ruling.
+  claim every key: (Text, Text, Text) {
+    db.appeals.row(key) == (old db).appeals.row(key)
+      or (key.0 == match_id
+        and shown.get(key.1) == key.2
+        and (old db).appeals.row(key)?.ruling is none)
+  }
+
+  // Each gets the ruling that `rule` gives from a report, so the marks are the same.
+  claim if succeeds {
+    result == shown.size and every trainee_id, id in shown {
+      has_ruling((match_id, trainee_id, id), :uphold, reply, user.id, old db, db)
+    }
+  }
+
   _ = access.match_to_manage(db, user, match_id)
   if shown.is_empty() { fail calls.invalid("There are no appeals to uphold.") }
   for trainee_id, id in shown {
+    invariant every key: (Text, Text, Text) {
+      not _rest.has(key.1) or db.appeals.row(key) == (old db).appeals.row(key)
+    }
+
+    invariant every its_trainee, its_id in shown {
+      _rest.has(its_trainee)
+        or has_ruling((match_id, its_trainee, its_id), :uphold, reply, user.id, old db, db)
+    }
+
     check_still_waiting(db, user, match_id, trainee_id, id)
     unruled = Seen<List<Version>>.of([Version { id, ruling_count: 0 }])
     rule(user, edit db, edit tx, match_id, trainee_id, unruled, :uphold, reply)
@@ -169,4 +206,21 @@ spec fn changes_only_appeals_of(
   identical(after, State { ..before, appeals: after.appeals }) and every key: (Text, Text, Text) {
     (key.0 == match_id and key.1 == trainee_id) or after.appeals.row(key) == before.appeals.row(key)
   }
+}
+
+// The appeal is as it was, but for this ruling.
+spec fn has_ruling(
+  key: (Text, Text, Text),
+  verdict: Verdict,
+  reply: ReplyText?,
+  senior_id: Str,
+  before: State,
+  after: State,
+) -> Bool {
+  (some(was), some(now)) = (before.appeals.row(key), after.appeals.row(key)) else return false
+  ruling = now.ruling else return false
+  now == Appeal { ..was, ruling }
+    and ruling.verdict == verdict
+    and ruling.reply == reply
+    and ruling.senior_id == senior_id
 }

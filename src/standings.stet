@@ -7,6 +7,7 @@ import ./account
 import ./logs { Status, status_of }
 import ./placing
 import ./reports
+import ./roles { Role }
 import ./state { State }
 
 // `tally` is none until the log has been handed in.
@@ -101,6 +102,19 @@ export query waiting_on(
   event: Event,
   copy_number: Int,
 ) -> List<WaitingAppeal> {
+  claim if succeeds { user.role >= Role.senior.rank() }
+
+  // What a senior reads is the very appeal that its id would uphold, and it's about this event.
+  claim if succeeds {
+    every it in result {
+      db.appeals.row((match_id, it.trainee_id, it.id)) is some(saved)
+        and saved.ruling is none
+        and saved.line.expected() == event
+        and saved.line.logged() == it.logged
+        and saved.reason == it.reason
+    }
+  }
+
   _ = access.match_to_manage(db, user, match_id)
   access.logs_of(db, user, match_id)
     .filter_map(
