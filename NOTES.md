@@ -86,7 +86,7 @@ Appeals:
 - Identical lines each need their own appeal. If fewer such lines are left than appeals, the oldest appeals apply. So withdrawing one of those hands its line to the next oldest.
 
 "Uphold all":
-- Each row of Hardest events counts the appeals that are waiting on that event's missed and wrong-player lines, over all the match's logs. Extras belong to no row. If an event is in the list twice, each appeal counts in one of its rows, and a log's older appeal of identical lines in the first copy's.
+- Each row of Hardest events counts the appeals that are waiting on that event's missed and wrong-player lines, over all the match's logs. Extras belong to no row. If an event is in the list twice, each appeal counts in one of its rows. A log's appeals of identical lines fill those rows oldest first.
 - A row with appeals waiting has an "Uphold all" button, even in a closed match. Its dialog lists them, oldest first, each with its trainee, what they logged and their reason. Only seniors can read that list.
 - Confirming upholds the listed appeals in that senior's name, with one optional reply, and says how many. These are ordinary rulings. A trainee who didn't appeal keeps the mistake.
 - The list stays as it was when the dialog opened, so an appeal that's made meanwhile stays waiting, and refuses nothing.
