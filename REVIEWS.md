@@ -35,3 +35,34 @@ Each of these was seen, and may be what you want.
 - **Signing out in another tab loses this tab's unsaved events,** and nothing asks first. NOTES.md names this gap.
 - **The pad's keys do nothing after Remove is clicked,** until the pad is clicked again. The stopwatch runs on, so someone who is watching the match loses what they type, and Space doesn't pause it.
 - **A senior's stopwatch resets without a word** when they look at another of the match's tabs, or when another senior opens the draft that they're logging. NOTES.md says only that a reload resets it.
+
+## 2027-01-09, a second review, of f671d4e
+The code hasn't changed since the review above, so its findings stand, and this one looked elsewhere. One more bug was found, in the stopwatch. None was found in the server.
+
+The built server was tried by its calls, and its page in Chromium:
+- Each file of the store cut short, altered, emptied and removed, and a second server on the same folder. It either refused to start, or still had the log and its appeals.
+- Upgrades from the releases before bars and before appeals, while a trainee was logging, and going back to them.
+- The gap about timing in README.md. Reading a log, asking for its report and a refused hand-in each took the same 0.2 ms, whether the reference list had 5 events or 1,000.
+- Two admins demoting each other at once, 25 times. Odd addresses and names, a disabled invitation, an old reset link, and ADMIN_EMAIL set to a trainee's address.
+- Two seniors editing one event or one match's clock, and ruling on one report. Editing advice, Undo from another screen, the report's filters, sorting, and due dates in three time zones.
+- 60 events logged in an outage of two and a half minutes, a paste in an outage, and a hand-in while an Undo was on its way. A session that ends on the pad, another trainee signing in beside it, and ten tabs at once.
+- The longest lists on the page: pasting 998 events, a report of 2,000 lines, and upholding 1,980 appeals. Each took under 3 seconds.
+
+A real mail relay, backups and a full disk weren't tried. Lions is the match above.
+
+### Bug
+1. **Space doesn't pause or start the stopwatch just after it has been adjusted, so events get the wrong times.**
+   - Input: Ann sets the stopwatch to 1:50, starts it, and clicks "−1 s". She pauses the recording and presses Space. After 20 seconds she plays it again and presses Space. Ten seconds later she presses K, 1, 0 and Enter.
+   - Right: a kick by 10 at 1:59. The pad says "Space starts and pauses the stopwatch".
+   - Seen: a kick by 10 at **2:17** is saved, with no warning. Each Space took off another second, and the stopwatch ran on. After "+1 s", each adds one.
+   - It also happens with a typed time. She pauses the stopwatch, types 2:00 over it, and presses Enter and then Space. It stays paused, but her letters still work, so a kick and a lineout three seconds apart are both saved at **2:00**.
+
+### For the owner to decide
+Each of these was seen, and may be what you want.
+- **A small correction silently undoes upheld appeals.** Bo misses only the kick, and his appeal is upheld, for 100%. Sam moves the kick from 2:00 to 2:01, and Bo has 80% again. NOTES.md gives that rule, but Sam isn't warned, and Bo's card just stops mentioning the appeal. The kick was still off camera, yet everyone has to appeal it again.
+- **Pasting a list twice doubles it, with no warning and no Undo.** With Lions' list pasted twice, a perfect log scores 40%. Once the match is open, the only way back is to remove the copies one at a time.
+- **"Make trainee" bars a senior for good with one click.** The People screen asks before a promotion, but not before this.
+- **A senior can enable a trainee whom an admin has disabled.** NOTES.md doesn't say who may disable or enable.
+- **A trainee who is made a senior part way through a log stays "Started" in the match's table,** and the desk counts them as logging, though they can never finish it.
+- **An appeal that's refused after a correction costs the trainee their reason.** The dialog says to pick the lines again, which takes Cancel, and it then reopens empty.
+- **The pad's keys also stop after an event is edited,** as they do after Remove. T, 6 and Enter then open the editor again, and the next event is typed into its time.
