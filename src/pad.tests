@@ -1,0 +1,77 @@
+// Scenes in which a logger watches the match, and works the pad without looking at it.
+import test_tabs { BrowserTab, css }
+import server/scenarios { wait }
+import ../share/terms { Terms }
+import ./account { joined }
+import ./main { play }
+import ./matches { Details, seen_match, senior }
+import ./pairing { event_at }
+import ./references { numbered }
+import ./workbench { listed_events }
+
+with scenarios, test_tabs
+
+pub type Logger = trainee | senior
+
+// Opens an empty list of a rugby match: a log that has just been started, or a senior's draft.
+pub fn open_lions(logger: Logger = :trainee) -> BrowserTab {
+  sam = senior("sam")
+  terms = Terms { sport: :rugby, from_minute: 0, to_minute: 10, tolerance: 3 }
+  id = sam.send(Server.matches.create(Details { title: "Lions", terms }))
+  if logger is :senior { return sam.open_tab("/matches/{id}") }
+
+  sam.send(Server.references.add(id, numbered([event_at(30, :carry, 8)])))
+  sam.send(Server.matches.open(seen_match(sam, id)))
+  tab = joined("ann").open_tab("/log/{id}")
+  tab.click("Start my log")
+  tab
+}
+
+// Presses each of the keys, as in "t 6 enter", wherever the focus is.
+pub fn press_keys(tab: BrowserTab, keys: Str) {
+  for key in keys.words() { tab.press(key) }
+}
+
+fn start_at(tab: BrowserTab, time: Str) {
+  tab.type("Stopwatch", time)
+  tab.click("Start")
+}
+
+// ## False starts
+
+test "a false start doesn't change the next event's shirt" {
+  play(() => {
+    tab = open_lions(each(Logger.trainee, :senior))
+    start_at(tab, "0:55")
+    press_keys(tab, each("c 8", "t 8"))
+    wait(5s)
+    if each(true, false) { tab.press("t") } else { tab.click("Tackle") }
+    press_keys(tab, "6 enter")
+    expect listed_events(tab) == ["1:00 Tackle 6"]
+  })
+}
+
+test "a false start's shirt is gone, whether or not another is typed" {
+  play(() => {
+    tab = open_lions()
+    start_at(tab, "0:55")
+    press_keys(tab, "c 1 2 k 1 0 enter")
+    expect listed_events(tab) == ["0:55 Kick 10"]
+    press_keys(tab, "c 8 t enter")
+    expect listed_events(tab) == ["0:55 Kick 10"]
+    expect tab.has_text(css(".pad"), "Enter a shirt number from 1 to 99.")
+  })
+}
+
+test "a typed time outlasts a false start, and a shirt can be typed before its kind" {
+  play(() => {
+    tab = open_lions()
+    tab.click("Clock")
+    press_keys(tab, "1 0 0 c 8 t 6 enter")
+    tab.type("Clock", "2:00")
+    tab.type("Shirt", "10")
+    tab.click("Kick")
+    tab.click("Log it")
+    expect listed_events(tab) == ["2:00 Kick 10", "1:00 Tackle 6"]
+  })
+}
