@@ -1,0 +1,96 @@
+// Draws runs of what a logger does, and compares the pad with what they meant. Keys are pressed
+// wherever the focus happens to be, since a logger doesn't look.
+import test_tabs { BrowserTab }
+import server/scenarios { wait }
+import ../share/match_time { MatchTime }
+import ../share/sports { Kind }
+import ./main { play }
+import ./pad { open_lions, press_keys }
+import ./workbench { listed_events }
+
+with scenarios, test_tabs
+
+type Digit = Int where 1 <= it <= 9
+type Pick = carry_key | tackle_key | tackle_button
+
+type Step = pick(Pick) | digit(Digit) | enter | time_first | shirt_first(Digit)
+
+type Steps = List<Step> where it.size <= 12
+
+// The stopwatch and the event in hand, as the logger thinks of them, and what they have logged.
+data Meant {
+  seconds: Int = 0,
+  is_running: Bool = false,
+  was_started: Bool = false,
+  typed_time: Text? = none,
+  stamp: Text = "",
+  kind: Kind? = none,
+  shirt: Text = "",
+  logged: List<Text> = [],
+}
+
+fn Meant.time(self) -> Text { @typed_time else @stamp }
+
+fn Meant.watch(self) -> Text { "{MatchTime { seconds: @seconds }}" }
+
+// A step that would make no sense to the logger just now is left out.
+fn Meant.take_step(edit self, tab: BrowserTab, step: Step) {
+  match step {
+    :pick(how) => {
+      if not @was_started { @take_step(tab, :time_first) }
+      match how {
+        :carry_key => tab.press("c")
+        :tackle_key => tab.press("t")
+        :tackle_button => tab.click("Tackle")
+      }
+
+      if @kind is not none { @shirt = "" }
+      @kind = if how is :carry_key { Kind.carry } else { Kind.tackle }
+      if @was_started { @stamp = @watch() }
+    }
+    :digit(digit) => if @kind is not none and @shirt.size < 2 {
+      tab.press("{digit}")
+      @shirt += "{digit}"
+    }
+    :enter => if @kind is some(kind) {
+      tab.press("enter")
+      if @shirt.is_empty() { return }
+      @logged.push("{@time()} {kind.label} {@shirt}")
+      (@typed_time, @stamp, @kind, @shirt) = (none, "", none, "")
+    }
+    :time_first => if @time().is_empty() {
+      press_keys(tab, "7 0 5")
+      @typed_time = "7:05"
+    }
+    :shirt_first(digit) => if @kind is none {
+      @take_step(tab, :time_first)
+      tab.type("Shirt", "{digit}")
+      @shirt = "{digit}"
+    }
+  }
+}
+
+// Takes the steps a second apart, and then finishes the event that's in hand.
+fn check_as_meant(uses_stopwatch: Bool, steps: [Step]) {
+  play(() => {
+    tab = open_lions()
+    tab.click(if uses_stopwatch { "Start" } else { "Clock" })
+    var meant = Meant { is_running: uses_stopwatch, was_started: uses_stopwatch }
+    for step in steps.list() + [Step.digit(6), :enter] {
+      wait(1s)
+      if meant.is_running { meant.seconds += 1 }
+      meant.take_step(tab, step)
+      expect tab.value("Shirt") == meant.shirt
+      expect match_time.parse(tab.value("Clock")) == match_time.parse(meant.time())
+      expect listed_events(tab).sorted() == meant.logged.sorted()
+    }
+  })
+}
+
+test "each event is saved with the time and the shirt that were meant for it" (
+  uses_stopwatch: Bool,
+  steps: Steps,
+) {
+  set_time_limit(10m)
+  check_as_meant(uses_stopwatch, steps)
+}
