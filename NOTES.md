@@ -36,6 +36,7 @@ Saved data:
 - Advice comes from a senior, in their own name, on a locked log. Only its author can change or remove it, even once they've left.
 
 The page:
+- An event is saved with the shirt that was typed for it, and with the time that was typed or that the stopwatch showed when its kind was picked.
 - If the page asks about events that couldn't be saved, the logger can see that warning and discard them.
 
 ## Other rules that a user would notice
@@ -66,7 +67,7 @@ The page:
 - Names needn't be unique, and only the People screen shows addresses.
 - A trainee's overall score adds up the counts of all their locked logs, so a long match weighs more than a short one.
 - The stopwatch fills in an event's time when its kind is picked, and never replaces a time that was typed. It stops at the end of the match's clock, and then fills in nothing. A reload resets it.
-- A second letter on the pad begins a new event, and takes a new time from the stopwatch.
+- Picking a kind when one is already picked, even the same one, begins a new event. That empties the shirt, whenever it was typed, and takes a new time from the stopwatch. A typed time stays. The first kind that's picked keeps a shirt that was typed before it.
 - An event that can't be saved is kept on the page. Every screen and tab then has one warning for each such list, with the count and the match's title as that page last showed it, and offers to try again or discard. If the list can no longer be written, trying again says why.
 - Once a session has ended, the warning gives the count and doesn't name the match.
 - The warning stays while another try is on its way. Discarding doesn't call that try back, so it may still be saved.

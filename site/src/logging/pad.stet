@@ -24,6 +24,8 @@ pub view Pad(terms: Terms, on.log: Event) {
   }
 
   fn pick(picked: Kind) {
+    // A second kind begins a new event, so the shirt was a false start's.
+    if @kind is not none { @shirt = "" }
     @kind = picked
     if @watch.is_in_use and (@time.is_blank() or @is_stamped) {
       @time = if @watch.stamp() is some(now) { "{now}" } else { "" }
