@@ -75,3 +75,45 @@ test "a typed time outlasts a false start, and a shirt can be typed before its k
     expect listed_events(tab) == ["2:00 Kick 10", "1:00 Tackle 6"]
   })
 }
+
+// ## Space
+
+fn is_running(tab: BrowserTab) -> Bool { tab.is_visible("Pause") }
+
+// The stopwatch has been paused at 1:01, and `time` has just been typed over that.
+fn open_retyped(time: Str) -> BrowserTab {
+  tab = open_lions()
+  tab.click("Start")
+  wait(61s)
+  tab.click("Pause")
+  tab.type("Stopwatch", time)
+  tab
+}
+
+test "Space pauses and starts a stopwatch that has just been moved by a second" {
+  play(() => {
+    (button, paused_at, kick) =
+      each(("Back a second", "1:49", "1:59 Kick 10"), ("On a second", "1:51", "2:01 Kick 10"))
+
+    tab = open_lions()
+    start_at(tab, "1:50")
+    tab.click(button)
+    tab.press("space")
+    wait(20s)
+    expect tab.value("Stopwatch") == paused_at
+    tab.press("space")
+    wait(10s)
+    press_keys(tab, "k 1 0 enter")
+    expect listed_events(tab) == [kick]
+  })
+}
+
+test "Space starts the stopwatch from a time that has just been typed into it" {
+  play(() => {
+    tab = open_retyped("2:00")
+    press_keys(tab, "enter space k 1 0 enter")
+    wait(3s)
+    press_keys(tab, "l 2 enter")
+    expect listed_events(tab) == ["2:03 Lineout 2", "2:00 Kick 10"] and is_running(tab)
+  })
+}
