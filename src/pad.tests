@@ -117,3 +117,42 @@ test "Space starts the stopwatch from a time that has just been typed into it" {
     expect listed_events(tab) == ["2:03 Lineout 2", "2:00 Kick 10"] and is_running(tab)
   })
 }
+
+// This goes round by Tab, so it also covers a control that's added later.
+test "wherever the letters work, Space starts or pauses the stopwatch and does nothing else" {
+  play(() => {
+    tab = open_lions()
+    start_at(tab, "0:30")
+    press_keys(tab, "c 9 enter space t 6")
+    tab.focus("Stopwatch")
+    controls = css(":is(.stopwatch, .pad) :is(button, input)")
+    for _ in 0..each(0..tab.count(controls)) { tab.press("tab") }
+
+    // A key that's held a little too long repeats, and is still one press.
+    tab.key_down("space")
+    if each(false, true) { tab.key_repeat("space") }
+    tab.key_up("space")
+    wait(2_500ms)
+    expect is_running(tab)
+    tab.press("space")
+    wait(2s)
+    expect tab.value("Stopwatch") == "0:32" and not is_running(tab)
+    expect tab.value("Clock") == "0:30" and tab.value("Shirt") == "6"
+    expect tab.attribute("Tackle", "aria-pressed") == "true"
+    press_keys(tab, "k 1 0 enter")
+    expect listed_events(tab) == ["0:32 Kick 10", "0:30 Carry 9"]
+  })
+}
+
+test "a button that's reached by Tab is pressed with Enter, as often as needed" {
+  play(() => {
+    tab = open_retyped("2:00")
+    press_keys(tab, "tab enter enter")
+    expect tab.value("Stopwatch") == "1:58"
+    press_keys(tab, "tab enter tab enter")
+    expect tab.value("Stopwatch") == "1:59" and is_running(tab)
+    tab.press_in("Kick", "enter")
+    press_keys(tab, "9 tab enter")
+    expect listed_events(tab) == ["1:59 Kick 9"]
+  })
+}

@@ -13,7 +13,7 @@ with scenarios, test_tabs
 type Digit = Int where 1 <= it <= 9
 type Pick = carry_key | tackle_key | tackle_button
 
-type Step = pick(Pick) | digit(Digit) | enter | time_first | shirt_first(Digit)
+type Step = pick(Pick) | digit(Digit) | enter | time_first | shirt_first(Digit) | space
 
 type Steps = List<Step> where it.size <= 12
 
@@ -67,6 +67,10 @@ fn Meant.take_step(edit self, tab: BrowserTab, step: Step) {
       tab.type("Shirt", "{digit}")
       @shirt = "{digit}"
     }
+    :space => {
+      tab.press("space")
+      (@is_running, @was_started) = (not @is_running, true)
+    }
   }
 }
 
@@ -80,6 +84,7 @@ fn check_as_meant(uses_stopwatch: Bool, steps: [Step]) {
       wait(1s)
       if meant.is_running { meant.seconds += 1 }
       meant.take_step(tab, step)
+      expect tab.is_visible("Pause") == meant.is_running
       expect tab.value("Shirt") == meant.shirt
       expect match_time.parse(tab.value("Clock")) == match_time.parse(meant.time())
       expect listed_events(tab).sorted() == meant.logged.sorted()
