@@ -35,8 +35,14 @@ pub view Pad(terms: Terms, on.log: Event) {
     Window.focus(if @time.is_blank() { "pad-time" } else { "pad-shirt" })
   }
 
-  // Neither field takes letters, so those work as shortcuts while someone is typing.
+  // No field takes letters or spaces, so those work as shortcuts while someone is typing.
   fn press(key: KeyEvent) {
+    if key.key == " " {
+      key.prevent_default()
+      if not key.repeat { @watch.toggle() }
+      return
+    }
+
     if key.ctrl or key.alt or key.meta { return }
     picked = terms.sport.kinds().first_where(it => it.hotkey == key.key.lower_ascii()) else return
     key.prevent_default()
@@ -58,17 +64,7 @@ pub view Pad(terms: Terms, on.log: Event) {
 
   <div class="stack" on.keydown={press(event)}>
     <Stopwatch watch={@watch} on.toggle={toggle_watch()}/>
-    <form
-      class="card pad"
-      aria-label="Log an event"
-      on.keydown={
-        if event.key == " " and event.in_text_field {
-          event.prevent_default()
-          @watch.toggle()
-        }
-      }
-      on.submit={log()}
-    >
+    <form class="card pad" aria-label="Log an event" on.submit={log()}>
       <div class="kinds" role="group" aria-label="What happened">
         for choice in terms.sport.kinds() {
           <button
