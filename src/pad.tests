@@ -7,7 +7,7 @@ import ./main { play }
 import ./matches { Details, seen_match, senior }
 import ./pairing { event_at }
 import ./references { numbered }
-import ./workbench { listed_events }
+import ./workbench { listed_events, log_by_pad }
 
 with scenarios, test_tabs
 
@@ -154,5 +154,146 @@ test "a button that's reached by Tab is pressed with Enter, as often as needed" 
     tab.press_in("Kick", "enter")
     press_keys(tab, "9 tab enter")
     expect listed_events(tab) == ["1:59 Kick 9"]
+  })
+}
+
+// ## Correcting the list
+
+pub type Correction =
+  | remove
+  | undo
+  | save_edit
+  | cancel_edit
+  | escape_edit
+  | add_paste
+  | cancel_paste
+  | keep_logging
+
+// Makes a correction to a list that has a carry by 9 at 0:30. Returns the rows that take its place.
+pub fn correct(tab: BrowserTab, correction: Correction) -> List<Text> {
+  match correction {
+    :remove | :undo => {
+      tab.click("Remove Carry by 9 at 0:30")
+      if correction is :remove { return [] }
+      tab.click("Undo")
+    }
+    :save_edit | :cancel_edit | :escape_edit => {
+      tab.click("Edit Carry by 9 at 0:30")
+      tab.type("Shirt number", "8")
+      if correction is :save_edit {
+        tab.click("Save")
+        return ["0:30 Carry 8"]
+      }
+
+      if correction is :cancel_edit { tab.click("Cancel") } else { tab.press("escape") }
+    }
+    :add_paste | :cancel_paste => {
+      tab.click("Paste a list")
+      tab.type("Events, one to a line", "0:20 kick 5")
+      if correction is :add_paste {
+        tab.click("Add 1 event")
+        return ["0:30 Carry 9", "0:20 Kick 5"]
+      }
+
+      tab.click("Cancel")
+    }
+    :keep_logging => {
+      tab.click("Hand in")
+      tab.click("Keep logging")
+    }
+  }
+
+  ["0:30 Carry 9"]
+}
+
+test "the keys work at once after a correction" {
+  play(() => {
+    (tab, correction) = (open_lions(), Correction.all[each(0..Correction.all.size)])
+    start_at(tab, "0:30")
+    press_keys(tab, "c 9 enter")
+    wait(1s)
+    rows = correct(tab, correction)
+    wait(29s)
+    press_keys(tab, "t 6 enter space")
+    expect listed_events(tab) == ["1:00 Tackle 6"] + rows
+    expect not is_running(tab) and not tab.is_visible(css("dialog"))
+  })
+}
+
+test "a time can be typed at once after a correction" {
+  play(() => {
+    (tab, correction) = (open_lions(), Correction.all[each(0..Correction.all.size)])
+    log_by_pad(tab, "0:30", "Carry", "9")
+    rows = correct(tab, correction)
+    press_keys(tab, "1 0 0 t 6 enter")
+    expect listed_events(tab) == ["1:00 Tackle 6"] + rows
+  })
+}
+
+test "the event in hand outlasts a paste, whose keys never reach the pad" {
+  play(() => {
+    tab = open_lions()
+    start_at(tab, "2:00")
+    press_keys(tab, "k 1")
+    tab.click("Paste a list")
+    tab.type("Events, one to a line", "0:30 carry 8")
+    wait(5s)
+    tab.click("Add 1 event")
+    expect listed_events(tab) == ["0:30 Carry 8"] and is_running(tab)
+    expect tab.value("Clock") == "2:00" and tab.value("Shirt") == "1"
+    press_keys(tab, "0 enter")
+    expect listed_events(tab) == ["2:00 Kick 10", "0:30 Carry 8"]
+  })
+}
+
+test "no key that's pressed in a dialog reaches the pad" {
+  play(() => {
+    tab = open_lions()
+    start_at(tab, "0:30")
+    press_keys(tab, "c 9 enter k 1")
+    tab.click(each("Paste a list", "Edit Carry by 9 at 0:30", "Hand in"))
+    press_keys(tab, "t 6")
+    if not tab.is_visible("Keep logging") { tab.press("space") }
+    tab.press("escape")
+    expect is_running(tab)
+    press_keys(tab, "0 enter")
+    expect listed_events(tab).sorted() == ["0:30 Carry 9", "0:30 Kick 10"]
+  })
+}
+
+test "the keys don't wait for a slow Remove" {
+  play(() => {
+    tab = open_lions()
+    log_by_pad(tab, "0:30", "Carry", "9")
+    tab.set_network(:late_request(3s))
+    tab.click("Remove Carry by 9 at 0:30")
+    press_keys(tab, "1 0")
+    wait(4s)
+    press_keys(tab, "0 t 6 enter")
+    wait(10s)
+    expect listed_events(tab) == ["1:00 Tackle 6"]
+  })
+}
+
+test "correcting a row far down a long list doesn't scroll away from it" {
+  play(() => {
+    tab = open_lions()
+    tab.resize(each(1_200, 390), 600)
+    tab.click("Paste a list")
+    tab.type("Events, one to a line", List.filled_by(25, i => "1:{10 + i} carry 9").join("\n"))
+    tab.click("Add 25 events")
+    tab.hover("Remove Carry by 9 at 1:13")
+    row_above = "Edit Carry by 9 at 1:14"
+    before = tab.bounding_box(row_above).y
+    expect tab.bounding_box("Clock").y < 0.0
+
+    tab.click("Edit Carry by 9 at 1:13")
+    tab.click("Cancel")
+    expect tab.bounding_box(row_above).y == before
+    tab.click("Remove Carry by 9 at 1:13")
+    tab.press("space")
+    wait(1s)
+    expect is_running(tab) and listed_events(tab).size == 24
+    expect 0.0 < tab.bounding_box(row_above).y < 600.0
   })
 }
