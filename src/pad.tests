@@ -7,7 +7,7 @@ import ./main { play }
 import ./matches { Details, seen_match, senior }
 import ./pairing { event_at }
 import ./references { numbered }
-import ./workbench { listed_events, log_by_pad }
+import ./workbench { listed_events, log_by_pad, log_in_outage, open_empty_match }
 
 with scenarios, test_tabs
 
@@ -125,7 +125,7 @@ test "wherever the letters work, Space starts or pauses the stopwatch and does n
     start_at(tab, "0:30")
     press_keys(tab, "c 9 enter space t 6")
     tab.focus("Stopwatch")
-    controls = css(":is(.stopwatch, .pad) :is(button, input)")
+    controls = css(".workbench :is(button, input)")
     for _ in 0..each(0..tab.count(controls)) { tab.press("tab") }
 
     // A key that's held a little too long repeats, and is still one press.
@@ -275,13 +275,19 @@ test "the keys don't wait for a slow Remove" {
   })
 }
 
+// The list has a carry by 9 in each second from 1:10.
+fn open_with_carries(count: Size) -> BrowserTab {
+  tab = open_lions()
+  tab.click("Paste a list")
+  tab.paste("Events, one to a line", List.filled_by(count, i => "1:{10 + i} carry 9").join("\n"))
+  tab.click("Add {count} events")
+  tab
+}
+
 test "correcting a row far down a long list doesn't scroll away from it" {
   play(() => {
-    tab = open_lions()
+    tab = open_with_carries(25)
     tab.resize(each(1_200, 390), 600)
-    tab.click("Paste a list")
-    tab.type("Events, one to a line", List.filled_by(25, i => "1:{10 + i} carry 9").join("\n"))
-    tab.click("Add 25 events")
     tab.hover("Remove Carry by 9 at 1:13")
     row_above = "Edit Carry by 9 at 1:14"
     before = tab.bounding_box(row_above).y
@@ -295,5 +301,48 @@ test "correcting a row far down a long list doesn't scroll away from it" {
     wait(1s)
     expect is_running(tab) and listed_events(tab).size == 24
     expect 0.0 < tab.bounding_box(row_above).y < 600.0
+  })
+}
+
+// This finds the buttons by Tab, so it also covers one that's added later.
+test "no button on the screen leaves the keys dead" {
+  play(() => {
+    tab = open_lions(each(Logger.trainee, :senior))
+    start_at(tab, "0:30")
+    press_keys(tab, "c 9 enter space")
+    tab.focus("All matches")
+    for _ in 0..=each(0..tab.count(css("main button"))) {
+      tab.press("tab")
+      while not tab.is_visible(css("button:focus")) { tab.press("tab") }
+    }
+
+    tab.click(css("button:focus"))
+    if tab.is_visible(css("dialog")) { tab.press("escape") }
+    was_running = is_running(tab)
+    press_keys(tab, "space k 1 0 enter")
+    expect is_running(tab) != was_running and not tab.is_visible(css("dialog"))
+    expect listed_events(tab).count(row => row.ends_with("Kick 10")) == 1
+  })
+}
+
+test "the keys work after an unsaved event is sent again or discarded" {
+  play(() => {
+    tab = open_empty_match()
+    log_in_outage(tab)
+    tab.click(each("Try again", "Discard"))
+    press_keys(tab, "2 0 0 t 6 enter")
+    expect listed_events(tab).first() == "2:00 Tackle 6"
+  })
+}
+
+test "the keys work after a double click on Remove, and after turning the list's page" {
+  play(() => {
+    tab = open_with_carries(30)
+    tab.double_click("Remove Carry by 9 at 1:30")
+    press_keys(tab, "2 0 0 t 6 enter")
+    expect listed_events(tab).first() == "2:00 Tackle 6" and tab.is_visible("30 events")
+    tab.click("Next page")
+    press_keys(tab, "3 0 0 k 1 0 enter")
+    expect tab.is_visible("31 events")
   })
 }

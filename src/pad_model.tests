@@ -5,15 +5,26 @@ import server/scenarios { wait }
 import ../share/match_time { MatchTime }
 import ../share/sports { Kind }
 import ./main { play }
-import ./pad { open_lions, press_keys }
-import ./workbench { listed_events }
+import ./pad { Correction, correct, open_lions, press_keys }
+import ./workbench { listed_events, log_by_pad }
 
 with scenarios, test_tabs
+
+const first_event = "0:30 Carry 9"
 
 type Digit = Int where 1 <= it <= 9
 type Pick = carry_key | tackle_key | tackle_button
 
-type Step = pick(Pick) | digit(Digit) | enter | time_first | shirt_first(Digit) | space
+type Aside = nudge_on | start_or_pause | correct(Correction)
+
+type Step =
+  | pick(Pick)
+  | digit(Digit)
+  | enter
+  | time_first
+  | shirt_first(Digit)
+  | space
+  | aside(Aside)
 
 type Steps = List<Step> where it.size <= 12
 
@@ -26,7 +37,7 @@ data Meant {
   stamp: Text = "",
   kind: Kind? = none,
   shirt: Text = "",
-  logged: List<Text> = [],
+  logged: List<Text> = [first_event],
 }
 
 fn Meant.time(self) -> Text { @typed_time else @stamp }
@@ -67,9 +78,18 @@ fn Meant.take_step(edit self, tab: BrowserTab, step: Step) {
       tab.type("Shirt", "{digit}")
       @shirt = "{digit}"
     }
-    :space => {
-      tab.press("space")
+    :space | :aside(:start_or_pause) => {
+      button = if @is_running { "Pause" } else { "Start" }
+      if step is :space { tab.press("space") } else { tab.click(button) }
       (@is_running, @was_started) = (not @is_running, true)
+    }
+    :aside(:nudge_on) => {
+      tab.click("On a second")
+      @seconds += 1
+    }
+    :aside(:correct(correction)) => if @logged.find(first_event) is some(position) {
+      _ = @logged.remove(position)
+      @logged.append(correct(tab, correction))
     }
   }
 }
@@ -78,7 +98,8 @@ fn Meant.take_step(edit self, tab: BrowserTab, step: Step) {
 fn check_as_meant(uses_stopwatch: Bool, steps: [Step]) {
   play(() => {
     tab = open_lions()
-    tab.click(if uses_stopwatch { "Start" } else { "Clock" })
+    log_by_pad(tab, "0:30", "Carry", "9")
+    if uses_stopwatch { tab.click("Start") }
     var meant = Meant { is_running: uses_stopwatch, was_started: uses_stopwatch }
     for step in steps.list() + [Step.digit(6), :enter] {
       wait(1s)
@@ -97,5 +118,15 @@ test "each event is saved with the time and the shirt that were meant for it" (
   steps: Steps,
 ) {
   set_time_limit(10m)
+  check_as_meant(uses_stopwatch, steps)
+}
+
+test "an event can be interrupted at any key, and then finished" {
+  set_time_limit(5m)
+  asides = [Aside.nudge_on, :start_or_pause] + Correction.all.map(it => Aside.correct(it))
+  var steps: List<Step> = [:time_first, :pick(:tackle_key), :digit(1), :digit(2), :enter]
+  uses_stopwatch = each(false, true)
+  if uses_stopwatch { _ = steps.remove(0) }
+  steps.insert(each(0..steps.size), :aside(asides[each(0..asides.size)]))
   check_as_meant(uses_stopwatch, steps)
 }
