@@ -67,7 +67,9 @@ The page:
 - Names needn't be unique, and only the People screen shows addresses.
 - A trainee's overall score adds up the counts of all their locked logs, so a long match weighs more than a short one.
 - The stopwatch fills in an event's time when its kind is picked, and never replaces a time that was typed. It stops at the end of the match's clock, and then fills in nothing. A reload resets it.
-- Space starts or pauses the stopwatch wherever the letters work, and does nothing else. Holding it counts as one press. A button there is pressed with Enter.
+- The pad's keys work on the stopwatch, the pad and the list beside it, and never in a dialog. There Space starts or pauses the stopwatch, and does nothing else. Holding it counts as one press. A button that's reached by Tab is pressed with Enter.
+- The keys work at once after any of the screen's dialogs has closed, after Remove, Undo, "Try again" or "Discard", and after the stopwatch has been adjusted. The event on the pad goes on in the field where it was left, and a new one begins in Clock. Nothing scrolls until that's typed.
+- Keys that are pressed while a dialog is saving are quoted in a notice, and the rest of that burst may be dropped, until a pause of 2 seconds.
 - Picking a kind when one is already picked, even the same one, begins a new event. That empties the shirt, whenever it was typed, and takes a new time from the stopwatch. A typed time stays. The first kind that's picked keeps a shirt that was typed before it.
 - An event that can't be saved is kept on the page. Every screen and tab then has one warning for each such list, with the count and the match's title as that page last showed it, and offers to try again or discard. If the list can no longer be written, trying again says why.
 - Once a session has ended, the warning gives the count and doesn't name the match.

@@ -38,6 +38,7 @@ h1, h2, h3 { overflow-wrap: anywhere }
 /* Logging */
 .workbench { display: grid; gap: 2rem; margin-top: 1.25rem; align-items: start; grid-template-columns: minmax(0, 1fr) }
 @media (min-width: 56rem) { .workbench { grid-template-columns: minmax(0, 1fr) minmax(0, 1fr) } }
+.workbench:focus { outline: none }
 .stack > .workbench { margin-top: 0 }
 .workbench h2 { font-size: 1.1rem }
 .kinds { display: grid; grid-template-columns: repeat(auto-fill, minmax(7.5rem, 1fr)); gap: .5rem }

@@ -346,3 +346,39 @@ test "the keys work after a double click on Remove, and after turning the list's
     expect tab.is_visible("31 events")
   })
 }
+
+test "the keys work after a double click that closes a dialog or a toast" {
+  play(() => {
+    tab = open_lions()
+    log_by_pad(tab, "0:30", "Carry", "9")
+    (opener, closer) = each(
+      ("Hand in", "Keep logging"),
+      ("Edit Carry by 9 at 0:30", "Save"),
+      ("Paste a list", "Cancel"),
+      ("Remove Carry by 9 at 0:30", "Undo"),
+    )
+
+    tab.click(opener)
+    wait(1s)
+    tab.double_click(closer)
+    press_keys(tab, "1 0 0 t 6 enter")
+    expect listed_events(tab) == ["1:00 Tackle 6", "0:30 Carry 9"]
+  })
+}
+
+test "keys that are pressed while an edit is being saved never reach the pad" {
+  play(() => {
+    tab = open_lions()
+    log_by_pad(tab, "0:30", "Carry", "9")
+    tab.click("Edit Carry by 9 at 0:30")
+    tab.type("Shirt number", "8")
+    tab.set_network(:late_request(3s))
+    if each(true, false) { tab.click("Save") } else { tab.press("enter") }
+    press_keys(tab, each("t 6", "space t 6 enter"))
+    tab.set_network(:ok)
+    wait(10s)
+    expect tab.value("Clock") == "" and tab.value("Shirt") == "" and not is_running(tab)
+    press_keys(tab, "1 0 0 t 6 enter")
+    expect listed_events(tab) == ["1:00 Tackle 6", "0:30 Carry 8"]
+  })
+}

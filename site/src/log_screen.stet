@@ -9,6 +9,7 @@ import ../../src/logs
 import ../../src/matches { ShownMatch }
 import ./layout { Shell }
 import ./logging/outbox
+import ./logging/pad
 import ./logging/workbench { Workbench }
 import ./match_parts { BackLink, Briefing, MatchFacts }
 
@@ -78,6 +79,7 @@ view HandInButton(match_id: Text, trainee_id: Text, entries: List<Entry>) {
   action hand_in() {
     skip if running
 
+    pad.take_keys()
     question = "Hand in {entries.size.with_noun("event", "events")}?"
     detail = "Your log will be locked for good, and you'll see how it compares with the senior's."
     if await dialog.confirm(question, detail, accept: "Lock and hand in", decline: "Keep logging") {

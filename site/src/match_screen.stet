@@ -10,6 +10,7 @@ import ../../src/references
 import ../../src/standings
 import ./layout { Shell }
 import ./logging/outbox
+import ./logging/pad
 import ./logging/workbench { Workbench }
 import ./match_parts { BackLink, Briefing, MatchFacts, StageBadge }
 import ./standings_tables { EventTable, LogTable }
@@ -84,6 +85,7 @@ view MatchButtons(game: ShownMatch, reference: List<Entry>) {
   action open() {
     skip if running
 
+    pad.take_keys()
     detail =
       "Its sport, clock and tolerance will be fixed. You can still correct the reference list."
     if await dialog.confirm("Open this match to trainees?", detail, accept: "Open it") {
@@ -94,6 +96,7 @@ view MatchButtons(game: ShownMatch, reference: List<Entry>) {
   action delete() {
     skip if running
 
+    pad.take_keys()
     question = "Delete this draft, and its reference list?"
     if await dialog.confirm(question, accept: "Delete it", is_destructive: true) {
       await Server.matches.delete(@decision.seen, @list_decision.seen)

@@ -13,6 +13,7 @@ import ../../../src/references
 import ../event_parts { KindName, ShirtNumber }
 import ../layout { Field }
 import ./outbox { SheetId }
+import ./pad
 
 pub data Row { entry: Entry, kind: Text, is_saved: Bool }
 
@@ -48,6 +49,7 @@ pub view EntryTable(sheet: SheetId, terms: Terms, entries: List<Entry>) {
     entry = seen.value
     if await toasts.show_with_button("Removed: {entry.event.describe()}", "Undo") {
       outbox.send(sheet, entry)
+      pad.take_keys()
     }
   }
 
@@ -92,10 +94,24 @@ view EntryButtons(entry: Entry, on.edit, on.remove: Seen<Entry>) {
   live decision = calls.deciding_on(entry)
   live name = entry.event.describe()
 
-  <button class="ghost icon small" aria-label="Edit {@name}" on.click={on.edit()}>
+  <button
+    class="ghost icon small"
+    aria-label="Edit {@name}"
+    on.click={
+      pad.take_keys()
+      on.edit()
+    }
+  >
     <Icon name={icons.pencil}/>
   </button>
-  <button class="ghost icon small" aria-label="Remove {@name}" on.click={on.remove(@decision.seen)}>
+  <button
+    class="ghost icon small"
+    aria-label="Remove {@name}"
+    on.click={
+      pad.take_keys()
+      on.remove(@decision.seen)
+    }
+  >
     <Icon name={icons.x}/>
   </button>
 }

@@ -1,5 +1,6 @@
 // The pad on which events are logged. It's made for the keyboard: 1205, S, 9 and Enter log a shot
 // by number 9 at 12:05. With the stopwatch running, S, 9 and Enter are enough.
+import browser
 import calls
 import ../../../share/events { Event, misfit, parse_shirt }
 import ../../../share/match_time
@@ -8,7 +9,16 @@ import ../../../share/terms { Terms }
 import ../layout { Field }
 import ./stopwatch { Stopwatch, stopwatch }
 
-pub view Pad(terms: Terms, on.log: Event) {
+// Has the next key go to the pad, if there's one on the screen. A button that has just been clicked
+// would otherwise keep it. For one that opens a dialog, call this first, since the focus goes back
+// to where it was however the dialog closes.
+pub fn take_keys() {
+  // To focus a field would bring up a phone's keyboard, and scroll away from the list.
+  if document.get_element_by_id("workbench") is some(it) { it.focus(prevent_scroll: true) }
+}
+
+// The children are drawn beside the pad, and its keys work among them too.
+pub view Pad(terms: Terms, on.log: Event, children: view()) {
   // These hold text, so that a typing slip stays there to be mended.
   var time = ""
   var shirt = ""
@@ -17,10 +27,18 @@ pub view Pad(terms: Terms, on.log: Event) {
   // Whether the time came from the stopwatch. One that was typed by hand is never replaced.
   var is_stamped = false
   live watch = stopwatch(terms)
+  live is_empty = @time.is_blank() and @kind is none and @shirt.is_blank()
+
+  // Where the event in hand goes on, after the focus has been elsewhere.
+  var is_at_shirt = false
+
+  fn focus_field() {
+    Window.focus(if @is_at_shirt and not @is_empty { "pad-shirt" } else { "pad-time" })
+  }
 
   fn toggle_watch() {
     @watch.toggle()
-    Window.focus("pad-time")
+    focus_field()
   }
 
   fn pick(picked: Kind) {
@@ -32,7 +50,8 @@ pub view Pad(terms: Terms, on.log: Event) {
       @is_stamped = true
     }
 
-    Window.focus(if @time.is_blank() { "pad-time" } else { "pad-shirt" })
+    @is_at_shirt = not @time.is_blank()
+    focus_field()
   }
 
   // No field takes letters or spaces, so those work as shortcuts while someone is typing.
@@ -44,6 +63,7 @@ pub view Pad(terms: Terms, on.log: Event) {
     }
 
     if key.ctrl or key.alt or key.meta { return }
+    if not key.in_text_field and is_for_field(key) { return focus_field() }
     picked = terms.sport.kinds().first_where(it => it.hotkey == key.key.lower_ascii()) else return
     key.prevent_default()
     pick(picked)
@@ -59,54 +79,68 @@ pub view Pad(terms: Terms, on.log: Event) {
     if misfit(event, terms) is some(reason) { fail calls.invalid(reason) }
     on.log(event)
     (@time, @kind, @shirt) = ("", none, "")
-    Window.focus("pad-time")
+    focus_field()
   }
 
-  <div class="stack" on.keydown={press(event)}>
-    <Stopwatch watch={@watch} on.toggle={toggle_watch()}/>
-    <form class="card pad" aria-label="Log an event" on.submit={log()}>
-      <div class="kinds" role="group" aria-label="What happened">
-        for choice in terms.sport.kinds() {
-          <button
-            type="button"
-            aria-label={choice.label}
-            aria-pressed={@kind == choice}
-            on.click={pick(choice)}
-          >
-            {choice.label}
-            <kbd class="wide-only">{choice.hotkey.upper_ascii()}</kbd>
-          </button>
-        }
-      </div>
-      <div class="pad-fields">
-        <Field
-          label="Clock"
-          id="pad-time"
-          inputmode="numeric"
-          autocomplete="off"
-          placeholder="mm:ss"
-          value={edit @time}
-          on.input={@is_stamped = false}
-        />
-        <Field
-          label="Shirt"
-          id="pad-shirt"
-          inputmode="numeric"
-          autocomplete="off"
-          placeholder="No."
-          value={edit @shirt}
-        />
-        <button class="primary">"Log it"</button>
-      </div>
-      <small class="muted" class.wide-only={not @watch.has_run_out}>
-        if @watch.has_run_out {
-          "The stopwatch has reached the end of this match's clock, so it no longer fills in the time."
-        } else if @watch.is_in_use {
-          "Press the event's letter as it happens, then type the shirt and press Enter. Space starts and pauses the stopwatch."
-        } else {
-          "Type the time (1205 will do for 12:05), the event's letter and the shirt, then press Enter. Or start the stopwatch with the recording, and it fills in the time."
-        }
-      </small>
-    </form>
+  <div id="workbench" class="workbench" tabindex="-1" on.keydown={press(event)}>
+    <div class="stack">
+      <Stopwatch watch={@watch} on.toggle={toggle_watch()} on.adjusted={take_keys()}/>
+      <form class="card pad" aria-label="Log an event" on.submit={log()}>
+        <div class="kinds" role="group" aria-label="What happened">
+          for choice in terms.sport.kinds() {
+            <button
+              type="button"
+              aria-label={choice.label}
+              aria-pressed={@kind == choice}
+              on.click={pick(choice)}
+            >
+              {choice.label}
+              <kbd class="wide-only">{choice.hotkey.upper_ascii()}</kbd>
+            </button>
+          }
+        </div>
+        <div class="pad-fields">
+          <Field
+            label="Clock"
+            id="pad-time"
+            inputmode="numeric"
+            autocomplete="off"
+            placeholder="mm:ss"
+            value={edit @time}
+            on.input={(@is_stamped, @is_at_shirt) = (false, false)}
+          />
+          <Field
+            label="Shirt"
+            id="pad-shirt"
+            inputmode="numeric"
+            autocomplete="off"
+            placeholder="No."
+            value={edit @shirt}
+            on.input={@is_at_shirt = true}
+          />
+          <button class="primary">"Log it"</button>
+        </div>
+        <small class="muted" class.wide-only={not @watch.has_run_out}>
+          if @watch.has_run_out {
+            "The stopwatch has reached the end of this match's clock, so it no longer fills in the time."
+          } else if @watch.is_in_use {
+            "Press the event's letter as it happens, then type the shirt and press Enter. Space starts and pauses the stopwatch."
+          } else {
+            "Type the time (1205 will do for 12:05), the event's letter and the shirt, then press Enter. Or start the stopwatch with the recording, and it fills in the time."
+          }
+        </small>
+      </form>
+    </div>
+    children()
   </div>
+}
+
+// A key lands in whichever field has the focus once its handlers have run. A button keeps its
+// Enter.
+fn is_for_field(key: KeyEvent) -> Bool {
+  match key.key {
+    "Enter" => key.target_is_self
+    "Backspace" | ":" | "." => true
+    else => key.key.parse_digits(10) is not none
+  }
 }

@@ -62,7 +62,13 @@ pub helper stopwatch(terms: Terms) {
   }
 }
 
-pub view Stopwatch(watch: stopwatch, on.toggle) {
+pub view Stopwatch(watch: stopwatch, on.toggle, on.adjusted) {
+  // Someone who came by Tab stays on the button, to press it again.
+  fn nudge(by: Duration, click: PointerEvent) {
+    watch.nudge(by)
+    if click.click_count > 0 { on.adjusted() }
+  }
+
   <div class="stopwatch" class.running={watch.is_running}>
     <input
       aria-label="Stopwatch"
@@ -72,11 +78,12 @@ pub view Stopwatch(watch: stopwatch, on.toggle) {
       readonly={watch.is_running}
       value={watch.shown}
       on.change={watch.set(value)}
+      on.keydown={if event.key is "Enter" | " " { on.adjusted() }}
     />
-    <button class="ghost small" aria-label="Back a second" on.click={watch.nudge(-1s)}>
+    <button class="ghost small" aria-label="Back a second" on.click={nudge(-1s, event)}>
       "−1 s"
     </button>
-    <button class="ghost small" aria-label="On a second" on.click={watch.nudge(1s)}>"+1 s"</button>
+    <button class="ghost small" aria-label="On a second" on.click={nudge(1s, event)}>"+1 s"</button>
     <button class="end" on.click={on.toggle()}>
       if watch.is_running {
         <Icon name={icons.pause}/> "Pause"

@@ -1,5 +1,6 @@
 // The warning about events that couldn't be saved. The layout draws it, so no screen has to.
 import ./outbox { Failure }
+import ./pad
 
 pub view UnsavedAlerts() {
   live failures = outbox.failures()
@@ -30,7 +31,7 @@ view UnsavedAlert(failure: Failure) {
         }
       </p>
     </div>
-    <div class="row">
+    <div class="row" on.click={pad.take_keys()}>
       <button disabled={failure.is_retrying} on.click={outbox.send_again(failure.sheet)}>
         "Try again"
       </button>

@@ -13,17 +13,22 @@ pub view Workbench(sheet: SheetId, terms: Terms, entries: List<Entry>) {
   if @is_pasting {
     <PasteDialog sheet={sheet} terms={terms} on.close={@is_pasting = false}/>
   }
-  <div class="workbench">
-    <Pad terms={terms} on.log={outbox.send(sheet, outbox.new_entry(value))}/>
+  <Pad terms={terms} on.log={outbox.send(sheet, outbox.new_entry(value))}>
     <div class="stack">
       <div class="row">
         <h2>{entries.size.with_noun("event", "events")}</h2>
         <span class="muted">"Latest first"</span>
-        <button class="ghost small end" on.click={@is_pasting = true}>
+        <button
+          class="ghost small end"
+          on.click={
+            pad.take_keys()
+            @is_pasting = true
+          }
+        >
           <Icon name={icons.clipboard_paste}/>"Paste a list"
         </button>
       </div>
       <EntryTable sheet={sheet} terms={terms} entries={entries}/>
     </div>
-  </div>
+  </Pad>
 }
