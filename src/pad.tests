@@ -111,7 +111,8 @@ test "Space pauses and starts a stopwatch that has just been moved by a second" 
 test "Space starts the stopwatch from a time that has just been typed into it" {
   play(() => {
     tab = open_retyped("2:00")
-    press_keys(tab, "enter space k 1 0 enter")
+    press_keys(tab, each("enter space", "space"))
+    press_keys(tab, "k 1 0 enter")
     wait(3s)
     press_keys(tab, "l 2 enter")
     expect listed_events(tab) == ["2:03 Lineout 2", "2:00 Kick 10"] and is_running(tab)
@@ -380,5 +381,36 @@ test "keys that are pressed while an edit is being saved never reach the pad" {
     expect tab.value("Clock") == "" and tab.value("Shirt") == "" and not is_running(tab)
     press_keys(tab, "1 0 0 t 6 enter")
     expect listed_events(tab) == ["1:00 Tackle 6", "0:30 Carry 8"]
+  })
+}
+
+// ## Typing over the stopwatch
+
+test "a time that's typed into the stopwatch counts for the next letter" {
+  play(() => {
+    tab = open_retyped("2:00")
+    press_keys(tab, "k 1 0 enter")
+    wait(3s)
+    expect listed_events(tab) == ["2:00 Kick 10"]
+    expect tab.value("Stopwatch") == "2:00" and not is_running(tab)
+  })
+}
+
+test "what isn't a time puts the stopwatch's old one back" {
+  play(() => {
+    tab = open_retyped(each("2:7", "2:000", ""))
+    press_keys(tab, each("k", "enter k", "tab k", "space space k"))
+    expect tab.value("Stopwatch") == "1:01"
+    press_keys(tab, "1 0 enter")
+    expect listed_events(tab) == ["1:01 Kick 10"]
+  })
+}
+
+test "a stopwatch that has been set, and never started, fills in nothing" {
+  play(() => {
+    tab = open_lions()
+    tab.type("Stopwatch", "2:00")
+    tab.press("k")
+    expect tab.value("Stopwatch") == "2:00" and tab.value("Clock") == ""
   })
 }
