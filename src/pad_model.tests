@@ -17,6 +17,10 @@ type Pick = carry_key | tackle_key | tackle_button
 
 type Aside = nudge_on | start_or_pause | correct(Correction)
 
+// What's typed over the stopwatch, and what the logger does straight afterward.
+type Typing = a_time | not_a_time
+type Next = enter | space | pick(Pick) | aside(Aside)
+
 type Step =
   | pick(Pick)
   | digit(Digit)
@@ -25,6 +29,7 @@ type Step =
   | shirt_first(Digit)
   | space
   | aside(Aside)
+  | type_over(Typing, Next)
 
 type Steps = List<Step> where it.size <= 12
 
@@ -91,6 +96,19 @@ fn Meant.take_step(edit self, tab: BrowserTab, step: Step) {
       _ = @logged.remove(position)
       @logged.append(correct(tab, correction))
     }
+    :type_over(typing, next) => {
+      if next is :aside(:correct(_)) and not @logged.has(first_event) { return }
+      if @is_running { @take_step(tab, :space) }
+      if not @was_started { @take_step(tab, :time_first) }
+      tab.type("Stopwatch", if typing is :a_time { "200" } else { "2:000" })
+      if typing is :a_time { @seconds = 120 }
+      match next {
+        :enter => tab.press("enter")
+        :space => @take_step(tab, :space)
+        :pick(how) => @take_step(tab, :pick(how))
+        :aside(aside) => @take_step(tab, :aside(aside))
+      }
+    }
   }
 }
 
@@ -106,6 +124,7 @@ fn check_as_meant(uses_stopwatch: Bool, steps: [Step]) {
       if meant.is_running { meant.seconds += 1 }
       meant.take_step(tab, step)
       expect tab.is_visible("Pause") == meant.is_running
+      if not meant.is_running { expect tab.value("Stopwatch") == meant.watch() }
       expect tab.value("Shirt") == meant.shirt
       expect match_time.parse(tab.value("Clock")) == match_time.parse(meant.time())
       expect listed_events(tab).sorted() == meant.logged.sorted()
@@ -129,4 +148,20 @@ test "an event can be interrupted at any key, and then finished" {
   if uses_stopwatch { _ = steps.remove(0) }
   steps.insert(each(0..steps.size), :aside(asides[each(0..asides.size)]))
   check_as_meant(uses_stopwatch, steps)
+}
+
+test "whatever follows typing over the stopwatch goes by what it then shows" {
+  set_time_limit(5m)
+  next = each(
+    Next.enter,
+    :space,
+    :pick(:carry_key),
+    :pick(:tackle_button),
+    :aside(:nudge_on),
+    :aside(:start_or_pause),
+    :aside(:correct(:remove)),
+  )
+
+  typing = each(Typing.a_time, :not_a_time)
+  check_as_meant(each(true, false), [:type_over(typing, next), :digit(1), :pick(:tackle_key)])
 }
