@@ -70,6 +70,7 @@ The page:
 - The pad's keys work on the stopwatch, the pad and the list beside it, and never in a dialog. There Space starts or pauses the stopwatch, and does nothing else. Holding it counts as one press. A button that's reached by Tab is pressed with Enter.
 - The keys work at once after any of the screen's dialogs has closed, after Remove, Undo, "Try again" or "Discard", and after the stopwatch has been adjusted. The event on the pad goes on in the field where it was left, and a new one begins in Clock. Nothing scrolls until that's typed.
 - Keys that are pressed while a dialog is saving are quoted in a notice, and the rest of that burst may be dropped, until a pause of 2 seconds.
+- A time that's typed into the paused stopwatch takes effect at the next letter, Space or Enter, or on leaving it. Anything else puts the old time back, and says so unless it's blank. A stopwatch that has never been started fills in nothing.
 - Picking a kind when one is already picked, even the same one, begins a new event. That empties the shirt, whenever it was typed, and takes a new time from the stopwatch. A typed time stays. The first kind that's picked keeps a shirt that was typed before it.
 - An event that can't be saved is kept on the page. Every screen and tab then has one warning for each such list, with the count and the match's title as that page last showed it, and offers to try again or discard. If the list can no longer be written, trying again says why.
 - Once a session has ended, the warning gives the count and doesn't name the match.

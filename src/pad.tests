@@ -398,9 +398,12 @@ test "a time that's typed into the stopwatch counts for the next letter" {
 
 test "what isn't a time puts the stopwatch's old one back" {
   play(() => {
-    tab = open_retyped(each("2:7", "2:000", ""))
+    typed = each("2:7", "2:000", "")
+    tab = open_retyped(typed)
     press_keys(tab, each("k", "enter k", "tab k", "space space k"))
     expect tab.value("Stopwatch") == "1:01"
+    notice = "“{typed}” isn't a time, so the stopwatch is back at 1:01."
+    expect tab.is_visible(notice) == (typed != "")
     press_keys(tab, "1 0 enter")
     expect listed_events(tab) == ["1:01 Kick 10"]
   })

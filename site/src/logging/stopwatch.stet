@@ -1,5 +1,6 @@
 // A stopwatch to run alongside the recording, so that the pad can fill in each event's time.
 import icons { Icon }
+import widgets/toasts
 import ../../../share/match_time { MatchTime }
 import ../../../share/terms { Terms }
 
@@ -8,8 +9,12 @@ pub helper stopwatch(terms: Terms) {
   var set_to = Duration.from_ms(terms.from_minute * 60_000)
   var running_since: Moment? = none
 
-  pub var shown = MatchTime { seconds: terms.from_minute * 60 }
+  // What's being typed over it. That takes effect before the stopwatch is next read or moved.
+  var typed: Text? = none
+
+  var shown = MatchTime { seconds: terms.from_minute * 60 }
   pub var is_in_use = false
+  pub live text = @typed else "{@shown}"
   pub live is_running = @running_since is not none
   pub live has_run_out = @shown.seconds >= terms.to_minute * 60
 
@@ -28,6 +33,7 @@ pub helper stopwatch(terms: Terms) {
   // The time for an event that's happening now. There's none at the end of the match's clock, where
   // the stopwatch stops though the recording may go on.
   pub fn stamp() -> MatchTime? {
+    finish_typing()
     now = reading()
     if now.seconds < terms.to_minute * 60 { now } else { none }
   }
@@ -40,15 +46,26 @@ pub helper stopwatch(terms: Terms) {
   }
 
   pub fn toggle() {
+    finish_typing()
     @is_in_use = true
     restart_from(elapsed(), not @is_running)
   }
 
-  pub fn set(time: MatchTime) {
-    restart_from(Duration.from_ms(time.seconds * 1_000), @is_running)
+  pub fn type_over(entered: Str) { @typed = entered }
+
+  pub fn finish_typing() {
+    entered = @typed.take() else return
+    if match_time.parse(entered) is some(time) {
+      restart_from(Duration.from_ms(time.seconds * 1_000), @is_running)
+    } else if not entered.is_blank() {
+      toasts.show("“{entered}” isn't a time, so the stopwatch is back at {@shown}.", kind: :warning)
+    }
   }
 
-  pub fn nudge(by: Duration) { restart_from(elapsed() + by, @is_running) }
+  pub fn nudge(by: Duration) {
+    finish_typing()
+    restart_from(elapsed() + by, @is_running)
+  }
 
   task tick {
     run while @is_running
@@ -76,8 +93,9 @@ pub view Stopwatch(watch: stopwatch, on.toggle, on.adjusted) {
       data-never-store=""
       data-tip={if not watch.is_running { "Type a time here to set the stopwatch" }}
       readonly={watch.is_running}
-      value={watch.shown}
-      on.change={watch.set(value)}
+      value={watch.text}
+      on.input={watch.type_over(value)}
+      on.blur={watch.finish_typing()}
       on.keydown={if event.key is "Enter" | " " { on.adjusted() }}
     />
     <button class="ghost small" aria-label="Back a second" on.click={nudge(-1s, event)}>
