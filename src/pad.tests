@@ -417,3 +417,55 @@ test "a stopwatch that has been set, and never started, fills in nothing" {
     expect tab.value("Stopwatch") == "2:00" and tab.value("Clock") == ""
   })
 }
+
+// ## Finishing with an event on the pad
+
+const left_out = "An event on the pad hasn't been logged, and will be left out."
+
+// Ann has logged a carry, has pressed T and 6 at 1:00, and is being asked about handing in.
+fn open_handing_in() -> BrowserTab {
+  tab = open_lions()
+  start_at(tab, "0:30")
+  press_keys(tab, "c 8 enter")
+  wait(30s)
+  press_keys(tab, "t 6")
+  tab.click("Hand in")
+  expect tab.is_visible("Hand in 1 event?") and tab.has_text(css("dialog"), left_out)
+  tab
+}
+
+test "handing in warns of an event on the pad, and going back keeps it" {
+  play(() => {
+    tab = open_handing_in()
+    tab.click("Keep logging")
+    tab.press("enter")
+    expect listed_events(tab) == ["1:00 Tackle 6", "0:30 Carry 8"]
+    tab.click("Hand in")
+    expect tab.is_visible("Hand in 2 events?") and not tab.has_text(css("dialog"), "pad")
+  })
+}
+
+test "a log can be handed in without the event that's on the pad" {
+  play(() => {
+    tab = open_handing_in()
+    tab.click("Lock and hand in")
+
+    // The reference list has just the carry, so the tackle would have been an extra.
+    expect tab.texts(css(".score strong")) == ["100%"]
+  })
+}
+
+test "opening a match warns of an event on the pad, until that's emptied" {
+  play(() => {
+    tab = open_lions(:senior)
+    log_by_pad(tab, "0:30", "Carry", "8")
+    tab.type("Clock", "2:00")
+    tab.click("Open to trainees")
+    expect tab.has_text(css("dialog"), left_out)
+    tab.click("Cancel")
+    expect tab.value("Clock") == "2:00"
+    tab.type("Clock", "")
+    tab.click("Open to trainees")
+    expect tab.is_visible("Open it") and not tab.has_text(css("dialog"), "pad")
+  })
+}
