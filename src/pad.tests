@@ -469,3 +469,20 @@ test "opening a match warns of an event on the pad, until that's emptied" {
     expect tab.is_visible("Open it") and not tab.has_text(css("dialog"), "pad")
   })
 }
+
+test "the question mentions the pad exactly when that holds a time, a kind or a shirt" {
+  play(() => {
+    logger = each(Logger.trainee, :senior)
+    (time, has_kind, shirt) = (each("", "2"), each(false, true), each("", "0"))
+    tab = open_lions(logger)
+    log_by_pad(tab, "0:30", "Carry", "8")
+    tab.type("Clock", time)
+    if has_kind { tab.click("Kick") }
+    tab.type("Shirt", shirt)
+    tab.click(if logger is :trainee { "Hand in" } else { "Open to trainees" })
+    expect tab.has_text(css("dialog"), left_out) == (time != "" or has_kind or shirt != "")
+    tab.press("escape")
+    expect tab.value("Clock") == time and tab.value("Shirt") == shirt
+    expect tab.attribute("Kick", "aria-pressed") == "{has_kind}"
+  })
+}

@@ -1,10 +1,12 @@
 // The page. Each screen is a view with an address, in one of the files that's imported here.
 import calls { CallError }
+import widgets/dialog
 import ./layout { Layout }
 import ./account_screen
 import ./home_screen
 import ./log_screen
 import ./logging/outbox
+import ./logging/pad
 import ./match_form
 import ./match_screen
 import ./people_screen
@@ -20,6 +22,12 @@ claim before Server.logs.hand_in(id, _) { outbox.is_all_saved(:log(id)) returned
 
 claim before Server.matches.open(seen) {
   outbox.is_all_saved(:reference(seen.value.id)) returned true
+}
+
+// No log is handed in while an event is on the pad, unless its trainee was warned and went ahead.
+claim before Server.logs.hand_in(_, _) {
+  pad.holds_event returned false
+    or any dialog.confirm(_, detail) returned true { detail.starts_with(pad.left_out) }
 }
 
 // This takes a screen's place if there's no such address, or if a query that the screen awaits is

@@ -2,6 +2,7 @@
 // by number 9 at 12:05. With the stopwatch running, S, 9 and Enter are enough.
 import browser
 import calls
+import page
 import ../../../share/events { Event, misfit, parse_shirt }
 import ../../../share/match_time
 import ../../../share/sports { Kind }
@@ -16,6 +17,11 @@ pub fn take_keys() {
   // To focus a field would bring up a phone's keyboard, and scroll away from the list.
   if document.get_element_by_id("workbench") is some(it) { it.focus(prevent_scroll: true) }
 }
+
+pub const left_out = "An event on the pad hasn't been logged, and will be left out."
+
+// Whether there's a pad on the screen with a time, a kind or a shirt on it.
+pub fn holds_event() -> Bool { page.exists(".pad.in-hand") }
 
 // The children are drawn beside the pad, and its keys work among them too.
 pub view Pad(terms: Terms, on.log: Event, children: view()) {
@@ -85,7 +91,12 @@ pub view Pad(terms: Terms, on.log: Event, children: view()) {
   <div id="workbench" class="workbench" tabindex="-1" on.keydown={press(event)}>
     <div class="stack">
       <Stopwatch watch={@watch} on.toggle={toggle_watch()} on.adjusted={take_keys()}/>
-      <form class="card pad" aria-label="Log an event" on.submit={log()}>
+      <form
+        class="card pad"
+        class.in-hand={not @is_empty}
+        aria-label="Log an event"
+        on.submit={log()}
+      >
         <div class="kinds" role="group" aria-label="What happened">
           for choice in terms.sport.kinds() {
             <button
