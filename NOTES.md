@@ -37,6 +37,7 @@ Saved data:
 
 The page:
 - An event is saved with the shirt that was typed for it, and with the time that was typed or that the stopwatch showed when its kind was picked.
+- No log is handed in without a warning while an event is on the pad.
 - If the page asks about events that couldn't be saved, the logger can see that warning and discard them.
 
 ## Other rules that a user would notice
@@ -72,6 +73,7 @@ The page:
 - Keys that are pressed while a dialog is saving are quoted in a notice, and the rest of that burst may be dropped, until a pause of 2 seconds.
 - A time that's typed into the paused stopwatch takes effect at the next letter, Space or Enter, or on leaving it. Anything else puts the old time back, and says so unless it's blank. A stopwatch that has never been started fills in nothing.
 - Picking a kind when one is already picked, even the same one, begins a new event. That empties the shirt, whenever it was typed, and takes a new time from the stopwatch. A typed time stays. The first kind that's picked keeps a shirt that was typed before it.
+- If the pad holds a time, a kind or a shirt, "Hand in" and "Open to trainees" say that this event will be left out. The logger can go ahead, or go back and find it still there.
 - An event that can't be saved is kept on the page. Every screen and tab then has one warning for each such list, with the count and the match's title as that page last showed it, and offers to try again or discard. If the list can no longer be written, trying again says why.
 - Once a session has ended, the warning gives the count and doesn't name the match.
 - The warning stays while another try is on its way. Discarding doesn't call that try back, so it may still be saved.

@@ -81,7 +81,9 @@ view HandInButton(match_id: Text, trainee_id: Text, entries: List<Entry>) {
 
     pad.take_keys()
     question = "Hand in {entries.size.with_noun("event", "events")}?"
-    detail = "Your log will be locked for good, and you'll see how it compares with the senior's."
+    detail = pad.with_warning(
+      "Your log will be locked for good, and you'll see how it compares with the senior's."
+    )
     if await dialog.confirm(question, detail, accept: "Lock and hand in", decline: "Keep logging") {
       outbox.check_all_saved(:log(match_id))
       await Server.logs.hand_in(match_id, @decision.seen)

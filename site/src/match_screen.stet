@@ -86,8 +86,9 @@ view MatchButtons(game: ShownMatch, reference: List<Entry>) {
     skip if running
 
     pad.take_keys()
-    detail =
+    detail = pad.with_warning(
       "Its sport, clock and tolerance will be fixed. You can still correct the reference list."
+    )
     if await dialog.confirm("Open this match to trainees?", detail, accept: "Open it") {
       await open_now(@decision.seen)
     }

@@ -23,6 +23,11 @@ pub const left_out = "An event on the pad hasn't been logged, and will be left o
 // Whether there's a pad on the screen with a time, a kind or a shirt on it.
 pub fn holds_event() -> Bool { page.exists(".pad.in-hand") }
 
+// For a question about finishing a list. Puts the warning before its detail, if one is needed.
+pub fn with_warning(detail: Str) -> Text {
+  if holds_event() { "{left_out} {detail}" } else { detail }
+}
+
 // The children are drawn beside the pad, and its keys work among them too.
 pub view Pad(terms: Terms, on.log: Event, children: view()) {
   // These hold text, so that a typing slip stays there to be mended.
