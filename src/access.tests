@@ -2,16 +2,16 @@ import calls { Edit, Seen }
 import server/access_test { Customer }
 import server/scenarios { anonymous }
 import server/two_worlds
-import ./account { id_of, joined, signed_in }
+import ../share/sample_events { event_at, numbered }
 import ./advice { Note }
 import ./appeals { as_seen }
 import ./logs { handed_in, started }
 import ./main { play }
 import ./matches { seen_match }
-import ./pairing { event_at }
-import ./people { invited }
-import ./references { derby_events, drafted, numbered, opened }
+import ./people
+import ./references { derby_events, drafted, opened }
 import ./reports
+import ./testing/cast { id_of, joined, senior, signed_in }
 
 // This fails if a user can see or change what's another's, or use what's only for staff. It finds
 // each export by itself. Whatever the app is meant to share is listed here.
@@ -34,7 +34,7 @@ test "each route keeps users apart" with scenarios {
 test "only seniors can tell what a trainee's email address is" with scenarios {
   set_time_limit(5m)
   two_worlds.run(play, worlds => {
-    (admin, (bo, _)) = (signed_in("admin"), invited("bo"))
+    (admin, bo) = (signed_in("admin"), joined("bo"))
     _ = worlds.secretly_either(
       owner: admin,
       outsiders: [bo, anonymous()],
@@ -55,8 +55,8 @@ const only_for_admins = """
 fn set_up_users(name: Str) -> Customer {
   (user, signed_out, admin) = (joined(name), joined("old-{name}"), signed_in("admin"))
   expect signed_out.post("/_calls/sign_out", "").status() == 204
-  ((clerk, _), (leaver, leaver_id)) =
-    (invited("clerk-{name}", :senior), invited("left-{name}", :senior))
+  (clerk, leaver) = (senior("clerk-{name}"), senior("left-{name}"))
+  leaver_id = id_of(leaver)
   (_, begun) = (drafted(admin), opened(admin))
   _ = admin.send(Server.references.change(begun, 1, Edit.of(event_at(30), event_at(29))))
   started(user, begun, [event_at(31)])

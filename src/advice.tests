@@ -1,12 +1,11 @@
 import test_tabs { css }
 import server/scenarios { becomes_true, wait }
-import ./account { id_of, joined }
 import ./logs { handed_in, started }
 import ./main { play }
-import ./matches { senior }
 import ./references { opened }
 import ./reports { open_report, shaky_log }
 import ./workbench { click_beside_dialog }
+import ./testing/cast { id_of, joined, senior }
 
 with scenarios
 

@@ -1,13 +1,13 @@
 // Appealing and ruling, as people do them on the page.
 import test_tabs { BrowserTab, css }
 import server/scenarios { TestClient, becomes_true, wait }
+import ../share/sample_events { event_at }
 import ./appeals { LionsLog, anns_log, card, kick, lions_events, log_by, turnover }
 import ./excused { excuse, swapped_tackles }
 import ./main { play }
-import ./matches { senior }
-import ./pairing { event_at }
 import ./people
 import ./reports { open_report, scoreboard, table_rows }
+import ./testing/cast { senior }
 
 with scenarios, test_tabs
 

@@ -2,14 +2,14 @@ import tasks
 import server/scenarios { TestClient }
 import ../share/events { Event }
 import ../share/marks { AppealState }
+import ../share/sample_events { event_at, numbered }
 import ../share/terms { Terms }
-import ./account { id_of, joined, signed_in }
 import ./logs { handed_in, started }
 import ./main { play }
-import ./matches { Details, seen_match, senior }
-import ./pairing { event_at }
+import ./matches { Details, seen_match }
 import ./people
-import ./references { numbered }
+import ./references
+import ./testing/cast { id_of, joined, senior, signed_in }
 
 with scenarios
 

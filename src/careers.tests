@@ -2,16 +2,16 @@
 // out who should be barred. It has them ask for every reference list after every step, and they
 // must end up able to log just the matches whose lists they were never given.
 import calls { Seen }
-import server/scenarios { TestClient, anonymous, checkpoint, kill, start }
-import ./account { mailed_code, signed_in }
+import server/scenarios { TestClient, checkpoint, kill, start }
+import ../share/sample_events { numbered }
 import ./former_seniors { short_draft, shot_and_foul }
+import ./logs
 import ./main { play }
 import ./matches { seen_match }
-import ./people { awaited }
-import ./references { numbered }
-import ./reset
+import ./people
+import ./references
 import ./roles { Role }
-import ./logs
+import ./testing/cast { Invitee, invited, mailed_code, signed_in }
 
 with scenarios
 
@@ -30,27 +30,23 @@ type Steps = List<Step> where it.size <= 12
 
 data Watched { id: Text, is_draft: Bool = true, was_read: Bool = false }
 
-// `cy` is none until he has accepted, by the link that has `code`.
+// `cy` is none until he has accepted.
 data Career {
   sam: TestClient,
-  cys_id: Text,
-  code: Text,
+  invitee: Invitee,
   cy: TestClient? = none,
   matches: List<Watched> = [],
 }
 
 fn Career.follow(edit self, step: Step) {
   match step {
-    :accept => if @cy is none {
-      anonymous().send(Server.reset.set_password(@code, "a-password"))
-      @cy = signed_in("cy")
-    }
-    :give_role(role) => @sam.send(Server.people.set_role(@cys_id, role))
+    :accept => if @cy is none { @cy = @invitee.accept() }
+    :give_role(role) => @sam.send(Server.people.set_role(@invitee.id, role))
     :invite_again(role) => {
       since = checkpoint()
       reply = @sam.post_call(Server.people.invite("cy", "cy@example.com", role))
       expect (reply.status() == 200) == (@cy is none)
-      if @cy is none { @code = mailed_code("cy", since) }
+      if @cy is none { @invitee.code = mailed_code("cy", since) }
     }
     :draft => @matches.push(Watched { id: short_draft(@sam, "Cup") })
     :delete_drafts => {
@@ -87,8 +83,7 @@ fn Career.follow(edit self, step: Step) {
 fn check_career(invited_as: Role, steps: List<Step>) {
   play(() => {
     sam = signed_in("admin")
-    (cys_id, code) = awaited(sam, "cy", invited_as)
-    var career = Career { sam, cys_id, code }
+    var career = Career { invitee: invited(sam, "cy", invited_as), sam }
     career.follow(:draft)
     for step in steps + [:give_role(:trainee), :accept, :draft, :open_all] { career.follow(step) }
 

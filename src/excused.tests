@@ -3,16 +3,16 @@ import calls { Edit }
 import test_tabs { BrowserTab, css }
 import server/scenarios { becomes_true, kill, start }
 import ../share/marks { Line, Tally }
+import ../share/sample_events { event_at }
 import ./appeals { LionsLog, anns_log, card, kick, lions_events, log_by, turnover }
-import ./former_seniors { spell_as }
 import ./main { play }
-import ./matches { seen_match, senior }
+import ./matches { seen_match }
 import ./overview
-import ./pairing { event_at }
 import ./progress
 import ./references
 import ./reports { open_report, scoreboard, table_rows }
 import ./standings
+import ./testing/cast { senior, spell_as }
 
 with scenarios
 

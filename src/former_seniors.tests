@@ -2,21 +2,20 @@
 import calls { Edit, Seen }
 import tasks
 import test_tabs { css }
-import server/scenarios { TestClient, anonymous, kill, start }
+import server/scenarios { TestClient, kill, start }
 import ../share/events { Event }
-import ./account { id_of, joined, signed_in }
+import ../share/sample_events { event_at, numbered }
 import ./advice { Note }
 import ./logs { handed_in, started }
 import ./main { play }
-import ./matches { seen_match, senior }
+import ./matches { seen_match }
 import ./overview { titled }
-import ./pairing { event_at }
-import ./people { awaited, invited }
-import ./references { numbered }
+import ./people
+import ./references
 import ./reports { open_report, scoreboard, table_rows }
-import ./reset
 import ./roles { Role }
 import ./standings
+import ./testing/cast { id_of, invited, joined, senior, signed_in, spell_as }
 
 with scenarios
 
@@ -35,12 +34,6 @@ pub fn short_match(author: TestClient, title: Str) -> Text {
   id = short_draft(author, title)
   author.send(Server.matches.open(seen_match(author, id)))
   id
-}
-
-// Gives them the role, and then makes them a trainee again.
-pub fn spell_as(role: Role, person: TestClient) {
-  sam = signed_in("admin")
-  for given in [role, :trainee] { sam.send(Server.people.set_role(id_of(person), given)) }
 }
 
 fn to_log(trainee: TestClient) -> List<Text> { trainee.open_tab("/").texts(css(".to-log a")) }
@@ -144,10 +137,9 @@ test "each spell as a senior bars the matches that exist by its end, including d
 test "a role that's put right before the invitation is accepted bars nothing" with test_tabs {
   play(() => {
     sam = signed_in("admin")
-    (derby, (cys_id, code)) = (short_match(sam, "Derby"), awaited(sam, "cy", :senior))
-    sam.send(Server.people.set_role(cys_id, :trainee))
-    anonymous().send(Server.reset.set_password(code, "a-password"))
-    cy = signed_in("cy")
+    (derby, invitee) = (short_match(sam, "Derby"), invited(sam, "cy", :senior))
+    sam.send(Server.people.set_role(invitee.id, :trainee))
+    cy = invitee.accept()
     expect to_log(cy) == ["Derby"]
     handed_in(cy, derby, shot_and_foul())
   })
@@ -156,7 +148,7 @@ test "a role that's put right before the invitation is accepted bars nothing" wi
 test "a senior who is made a trainee while disabled is barred too, and listed once they're back"
     with test_tabs {
   play(() => {
-    (sam, (_, sues_id)) = (signed_in("admin"), invited("sue", :senior))
+    (sam, sues_id) = (signed_in("admin"), id_of(senior("sue")))
     derby = short_match(sam, "Derby")
     sam.send(Server.people.set_disabled(sues_id, true))
     sam.send(Server.people.set_role(sues_id, :trainee))
@@ -170,7 +162,8 @@ test "a senior who is made a trainee while disabled is barred too, and listed on
 
 test "a senior who drafts a match just as they're made a trainee is refused or barred" {
   play(() => {
-    (sam, (sue, sues_id)) = (signed_in("admin"), invited("sue", :senior))
+    (sam, sue) = (signed_in("admin"), senior("sue"))
+    sues_id = id_of(sue)
     replies = simulate(only: [], () => tasks.map_index(2, i => if i == 0 {
       sam.post_call(Server.people.set_role(sues_id, :trainee))
     } else {
@@ -186,7 +179,8 @@ test "a senior who drafts a match just as they're made a trainee is refused or b
 
 test "a new role and its bars are saved together, even if the server crashes or its disk fails" {
   play(() => {
-    (sam, (sue, sues_id)) = (signed_in("admin"), invited("sue", :senior))
+    (sam, sue) = (signed_in("admin"), senior("sue"))
+    sues_id = id_of(sue)
     derby = short_match(sam, "Derby")
     _ = simulate(() => sam.post_call(Server.people.set_role(sues_id, :trainee)))
     expect sue.send(Server.logs.start(derby)) fails e and e.kind is :forbidden
@@ -224,7 +218,7 @@ test "nothing is asked about someone who hasn't accepted, or who is a senior alr
     with test_tabs {
   play(() => {
     sam = signed_in("admin")
-    _ = (awaited(sam, "cy"), senior("sue"))
+    _ = (invited(sam, "cy"), senior("sue"))
     tab = sam.open_tab("/people")
     tab.click("Make cy@example.com senior")
     tab.click("Make sue@example.com admin")

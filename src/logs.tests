@@ -1,13 +1,13 @@
 import tasks
 import test_tabs { css }
 import server/scenarios { TestClient, becomes_true, kill, wait }
-import ./account { joined, signed_in }
+import ../share/sample_events { event_at, numbered }
 import ./main { play }
-import ./matches { seen_match, senior }
-import ./pairing { event_at }
-import ./people { invited }
-import ./references { drafted, numbered, opened }
+import ./matches { seen_match }
+import ./people
+import ./references { drafted, opened }
 import ./workbench { listed_events, log_by_pad, log_in_outage }
+import ./testing/cast { id_of, joined, senior, signed_in }
 
 with scenarios
 
@@ -181,12 +181,11 @@ test "an entry that arrives after a hand-in elsewhere is refused, with the reaso
 
 test "what someone may do changes with their role, even in a session that's open" {
   play(() => {
-    (admin, (ann, anns_id), (sam, sams_id)) =
-      (signed_in("admin"), invited("ann"), invited("sam", :senior))
+    (admin, ann, sam) = (signed_in("admin"), joined("ann"), senior("sam"))
     id = opened(sam)
     started(ann, id, [])
-    admin.send(Server.people.set_role(anns_id, :senior))
-    admin.send(Server.people.set_role(sams_id, :trainee))
+    admin.send(Server.people.set_role(id_of(ann), :senior))
+    admin.send(Server.people.set_role(id_of(sam), :trainee))
     expect ann.send(Server.references.list(id)).size == 6
     expect ann.send(Server.logs.add(id, numbered([event_at(30)]))) fails e and e.kind is :forbidden
     expect sam.send(Server.references.list(id)) fails e and e.kind is :forbidden

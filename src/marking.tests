@@ -1,5 +1,5 @@
 import ../share/marks { Outcome, Tally, average_lateness, tally_by_kind }
-import ./pairing { Crowded, crowded, event_at }
+import ../share/sample_events { Crowded, crowded, event_at }
 
 fn unappealed(lines: [Line]) -> List<MarkedLine> { lines.map(line => MarkedLine { line }) }
 

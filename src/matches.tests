@@ -1,15 +1,13 @@
 import test_tabs { css }
 import server/scenarios { TestClient, anonymous }
+import ../share/sample_events { numbered }
 import ../share/terms { Terms }
-import ./account { joined }
 import ./main { play }
-import ./people { invited }
-import ./references { derby_events, numbered }
 import ./overview
+import ./references { derby_events }
+import ./testing/cast { joined, senior }
 
 with scenarios
-
-pub fn senior(name: Str) -> TestClient { invited(name, :senior).0 }
 
 pub fn derby() -> Details {
   terms = Terms { sport: :football, from_minute: 0, to_minute: 10, tolerance: 3 }

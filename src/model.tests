@@ -5,19 +5,19 @@ import calls { Edit, Seen }
 import server/scenarios { TestClient, kill, start }
 import ../share/events { Entry, Event }
 import ../share/marks { AppealState, Line, Outcome, Tally }
-import ./account { id_of, joined, signed_in }
+import ../share/sample_events { event_at, numbered }
 import ./appeals { Verdict, as_seen }
 import ./logs { started }
 import ./main { play }
 import ./matches { derby, seen_match }
 import ./overview
-import ./pairing { event_at }
 import ./people
-import ./references { numbered }
+import ./references
 import ./reports
 import ./roles { Role }
 import ./standings { EventResult, WaitingAppeal }
 import ./uphold_all { as_shown }
+import ./testing/cast { id_of, joined, signed_in }
 
 type Trainee = ann | bo
 

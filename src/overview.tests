@@ -3,10 +3,11 @@ import time
 import server/scenarios { wait }
 import ./logs { handed_in, started }
 import ./main { play }
-import ./matches { Details, derby, seen_match, senior }
+import ./matches { Details, derby, seen_match }
 import ./references { drafted, opened }
 import ./reports { scoreboard, shaky_log }
 import ./standings { busy_match }
+import ./testing/cast { senior }
 
 with scenarios
 

@@ -1,13 +1,13 @@
 // Scenes in which a logger watches the match, and works the pad without looking at it.
 import test_tabs { BrowserTab, css }
 import server/scenarios { wait }
+import ../share/sample_events { event_at, numbered }
 import ../share/terms { Terms }
-import ./account { joined }
 import ./main { play }
-import ./matches { Details, seen_match, senior }
-import ./pairing { event_at }
-import ./references { numbered }
+import ./matches { Details, seen_match }
+import ./references
 import ./workbench { listed_events, log_by_pad, log_in_outage, open_empty_match }
+import ./testing/cast { joined, senior }
 
 with scenarios, test_tabs
 

@@ -1,10 +1,5 @@
 import ../share/events { in_time_order }
-import ../share/match_time { MatchTime }
-import ../share/sports { Kind }
-
-pub fn event_at(seconds: Int, kind: Kind = :shot, shirt: Int = 9) -> Event {
-  Event { at: MatchTime { seconds }, kind, shirt }
-}
+import ../share/sample_events { Crowded, crowded, event_at }
 
 test "the tolerance includes its ends, on both sides" {
   expect pair([event_at(60)], [event_at(each(57, 60, 63))], 3) == [some(0)]
@@ -26,19 +21,6 @@ test "one entry between two events goes to the first" {
 test "either list may be empty" {
   expect pair([], [event_at(60)], 3) == []
   expect pair([event_at(60)], [], 3) == [none]
-}
-
-// Drawn events are crowded into half a minute, so that they compete for entries.
-pub data Crowded { second: u8, is_shot: Bool, is_nine: Bool }
-
-pub fn crowded(drawn: [Crowded]) -> List<Event> {
-  drawn.map(
-    it => event_at(
-      it.second % 30,
-      if it.is_shot { :shot } else { :foul },
-      if it.is_nine { 9 } else { 4 },
-    )
-  )
 }
 
 test "it agrees with crossing entries off by hand" (wanted: List<Crowded>, typed: List<Crowded>) {

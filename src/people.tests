@@ -1,27 +1,14 @@
 import tasks
-import test_tabs { css, open_tab }
+import test_tabs { css }
 import server/scenarios { TestClient, anonymous, checkpoint }
-import ./account { mailed_code, signed_in }
+import ./account
 import ./logs { handed_in }
 import ./main { play }
 import ./people
 import ./progress
 import ./references { derby_events, opened }
 import ./reset
-import ./roles { Role }
-
-// Returns someone whom the admin has invited, and their account's id.
-pub fn invited(name: Str, role: Role = :trainee) -> (TestClient, Text) {
-  (admin, since) = (signed_in("admin"), checkpoint())
-  admin.send(Server.people.invite(name, "{name}@example.com", role))
-  anonymous().send(Server.reset.set_password(mailed_code(name, since), "a-password"))
-  (signed_in(name), id_of(admin, name))
-}
-
-fn id_of(staff: TestClient, name: Str) -> Text {
-  everyone = staff.send(Server.people.list())
-  copy (everyone.first_where(it => it.email == "{name}@example.com") else panic("not listed")).id
-}
+import ./testing/cast { Invitee, id_of, invited, joined, mailed_code, senior, signed_in }
 
 test "an admin invites someone as a senior, demotes them, and disables them"
     with scenarios, test_tabs {
@@ -45,7 +32,7 @@ test "an admin invites someone as a senior, demotes them, and disables them"
 
 test "seniors can't give a role, or change their equals or an admin" with scenarios {
   play(() => {
-    ((ann, _), _) = (invited("ann", :senior), invited("bo", :senior))
+    (ann, _) = (senior("ann"), senior("bo"))
     inviting = Server.people.invite("cy", "cy@example.com", :senior)
     expect ann.send(inviting) fails e and e.kind is :forbidden
     for person in ann.send(Server.people.list()) {
@@ -56,10 +43,10 @@ test "seniors can't give a role, or change their equals or an admin" with scenar
 
 test "an admin can disable another, even the first, but not themselves" with scenarios {
   play(() => {
-    ((ann, ann_id), first) = (invited("ann", :admin), signed_in("admin"))
-    ann.send(Server.people.set_disabled(id_of(ann, "admin"), true))
+    (ann, first) = (joined("ann", :admin), signed_in("admin"))
+    ann.send(Server.people.set_disabled(id_of(first), true))
     expect first.send(Server.people.list()) fails e and e.kind is :signed_out
-    expect ann.send(Server.people.set_disabled(ann_id, true)) fails e and e.kind is :forbidden
+    expect ann.send(Server.people.set_disabled(id_of(ann), true)) fails e and e.kind is :forbidden
   })
 }
 
@@ -75,13 +62,6 @@ test "nobody joins without an invitation" with scenarios {
 
 // ## Withdrawing an invitation
 
-// Returns their account's id, and the code in the link that they were mailed.
-pub fn awaited(staff: TestClient, name: Str, role: Role = :trainee) -> (Text, Text) {
-  since = checkpoint()
-  staff.send(Server.people.invite(name, "{name}@example.com", role))
-  (id_of(staff, name), mailed_code(name, since))
-}
-
 fn names_in_progress(staff: TestClient) -> List<Text> {
   staff.send(Server.progress.of_everyone()).map(it => it.name)
 }
@@ -89,9 +69,9 @@ fn names_in_progress(staff: TestClient) -> List<Text> {
 test "a withdrawn invitation loses its link and its name, and frees its address"
     with scenarios, test_tabs {
   play(() => {
-    ((sam, _), (ann, _)) = (invited("sam", :senior), invited("ann"))
+    (sam, ann) = (senior("sam"), joined("ann"))
     handed_in(ann, opened(sam), derby_events())
-    (bos_id, code) = awaited(sam, "bo")
+    Invitee { id: bos_id, code, .. } = invited(sam, "bo")
     tab = sam.open_tab("/people")
     expect not tab.is_visible("Delete ann@example.com")
     tab.click("Delete bo@example.com")
@@ -101,15 +81,16 @@ test "a withdrawn invitation loses its link and its name, and frees its address"
     expect sam.send(Server.people.trainees()).map(it => it.name) == ["ann"]
     expect names_in_progress(sam) == ["ann"]
 
-    (bo, new_id) = invited("bo")
-    expect new_id != bos_id and bo.send(Server.account.me()).name == "bo"
+    bo = joined("bo")
+    expect id_of(bo) != bos_id and bo.send(Server.account.me()).name == "bo"
   })
 }
 
 test "someone who has accepted can't be withdrawn, and keeps their name and progress"
     with scenarios {
   play(() => {
-    (admin, (ann, anns_id)) = (signed_in("admin"), invited("ann"))
+    (admin, ann) = (signed_in("admin"), joined("ann"))
+    anns_id = id_of(ann)
     (has_log, is_disabled) = (each(false, true), each(false, true))
     if has_log { handed_in(ann, opened(admin), derby_events()) }
     if is_disabled { admin.send(Server.people.set_disabled(anns_id, true)) }
@@ -121,8 +102,8 @@ test "someone who has accepted can't be withdrawn, and keeps their name and prog
 
 test "an invitation can be withdrawn only by a senior who outranks it" with scenarios {
   play(() => {
-    (admin, (sam, _), (ann, _)) = (signed_in("admin"), invited("sam", :senior), invited("ann"))
-    ((bos_id, _), (sues_id, _)) = (awaited(admin, "bo"), awaited(admin, "sue", :senior))
+    (admin, sam, ann) = (signed_in("admin"), senior("sam"), joined("ann"))
+    (bos_id, sues_id) = (invited(admin, "bo").id, invited(admin, "sue", :senior).id)
     expect ann.send(Server.people.withdraw(bos_id)) fails e and e.kind is :forbidden
     expect sam.send(Server.people.withdraw(sues_id)) fails e and e.kind is :forbidden
     expect admin.send(Server.people.list()).map(it => it.name)
@@ -135,7 +116,7 @@ test "an invitation can be withdrawn only by a senior who outranks it" with scen
 test "of an acceptance and a withdrawal that race, exactly one is saved" with scenarios {
   play(() => {
     admin = signed_in("admin")
-    (id, code) = awaited(admin, "bo")
+    Invitee { id, code, .. } = invited(admin, "bo")
     replies = simulate(only: [], () => tasks.map_index(2, i => if i == 0 {
       anonymous().post_call(Server.reset.set_password(code, "a-password"))
     } else {

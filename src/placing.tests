@@ -1,4 +1,4 @@
-import ./pairing { event_at }
+import ../share/sample_events { event_at }
 
 test "an appeal applies only to a line with the same time, kind and shirt on each side" {
   (expected, logged) = (event_at(60, :tackle, 6), event_at(61, :tackle, 7))

@@ -1,14 +1,14 @@
 import test_tabs { css }
 import server/scenarios { TestClient, wait }
-import ./account { id_of, joined }
+import ../share/sample_events { event_at, numbered }
 import ./logs { handed_in, started }
 import ./main { play }
-import ./matches { derby, senior }
+import ./matches { derby }
 import ./overview { titled }
-import ./pairing { event_at }
-import ./references { derby_events, numbered, opened }
+import ./references { derby_events, opened }
 import ./reports { scoreboard, shaky_log, table_rows }
 import ./standings { busy_match }
+import ./testing/cast { id_of, joined, senior }
 
 with scenarios
 

@@ -1,18 +1,14 @@
 import tasks
 import test_tabs
 import server/scenarios { TestClient, becomes_true, wait }
-import ./account { joined }
+import ../share/sample_events { event_at, numbered }
 import ./main { play }
-import ./matches { Details, derby, seen_match, senior }
-import ./pairing { event_at }
+import ./matches { Details, derby, seen_match }
 import ./overview
 import ./workbench { log_in_outage }
+import ./testing/cast { joined, senior }
 
 with scenarios
-
-pub fn numbered(events: [Event], from: Int = 1) -> List<Entry> {
-  List.filled_by(events.size, i => Entry { id: from + i, event: events[i] })
-}
 
 pub fn derby_events() -> List<Event> {
   [

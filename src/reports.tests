@@ -2,12 +2,12 @@ import test_tabs { BrowserTab, css }
 import time
 import server/scenarios { TestClient, becomes_true, wait }
 import ../share/events { Event }
-import ./account { id_of, joined }
+import ../share/sample_events { event_at, numbered }
 import ./logs { handed_in, started }
 import ./main { play }
-import ./matches { Details, derby, senior }
-import ./pairing { event_at }
-import ./references { numbered, opened }
+import ./matches { Details, derby }
+import ./references { opened }
+import ./testing/cast { id_of, joined, senior }
 
 with scenarios
 

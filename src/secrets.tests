@@ -3,17 +3,17 @@
 import calls { Edit, Seen }
 import server/scenarios { Reply, TestClient, anonymous }
 import server/two_worlds
-import ./account { id_of, joined }
+import ../share/sample_events { event_at, numbered }
 import ./advice { Note }
 import ./appeals { Version }
 import ./logs { handed_in, started }
 import ./main { play }
-import ./matches { ShownMatch, derby, seen_match, senior }
-import ./pairing { event_at }
-import ./references { derby_events, drafted, numbered, opened }
+import ./matches { ShownMatch, derby, seen_match }
 import ./people
+import ./references { derby_events, drafted, opened }
 import ./reports
 import ./standings
+import ./testing/cast { id_of, joined, senior }
 
 with scenarios
 

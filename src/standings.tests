@@ -1,14 +1,13 @@
 import test_tabs
 import server/scenarios { TestClient }
-import ./account { id_of, joined }
+import ../share/sample_events { event_at, numbered }
 import ./advice { Note }
 import ./logs { handed_in, started }
 import ./main { play }
-import ./matches { senior }
-import ./pairing { event_at }
-import ./people { invited }
-import ./references { derby_events, numbered, opened }
+import ./people
+import ./references { derby_events, opened }
 import ./reports { scoreboard, shaky_log, table_rows }
+import ./testing/cast { id_of, joined, senior }
 
 with scenarios
 
@@ -88,10 +87,10 @@ test "a match that nobody has logged says so, and trainees can't see standings" 
 
 test "a trainee who has left isn't waited for, but a log of theirs stays" with test_tabs {
   play(() => {
-    (sam, (ann, anns_id), (_, bos_id)) = (senior("sam"), invited("ann"), invited("bo"))
+    (sam, ann, bo) = (senior("sam"), joined("ann"), joined("bo"))
     id = opened(sam)
     handed_in(ann, id, shaky_log())
-    for leaver in [anns_id, bos_id] { sam.send(Server.people.set_disabled(leaver, true)) }
+    for leaver in [id_of(ann), id_of(bo)] { sam.send(Server.people.set_disabled(leaver, true)) }
     expect table_rows(sam.open_tab("/matches/{id}"), ".standings")
       == ["ann | Handed in Mar 1 | 30% | 1 | 2 | 4 | 0 | Waiting"]
   })

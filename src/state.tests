@@ -1,7 +1,7 @@
 // These tests break each of State's rules and invariants on purpose. The mutations never do, so
 // nothing else would notice if one were weakened or removed.
 import ../share/events { Entry }
-import ./pairing { event_at }
+import ../share/sample_events { event_at }
 
 fn one_shot(owner: Str) -> Private<Sheet> {
   Private(owner, Sheet { entries: [Entry { id: 1, event: event_at(30) }] })

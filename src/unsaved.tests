@@ -2,15 +2,16 @@
 import calls { Edit, Seen }
 import test_tabs { BrowserTab, css }
 import server/scenarios { TestClient, becomes_true, wait }
-import ./account { id_of, joined, sign_in_by_form, signed_in }
-import ./former_seniors { barred_reason, short_draft, short_match, shot_and_foul, spell_as }
+import ../share/sample_events { numbered }
+import ./former_seniors { barred_reason, short_draft, short_match, shot_and_foul }
 import ./logs { handed_in, started }
 import ./main { play }
-import ./matches { seen_match, senior }
+import ./matches { seen_match }
 import ./overview { titled }
 import ./people
-import ./references { numbered }
+import ./references
 import ./workbench { log_in_outage }
+import ./testing/cast { id_of, joined, senior, sign_in_by_form, signed_in, spell_as }
 
 with scenarios, test_tabs
 

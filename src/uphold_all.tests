@@ -5,14 +5,14 @@ import test_tabs
 import server/scenarios { TestClient }
 import ../share/events { Event }
 import ../share/marks { Line, tally }
-import ./appeals { LionsLog, ReplyText, as_seen, anns_log, kick, lions_events, log_by, turnover }
+import ../share/sample_events { event_at }
+import ./appeals { LionsLog, ReplyText, anns_log, as_seen, kick, lions_events, log_by, turnover }
 import ./main { play }
-import ./matches { senior }
 import ./people
-import ./pairing { event_at }
 import ./references
 import ./reports { Report, table_rows }
 import ./standings { WaitingAppeal }
+import ./testing/cast { senior }
 
 with scenarios
 

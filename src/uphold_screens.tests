@@ -2,13 +2,14 @@
 import test_tabs { BrowserTab, css }
 import server/scenarios { TestClient, becomes_true, kill, start, wait }
 import ../share/marks { Line }
+import ../share/sample_events { event_at }
 import ./appeals { kick, turnover }
 import ./main { play }
-import ./matches { seen_match, senior }
-import ./pairing { event_at }
+import ./matches { seen_match }
 import ./people
 import ./reports { open_report, table_rows }
 import ./uphold_all { Class, cys_kick, lions_class, two_appeals }
+import ./testing/cast { senior }
 
 with scenarios, test_tabs
 

@@ -3,8 +3,9 @@ import test_server
 import test_tabs { BrowserTab, css }
 import server/scenarios { becomes_true, wait }
 import ./main { play }
-import ./matches { derby, senior }
+import ./matches { derby }
 import ./references { drafted }
+import ./testing/cast { senior }
 
 with scenarios
 

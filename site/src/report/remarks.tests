@@ -1,9 +1,4 @@
-import ../../../share/match_time { MatchTime }
-import ../../../share/sports { Kind }
-
-fn event_at(seconds: Int, kind: Kind, shirt: Int) -> Event {
-  Event { at: MatchTime { seconds }, kind, shirt }
-}
+import ../../../share/sample_events { event_at }
 
 // What's said of a missed foul by 4 at 1:00, if this is the only extra.
 fn remark_beside(extra: Event) -> Text {
