@@ -4,14 +4,15 @@ import server/scenarios { anonymous }
 import server/two_worlds
 import ../share/sample_events { event_at, numbered }
 import ./advice { Note }
-import ./appeals { as_seen }
-import ./logs { handed_in, started }
+import ./appeals
 import ./main { play }
-import ./matches { seen_match }
+import ./matches
 import ./people
-import ./references { derby_events, drafted, opened }
+import ./references
 import ./reports
 import ./testing/cast { id_of, joined, senior, signed_in }
+import ./testing/desk { derby_events, drafted, handed_in, opened, seen_match, started }
+import ./testing/lions { as_seen }
 
 // This fails if a user can see or change what's another's, or use what's only for staff. It finds
 // each export by itself. Whatever the app is meant to share is listed here.

@@ -1,11 +1,10 @@
 import test_tabs { css }
 import server/scenarios { becomes_true, wait }
-import ./logs { handed_in, started }
 import ./main { play }
-import ./references { opened }
-import ./reports { open_report, shaky_log }
+import ./reports { open_report }
 import ./workbench { click_beside_dialog }
 import ./testing/cast { id_of, joined, senior }
+import ./testing/desk { handed_in, opened, shaky_log, started }
 
 with scenarios
 

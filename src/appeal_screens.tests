@@ -2,12 +2,13 @@
 import test_tabs { BrowserTab, css }
 import server/scenarios { TestClient, becomes_true, wait }
 import ../share/sample_events { event_at }
-import ./appeals { LionsLog, anns_log, card, kick, lions_events, log_by, turnover }
-import ./excused { excuse, swapped_tackles }
 import ./main { play }
 import ./people
 import ./reports { open_report, scoreboard, table_rows }
 import ./testing/cast { senior }
+import ./testing/lions {
+  LionsLog, anns_log, card, kick, lions_events, log_by, swapped_tackles, turnover,
+}
 
 with scenarios, test_tabs
 
@@ -220,7 +221,7 @@ test "the desk lists the logs whose appeals are waiting, by the oldest that stil
 test "a trainee's card counts their appeals, apart from those that no longer apply" {
   play(() => {
     log = anns_log()
-    excuse(log, swapped_tackles)
+    log.excuse(swapped_tackles)
     log.appeal([:missed(kick), :extra(turnover)])
     log.rule(log.sam, log.report().appeals[3..], :reject, "No.")
     tab = log.owner.open_tab("/")

@@ -1,88 +1,13 @@
 import tasks
-import server/scenarios { TestClient }
-import ../share/events { Event }
-import ../share/marks { AppealState }
-import ../share/sample_events { event_at, numbered }
-import ../share/terms { Terms }
-import ./logs { handed_in, started }
+import server/scenarios
 import ./main { play }
-import ./matches { Details, seen_match }
+import ./matches
 import ./people
-import ./references
-import ./testing/cast { id_of, joined, senior, signed_in }
+import ./testing/cast { id_of, joined, senior }
+import ./testing/desk { seen_match, started }
+import ./testing/lions { anns_log, as_seen, card, carry, kick, lineout, log_by, turnover }
 
 with scenarios
-
-// ## Lions, the match that all the scenes about appeals use
-
-pub const carry = event_at(30, :carry, 8)
-pub const kick = event_at(120, :kick, 10)
-pub const lineout = event_at(180, :lineout, 2)
-pub const turnover = event_at(240, :turnover, 5)
-pub const card = event_at(300, :card, 3)
-
-pub const lions_events: List<Event> = [
-  carry,
-  event_at(60, :tackle, 6),
-  event_at(61, :tackle, 7),
-  kick,
-  lineout,
-]
-
-// Someone's locked log of Lions. Sam is the admin.
-pub data LionsLog { match_id: Text, owner_id: Text, owner: TestClient, sam: TestClient }
-
-// Opens Lions. Ann swaps the tacklers, misses the kick and adds a turnover, which scores 33%.
-pub fn anns_log() -> LionsLog {
-  sam = signed_in("admin")
-  terms = Terms { sport: :rugby, from_minute: 0, to_minute: 10, tolerance: 3 }
-  id = sam.send(Server.matches.create(Details { title: "Lions", terms }))
-  sam.send(Server.references.add(id, numbered(lions_events)))
-  sam.send(Server.matches.open(seen_match(sam, id)))
-  log_by("ann", id, [carry, event_at(60, :tackle, 7), event_at(61, :tackle, 6), lineout, turnover])
-}
-
-pub fn log_by(name: Str, match_id: Str, events: [Event]) -> LionsLog {
-  owner = joined(name)
-  handed_in(owner, match_id, events)
-  LionsLog { match_id, owner_id: id_of(owner), owner, sam: signed_in("admin") }
-}
-
-pub fn LionsLog.report(self) -> Report { @owner.send(Server.reports.one(@match_id, @owner_id)) }
-
-pub fn LionsLog.appeal(self, lines: [Line]) {
-  @owner.send(Server.appeals.make(@match_id, @owner_id, lines, "I couldn't see."))
-}
-
-pub fn LionsLog.withdraw(self, appeal: ShownAppeal) {
-  @owner.send(Server.appeals.withdraw(@match_id, @owner_id, appeal.id))
-}
-
-pub fn LionsLog.states(self) -> List<AppealState?> { @report().appeals.map(it => it.state) }
-
-pub fn as_seen(appeals: [ShownAppeal]) -> Seen<List<Version>> {
-  Seen.of(appeals.map(it => Version { id: it.id, ruling_count: it.ruling_count }))
-}
-
-pub fn LionsLog.rule(
-  self,
-  judge: TestClient,
-  seen: [ShownAppeal],
-  verdict: Verdict,
-  reply: ReplyText? = none,
-) {
-  judge.send(Server.appeals.rule(@match_id, @owner_id, as_seen(seen), verdict, reply))
-}
-
-// Each event is added under an id that comes from its time.
-pub fn LionsLog.add_to_list(self, event: Event) {
-  @sam.send(Server.references.add(@match_id, numbered([event], from: event.at.seconds)))
-}
-
-pub fn LionsLog.take_back_from_list(self, event: Event) {
-  added = numbered([event], from: event.at.seconds)[0]
-  @sam.send(Server.references.remove(@match_id, Seen.of(added)))
-}
 
 // ## Appealing
 

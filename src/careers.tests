@@ -4,14 +4,14 @@
 import calls { Seen }
 import server/scenarios { TestClient, checkpoint, kill, start }
 import ../share/sample_events { numbered }
-import ./former_seniors { short_draft, shot_and_foul }
 import ./logs
 import ./main { play }
-import ./matches { seen_match }
+import ./matches
 import ./people
 import ./references
 import ./roles { Role }
 import ./testing/cast { Invitee, invited, mailed_code, signed_in }
+import ./testing/desk { delete_draft, derby_events, drafted, seen_match, titled }
 
 with scenarios
 
@@ -48,13 +48,9 @@ fn Career.follow(edit self, step: Step) {
       expect (reply.status() == 200) == (@cy is none)
       if @cy is none { @invitee.code = mailed_code("cy", since) }
     }
-    :draft => @matches.push(Watched { id: short_draft(@sam, "Cup") })
+    :draft => @matches.push(Watched { id: drafted(@sam, titled("Cup")) })
     :delete_drafts => {
-      for it in @matches.filter(it => it.is_draft) {
-        @sam.send(
-          Server.matches.delete(seen_match(@sam, it.id), Seen.of(numbered(shot_and_foul())))
-        )
-      }
+      for it in @matches.filter(it => it.is_draft) { delete_draft(@sam, it.id) }
 
       @matches.retain(it => not it.is_draft)
     }
@@ -87,7 +83,7 @@ fn check_career(invited_as: Role, steps: List<Step>) {
     career.follow(:draft)
     for step in steps + [:give_role(:trainee), :accept, :draft, :open_all] { career.follow(step) }
 
-    (cy, entries) = (signed_in("cy"), numbered(shot_and_foul()))
+    (cy, entries) = (signed_in("cy"), numbered(derby_events()))
     for it in career.matches {
       replies = [
         cy.post_call(Server.logs.start(it.id)),

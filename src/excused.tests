@@ -2,31 +2,22 @@
 import calls { Edit }
 import test_tabs { BrowserTab, css }
 import server/scenarios { becomes_true, kill, start }
-import ../share/marks { Line, Tally }
+import ../share/marks { Tally }
 import ../share/sample_events { event_at }
-import ./appeals { LionsLog, anns_log, card, kick, lions_events, log_by, turnover }
 import ./main { play }
-import ./matches { seen_match }
+import ./matches
 import ./overview
 import ./progress
 import ./references
 import ./reports { open_report, scoreboard, table_rows }
 import ./standings
 import ./testing/cast { senior, spell_as }
+import ./testing/desk { seen_match }
+import ./testing/lions {
+  LionsLog, anns_log, card, kick, lions_events, log_by, swapped_tackles, turnover,
+}
 
 with scenarios
-
-pub const swapped_tackles: List<Line> = [
-  :paired(event_at(60, :tackle, 6), event_at(60, :tackle, 7)),
-  :paired(event_at(61, :tackle, 7), event_at(61, :tackle, 6)),
-]
-
-// The owner appeals these lines, and Sam upholds them.
-pub fn excuse(log: LionsLog, lines: [Line]) {
-  log.appeal(lines)
-  appeals = log.report().appeals
-  log.rule(log.sam, appeals[appeals.size - lines.size..], :uphold)
-}
 
 // Checks the counts that are sent to the report, the home screen, progress and the match's table.
 fn check_marks(log: LionsLog, expected: Tally, score: Int?) {
@@ -56,7 +47,7 @@ test "an appeal changes the marks only once it's upheld, and a restart changes n
 test "excused lines show in the counts, the bars, the timelines and the filter" with test_tabs {
   play(() => {
     log = anns_log()
-    excuse(log, swapped_tackles)
+    log.excuse(swapped_tackles)
     tab = open_report(log.owner, log.match_id, log.owner)
     expect scoreboard(tab) == ["50%", "2", "0", "1", "1", "2", "On time"]
     expect tab.attribute(css(".scoreboard .tally-bar"), "aria-label")
@@ -96,7 +87,7 @@ test "every bar leaves out excused lines unless it has no others, and its toolti
     with test_tabs {
   play(() => {
     log = anns_log()
-    excuse(log, swapped_tackles)
+    log.excuse(swapped_tackles)
     (report, progress_path) = ("/reports/{log.match_id}/{log.owner_id}", "/progress/{log.owner_id}")
     for (reader, path, place) in [
       (log.owner, copy report, ".scoreboard"),
@@ -143,7 +134,7 @@ test "“Mistakes only” hides the correct and excused lines, on the timelines 
 test "an excused pair still counts in the average timing" with test_tabs {
   play(() => {
     log = log_by("bo", anns_log().match_id, [event_at(33, :carry, 18), kick])
-    excuse(log, [log.report().lines[0].line])
+    log.excuse([log.report().lines[0].line])
     for path in ["/reports/{log.match_id}/{log.owner_id}", "/progress/{log.owner_id}"] {
       expect scoreboard(log.owner.open_tab(path)) == ["25%", "1", "0", "3", "0", "1", "1.5 s late"]
     }
@@ -169,7 +160,7 @@ test "the marks follow the latest ruling, through a change of role and the match
 test "an upheld appeal excuses its line only while the corrected list gives that very line" {
   play(() => {
     log = anns_log()
-    excuse(log, [:missed(kick), :extra(turnover)])
+    log.excuse([:missed(kick), :extra(turnover)])
     check_marks(log, Tally { correct: 2, wrong_player: 2, excused: 2 }, 50)
     log.add_to_list(turnover)
     expect log.states() == [some(:upheld), none]
@@ -191,7 +182,7 @@ test "identical lines each need an appeal, and the oldest applies when one line 
   play(() => {
     log = log_by("bo", anns_log().match_id, lions_events + [card, card])
     check_marks(log, Tally { correct: 5, extra: 2 }, 71)
-    excuse(log, [:extra(card)])
+    log.excuse([:extra(card)])
     log.appeal([:extra(card)])
     log.rule(log.sam, log.report().appeals[1..], :reject, "It was shown only once.")
     check_marks(log, Tally { correct: 5, extra: 1, excused: 1 }, 83)
@@ -207,7 +198,7 @@ test "the hardest events go by the mistakes that stand, and then by time" with t
     bo = log_by("bo", log.match_id, lions_events[1..])
     expect log.sam.send(Server.standings.of_match(log.match_id)).events.map(it => it.event)
       == lions_events
-    excuse(log, swapped_tackles)
+    log.excuse(swapped_tackles)
     expect table_rows(log.sam.open_tab("/matches/{log.match_id}?tab=events"), ".hardest") == [
       "8 Carry | 0:30 | 50% | 0 | 1 | 0 | 0",
       "10 Kick | 2:00 | 50% | 0 | 1 | 0 | 0",
@@ -225,7 +216,7 @@ test "a log that's all excused has a dash for its score, and excuses nobody else
     ann = anns_log()
     log = log_by("cy", ann.match_id, [card])
     check_marks(log, Tally { missed: 5, extra: 1 }, 0)
-    excuse(log, log.report().lines.map(it => it.line))
+    log.excuse(log.report().lines.map(it => it.line))
     check_marks(log, Tally { excused: 6 }, none)
     tab = open_report(log.owner, log.match_id, log.owner)
     expect scoreboard(tab) == ["—", "0", "0", "0", "0", "6", "—"]

@@ -3,38 +3,24 @@ import calls { Edit, Seen }
 import tasks
 import test_tabs { css }
 import server/scenarios { TestClient, kill, start }
-import ../share/events { Event }
 import ../share/sample_events { event_at, numbered }
 import ./advice { Note }
-import ./logs { handed_in, started }
+import ./logs
 import ./main { play }
-import ./matches { seen_match }
-import ./overview { titled }
+import ./matches
+import ./overview
 import ./people
 import ./references
 import ./reports { open_report, scoreboard, table_rows }
 import ./roles { Role }
 import ./standings
 import ./testing/cast { id_of, invited, joined, senior, signed_in, spell_as }
+import ./testing/desk { derby_events, drafted, handed_in, opened, seen_match, started, titled }
 
 with scenarios
 
 pub const barred_reason =
   "You were a senior and could see this match's reference list, so you can't log it."
-
-pub fn shot_and_foul() -> List<Event> { [event_at(30, :shot, 9), event_at(90, :foul, 4)] }
-
-pub fn short_draft(author: TestClient, title: Str) -> Text {
-  id = author.send(Server.matches.create(titled(title)))
-  author.send(Server.references.add(id, numbered(shot_and_foul())))
-  id
-}
-
-pub fn short_match(author: TestClient, title: Str) -> Text {
-  id = short_draft(author, title)
-  author.send(Server.matches.open(seen_match(author, id)))
-  id
-}
 
 fn to_log(trainee: TestClient) -> List<Text> { trainee.open_tab("/").texts(css(".to-log a")) }
 
@@ -46,7 +32,7 @@ test "a former senior can't log a match, even after a restart, and others still 
     with test_tabs {
   play(() => {
     (sam, ann, bo) = (signed_in("admin"), joined("ann"), joined("bo"))
-    derby = short_match(sam, "Derby")
+    derby = opened(sam)
     spell_as(:senior, ann)
     if each(false, true) {
       kill()
@@ -59,7 +45,7 @@ test "a former senior can't log a match, even after a restart, and others still 
     tab = ann.open_tab("/log/{derby}")
     expect tab.is_visible(barred_reason) and not tab.is_visible("Start my log")
 
-    handed_in(bo, derby, shot_and_foul())
+    handed_in(bo, derby, derby_events())
     expect standings(sam, derby)
       == ["bo | Handed in Mar 1 | 100% | 0 | 0 | 0 | 0 | Waiting", "ann | Was a senior"]
   })
@@ -67,8 +53,8 @@ test "a former senior can't log a match, even after a restart, and others still 
 
 test "a former admin can't go on with a log, and it's neither counted nor read" with test_tabs {
   play(() => {
-    (sam, ann, entries) = (signed_in("admin"), joined("ann"), numbered(shot_and_foul()))
-    derby = short_match(sam, "Derby")
+    (sam, ann, entries) = (signed_in("admin"), joined("ann"), numbered(derby_events()))
+    derby = opened(sam)
     started(ann, derby, [entries[0].event])
     spell_as(:admin, ann)
     replies = [
@@ -85,7 +71,7 @@ test "a former admin can't go on with a log, and it's neither counted nor read" 
     expect not tab.is_visible("Log it") and not tab.is_visible("Hand in")
 
     expect sam.open_tab("/").texts(css(".counts :is(dt, dd)")).join(" ")
-      == "Events 2 Logging 0 Handed in 0"
+      == "Events 6 Logging 0 Handed in 0"
     expect standings(sam, derby) == ["ann | Was a senior"]
     for reader in [sam, copy ann] {
       expect reader.send(Server.reports.one(derby, id_of(ann))) fails e and e.kind is :not_found
@@ -96,18 +82,18 @@ test "a former admin can't go on with a log, and it's neither counted nor read" 
 test "a log that was handed in keeps its report, advice and progress" with test_tabs {
   play(() => {
     (sam, ann) = (signed_in("admin"), joined("ann"))
-    derby = short_match(sam, "Derby")
-    handed_in(ann, derby, shot_and_foul()[..1])
+    derby = opened(sam)
+    handed_in(ann, derby, derby_events()[..3])
     sam.send(Server.advice.give(derby, id_of(ann), Note { text: "Look up." }))
     spell_as(:senior, ann)
 
     report = open_report(ann, derby, ann)
-    expect scoreboard(report) == ["50%", "1", "0", "1", "0", "0", "On time"]
+    expect scoreboard(report) == ["50%", "3", "0", "3", "0", "0", "On time"]
     expect report.texts(css(".advice-text")) == ["Look up."]
     expect scoreboard(ann.open_tab("/progress/{id_of(ann)}"))[0] == "50%"
     expect ann.open_tab("/").texts(css(".finished :is(a, strong)")) == ["Derby", "50%"]
     expect ann.open_tab("/log/{derby}").is_visible("See your report")
-    expect standings(sam, derby) == ["ann | Handed in Mar 1 | 50% | 0 | 1 | 0 | 0 | 1 note"]
+    expect standings(sam, derby) == ["ann | Handed in Mar 1 | 50% | 0 | 3 | 0 | 0 | 1 note"]
   })
 }
 
@@ -115,13 +101,13 @@ test "each spell as a senior bars the matches that exist by its end, including d
     with test_tabs {
   play(() => {
     (sam, sue) = (signed_in("admin"), senior("sue"))
-    (derby, cup) = (short_match(sam, "Derby"), short_draft(sue, "Cup"))
+    (derby, cup) = (opened(sam), drafted(sue, titled("Cup")))
     sam.send(Server.people.set_role(id_of(sue), :trainee))
     expect sue.send(Server.logs.mine(cup)) fails e and e.kind is :not_found
     expect sue.send(Server.logs.start(cup)) fails e and e.kind is :not_found
 
     sam.send(Server.matches.open(seen_match(sam, cup)))
-    final = short_match(sam, "Final")
+    final = opened(sam, titled("Final"))
     for id in [derby, cup] {
       expect sue.send(Server.logs.start(id)) fails e and e.message == barred_reason
     }
@@ -129,7 +115,7 @@ test "each spell as a senior bars the matches that exist by its end, including d
     sue.send(Server.logs.start(final))
     expect to_log(sue) == ["Final"]
     spell_as(:senior, sue)
-    expect sue.send(Server.logs.add(final, numbered(shot_and_foul()))) fails e
+    expect sue.send(Server.logs.add(final, numbered(derby_events()))) fails e
       and e.message == barred_reason
   })
 }
@@ -137,11 +123,11 @@ test "each spell as a senior bars the matches that exist by its end, including d
 test "a role that's put right before the invitation is accepted bars nothing" with test_tabs {
   play(() => {
     sam = signed_in("admin")
-    (derby, invitee) = (short_match(sam, "Derby"), invited(sam, "cy", :senior))
+    (derby, invitee) = (opened(sam), invited(sam, "cy", :senior))
     sam.send(Server.people.set_role(invitee.id, :trainee))
     cy = invitee.accept()
     expect to_log(cy) == ["Derby"]
-    handed_in(cy, derby, shot_and_foul())
+    handed_in(cy, derby, derby_events())
   })
 }
 
@@ -149,7 +135,7 @@ test "a senior who is made a trainee while disabled is barred too, and listed on
     with test_tabs {
   play(() => {
     (sam, sues_id) = (signed_in("admin"), id_of(senior("sue")))
-    derby = short_match(sam, "Derby")
+    derby = opened(sam)
     sam.send(Server.people.set_disabled(sues_id, true))
     sam.send(Server.people.set_role(sues_id, :trainee))
     expect sam.open_tab("/matches/{derby}")
@@ -181,7 +167,7 @@ test "a new role and its bars are saved together, even if the server crashes or 
   play(() => {
     (sam, sue) = (signed_in("admin"), senior("sue"))
     sues_id = id_of(sue)
-    derby = short_match(sam, "Derby")
+    derby = opened(sam)
     _ = simulate(() => sam.post_call(Server.people.set_role(sues_id, :trainee)))
     expect sue.send(Server.logs.start(derby)) fails e and e.kind is :forbidden
   })
@@ -196,7 +182,7 @@ fn role_of(sam: TestClient, name: Str) -> Role? {
 test "an admin is told what promoting a trainee could cost, and may decline" with test_tabs {
   play(() => {
     (sam, ann) = (signed_in("admin"), joined("ann"))
-    (derby, tab) = (short_match(sam, "Derby"), sam.open_tab("/people"))
+    (derby, tab) = (opened(sam), sam.open_tab("/people"))
     (role, question) = each((Role.senior, "Make ann a senior?"), (Role.admin, "Make ann an admin?"))
     tab.click("Make ann@example.com {role.name}")
     expect tab.is_visible(question)
@@ -206,7 +192,7 @@ test "an admin is told what promoting a trainee could cost, and may decline" wit
     )
     tab.click("Cancel")
     expect role_of(sam, "ann") == :trainee and to_log(ann) == ["Derby"]
-    started(ann, derby, shot_and_foul())
+    started(ann, derby, derby_events())
 
     tab.click("Make ann@example.com {role.name}")
     tab.click("Make {role.name}")

@@ -1,25 +1,16 @@
 import tasks
 import test_tabs { css }
-import server/scenarios { TestClient, becomes_true, kill, wait }
+import server/scenarios { becomes_true, kill, wait }
 import ../share/sample_events { event_at, numbered }
 import ./main { play }
-import ./matches { seen_match }
+import ./matches
 import ./people
-import ./references { drafted, opened }
+import ./references
 import ./workbench { listed_events, log_by_pad, log_in_outage }
 import ./testing/cast { id_of, joined, senior, signed_in }
+import ./testing/desk { drafted, handed_in, opened, seen_match, started }
 
 with scenarios
-
-pub fn started(trainee: TestClient, match_id: Str, events: [Event]) {
-  trainee.send(Server.logs.start(match_id))
-  trainee.send(Server.logs.add(match_id, numbered(events)))
-}
-
-pub fn handed_in(trainee: TestClient, match_id: Str, events: [Event]) {
-  started(trainee, match_id, events)
-  trainee.send(Server.logs.hand_in(match_id, Seen.of(numbered(events))))
-}
 
 test "a locked log refuses every change, even after a restart" {
   play(() => {

@@ -1,22 +1,13 @@
 import test_tabs { css }
-import server/scenarios { TestClient, anonymous }
+import server/scenarios { anonymous }
 import ../share/sample_events { numbered }
-import ../share/terms { Terms }
 import ./main { play }
 import ./overview
-import ./references { derby_events }
+import ./references
 import ./testing/cast { joined, senior }
+import ./testing/desk { derby, derby_events, seen_match }
 
 with scenarios
-
-pub fn derby() -> Details {
-  terms = Terms { sport: :football, from_minute: 0, to_minute: 10, tolerance: 3 }
-  Details { title: "Derby", terms }
-}
-
-pub fn seen_match(sam: TestClient, id: Str) -> Seen<ShownMatch> {
-  Seen.of(sam.send(Server.matches.one(id)))
-}
 
 test "a new desk has no matches, and a visitor is asked to sign in" with test_tabs {
   play(() => {

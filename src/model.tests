@@ -6,18 +6,19 @@ import server/scenarios { TestClient, kill, start }
 import ../share/events { Entry, Event }
 import ../share/marks { AppealState, Line, Outcome, Tally }
 import ../share/sample_events { event_at, numbered }
-import ./appeals { Verdict, as_seen }
-import ./logs { started }
+import ./appeals { Verdict }
+import ./logs
 import ./main { play }
-import ./matches { derby, seen_match }
+import ./matches
 import ./overview
 import ./people
 import ./references
 import ./reports
 import ./roles { Role }
 import ./standings { EventResult, WaitingAppeal }
-import ./uphold_all { as_shown }
 import ./testing/cast { id_of, joined, signed_in }
+import ./testing/desk { opened, seen_match, started, titled }
+import ./testing/lions { as_seen, as_shown }
 
 type Trainee = ann | bo
 
@@ -442,15 +443,14 @@ fn Desk.check_shows(self, model: Model) {
 // The list starts with two events and Ann's log with one, so that few steps reach a report.
 fn check_agrees(steps: [Step]) {
   play(() => {
-    (sam, events) = (signed_in("admin"), [event_at(30), event_at(34)])
+    sam = signed_in("admin")
+    events: List<Event> = [event_at(30), event_at(34)]
     var desk = Desk {
-      match_id: sam.send(Server.matches.create(derby())),
+      match_id: opened(sam, titled("Two shots"), events),
       sam,
       trainees: [joined("ann"), joined("bo")],
     }
 
-    sam.send(Server.references.add(desk.match_id, numbered(events)))
-    sam.send(Server.matches.open(seen_match(sam, desk.match_id)))
     started(desk.trainees[0], desk.match_id, [event_at(33)])
     var model = Model {
       reference: numbered(events),

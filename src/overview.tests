@@ -1,19 +1,14 @@
 import test_tabs { css }
-import time
 import server/scenarios { wait }
-import ./logs { handed_in, started }
 import ./main { play }
-import ./matches { Details, derby, seen_match }
-import ./references { drafted, opened }
-import ./reports { scoreboard, shaky_log }
-import ./standings { busy_match }
+import ./matches
+import ./reports { scoreboard }
 import ./testing/cast { senior }
+import ./testing/desk {
+  busy_match, drafted, handed_in, opened, seen_match, shaky_log, started, titled,
+}
 
 with scenarios
-
-pub fn titled(title: Str, due: Str = "") -> Details {
-  Details { ..derby(), title, due: time.Date.parse(due) }
-}
 
 test "the desk counts each match's logs, and lists those that wait for advice" with test_tabs {
   play(() => {

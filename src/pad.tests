@@ -1,13 +1,12 @@
 // Scenes in which a logger watches the match, and works the pad without looking at it.
 import test_tabs { BrowserTab, css }
 import server/scenarios { wait }
-import ../share/sample_events { event_at, numbered }
-import ../share/terms { Terms }
 import ./main { play }
-import ./matches { Details, seen_match }
-import ./references
+import ./reports { scoreboard }
 import ./workbench { listed_events, log_by_pad, log_in_outage, open_empty_match }
 import ./testing/cast { joined, senior }
+import ./testing/desk { drafted }
+import ./testing/lions { lions, opened_lions }
 
 with scenarios, test_tabs
 
@@ -16,13 +15,11 @@ pub type Logger = trainee | senior
 // Opens an empty list of a rugby match: a log that has just been started, or a senior's draft.
 pub fn open_lions(logger: Logger = :trainee) -> BrowserTab {
   sam = senior("sam")
-  terms = Terms { sport: :rugby, from_minute: 0, to_minute: 10, tolerance: 3 }
-  id = sam.send(Server.matches.create(Details { title: "Lions", terms }))
-  if logger is :senior { return sam.open_tab("/matches/{id}") }
+  if logger is :senior {
+    return sam.open_tab("/matches/{drafted(sam, lions(), events: [])}")
+  }
 
-  sam.send(Server.references.add(id, numbered([event_at(30, :carry, 8)])))
-  sam.send(Server.matches.open(seen_match(sam, id)))
-  tab = joined("ann").open_tab("/log/{id}")
+  tab = joined("ann").open_tab("/log/{opened_lions(sam)}")
   tab.click("Start my log")
   tab
 }
@@ -92,7 +89,7 @@ fn open_retyped(time: Str) -> BrowserTab {
 
 test "Space pauses and starts a stopwatch that has just been moved by a second" {
   play(() => {
-    (button, paused_at, kick) =
+    (button, paused_at, logged) =
       each(("Back a second", "1:49", "1:59 Kick 10"), ("On a second", "1:51", "2:01 Kick 10"))
 
     tab = open_lions()
@@ -104,7 +101,7 @@ test "Space pauses and starts a stopwatch that has just been moved by a second" 
     tab.press("space")
     wait(10s)
     press_keys(tab, "k 1 0 enter")
-    expect listed_events(tab) == [kick]
+    expect listed_events(tab) == [logged]
   })
 }
 
@@ -450,8 +447,8 @@ test "a log can be handed in without the event that's on the pad" {
     tab = open_handing_in()
     tab.click("Lock and hand in")
 
-    // The reference list has just the carry, so the tackle would have been an extra.
-    expect tab.texts(css(".score strong")) == ["100%"]
+    // The tackle would have been a second correct event.
+    expect scoreboard(tab) == ["20%", "1", "0", "4", "0", "0", "On time"]
   })
 }
 

@@ -2,13 +2,11 @@ import tasks
 import test_tabs { css }
 import server/scenarios { TestClient, anonymous, checkpoint }
 import ./account
-import ./logs { handed_in }
 import ./main { play }
-import ./people
 import ./progress
-import ./references { derby_events, opened }
 import ./reset
 import ./testing/cast { Invitee, id_of, invited, joined, mailed_code, senior, signed_in }
+import ./testing/desk { derby_events, handed_in, opened }
 
 test "an admin invites someone as a senior, demotes them, and disables them"
     with scenarios, test_tabs {

@@ -1,14 +1,15 @@
 import test_tabs { css }
 import server/scenarios { TestClient, wait }
 import ../share/sample_events { event_at, numbered }
-import ./logs { handed_in, started }
 import ./main { play }
-import ./matches { derby }
-import ./overview { titled }
-import ./references { derby_events, opened }
-import ./reports { scoreboard, shaky_log, table_rows }
-import ./standings { busy_match }
+import ./overview
+import ./references
+import ./reports { scoreboard, table_rows }
+import ./standings
 import ./testing/cast { id_of, joined, senior }
+import ./testing/desk {
+  busy_match, derby, derby_events, handed_in, opened, shaky_log, started, titled,
+}
 
 with scenarios
 

@@ -1,38 +1,15 @@
 import tasks
 import test_tabs
-import server/scenarios { TestClient, becomes_true, wait }
+import server/scenarios { becomes_true, wait }
 import ../share/sample_events { event_at, numbered }
 import ./main { play }
-import ./matches { Details, derby, seen_match }
+import ./matches { Details }
 import ./overview
 import ./workbench { log_in_outage }
 import ./testing/cast { joined, senior }
+import ./testing/desk { derby, derby_events, drafted, opened, seen_match }
 
 with scenarios
-
-pub fn derby_events() -> List<Event> {
-  [
-    event_at(30, :shot, 9),
-    event_at(75, :corner, 7),
-    event_at(150, :foul, 4),
-    event_at(299, :shot, 10),
-    event_at(420, :goal, 9),
-    event_at(500, :tackle, 5),
-  ]
-}
-
-// Sets up the derby with its reference list, and returns its id.
-pub fn drafted(sam: TestClient, details: Details = derby()) -> Text {
-  id = sam.send(Server.matches.create(details))
-  sam.send(Server.references.add(id, numbered(derby_events())))
-  id
-}
-
-pub fn opened(sam: TestClient, details: Details = derby()) -> Text {
-  id = drafted(sam, details)
-  sam.send(Server.matches.open(seen_match(sam, id)))
-  id
-}
 
 test "a match needs a reference list to open, and keeps one" {
   play(() => {

@@ -1,29 +1,14 @@
 import test_tabs { BrowserTab, css }
 import time
 import server/scenarios { TestClient, becomes_true, wait }
-import ../share/events { Event }
 import ../share/sample_events { event_at, numbered }
-import ./logs { handed_in, started }
 import ./main { play }
-import ./matches { Details, derby }
-import ./references { opened }
+import ./matches { Details }
+import ./references
 import ./testing/cast { id_of, joined, senior }
+import ./testing/desk { derby, handed_in, opened, shaky_log, started }
 
 with scenarios
-
-// Against the derby's six events, this has 3 correct, 1 wrong player, 2 missed and 4 extra.
-pub fn shaky_log() -> List<Event> {
-  [
-    event_at(32, :shot, 9),
-    event_at(74, :corner, 17),
-    event_at(151, :tackle, 4),
-    event_at(302, :shot, 10),
-    event_at(360, :cross, 2),
-    event_at(421, :goal, 9),
-    event_at(504, :tackle, 5),
-    event_at(600, :foul, 3),
-  ]
-}
 
 pub fn open_report(reader: TestClient, match_id: Str, trainee: TestClient) -> BrowserTab {
   reader.open_tab("/reports/{match_id}/{id_of(trainee)}")

@@ -6,14 +6,15 @@ import server/two_worlds
 import ../share/sample_events { event_at, numbered }
 import ./advice { Note }
 import ./appeals { Version }
-import ./logs { handed_in, started }
+import ./logs
 import ./main { play }
-import ./matches { ShownMatch, derby, seen_match }
+import ./matches { ShownMatch }
 import ./people
-import ./references { derby_events, drafted, opened }
+import ./references
 import ./reports
 import ./standings
 import ./testing/cast { id_of, joined, senior }
+import ./testing/desk { derby, derby_events, drafted, handed_in, opened, seen_match, started }
 
 with scenarios
 

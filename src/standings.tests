@@ -1,26 +1,14 @@
 import test_tabs
-import server/scenarios { TestClient }
+import server/scenarios
 import ../share/sample_events { event_at, numbered }
-import ./advice { Note }
-import ./logs { handed_in, started }
 import ./main { play }
 import ./people
-import ./references { derby_events, opened }
-import ./reports { scoreboard, shaky_log, table_rows }
+import ./references
+import ./reports { scoreboard, table_rows }
 import ./testing/cast { id_of, joined, senior }
+import ./testing/desk { busy_match, derby_events, handed_in, opened, shaky_log }
 
 with scenarios
-
-// Ann hands in a shaky log and gets advice, Bo misses only the last event, Cy has started and Di
-// hasn't. Returns the match's id and Ann.
-pub fn busy_match(sam: TestClient) -> (Text, TestClient) {
-  (id, ann, _) = (opened(sam), joined("ann"), joined("di"))
-  handed_in(ann, id, shaky_log())
-  handed_in(joined("bo"), id, derby_events()[..5])
-  started(joined("cy"), id, shaky_log())
-  sam.send(Server.advice.give(id, id_of(ann), Note { text: "Look up." }))
-  (id, ann)
-}
 
 test "a senior sees where each trainee stands, and opens a report" with test_tabs {
   play(() => {

@@ -3,15 +3,15 @@ import calls { Edit, Seen }
 import test_tabs { BrowserTab, css }
 import server/scenarios { TestClient, becomes_true, wait }
 import ../share/sample_events { numbered }
-import ./former_seniors { barred_reason, short_draft, short_match, shot_and_foul }
-import ./logs { handed_in, started }
+import ./former_seniors { barred_reason }
+import ./logs
 import ./main { play }
-import ./matches { seen_match }
-import ./overview { titled }
+import ./matches
 import ./people
 import ./references
 import ./workbench { log_in_outage }
 import ./testing/cast { id_of, joined, senior, sign_in_by_form, signed_in, spell_as }
+import ./testing/desk { delete_draft, derby_events, drafted, handed_in, opened, started, titled }
 
 with scenarios, test_tabs
 
@@ -24,16 +24,10 @@ fn leaving_tab(person: TestClient, address: Str) -> BrowserTab {
   tab
 }
 
-fn delete_draft(sue: TestClient, id: Str) {
-  sue.send(
-    Server.matches.delete(seen_match(sue, id), Seen.of(sue.send(Server.references.list(id))))
-  )
-}
-
 test "an unsaved event stays in sight on another tab and another screen, and is saved from there" {
   play(() => {
     sam = signed_in("admin")
-    derby = short_match(sam, "Derby")
+    derby = opened(sam)
     tab = leaving_tab(sam, "/matches/{derby}?tab=reference")
     log_in_outage(tab)
     for place in ["Trainees' logs", "People"] {
@@ -44,14 +38,14 @@ test "an unsaved event stays in sight on another tab and another screen, and is 
     expect tab.address() == "/people"
     tab.click("Try again")
     expect becomes_true(1m, () => warnings(tab).is_empty())
-    expect sam.send(Server.references.list(derby)).size == 3
+    expect sam.send(Server.references.list(derby)).size == 7
   })
 }
 
 test "an unsaved event of a draft that someone else has deleted can be seen and discarded" {
   play(() => {
     sam = signed_in("admin")
-    cup = short_draft(sam, "Cup")
+    cup = drafted(sam, titled("Cup"))
     tab = sam.open_tab("/matches/{cup}")
     log_in_outage(tab)
     delete_draft(senior("sue"), cup)
@@ -87,20 +81,16 @@ table Mishap       | is_trainees: Bool | refusal: Str? {
 // Returns the tab in which an event of Cup couldn't be saved.
 fn Mishap.bring_about(self) -> BrowserTab {
   (sam, logger) = (signed_in("admin"), if @is_trainees { joined("ann") } else { senior("sue") })
-  handed_in(
-    if @is_trainees { copy logger } else { joined("bo") },
-    short_match(sam, "Derby"),
-    shot_and_foul(),
-  )
-  cup = if @is_trainees { short_match(sam, "Cup") } else { short_draft(sam, "Cup") }
-  if @is_trainees { started(logger, cup, shot_and_foul()) }
+  handed_in(if @is_trainees { copy logger } else { joined("bo") }, opened(sam), derby_events())
+  cup = if @is_trainees { opened(sam, titled("Cup")) } else { drafted(sam, titled("Cup")) }
+  if @is_trainees { started(logger, cup, derby_events()) }
   tab = leaving_tab(logger, if @is_trainees { "/log/{cup}" } else { "/matches/{cup}" })
   log_in_outage(tab)
   match self {
     :senior_is_fine | :trainee_is_fine => {}
     :draft_deleted => delete_draft(sam, cup)
     :demoted => sam.send(Server.people.set_role(id_of(logger), :trainee))
-    :locked_elsewhere => logger.send(Server.logs.hand_in(cup, Seen.of(numbered(shot_and_foul()))))
+    :locked_elsewhere => logger.send(Server.logs.hand_in(cup, Seen.of(numbered(derby_events()))))
     :promoted => sam.send(Server.people.set_role(id_of(logger), :senior))
     :barred => spell_as(:senior, logger)
   }
@@ -166,7 +156,7 @@ test "the warning stays while another try is on its way, and can be discarded me
     wait(2m)
     tab.set_network(:ok)
     wait(1m)
-    expect warnings(tab).is_empty() and tab.is_visible("2 events")
+    expect warnings(tab).is_empty() and tab.is_visible("6 events")
     tab.reload()
     expect tab.browser_messages().is_empty()
   })
@@ -184,7 +174,7 @@ test "once a session has ended, the warning is by the sign-in form, without the 
       sign_in_by_form(tab, "sue", "a-password")
       expect becomes_true(1m, () => warnings(tab) == ["1 event of Cup couldn't be saved"])
       tab.click("Try again")
-      expect becomes_true(1m, () => tab.is_visible("3 events"))
+      expect becomes_true(1m, () => tab.is_visible("7 events"))
     } else {
       tab.click("Discard")
     }
@@ -197,7 +187,7 @@ test "once a session has ended, the warning is by the sign-in form, without the 
 test "each list has a warning of its own, with its count and its match's latest title" {
   play(() => {
     sam = signed_in("admin")
-    (derby, cup) = (short_draft(sam, "Derby"), short_draft(sam, "Cup"))
+    (derby, cup) = (drafted(sam), drafted(sam, titled("Cup")))
     tab = leaving_tab(sam, "/")
     for title in ["Derby", "Cup", "Derby"] {
       tab.click("Matches")
@@ -215,6 +205,6 @@ test "each list has a warning of its own, with its count and its match's latest 
     expect warnings(tab) == ["2 events of Replay couldn't be saved"]
     tab.click("Try again")
     expect becomes_true(1m, () => warnings(tab).is_empty())
-    expect [derby, cup].map(id => sam.send(Server.references.list(id)).size) == [4, 2]
+    expect [derby, cup].map(id => sam.send(Server.references.list(id)).size) == [8, 6]
   })
 }

@@ -1,68 +1,19 @@
 // The appeals that are waiting on a row of Hardest events, and upholding them all at once.
-import calls { Edit }
 import tasks
 import test_tabs
-import server/scenarios { TestClient }
-import ../share/events { Event }
-import ../share/marks { Line, tally }
+import server/scenarios
 import ../share/sample_events { event_at }
-import ./appeals { LionsLog, ReplyText, anns_log, as_seen, kick, lions_events, log_by, turnover }
+import ./appeals
 import ./main { play }
 import ./people
-import ./references
-import ./reports { Report, table_rows }
-import ./standings { WaitingAppeal }
+import ./reports { table_rows }
+import ./standings
 import ./testing/cast { senior }
+import ./testing/lions {
+  Class, as_seen, as_shown, cys_kick, kick, lions_class, turnover, two_appeals,
+}
 
 with scenarios
-
-pub const cys_kick = Line.paired(kick, event_at(121, :kick, 9))
-
-// Bo and Di miss only the kick, and Cy gives it to the wrong player. Each of them has 80%.
-pub data Class { ann: LionsLog, bo: LionsLog, cy: LionsLog, di: LionsLog }
-
-pub fn lions_class() -> Class {
-  (ann, others) = (anns_log(), lions_events.filter(it => it != kick))
-  Class {
-    bo: log_by("bo", ann.match_id, others),
-    cy: log_by("cy", ann.match_id, others + [event_at(121, :kick, 9)]),
-    di: log_by("di", ann.match_id, others),
-    ann,
-  }
-}
-
-// Ann and then Bo have appealed the kick.
-pub fn two_appeals() -> Class {
-  class = lions_class()
-  for log in [class.ann, class.bo] { log.appeal([:missed(kick)]) }
-  class
-}
-
-pub fn Class.move_kick(self, from: Event, to: Event) {
-  _ = @ann.sam.send(Server.references.change(@ann.match_id, 4, Edit.of(from, to)))
-}
-
-// The rows that have appeals waiting, with how many.
-pub fn Class.waiting(self) -> List<(Event, Int)> {
-  rows = @ann.sam.send(Server.standings.of_match(@ann.match_id)).events
-  rows.filter(it => it.waiting > 0).map(it => (it.event, Int(it.waiting)))
-}
-
-fn Class.listed(self, event: Event, copy_number: Int = 1) -> List<WaitingAppeal> {
-  @ann.sam.send(Server.standings.waiting_on(@ann.match_id, event, copy_number))
-}
-
-pub fn Class.reports(self) -> List<Report> { [@ann, @bo, @cy, @di].map(log => log.report()) }
-
-pub fn Class.scores(self) -> List<Int> { @reports().filter_map(it => tally(it.lines).score()) }
-
-pub fn as_shown(listed: [WaitingAppeal]) -> Map<Text, Text> {
-  Map.of(listed, it => (it.trainee_id, it.id))
-}
-
-fn Class.uphold(self, judge: TestClient, listed: [WaitingAppeal], reply: ReplyText? = none) -> Int {
-  judge.send(Server.appeals.uphold_all(@ann.match_id, as_shown(listed), reply))
-}
 
 // ## The rows
 

@@ -3,13 +3,14 @@ import test_tabs { BrowserTab, css }
 import server/scenarios { TestClient, becomes_true, kill, start, wait }
 import ../share/marks { Line }
 import ../share/sample_events { event_at }
-import ./appeals { kick, turnover }
+import ./appeals
 import ./main { play }
-import ./matches { seen_match }
+import ./matches
 import ./people
 import ./reports { open_report, table_rows }
-import ./uphold_all { Class, cys_kick, lions_class, two_appeals }
 import ./testing/cast { senior }
+import ./testing/desk { seen_match }
+import ./testing/lions { Class, cys_kick, kick, lions_class, turnover, two_appeals }
 
 with scenarios, test_tabs
 

@@ -3,9 +3,9 @@ import test_server
 import test_tabs { BrowserTab, css }
 import server/scenarios { becomes_true, wait }
 import ./main { play }
-import ./matches { derby }
-import ./references { drafted }
+import ./matches
 import ./testing/cast { senior }
+import ./testing/desk { derby, drafted }
 
 with scenarios
 
