@@ -1,10 +1,9 @@
 import test_tabs { css }
 import server/scenarios { becomes_true, wait }
 import ./main { play }
-import ./reports { open_report }
-import ./workbench { click_beside_dialog }
 import ./testing/cast { id_of, joined, senior }
 import ./testing/desk { handed_in, opened, shaky_log, started }
+import ./testing/screens { click_beside_dialog, open_report }
 
 with scenarios
 

@@ -4,11 +4,11 @@ import server/scenarios { TestClient, becomes_true, wait }
 import ../share/sample_events { event_at }
 import ./main { play }
 import ./people
-import ./reports { open_report, scoreboard, table_rows }
 import ./testing/cast { senior }
 import ./testing/lions {
   LionsLog, anns_log, card, kick, lions_events, log_by, swapped_tackles, turnover,
 }
+import ./testing/screens { open_report, scoreboard, table_rows }
 
 with scenarios, test_tabs
 

@@ -9,13 +9,13 @@ import ./matches
 import ./overview
 import ./progress
 import ./references
-import ./reports { open_report, scoreboard, table_rows }
 import ./standings
 import ./testing/cast { senior, spell_as }
 import ./testing/desk { seen_match }
 import ./testing/lions {
   LionsLog, anns_log, card, kick, lions_events, log_by, swapped_tackles, turnover,
 }
+import ./testing/screens { open_report, scoreboard, table_rows }
 
 with scenarios
 

@@ -11,16 +11,14 @@ import ./matches
 import ./overview
 import ./people
 import ./references
-import ./reports { open_report, scoreboard, table_rows }
+import ./reports
 import ./roles { Role }
 import ./standings
-import ./testing/cast { id_of, invited, joined, senior, signed_in, spell_as }
+import ./testing/cast { barred_reason, id_of, invited, joined, senior, signed_in, spell_as }
 import ./testing/desk { derby_events, drafted, handed_in, opened, seen_match, started, titled }
+import ./testing/screens { open_report, scoreboard, table_rows }
 
 with scenarios
-
-pub const barred_reason =
-  "You were a senior and could see this match's reference list, so you can't log it."
 
 fn to_log(trainee: TestClient) -> List<Text> { trainee.open_tab("/").texts(css(".to-log a")) }
 

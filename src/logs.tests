@@ -6,9 +6,9 @@ import ./main { play }
 import ./matches
 import ./people
 import ./references
-import ./workbench { listed_events, log_by_pad, log_in_outage }
 import ./testing/cast { id_of, joined, senior, signed_in }
 import ./testing/desk { drafted, handed_in, opened, seen_match, started }
+import ./testing/logger { listed_events, log_by_pad, log_in_outage }
 
 with scenarios
 

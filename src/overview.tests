@@ -2,11 +2,11 @@ import test_tabs { css }
 import server/scenarios { wait }
 import ./main { play }
 import ./matches
-import ./reports { scoreboard }
 import ./testing/cast { senior }
 import ./testing/desk {
   busy_match, drafted, handed_in, opened, seen_match, shaky_log, started, titled,
 }
+import ./testing/screens { scoreboard }
 
 with scenarios
 

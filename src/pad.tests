@@ -2,37 +2,13 @@
 import test_tabs { BrowserTab, css }
 import server/scenarios { wait }
 import ./main { play }
-import ./reports { scoreboard }
-import ./workbench { listed_events, log_by_pad, log_in_outage, open_empty_match }
-import ./testing/cast { joined, senior }
-import ./testing/desk { drafted }
-import ./testing/lions { lions, opened_lions }
+import ./testing/logger {
+  Correction, Logger, correct, is_running, listed_events, log_by_pad, log_in_outage,
+  open_empty_draft, open_lions, open_retyped, press_keys, start_at,
+}
+import ./testing/screens { scoreboard }
 
 with scenarios, test_tabs
-
-pub type Logger = trainee | senior
-
-// Opens an empty list of a rugby match: a log that has just been started, or a senior's draft.
-pub fn open_lions(logger: Logger = :trainee) -> BrowserTab {
-  sam = senior("sam")
-  if logger is :senior {
-    return sam.open_tab("/matches/{drafted(sam, lions(), events: [])}")
-  }
-
-  tab = joined("ann").open_tab("/log/{opened_lions(sam)}")
-  tab.click("Start my log")
-  tab
-}
-
-// Presses each of the keys, as in "t 6 enter", wherever the focus is.
-pub fn press_keys(tab: BrowserTab, keys: Str) {
-  for key in keys.words() { tab.press(key) }
-}
-
-fn start_at(tab: BrowserTab, time: Str) {
-  tab.type("Stopwatch", time)
-  tab.click("Start")
-}
 
 // ## False starts
 
@@ -74,18 +50,6 @@ test "a typed time outlasts a false start, and a shirt can be typed before its k
 }
 
 // ## Space
-
-fn is_running(tab: BrowserTab) -> Bool { tab.is_visible("Pause") }
-
-// The stopwatch has been paused at 1:01, and `time` has just been typed over that.
-fn open_retyped(time: Str) -> BrowserTab {
-  tab = open_lions()
-  tab.click("Start")
-  wait(61s)
-  tab.click("Pause")
-  tab.type("Stopwatch", time)
-  tab
-}
 
 test "Space pauses and starts a stopwatch that has just been moved by a second" {
   play(() => {
@@ -156,53 +120,6 @@ test "a button that's reached by Tab is pressed with Enter, as often as needed" 
 }
 
 // ## Correcting the list
-
-pub type Correction =
-  | remove
-  | undo
-  | save_edit
-  | cancel_edit
-  | escape_edit
-  | add_paste
-  | cancel_paste
-  | keep_logging
-
-// Makes a correction to a list that has a carry by 9 at 0:30. Returns the rows that take its place.
-pub fn correct(tab: BrowserTab, correction: Correction) -> List<Text> {
-  match correction {
-    :remove | :undo => {
-      tab.click("Remove Carry by 9 at 0:30")
-      if correction is :remove { return [] }
-      tab.click("Undo")
-    }
-    :save_edit | :cancel_edit | :escape_edit => {
-      tab.click("Edit Carry by 9 at 0:30")
-      tab.type("Shirt number", "8")
-      if correction is :save_edit {
-        tab.click("Save")
-        return ["0:30 Carry 8"]
-      }
-
-      if correction is :cancel_edit { tab.click("Cancel") } else { tab.press("escape") }
-    }
-    :add_paste | :cancel_paste => {
-      tab.click("Paste a list")
-      tab.type("Events, one to a line", "0:20 kick 5")
-      if correction is :add_paste {
-        tab.click("Add 1 event")
-        return ["0:30 Carry 9", "0:20 Kick 5"]
-      }
-
-      tab.click("Cancel")
-    }
-    :keep_logging => {
-      tab.click("Hand in")
-      tab.click("Keep logging")
-    }
-  }
-
-  ["0:30 Carry 9"]
-}
 
 test "the keys work at once after a correction" {
   play(() => {
@@ -325,7 +242,7 @@ test "no button on the screen leaves the keys dead" {
 
 test "the keys work after an unsaved event is sent again or discarded" {
   play(() => {
-    tab = open_empty_match()
+    tab = open_empty_draft()
     log_in_outage(tab)
     tab.click(each("Try again", "Discard"))
     press_keys(tab, "2 0 0 t 6 enter")

@@ -5,8 +5,7 @@ import server/scenarios { wait }
 import ../share/match_time { MatchTime }
 import ../share/sports { Kind }
 import ./main { play }
-import ./pad { Correction, correct, open_lions, press_keys }
-import ./workbench { listed_events, log_by_pad }
+import ./testing/logger { Correction, correct, listed_events, log_by_pad, open_lions, press_keys }
 
 with scenarios, test_tabs
 

@@ -4,12 +4,13 @@ import ../share/sample_events { event_at, numbered }
 import ./main { play }
 import ./overview
 import ./references
-import ./reports { scoreboard, table_rows }
+import ./reports
 import ./standings
 import ./testing/cast { id_of, joined, senior }
 import ./testing/desk {
   busy_match, derby, derby_events, handed_in, opened, shaky_log, started, titled,
 }
+import ./testing/screens { scoreboard, table_rows }
 
 with scenarios
 

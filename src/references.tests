@@ -5,9 +5,9 @@ import ../share/sample_events { event_at, numbered }
 import ./main { play }
 import ./matches { Details }
 import ./overview
-import ./workbench { log_in_outage }
 import ./testing/cast { joined, senior }
 import ./testing/desk { derby, derby_events, drafted, opened, seen_match }
+import ./testing/logger { log_in_outage }
 
 with scenarios
 

@@ -1,27 +1,15 @@
 import test_tabs { BrowserTab, css }
 import time
-import server/scenarios { TestClient, becomes_true, wait }
+import server/scenarios { becomes_true, wait }
 import ../share/sample_events { event_at, numbered }
 import ./main { play }
 import ./matches { Details }
 import ./references
 import ./testing/cast { id_of, joined, senior }
 import ./testing/desk { derby, handed_in, opened, shaky_log, started }
+import ./testing/screens { open_report, scoreboard, table_rows }
 
 with scenarios
-
-pub fn open_report(reader: TestClient, match_id: Str, trainee: TestClient) -> BrowserTab {
-  reader.open_tab("/reports/{match_id}/{id_of(trainee)}")
-}
-
-pub fn scoreboard(tab: BrowserTab) -> List<Text> { tab.texts(css(".score strong, .scoreboard dd")) }
-
-// Each row of a table, with " | " between the cells that have any text.
-pub fn table_rows(tab: BrowserTab, table: Str) -> List<Text> {
-  width = tab.count(css("{table} thead th"))
-  cells = tab.texts(css("{table} tbody :is(th, td)"))
-  cells.chunks(width).map(row => row.filter(cell => not cell.is_empty()).join(" | "))
-}
 
 test "the trainee and a senior are shown the marks that were worked out by hand" with test_tabs {
   play(() => {

@@ -3,7 +3,7 @@ import test_tabs { BrowserTab }
 import server/scenarios { wait }
 import ../share/match_time { MatchTime }
 import ./main { play }
-import ./workbench { listed_events, open_empty_match }
+import ./testing/logger { listed_events, open_empty_draft }
 
 with scenarios, test_tabs
 
@@ -58,7 +58,7 @@ fn check_times(tab: BrowserTab, from: MatchTime, steps: [Step]) {
 fn check_every_run(from: MatchTime, count: Int) {
   play(() => {
     tried = List.filled_by(count, _ => Step.all[each(0..Step.all.size)])
-    check_times(open_empty_match(), from, [Step.pick_kind, :log] + tried + [Step.pick_kind, :log])
+    check_times(open_empty_draft(), from, [Step.pick_kind, :log] + tried + [Step.pick_kind, :log])
   })
 }
 

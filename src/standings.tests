@@ -4,9 +4,9 @@ import ../share/sample_events { event_at, numbered }
 import ./main { play }
 import ./people
 import ./references
-import ./reports { scoreboard, table_rows }
 import ./testing/cast { id_of, joined, senior }
 import ./testing/desk { busy_match, derby_events, handed_in, opened, shaky_log }
+import ./testing/screens { scoreboard, table_rows }
 
 with scenarios
 

@@ -3,15 +3,14 @@ import calls { Edit, Seen }
 import test_tabs { BrowserTab, css }
 import server/scenarios { TestClient, becomes_true, wait }
 import ../share/sample_events { numbered }
-import ./former_seniors { barred_reason }
 import ./logs
 import ./main { play }
 import ./matches
 import ./people
 import ./references
-import ./workbench { log_in_outage }
-import ./testing/cast { id_of, joined, senior, sign_in_by_form, signed_in, spell_as }
+import ./testing/cast { barred_reason, id_of, joined, senior, sign_in_by_form, signed_in, spell_as }
 import ./testing/desk { delete_draft, derby_events, drafted, handed_in, opened, started, titled }
+import ./testing/logger { log_in_outage }
 
 with scenarios, test_tabs
 

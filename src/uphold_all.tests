@@ -6,12 +6,12 @@ import ../share/sample_events { event_at }
 import ./appeals
 import ./main { play }
 import ./people
-import ./reports { table_rows }
 import ./standings
 import ./testing/cast { senior }
 import ./testing/lions {
   Class, as_seen, as_shown, cys_kick, kick, lions_class, turnover, two_appeals,
 }
+import ./testing/screens { table_rows }
 
 with scenarios
 

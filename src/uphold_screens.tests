@@ -7,10 +7,10 @@ import ./appeals
 import ./main { play }
 import ./matches
 import ./people
-import ./reports { open_report, table_rows }
 import ./testing/cast { senior }
 import ./testing/desk { seen_match }
 import ./testing/lions { Class, cys_kick, kick, lions_class, turnover, two_appeals }
+import ./testing/screens { open_report, table_rows }
 
 with scenarios, test_tabs
 

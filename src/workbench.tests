@@ -1,43 +1,18 @@
 // Scenes for the pad and the list of events, which seniors and trainees share.
 import test_server
-import test_tabs { BrowserTab, css }
+import test_tabs { css }
 import server/scenarios { becomes_true, wait }
 import ./main { play }
-import ./matches
 import ./testing/cast { senior }
-import ./testing/desk { derby, drafted }
+import ./testing/desk { drafted }
+import ./testing/logger { listed_events, log_by_pad, log_in_outage, open_empty_draft }
+import ./testing/screens { click_beside_dialog }
 
 with scenarios
 
-pub fn log_by_pad(tab: BrowserTab, time: Str, kind: Str, shirt: Str) {
-  tab.type("Clock", time)
-  tab.click(kind)
-  tab.type("Shirt", shirt)
-  tab.click("Log it")
-}
-
-// Each row of the list of events, as in "0:30 Shot 9".
-pub fn listed_events(tab: BrowserTab) -> List<Text> {
-  tab.texts(css(".entries :is(.clock, .kind-name, .shirt)")).chunks(3).map(parts => parts.join(" "))
-}
-
-// Logs a shot by 9 at 1:00 in an outage that lasts until the page has given up.
-pub fn log_in_outage(tab: BrowserTab) {
-  tab.set_network(:offline)
-  log_by_pad(tab, "1:00", "Shot", "9")
-  wait(2m)
-  tab.set_network(:ok)
-  expect becomes_true(1m, () => tab.has_text(css(".alert.danger"), "couldn't be saved"))
-}
-
-pub fn open_empty_match() -> BrowserTab {
-  sam = senior("sam")
-  sam.open_tab("/matches/{sam.send(Server.matches.create(derby()))}")
-}
-
 test "a senior logs by mouse and by keyboard, and opens the match" with test_tabs {
   play(() => {
-    tab = open_empty_match()
+    tab = open_empty_draft()
     log_by_pad(tab, "2:05", "Corner", "7")
     expect tab.is_focused("Clock") and tab.value("Clock") == "" and tab.value("Shirt") == ""
     for key in ["0", "3", "0", "s", "1", "0", "enter"] { tab.press(key) }
@@ -53,7 +28,7 @@ test "a senior logs by mouse and by keyboard, and opens the match" with test_tab
 
 test "each mistake on the pad is explained, and nothing is logged" with test_tabs {
   play(() => {
-    tab = open_empty_match()
+    tab = open_empty_draft()
     (time, shirt, reason) = each(
       ("", "9", "Enter a clock time, such as 12:05."),
       ("2:75", "9", "Enter a clock time, such as 12:05."),
@@ -70,7 +45,7 @@ test "each mistake on the pad is explained, and nothing is logged" with test_tab
 
 test "an event is edited, removed and brought back" with test_tabs {
   play(() => {
-    tab = open_empty_match()
+    tab = open_empty_draft()
     log_by_pad(tab, "2:05", "Corner", "7")
     tab.click("Edit Corner by 7 at 2:05")
     tab.type("Time on the clock", "2:15")
@@ -86,7 +61,7 @@ test "an event is edited, removed and brought back" with test_tabs {
 
 test "logging goes on through a bad network, and each event is saved once" with test_tabs {
   play(() => {
-    tab = open_empty_match()
+    tab = open_empty_draft()
     tab.set_network(each(:lost_request(1), :lost_reply(1), :late_request(5s), :repeat(5s)))
     log_by_pad(tab, "1:00", "Shot", "9")
     log_by_pad(tab, "1:01", "Save", "1")
@@ -98,7 +73,7 @@ test "logging goes on through a bad network, and each event is saved once" with 
 
 test "what's logged in a long outage is kept, to be sent again" with test_tabs {
   play(() => {
-    tab = open_empty_match()
+    tab = open_empty_draft()
     log_in_outage(tab)
     expect tab.is_visible("1 event of Derby couldn't be saved")
     expect tab.is_visible("Not saved yet") and tab.is_visible("0 events")
@@ -120,7 +95,7 @@ test "one senior sees another's events arrive" with test_tabs {
 test "the stopwatch stamps an event when its kind is picked, and not when it's sent"
     with test_tabs {
   play(() => {
-    tab = open_empty_match()
+    tab = open_empty_draft()
     tab.type("Stopwatch", "2:00")
     tab.click("Start")
     wait(12_500ms)
@@ -140,7 +115,7 @@ test "the stopwatch stamps an event when its kind is picked, and not when it's s
 
 test "a typed time stays, even if the stopwatch gave it to the last event" with test_tabs {
   play(() => {
-    tab = open_empty_match()
+    tab = open_empty_draft()
     tab.click("Start")
     wait(12_500ms)
     for key in ["f", "4", "enter"] { tab.press(key) }
@@ -152,7 +127,7 @@ test "a typed time stays, even if the stopwatch gave it to the last event" with 
 
 test "the stopwatch stops where the match's clock does" with test_tabs {
   play(() => {
-    tab = open_empty_match()
+    tab = open_empty_draft()
     tab.type("Stopwatch", "9:55")
     tab.click("Start")
     wait(20s)
@@ -162,7 +137,7 @@ test "the stopwatch stops where the match's clock does" with test_tabs {
 
 test "what happens after the stopwatch has run out isn't logged at its last second" with test_tabs {
   play(() => {
-    tab = open_empty_match()
+    tab = open_empty_draft()
     tab.type("Stopwatch", "9:55")
     tab.click("Start")
     wait(45s)
@@ -178,7 +153,7 @@ test "what happens after the stopwatch has run out isn't logged at its last seco
 
 test "a pasted list is added once all of its lines can be read" with test_tabs {
   play(() => {
-    tab = open_empty_match()
+    tab = open_empty_draft()
     tab.click("Paste a list")
     tab.type("Events, one to a line", "1:00 shot 9\n2:00 header 4")
     expect tab.is_visible("Line 2: Football has no “header” to log.")
@@ -194,7 +169,7 @@ test "a pasted list is added once all of its lines can be read" with test_tabs {
 test "a pasted list that's changed after an uncertain save is refused, and not half added"
     with test_tabs {
   play(() => {
-    tab = open_empty_match()
+    tab = open_empty_draft()
     tab.click("Paste a list")
     tab.type("Events, one to a line", "1:00 shot 9\n2:00 foul 4")
     tab.set_network(:lost_reply(test_server.every_time))
@@ -217,7 +192,7 @@ test "a pasted list that's changed after an uncertain save is refused, and not h
 
 test "the browser asks before a reload loses an unsaved event" with test_tabs {
   play(() => {
-    tab = open_empty_match()
+    tab = open_empty_draft()
     log_in_outage(tab)
     tab.reload()
     expect tab.browser_messages() == ["Leave site?"]
@@ -226,7 +201,7 @@ test "the browser asks before a reload loses an unsaved event" with test_tabs {
 
 test "a sign-out asks about an event that's still being sent" with test_tabs {
   play(() => {
-    tab = open_empty_match()
+    tab = open_empty_draft()
     tab.set_network(:offline)
     log_by_pad(tab, "1:00", "Shot", "9")
     tab.click("Sign out")
@@ -239,7 +214,7 @@ test "a sign-out asks about an event that's still being sent" with test_tabs {
 
 test "a deleted draft takes its unsaved events with it" with test_tabs {
   play(() => {
-    tab = open_empty_match()
+    tab = open_empty_draft()
     log_by_pad(tab, "0:30", "Goal", "7")
     log_in_outage(tab)
     tab.click("Delete draft")
@@ -250,16 +225,9 @@ test "a deleted draft takes its unsaved events with it" with test_tabs {
   })
 }
 
-pub fn click_beside_dialog(tab: BrowserTab) {
-  tab.point_at(css("dialog"), -50.0, -50.0)
-  tab.pointer_down()
-  tab.pointer_up()
-  wait(1s)
-}
-
 test "a stray click beside a dialog keeps what was typed, and Escape cancels it" with test_tabs {
   play(() => {
-    tab = open_empty_match()
+    tab = open_empty_draft()
     log_by_pad(tab, "2:05", "Corner", "7")
     (button, field, typed) = each(
       ("Paste a list", "Events, one to a line", "1:00 shot 9"),

@@ -44,6 +44,9 @@ pub fn joined(name: Str, role: Role = :trainee) -> TestClient {
 
 pub fn senior(name: Str) -> TestClient { joined(name, :senior) }
 
+pub const barred_reason =
+  "You were a senior and could see this match's reference list, so you can't log it."
+
 // Gives them the role, and then makes them a trainee again.
 pub fn spell_as(role: Role, person: TestClient) {
   sam = signed_in("admin")
