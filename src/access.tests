@@ -10,7 +10,7 @@ import ./matches
 import ./people
 import ./references
 import ./reports
-import ./testing/cast { id_of, joined, senior, signed_in }
+import ./testing/cast { admin, id_of, joined, senior }
 import ./testing/desk { derby_events, drafted, handed_in, opened, seen_match, started }
 import ./testing/lions { as_seen }
 
@@ -35,12 +35,12 @@ test "each route keeps users apart" with scenarios {
 test "only seniors can tell what a trainee's email address is" with scenarios {
   set_time_limit(5m)
   two_worlds.run(play, worlds => {
-    (admin, bo) = (signed_in("admin"), joined("bo"))
+    (sam, bo) = (admin(), joined("bo"))
     _ = worlds.secretly_either(
-      owner: admin,
+      owner: sam,
       outsiders: [bo, anonymous()],
-      () => admin.post_call(Server.people.invite("Ann", "ann@example.com", :trainee)),
-      () => admin.post_call(Server.people.invite("Ann", "amy@example.com", :trainee)),
+      () => sam.post_call(Server.people.invite("Ann", "ann@example.com", :trainee)),
+      () => sam.post_call(Server.people.invite("Ann", "amy@example.com", :trainee)),
     )
   })
 }
@@ -54,17 +54,17 @@ const only_for_admins = """
 // This is called for each of two users, on one server. If the test can't make an export work, it
 // prints a line to add here, and a release waits for that.
 fn set_up_users(name: Str) -> Customer {
-  (user, signed_out, admin) = (joined(name), joined("old-{name}"), signed_in("admin"))
+  (user, signed_out, sam) = (joined(name), joined("old-{name}"), admin())
   expect signed_out.post("/_calls/sign_out", "").status() == 204
   (clerk, leaver) = (senior("clerk-{name}"), senior("left-{name}"))
   leaver_id = id_of(leaver)
-  (_, begun) = (drafted(admin), opened(admin))
-  _ = admin.send(Server.references.change(begun, 1, Edit.of(event_at(30), event_at(29))))
+  (_, begun) = (drafted(sam), opened(sam))
+  _ = sam.send(Server.references.change(begun, 1, Edit.of(event_at(30), event_at(29))))
   started(user, begun, [event_at(31)])
-  finished = opened(admin)
+  finished = opened(sam)
   handed_in(user, finished, [event_at(32)])
   _ = user.send(Server.reports.one(finished, id_of(user)))
-  admin.send(Server.advice.give(finished, id_of(user), Note { text: "Well done, {name}." }))
+  sam.send(Server.advice.give(finished, id_of(user), Note { text: "Well done, {name}." }))
   (corner, foul) = (event_at(75, :corner, 7), event_at(150, :foul, 4))
   user.send(
     Server.appeals.make(
@@ -74,13 +74,13 @@ fn set_up_users(name: Str) -> Customer {
       "Hidden from {name}.",
     )
   )
-  first_appeal = as_seen(admin.send(Server.reports.one(finished, id_of(user))).appeals[..1])
-  admin.send(Server.appeals.rule(finished, id_of(user), first_appeal, :reject, "No, {name}."))
-  spare = seen_match(admin, drafted(admin))
-  admin.send(Server.matches.delete(spare, Seen.of(numbered(derby_events()))))
+  first_appeal = as_seen(sam.send(Server.reports.one(finished, id_of(user))).appeals[..1])
+  sam.send(Server.appeals.rule(finished, id_of(user), first_appeal, :reject, "No, {name}."))
+  spare = seen_match(sam, drafted(sam))
+  sam.send(Server.matches.delete(spare, Seen.of(numbered(derby_events()))))
   Customer {
     people: [user],
-    staff: [copy admin, copy clerk],  // They may see every user's data.
+    staff: [copy sam, copy clerk],  // They may see every user's data.
     staff_only: [
       "/_calls/people/*",
       "/_calls/references/*",
@@ -91,6 +91,6 @@ fn set_up_users(name: Str) -> Customer {
       "/_calls/matches/*",
     ],
     refused: [(signed_out, "/_calls/account/me"), (clerk, only_for_admins)],
-    leavers: [(leaver, admin.new_call(Server.people.set_disabled(leaver_id, true)))],
+    leavers: [(leaver, sam.new_call(Server.people.set_disabled(leaver_id, true)))],
   }
 }

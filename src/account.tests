@@ -1,7 +1,7 @@
 import test_tabs { open_tab }
 import server/scenarios { Reply, anonymous, checkpoint }
 import ./main { play }
-import ./testing/cast { joined, mailed_code, sign_in_by_form, signed_in }
+import ./testing/cast { admin, joined, mailed_code, sign_in_by_form }
 
 fn post_join(name: Str, code: Text?) -> Reply {
   anonymous().post_call(Server.account.join(name, "{name}@example.com", "a-password", code))
@@ -34,10 +34,10 @@ test "nobody joins without the code that was mailed to their address" with scena
 
 test "the first admin can take their own name" with scenarios, test_tabs {
   play(() => {
-    admin = signed_in("admin")
-    tab = admin.open_tab("/account")
+    sam = admin()
+    tab = sam.open_tab("/account")
     tab.type("Your name", "Marguerite")
     tab.click("Change name")
-    expect admin.send(Server.account.me()).name == "Marguerite"
+    expect sam.send(Server.account.me()).name == "Marguerite"
   })
 }

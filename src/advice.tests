@@ -9,10 +9,10 @@ with scenarios
 
 test "a senior gives, edits and removes advice, and the trainee sees it arrive" with test_tabs {
   play(() => {
-    (sam, ann) = (senior("sam"), joined("ann"))
-    id = opened(sam)
+    (sue, ann) = (senior("sue"), joined("ann"))
+    id = opened(sue)
     handed_in(ann, id, shaky_log())
-    (desk, trainee) = (open_report(sam, id, ann), open_report(ann, id, ann))
+    (desk, trainee) = (open_report(sue, id, ann), open_report(ann, id, ann))
     expect trainee.texts(css("header > .no-advice")) == ["None yet"]
       and trainee.count(css(".empty")) == 0
     desk.click("Advise on Foul by 4 at 2:30")
@@ -43,10 +43,10 @@ test "a senior gives, edits and removes advice, and the trainee sees it arrive" 
 test "advice about a time outside the match is refused, and a lost reply doesn't repeat it"
     with test_tabs {
   play(() => {
-    (sam, ann) = (senior("sam"), joined("ann"))
-    id = opened(sam)
+    (sue, ann) = (senior("sue"), joined("ann"))
+    id = opened(sue)
     handed_in(ann, id, shaky_log())
-    desk = open_report(sam, id, ann)
+    desk = open_report(sue, id, ann)
     desk.click("Add advice")
     desk.type("Your advice", "Look up.")
     desk.type("Clock time, if it's about one moment", "11:00")
@@ -63,20 +63,20 @@ test "advice about a time outside the match is refused, and a lost reply doesn't
 
 test "advice needs a senior and a locked log, and only its author can change it" {
   play(() => {
-    (sam, sue, ann, bo) = (senior("sam"), senior("sue"), joined("ann"), joined("bo"))
-    (id, note) = (opened(sam), Note { text: "Look up." })
+    (sue, sid, ann, bo) = (senior("sue"), senior("sid"), joined("ann"), joined("bo"))
+    (id, note) = (opened(sue), Note { text: "Look up." })
     (giving, listing) =
       (Server.advice.give(id, id_of(ann), note), Server.advice.list(id, id_of(ann)))
     started(ann, id, shaky_log())
-    expect sam.send(giving) fails e and e.message.contains("until the log has been handed in")
+    expect sue.send(giving) fails e and e.message.contains("until the log has been handed in")
     handed_in(ann, id, shaky_log())
     expect ann.send(giving) fails e and e.kind is :forbidden
-    sam.send(giving)
+    sue.send(giving)
     expect bo.send(listing) fails e and e.kind is :forbidden
 
-    for other in [copy ann, sue] {
+    for other in [copy ann, sid] {
       [given] = other.send(listing) else never
-      expect given.author == "sam" and not given.may_change
+      expect given.author == "sue" and not given.may_change
       expect other.send(Server.advice.change(id, id_of(ann), given.id, Edit.of(note, note))) fails e
         and e.kind is :forbidden
       expect other.send(Server.advice.remove(id, id_of(ann), given.id, Seen.of(note))) fails e
@@ -88,10 +88,10 @@ test "advice needs a senior and a locked log, and only its author can change it"
 test "a stray click beside the dialog doesn't throw away advice that's being written"
     with test_tabs {
   play(() => {
-    (sam, ann) = (senior("sam"), joined("ann"))
-    id = opened(sam)
+    (sue, ann) = (senior("sue"), joined("ann"))
+    id = opened(sue)
     handed_in(ann, id, shaky_log())
-    desk = open_report(sam, id, ann)
+    desk = open_report(sue, id, ann)
     desk.click("Add advice")
     desk.type("Your advice", "Look up.")
     click_beside_dialog(desk)

@@ -10,7 +10,7 @@ import ./matches
 import ./people
 import ./references
 import ./roles { Role }
-import ./testing/cast { Invitee, invited, mailed_code, signed_in }
+import ./testing/cast { Invitee, admin, invited, mailed_code, signed_in }
 import ./testing/desk { delete_draft, derby_events, drafted, seen_match, titled }
 
 with scenarios
@@ -78,7 +78,7 @@ fn Career.follow(edit self, step: Step) {
 
 fn check_career(invited_as: Role, steps: List<Step>) {
   play(() => {
-    sam = signed_in("admin")
+    sam = admin()
     var career = Career { invitee: invited(sam, "cy", invited_as), sam }
     career.follow(:draft)
     for step in steps + [:give_role(:trainee), :accept, :draft, :open_all] { career.follow(step) }

@@ -1,4 +1,4 @@
-// Scenes for those who are made trainees after a spell as a senior. Sam is the first admin.
+// Scenes for those who are made trainees after a spell as a senior.
 import calls { Edit, Seen }
 import tasks
 import test_tabs { css }
@@ -14,7 +14,7 @@ import ./references
 import ./reports
 import ./roles { Role }
 import ./standings
-import ./testing/cast { barred_reason, id_of, invited, joined, senior, signed_in, spell_as }
+import ./testing/cast { admin, barred_reason, id_of, invited, joined, senior, signed_in, spell_as }
 import ./testing/desk { derby_events, drafted, handed_in, opened, seen_match, started, titled }
 import ./testing/screens { open_report, scoreboard, table_rows }
 
@@ -29,7 +29,7 @@ fn standings(sam: TestClient, match_id: Str) -> List<Text> {
 test "a former senior can't log a match, even after a restart, and others still can"
     with test_tabs {
   play(() => {
-    (sam, ann, bo) = (signed_in("admin"), joined("ann"), joined("bo"))
+    (sam, ann, bo) = (admin(), joined("ann"), joined("bo"))
     derby = opened(sam)
     spell_as(:senior, ann)
     if each(false, true) {
@@ -51,7 +51,7 @@ test "a former senior can't log a match, even after a restart, and others still 
 
 test "a former admin can't go on with a log, and it's neither counted nor read" with test_tabs {
   play(() => {
-    (sam, ann, entries) = (signed_in("admin"), joined("ann"), numbered(derby_events()))
+    (sam, ann, entries) = (admin(), joined("ann"), numbered(derby_events()))
     derby = opened(sam)
     started(ann, derby, [entries[0].event])
     spell_as(:admin, ann)
@@ -79,7 +79,7 @@ test "a former admin can't go on with a log, and it's neither counted nor read" 
 
 test "a log that was handed in keeps its report, advice and progress" with test_tabs {
   play(() => {
-    (sam, ann) = (signed_in("admin"), joined("ann"))
+    (sam, ann) = (admin(), joined("ann"))
     derby = opened(sam)
     handed_in(ann, derby, derby_events()[..3])
     sam.send(Server.advice.give(derby, id_of(ann), Note { text: "Look up." }))
@@ -98,7 +98,7 @@ test "a log that was handed in keeps its report, advice and progress" with test_
 test "each spell as a senior bars the matches that exist by its end, including drafts"
     with test_tabs {
   play(() => {
-    (sam, sue) = (signed_in("admin"), senior("sue"))
+    (sam, sue) = (admin(), senior("sue"))
     (derby, cup) = (opened(sam), drafted(sue, titled("Cup")))
     sam.send(Server.people.set_role(id_of(sue), :trainee))
     expect sue.send(Server.logs.mine(cup)) fails e and e.kind is :not_found
@@ -120,7 +120,7 @@ test "each spell as a senior bars the matches that exist by its end, including d
 
 test "a role that's put right before the invitation is accepted bars nothing" with test_tabs {
   play(() => {
-    sam = signed_in("admin")
+    sam = admin()
     (derby, invitee) = (opened(sam), invited(sam, "cy", :senior))
     sam.send(Server.people.set_role(invitee.id, :trainee))
     cy = invitee.accept()
@@ -132,7 +132,7 @@ test "a role that's put right before the invitation is accepted bars nothing" wi
 test "a senior who is made a trainee while disabled is barred too, and listed once they're back"
     with test_tabs {
   play(() => {
-    (sam, sues_id) = (signed_in("admin"), id_of(senior("sue")))
+    (sam, sues_id) = (admin(), id_of(senior("sue")))
     derby = opened(sam)
     sam.send(Server.people.set_disabled(sues_id, true))
     sam.send(Server.people.set_role(sues_id, :trainee))
@@ -146,7 +146,7 @@ test "a senior who is made a trainee while disabled is barred too, and listed on
 
 test "a senior who drafts a match just as they're made a trainee is refused or barred" {
   play(() => {
-    (sam, sue) = (signed_in("admin"), senior("sue"))
+    (sam, sue) = (admin(), senior("sue"))
     sues_id = id_of(sue)
     replies = simulate(only: [], () => tasks.map_index(2, i => if i == 0 {
       sam.post_call(Server.people.set_role(sues_id, :trainee))
@@ -163,7 +163,7 @@ test "a senior who drafts a match just as they're made a trainee is refused or b
 
 test "a new role and its bars are saved together, even if the server crashes or its disk fails" {
   play(() => {
-    (sam, sue) = (signed_in("admin"), senior("sue"))
+    (sam, sue) = (admin(), senior("sue"))
     sues_id = id_of(sue)
     derby = opened(sam)
     _ = simulate(() => sam.post_call(Server.people.set_role(sues_id, :trainee)))
@@ -179,7 +179,7 @@ fn role_of(sam: TestClient, name: Str) -> Role? {
 
 test "an admin is told what promoting a trainee could cost, and may decline" with test_tabs {
   play(() => {
-    (sam, ann) = (signed_in("admin"), joined("ann"))
+    (sam, ann) = (admin(), joined("ann"))
     (derby, tab) = (opened(sam), sam.open_tab("/people"))
     (role, question) = each((Role.senior, "Make ann a senior?"), (Role.admin, "Make ann an admin?"))
     tab.click("Make ann@example.com {role.name}")
@@ -201,7 +201,7 @@ test "an admin is told what promoting a trainee could cost, and may decline" wit
 test "nothing is asked about someone who hasn't accepted, or who is a senior already"
     with test_tabs {
   play(() => {
-    sam = signed_in("admin")
+    sam = admin()
     _ = (invited(sam, "cy"), senior("sue"))
     tab = sam.open_tab("/people")
     tab.click("Make cy@example.com senior")

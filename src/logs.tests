@@ -6,7 +6,7 @@ import ./main { play }
 import ./matches
 import ./people
 import ./references
-import ./testing/cast { id_of, joined, senior, signed_in }
+import ./testing/cast { admin, id_of, joined, senior }
 import ./testing/desk { drafted, handed_in, opened, seen_match, started }
 import ./testing/logger { listed_events, log_by_pad, log_in_outage }
 
@@ -14,7 +14,7 @@ with scenarios
 
 test "a locked log refuses every change, even after a restart" {
   play(() => {
-    (id, ann, entries) = (opened(senior("sam")), joined("ann"), numbered([event_at(30)]))
+    (id, ann, entries) = (opened(senior("sue")), joined("ann"), numbered([event_at(30)]))
     handed_in(ann, id, [event_at(30)])
     kill()
     scenarios.start([])
@@ -34,7 +34,7 @@ test "a locked log refuses every change, even after a restart" {
 
 test "an empty log, or one that has changed on another device, isn't handed in" {
   play(() => {
-    (id, ann) = (opened(senior("sam")), joined("ann"))
+    (id, ann) = (opened(senior("sue")), joined("ann"))
     started(ann, id, [])
     expect ann.send(Server.logs.hand_in(id, Seen.of(numbered([])))) fails e
       and e.message.contains("at least one event")
@@ -46,7 +46,7 @@ test "an empty log, or one that has changed on another device, isn't handed in" 
 
 test "of an entry and a hand-in that race, exactly one is saved" {
   play(() => {
-    (id, ann) = (opened(senior("sam")), joined("ann"))
+    (id, ann) = (opened(senior("sue")), joined("ann"))
     started(ann, id, [event_at(30)])
     racing = [
       Server.logs.add(id, numbered([event_at(40)], from: 2)),
@@ -62,7 +62,7 @@ test "of an entry and a hand-in that race, exactly one is saved" {
 
 test "an entry is saved once, even if the server crashes or its disk fails" {
   play(() => {
-    (id, ann, entries) = (opened(senior("sam")), joined("ann"), numbered([event_at(30)]))
+    (id, ann, entries) = (opened(senior("sue")), joined("ann"), numbered([event_at(30)]))
     started(ann, id, [])
     _ = simulate(() => ann.post_call(Server.logs.add(id, entries)))
     ann.send(Server.logs.add(id, entries))
@@ -72,15 +72,15 @@ test "an entry is saved once, even if the server crashes or its disk fails" {
 
 test "closing a match stops new logs, and lets those that were started finish" {
   play(() => {
-    (sam, ann, bo) = (senior("sam"), joined("ann"), joined("bo"))
-    id = opened(sam)
+    (sue, ann, bo) = (senior("sue"), joined("ann"), joined("bo"))
+    id = opened(sue)
     started(ann, id, [])
-    sam.send(Server.matches.close(seen_match(sam, id)))
+    sue.send(Server.matches.close(seen_match(sue, id)))
     handed_in(ann, id, [event_at(30)])
     expect bo.send(Server.logs.start(id)) fails e and e.message.contains("too late to start")
     expect bo.send(Server.logs.add(id, [])) fails e and e.message.contains("haven't started")
 
-    sam.send(Server.matches.open(seen_match(sam, id)))
+    sue.send(Server.matches.open(seen_match(sue, id)))
     started(bo, id, [])
     expect bo.send(Server.logs.mine(id)).entries.is_empty()
   })
@@ -88,10 +88,10 @@ test "closing a match stops new logs, and lets those that were started finish" {
 
 test "nobody logs a draft, and a senior logs nothing" {
   play(() => {
-    (sam, ann) = (senior("sam"), joined("ann"))
-    expect ann.send(Server.logs.start(drafted(sam))) fails e and e.kind is :not_found
-    expect ann.send(Server.logs.mine(drafted(sam))) fails e and e.kind is :not_found
-    expect sam.send(Server.logs.start(opened(sam))) fails e and e.kind is :forbidden
+    (sue, ann) = (senior("sue"), joined("ann"))
+    expect ann.send(Server.logs.start(drafted(sue))) fails e and e.kind is :not_found
+    expect ann.send(Server.logs.mine(drafted(sue))) fails e and e.kind is :not_found
+    expect sue.send(Server.logs.start(opened(sue))) fails e and e.kind is :forbidden
   })
 }
 
@@ -99,7 +99,7 @@ test "nobody logs a draft, and a senior logs nothing" {
 
 test "a trainee starts a log, comes back to it, and hands it in" with test_tabs {
   play(() => {
-    (id, ann) = (opened(senior("sam")), joined("ann"))
+    (id, ann) = (opened(senior("sue")), joined("ann"))
     tab = ann.open_tab("/log/{id}")
     tab.click("Start my log")
     expect tab.is_disabled("Hand in")
@@ -121,7 +121,7 @@ test "a trainee starts a log, comes back to it, and hands it in" with test_tabs 
 
 test "a log can't be handed in while an entry is on its way" with test_tabs {
   play(() => {
-    (id, ann) = (opened(senior("sam")), joined("ann"))
+    (id, ann) = (opened(senior("sue")), joined("ann"))
     started(ann, id, [event_at(30)])
     tab = ann.open_tab("/log/{id}")
     tab.set_network(:late_request(1s))
@@ -138,7 +138,7 @@ test "a log can't be handed in while an entry is on its way" with test_tabs {
 
 test "a log can't be handed in while an entry is unsaved, until that's discarded" with test_tabs {
   play(() => {
-    (id, ann) = (opened(senior("sam")), joined("ann"))
+    (id, ann) = (opened(senior("sue")), joined("ann"))
     started(ann, id, [event_at(30)])
     tab = ann.open_tab("/log/{id}")
     tab.set_network(:offline)
@@ -157,7 +157,7 @@ test "a log can't be handed in while an entry is unsaved, until that's discarded
 
 test "an entry that arrives after a hand-in elsewhere is refused, with the reason" with test_tabs {
   play(() => {
-    (id, ann) = (opened(senior("sam")), joined("ann"))
+    (id, ann) = (opened(senior("sue")), joined("ann"))
     started(ann, id, [event_at(30)])
     tab = ann.open_tab("/log/{id}")
     tab.set_network(:late_request(5s))
@@ -172,25 +172,25 @@ test "an entry that arrives after a hand-in elsewhere is refused, with the reaso
 
 test "what someone may do changes with their role, even in a session that's open" {
   play(() => {
-    (admin, ann, sam) = (signed_in("admin"), joined("ann"), senior("sam"))
-    id = opened(sam)
+    (sam, ann, sue) = (admin(), joined("ann"), senior("sue"))
+    id = opened(sue)
     started(ann, id, [])
-    admin.send(Server.people.set_role(id_of(ann), :senior))
-    admin.send(Server.people.set_role(id_of(sam), :trainee))
+    sam.send(Server.people.set_role(id_of(ann), :senior))
+    sam.send(Server.people.set_role(id_of(sue), :trainee))
     expect ann.send(Server.references.list(id)).size == 6
     expect ann.send(Server.logs.add(id, numbered([event_at(30)]))) fails e and e.kind is :forbidden
-    expect sam.send(Server.references.list(id)) fails e and e.kind is :forbidden
+    expect sue.send(Server.references.list(id)) fails e and e.kind is :forbidden
   })
 }
 
 test "a trainee whose match is closed as they press Start is told so" with test_tabs {
   play(() => {
-    (sam, ann) = (senior("sam"), joined("ann"))
-    id = opened(sam)
+    (sue, ann) = (senior("sue"), joined("ann"))
+    id = opened(sue)
     tab = ann.open_tab("/log/{id}")
     tab.set_network(:late_request(1s))
     tab.click("Start my log")
-    sam.send(Server.matches.close(seen_match(sam, id)))
+    sue.send(Server.matches.close(seen_match(sue, id)))
     wait(30s)
     expect tab.is_visible("This match has been closed, so it's too late to start a log.")
     expect ann.send(Server.logs.mine(id)).status is :not_started
@@ -199,13 +199,13 @@ test "a trainee whose match is closed as they press Start is told so" with test_
 
 test "every way out asks first, just when it would leave an unsaved event behind" with test_tabs {
   play(() => {
-    (sam, ann) = (senior("sam"), joined("ann"))
-    id = opened(sam)
+    (sue, ann) = (senior("sue"), joined("ann"))
+    id = opened(sue)
     started(ann, id, [])
     (logger, address) = if each(true, false) {
       (ann, "/log/{id}")
     } else {
-      (sam, "/matches/{id}?tab=reference")
+      (sue, "/matches/{id}?tab=reference")
     }
 
     tab = logger.open_tab(address)

@@ -18,7 +18,7 @@ test "a new desk has no matches, and a visitor is asked to sign in" with test_ta
 
 test "a senior sets up a match, edits it and deletes it" with test_tabs {
   play(() => {
-    tab = senior("sam").open_tab("/")
+    tab = senior("sue").open_tab("/")
     tab.click("New match")
     tab.type("Title", "Cup final")
     tab.type("Sport", "rugby")
@@ -42,7 +42,7 @@ test "a senior sets up a match, edits it and deletes it" with test_tabs {
 
 test "each mistake in a new match is explained" with test_tabs {
   play(() => {
-    tab = senior("sam").open_tab("/matches/new")
+    tab = senior("sue").open_tab("/matches/new")
     (field, typed, reason) = each(
       ("From minute", "15", "The clock has to end after it starts."),
       ("Tolerance in seconds", "11", "Choose from 1 to 10 seconds."),
@@ -58,37 +58,37 @@ test "each mistake in a new match is explained" with test_tabs {
 
 test "a trainee can't see a draft, or make, change or delete a match" {
   play(() => {
-    (sam, ann) = (senior("sam"), joined("ann"))
-    id = sam.send(Server.matches.create(derby()))
+    (sue, ann) = (senior("sue"), joined("ann"))
+    id = sue.send(Server.matches.create(derby()))
     expect ann.send(Server.overview.home()) == :trainee([])
     expect ann.send(Server.matches.one(id)) fails e and e.kind is :forbidden
     expect ann.send(Server.matches.create(derby())) fails e and e.kind is :forbidden
     expect ann.send(Server.matches.update(id, Edit.of(derby(), derby()))) fails e
       and e.kind is :forbidden
-    expect ann.send(Server.matches.delete(seen_match(sam, id), Seen.of([]))) fails e
+    expect ann.send(Server.matches.delete(seen_match(sue, id), Seen.of([]))) fails e
       and e.kind is :forbidden
   })
 }
 
 test "a senior whose screen is behind can't undo another's edit" {
   play(() => {
-    (sam, sue) = (senior("sam"), senior("sue"))
-    id = sam.send(Server.matches.create(derby()))
+    (sue, sid) = (senior("sue"), senior("sid"))
+    id = sue.send(Server.matches.create(derby()))
     (seen, renaming) =
-      (seen_match(sam, id), Edit.of(derby(), Details { ..derby(), title: "Replay" }))
-    _ = sue.send(Server.matches.update(id, renaming))
-    expect sam.send(Server.matches.update(id, renaming)) fails e and e.code == "changed_elsewhere"
-    expect sam.send(Server.matches.delete(seen, Seen.of([]))) fails e
+      (seen_match(sue, id), Edit.of(derby(), Details { ..derby(), title: "Replay" }))
+    _ = sid.send(Server.matches.update(id, renaming))
+    expect sue.send(Server.matches.update(id, renaming)) fails e and e.code == "changed_elsewhere"
+    expect sue.send(Server.matches.delete(seen, Seen.of([]))) fails e
       and e.code == "changed_elsewhere"
   })
 }
 
 test "a senior whose screen is behind can't delete another's events" {
   play(() => {
-    (sam, sue) = (senior("sam"), senior("sue"))
-    id = sam.send(Server.matches.create(derby()))
-    sue.send(Server.references.add(id, numbered(derby_events())))
-    expect sam.send(Server.matches.delete(seen_match(sam, id), Seen.of([]))) fails e
+    (sue, sid) = (senior("sue"), senior("sid"))
+    id = sue.send(Server.matches.create(derby()))
+    sid.send(Server.references.add(id, numbered(derby_events())))
+    expect sue.send(Server.matches.delete(seen_match(sue, id), Seen.of([]))) fails e
       and e.code == "changed_elsewhere"
   })
 }

@@ -16,7 +16,7 @@ import ./references
 import ./reports
 import ./roles { Role }
 import ./standings { EventResult, WaitingAppeal }
-import ./testing/cast { id_of, joined, signed_in }
+import ./testing/cast { admin, id_of, joined }
 import ./testing/desk { opened, seen_match, started, titled }
 import ./testing/lions { as_seen, as_shown }
 
@@ -443,7 +443,7 @@ fn Desk.check_shows(self, model: Model) {
 // The list starts with two events and Ann's log with one, so that few steps reach a report.
 fn check_agrees(steps: [Step]) {
   play(() => {
-    sam = signed_in("admin")
+    sam = admin()
     events: List<Event> = [event_at(30), event_at(34)]
     var desk = Desk {
       match_id: opened(sam, titled("Two shots"), events),

@@ -12,12 +12,12 @@ with scenarios
 
 test "the desk counts each match's logs, and lists those that wait for advice" with test_tabs {
   play(() => {
-    sam = senior("sam")
-    (_, ann) = busy_match(sam)
+    sue = senior("sue")
+    (_, ann) = busy_match(sue)
     wait(1h)
-    handed_in(ann, opened(sam, titled("Replay")), shaky_log())
-    _ = drafted(sam, titled("Final"))
-    tab = sam.open_tab("/")
+    handed_in(ann, opened(sue, titled("Replay")), shaky_log())
+    _ = drafted(sue, titled("Final"))
+    tab = sue.open_tab("/")
     expect tab.texts(css(".match-card :is(a, .badge, dd)")).join(" ")
       == "Final Draft 6 Replay Open 6 0 1 Derby Open 6 1 2"
     expect tab.texts(css(".waiting :is(a, small)"))
@@ -29,13 +29,13 @@ test "the desk counts each match's logs, and lists those that wait for advice" w
 
 test "a trainee sees what's left to log, most urgent first, and how they did" with test_tabs {
   play(() => {
-    sam = senior("sam")
-    (_, ann) = busy_match(sam)
-    _ = (opened(sam, titled("Soon", "2027-03-01")), opened(sam, titled("Later", "2027-03-09")))
-    (begun, missed) = (opened(sam, titled("Begun")), opened(sam, titled("Missed")))
+    sue = senior("sue")
+    (_, ann) = busy_match(sue)
+    _ = (opened(sue, titled("Soon", "2027-03-01")), opened(sue, titled("Later", "2027-03-09")))
+    (begun, missed) = (opened(sue, titled("Begun")), opened(sue, titled("Missed")))
     started(ann, begun, [])
-    for id in [begun, missed] { sam.send(Server.matches.close(seen_match(sam, id))) }
-    _ = drafted(sam, titled("Draft"))
+    for id in [begun, missed] { sue.send(Server.matches.close(seen_match(sue, id))) }
+    _ = drafted(sue, titled("Draft"))
     wait(24h)
 
     tab = ann.open_tab("/")

@@ -5,13 +5,13 @@ import ./account
 import ./main { play }
 import ./progress
 import ./reset
-import ./testing/cast { Invitee, id_of, invited, joined, mailed_code, senior, signed_in }
+import ./testing/cast { Invitee, admin, id_of, invited, joined, mailed_code, senior, signed_in }
 import ./testing/desk { derby_events, handed_in, opened }
 
 test "an admin invites someone as a senior, demotes them, and disables them"
     with scenarios, test_tabs {
   play(() => {
-    (office, since) = (signed_in("admin").open_tab("/account"), checkpoint())
+    (office, since) = (admin().open_tab("/account"), checkpoint())
     office.click("People")
     office.type("Their name", "ann")
     office.type("Their email", "ann@example.com")
@@ -41,9 +41,9 @@ test "seniors can't give a role, or change their equals or an admin" with scenar
 
 test "an admin can disable another, even the first, but not themselves" with scenarios {
   play(() => {
-    (ann, first) = (joined("ann", :admin), signed_in("admin"))
-    ann.send(Server.people.set_disabled(id_of(first), true))
-    expect first.send(Server.people.list()) fails e and e.kind is :signed_out
+    (ann, sam) = (joined("ann", :admin), admin())
+    ann.send(Server.people.set_disabled(id_of(sam), true))
+    expect sam.send(Server.people.list()) fails e and e.kind is :signed_out
     expect ann.send(Server.people.set_disabled(id_of(ann), true)) fails e and e.kind is :forbidden
   })
 }
@@ -54,7 +54,7 @@ test "nobody joins without an invitation" with scenarios {
     joining =
       Server.account.join("Eve", "eve@example.com", "a-password", each(none, some("123456")))
     expect anonymous().send(joining) fails e and e.message == "You need an invitation to join."
-    expect signed_in("admin").send(Server.people.list()).map(it => it.name) == ["Admin"]
+    expect admin().send(Server.people.list()).map(it => it.name) == ["Admin"]
   })
 }
 
@@ -67,17 +67,17 @@ fn names_in_progress(staff: TestClient) -> List<Text> {
 test "a withdrawn invitation loses its link and its name, and frees its address"
     with scenarios, test_tabs {
   play(() => {
-    (sam, ann) = (senior("sam"), joined("ann"))
-    handed_in(ann, opened(sam), derby_events())
-    Invitee { id: bos_id, code, .. } = invited(sam, "bo")
-    tab = sam.open_tab("/people")
+    (sue, ann) = (senior("sue"), joined("ann"))
+    handed_in(ann, opened(sue), derby_events())
+    Invitee { id: bos_id, code, .. } = invited(sue, "bo")
+    tab = sue.open_tab("/people")
     expect not tab.is_visible("Delete ann@example.com")
     tab.click("Delete bo@example.com")
-    expect tab.texts(css(".people strong")) == ["Admin", "sam", "ann"]
+    expect tab.texts(css(".people strong")) == ["Admin", "sue", "ann"]
     expect anonymous().send(Server.reset.set_password(code, "a-password")) fails _
-    expect sam.send(Server.progress.of_trainee(bos_id)) fails e and e.kind is :not_found
-    expect sam.send(Server.people.trainees()).map(it => it.name) == ["ann"]
-    expect names_in_progress(sam) == ["ann"]
+    expect sue.send(Server.progress.of_trainee(bos_id)) fails e and e.kind is :not_found
+    expect sue.send(Server.people.trainees()).map(it => it.name) == ["ann"]
+    expect names_in_progress(sue) == ["ann"]
 
     bo = joined("bo")
     expect id_of(bo) != bos_id and bo.send(Server.account.me()).name == "bo"
@@ -87,46 +87,45 @@ test "a withdrawn invitation loses its link and its name, and frees its address"
 test "someone who has accepted can't be withdrawn, and keeps their name and progress"
     with scenarios {
   play(() => {
-    (admin, ann) = (signed_in("admin"), joined("ann"))
+    (sam, ann) = (admin(), joined("ann"))
     anns_id = id_of(ann)
     (has_log, is_disabled) = (each(false, true), each(false, true))
-    if has_log { handed_in(ann, opened(admin), derby_events()) }
-    if is_disabled { admin.send(Server.people.set_disabled(anns_id, true)) }
-    expect admin.send(Server.people.withdraw(anns_id)) fails e and e.code == "in_use"
-    expect admin.send(Server.progress.of_trainee(anns_id)).name == "ann"
-    expect names_in_progress(admin).has("ann") == has_log
+    if has_log { handed_in(ann, opened(sam), derby_events()) }
+    if is_disabled { sam.send(Server.people.set_disabled(anns_id, true)) }
+    expect sam.send(Server.people.withdraw(anns_id)) fails e and e.code == "in_use"
+    expect sam.send(Server.progress.of_trainee(anns_id)).name == "ann"
+    expect names_in_progress(sam).has("ann") == has_log
   })
 }
 
 test "an invitation can be withdrawn only by a senior who outranks it" with scenarios {
   play(() => {
-    (admin, sam, ann) = (signed_in("admin"), senior("sam"), joined("ann"))
-    (bos_id, sues_id) = (invited(admin, "bo").id, invited(admin, "sue", :senior).id)
+    (sam, sue, ann) = (admin(), senior("sue"), joined("ann"))
+    (bos_id, sids_id) = (invited(sam, "bo").id, invited(sam, "sid", :senior).id)
     expect ann.send(Server.people.withdraw(bos_id)) fails e and e.kind is :forbidden
-    expect sam.send(Server.people.withdraw(sues_id)) fails e and e.kind is :forbidden
-    expect admin.send(Server.people.list()).map(it => it.name)
-      == ["Admin", "sam", "ann", "bo", "sue"]
-    admin.send(Server.people.withdraw(sues_id))
-    expect admin.send(Server.people.list()).map(it => it.name) == ["Admin", "sam", "ann", "bo"]
+    expect sue.send(Server.people.withdraw(sids_id)) fails e and e.kind is :forbidden
+    expect sam.send(Server.people.list()).map(it => it.name) == ["Admin", "sue", "ann", "bo", "sid"]
+    sam.send(Server.people.withdraw(sids_id))
+    expect sam.send(Server.people.list()).map(it => it.name) == ["Admin", "sue", "ann", "bo"]
   })
 }
 
 test "of an acceptance and a withdrawal that race, exactly one is saved" with scenarios {
   play(() => {
-    admin = signed_in("admin")
-    Invitee { id, code, .. } = invited(admin, "bo")
+    sam = admin()
+    Invitee { id, code, .. } = invited(sam, "bo")
     replies = simulate(only: [], () => tasks.map_index(2, i => if i == 0 {
       anonymous().post_call(Server.reset.set_password(code, "a-password"))
     } else {
-      admin.post_call(Server.people.withdraw(id))
+      sam.post_call(Server.people.withdraw(id))
     }))
 
     expect replies.count(reply => reply.status() == 200) == 1
     if replies[0].status() == 200 {
       expect signed_in("bo").send(Server.account.me()).name == "bo"
     } else {
-      expect admin.send(Server.people.list()).size == 1
-      expect admin.send(Server.progress.of_trainee(id)) fails e and e.kind is :not_found
+      expect sam.send(Server.people.list()).size == 1
+      expect sam.send(Server.progress.of_trainee(id)) fails e and e.kind is :not_found
     }
   })
 }

@@ -16,18 +16,18 @@ with scenarios
 
 // Ann does the derby, and then an older match in which she misses only the tackle. She leaves a
 // third unfinished.
-fn season(sam: TestClient) -> TestClient {
-  older = opened(sam, titled("Opener"))
-  (_, ann) = busy_match(sam)
+fn season(sue: TestClient) -> TestClient {
+  older = opened(sue, titled("Opener"))
+  (_, ann) = busy_match(sue)
   wait(1h)
   handed_in(ann, older, derby_events()[..5])
-  started(ann, opened(sam), shaky_log())
+  started(ann, opened(sue), shaky_log())
   ann
 }
 
 test "a trainee's progress adds up their locked logs, in the order of handing in" with test_tabs {
   play(() => {
-    tab = season(senior("sam")).open_tab("/")
+    tab = season(senior("sue")).open_tab("/")
     tab.click("Progress")
     expect scoreboard(tab) == ["50%", "8", "1", "3", "4", "0", "0.6 s late"]
     expect tab.texts(css(".trend :is(strong, a)")) == ["30%", "Derby", "83%", "Opener"]
@@ -39,9 +39,9 @@ test "a trainee's progress adds up their locked logs, in the order of handing in
 
 test "a senior compares the trainees, and opens one's progress" with test_tabs {
   play(() => {
-    sam = senior("sam")
-    _ = season(sam)
-    tab = sam.open_tab("/progress")
+    sue = senior("sue")
+    _ = season(sue)
+    tab = sue.open_tab("/progress")
     expect table_rows(tab, ".everyone")
       == ["ann | Tackle | 2 | 83% | 50%", "bo | Tackle | 1 | 83% | 83%"]
     tab.click("bo")
@@ -51,7 +51,7 @@ test "a senior compares the trainees, and opens one's progress" with test_tabs {
 
 test "a newcomer has no score yet, and can't see anyone else's" with test_tabs {
   play(() => {
-    (ann, ed) = (season(senior("sam")), joined("ed"))
+    (ann, ed) = (season(senior("sue")), joined("ed"))
     tab = ed.open_tab("/progress/{id_of(ed)}")
     expect tab.is_visible("0 logs handed in.") and scoreboard(tab).is_empty()
     expect ed.send(Server.progress.of_trainee(id_of(ann))) fails e and e.kind is :forbidden
@@ -61,11 +61,11 @@ test "a newcomer has no score yet, and can't see anyone else's" with test_tabs {
 
 test "each match is marked against its own list, by its own tolerance, on every screen" {
   play(() => {
-    (sam, ann, bo) = (senior("sam"), joined("ann"), joined("bo"))
+    (sue, ann, bo) = (senior("sue"), joined("ann"), joined("bo"))
     var lenient = derby()
     lenient.terms.tolerance = 4
-    (first, second) = (opened(sam), opened(sam, lenient))
-    sam.send(Server.references.add(second, numbered([event_at(360, :cross, 2)], from: 50)))
+    (first, second) = (opened(sue), opened(sue, lenient))
+    sue.send(Server.references.add(second, numbered([event_at(360, :cross, 2)], from: 50)))
     handed_in(bo, second, derby_events())
     for id in [first, second] {
       handed_in(ann, id, shaky_log())
@@ -83,8 +83,8 @@ test "each match is marked against its own list, by its own tolerance, on every 
     :trainee(assignments) = ann.send(Server.overview.home()) else never
     expect assignments.reversed().filter_map(it => it.tally) == expected
     for i, id in [first, second] {
-      expect marks.tally(sam.send(Server.reports.one(id, id_of(ann))).lines) == expected[i]
-      standings = sam.send(Server.standings.of_match(id))
+      expect marks.tally(sue.send(Server.reports.one(id, id_of(ann))).lines) == expected[i]
+      standings = sue.send(Server.standings.of_match(id))
       expect standings.logs.first_where(it => it.name == "ann")?.tally == expected[i]
     }
   })
@@ -93,7 +93,7 @@ test "each match is marked against its own list, by its own tolerance, on every 
 test "the keyboard can find out how the score is worked out, and each kind's counts"
     with test_tabs {
   play(() => {
-    ann = season(senior("sam"))
+    ann = season(senior("sue"))
     tab = ann.open_tab("/progress/{id_of(ann)}")
     var tips = List<Text>()
     for _ in 0..20 {
@@ -112,16 +112,16 @@ const told_elsewhere = ".scoreboard > .tally-bar, .score-bar *, .trend *, .marke
 
 test "no screen of marks has a tooltip that only a mouse can bring up" with test_tabs {
   play(() => {
-    sam = senior("sam")
-    (id, ann) = busy_match(sam)
+    sue = senior("sue")
+    (id, ann) = busy_match(sue)
     anns_id = id_of(ann)
     tabs = [
       ann.open_tab("/"),
       ann.open_tab("/progress/{anns_id}"),
-      sam.open_tab("/progress"),
-      sam.open_tab("/reports/{id}/{anns_id}"),
-      sam.open_tab("/matches/{id}"),
-      sam.open_tab("/matches/{id}?tab=events"),
+      sue.open_tab("/progress"),
+      sue.open_tab("/reports/{id}/{anns_id}"),
+      sue.open_tab("/matches/{id}"),
+      sue.open_tab("/matches/{id}?tab=events"),
     ]
 
     for tab in tabs {

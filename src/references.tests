@@ -13,32 +13,32 @@ with scenarios
 
 test "a match needs a reference list to open, and keeps one" {
   play(() => {
-    (sam, ann, entries) = (senior("sam"), joined("ann"), numbered([event_at(30)]))
-    id = sam.send(Server.matches.create(derby()))
-    expect sam.send(Server.matches.open(seen_match(sam, id))) fails e
+    (sue, ann, entries) = (senior("sue"), joined("ann"), numbered([event_at(30)]))
+    id = sue.send(Server.matches.create(derby()))
+    expect sue.send(Server.matches.open(seen_match(sue, id))) fails e
       and e.message.contains("Enter the reference list")
-    expect sam.send(Server.matches.close(seen_match(sam, id))) fails e
+    expect sue.send(Server.matches.close(seen_match(sue, id))) fails e
       and e.message.contains("hasn't been opened")
-    sam.send(Server.references.add(id, entries))
-    sam.send(Server.matches.open(seen_match(sam, id)))
+    sue.send(Server.references.add(id, entries))
+    sue.send(Server.matches.open(seen_match(sue, id)))
     expect ann.send(Server.overview.home()) is :trainee([_])
-    expect sam.send(Server.references.remove(id, Seen.of(entries[0]))) fails e
+    expect sue.send(Server.references.remove(id, Seen.of(entries[0]))) fails e
       and e.message.contains("can't be empty")
   })
 }
 
 test "an opened match can be renamed, but not deleted or given another tolerance" {
   play(() => {
-    sam = senior("sam")
-    id = opened(sam)
+    sue = senior("sue")
+    id = opened(sue)
     var changed = derby()
     changed.terms.tolerance = 9
-    expect sam.send(Server.matches.update(id, Edit.of(derby(), changed))) fails e
+    expect sue.send(Server.matches.update(id, Edit.of(derby(), changed))) fails e
       and e.message.contains("are fixed")
-    expect sam.send(
-      Server.matches.delete(seen_match(sam, id), Seen.of(numbered(derby_events())))
+    expect sue.send(
+      Server.matches.delete(seen_match(sue, id), Seen.of(numbered(derby_events())))
     ) fails e and e.message.contains("not deleted")
-    _ = sam.send(Server.matches.update(id, Edit.of(derby(), Details {
+    _ = sue.send(Server.matches.update(id, Edit.of(derby(), Details {
       ..derby(),
       title: "Replay",
     })))
@@ -47,35 +47,35 @@ test "an opened match can be renamed, but not deleted or given another tolerance
 
 test "events have to fit their match, whichever of the two changes" {
   play(() => {
-    sam = senior("sam")
-    id = drafted(sam)
+    sue = senior("sue")
+    id = drafted(sue)
     stray = each(event_at(601), event_at(60, :lineout))
-    expect sam.send(Server.references.add(id, numbered([event_at(1), stray], from: 50))) fails e
+    expect sue.send(Server.references.add(id, numbered([event_at(1), stray], from: 50))) fails e
       and e.kind is :invalid
-    expect sam.send(Server.references.change(id, 1, Edit.of(event_at(30), stray))) fails e
+    expect sue.send(Server.references.change(id, 1, Edit.of(event_at(30), stray))) fails e
       and e.kind is :invalid
-    expect sam.send(Server.references.list(id)) == numbered(derby_events())
+    expect sue.send(Server.references.list(id)) == numbered(derby_events())
 
     var shorter = derby()
     shorter.terms.to_minute = 8
-    expect sam.send(Server.matches.update(id, Edit.of(derby(), shorter))) fails e
+    expect sue.send(Server.matches.update(id, Edit.of(derby(), shorter))) fails e
       and e.message.contains("8:20 is outside")
   })
 }
 
 test "a list holds 1,000 events, and no more" {
   play(() => {
-    sam = senior("sam")
-    id = sam.send(Server.matches.create(derby()))
-    sam.send(Server.references.add(id, numbered(List.filled(1_000, event_at(1)))))
-    expect sam.send(Server.references.add(id, numbered([event_at(2)], from: 1_001))) fails e
+    sue = senior("sue")
+    id = sue.send(Server.matches.create(derby()))
+    sue.send(Server.references.add(id, numbered(List.filled(1_000, event_at(1)))))
+    expect sue.send(Server.references.add(id, numbered([event_at(2)], from: 1_001))) fails e
       and e.message == "A list can hold up to 1,000 events."
   })
 }
 
 test "seniors who add at once lose nothing, and an entry that's sent again is kept once" {
   play(() => {
-    seniors = ["sam", "sue", "sid"].map(name => senior(name))
+    seniors = ["sue", "sid", "sol"].map(name => senior(name))
     id = drafted(seniors[0])
     simulate(only: [], () => {
       _ = tasks.map_index(6, i => {
@@ -91,27 +91,27 @@ test "seniors who add at once lose nothing, and an entry that's sent again is ke
 
 test "an event that someone else has changed isn't overwritten or removed unseen" {
   play(() => {
-    (sam, sue) = (senior("sam"), senior("sue"))
-    (id, first) = (drafted(sam), Entry { id: 1, event: event_at(30) })
+    (sue, sid) = (senior("sue"), senior("sid"))
+    (id, first) = (drafted(sue), Entry { id: 1, event: event_at(30) })
     retiming = Server.references.change(id, 1, Edit.of(first.event, event_at(31)))
-    _ = sue.send(retiming)
-    expect sam.send(retiming) fails e and e.code == "changed_elsewhere"
-    expect sam.send(Server.references.remove(id, Seen.of(first))) fails e
+    _ = sid.send(retiming)
+    expect sue.send(retiming) fails e and e.code == "changed_elsewhere"
+    expect sue.send(Server.references.remove(id, Seen.of(first))) fails e
       and e.code == "changed_elsewhere"
   })
 }
 
 test "a trainee can't read or change a reference list, or close its match" {
   play(() => {
-    (sam, ann, first) = (senior("sam"), joined("ann"), Entry { id: 1, event: event_at(30) })
-    id = opened(sam)
+    (sue, ann, first) = (senior("sue"), joined("ann"), Entry { id: 1, event: event_at(30) })
+    id = opened(sue)
     replies = [
       ann.post_call(Server.references.list(id)),
       ann.post_call(Server.references.add(id, [first])),
       ann.post_call(Server.references.change(id, 1, Edit.of(first.event, first.event))),
       ann.post_call(Server.references.remove(id, Seen.of(first))),
-      ann.post_call(Server.matches.close(seen_match(sam, id))),
-      ann.post_call(Server.matches.open(seen_match(sam, id))),
+      ann.post_call(Server.matches.close(seen_match(sue, id))),
+      ann.post_call(Server.matches.open(seen_match(sue, id))),
     ]
 
     expect replies.all(reply => reply.contains("That's only for senior loggers."))
@@ -121,35 +121,35 @@ test "a trainee can't read or change a reference list, or close its match" {
 test "an edit that's under way when the match is opened keeps its title, but not its terms"
     with test_tabs {
   play(() => {
-    (sam, sue) = (senior("sam"), senior("sue"))
-    id = drafted(sam)
-    tab = sam.open_tab("/matches/{id}/edit")
+    (sue, sid) = (senior("sue"), senior("sid"))
+    id = drafted(sue)
+    tab = sue.open_tab("/matches/{id}/edit")
     tab.type("Title", "Replay")
     tab.type("Tolerance in seconds", "9")
-    sue.send(Server.matches.open(seen_match(sue, id)))
+    sid.send(Server.matches.open(seen_match(sid, id)))
     expect becomes_true(
       5s,
       () => tab.is_visible("These are fixed, because the match has been opened."),
     )
     wait(1s)
     tab.click("Save")
-    expect sam.send(Server.matches.one(id)).details == Details { ..derby(), title: "Replay" }
+    expect sue.send(Server.matches.one(id)).details == Details { ..derby(), title: "Replay" }
   })
 }
 
 test "a draft isn't deleted with events that another senior has only just entered" with test_tabs {
   play(() => {
-    (sam, sue) = (senior("sam"), senior("sue"))
-    id = sam.send(Server.matches.create(derby()))
-    tab = sam.open_tab("/matches/{id}")
+    (sue, sid) = (senior("sue"), senior("sid"))
+    id = sue.send(Server.matches.create(derby()))
+    tab = sue.open_tab("/matches/{id}")
     tab.click("Delete draft")
-    sue.send(Server.references.add(id, numbered(derby_events())))
+    sid.send(Server.references.add(id, numbered(derby_events())))
     wait(3s)
     tab.click("Delete it")
     expect tab.address() == "/matches/{id}"
-    expect sue.send(Server.references.list(id)) == numbered(derby_events())
+    expect sid.send(Server.references.list(id)) == numbered(derby_events())
 
-    // Now that he has been told, he may.
+    // Now that she has been told, she may.
     tab.click("Delete draft")
     tab.click("Delete it")
     expect tab.address() == "/" and tab.is_visible("No matches yet")
@@ -158,19 +158,19 @@ test "a draft isn't deleted with events that another senior has only just entere
 
 test "a match isn't opened while an event of its list is unsaved" with test_tabs {
   play(() => {
-    sam = senior("sam")
-    id = drafted(sam)
-    tab = sam.open_tab("/matches/{id}")
+    sue = senior("sue")
+    id = drafted(sue)
+    tab = sue.open_tab("/matches/{id}")
     log_in_outage(tab)
     tab.click("Open to trainees")
     tab.click("Open it")
-    expect sam.send(Server.matches.one(id)).stage is :draft
+    expect sue.send(Server.matches.one(id)).stage is :draft
     expect tab.screen().contains("Some of this list's events haven't been saved.")
 
     tab.click("Try again")
     expect becomes_true(1m, () => tab.is_visible("7 events"))
     tab.click("Open to trainees")
     tab.click("Open it")
-    expect sam.send(Server.matches.one(id)).stage is :open
+    expect sue.send(Server.matches.one(id)).stage is :open
   })
 }

@@ -13,10 +13,10 @@ with scenarios
 
 test "the trainee and a senior are shown the marks that were worked out by hand" with test_tabs {
   play(() => {
-    (sam, ann) = (senior("sam"), joined("ann"))
-    id = opened(sam)
+    (sue, ann) = (senior("sue"), joined("ann"))
+    id = opened(sue)
     handed_in(ann, id, shaky_log())
-    tab = open_report(if each(true, false) { ann } else { sam }, id, ann)
+    tab = open_report(if each(true, false) { ann } else { sue }, id, ann)
     expect scoreboard(tab) == ["30%", "3", "1", "2", "4", "0", "1.3 s late"]
     expect table_rows(tab, ".lines") == [
       "Shot | Correct | 0:30 9 | 0:32 9 | 2 s late",
@@ -44,7 +44,7 @@ test "a log is marked by its own match's tolerance" with test_tabs {
   play(() => {
     var lenient = derby()
     lenient.terms.tolerance = 4
-    (id, ann) = (opened(senior("sam"), lenient), joined("ann"))
+    (id, ann) = (opened(senior("sue"), lenient), joined("ann"))
     handed_in(ann, id, shaky_log())
     expect scoreboard(open_report(ann, id, ann)) == ["44%", "4", "1", "1", "3", "0", "1.8 s late"]
   })
@@ -52,11 +52,11 @@ test "a log is marked by its own match's tolerance" with test_tabs {
 
 test "there's no report before the hand-in, and never one for another trainee" {
   play(() => {
-    (sam, ann, bo) = (senior("sam"), joined("ann"), joined("bo"))
-    id = opened(sam)
+    (sue, ann, bo) = (senior("sue"), joined("ann"), joined("bo"))
+    id = opened(sue)
     started(ann, id, shaky_log())
     handed_in(bo, id, shaky_log())
-    for reader in [copy ann, sam] {
+    for reader in [copy ann, sue] {
       expect reader.send(Server.reports.one(id, id_of(ann))) fails e
         and e.message.contains("until the log has been handed in")
     }
@@ -69,15 +69,15 @@ test "there's no report before the hand-in, and never one for another trainee" {
 
 test "a correction marks a log again, and is mentioned only if it came later" with test_tabs {
   play(() => {
-    (sam, ann) = (senior("sam"), joined("ann"))
-    id = opened(sam)
-    sam.send(Server.references.add(id, numbered([event_at(360, :cross, 2)], from: 50)))
+    (sue, ann) = (senior("sue"), joined("ann"))
+    id = opened(sue)
+    sue.send(Server.references.add(id, numbered([event_at(360, :cross, 2)], from: 50)))
     wait(1m)
     handed_in(ann, id, shaky_log())
     tab = open_report(ann, id, ann)
     expect scoreboard(tab)[0] == "40%" and tab.count(css(".alert")) == 0
 
-    sam.send(Server.references.add(id, numbered([event_at(600, :foul, 3)], from: 51)))
+    sue.send(Server.references.add(id, numbered([event_at(600, :foul, 3)], from: 51)))
     expect becomes_true(5s, () => scoreboard(tab)[0] == "50%")
     expect tab.has_text(css(".alert"), "after this log was handed in")
   })
@@ -85,14 +85,14 @@ test "a correction marks a log again, and is mentioned only if it came later" wi
 
 test "a log is late only once its due date is over" with test_tabs {
   play(() => {
-    sam = senior("sam")
-    id = opened(sam, Details { ..derby(), due: time.Date.parse("2027-03-01") })
+    sue = senior("sue")
+    id = opened(sue, Details { ..derby(), due: time.Date.parse("2027-03-01") })
     (delay, is_late) = each((14h, false), (16h, true))
     wait(delay)
     ann = joined("ann")
     handed_in(ann, id, shaky_log())
     expect open_report(ann, id, ann).is_visible("Late") == is_late
-    expect sam.open_tab("/matches/{id}").has_text(css(".standings"), ", late") == is_late
+    expect sue.open_tab("/matches/{id}").has_text(css(".standings"), ", late") == is_late
   })
 }
 
@@ -105,7 +105,7 @@ fn seconds_across(tab: BrowserTab, selector: Str, attribute: Str) -> Int? {
 
 test "both timelines show each event at its time, with the pairs joined" with test_tabs {
   play(() => {
-    (id, ann) = (opened(senior("sam")), joined("ann"))
+    (id, ann) = (opened(senior("sue")), joined("ann"))
     handed_in(ann, id, shaky_log())
     tab = open_report(ann, id, ann)
     expect tab.texts(css(".reference-lane text")).join(" ") == "SH 9 CO 7 FL 4 SH 10 GL 9 TK 5"
@@ -137,7 +137,7 @@ test "both timelines show each event at its time, with the pairs joined" with te
 
 test "the lines can be narrowed to the misses, which keep their remarks" with test_tabs {
   play(() => {
-    (id, ann) = (opened(senior("sam")), joined("ann"))
+    (id, ann) = (opened(senior("sue")), joined("ann"))
     handed_in(ann, id, shaky_log())
     tab = open_report(ann, id, ann)
     tab.click(css("section > header button", text: "Result"))

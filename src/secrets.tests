@@ -50,10 +50,10 @@ fn probe(outsider: TestClient, match_id: Str, about_id: Str) {
 }
 
 // Adds two events to the derby's list, changes one and removes one, so that its length changes too.
-fn correct_the_list(sam: TestClient, id: Str) -> Reply {
-  sam.send(Server.references.add(id, numbered([event_at(200), event_at(360, :cross, 2)], from: 50)))
-  _ = sam.send(Server.references.change(id, 1, Edit.of(event_at(30), event_at(40, :save, 1))))
-  sam.post_call(Server.references.remove(id, Seen.of(numbered(derby_events())[1])))
+fn correct_the_list(sue: TestClient, id: Str) -> Reply {
+  sue.send(Server.references.add(id, numbered([event_at(200), event_at(360, :cross, 2)], from: 50)))
+  _ = sue.send(Server.references.change(id, 1, Edit.of(event_at(30), event_at(40, :save, 1))))
+  sue.post_call(Server.references.remove(id, Seen.of(numbered(derby_events())[1])))
 }
 
 // Tries the events that are in only one world's list, and hands in lists that aren't their log.
@@ -78,18 +78,18 @@ fn probe_the_list(outsider: TestClient, id: Str) {
 // Ann has begun her log, and Bo hasn't.
 fn check_the_list_is_secret(is_closed: Bool) {
   two_worlds.run(play, worlds => {
-    (sam, ann, bo) = (senior("sam"), joined("ann"), joined("bo"))
-    (id, other_id) = (opened(sam), opened(sam))
+    (sue, ann, bo) = (senior("sue"), joined("ann"), joined("bo"))
+    (id, other_id) = (opened(sue), opened(sue))
 
     // Neither a locked log of another match nor someone else's of this one is enough.
     handed_in(ann, other_id, [event_at(30)])
     handed_in(joined("cy"), id, [event_at(30)])
     started(ann, id, [])
-    if is_closed { sam.send(Server.matches.close(seen_match(sam, id))) }
+    if is_closed { sue.send(Server.matches.close(seen_match(sue, id))) }
     _ = worlds.secretly(
-      owner: sam,
+      owner: sue,
       outsiders: [ann, bo, anonymous()],
-      () => correct_the_list(sam, id),
+      () => correct_the_list(sue, id),
     )
 
     // Her hand-in is refused first because her log is empty, and then because it isn't what she
@@ -116,12 +116,12 @@ test "closing a match tells a trainee nothing of its reference list" {
 test "nothing tells a trainee about another's log or advice" {
   set_time_limit(5m)
   two_worlds.run(play, worlds => {
-    (sam, ann, bo) = (senior("sam"), joined("ann"), joined("bo"))
-    (id, anns_id) = (opened(sam), id_of(ann))
+    (sue, ann, bo) = (senior("sue"), joined("ann"), joined("bo"))
+    (id, anns_id) = (opened(sue), id_of(ann))
     handed_in(bo, id, [event_at(30)])
     _ = worlds.secretly(owner: ann, outsiders: [bo], () => {
       handed_in(ann, id, [event_at(200)])
-      sam.post_call(Server.advice.give(id, anns_id, Note { text: "Look up." }))
+      sue.post_call(Server.advice.give(id, anns_id, Note { text: "Look up." }))
     })
 
     probe(bo, id, anns_id)
@@ -131,8 +131,8 @@ test "nothing tells a trainee about another's log or advice" {
 test "nothing tells a trainee about another's appeals" {
   set_time_limit(5m)
   two_worlds.run(play, worlds => {
-    (sam, ann, bo) = (senior("sam"), joined("ann"), joined("bo"))
-    (id, anns_id) = (opened(sam), id_of(ann))
+    (sue, ann, bo) = (senior("sue"), joined("ann"), joined("bo"))
+    (id, anns_id) = (opened(sue), id_of(ann))
     for trainee in [copy ann, copy bo] { handed_in(trainee, id, [event_at(200)]) }
     _ = worlds.secretly(owner: ann, outsiders: [bo], () => {
       ann.post_call(Server.appeals.make(id, anns_id, [:extra(event_at(200))], "I saw it."))
@@ -145,15 +145,15 @@ test "nothing tells a trainee about another's appeals" {
 test "nothing tells a senior what's in a log before it's handed in" {
   set_time_limit(5m)
   two_worlds.run(play, worlds => {
-    (sam, ann) = (senior("sam"), joined("ann"))
-    id = opened(sam)
+    (sue, ann) = (senior("sue"), joined("ann"))
+    id = opened(sue)
     started(ann, id, [])
-    _ = worlds.secretly(owner: ann, outsiders: [sam], () => {
+    _ = worlds.secretly(owner: ann, outsiders: [sue], () => {
       ann.post_call(Server.logs.add(id, numbered([event_at(200)], from: 50)))
     })
 
-    probe(sam, id, id_of(ann))
-    draft = seen_match(sam, drafted(sam))
-    sam.send(Server.matches.delete(draft, Seen.of(numbered(derby_events()))))
+    probe(sue, id, id_of(ann))
+    draft = seen_match(sue, drafted(sue))
+    sue.send(Server.matches.delete(draft, Seen.of(numbered(derby_events()))))
   })
 }

@@ -30,9 +30,9 @@ fn ruled_by(senior_id: Str, verdict: Verdict = :uphold, reply: ReplyText? = none
 }
 
 // There's a match at each stage, whose id is that stage's name. On the closed one, Ann has an
-// unfinished log and Bo has a locked one, on which Sue has given advice. Cy has no log. Ed
+// unfinished log and Bo has a locked one, on which Sid has given advice. Cy has no log. Ed
 // has an unfinished one too, and is barred from that match and from the draft. Bo has an
-// appeal waiting, and one that Sue has upheld. Sam has one waiting from his days as a trainee.
+// appeal waiting, and one that Sid has upheld. Sue has one waiting from her days as a trainee.
 fn sample_state() -> State {
   var sample = State {}
   for stage in Stage.all {
@@ -43,20 +43,20 @@ fn sample_state() -> State {
   for name in ["ann", "bo", "cy", "ed"] { sample.names.insert(name, name) }
   sample.logs.insert(("closed", "ann"), log_of("ann"))
   sample.logs.insert(("closed", "bo"), log_of("bo", Moment.epoch()))
-  sample.advice.insert(("closed", "bo", "sue's"), advice_by("sue"))
+  sample.advice.insert(("closed", "bo", "sid's"), advice_by("sid"))
   for id in ["closed", "draft"] { sample.bars.insert((id, "ed"), ()) }
   sample.logs.insert(("closed", "ed"), log_of("ed"))
   sample.appeals.insert(("closed", "bo", "waiting"), waiting_appeal())
-  sample.appeals.insert(("closed", "bo", "upheld"), ruled_by("sue"))
-  sample.names.insert("sam", "sam")
-  sample.logs.insert(("closed", "sam"), log_of("sam", Moment.epoch()))
-  sample.appeals.insert(("closed", "sam", "waiting"), waiting_appeal())
+  sample.appeals.insert(("closed", "bo", "upheld"), ruled_by("sid"))
+  sample.names.insert("sue", "sue")
+  sample.logs.insert(("closed", "sue"), log_of("sue", Moment.epoch()))
+  sample.appeals.insert(("closed", "sue", "waiting"), waiting_appeal())
   sample
 }
 
-// Sam is a senior, and anyone else is a trainee.
+// Sue is a senior, and anyone else is a trainee.
 fn first_broken_rule(user_id: Str, make_edit: fn(edit State)) -> Text? {
-  role = if user_id == "sam" { Role.senior } else { Role.trainee }
+  role = if user_id == "sue" { Role.senior } else { Role.trainee }
   before = sample_state()
   var after = copy before, tx = saved_state.fake_tx(user_id, Moment.epoch(), role.rank())
   make_edit(edit after)
@@ -75,13 +75,13 @@ fn breaks(rule: Str, user_id: Str, make_edit: fn(edit State)) -> Bool {
 
 test "only a senior can set someone else's name" {
   rule = "only a senior can set someone else's name"
-  expect is_allowed(each("ann", "sam"), db => db.names.put("ann", "Ann"))
+  expect is_allowed(each("ann", "sue"), db => db.names.put("ann", "Ann"))
   expect breaks(rule, "bo", db => db.names.put("ann", "Ann"))
 }
 
 test "only a senior can change a match" {
   rule = "only a senior can change a match"
-  expect is_allowed("sam", db => db.matches.put("open", match_at(:closed)))
+  expect is_allowed("sue", db => db.matches.put("open", match_at(:closed)))
   expect breaks(rule, "ann", db => db.matches.put(each("open", "new"), match_at(:closed)))
   expect breaks(rule, "ann", db => db.matches.remove("draft"))
 }
@@ -90,22 +90,22 @@ test "an opened match stays, and so do its terms" {
   rule = "an opened match stays, and so do its terms"
   var looser = match_at(:open)
   looser.details.terms.tolerance = 4
-  expect is_allowed("sam", db => db.matches.put("draft", looser))
-  expect is_allowed("sam", db => {
+  expect is_allowed("sue", db => db.matches.put("draft", looser))
+  expect is_allowed("sue", db => {
     db.matches.remove("draft")
     db.references.remove("draft")
   })
 
   id = each("open", "closed")
-  expect breaks(rule, "sam", db => db.matches.put(id, looser))
-  expect breaks(rule, "sam", db => db.matches.put(id, match_at(:draft)))
-  expect breaks(rule, "sam", db => db.matches.remove(id))
+  expect breaks(rule, "sue", db => db.matches.put(id, looser))
+  expect breaks(rule, "sue", db => db.matches.put(id, match_at(:draft)))
+  expect breaks(rule, "sue", db => db.matches.remove(id))
 }
 
 test "only a senior can change a reference list" {
   rule = "only a senior can change a reference list"
   longer = Reference { sheet: one_shot("draft") }
-  expect is_allowed("sam", db => db.references.put("draft", longer))
+  expect is_allowed("sue", db => db.references.put("draft", longer))
   expect breaks(rule, "ann", db => db.references.put("draft", longer))
   expect breaks(rule, "ann", db => db.references.remove("draft"))
 }
@@ -114,17 +114,17 @@ test "a change to an opened match's reference list is dated" {
   rule = "a change to an opened match's reference list is dated"
   id = each("open", "closed")
   dated = Reference { sheet: one_shot(id), corrected_at: Moment.epoch() }
-  expect is_allowed("sam", db => db.references.put(id, dated))
-  expect breaks(rule, "sam", db => db.references.put(id, Reference { sheet: one_shot(id) }))
-  expect breaks(rule, "sam", db => db.references.remove(id))
+  expect is_allowed("sue", db => db.references.put(id, dated))
+  expect breaks(rule, "sue", db => db.references.put(id, Reference { sheet: one_shot(id) }))
+  expect breaks(rule, "sue", db => db.references.remove(id))
 }
 
 test "only its trainee can write or lock a log" {
   rule = "only its trainee can write or lock a log"
   locked = log_of("ann", Moment.epoch())
   expect is_allowed("ann", db => db.logs.put(("closed", "ann"), locked))
-  expect breaks(rule, each("bo", "sam"), db => db.logs.put(("closed", "ann"), locked))
-  expect breaks(rule, "sam", db => db.logs.put(("open", "sam"), log_of("sam")))
+  expect breaks(rule, each("bo", "sue"), db => db.logs.put(("closed", "ann"), locked))
+  expect breaks(rule, "sue", db => db.logs.put(("open", "sue"), log_of("sue")))
   expect breaks(rule, "ann", db => db.logs.put(("closed", "ann"), log_of("bo")))
 }
 
@@ -157,36 +157,36 @@ test "nobody writes a log of a match that they're barred from" {
 
 test "a bar lasts as long as its match" {
   rule = "a bar lasts as long as its match"
-  expect is_allowed("sam", db => {
+  expect is_allowed("sue", db => {
     db.matches.remove("draft")
     db.references.remove("draft")
     db.bars.remove(("draft", "ed"))
   })
 
-  expect breaks(rule, each("ed", "sam"), db => db.bars.remove((each("closed", "draft"), "ed")))
+  expect breaks(rule, each("ed", "sue"), db => db.bars.remove((each("closed", "draft"), "ed")))
 }
 
 test "advice is a senior's own, and is on a locked log" {
   rule = "advice is a senior's own, and is on a locked log"
   fresh: (Text, Text, Text) = ("closed", "bo", "new")
-  sues: (Text, Text, Text) = ("closed", "bo", "sue's")
-  expect is_allowed("sam", db => db.advice.put(fresh, advice_by("sam")))
+  sids: (Text, Text, Text) = ("closed", "bo", "sid's")
+  expect is_allowed("sue", db => db.advice.put(fresh, advice_by("sue")))
   expect breaks(rule, "bo", db => db.advice.put(fresh, advice_by("bo")))
-  expect breaks(rule, "sam", db => db.advice.put(fresh, advice_by("sue")))
+  expect breaks(rule, "sue", db => db.advice.put(fresh, advice_by("sid")))
   expect breaks(
     rule,
-    "sam",
-    db => db.advice.put(("closed", each("ann", "cy"), "new"), advice_by("sam")),
+    "sue",
+    db => db.advice.put(("closed", each("ann", "cy"), "new"), advice_by("sue")),
   )
-  expect breaks(rule, "sam", db => db.advice.put(sues, advice_by("sam")))
-  expect breaks(rule, "sam", db => db.advice.remove(sues))
+  expect breaks(rule, "sue", db => db.advice.put(sids, advice_by("sue")))
+  expect breaks(rule, "sue", db => db.advice.remove(sids))
 }
 
 test "only a locked log's owner appeals or withdraws" {
   rule = "only a locked log's owner appeals or withdraws"
   expect is_allowed("bo", db => db.appeals.put(("closed", "bo", "new"), waiting_appeal()))
   expect is_allowed("bo", db => db.appeals.remove(("closed", "bo", "waiting")))
-  other = each("ann", "sam")
+  other = each("ann", "sue")
   expect breaks(rule, other, db => db.appeals.put(("closed", "bo", "new"), waiting_appeal()))
   expect breaks(rule, other, db => db.appeals.remove(("closed", "bo", "waiting")))
   unlocked = each("ann", "cy")
@@ -195,28 +195,28 @@ test "only a locked log's owner appeals or withdraws" {
 
 test "an appeal is waiting when it's made or withdrawn" {
   rule = "an appeal is waiting when it's made or withdrawn"
-  expect breaks(rule, "bo", db => db.appeals.put(("closed", "bo", "new"), ruled_by("sue")))
+  expect breaks(rule, "bo", db => db.appeals.put(("closed", "bo", "new"), ruled_by("sid")))
   expect breaks(rule, "bo", db => db.appeals.remove(("closed", "bo", "upheld")))
 }
 
 test "an appeal changes only by the ruling of a senior who isn't its owner" {
   rule = "an appeal changes only by the ruling of a senior who isn't its owner"
   bos: (Text, Text, Text) = ("closed", "bo", each("waiting", "upheld"))
-  expect is_allowed("sam", db => db.appeals.put(bos, ruled_by("sam")))
-  expect is_allowed("sam", db => db.appeals.put(bos, ruled_by("sam", :reject, "No.")))
+  expect is_allowed("sue", db => db.appeals.put(bos, ruled_by("sue")))
+  expect is_allowed("sue", db => db.appeals.put(bos, ruled_by("sue", :reject, "No.")))
   for trainee in ["ann", "bo"] {
     expect breaks(rule, trainee, db => db.appeals.put(bos, ruled_by(trainee)))
   }
 
-  expect breaks(rule, "sam", db => db.appeals.put(("closed", "sam", "waiting"), ruled_by("sam")))
-  expect breaks(rule, "sam", db => db.appeals.put(("closed", "bo", "upheld"), waiting_appeal()))
+  expect breaks(rule, "sue", db => db.appeals.put(("closed", "sue", "waiting"), ruled_by("sue")))
+  expect breaks(rule, "sue", db => db.appeals.put(("closed", "bo", "upheld"), waiting_appeal()))
   for unfair in [
-    ruled_by("sid"),
-    ruled_by("sam", :reject),
-    Appeal { ..ruled_by("sam"), line: :missed(event_at(30)) },
-    Appeal { ..ruled_by("sam"), reason: "Another." },
+    ruled_by("sol"),
+    ruled_by("sue", :reject),
+    Appeal { ..ruled_by("sue"), line: :missed(event_at(30)) },
+    Appeal { ..ruled_by("sue"), reason: "Another." },
   ] {
-    expect breaks(rule, "sam", db => db.appeals.put(bos, unfair))
+    expect breaks(rule, "sue", db => db.appeals.put(bos, unfair))
   }
 }
 
@@ -230,16 +230,16 @@ test "a change to an appeal changes no log, reference list or match" {
 
 test "each match has a reference list of its own" {
   rule = "each match has a reference list of its own"
-  expect breaks(rule, "sam", db => db.matches.remove("draft"))
-  expect breaks(rule, "sam", db => db.references.remove("draft"))
-  expect breaks(rule, "sam", db => db.matches.put("new", match_at(:draft)))
+  expect breaks(rule, "sue", db => db.matches.remove("draft"))
+  expect breaks(rule, "sue", db => db.references.remove("draft"))
+  expect breaks(rule, "sue", db => db.matches.put("new", match_at(:draft)))
   stray = Reference { sheet: one_shot("new") }
-  expect breaks(rule, "sam", db => db.references.put(each("draft", "new"), stray))
+  expect breaks(rule, "sue", db => db.references.put(each("draft", "new"), stray))
 }
 
 test "whoever has a log has a name" {
   rule = "whoever has a log has a name"
-  expect is_allowed("sam", db => db.names.remove("cy"))
-  expect breaks(rule, "sam", db => db.names.remove(each("ann", "bo")))
+  expect is_allowed("sue", db => db.names.remove("cy"))
+  expect breaks(rule, "sue", db => db.names.remove(each("ann", "bo")))
   expect breaks(rule, "di", db => db.logs.put(("open", "di"), log_of("di")))
 }

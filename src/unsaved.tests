@@ -1,4 +1,4 @@
-// Scenes for the warning about events that couldn't be saved. Sam is the first admin.
+// Scenes for the warning about events that couldn't be saved.
 import calls { Edit, Seen }
 import test_tabs { BrowserTab, css }
 import server/scenarios { TestClient, becomes_true, wait }
@@ -8,7 +8,9 @@ import ./main { play }
 import ./matches
 import ./people
 import ./references
-import ./testing/cast { barred_reason, id_of, joined, senior, sign_in_by_form, signed_in, spell_as }
+import ./testing/cast {
+  admin, barred_reason, id_of, joined, senior, sign_in_by_form, signed_in, spell_as,
+}
 import ./testing/desk { delete_draft, derby_events, drafted, handed_in, opened, started, titled }
 import ./testing/logger { log_in_outage }
 
@@ -25,7 +27,7 @@ fn leaving_tab(person: TestClient, address: Str) -> BrowserTab {
 
 test "an unsaved event stays in sight on another tab and another screen, and is saved from there" {
   play(() => {
-    sam = signed_in("admin")
+    sam = admin()
     derby = opened(sam)
     tab = leaving_tab(sam, "/matches/{derby}?tab=reference")
     log_in_outage(tab)
@@ -43,7 +45,7 @@ test "an unsaved event stays in sight on another tab and another screen, and is 
 
 test "an unsaved event of a draft that someone else has deleted can be seen and discarded" {
   play(() => {
-    sam = signed_in("admin")
+    sam = admin()
     cup = drafted(sam, titled("Cup"))
     tab = sam.open_tab("/matches/{cup}")
     log_in_outage(tab)
@@ -79,7 +81,7 @@ table Mishap       | is_trainees: Bool | refusal: Str? {
 
 // Returns the tab in which an event of Cup couldn't be saved.
 fn Mishap.bring_about(self) -> BrowserTab {
-  (sam, logger) = (signed_in("admin"), if @is_trainees { joined("ann") } else { senior("sue") })
+  (sam, logger) = (admin(), if @is_trainees { joined("ann") } else { senior("sue") })
   handed_in(if @is_trainees { copy logger } else { joined("bo") }, opened(sam), derby_events())
   cup = if @is_trainees { opened(sam, titled("Cup")) } else { drafted(sam, titled("Cup")) }
   if @is_trainees { started(logger, cup, derby_events()) }
@@ -163,7 +165,7 @@ test "the warning stays while another try is on its way, and can be discarded me
 
 test "once a session has ended, the warning is by the sign-in form, without the private title" {
   play(() => {
-    (tab, sam) = (Mishap.senior_is_fine.bring_about(), signed_in("admin"))
+    (tab, sam) = (Mishap.senior_is_fine.bring_about(), admin())
     sues_id = id_of(signed_in("sue"))
     for is_disabled in [true, false] { sam.send(Server.people.set_disabled(sues_id, is_disabled)) }
     expect becomes_true(1m, () => tab.is_visible("Your session has ended."))
@@ -185,7 +187,7 @@ test "once a session has ended, the warning is by the sign-in form, without the 
 
 test "each list has a warning of its own, with its count and its match's latest title" {
   play(() => {
-    sam = signed_in("admin")
+    sam = admin()
     (derby, cup) = (drafted(sam), drafted(sam, titled("Cup")))
     tab = leaving_tab(sam, "/")
     for title in ["Derby", "Cup", "Derby"] {

@@ -84,9 +84,9 @@ test "what's logged in a long outage is kept, to be sent again" with test_tabs {
 
 test "one senior sees another's events arrive" with test_tabs {
   play(() => {
-    (sam, sue) = (senior("sam"), senior("sue"))
-    address = "/matches/{drafted(sam)}"
-    (first, second) = (sam.open_tab(address), sue.open_tab(address))
+    (sue, sid) = (senior("sue"), senior("sid"))
+    address = "/matches/{drafted(sue)}"
+    (first, second) = (sue.open_tab(address), sid.open_tab(address))
     log_by_pad(first, "9:59", "Card", "3")
     expect becomes_true(5s, () => listed_events(second).first() == "9:59 Card 3")
   })

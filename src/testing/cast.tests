@@ -1,5 +1,8 @@
-// The people in a scene. Each is a client, whose `send` makes a call as the page would, and returns
-// the result or fails. Its `post_call` returns the whole reply.
+// The people in a scene. Sam is always the first admin. Sue, Sid and Sol are seniors, and Ann, Bo,
+// Cy and the rest begin as trainees unless the scene says otherwise.
+//
+// Each is a client, whose `send` makes a call as the page would, and returns the result or fails.
+// Its `post_call` returns the whole reply.
 import test_tabs { BrowserTab }
 import server/scenarios {
   Checkpoint, TestClient, anonymous, as_user, becomes_true, checkpoint, last_as_reply,
@@ -13,6 +16,9 @@ pub fn signed_in(name: Str) -> TestClient {
   signing_in = Server.account.sign_in("{name}@example.com", "a-password")
   as_user(name).with_login(anonymous().post_call(signing_in))
 }
+
+// This is Sam. The screens call him "Admin", since he hasn't chosen a name.
+pub fn admin() -> TestClient { signed_in("sam") }
 
 pub fn sign_in_by_form(tab: BrowserTab, name: Str, password: Str) {
   tab.type("Email", "{name}@example.com")
@@ -39,7 +45,7 @@ pub fn Invitee.accept(self) -> TestClient {
 }
 
 pub fn joined(name: Str, role: Role = :trainee) -> TestClient {
-  invited(signed_in("admin"), name, role).accept()
+  invited(admin(), name, role).accept()
 }
 
 pub fn senior(name: Str) -> TestClient { joined(name, :senior) }
@@ -49,7 +55,7 @@ pub const barred_reason =
 
 // Gives them the role, and then makes them a trainee again.
 pub fn spell_as(role: Role, person: TestClient) {
-  sam = signed_in("admin")
+  sam = admin()
   for given in [role, :trainee] { sam.send(Server.people.set_role(id_of(person), given)) }
 }
 

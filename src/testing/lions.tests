@@ -10,7 +10,7 @@ import ../matches { Details }
 import ../references
 import ../reports { Report, ShownAppeal }
 import ../standings { WaitingAppeal }
-import ./cast { id_of, joined, signed_in }
+import ./cast { admin, id_of, joined }
 import ./desk { handed_in, opened }
 
 pub const carry = event_at(30, :carry, 8)
@@ -36,12 +36,12 @@ pub fn opened_lions(author: TestClient) -> Text { opened(author, lions(), lions_
 
 // ## One log
 
-// Someone's locked log of Lions. Sam is the admin.
+// Someone's locked log of Lions.
 pub data LionsLog { match_id: Text, owner_id: Text, owner: TestClient, sam: TestClient }
 
 // Opens Lions. Ann swaps the tacklers, misses the kick and adds a turnover, which scores 33%.
 pub fn anns_log() -> LionsLog {
-  id = opened_lions(signed_in("admin"))
+  id = opened_lions(admin())
   log_by("ann", id, [carry, event_at(60, :tackle, 7), event_at(61, :tackle, 6), lineout, turnover])
 }
 
@@ -53,7 +53,7 @@ pub const swapped_tackles: List<Line> = [
 pub fn log_by(name: Str, match_id: Str, events: [Event]) -> LionsLog {
   owner = joined(name)
   handed_in(owner, match_id, events)
-  LionsLog { match_id, owner_id: id_of(owner), owner, sam: signed_in("admin") }
+  LionsLog { match_id, owner_id: id_of(owner), owner, sam: admin() }
 }
 
 pub fn LionsLog.report(self) -> Report { @owner.send(Server.reports.one(@match_id, @owner_id)) }

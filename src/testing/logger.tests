@@ -9,8 +9,8 @@ import ./lions { lions, opened_lions }
 // ## Opening an empty list
 
 pub fn open_empty_draft(details: Details = derby()) -> BrowserTab {
-  sam = senior("sam")
-  sam.open_tab("/matches/{drafted(sam, details, events: [])}")
+  sue = senior("sue")
+  sue.open_tab("/matches/{drafted(sue, details, events: [])}")
 }
 
 pub type Logger = trainee | senior
@@ -18,7 +18,7 @@ pub type Logger = trainee | senior
 // Opens an empty list of Lions: a log that has just been started, or a senior's draft.
 pub fn open_lions(logger: Logger = :trainee) -> BrowserTab {
   if logger is :senior { return open_empty_draft(lions()) }
-  tab = joined("ann").open_tab("/log/{opened_lions(senior("sam"))}")
+  tab = joined("ann").open_tab("/log/{opened_lions(senior("sue"))}")
   tab.click("Start my log")
   tab
 }
