@@ -1,6 +1,6 @@
 import tasks
 import test_tabs { css }
-import server/scenarios { becomes_true, kill, wait }
+import server/scenarios { kill, wait }
 import ../share/sample_events { event_at, numbered }
 import ./main { play }
 import ./matches
@@ -8,7 +8,7 @@ import ./people
 import ./references
 import ./testing/cast { admin, id_of, joined, senior }
 import ./testing/desk { drafted, handed_in, opened, seen_match, started }
-import ./testing/logger { listed_events, log_by_pad, log_in_outage }
+import ./testing/logger { listed_events, log_by_pad }
 
 with scenarios
 
@@ -95,6 +95,19 @@ test "nobody logs a draft, and a senior logs nothing" {
   })
 }
 
+test "what someone may do changes with their role, even in a session that's open" {
+  play(() => {
+    (sam, ann, sue) = (admin(), joined("ann"), senior("sue"))
+    id = opened(sue)
+    started(ann, id, [])
+    sam.send(Server.people.set_role(id_of(ann), :senior))
+    sam.send(Server.people.set_role(id_of(sue), :trainee))
+    expect ann.send(Server.references.list(id)).size == 6
+    expect ann.send(Server.logs.add(id, numbered([event_at(30)]))) fails e and e.kind is :forbidden
+    expect sue.send(Server.references.list(id)) fails e and e.kind is :forbidden
+  })
+}
+
 // ## Through the page
 
 test "a trainee starts a log, comes back to it, and hands it in" with test_tabs {
@@ -119,70 +132,6 @@ test "a trainee starts a log, comes back to it, and hands it in" with test_tabs 
   })
 }
 
-test "a log can't be handed in while an entry is on its way" with test_tabs {
-  play(() => {
-    (id, ann) = (opened(senior("sue")), joined("ann"))
-    started(ann, id, [event_at(30)])
-    tab = ann.open_tab("/log/{id}")
-    tab.set_network(:late_request(1s))
-    log_by_pad(tab, "1:15", "Corner", "7")
-    expect tab.is_disabled("Hand in")
-    wait(5s)
-    tab.set_network(:ok)
-    tab.click("Hand in")
-    tab.click("Lock and hand in")
-    expect becomes_true(5s, () => ann.send(Server.logs.mine(id)).status is :handed_in(_))
-    expect ann.send(Server.logs.mine(id)).entries.size == 2
-  })
-}
-
-test "a log can't be handed in while an entry is unsaved, until that's discarded" with test_tabs {
-  play(() => {
-    (id, ann) = (opened(senior("sue")), joined("ann"))
-    started(ann, id, [event_at(30)])
-    tab = ann.open_tab("/log/{id}")
-    tab.set_network(:offline)
-    log_by_pad(tab, "1:15", "Corner", "7")
-    wait(2m)
-    tab.set_network(:ok)
-    expect becomes_true(1m, () => tab.is_visible("1 event of Derby couldn't be saved"))
-    expect tab.is_disabled("Hand in")
-    tab.click("Discard")
-    tab.click("Hand in")
-    tab.click("Lock and hand in")
-    expect becomes_true(5s, () => ann.send(Server.logs.mine(id)).status is :handed_in(_))
-    expect ann.send(Server.logs.mine(id)).entries == numbered([event_at(30)])
-  })
-}
-
-test "an entry that arrives after a hand-in elsewhere is refused, with the reason" with test_tabs {
-  play(() => {
-    (id, ann) = (opened(senior("sue")), joined("ann"))
-    started(ann, id, [event_at(30)])
-    tab = ann.open_tab("/log/{id}")
-    tab.set_network(:late_request(5s))
-    log_by_pad(tab, "1:15", "Corner", "7")
-    ann.send(Server.logs.hand_in(id, Seen.of(numbered([event_at(30)]))))
-    wait(30s)
-    expect tab.is_visible("1 event of Derby couldn't be saved")
-      and ann.send(Server.logs.mine(id)).entries.size == 1
-    expect tab.has_text(css(".alert"), "You've handed this log in, so it's locked.")
-  })
-}
-
-test "what someone may do changes with their role, even in a session that's open" {
-  play(() => {
-    (sam, ann, sue) = (admin(), joined("ann"), senior("sue"))
-    id = opened(sue)
-    started(ann, id, [])
-    sam.send(Server.people.set_role(id_of(ann), :senior))
-    sam.send(Server.people.set_role(id_of(sue), :trainee))
-    expect ann.send(Server.references.list(id)).size == 6
-    expect ann.send(Server.logs.add(id, numbered([event_at(30)]))) fails e and e.kind is :forbidden
-    expect sue.send(Server.references.list(id)) fails e and e.kind is :forbidden
-  })
-}
-
 test "a trainee whose match is closed as they press Start is told so" with test_tabs {
   play(() => {
     (sue, ann) = (senior("sue"), joined("ann"))
@@ -194,36 +143,5 @@ test "a trainee whose match is closed as they press Start is told so" with test_
     wait(30s)
     expect tab.is_visible("This match has been closed, so it's too late to start a log.")
     expect ann.send(Server.logs.mine(id)).status is :not_started
-  })
-}
-
-test "every way out asks first, just when it would leave an unsaved event behind" with test_tabs {
-  play(() => {
-    (sue, ann) = (senior("sue"), joined("ann"))
-    id = opened(sue)
-    started(ann, id, [])
-    (logger, address) = if each(true, false) {
-      (ann, "/log/{id}")
-    } else {
-      (sue, "/matches/{id}?tab=reference")
-    }
-
-    tab = logger.open_tab(address)
-    tab.set_allowed(:dialogs, true)
-    log_in_outage(tab)
-    answer = each("All matches", "Try again", "Discard")
-    tab.click(answer)
-    wait(5s)
-    is_unsaved = answer == "All matches"
-    expect tab.browser_messages().size == if is_unsaved { 1 } else { 0 }
-
-    match each("reload", "close", "sign out") {
-      "reload" => tab.reload()
-      "close" => tab.close()
-      else => tab.click("Sign out")
-    }
-
-    // A closed tab can't be asked what its browser showed.
-    expect logger.open_tab("/").browser_messages().size == if is_unsaved { 2 } else { 0 }
   })
 }

@@ -1,11 +1,11 @@
 import test_tabs { css }
-import server/scenarios { anonymous }
+import server/scenarios { anonymous, becomes_true, wait }
 import ../share/sample_events { numbered }
 import ./main { play }
 import ./overview
 import ./references
 import ./testing/cast { joined, senior }
-import ./testing/desk { derby, derby_events, seen_match }
+import ./testing/desk { derby, derby_events, drafted, opened, seen_match }
 
 with scenarios
 
@@ -90,5 +90,61 @@ test "a senior whose screen is behind can't delete another's events" {
     sid.send(Server.references.add(id, numbered(derby_events())))
     expect sue.send(Server.matches.delete(seen_match(sue, id), Seen.of([]))) fails e
       and e.code == "changed_elsewhere"
+  })
+}
+
+test "an opened match can be renamed, but not deleted or given another tolerance" {
+  play(() => {
+    sue = senior("sue")
+    id = opened(sue)
+    var changed = derby()
+    changed.terms.tolerance = 9
+    expect sue.send(Server.matches.update(id, Edit.of(derby(), changed))) fails e
+      and e.message.contains("are fixed")
+    expect sue.send(
+      Server.matches.delete(seen_match(sue, id), Seen.of(numbered(derby_events())))
+    ) fails e and e.message.contains("not deleted")
+    _ = sue.send(Server.matches.update(id, Edit.of(derby(), Details {
+      ..derby(),
+      title: "Replay",
+    })))
+  })
+}
+
+test "an edit that's under way when the match is opened keeps its title, but not its terms"
+    with test_tabs {
+  play(() => {
+    (sue, sid) = (senior("sue"), senior("sid"))
+    id = drafted(sue)
+    tab = sue.open_tab("/matches/{id}/edit")
+    tab.type("Title", "Replay")
+    tab.type("Tolerance in seconds", "9")
+    sid.send(Server.matches.open(seen_match(sid, id)))
+    expect becomes_true(
+      5s,
+      () => tab.is_visible("These are fixed, because the match has been opened."),
+    )
+    wait(1s)
+    tab.click("Save")
+    expect sue.send(Server.matches.one(id)).details == Details { ..derby(), title: "Replay" }
+  })
+}
+
+test "a draft isn't deleted with events that another senior has only just entered" with test_tabs {
+  play(() => {
+    (sue, sid) = (senior("sue"), senior("sid"))
+    id = sue.send(Server.matches.create(derby()))
+    tab = sue.open_tab("/matches/{id}")
+    tab.click("Delete draft")
+    sid.send(Server.references.add(id, numbered(derby_events())))
+    wait(3s)
+    tab.click("Delete it")
+    expect tab.address() == "/matches/{id}"
+    expect sid.send(Server.references.list(id)) == numbered(derby_events())
+
+    // Now that she has been told, she may.
+    tab.click("Delete draft")
+    tab.click("Delete it")
+    expect tab.address() == "/" and tab.is_visible("No matches yet")
   })
 }

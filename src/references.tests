@@ -1,13 +1,11 @@
 import tasks
-import test_tabs
-import server/scenarios { becomes_true, wait }
+import server/scenarios
 import ../share/sample_events { event_at, numbered }
 import ./main { play }
-import ./matches { Details }
+import ./matches
 import ./overview
 import ./testing/cast { joined, senior }
 import ./testing/desk { derby, derby_events, drafted, opened, seen_match }
-import ./testing/logger { log_in_outage }
 
 with scenarios
 
@@ -24,24 +22,6 @@ test "a match needs a reference list to open, and keeps one" {
     expect ann.send(Server.overview.home()) is :trainee([_])
     expect sue.send(Server.references.remove(id, Seen.of(entries[0]))) fails e
       and e.message.contains("can't be empty")
-  })
-}
-
-test "an opened match can be renamed, but not deleted or given another tolerance" {
-  play(() => {
-    sue = senior("sue")
-    id = opened(sue)
-    var changed = derby()
-    changed.terms.tolerance = 9
-    expect sue.send(Server.matches.update(id, Edit.of(derby(), changed))) fails e
-      and e.message.contains("are fixed")
-    expect sue.send(
-      Server.matches.delete(seen_match(sue, id), Seen.of(numbered(derby_events())))
-    ) fails e and e.message.contains("not deleted")
-    _ = sue.send(Server.matches.update(id, Edit.of(derby(), Details {
-      ..derby(),
-      title: "Replay",
-    })))
   })
 }
 
@@ -115,62 +95,5 @@ test "a trainee can't read or change a reference list, or close its match" {
     ]
 
     expect replies.all(reply => reply.contains("That's only for senior loggers."))
-  })
-}
-
-test "an edit that's under way when the match is opened keeps its title, but not its terms"
-    with test_tabs {
-  play(() => {
-    (sue, sid) = (senior("sue"), senior("sid"))
-    id = drafted(sue)
-    tab = sue.open_tab("/matches/{id}/edit")
-    tab.type("Title", "Replay")
-    tab.type("Tolerance in seconds", "9")
-    sid.send(Server.matches.open(seen_match(sid, id)))
-    expect becomes_true(
-      5s,
-      () => tab.is_visible("These are fixed, because the match has been opened."),
-    )
-    wait(1s)
-    tab.click("Save")
-    expect sue.send(Server.matches.one(id)).details == Details { ..derby(), title: "Replay" }
-  })
-}
-
-test "a draft isn't deleted with events that another senior has only just entered" with test_tabs {
-  play(() => {
-    (sue, sid) = (senior("sue"), senior("sid"))
-    id = sue.send(Server.matches.create(derby()))
-    tab = sue.open_tab("/matches/{id}")
-    tab.click("Delete draft")
-    sid.send(Server.references.add(id, numbered(derby_events())))
-    wait(3s)
-    tab.click("Delete it")
-    expect tab.address() == "/matches/{id}"
-    expect sid.send(Server.references.list(id)) == numbered(derby_events())
-
-    // Now that she has been told, she may.
-    tab.click("Delete draft")
-    tab.click("Delete it")
-    expect tab.address() == "/" and tab.is_visible("No matches yet")
-  })
-}
-
-test "a match isn't opened while an event of its list is unsaved" with test_tabs {
-  play(() => {
-    sue = senior("sue")
-    id = drafted(sue)
-    tab = sue.open_tab("/matches/{id}")
-    log_in_outage(tab)
-    tab.click("Open to trainees")
-    tab.click("Open it")
-    expect sue.send(Server.matches.one(id)).stage is :draft
-    expect tab.screen().contains("Some of this list's events haven't been saved.")
-
-    tab.click("Try again")
-    expect becomes_true(1m, () => tab.is_visible("7 events"))
-    tab.click("Open to trainees")
-    tab.click("Open it")
-    expect sue.send(Server.matches.one(id)).stage is :open
   })
 }

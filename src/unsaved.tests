@@ -1,8 +1,8 @@
-// Scenes for the warning about events that couldn't be saved.
+// Scenes for events that are on their way to the server, or couldn't be saved.
 import calls { Edit, Seen }
 import test_tabs { BrowserTab, css }
 import server/scenarios { TestClient, becomes_true, wait }
-import ../share/sample_events { numbered }
+import ../share/sample_events { event_at, numbered }
 import ./logs
 import ./main { play }
 import ./matches
@@ -12,7 +12,7 @@ import ./testing/cast {
   admin, barred_reason, id_of, joined, senior, sign_in_by_form, signed_in, spell_as,
 }
 import ./testing/desk { delete_draft, derby_events, drafted, handed_in, opened, started, titled }
-import ./testing/logger { log_in_outage }
+import ./testing/logger { listed_events, log_by_pad, log_in_outage, open_empty_draft }
 
 with scenarios, test_tabs
 
@@ -24,6 +24,172 @@ fn leaving_tab(person: TestClient, address: Str) -> BrowserTab {
   tab.set_allowed(:dialogs, true)
   tab
 }
+
+// ## A bad network
+
+test "logging goes on through a bad network, and each event is saved once" {
+  play(() => {
+    tab = open_empty_draft()
+    tab.set_network(each(:lost_request(1), :lost_reply(1), :late_request(5s), :repeat(5s)))
+    log_by_pad(tab, "1:00", "Shot", "9")
+    log_by_pad(tab, "1:01", "Save", "1")
+    expect listed_events(tab) == ["1:01 Save 1", "1:00 Shot 9"]
+    wait(45s)
+    expect listed_events(tab) == ["1:01 Save 1", "1:00 Shot 9"] and tab.is_visible("2 events")
+  })
+}
+
+test "what's logged in a long outage is kept, to be sent again" {
+  play(() => {
+    tab = open_empty_draft()
+    log_in_outage(tab)
+    expect tab.is_visible("1 event of Derby couldn't be saved")
+    expect tab.is_visible("Not saved yet") and tab.is_visible("0 events")
+    tab.click("Try again")
+    expect becomes_true(1m, () => tab.is_visible("1 event")) and not tab.is_visible("Try again")
+  })
+}
+
+// ## Finishing or deleting the list
+
+test "a log can't be handed in while an entry is on its way" {
+  play(() => {
+    (id, ann) = (opened(senior("sue")), joined("ann"))
+    started(ann, id, [event_at(30)])
+    tab = ann.open_tab("/log/{id}")
+    tab.set_network(:late_request(1s))
+    log_by_pad(tab, "1:15", "Corner", "7")
+    expect tab.is_disabled("Hand in")
+    wait(5s)
+    tab.set_network(:ok)
+    tab.click("Hand in")
+    tab.click("Lock and hand in")
+    expect becomes_true(5s, () => ann.send(Server.logs.mine(id)).status is :handed_in(_))
+    expect ann.send(Server.logs.mine(id)).entries.size == 2
+  })
+}
+
+test "a log can't be handed in while an entry is unsaved, until that's discarded" {
+  play(() => {
+    (id, ann) = (opened(senior("sue")), joined("ann"))
+    started(ann, id, [event_at(30)])
+    tab = ann.open_tab("/log/{id}")
+    tab.set_network(:offline)
+    log_by_pad(tab, "1:15", "Corner", "7")
+    wait(2m)
+    tab.set_network(:ok)
+    expect becomes_true(1m, () => tab.is_visible("1 event of Derby couldn't be saved"))
+    expect tab.is_disabled("Hand in")
+    tab.click("Discard")
+    tab.click("Hand in")
+    tab.click("Lock and hand in")
+    expect becomes_true(5s, () => ann.send(Server.logs.mine(id)).status is :handed_in(_))
+    expect ann.send(Server.logs.mine(id)).entries == numbered([event_at(30)])
+  })
+}
+
+test "an entry that arrives after a hand-in elsewhere is refused, with the reason" {
+  play(() => {
+    (id, ann) = (opened(senior("sue")), joined("ann"))
+    started(ann, id, [event_at(30)])
+    tab = ann.open_tab("/log/{id}")
+    tab.set_network(:late_request(5s))
+    log_by_pad(tab, "1:15", "Corner", "7")
+    ann.send(Server.logs.hand_in(id, Seen.of(numbered([event_at(30)]))))
+    wait(30s)
+    expect tab.is_visible("1 event of Derby couldn't be saved")
+      and ann.send(Server.logs.mine(id)).entries.size == 1
+    expect tab.has_text(css(".alert"), "You've handed this log in, so it's locked.")
+  })
+}
+
+test "a match isn't opened while an event of its list is unsaved" {
+  play(() => {
+    sue = senior("sue")
+    id = drafted(sue)
+    tab = sue.open_tab("/matches/{id}")
+    log_in_outage(tab)
+    tab.click("Open to trainees")
+    tab.click("Open it")
+    expect sue.send(Server.matches.one(id)).stage is :draft
+    expect tab.screen().contains("Some of this list's events haven't been saved.")
+
+    tab.click("Try again")
+    expect becomes_true(1m, () => tab.is_visible("7 events"))
+    tab.click("Open to trainees")
+    tab.click("Open it")
+    expect sue.send(Server.matches.one(id)).stage is :open
+  })
+}
+
+test "a deleted draft takes its unsaved events with it" {
+  play(() => {
+    tab = open_empty_draft()
+    log_by_pad(tab, "0:30", "Goal", "7")
+    log_in_outage(tab)
+    tab.click("Delete draft")
+    tab.click("Delete it")
+    expect tab.is_visible("No matches yet")
+    tab.reload()
+    expect tab.browser_messages().is_empty()
+  })
+}
+
+// ## Leaving the page
+
+test "the browser asks before a reload loses an unsaved event" {
+  play(() => {
+    tab = open_empty_draft()
+    log_in_outage(tab)
+    tab.reload()
+    expect tab.browser_messages() == ["Leave site?"]
+  })
+}
+
+test "a sign-out asks about an event that's still being sent" {
+  play(() => {
+    tab = open_empty_draft()
+    tab.set_network(:offline)
+    log_by_pad(tab, "1:00", "Shot", "9")
+    tab.click("Sign out")
+    expect tab.browser_messages()
+      == ["Some events that you logged haven't been saved. Leave anyway?"]
+    tab.set_network(:ok)
+    expect becomes_true(1m, () => tab.is_visible("1 event"))
+  })
+}
+
+test "every way out asks first, just when it would leave an unsaved event behind" {
+  play(() => {
+    (sue, ann) = (senior("sue"), joined("ann"))
+    id = opened(sue)
+    started(ann, id, [])
+    (logger, address) = if each(true, false) {
+      (ann, "/log/{id}")
+    } else {
+      (sue, "/matches/{id}?tab=reference")
+    }
+
+    tab = leaving_tab(logger, address)
+    log_in_outage(tab)
+    answer = each("All matches", "Try again", "Discard")
+    tab.click(answer)
+    wait(5s)
+    is_unsaved = answer == "All matches"
+    expect tab.browser_messages().size == if is_unsaved { 1 } else { 0 }
+
+    match each("reload", "close", "sign out") {
+      "reload" => tab.reload()
+      "close" => tab.close()
+      else => tab.click("Sign out")
+    }
+
+    // A closed tab can't be asked what its browser showed.
+    expect logger.open_tab("/").browser_messages().size == if is_unsaved { 2 } else { 0 }
+  })
+}
+
+// ## Wherever the logger goes, whatever becomes of the list
 
 test "an unsaved event stays in sight on another tab and another screen, and is saved from there" {
   play(() => {
@@ -65,8 +231,6 @@ test "an unsaved event of a draft that someone else has deleted can be seen and 
     expect tab.is_visible("Welcome back") and tab.browser_messages().is_empty()
   })
 }
-
-// ## Wherever the logger goes, whatever becomes of the list
 
 // What happens once a trainee's or a senior's event has failed, and what trying again then says.
 table Mishap       | is_trainees: Bool | refusal: Str? {
