@@ -16,6 +16,7 @@ import ./roles { Role }
 import ./standings
 import ./testing/cast { admin, barred_reason, id_of, invited, joined, senior, signed_in, spell_as }
 import ./testing/desk { derby_events, drafted, handed_in, opened, seen_match, started, titled }
+import ./testing/lions { anns_log, start_bos_log }
 import ./testing/screens { open_report, scoreboard, table_rows }
 
 with scenarios
@@ -74,6 +75,19 @@ test "a former admin can't go on with a log, and it's neither counted nor read" 
     for reader in [sam, copy ann] {
       expect reader.send(Server.reports.one(derby, id_of(ann))) fails e and e.kind is :not_found
     }
+  })
+}
+
+test "a trainee who is made a senior part way through a log still counts as logging"
+    with test_tabs {
+  play(() => {
+    ann = anns_log()
+    (sam, (bo, _)) = (admin(), start_bos_log(ann))
+    sam.send(Server.people.set_role(id_of(bo), :senior))
+    expect standings(sam, ann.match_id)
+      == ["ann | Handed in Mar 1 | 33% | 2 | 1 | 1 | 0 | Waiting", "bo | Started Mar 1"]
+    expect sam.open_tab("/").texts(css(".counts :is(dt, dd)")).join(" ")
+      == "Events 5 Logging 1 Handed in 1"
   })
 }
 

@@ -2,12 +2,34 @@
 import test_tabs { BrowserTab, css }
 import server/scenarios { wait }
 import ./main { play }
+import ./testing/lions { anns_log, start_bos_log }
 import ./testing/logger {
   Correction, Logger, correct, is_running, listed_events, log_by_pad, log_in_outage,
   open_empty_draft, open_lions, open_retyped, press_keys, start_at,
 }
 
 with scenarios, test_tabs
+
+// ## Letters
+
+test "a capital picks its kind, and a letter with Ctrl picks nothing" {
+  play(() => {
+    (_, tab) = start_bos_log(anns_log())
+    start_at(tab, "1:00")
+    press_keys(tab, "shift+t 6 ctrl+c enter")
+    expect listed_events(tab) == ["1:00 Tackle 6"]
+  })
+}
+
+test "a letter that the sport has no kind for is typed into the field" {
+  play(() => {
+    (_, tab) = start_bos_log(anns_log())
+    start_at(tab, "1:00")
+    press_keys(tab, "t g 6 enter")
+    expect listed_events(tab).is_empty() and tab.value("Shirt") == "g6"
+    expect tab.has_text(css(".pad"), "Enter a shirt number from 1 to 99.")
+  })
+}
 
 // ## Space and Enter
 
@@ -73,6 +95,19 @@ test "a time can be typed at once after a correction" {
     rows = correct(tab, correction)
     press_keys(tab, "1 0 0 t 6 enter")
     expect listed_events(tab) == ["1:00 Tackle 6"] + rows
+  })
+}
+
+test "Backspace mends the shirt in hand after a Remove" {
+  play(() => {
+    (_, tab) = start_bos_log(anns_log())
+    start_at(tab, "0:30")
+    press_keys(tab, "c 9 enter")
+    wait(30s)
+    press_keys(tab, "t 6 7")
+    tab.click("Remove Carry by 9 at 0:30")
+    press_keys(tab, "backspace enter")
+    expect listed_events(tab) == ["1:00 Tackle 6"]
   })
 }
 

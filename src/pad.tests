@@ -2,6 +2,7 @@
 import test_tabs { BrowserTab, css }
 import server/scenarios { wait }
 import ./main { play }
+import ./testing/lions { anns_log, start_bos_log }
 import ./testing/logger {
   Logger, listed_events, log_by_pad, open_empty_draft, open_lions, press_keys, start_at,
 }
@@ -23,6 +24,18 @@ test "each mistake on the pad is explained, and nothing is logged" {
     log_by_pad(tab, time, "Shot", shirt)
     expect tab.has_text(css(".pad"), reason) and tab.is_visible("0 events")
     expect tab.value("Clock") == time
+  })
+}
+
+test "an event with no kind is refused, and is logged once it has one" {
+  play(() => {
+    (_, tab) = start_bos_log(anns_log())
+    tab.type("Clock", "2:00")
+    tab.type("Shirt", "10")
+    tab.press("enter")
+    expect listed_events(tab).is_empty() and tab.has_text(css(".pad"), "Choose what happened.")
+    press_keys(tab, "k enter")
+    expect listed_events(tab) == ["2:00 Kick 10"]
   })
 }
 

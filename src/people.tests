@@ -7,6 +7,7 @@ import ./progress
 import ./reset
 import ./testing/cast { Invitee, admin, id_of, invited, joined, mailed_code, senior, signed_in }
 import ./testing/desk { derby_events, handed_in, opened }
+import ./testing/lions { anns_log }
 
 test "an admin invites someone as a senior, demotes them, and disables them"
     with scenarios, test_tabs {
@@ -45,6 +46,17 @@ test "an admin can disable another, even the first, but not themselves" with sce
     ann.send(Server.people.set_disabled(id_of(sam), true))
     expect sam.send(Server.people.list()) fails e and e.kind is :signed_out
     expect ann.send(Server.people.set_disabled(id_of(ann), true)) fails e and e.kind is :forbidden
+  })
+}
+
+test "a senior can enable a trainee whom an admin has disabled, with their marks as they were"
+    with scenarios, test_tabs {
+  play(() => {
+    (ann, sue) = (anns_log(), senior("sue"))
+    admin().send(Server.people.set_disabled(ann.owner_id, true))
+    expect anonymous().send(Server.account.sign_in("ann@example.com", "a-password")) fails _
+    sue.open_tab("/people").click("Enable ann@example.com")
+    expect signed_in("ann").open_tab("/").texts(css(".finished :is(a, strong)")) == ["Lions", "33%"]
   })
 }
 

@@ -3,6 +3,9 @@ import test_tabs { BrowserTab, css }
 import server/scenarios { wait }
 import ../share/match_time { MatchTime }
 import ./main { play }
+import ./testing/cast { admin }
+import ./testing/desk { drafted }
+import ./testing/lions { lions }
 import ./testing/logger {
   is_running, listed_events, log_by_pad, open_empty_draft, open_lions, open_retyped, press_keys,
   start_at,
@@ -62,6 +65,26 @@ test "what happens after the stopwatch has run out isn't logged at its last seco
     // An event that really was in the last second can be typed.
     log_by_pad(tab, "10:00", "Foul", "4")
     expect listed_events(tab) == ["10:00 Foul 4"]
+  })
+}
+
+test "the stopwatch keeps to a match's clock that doesn't start at 0:00" {
+  play(() => {
+    var second_half = lions()
+    (second_half.terms.from_minute, second_half.terms.to_minute) = (40, 55)
+    sam = admin()
+    tab = sam.open_tab("/matches/{drafted(sam, second_half, events: [])}")
+    expect tab.value("Stopwatch") == "40:00"
+    tab.click("Back a second")
+    expect tab.value("Stopwatch") == "40:00"
+
+    for (typed, shown, has_run_out) in [("10:00", "40:00", false), ("99:00", "55:00", true)] {
+      tab.type("Stopwatch", typed)
+      tab.press("enter")
+      expect tab.value("Stopwatch") == shown
+      expect tab.has_text(css(".pad"), "The stopwatch has reached the end of this match's clock")
+        == has_run_out
+    }
   })
 }
 

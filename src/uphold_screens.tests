@@ -9,7 +9,9 @@ import ./matches
 import ./people
 import ./testing/cast { senior }
 import ./testing/desk { seen_match }
-import ./testing/lions { Class, cys_kick, kick, lions_class, turnover, two_appeals }
+import ./testing/lions {
+  Class, anns_log, cys_kick, kick, lions_class, lions_events, log_by, turnover, two_appeals,
+}
 import ./testing/screens { open_report, table_rows }
 
 with scenarios, test_tabs
@@ -177,6 +179,23 @@ test "of an event's two rows, only the one that was pressed is upheld" {
     tab.click("Uphold 1 appeal")
     expect class.bo.states()[row] == :upheld and class.bo.states()[1 - row] == :waiting
     expect class.scores()[1] == 80 and class.waiting() == [(kick, 1)]
+  })
+}
+
+test "leaving out the first of two close tackles takes an appeal in each of their rows" {
+  play(() => {
+    (by_six, by_seven) = (lions_events[1], lions_events[2])
+    cy = log_by("cy", anns_log().match_id, lions_events.filter(it => it != by_six))
+    expect cy.score() == 60
+    cy.appeal([:paired(by_six, by_seven), :missed(by_seven)])
+    tab = cy.sam.open_tab("/matches/{cy.match_id}?tab=events")
+    tab.click("Uphold all appeals of the Tackle by 6 at 1:00")
+    tab.click("Uphold 1 appeal")
+    expect tab.is_visible("1 appeal was upheld.")
+    expect cy.score() == 75 and cy.states() == [some(:upheld), some(:waiting)]
+    tab.click("Uphold all appeals of the Tackle by 7 at 1:01")
+    tab.click("Uphold 1 appeal")
+    expect cy.score() == 100
   })
 }
 

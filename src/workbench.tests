@@ -5,8 +5,9 @@ import server/scenarios { becomes_true, wait }
 import ./main { play }
 import ./testing/cast { senior }
 import ./testing/desk { drafted }
+import ./testing/lions { anns_log, start_bos_log }
 import ./testing/logger { listed_events, log_by_pad, open_empty_draft, press_keys }
-import ./testing/screens { click_beside_dialog }
+import ./testing/screens { click_beside_dialog, scoreboard, table_rows }
 
 with scenarios, test_tabs
 
@@ -64,6 +65,27 @@ test "a pasted list is added once all of its lines can be read" {
     expect listed_events(tab) == ["2:00 Foul 4", "1:00 Shot 9"]
     tab.click("Paste a list")
     expect tab.value("Events, one to a line") == ""
+  })
+}
+
+test "a list that's pasted twice is added twice, and its copies are marked" {
+  play(() => {
+    (_, tab) = start_bos_log(anns_log())
+    for _ in 0..2 {
+      tab.click("Paste a list")
+      tab.type(
+        "Events, one to a line",
+        "0:30 carry 8\n1:00 tackle 6\n1:01 tackle 7\n2:00 kick 10\n3:00 lineout 2",
+      )
+      tab.click("Add 5 events")
+    }
+
+    expect tab.is_visible("10 events")
+    tab.click("Hand in")
+    tab.click("Lock and hand in")
+    expect scoreboard(tab)[..5] == ["40%", "4", "1", "0", "5"]
+    expect table_rows(tab, ".lines").filter(row => row.contains("Wrong player"))
+      == ["Tackle | Wrong player | 1:01 7 | 1:00 6 | 1 s early"]
   })
 }
 

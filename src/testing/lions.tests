@@ -1,5 +1,6 @@
 // Lions, the rugby match of the scenes about the pad and about appeals.
 import calls { Edit, Seen }
+import test_tabs { BrowserTab }
 import server/scenarios { TestClient }
 import ../../share/events { Event }
 import ../../share/marks { AppealState, Line, tally }
@@ -11,7 +12,7 @@ import ../references
 import ../reports { Report, ShownAppeal }
 import ../standings { WaitingAppeal }
 import ./cast { admin, id_of, joined }
-import ./desk { handed_in, opened }
+import ./desk { handed_in, opened, started }
 
 pub const carry = event_at(30, :carry, 8)
 pub const kick = event_at(120, :kick, 10)
@@ -45,6 +46,13 @@ pub fn anns_log() -> LionsLog {
   log_by("ann", id, [carry, event_at(60, :tackle, 7), event_at(61, :tackle, 6), lineout, turnover])
 }
 
+// Bo starts a log of Lions, beside Ann's. Returns him, and his tab on the empty log.
+pub fn start_bos_log(ann: LionsLog) -> (TestClient, BrowserTab) {
+  bo = joined("bo")
+  started(bo, ann.match_id, [])
+  (copy bo, bo.open_tab("/log/{ann.match_id}"))
+}
+
 pub const swapped_tackles: List<Line> = [
   :paired(event_at(60, :tackle, 6), event_at(60, :tackle, 7)),
   :paired(event_at(61, :tackle, 7), event_at(61, :tackle, 6)),
@@ -57,6 +65,8 @@ pub fn log_by(name: Str, match_id: Str, events: [Event]) -> LionsLog {
 }
 
 pub fn LionsLog.report(self) -> Report { @owner.send(Server.reports.one(@match_id, @owner_id)) }
+
+pub fn LionsLog.score(self) -> Int? { tally(@report().lines).score() }
 
 pub fn LionsLog.appeal(self, lines: [Line]) {
   @owner.send(Server.appeals.make(@match_id, @owner_id, lines, "I couldn't see."))
