@@ -4,7 +4,7 @@ import server/scenarios { wait }
 import ./main { play }
 import ./testing/lions { anns_log, start_bos_log }
 import ./testing/logger {
-  Logger, listed_events, log_by_pad, open_empty_draft, open_lions, press_keys, start_at,
+  Logger, is_running, listed_events, log_by_pad, open_empty_draft, open_lions, press_keys, start_at,
 }
 import ./testing/screens { scoreboard }
 
@@ -75,6 +75,43 @@ test "a typed time outlasts a false start, and a shirt can be typed before its k
     tab.click("Kick")
     tab.click("Log it")
     expect listed_events(tab) == ["2:00 Kick 10", "1:00 Tackle 6"]
+  })
+}
+
+// ## Leaving the pad
+
+test "what was typed is back after a reload or Back, or is quoted if its kind had been picked" {
+  play(() => {
+    (tab, has_kind) = (open_lions(each(Logger.trainee, :senior)), each(false, true))
+    tab.type("Clock", "2:00")
+    if has_kind { tab.click("Kick") }
+    tab.type("Shirt", "10")
+    if each(true, false) {
+      tab.reload()
+    } else {
+      tab.click("All matches")
+      tab.back()
+    }
+
+    wait(2s)
+    expect (tab.value("Clock"), tab.value("Shirt"))
+      == if has_kind { ("", "") } else { ("2:00", "10") }
+    expect tab.screen().contains("You had typed: “2:00 10”") == has_kind
+  })
+}
+
+test "a senior's pad and stopwatch start over once the match is opened, and after another tab" {
+  play(() => {
+    tab = open_lions(:senior)
+    log_by_pad(tab, "0:30", "Carry", "8")
+    for (away, onward) in [("Open to trainees", "Open it"), ("Hardest events", "Trainees' logs")] {
+      start_at(tab, "1:00")
+      press_keys(tab, "t 6")
+      for target in [away, onward, "Reference list"] { tab.click(target) }
+      expect tab.value("Clock") == "" and tab.value("Shirt") == ""
+      expect tab.attribute("Tackle", "aria-pressed") == "false"
+      expect tab.value("Stopwatch") == "0:00" and not is_running(tab)
+    }
   })
 }
 
