@@ -2,12 +2,12 @@
 import calls
 import icons { Icon }
 import router
-import widgets/dialog
 import ../../share/events { Entry }
 import ../../src/account
 import ../../src/logs
 import ../../src/matches { ShownMatch }
 import ./layout { Shell }
+import ./logging/keys
 import ./logging/outbox
 import ./logging/pad
 import ./logging/workbench { Workbench }
@@ -79,12 +79,11 @@ view HandInButton(match_id: Text, trainee_id: Text, entries: List<Entry>) {
   action hand_in() {
     skip if running
 
-    pad.take_keys()
     question = "Hand in {entries.size.with_noun("event", "events")}?"
     detail = pad.with_warning(
       "Your log will be locked for good, and you'll see how it compares with the senior's."
     )
-    if await dialog.confirm(question, detail, accept: "Lock and hand in", decline: "Keep logging") {
+    if await keys.confirm(question, detail, accept: "Lock and hand in", decline: "Keep logging") {
       outbox.check_all_saved(:log(match_id))
       await Server.logs.hand_in(match_id, @decision.seen)
       router.replace("/reports/{match_id}/{trainee_id}")

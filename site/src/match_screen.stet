@@ -1,7 +1,6 @@
 // A senior's screen for one match.
 import calls { Seen }
 import router
-import widgets/dialog
 import widgets/tabs
 import ../../share/events { Entry }
 import ../../src/matches { ShownMatch }
@@ -9,6 +8,7 @@ import ../../src/people
 import ../../src/references
 import ../../src/standings
 import ./layout { Shell }
+import ./logging/keys
 import ./logging/outbox
 import ./logging/pad
 import ./logging/workbench { Workbench }
@@ -85,11 +85,10 @@ view MatchButtons(game: ShownMatch, reference: List<Entry>) {
   action open() {
     skip if running
 
-    pad.take_keys()
     detail = pad.with_warning(
       "Its sport, clock and tolerance will be fixed. You can still correct the reference list."
     )
-    if await dialog.confirm("Open this match to trainees?", detail, accept: "Open it") {
+    if await keys.confirm("Open this match to trainees?", detail, accept: "Open it") {
       await open_now(@decision.seen)
     }
   }
@@ -97,9 +96,8 @@ view MatchButtons(game: ShownMatch, reference: List<Entry>) {
   action delete() {
     skip if running
 
-    pad.take_keys()
     question = "Delete this draft, and its reference list?"
-    if await dialog.confirm(question, accept: "Delete it", is_destructive: true) {
+    if await keys.confirm(question, accept: "Delete it", is_destructive: true) {
       await Server.matches.delete(@decision.seen, @list_decision.seen)
       outbox.discard_failed(:reference(game.id))
       router.replace("/")

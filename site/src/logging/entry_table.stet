@@ -12,8 +12,8 @@ import ../../../src/logs
 import ../../../src/references
 import ../event_parts { KindName, ShirtNumber }
 import ../layout { Field }
+import ./keys { AsideButton }
 import ./outbox { SheetId }
-import ./pad
 
 pub data Row { entry: Entry, kind: Text, is_saved: Bool }
 
@@ -49,7 +49,7 @@ pub view EntryTable(sheet: SheetId, terms: Terms, entries: List<Entry>) {
     entry = seen.value
     if await toasts.show_with_button("Removed: {entry.event.describe()}", "Undo") {
       outbox.send(sheet, entry)
-      pad.take_keys()
+      keys.give_back()
     }
   }
 
@@ -94,26 +94,16 @@ view EntryButtons(entry: Entry, on.edit, on.remove: Seen<Entry>) {
   live decision = calls.deciding_on(entry)
   live name = entry.event.describe()
 
-  <button
-    class="ghost icon small"
-    aria-label="Edit {@name}"
-    on.click={
-      pad.take_keys()
-      on.edit()
-    }
-  >
+  <AsideButton class="ghost icon small" aria-label="Edit {@name}" on.press={on.edit()}>
     <Icon name={icons.pencil}/>
-  </button>
-  <button
+  </AsideButton>
+  <AsideButton
     class="ghost icon small"
     aria-label="Remove {@name}"
-    on.click={
-      pad.take_keys()
-      on.remove(@decision.seen)
-    }
+    on.press={on.remove(@decision.seen)}
   >
     <Icon name={icons.x}/>
-  </button>
+  </AsideButton>
 }
 
 view EntryEditor(sheet: SheetId, terms: Terms, entry: Entry, on.close) {

@@ -1,6 +1,5 @@
 // The pad on which events are logged. It's made for the keyboard: 1205, S, 9 and Enter log a shot
 // by number 9 at 12:05. With the stopwatch running, S, 9 and Enter are enough.
-import browser
 import calls
 import page
 import ../../../share/events { Event, misfit, parse_shirt }
@@ -8,15 +7,8 @@ import ../../../share/match_time
 import ../../../share/sports { Kind }
 import ../../../share/terms { Terms }
 import ../layout { Field }
+import ./keys { KeyArea }
 import ./stopwatch { Stopwatch, stopwatch }
-
-// Has the next key go to the pad, if there's one on the screen. A button that has just been clicked
-// would otherwise keep it. For one that opens a dialog, call this first, since the focus goes back
-// to where it was however the dialog closes.
-pub fn take_keys() {
-  // To focus a field would bring up a phone's keyboard, and scroll away from the list.
-  if document.get_element_by_id("workbench") is some(it) { it.focus(prevent_scroll: true) }
-}
 
 pub const left_out = "An event on the pad hasn't been logged, and will be left out."
 
@@ -93,9 +85,9 @@ pub view Pad(terms: Terms, on.log: Event, children: view()) {
     focus_field()
   }
 
-  <div id="workbench" class="workbench" tabindex="-1" on.keydown={press(event)}>
+  <KeyArea class="workbench" on.keydown={press(event)}>
     <div class="stack">
-      <Stopwatch watch={@watch} on.toggle={toggle_watch()} on.adjusted={take_keys()}/>
+      <Stopwatch watch={@watch} on.toggle={toggle_watch()}/>
       <form
         class="card pad"
         class.in-hand={not @is_empty}
@@ -148,7 +140,7 @@ pub view Pad(terms: Terms, on.log: Event, children: view()) {
       </form>
     </div>
     children()
-  </div>
+  </KeyArea>
 }
 
 // A key lands in whichever field has the focus once its handlers have run. A button keeps its

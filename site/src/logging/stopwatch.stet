@@ -3,6 +3,7 @@ import icons { Icon }
 import widgets/toasts
 import ../../../share/match_time { MatchTime }
 import ../../../share/terms { Terms }
+import ./keys
 
 pub helper stopwatch(terms: Terms) {
   // It read `set_to` at the moment `running_since`, which is none while it's paused.
@@ -79,11 +80,11 @@ pub helper stopwatch(terms: Terms) {
   }
 }
 
-pub view Stopwatch(watch: stopwatch, on.toggle, on.adjusted) {
+pub view Stopwatch(watch: stopwatch, on.toggle) {
   // Someone who came by Tab stays on the button, to press it again.
   fn nudge(by: Duration, click: PointerEvent) {
     watch.nudge(by)
-    if click.click_count > 0 { on.adjusted() }
+    if click.click_count > 0 { keys.give_back() }
   }
 
   <div class="stopwatch" class.running={watch.is_running}>
@@ -96,7 +97,7 @@ pub view Stopwatch(watch: stopwatch, on.toggle, on.adjusted) {
       value={watch.text}
       on.input={watch.type_over(value)}
       on.blur={watch.finish_typing()}
-      on.keydown={if event.key is "Enter" | " " { on.adjusted() }}
+      on.keydown={if event.key is "Enter" | " " { keys.give_back() }}
     />
     <button class="ghost small" aria-label="Back a second" on.click={nudge(-1s, event)}>
       "−1 s"

@@ -1,6 +1,6 @@
 // The warning about events that couldn't be saved. The layout draws it, so no screen has to.
+import ./keys { AsideButton }
 import ./outbox { Failure }
-import ./pad
 
 pub view UnsavedAlerts() {
   live failures = outbox.failures()
@@ -31,11 +31,13 @@ view UnsavedAlert(failure: Failure) {
         }
       </p>
     </div>
-    <div class="row" on.click={pad.take_keys()}>
-      <button disabled={failure.is_retrying} on.click={outbox.send_again(failure.sheet)}>
+    <div class="row">
+      <AsideButton disabled={failure.is_retrying} on.press={outbox.send_again(failure.sheet)}>
         "Try again"
-      </button>
-      <button class="ghost" on.click={outbox.discard_failed(failure.sheet)}>"Discard"</button>
+      </AsideButton>
+      <AsideButton class="ghost" on.press={outbox.discard_failed(failure.sheet)}>
+        "Discard"
+      </AsideButton>
     </div>
   </div>
 }

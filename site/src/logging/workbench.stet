@@ -3,6 +3,7 @@ import icons { Icon }
 import ../../../share/events { Entry }
 import ../../../share/terms { Terms }
 import ./entry_table { EntryTable }
+import ./keys { AsideButton }
 import ./outbox { SheetId }
 import ./pad { Pad }
 import ./paste_dialog { PasteDialog }
@@ -18,15 +19,9 @@ pub view Workbench(sheet: SheetId, terms: Terms, entries: List<Entry>) {
       <div class="row">
         <h2>{entries.size.with_noun("event", "events")}</h2>
         <span class="muted">"Latest first"</span>
-        <button
-          class="ghost small end"
-          on.click={
-            pad.take_keys()
-            @is_pasting = true
-          }
-        >
+        <AsideButton class="ghost small end" on.press={@is_pasting = true}>
           <Icon name={icons.clipboard_paste}/>"Paste a list"
-        </button>
+        </AsideButton>
       </div>
       <EntryTable sheet={sheet} terms={terms} entries={entries}/>
     </div>
