@@ -5,8 +5,8 @@ import ./layout { Layout }
 import ./account_screen
 import ./home_screen
 import ./log_screen
+import ./logging/in_hand
 import ./logging/outbox
-import ./logging/pad
 import ./match_form
 import ./match_screen
 import ./people_screen
@@ -26,8 +26,8 @@ claim before Server.matches.open(seen) {
 
 // No log is handed in while an event is on the pad, unless its trainee was warned and went ahead.
 claim before Server.logs.hand_in(_, _) {
-  pad.holds_event returned false
-    or any dialog.confirm(_, detail) returned true { detail.starts_with(pad.left_out) }
+  in_hand.holds_event returned false
+    or any dialog.confirm(_, detail) returned true { detail.starts_with(in_hand.left_out) }
 }
 
 // This takes a screen's place if there's no such address, or if a query that the screen awaits is

@@ -7,9 +7,9 @@ import ../../src/account
 import ../../src/logs
 import ../../src/matches { ShownMatch }
 import ./layout { Shell }
+import ./logging/in_hand { event_in_hand }
 import ./logging/keys
 import ./logging/outbox
-import ./logging/pad
 import ./logging/workbench { Workbench }
 import ./match_parts { BackLink, Briefing, MatchFacts }
 
@@ -17,6 +17,7 @@ view LogScreen(id: Text) at "/log/{id}" in Shell {
   live log = await Server.logs.mine(id)
   live me = await Server.account.me()
   live details = @log.game.details
+  live hand = event_in_hand()
 
   task name_the_log {
     restart on @details.title
@@ -29,13 +30,18 @@ view LogScreen(id: Text) at "/log/{id}" in Shell {
   <header>
     <hgroup><h1>{@details.title}</h1><MatchFacts details={@details}/></hgroup>
     if @log.status is :started(_) {
-      <HandInButton match_id={id} trainee_id={@me.id} entries={@log.entries}/>
+      <HandInButton match_id={id} trainee_id={@me.id} entries={@log.entries} hand={@hand}/>
     }
   </header>
   <Briefing details={@details}/>
   match @log.status {
     :not_started => <Invitation game={@log.game}/>
-    :started(_) => <Workbench sheet={:log(id)} terms={@details.terms} entries={@log.entries}/>
+    :started(_) => <Workbench
+      sheet={:log(id)}
+      terms={@details.terms}
+      entries={@log.entries}
+      hand={@hand}
+    />
     :handed_in(_) => <Locked match_id={id} trainee_id={@me.id}/>
     :barred => <p class="empty">
       "You were a senior and could see this match's reference list, so you can't log it."
@@ -72,7 +78,7 @@ view Invitation(game: ShownMatch) {
   }
 }
 
-view HandInButton(match_id: Text, trainee_id: Text, entries: List<Entry>) {
+view HandInButton(match_id: Text, trainee_id: Text, entries: List<Entry>, hand: event_in_hand) {
   live decision = calls.deciding_on(entries)
   live is_all_saved = outbox.is_all_saved(:log(match_id))
 
@@ -80,8 +86,9 @@ view HandInButton(match_id: Text, trainee_id: Text, entries: List<Entry>) {
     skip if running
 
     question = "Hand in {entries.size.with_noun("event", "events")}?"
-    detail = pad.with_warning(
-      "Your log will be locked for good, and you'll see how it compares with the senior's."
+    detail = in_hand.with_warning(
+      hand,
+      "Your log will be locked for good, and you'll see how it compares with the senior's.",
     )
     if await keys.confirm(question, detail, accept: "Lock and hand in", decline: "Keep logging") {
       outbox.check_all_saved(:log(match_id))

@@ -8,9 +8,9 @@ import ../../src/people
 import ../../src/references
 import ../../src/standings
 import ./layout { Shell }
+import ./logging/in_hand { event_in_hand }
 import ./logging/keys
 import ./logging/outbox
-import ./logging/pad
 import ./logging/workbench { Workbench }
 import ./match_parts { BackLink, Briefing, MatchFacts, StageBadge }
 import ./standings_tables { EventTable, LogTable }
@@ -26,6 +26,7 @@ view MatchScreen(id: Text, edit tab: Tab = :logs) at "/matches/{id}" in Shell {
   live reference = await Server.references.list(id)
   live results = await Server.standings.of_match(id)
   live trainees = await Server.people.trainees()
+  live drafts_hand = event_in_hand()
 
   task name_the_list {
     restart on @game.details.title
@@ -40,14 +41,19 @@ view MatchScreen(id: Text, edit tab: Tab = :logs) at "/matches/{id}" in Shell {
       <h1>{@game.details.title} <StageBadge stage={@game.stage}/></h1>
       <MatchFacts details={@game.details}/>
     </hgroup>
-    <MatchButtons game={@game} reference={@reference}/>
+    <MatchButtons game={@game} reference={@reference} hand={@drafts_hand}/>
   </header>
   <Briefing details={@game.details}/>
   if @game.stage is :draft {
     <p class="alert">
       "Enter the reference list here. A trainee sees it only once their own log is locked."
     </p>
-    <Workbench sheet={:reference(id)} terms={@game.details.terms} entries={@reference}/>
+    <Workbench
+      sheet={:reference(id)}
+      terms={@game.details.terms}
+      entries={@reference}
+      hand={@drafts_hand}
+    />
   } else {
     <tabs.Tabs
       id="match"
@@ -62,18 +68,29 @@ view MatchScreen(id: Text, edit tab: Tab = :logs) at "/matches/{id}" in Shell {
       match @tab {
         :logs => <LogTable game={@game} results={@results} trainees={@trainees}/>
         :events => <EventTable match_id={id} events={@results.events}/>
-        :reference => {
-          <p class="alert">
-            "If you correct this list, every log that's been handed in is marked again, and its report says so."
-          </p>
-          <Workbench sheet={:reference(id)} terms={@game.details.terms} entries={@reference}/>
-        }
+        :reference => <ReferenceTab game={@game} reference={@reference}/>
       }
     </tabs.Panel>
   }
 }
 
-view MatchButtons(game: ShownMatch, reference: List<Entry>) {
+view ReferenceTab(game: ShownMatch, reference: List<Entry>) {
+  // It isn't the draft's, so an event that was left out when the match was opened doesn't come
+  // back.
+  live hand = event_in_hand()
+
+  <p class="alert">
+    "If you correct this list, every log that's been handed in is marked again, and its report says so."
+  </p>
+  <Workbench
+    sheet={:reference(game.id)}
+    terms={game.details.terms}
+    entries={reference}
+    hand={@hand}
+  />
+}
+
+view MatchButtons(game: ShownMatch, reference: List<Entry>, hand: event_in_hand) {
   live decision = calls.deciding_on(game)
   live list_decision = calls.deciding_on(reference)
 
@@ -85,8 +102,9 @@ view MatchButtons(game: ShownMatch, reference: List<Entry>) {
   action open() {
     skip if running
 
-    detail = pad.with_warning(
-      "Its sport, clock and tolerance will be fixed. You can still correct the reference list."
+    detail = in_hand.with_warning(
+      hand,
+      "Its sport, clock and tolerance will be fixed. You can still correct the reference list.",
     )
     if await keys.confirm("Open this match to trainees?", detail, accept: "Open it") {
       await open_now(@decision.seen)
