@@ -5,6 +5,7 @@ import ./access
 import ./account
 import ./logs { Status, status_of }
 import ./matches { ShownMatch }
+import ./placing { Marks }
 import ./reports
 import ./state { Match, State }
 
@@ -33,7 +34,7 @@ pub data Assignment {
 fn assignment(db: State, user: User, id: Str, game: Match) -> Assignment {
   status = status_of(access.own_log(db, user, id), access.is_barred(db, user, id))
   var result = Assignment { game: matches.shown(id, game), status }
-  if reports.marked(db, user, id, user.id) is some(lines) {
+  if reports.marked(db, user, id, user.id) is some(Marks { lines, .. }) {
     result.tally = tally(lines)
     result.advice_count = access.own_advice_count(db, user, id)
     result.appeal_counts =
@@ -75,7 +76,9 @@ fn desk(db: State, user: User) -> Desk {
       trainee = account.name_of(db, trainee_id)
       listed = Waiting { match_id: id, title: game.details.title, trainee_id, trainee, since }
       if access.advice_on(db, user, id, trainee_id).is_empty() { result.waiting.push(listed) }
-      appeal_times = reports.waiting_since(db, user, id, trainee_id)
+      marked = reports.marked_if_unruled(db, user, id, trainee_id, _ => true) else continue
+      appeal_times =
+        marked.appeals.filter_map(it => if it.is_waiting() { it.saved.made_at } else { none })
       if appeal_times.min() is some(oldest) {
         result.appealed.push(Appealed {
           log: Waiting { ..listed, since: oldest },

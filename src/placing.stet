@@ -1,6 +1,7 @@
 // The rule that says which line of a report each appeal applies to. An appeal is saved with just
 // its line's contents, since a correction to the reference list may move that line or take it away.
 import ../share/marks { AppealState, Line, MarkedLine }
+import ./state { Appeal }
 
 // `appealed` has each appeal's line, oldest first. For each, this returns the position of the line
 // that it applies to, if any.
@@ -27,29 +28,50 @@ pub fn place(appealed: [Line], lines: [Line]) -> List<Size?> {
   places
 }
 
-// `appeals` has each appeal's line and state, oldest first.
-pub fn with_appeals(lines: [Line], appeals: [(Line, AppealState)]) -> List<MarkedLine> {
-  // A line has the state of the appeal that applies to it, and otherwise none.
-  spec places = place(appeals.map(it => it.0), lines)
-  claim result.map(it => it.line) == lines
-  claim every j in 0..appeals.size {
-    if places[j] is some(i) { result[i].appeal == appeals[j].1 }
+// `place` is the position of the line that the appeal applies to, if any.
+pub data PlacedAppeal { id: Text, saved: Appeal, place: Size? }
+
+// This is none while the appeal doesn't apply.
+pub fn PlacedAppeal.state(self) -> AppealState? { @place.map(_ => @saved.state()) }
+
+pub fn PlacedAppeal.is_waiting(self) -> Bool { @state() == :waiting }
+
+// A log's lines and its appeals, oldest first. Both come of one placing, so a line is waiting just
+// when the appeal on it is.
+pub data Marks { lines: List<MarkedLine>, appeals: List<PlacedAppeal> }
+
+// `appeals` has each with its id, oldest first.
+pub fn with_appeals(lines: [Line], take appeals: List<(Text, Appeal)>) -> Marks {
+  // Each appeal is kept as it's saved, with its place.
+  spec given = old appeals
+  spec places = place(given.map(it => it.1.line), lines)
+  claim result.appeals.size == given.size
+  claim every j, (id, saved) in given {
+    result.appeals[j] == PlacedAppeal { id, saved, place: places[j] }
   }
 
-  claim every i in 0..lines.size { result[i].appeal is none or places.has(some(i)) }
+  // A line has the state of the appeal that applies to it, and otherwise none.
+  claim result.lines.map(it => it.line) == lines
+  claim every j in 0..given.size {
+    if places[j] is some(i) { result.lines[i].appeal == given[j].1.state() }
+  }
+
+  claim every i in 0..lines.size { result.lines[i].appeal is none or places.has(some(i)) }
 
   // Each excused line has an upheld appeal of its own, on that very line.
   claim every line: Line {
-    result.count(it => it.line == line and it.appeal == :upheld)
-      <= appeals.count(it => it.0 == line and it.1 == :upheld)
+    result.lines.count(it => it.line == line and it.appeal == :upheld)
+      <= given.count(it => it.1.line == line and it.1.state() == :upheld)
   }
 
-  var marked = lines.map(line => MarkedLine { line })
-  for j, found in place(appeals.map(it => it.0), lines) {
-    if found is some(i) { marked[i].appeal = appeals[j].1 }
+  found = place(appeals.map(it => it.1.line), lines)
+  var marked = lines.map(line => MarkedLine { line }), placed = List<PlacedAppeal>()
+  for j, (id, saved) in take appeals {
+    if found[j] is some(i) { marked[i].appeal = saved.state() }
+    placed.push(PlacedAppeal { id, saved, place: found[j] })
   }
 
-  marked
+  Marks { lines: marked, appeals: placed }
 }
 
 // ## The rule, for the proof

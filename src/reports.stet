@@ -7,7 +7,7 @@ import ./access
 import ./account
 import ./marking
 import ./matches { ShownMatch }
-import ./placing
+import ./placing { Marks, PlacedAppeal }
 import ./roles { Role }
 import ./sheets { Sheet }
 import ./state { Appeal, State }
@@ -31,32 +31,43 @@ fn lined_up(db: State, user: User, match_id: Str, trainee_id: Str) -> List<Line>
 }
 
 // Those lines with their appeals. Every screen's counts come from here.
-pub fn marked(db: State, user: User, match_id: Str, trainee_id: Str) -> List<MarkedLine>? {
+pub fn marked(db: State, user: User, match_id: Str, trainee_id: Str) -> Marks? {
   claim (result is not none)
     == (lined_up(db, user, match_id, trainee_id) is not none
       and (trainee_id == user.id or user.role >= Role.senior.rank()))
 
   // Appeals never change the pairing, and only this log's count.
   claim if result is some(found) {
-    are_marks_of(found.map(it => it.line), db, match_id, trainee_id)
+    are_marks_of(found.lines.map(it => it.line), db, match_id, trainee_id)
   }
 
   claim if result is some(found) {
     lined_up(db, user, match_id, trainee_id) is some(paired)
       and access.appeals_on(db, user, match_id, trainee_id) is some(its_own)
-      and found == placing.with_appeals(paired, lines_and_states(its_own))
+      and found == placing.with_appeals(paired, its_own)
   }
 
   lines = try lined_up(db, user, match_id, trainee_id)
   appeals = try access.appeals_on(db, user, match_id, trainee_id)
-  placing.with_appeals(lines, lines_and_states(appeals))
+  placing.with_appeals(lines, appeals)
 }
 
-fn lines_and_states(appeals: [(Text, Appeal)]) -> List<(Line, AppealState)> {
-  claim result.size == appeals.size
-  claim every i in 0..result.size { result[i] == (appeals[i].1.line, appeals[i].1.state()) }
+// The same, or else none if none of the log's appeals that are `wanted` lacks a ruling. Some
+// screens look for waiting appeals in every log, and this spares them marking most.
+pub fn marked_if_unruled(
+  db: State,
+  user: User,
+  match_id: Str,
+  trainee_id: Str,
+  wanted: fn(Appeal) -> Bool,
+) -> Marks? {
+  claim result is none or result == marked(db, user, match_id, trainee_id)
 
-  appeals.map(((_, appeal)) => (appeal.line, appeal.state()))
+  appeals =
+    access.appeals_on(db, user, match_id, trainee_id) else panic("its reader may see its appeals")
+  if not appeals.any(it => it.1.ruling is none and wanted(it.1)) { return none }
+  lines = lined_up(db, user, match_id, trainee_id) else panic("its reader may see both lists")
+  placing.with_appeals(lines, appeals)
 }
 
 // The lines come of marking this trainee's locked log of this match, against this match's reference
@@ -82,7 +93,7 @@ pub spec fn are_counts_of(
   trainee_id: Str,
 ) -> Bool {
   counts
-    == if marked(db, user, match_id, trainee_id) is some(lines) { some(tally(lines)) } else { none }
+    == if marked(db, user, match_id, trainee_id) is some(it) { some(tally(it.lines)) } else { none }
 }
 
 pub data ShownRuling { reply: Text?, senior: Text, ruled_at: Moment }
@@ -98,35 +109,21 @@ pub data ShownAppeal {
   ruling: ShownRuling?,
 }
 
-fn shown_appeals(db: State, appeals: [(Text, Appeal)], lines: [Line]) -> List<ShownAppeal> {
-  places = placing.place(appeals.map(it => it.1.line), lines)
-  List.filled_by(appeals.size, i => {
-    (id, appeal) = appeals[i]
-    ShownAppeal {
-      id,
-      line: appeal.line,
-      reason: appeal.reason,
-      made_at: appeal.made_at,
-      state: places[i].map(_ => appeal.state()),
-      ruling_count: appeal.ruling?.number else 0,
-      ruling: appeal.ruling.map(it => ShownRuling {
-        reply: it.reply,
-        senior: account.name_of(db, it.senior_id),
-        ruled_at: it.ruled_at,
-      }),
-    }
-  })
-}
-
-// When each of a locked log's waiting appeals was made.
-pub fn waiting_since(db: State, user: User, match_id: Str, trainee_id: Str) -> List<Moment> {
-  appeals =
-    access.appeals_on(db, user, match_id, trainee_id) else panic("its reader may see its appeals")
-
-  // The desk asks about every log, so this marks only those that it has to.
-  if appeals.all(it => it.1.ruling is not none) { return [] }
-  lines = lined_up(db, user, match_id, trainee_id) else panic("its reader may see both lists")
-  shown_appeals(db, appeals, lines).filter(it => it.state == :waiting).map(it => it.made_at)
+fn shown_appeal(db: State, appeal: PlacedAppeal) -> ShownAppeal {
+  saved = appeal.saved
+  ShownAppeal {
+    id: appeal.id,
+    line: saved.line,
+    reason: saved.reason,
+    made_at: saved.made_at,
+    state: appeal.state(),
+    ruling_count: saved.ruling?.number else 0,
+    ruling: saved.ruling.map(it => ShownRuling {
+      reply: it.reply,
+      senior: account.name_of(db, it.senior_id),
+      ruled_at: it.ruled_at,
+    }),
+  }
 }
 
 pub data Report {
@@ -145,21 +142,23 @@ export query one(user: User, db: State, match_id: Text, trainee_id: Text) -> Rep
     are_marks_of(result.lines.map(it => it.line), db, match_id, trainee_id)
   }
 
-  claim if succeeds { marked(db, user, match_id, trainee_id) == result.lines }
+  claim if succeeds {
+    marked(db, user, match_id, trainee_id)?.lines == result.lines
+  }
 
   game = access.visible_match(db, user, match_id)
   log = access.locked_log(db, user, match_id, trainee_id)
   handed_in_at = log.handed_in_at else panic("the log is locked")
   last_change = db.references.get(match_id)?.corrected_at
-  lines = marked(db, user, match_id, trainee_id) else panic("its reader may see both lists")
-  appeals = access.appeals_on(db, user, match_id, trainee_id) else panic("and its appeals")
+  Marks { lines, appeals } =
+    marked(db, user, match_id, trainee_id) else panic("its reader may see both lists")
   Report {
     game: matches.shown(match_id, game),
     trainee: account.name_of(db, trainee_id),
     handed_in_at,
     corrected_at: if last_change is some(at) and at >= handed_in_at { at } else { none },
-    appeals: shown_appeals(db, appeals, lines.map(it => it.line)),
     lines,
+    appeals: appeals.map(it => shown_appeal(db, it)),
     may_appeal: access.may_appeal(user, trainee_id),
     may_rule: access.may_rule(user, trainee_id),
   }

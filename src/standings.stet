@@ -5,7 +5,7 @@ import ../share/marks { MarkedLine, Tally, tally }
 import ./access
 import ./account
 import ./logs { Status, status_of }
-import ./placing
+import ./placing { Marks, PlacedAppeal }
 import ./reports
 import ./roles { Role }
 import ./state { State }
@@ -48,7 +48,7 @@ export query of_match(user: User, db: State, match_id: Text) -> Standings {
       status: status_of(log, barred.has(trainee_id)),
     }
 
-    if reports.marked(db, user, match_id, trainee_id) is some(lines) {
+    if reports.marked(db, user, match_id, trainee_id) is some(Marks { lines, .. }) {
       standing.tally = tally(lines)
       standing.advice_count = access.advice_on(db, user, match_id, trainee_id).size
       marked_logs.push(lines)
@@ -131,24 +131,32 @@ fn waiting_in_log(
   event: Event,
   copy_number: Int,
 ) -> WaitingAppeal? {
-  appeals = (try access.appeals_on(db, user, match_id, trainee_id)).filter(
-    it => it.1.line.expected() == event
-  )
-  if appeals.all(it => it.1.ruling is not none) { return none }  // That saves marking the log.
-
-  // There's a line for each copy of the event, in order.
-  lines = (try reports.marked(db, user, match_id, trainee_id))
-    .map(it => it.line)
-    .filter(line => line.expected() == event)
-  places = placing.place(appeals.map(it => it.1.line), lines)
-  (id, appeal) = appeals[try places.find_where(it => it is some(i) and i + 1 == copy_number)]
-  if appeal.ruling is not none { return none }
+  marked =
+    try reports.marked_if_unruled(db, user, match_id, trainee_id, it => it.line.expected() == event)
+  place = try line_in_row(marked.lines, event, copy_number)
+  PlacedAppeal { id, saved, .. } =
+    try marked.appeals.first_where(it => it.place == place and it.is_waiting())
   WaitingAppeal {
     id,
     trainee_id,
     trainee: account.name_of(db, trainee_id),
-    logged: appeal.line.logged(),
-    reason: appeal.reason,
+    logged: saved.line.logged(),
+    reason: saved.reason,
     may_rule: access.may_rule(user, trainee_id),
   }
+}
+
+// The position of the line that `hardest_first` puts in that row. The row counts that line's appeal
+// and the dialog lists it, from the same Marks, so the two agree.
+fn line_in_row(lines: [MarkedLine], event: Event, copy_number: Int) -> Size? {
+  claim if result is some(i) { i < lines.size and lines[i].line.expected() == event }
+
+  var copies = 0
+  for i, marked in lines {
+    if marked.line.expected() != event { continue }
+    copies += 1
+    if copies == copy_number { return i }
+  }
+
+  none
 }
