@@ -4,7 +4,6 @@ import server/backend { Tx, User }
 import server/store
 import ../share/marks { Line, MarkedLine, no_longer_waiting }
 import ./access
-import ./account
 import ./reports { Report, ShownAppeal }
 import ./state { Appeal, Ruling, State }
 
@@ -67,7 +66,7 @@ export mutation withdraw(user: User, edit db: State, match_id: Text, trainee_id:
   claim changes_only_appeals_of(match_id, trainee_id, old db, db)
 
   access.check_may_appeal(user, trainee_id)
-  if applying(reports.one(user, db, match_id, trainee_id).appeals, id).state != :waiting {
+  if applying(reports.one(user, db, match_id, trainee_id), id).state != :waiting {
     fail calls.invalid("That appeal has been ruled on, so it can't be withdrawn.")
   }
 
@@ -109,18 +108,14 @@ export mutation rule(
   }
 
   seen.check_unchanged(
-    seen.value.map(it => Version {
-      ..it,
-      ruling_count: applying(report.appeals, it.id).ruling_count,
-    }),
+    seen.value.map(it => Version { ..it, ruling_count: applying(report, it.id).ruling_count }),
     message: "An appeal has been ruled on since you saw it. Check that ruling before you change it.",
   )
 
   for version in seen.value {
     number = version.ruling_count + 1
     ruling = Ruling { verdict, reply, senior_id: user.id, ruled_at: tx.now, number }
-    appeal = db.appeals.get((match_id, trainee_id, version.id)) else panic("it's on the report")
-    db.appeals.put((match_id, trainee_id, version.id), Appeal { ..appeal, ruling })
+    save_ruling(edit db, (match_id, trainee_id, version.id), ruling)
   }
 }
 
@@ -164,37 +159,57 @@ export mutation uphold_all(
         or has_ruling((match_id, its_trainee, its_id), :uphold, reply, user.id, old db, db)
     }
 
-    check_still_waiting(db, user, match_id, trainee_id, id)
-    unruled = Seen<List<Version>>.of([Version { id, ruling_count: 0 }])
-    rule(user, edit db, edit tx, match_id, trainee_id, unruled, :uphold, reply)
+    check_still_waiting(reports.one(user, db, match_id, trainee_id), id)
+    access.check_may_rule(user, trainee_id)
+    ruling = Ruling { verdict: :uphold, reply, senior_id: user.id, ruled_at: tx.now, number: 1 }
+    save_ruling(edit db, (match_id, trainee_id, id), ruling)
   }
 
   shown.size
 }
 
-fn check_still_waiting(db: State, user: User, match_id: Str, trainee_id: Str, id: Str) {
-  found = reports.one(user, db, match_id, trainee_id).appeals.first_where(it => it.id == id)
-  why = match found {
-    none => "has been withdrawn"
-    some(appeal) if appeal.state is none =>
-      "no longer applies, since the reference list was corrected"
-    some(appeal) if appeal.ruling is not none => "has been ruled on"
-    else => return
-  }
-
-  name = account.name_of(db, trainee_id)
-  fail calls.invalid("None was upheld, because {name}'s appeal {why}.").with_code(no_longer_waiting)
+fn save_ruling(edit db: State, key: (Text, Text, Text), take ruling: Ruling) {
+  appeal = db.appeals.get(key) else panic("it's on the report")
+  db.appeals.put(key, Appeal { ..appeal, ruling })
 }
 
-fn applying(appeals: [ShownAppeal], id: Str) -> ShownAppeal {
-  appeal = appeals.first_where(it => it.id == id)
-    else fail calls.not_found("That appeal has been withdrawn.")
-  if appeal.state is none {
-    fail calls.invalid("That appeal no longer applies, since the reference list was corrected.")
-  }
+// ## What has become of an appeal since a page showed it
 
-  appeal
+table Fate  | words: Str {
+  waiting   | "is waiting"
+  ruled_on  | "has been ruled on"
+  withdrawn | "has been withdrawn"
+  lapsed    | "no longer applies, since the reference list was corrected"
 }
+
+// `found` is none if the report doesn't have it.
+fn fate_of(found: ShownAppeal?) -> Fate {
+  appeal = found else return :withdrawn
+  match appeal.state {
+    none => :lapsed
+    some(:waiting) => :waiting
+    some(:upheld | :rejected) => :ruled_on
+  }
+}
+
+fn find(report: Report, id: Str) -> ShownAppeal? { report.appeals.first_where(it => it.id == id) }
+
+// An appeal that can still be ruled on.
+fn applying(report: Report, id: Str) -> ShownAppeal {
+  found = find(report, id)
+  fate = fate_of(found)
+  if fate is :lapsed { fail calls.invalid("That appeal {fate.words}.") }
+  found else fail calls.not_found("That appeal {fate.words}.")
+}
+
+fn check_still_waiting(report: Report, id: Str) {
+  fate = fate_of(find(report, id))
+  if fate is :waiting { return }
+  fail calls.invalid("None was upheld, because {report.trainee}'s appeal {fate.words}.")
+    .with_code(no_longer_waiting)
+}
+
+// ## For the proof
 
 // A log's marks come from no other log's appeals, so this leaves everyone else's as they were.
 spec fn changes_only_appeals_of(

@@ -1,4 +1,5 @@
 // What each kind of person sees first.
+import json { Json }
 import server/backend { User }
 import ../share/marks { AppealState, Tally, tally }
 import ./access
@@ -46,19 +47,38 @@ fn assignment(db: State, user: User, id: Str, game: Match) -> Assignment {
 
 pub data DeskMatch { game: ShownMatch, event_count: Int, logging: Int, handed_in: Int }
 
-// A locked log that's waiting for a senior.
-pub data Waiting { match_id: Text, title: Text, trainee_id: Text, trainee: Text, since: Moment }
+// A locked log that has no advice yet.
+pub data Unadvised {
+  match_id: Text,
+  title: Text,
+  trainee_id: Text,
+  trainee: Text,
+  handed_in_at: Moment,
+}
 
-// `log.since` is when the oldest of its waiting appeals was made.
-pub data Appealed { log: Waiting, count: Int }
+// A log that has appeals waiting, and when the oldest of them was made.
+pub data AppealedLog {
+  match_id: Text,
+  title: Text,
+  trainee_id: Text,
+  trainee: Text,
+  appealed_at: Moment,
+}
 
-// `waiting` has the logs with no advice yet. The newest match comes first, and so does the log that
-// has waited longest.
+pub data Appealed { log: AppealedLog, count: Int }
+
+// The newest match comes first, and so does the log that has waited longest.
 pub data Desk {
   matches: List<DeskMatch> = [],
-  waiting: List<Waiting> = [],
+  unadvised: List<Unadvised> = [],
   appealed: List<Appealed> = [],
 }
+
+// These are the names that a tab from an earlier release expects. With others, it would have to
+// reload, which loses a logger's unsaved events.
+pub Desk is Json { unadvised as "waiting" }
+pub Unadvised is Json { handed_in_at as "since" }
+pub AppealedLog is Json { appealed_at as "since" }
 
 fn desk(db: State, user: User) -> Desk {
   var result = Desk {}
@@ -72,23 +92,23 @@ fn desk(db: State, user: User) -> Desk {
     })
 
     for (trainee_id, log) in its_logs {
-      since = log.handed_in_at else continue
-      trainee = account.name_of(db, trainee_id)
-      listed = Waiting { match_id: id, title: game.details.title, trainee_id, trainee, since }
-      if access.advice_on(db, user, id, trainee_id).is_empty() { result.waiting.push(listed) }
-      marked = reports.marked_if_unruled(db, user, id, trainee_id, _ => true) else continue
-      appeal_times =
-        marked.appeals.filter_map(it => if it.is_waiting() { it.saved.made_at } else { none })
-      if appeal_times.min() is some(oldest) {
-        result.appealed.push(Appealed {
-          log: Waiting { ..listed, since: oldest },
-          count: appeal_times.size,
-        })
+      handed_in_at = log.handed_in_at else continue
+      (title, trainee) = (game.details.title, account.name_of(db, trainee_id))
+      if access.advice_on(db, user, id, trainee_id).is_empty() {
+        result.unadvised.push(Unadvised { match_id: id, title, trainee_id, trainee, handed_in_at })
       }
+
+      marked = reports.marked_if_unruled(db, user, id, trainee_id, _ => true) else continue
+      times = marked.appeals.filter_map(it => if it.is_waiting() { it.saved.made_at } else { none })
+      appealed_at = times.min() else continue
+      result.appealed.push(Appealed {
+        log: AppealedLog { match_id: id, title, trainee_id, trainee, appealed_at },
+        count: times.size,
+      })
     }
   }
 
-  result.waiting.sort_by(it => it.since)
-  result.appealed.sort_by(it => it.log.since)
+  result.unadvised.sort_by(it => it.handed_in_at)
+  result.appealed.sort_by(it => it.log.appealed_at)
   result
 }

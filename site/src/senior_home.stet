@@ -2,7 +2,7 @@
 import avatar { Avatar }
 import icons { Icon }
 import widgets/relative_time { RelativeTime }
-import ../../src/overview { Desk, DeskMatch, Waiting }
+import ../../src/overview { Desk, DeskMatch }
 import ./match_parts { MatchFacts, StageBadge }
 
 pub view SeniorHome(desk: Desk) {
@@ -27,7 +27,13 @@ pub view SeniorHome(desk: Desk) {
           <h2>"Waiting for a ruling"</h2>
           <ul class="list waiting appealed">
             for it in desk.appealed key (it.log.match_id, it.log.trainee_id) {
-              <WaitingRow log={it.log}>
+              log = it.log
+              <WaitingRow
+                report="/reports/{log.match_id}/{log.trainee_id}"
+                trainee={log.trainee}
+                title={log.title}
+                since={log.appealed_at}
+              >
                 <span class="badge primary">{it.count.with_noun("appeal", "appeals")}</span>
               </WaitingRow>
             }
@@ -36,9 +42,16 @@ pub view SeniorHome(desk: Desk) {
       }
       <section>
         <h2>"Waiting for advice"</h2>
-        if desk.waiting.is_empty() { <p class="empty">"No log is waiting."</p> }
+        if desk.unadvised.is_empty() { <p class="empty">"No log is waiting."</p> }
         <ul class="list waiting">
-          for log in desk.waiting key (log.match_id, log.trainee_id) { <WaitingRow log={log}/> }
+          for log in desk.unadvised key (log.match_id, log.trainee_id) {
+            <WaitingRow
+              report="/reports/{log.match_id}/{log.trainee_id}"
+              trainee={log.trainee}
+              title={log.title}
+              since={log.handed_in_at}
+            />
+          }
         </ul>
       </section>
     </div>
@@ -67,12 +80,12 @@ view MatchCard(listed: DeskMatch) {
   </li>
 }
 
-view WaitingRow(log: Waiting, children: view()) {
+view WaitingRow(report: Href, trainee: Text, title: Text, since: Moment, children: view()) {
   <li>
-    <Avatar name={log.trainee}/>
+    <Avatar name={trainee}/>
     <div>
-      <a class="cover" href="/reports/{log.match_id}/{log.trainee_id}">{log.trainee}</a>
-      <small>"{log.title} · " <RelativeTime at={log.since} is_past={true}/></small>
+      <a class="cover" href={report}>{trainee}</a>
+      <small>"{title} · " <RelativeTime at={since} is_past={true}/></small>
     </div>
     children()
   </li>
