@@ -8,6 +8,7 @@ import server/store
 import ../share/marks { AppealState, Line }
 import ../share/match_time { MatchTime }
 import ../share/terms { Terms }
+import ./changes
 import ./roles { Role }
 import ./sheets { Sheet }
 
@@ -113,117 +114,95 @@ pub State is saved_state.Stored {
   staff_role = Role.senior.rank()  // The lowest rank for an export that takes `Staff`.
 
   // This runs after every change, whichever mutation made it. If a rule is broken, nothing is
-  // saved. Each is also proved, for every mutation.
+  // saved. changes.stet has each rule's test, under the same headings.
+  //
+  // The proof needs this one long list. A rule is proved for every mutation only if its
+  // `keeps_rule` is in this very function, with a `proved require` of its own on the next line.
   fn rules(before: State, after: State, edit tx: saved_state.Tx) {
-    State { names, matches, references, logs, advice, bars, appeals } = after
-    is_senior = tx.role >= Role.senior.rank()
+    // A new table won't compile until it's listed here, so its rules can't be forgotten.
+    State { names: _, matches: _, references: _, logs: _, bars: _, advice: _, appeals: _ } = after
 
-    only_own_name = names.all_changes(before.names, (member_id, _, _) => member_id == tx.user_id)
-    kept_names =
-      tx.keeps_rule("only a senior can set someone else's name", only_own_name or is_senior)
+    // Names
+    kept_names = tx.keeps_rule(
+      "only a senior can set someone else's name",
+      changes.may_set_names(before, after, tx),
+    )
     proved require kept_names
 
-    matches_are_untouched = matches.all_changes(before.matches, (_, _, _) => false)
-    kept_match_editors =
-      tx.keeps_rule("only a senior can change a match", is_senior or matches_are_untouched)
+    // Matches
+    kept_match_editors = tx.keeps_rule(
+      "only a senior can change a match",
+      changes.may_change_matches(before, after, tx),
+    )
     proved require kept_match_editors
+    kept_opened_matches = tx.keeps_rule(
+      "an opened match stays, and so do its terms",
+      changes.opened_matches_last(before, after),
+    )
+    proved require kept_opened_matches
 
-    opened_matches_last = matches.all_changes(before.matches, (_, was, now) => is_lasting(was, now))
-    kept_opened_matches_last =
-      tx.keeps_rule("an opened match stays, and so do its terms", opened_matches_last)
-    proved require kept_opened_matches_last
-
-    references_are_untouched = references.all_changes(before.references, (_, _, _) => false)
-    kept_reference_editors = tx.keeps_rule(
+    // Reference lists
+    kept_list_editors = tx.keeps_rule(
       "only a senior can change a reference list",
-      is_senior or references_are_untouched,
+      changes.may_change_lists(before, after, tx),
     )
-    proved require kept_reference_editors
+    proved require kept_list_editors
+    kept_dates = tx.keeps_rule(
+      "a change to an opened match's reference list is dated",
+      changes.corrections_are_dated(before, after, tx),
+    )
+    proved require kept_dates
 
-    corrections_are_dated = references.all_changes(before.references, (id, _, reference) => {
-      not before.has_opened(id) or reference?.corrected_at == tx.now
-    })
+    // Logs
+    kept_log_writers = tx.keeps_rule(
+      "only its trainee can write or lock a log",
+      changes.may_write_logs(before, after, tx),
+    )
+    proved require kept_log_writers
+    kept_locks =
+      tx.keeps_rule("a locked log never changes", changes.locked_logs_last(before, after))
+    proved require kept_locks
+    kept_starts = tx.keeps_rule(
+      "a log can be started only while its match is open",
+      changes.logs_start_while_open(before, after),
+    )
+    proved require kept_starts
+    kept_barred_out = tx.keeps_rule(
+      "nobody writes a log of a match that they're barred from",
+      changes.no_writer_is_barred(before, after),
+    )
+    proved require kept_barred_out
 
-    kept_corrections_are_dated =
-      tx.keeps_rule("a change to an opened match's reference list is dated", corrections_are_dated)
-    proved require kept_corrections_are_dated
+    // Bars
+    kept_bars = tx.keeps_rule("a bar lasts as long as its match", changes.bars_last(before, after))
+    proved require kept_bars
 
-    only_own_logs = logs.all_changes(before.logs, (key, _, log) => {
-      not is_senior and key.1 == tx.user_id and (log is none or log?.sheet.owner == tx.user_id)
-    })
+    // Advice
+    kept_advice = tx.keeps_rule(
+      "advice is a senior's own, and is on a locked log",
+      changes.advice_is_signed(before, after, tx),
+    )
+    proved require kept_advice
 
-    kept_only_own_logs = tx.keeps_rule("only its trainee can write or lock a log", only_own_logs)
-    proved require kept_only_own_logs
-
-    locked_logs_last = logs.all_old_rows(before.logs, log => log.handed_in_at is none)
-    kept_locked_logs_last = tx.keeps_rule("a locked log never changes", locked_logs_last)
-    proved require kept_locked_logs_last
-
-    started_while_open = logs.all_changes(before.logs, (key, was, _) => {
-      was is not none or matches.get(key.0)?.stage == :open
-    })
-
-    kept_started_while_open =
-      tx.keeps_rule("a log can be started only while its match is open", started_while_open)
-    proved require kept_started_while_open
-
-    none_are_barred = logs.all_changes(before.logs, (key, _, _) => not bars.has(key))
-    kept_none_are_barred =
-      tx.keeps_rule("nobody writes a log of a match that they're barred from", none_are_barred)
-    proved require kept_none_are_barred
-
-    bars_last =
-      bars.all_changes(before.bars, (key, _, bar) => { bar is not none or not matches.has(key.0) })
-
-    kept_bars_last = tx.keeps_rule("a bar lasts as long as its match", bars_last)
-    proved require kept_bars_last
-
-    advice_is_signed = advice.all_changes(before.advice, (key, was, now) => {
-      is_senior
-        and logs.get((key.0, key.1))?.handed_in_at is not none
-        and (was is none or was?.author_id == tx.user_id)
-        and (now is none or now?.author_id == tx.user_id)
-    })
-
-    kept_advice_is_signed =
-      tx.keeps_rule("advice is a senior's own, and is on a locked log", advice_is_signed)
-    proved require kept_advice_is_signed
-
-    only_owners_appeal = appeals.all_changes(before.appeals, (key, was, now) => {
-      is_ruling = was is not none and now is not none
-      is_ruling or (key.1 == tx.user_id and logs.get((key.0, key.1))?.handed_in_at is not none)
-    })
-
-    kept_only_owners_appeal =
-      tx.keeps_rule("only a locked log's owner appeals or withdraws", only_owners_appeal)
-    proved require kept_only_owners_appeal
-
-    come_and_go_waiting = appeals.all_changes(before.appeals, (_, was, now) => {
-      is_ruling = was is not none and now is not none
-      is_ruling or (was?.ruling is none and now?.ruling is none)
-    })
-
-    kept_come_and_go_waiting =
-      tx.keeps_rule("an appeal is waiting when it's made or withdrawn", come_and_go_waiting)
-    proved require kept_come_and_go_waiting
-
-    rulings_are_fair = appeals.all_changes(before.appeals, (key, was, now) => {
-      (some(previous), some(next)) = (was, now) else return true
-      is_senior and key.1 != tx.user_id and is_ruled_by(tx.user_id, previous, next)
-    })
-
-    kept_rulings_are_fair = tx.keeps_rule(
+    // Appeals
+    kept_appellants = tx.keeps_rule(
+      "only a locked log's owner appeals or withdraws",
+      changes.only_owners_appeal(before, after, tx),
+    )
+    proved require kept_appellants
+    kept_waiting = tx.keeps_rule(
+      "an appeal is waiting when it's made or withdrawn",
+      changes.appeals_come_and_go_waiting(before, after),
+    )
+    proved require kept_waiting
+    kept_rulings = tx.keeps_rule(
       "an appeal changes only by the ruling of a senior who isn't its owner",
-      rulings_are_fair,
+      changes.rulings_are_fair(before, after, tx),
     )
-    proved require kept_rulings_are_fair
-
-    appeals_are_untouched = appeals.all_changes(before.appeals, (_, _, _) => false)
-    logs_are_untouched = logs.all_changes(before.logs, (_, _, _) => false)
+    proved require kept_rulings
     kept_pairing = tx.keeps_rule(
       "a change to an appeal changes no log, reference list or match",
-      appeals_are_untouched
-        or (logs_are_untouched and references_are_untouched and matches_are_untouched),
+      changes.appeals_leave_pairing(before, after),
     )
     proved require kept_pairing
   }
@@ -261,21 +240,4 @@ fn loggers_have_names(before: State, after: State) -> Bool {
       name is not none
         or not after.matches.all().keys().any(match_id => after.logs.has((match_id, id)))
     })
-}
-
-fn is_lasting(was: Match?, now: Match?) -> Bool {
-  previous = was else return true
-  if previous.stage is :draft { return true }
-  now is some(next) and next.stage != :draft and next.details.terms == previous.details.terms
-}
-
-fn is_ruled_by(senior_id: Str, was: Appeal, now: Appeal) -> Bool {
-  ruling = now.ruling else return false
-  now == Appeal { ..was, ruling }
-    and ruling.senior_id == senior_id
-    and (ruling.verdict is :uphold or ruling.reply is not none)
-}
-
-fn State.has_opened(self, match_id: Str) -> Bool {
-  @matches.get(match_id) is some(game) and game.stage != :draft
 }
