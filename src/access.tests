@@ -14,8 +14,8 @@ import ./testing/cast { admin, id_of, joined, senior }
 import ./testing/desk { derby_events, drafted, handed_in, opened, seen_match, started }
 import ./testing/lions { as_seen }
 
-// This fails if a user can see or change what's another's, or use what's only for staff. It finds
-// each export by itself. Whatever the app is meant to share is listed here.
+// This fails if a user can see or change what's another's, or use what's only for seniors. It finds
+// each export by itself, so only what's meant to be shared is listed.
 test "each route keeps users apart" with scenarios {
   set_time_limit(5m)
   access_test.run(play, set_up_users, [
@@ -45,7 +45,7 @@ test "only seniors can tell what a trainee's email address is" with scenarios {
   })
 }
 
-// List what a lower role may use after `except`, so that a route that's added later is refused too.
+// What a senior may use comes after `except`, so a route that's added later has to be refused too.
 const only_for_admins = """
   /_calls/people/* except /_calls/people/list /_calls/people/invite /_calls/people/withdraw
   /_calls/people/set_disabled /_calls/people/trainees

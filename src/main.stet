@@ -28,7 +28,7 @@ claim never uses private_rows.Private.read_for_index
 claim never uses members.set_role except [people.set_role, people.Invitation.save]
 
 fn main() {
-  system.private_file_modes()  // so that this machine's other users can't read what it saves
+  system.private_file_modes()  // so that the machine's other users can't read what it saves
   host = settings.host("HOST") else "127.0.0.1"
   port = settings.port("PORT") else 8080
   routes.config().validate(host)  // so that a bad setting stops it before it upgrades the data

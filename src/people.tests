@@ -60,16 +60,6 @@ test "a senior can enable a trainee whom an admin has disabled, with their marks
   })
 }
 
-// This doesn't read `anyone_may_join`, so it fails if that's turned on.
-test "nobody joins without an invitation" with scenarios {
-  play(() => {
-    joining =
-      Server.account.join("Eve", "eve@example.com", "a-password", each(none, some("123456")))
-    expect anonymous().send(joining) fails e and e.message == "You need an invitation to join."
-    expect admin().send(Server.people.list()).map(it => it.name) == ["Admin"]
-  })
-}
-
 // ## Withdrawing an invitation
 
 fn names_in_progress(staff: TestClient) -> List<Text> {

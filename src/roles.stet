@@ -4,7 +4,7 @@ import calls
 
 pub type Role = trainee | senior | admin
 
-// The gap is for roles that you add later, since a saved rank can't change its meaning.
+// These numbers are saved, so none can change its meaning. The gap leaves room for another role.
 pub table Role.rank(self) -> Int {
   :trainee => 0
   :senior  => 1
