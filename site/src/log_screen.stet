@@ -35,7 +35,7 @@ view LogScreen(id: Text) at "/log/{id}" in Shell {
   </header>
   <Briefing details={@details}/>
   match @log.status {
-    :not_started => <Invitation game={@log.game}/>
+    :not_started => <NotStarted game={@log.game}/>
     :started(_) => <Workbench
       sheet={:log(id)}
       terms={@details.terms}
@@ -49,7 +49,7 @@ view LogScreen(id: Text) at "/log/{id}" in Shell {
   }
 }
 
-view Invitation(game: ShownMatch) {
+view NotStarted(game: ShownMatch) {
   live tolerance = game.details.terms.tolerance.with_noun("second", "seconds")
 
   if game.stage is :open {

@@ -1,7 +1,5 @@
 // How marks are shown, in a report and in the lists that lead to one.
-import locale
 import ../../share/marks { AppealState, KindTally, Outcome, Tally }
-import ../../src/matches { Details }
 
 pub view OutcomeBadge(outcome: Outcome) {
   <span class="badge outcome {outcome.name}">{outcome.label}</span>
@@ -76,9 +74,4 @@ pub view KindBars(kinds: List<KindTally>) {
       </li>
     }
   </ul>
-}
-
-// This goes by the reader's calendar.
-pub fn is_past_due(details: Details, at: Moment) -> Bool {
-  details.due is some(due) and locale.local_date(at) is some(day) and day > due
 }

@@ -4,7 +4,8 @@ import router
 import ../../share/sports { Sport }
 import ../../share/terms { Terms }
 import ../../src/matches { Details }
-import ./layout { Field, Shell }
+import ./form_parts { Field, TextArea }
+import ./layout { Shell }
 
 const usual_terms = Terms { sport: :football, from_minute: 0, to_minute: 15, tolerance: 3 }
 
@@ -70,16 +71,12 @@ view MatchFields(edit details: Draft<Details>, are_terms_fixed: Bool) {
     placeholder="Harbour Town v Eastfield, first half"
     required
   />
-  <div>
-    <label>
-      "Briefing"
-      <textarea
-        rows="3"
-        placeholder="Where to watch it, and which side to log"
-        value={edit @details.briefing}
-      ></textarea>
-    </label>
-  </div>
+  <TextArea
+    label="Briefing"
+    rows="3"
+    placeholder="Where to watch it, and which side to log"
+    value={edit @details.briefing}
+  />
   <fieldset class="field-grid" disabled={are_terms_fixed}>
     <div>
       <label>

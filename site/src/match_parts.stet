@@ -1,4 +1,4 @@
-// How a match is introduced, on every screen that's about one.
+// How a match's details are shown, on every screen that's about one.
 import icons { Icon }
 import locale
 import ../../src/matches { Details, Stage }
@@ -28,4 +28,9 @@ pub view StageBadge(stage: Stage) {
     :open => <span class="badge success">"Open"</span>
     :closed => <span class="badge">"Closed"</span>
   }
+}
+
+// This goes by the reader's calendar.
+pub fn is_past_due(details: Details, at: Moment) -> Bool {
+  details.due is some(due) and locale.local_date(at) is some(day) and day > due
 }

@@ -9,7 +9,8 @@ import ../../src/matches { Details, ShownMatch }
 import ../../src/people { Trainee }
 import ../../src/standings { EventResult, Standing, Standings }
 import ./event_parts { ShirtNumber }
-import ./mark_parts { ScoreBar, is_past_due }
+import ./mark_parts { ScoreBar }
+import ./match_parts { is_past_due }
 import ./uphold_dialog { PickedRow, UpholdDialog }
 
 pub data LogRow {

@@ -1,7 +1,7 @@
 // A trainee's matches: those still to log, and those that they've handed in.
 import ../../src/overview { Assignment }
-import ./mark_parts { ScoreBar, is_past_due }
-import ./match_parts { MatchFacts }
+import ./mark_parts { ScoreBar }
+import ./match_parts { MatchFacts, is_past_due }
 
 pub view TraineeHome(trainee_id: Text, assignments: List<Assignment>) {
   live to_log = assignments.filter(is_to_log).sorted_by(urgency)

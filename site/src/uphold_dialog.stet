@@ -6,6 +6,7 @@ import ../../share/marks { no_longer_waiting }
 import ../../src/appeals { ReplyText }
 import ../../src/standings { WaitingAppeal }
 import ./event_parts { TimeAndShirt }
+import ./form_parts { TextArea }
 
 // A row as it was when its button was pressed.
 pub data PickedRow { event: Event, copy_number: Int, waiting: List<WaitingAppeal> }
@@ -44,9 +45,7 @@ pub view UpholdDialog(match_id: Text, row: PickedRow, on.close) {
         on.close()
       }
     >
-      <div>
-        <label>"Your reply, if any" <textarea name="reply" rows="2" autofocus></textarea></label>
-      </div>
+      <TextArea label="Your reply, if any" name="reply" rows="2" autofocus/>
       <footer>
         <button class="primary" disabled={@to_uphold.is_empty()}>
           "Uphold {@to_uphold.size.with_noun("appeal", "appeals")}"

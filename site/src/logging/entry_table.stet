@@ -11,7 +11,7 @@ import ../../../share/terms { Terms }
 import ../../../src/logs
 import ../../../src/references
 import ../event_parts { KindName, ShirtNumber }
-import ../layout { Field }
+import ../form_parts { Field }
 import ./keys { AsideButton }
 import ./outbox { SheetId }
 

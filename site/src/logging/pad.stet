@@ -2,7 +2,7 @@
 import ../../../share/events { Event }
 import ../../../share/sports { Kind }
 import ../../../share/terms { Terms }
-import ../layout { Field }
+import ../form_parts { Field }
 import ./in_hand { event_in_hand }
 import ./stopwatch { stopwatch }
 

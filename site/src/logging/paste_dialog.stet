@@ -2,6 +2,7 @@
 import widgets/dialog
 import ../../../share/events { Entry }
 import ../../../share/terms { Terms }
+import ../form_parts { TextArea }
 import ./outbox { SheetId }
 import ./pasted_lines { read_events }
 
@@ -25,15 +26,13 @@ pub view PasteDialog(sheet: SheetId, terms: Terms, on.close) {
         on.close()
       }
     >
-      <label>
-        "Events, one to a line"
-        <textarea
-          class="pasted"
-          placeholder="12:05 {terms.sport.kinds()[0].label} 9"
-          value={edit @text}
-          autofocus
-        ></textarea>
-      </label>
+      <TextArea
+        label="Events, one to a line"
+        class="pasted"
+        placeholder="12:05 {terms.sport.kinds()[0].label} 9"
+        value={edit @text}
+        autofocus
+      />
       <small class="muted">
         "Give the time, the kind and the shirt. Three columns from a spreadsheet will do."
       </small>

@@ -5,7 +5,7 @@ import widgets/dialog
 import widgets/relative_time { RelativeTime }
 import ../../../share/marks { MarkedLine }
 import ../../../src/advice { Note, ShownAdvice }
-import ../layout { Field }
+import ../form_parts { Field, TextArea }
 import ../mark_parts { OutcomeBadge }
 
 pub view AdvicePanel(
@@ -109,11 +109,7 @@ pub view AdviceDialog(match_id: Text, trainee_id: Text, topic: Topic, on.close) 
 }
 
 view NoteFields(edit note: Draft<Note>, on.cancel) {
-  <div>
-    <label>
-      "Your advice" <textarea rows="4" value={edit @note.text} required autofocus></textarea>
-    </label>
-  </div>
+  <TextArea label="Your advice" rows="4" value={edit @note.text} required autofocus/>
   <Field
     label="Clock time, if it's about one moment"
     inputmode="numeric"

@@ -2,6 +2,7 @@
 import widgets/dialog
 import ../../../share/marks { Line }
 import ../../../src/appeals
+import ../form_parts { TextArea }
 import ../mark_parts { OutcomeBadge }
 
 pub view AppealDialog(match_id: Text, trainee_id: Text, lines: List<Line>, on.sent, on.cancel) {
@@ -18,9 +19,7 @@ pub view AppealDialog(match_id: Text, trainee_id: Text, lines: List<Line>, on.se
         on.sent()
       }
     >
-      <div>
-        <label>"Your reason" <textarea name="reason" rows="4" required autofocus></textarea></label>
-      </div>
+      <TextArea label="Your reason" name="reason" rows="4" required autofocus/>
       <footer>
         <button class="primary">"Send appeal"</button>
         <button type="button" on.click={on.cancel()}>"Cancel"</button>

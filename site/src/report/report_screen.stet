@@ -5,8 +5,8 @@ import ../../../src/account
 import ../../../src/advice
 import ../../../src/reports
 import ../layout { Shell }
-import ../mark_parts { KindBars, Scoreboard, is_past_due }
-import ../match_parts { BackLink, MatchFacts }
+import ../mark_parts { KindBars, Scoreboard }
+import ../match_parts { BackLink, MatchFacts, is_past_due }
 import ./advice_panel { AdviceDialog, AdvicePanel, Topic }
 import ./appeal_table { AppealTable }
 import ./line_table { LineTable }

@@ -2,6 +2,7 @@
 import calls
 import ../../../src/appeals { Version }
 import ../../../src/reports { ShownAppeal }
+import ../form_parts { TextArea }
 
 pub view RulingForm(match_id: Text, trainee_id: Text, picked: List<ShownAppeal>, on.ruled) {
   live decision =
@@ -16,11 +17,7 @@ pub view RulingForm(match_id: Text, trainee_id: Text, picked: List<ShownAppeal>,
       on.ruled()
     }
   >
-    <div>
-      <label>
-        "Your reply, which a rejection needs" <textarea name="reply" rows="2"></textarea>
-      </label>
-    </div>
+    <TextArea label="Your reply, which a rejection needs" name="reply" rows="2"/>
     <footer>
       <button name="verdict" value="uphold">"Uphold {@how_many}"</button>
       <button name="verdict" value="reject">"Reject {@how_many}"</button>
