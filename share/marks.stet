@@ -65,9 +65,6 @@ pub table AppealState | label: Str {
   rejected            | "Rejected"
 }
 
-// The code of the refusal that tells the page to list an event's waiting appeals again.
-pub const no_longer_waiting = "no_longer_waiting"
-
 // A line, with the state of the appeal that applies to it, if one does.
 pub data MarkedLine { line: Line, appeal: AppealState? = none }
 

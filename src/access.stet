@@ -3,6 +3,7 @@
 import calls
 import server/backend { User }
 import server/private_rows { Private }
+import ../share/refusals { barred_reason, locked_reason }
 import ./roles { Role }
 import ./sheets { Sheet }
 import ./state { Advice, Appeal, Log, Match, State }
@@ -123,9 +124,7 @@ pub fn barred_from(db: State, user: User, match_id: Str) -> List<Text> {
 // A bar makes no difference to someone who had already handed in.
 pub fn check_not_barred(db: State, user: User, match_id: Str) {
   if is_barred(db, user, match_id) and own_log(db, user, match_id)?.is_locked() != true {
-    fail calls.forbidden(
-      "You were a senior and could see this match's reference list, so you can't log it."
-    )
+    fail calls.forbidden(barred_reason)
   }
 }
 
@@ -141,9 +140,7 @@ pub fn log_to_write(db: State, user: User, match_id: Str) -> (Match, Log, Sheet)
   game = match_to_log(db, user, match_id)
   check_not_barred(db, user, match_id)
   log = own_log(db, user, match_id) else fail calls.invalid("You haven't started this log yet.")
-  if log.is_locked() {
-    fail calls.forbidden("You've handed this log in, so it's locked.")
-  }
+  if log.is_locked() { fail calls.forbidden(locked_reason) }
 
   (game, log, log_sheet(user, log) else panic("a log is saved under its owner's id"))
 }

@@ -2,7 +2,8 @@
 import calls { Seen }
 import server/backend { Tx, User }
 import server/store
-import ../share/marks { Line, MarkedLine, no_longer_waiting }
+import ../share/marks { Line, MarkedLine }
+import ../share/refusals { no_longer_waiting }
 import ./access
 import ./reports { Report, ShownAppeal }
 import ./state { Appeal, Ruling, State }

@@ -3,6 +3,7 @@ import calls
 import icons { Icon }
 import router
 import ../../share/events { Entry }
+import ../../share/refusals { barred_reason, locked_reason }
 import ../../src/account
 import ../../src/logs
 import ../../src/matches { ShownMatch }
@@ -43,9 +44,7 @@ view LogScreen(id: Text) at "/log/{id}" in Shell {
       hand={@hand}
     />
     :handed_in(_) => <Locked match_id={id} trainee_id={@me.id}/>
-    :barred => <p class="empty">
-      "You were a senior and could see this match's reference list, so you can't log it."
-    </p>
+    :barred => <p class="empty">{barred_reason}</p>
   }
 }
 
@@ -105,7 +104,7 @@ view HandInButton(match_id: Text, trainee_id: Text, entries: List<Entry>, hand: 
 
 view Locked(match_id: Text, trainee_id: Text) {
   <div class="empty">
-    <p>"You've handed this log in, so it's locked."</p>
+    <p>{locked_reason}</p>
     <a class="button primary" href="/reports/{match_id}/{trainee_id}">"See your report"</a>
   </div>
 }

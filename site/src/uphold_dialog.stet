@@ -2,7 +2,7 @@
 import widgets/dialog
 import widgets/toasts
 import ../../share/events { Event }
-import ../../share/marks { no_longer_waiting }
+import ../../share/refusals { no_longer_waiting }
 import ../../src/appeals { ReplyText }
 import ../../src/standings { WaitingAppeal }
 import ./event_parts { TimeAndShirt }

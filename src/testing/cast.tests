@@ -50,6 +50,7 @@ pub fn joined(name: Str, role: Role = :trainee) -> TestClient {
 
 pub fn senior(name: Str) -> TestClient { joined(name, :senior) }
 
+// This is written out again, so that a slip in share/refusals.stet is noticed.
 pub const barred_reason =
   "You were a senior and could see this match's reference list, so you can't log it."
 

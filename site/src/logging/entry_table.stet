@@ -8,12 +8,11 @@ import widgets/dialog
 import widgets/toasts
 import ../../../share/events { Entry }
 import ../../../share/terms { Terms }
-import ../../../src/logs
-import ../../../src/references
 import ../event_parts { KindName, ShirtNumber }
 import ../form_parts { Field }
 import ./keys { AsideButton }
-import ./outbox { SheetId }
+import ./outbox
+import ./sheet_calls { SheetId }
 
 pub data Row { entry: Entry, kind: Text, is_saved: Bool }
 
@@ -41,11 +40,7 @@ pub view EntryTable(sheet: SheetId, terms: Terms, entries: List<Entry>) {
   action remove(seen: Seen<Entry>) {
     overlap if running
 
-    match sheet {
-      :reference(match_id) => await Server.references.remove(match_id, seen)
-      :log(match_id) => await Server.logs.remove(match_id, seen)
-    }
-
+    await sheet_calls.remove(sheet, seen)
     entry = seen.value
     if await toasts.show_with_button("Removed: {entry.event.describe()}", "Undo") {
       outbox.send(sheet, entry)
@@ -115,10 +110,7 @@ view EntryEditor(sheet: SheetId, terms: Terms, entry: Entry, on.close) {
       edits={edit @draft}
       key={entry.id}
       on.submit={
-        match sheet {
-          :reference(match_id) => await Server.references.change(match_id, entry.id, form)
-          :log(match_id) => await Server.logs.change(match_id, entry.id, form)
-        }
+        await sheet_calls.change(sheet, entry.id, form)
         on.close()
       }
     >

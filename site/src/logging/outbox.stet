@@ -3,11 +3,7 @@
 import calls
 import router
 import ../../../share/events { Entry, Event }
-import ../../../src/logs
-import ../../../src/references
-
-// Whose list of which match.
-pub type SheetId = reference(match_id: Text) | log(match_id: Text)
+import ./sheet_calls { SheetId }
 
 // `problem` is none until a try has failed, and then stays while the next is on its way.
 data Unsaved { sheet: SheetId, entry: Entry, is_sending: Bool = true, problem: Text? = none }
@@ -24,7 +20,11 @@ task ask_before_losing {
   await router.ask_before_leaving("Some events that you logged haven't been saved. Leave anyway?")
 }
 
-pub fn new_entry(event: Event) -> Entry { Entry { id: Random.below(1 << 50), event } }
+// Ids come from so wide a range that two pages won't pick the same one. It ends well below 2^53, up
+// to which JavaScript's numbers are exact, so a pasted list can count on from any of them.
+pub fn new_id() -> Int { Random.below(1 << 50) }
+
+pub fn new_entry(event: Event) -> Entry { Entry { id: new_id(), event } }
 
 pub fn waiting(sheet: SheetId) -> List<Entry> {
   @unsaved.filter(it => it.sheet == sheet).map(it => it.entry)
@@ -69,7 +69,7 @@ pub action send(sheet: SheetId, entry: Entry) {
     @unsaved.push(Unsaved { sheet, entry })
   }
 
-  await save(sheet, [entry]) catch error {
+  await sheet_calls.add(sheet, [entry]) catch error {
     for edit it in @unsaved {
       if it.entry.id == entry.id {
         it.is_sending = false
@@ -91,13 +91,6 @@ pub fn send_again(sheet: SheetId) {
 
 pub fn discard_failed(sheet: SheetId) {
   @unsaved.retain(it => it.sheet != sheet or it.problem is none)
-}
-
-pub fn save(sheet: SheetId, entries: List<Entry>) {
-  match sheet {
-    :reference(match_id) => await Server.references.add(match_id, entries)
-    :log(match_id) => await Server.logs.add(match_id, entries)
-  }
 }
 
 fn forget(id: Int) { @unsaved.retain(it => it.entry.id != id) }

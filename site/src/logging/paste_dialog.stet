@@ -3,8 +3,9 @@ import widgets/dialog
 import ../../../share/events { Entry }
 import ../../../share/terms { Terms }
 import ../form_parts { TextArea }
-import ./outbox { SheetId }
+import ./outbox
 import ./pasted_lines { read_events }
+import ./sheet_calls { SheetId }
 
 const problems_shown = 4
 
@@ -14,14 +15,14 @@ pub view PasteDialog(sheet: SheetId, terms: Terms, on.close) {
   live count = @reading.events.size
 
   // The ids last as long as the dialog, so that pressing again after a failure adds nothing twice.
-  var first_id = Random.below(1 << 50)
+  var first_id = outbox.new_id()
   live entries = List.filled_by(@count, i => Entry { id: @first_id + i, event: @reading.events[i] })
 
   <dialog.AlertDialog aria-label="Paste a list" on.close={on.close()}>
     <h2>"Paste a list"</h2>
     <form
       on.submit={
-        await outbox.save(sheet, @entries)
+        await sheet_calls.add(sheet, @entries)
         @text = ""
         on.close()
       }

@@ -7,9 +7,10 @@ import ../../../share/terms { Terms }
 import ./entry_table { EntryTable }
 import ./in_hand { event_in_hand }
 import ./keys { AsideButton, KeyArea }
-import ./outbox { SheetId }
+import ./outbox
 import ./pad { Pad }
 import ./paste_dialog { PasteDialog }
+import ./sheet_calls { SheetId }
 import ./stopwatch { Stopwatch, stopwatch }
 
 pub view Workbench(sheet: SheetId, terms: Terms, entries: List<Entry>, hand: event_in_hand) {
