@@ -6,7 +6,6 @@ import ./access
 import ./account
 import ./logs { Status, status_of }
 import ./matches { ShownMatch }
-import ./placing { Marks }
 import ./reports
 import ./state { Match, State }
 
@@ -35,7 +34,7 @@ pub data Assignment {
 fn assignment(db: State, user: User, id: Str, game: Match) -> Assignment {
   status = status_of(access.own_log(db, user, id), access.is_barred(db, user, id))
   var result = Assignment { game: matches.shown(id, game), status }
-  if reports.marked(db, user, id, user.id) is some(Marks { lines, .. }) {
+  if reports.marked_lines(db, user, id, user.id) is some(lines) {
     result.tally = tally(lines)
     result.advice_count = access.own_advice_count(db, user, id)
     result.appeal_counts =

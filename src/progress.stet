@@ -45,7 +45,7 @@ fn progress_of(db: State, user: User, trainee_id: Str) -> Progress {
     match_id,
     title: game.details.title,
     handed_in_at: log.handed_in_at,
-    lines: reports.marked(db, user, match_id, trainee_id)?.lines,
+    lines: reports.marked_lines(db, user, match_id, trainee_id),
   })
 
   name = db.names.get(trainee_id) else fail calls.not_found("There's no such trainee.")

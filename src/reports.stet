@@ -31,7 +31,7 @@ fn lined_up(db: State, user: User, match_id: Str, trainee_id: Str) -> List<Line>
 }
 
 // Those lines with their appeals. Every screen's counts come from here.
-pub fn marked(db: State, user: User, match_id: Str, trainee_id: Str) -> Marks? {
+fn marked(db: State, user: User, match_id: Str, trainee_id: Str) -> Marks? {
   claim (result is not none)
     == (lined_up(db, user, match_id, trainee_id) is not none
       and (trainee_id == user.id or user.role >= Role.senior.rank()))
@@ -52,8 +52,16 @@ pub fn marked(db: State, user: User, match_id: Str, trainee_id: Str) -> Marks? {
   placing.with_appeals(lines, appeals)
 }
 
-// The same, or else none if none of the log's appeals that are `wanted` lacks a ruling. Some
-// screens look for waiting appeals in every log, and this spares them marking most.
+// Just the lines, for a screen that only counts.
+pub fn marked_lines(db: State, user: User, match_id: Str, trainee_id: Str) -> List<MarkedLine>? {
+  claim result == marked(db, user, match_id, trainee_id)?.lines
+
+  Marks { lines, .. } = try marked(db, user, match_id, trainee_id)
+  lines
+}
+
+// The marks, but only if an appeal that's `wanted` has no ruling. Some screens look for waiting
+// appeals in every log, and this spares them marking most.
 pub fn marked_if_unruled(
   db: State,
   user: User,

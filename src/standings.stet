@@ -5,7 +5,7 @@ import ../share/marks { MarkedLine, Tally, tally }
 import ./access
 import ./account
 import ./logs { Status, status_of }
-import ./placing { Marks, PlacedAppeal }
+import ./placing { PlacedAppeal }
 import ./reports
 import ./roles { Role }
 import ./state { State }
@@ -48,7 +48,7 @@ export query of_match(user: User, db: State, match_id: Text) -> Standings {
       status: status_of(log, barred.has(trainee_id)),
     }
 
-    if reports.marked(db, user, match_id, trainee_id) is some(Marks { lines, .. }) {
+    if reports.marked_lines(db, user, match_id, trainee_id) is some(lines) {
       standing.tally = tally(lines)
       standing.advice_count = access.advice_on(db, user, match_id, trainee_id).size
       marked_logs.push(lines)
