@@ -3,6 +3,7 @@
 
 pub view Field(label: Str, ...input) {<div><label>{label} <input .../></label></div>}
 
-pub view TextArea(label: Str, ...textarea) {
-  <div><label>{label} <textarea ...></textarea></label></div>
+// The children are a hint, to go under it.
+pub view TextArea(label: Str, children: view(), ...textarea) {
+  <div><label>{label} <textarea ...></textarea></label>children()</div>
 }

@@ -33,10 +33,11 @@ pub view PasteDialog(sheet: SheetId, terms: Terms, on.close) {
         placeholder="12:05 {terms.sport.kinds()[0].label} 9"
         value={edit @text}
         autofocus
-      />
-      <small class="muted">
-        "Give the time, the kind and the shirt. Three columns from a spreadsheet will do."
-      </small>
+      >
+        <small class="muted">
+          "Give the time, the kind and the shirt. Three columns from a spreadsheet will do."
+        </small>
+      </TextArea>
       <ul class="problems danger" role="status">
         for i, problem in @reading.problems if i < problems_shown key i { <li>{problem}</li> }
         if @reading.problems.size > problems_shown {
